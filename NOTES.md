@@ -1,0 +1,19 @@
+# Notes
+
+## Open questions about the spec
+- **When do two formulas "agree"?** Here they agree when their difference is a combination of the
+  equations, which is what the spec's second rule describes. That's stricter than having the same
+  value at every solution: given only x^2 = 0, the formulas x and 0 are different.
+- **What does the budget count?** The spec doesn't say. Here it counts steps of division, and not
+  pairs or seconds, since one pair can take any amount of work, and time wouldn't repeat.
+
+## Rules that must always hold
+1. The quotients times their divisors, plus the remainder, exactly rebuild the dividend.
+2. With a completed basis, polynomials that differ by a combination of the equations reduce
+   identically.
+3. A basis that the budget cut short never declares two formulas different.
+4. Simplifying never changes a formula's value where the equations hold, and two formulas are only
+   called the same if they have the same value there.
+5. Arithmetic is exact. Nothing is rounded or wrapped, and equal polynomials are `==` however they
+   were built.
+6. Completion never takes more steps than its budget.

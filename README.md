@@ -1,0 +1,3 @@
+# polynomials
+Sparse polynomials over your own variables and coefficients, with substitution, selectable term
+orders and arithmetic modulo a set of equations.

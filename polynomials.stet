@@ -2,3 +2,10 @@
 // orders and arithmetic modulo a set of equations.
 
 pub module
+
+import ./algebra/rational
+import ./algebra/ring
+
+pub trait Ring = ring.Ring
+pub trait Field = ring.Field
+pub type Rational = rational.Rational

@@ -1,0 +1,56 @@
+// What the package asks of a coefficient type.
+
+import big { Integer }
+
+// Coefficients that can be added and multiplied. The arithmetic has to be exact and obey the usual
+// laws, including a * b == b * a, and equal values have to be `==`. So floats won't do.
+pub trait Ring: Equal + Copy + Owned {
+  zero() -> Self
+  one() -> Self
+  add(self, other: Self) -> Self
+  neg(self) -> Self
+  mul(self, other: Self) -> Self
+
+  // A type only needs to replace this if it has a faster way.
+  is_zero(self) -> Bool { self == Self.zero() }
+}
+
+// Coefficients that can also be divided, which division and Gröbner bases need.
+pub trait Field: Ring {
+  // Returns none exactly when the divisor is zero.
+  div(self, divisor: Self) -> Self?
+}
+
+Integer is Ring {
+  fn zero() -> Integer { Integer.from_int(0) }
+  fn one() -> Integer { Integer.from_int(1) }
+  fn add(self, other: Integer) -> Integer { Integer.add(self, other) }
+  fn neg(self) -> Integer { Integer.neg(self) }
+  fn mul(self, other: Integer) -> Integer { Integer.mul(self, other) }
+  fn is_zero(self) -> Bool { Integer.is_zero(self) }
+}
+
+// Returns the sum of n ones, which is how any ring sees a whole number.
+internal fn from_int<C: Ring>(n: Int) -> C {
+  var total = C.zero(), place = C.one(), rest = n
+  while rest != 0 {
+    if rest % 2 != 0 { total = total.add(place) }
+    place = place.add(place)
+    rest /= 2
+  }
+
+  if n < 0 { total.neg() } else { total }
+}
+
+internal fn power<C: Ring>(base: C, exponent: Int) -> C {
+  require exponent >= 0
+
+  var product = C.one(), square = copy base, rest = exponent
+  while rest > 0 {
+    if rest % 2 == 1 { product = product.mul(square) }
+    rest /= 2
+    if rest > 0 { square = square.mul(square) }
+  }
+
+  product
+}

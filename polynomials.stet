@@ -3,9 +3,17 @@
 
 pub module
 
+import ./algebra/monomial
 import ./algebra/rational
 import ./algebra/ring
+import ./algebra/variable
 
 pub trait Ring = ring.Ring
 pub trait Field = ring.Field
 pub type Rational = rational.Rational
+
+pub trait Variable = variable.Variable
+pub type Exponent = monomial.Exponent
+pub type Power<V: Variable> = monomial.Power<V>
+pub type Monomial<V: Variable> = monomial.Monomial<V>
+pub type DegreeOverflow = monomial.DegreeOverflow

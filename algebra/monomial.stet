@@ -1,0 +1,116 @@
+// Products of variables, such as x^2*y.
+
+import ./variable { Variable, position }
+
+pub type Exponent = Int where it >= 0
+
+pub data Power<V: Variable> { variable: V, exponent: Exponent }
+
+// Only the variables that occur are stored, in their own order, so equal monomials have equal
+// fields.
+pub type Monomial<V: Variable> {
+  pub readonly powers: List<Power<V>>,
+  pub readonly degree: Exponent,
+}
+
+Monomial is Equal
+
+// A monomial's exponents would add up to more than an Int holds.
+pub data DegreeOverflow {}
+
+DegreeOverflow is Shown {
+  fn text(self) -> Text { "a term's degree is too large for a 64-bit integer" }
+}
+
+pub fn Monomial.one() -> Monomial<V> { Monomial { powers: [], degree: 0 } }
+
+// Returns a power of one variable.
+pub fn Monomial.new(take variable: V, exponent: Exponent = 1) -> Monomial<V> {
+  if exponent == 0 { return Monomial.one() }
+  Monomial { powers: [Power { variable, exponent }], degree: exponent }
+}
+
+// Returns 0 for a variable that doesn't occur.
+pub fn Monomial.exponent(self, variable: V) -> Exponent {
+  @powers.first_where(power => power.variable == variable)?.exponent else 0
+}
+
+pub fn Monomial.mul(self, other: Monomial<V>) -> Monomial<V> fails DegreeOverflow {
+  degree = @degree.checked_add(other.degree) else fail DegreeOverflow {}
+  Monomial { powers: combine(@powers, other.powers, (a, b) => a + b), degree }
+}
+
+// Returns none unless the divisor divides this monomial.
+pub fn Monomial.div(self, divisor: Monomial<V>) -> Monomial<V>? {
+  if not divisor.divides(self) { return none }
+  Monomial {
+    powers: combine(@powers, divisor.powers, (a, b) => a - b),
+    degree: @degree - divisor.degree,
+  }
+}
+
+pub fn Monomial.divides(self, multiple: Monomial<V>) -> Bool {
+  if @degree > multiple.degree { return false }
+  var at: Size = 0
+  for power in @powers {
+    while at < multiple.powers.size and multiple.powers[at].variable != power.variable { at += 1 }
+    if at == multiple.powers.size or multiple.powers[at].exponent < power.exponent { return false }
+  }
+
+  true
+}
+
+// Returns the least common multiple.
+pub fn Monomial.lcm(self, other: Monomial<V>) -> Monomial<V> fails DegreeOverflow {
+  powers = combine(@powers, other.powers, (a, b) => max(a, b))
+  var degree: Exponent = 0
+  for power in powers {
+    degree = degree.checked_add(power.exponent) else fail DegreeOverflow {}
+  }
+
+  Monomial { powers, degree }
+}
+
+// Gives each variable of either list a new exponent, made from its two old ones.
+fn combine<V: Variable>(
+  left: [Power<V>],
+  right: [Power<V>],
+  new_exponent: fn(Exponent, Exponent) -> Exponent,
+) -> List<Power<V>> {
+  var powers = List<Power<V>>(), i: Size = 0, j: Size = 0
+  powers.reserve(left.size + right.size)
+  while i < left.size or j < right.size {
+    side = if j == right.size {
+      :before
+    } else if i == left.size {
+      :after
+    } else {
+      position(left[i].variable, right[j].variable)
+    }
+
+    variable = if side is :after { right[j].variable } else { left[i].variable }
+    exponent = new_exponent(
+      if side is :after { 0 } else { left[i].exponent },
+      if side is :before { 0 } else { right[j].exponent },
+    )
+
+    if exponent > 0 { powers.push(Power { variable, exponent }) }
+    if side is not :after { i += 1 }
+    if side is not :before { j += 1 }
+  }
+
+  powers
+}
+
+Monomial<V: Variable + Shown> is Shown {
+  fn text(self) -> Text {
+    if @powers.is_empty() { return "1" }
+    @powers
+      .map(power => if power.exponent == 1 {
+        "{power.variable}"
+      } else {
+        "{power.variable}^{power.exponent}"
+      })
+      .join("*")
+  }
+}

@@ -6,6 +6,7 @@ pub module
 import ./algebra/monomial
 import ./algebra/rational
 import ./algebra/ring
+import ./algebra/term_order
 import ./algebra/variable
 
 pub trait Ring = ring.Ring
@@ -17,3 +18,4 @@ pub type Exponent = monomial.Exponent
 pub type Power<V: Variable> = monomial.Power<V>
 pub type Monomial<V: Variable> = monomial.Monomial<V>
 pub type DegreeOverflow = monomial.DegreeOverflow
+pub type TermOrder<V: Variable> = term_order.TermOrder<V>

@@ -4,7 +4,7 @@ import ./variable { Variable, position }
 
 pub type Exponent = Int where it >= 0
 
-pub data Power<V: Variable> { variable: V, exponent: Exponent }
+pub data Power<V: Variable> { variable: V, exponent: Exponent } where exponent > 0
 
 // Only the variables that occur are stored, in their own order, so equal monomials have equal
 // fields.
@@ -80,26 +80,39 @@ fn combine<V: Variable>(
   var powers = List<Power<V>>(), i: Size = 0, j: Size = 0
   powers.reserve(left.size + right.size)
   while i < left.size or j < right.size {
-    side = if j == right.size {
-      :before
-    } else if i == left.size {
-      :after
-    } else {
-      position(left[i].variable, right[j].variable)
-    }
-
-    variable = if side is :after { right[j].variable } else { left[i].variable }
-    exponent = new_exponent(
-      if side is :after { 0 } else { left[i].exponent },
-      if side is :before { 0 } else { right[j].exponent },
-    )
-
-    if exponent > 0 { powers.push(Power { variable, exponent }) }
-    if side is not :after { i += 1 }
-    if side is not :before { j += 1 }
+    column = next_column(left, right, i, j)
+    exponent = new_exponent(column.left, column.right)
+    if exponent > 0 { powers.push(Power { variable: column.variable, exponent }) }
+    if column.left > 0 { i += 1 }
+    if column.right > 0 { j += 1 }
   }
 
   powers
+}
+
+// A variable with its exponents in two monomials, one of which may be 0.
+internal data Column<V: Variable> { variable: read V, left: Exponent, right: Exponent }
+
+// Returns the earliest variable of left[i..] and right[j..], which mustn't both be empty.
+internal inline fn next_column<V: Variable>(
+  left: [Power<V>],
+  right: [Power<V>],
+  i: Size,
+  j: Size,
+) -> Column<V> {
+  side = if j == right.size {
+    :before
+  } else if i == left.size {
+    :after
+  } else {
+    position(left[i].variable, right[j].variable)
+  }
+
+  match side {
+    :before => Column { variable: left[i].variable, left: left[i].exponent, right: 0 }
+    :same => Column { variable: left[i].variable, left: left[i].exponent, right: right[j].exponent }
+    :after => Column { variable: right[j].variable, left: 0, right: right[j].exponent }
+  }
 }
 
 Monomial<V: Variable + Shown> is Shown {

@@ -1,0 +1,61 @@
+// The ways to decide which term of a polynomial leads.
+
+import ./monomial { Monomial, next_column }
+import ./variable { Variable }
+
+type Kind = lex | graded_lex | graded_reverse_lex
+
+// An order on monomials. Division replaces greater terms with lesser ones, so the order decides
+// what a simplified formula looks like.
+//
+// Each constructor may be given variables to rank first, from the greatest down. The rest follow in
+// their own order. If a variable is listed twice, its first place counts.
+pub type TermOrder<V: Variable> { kind: Kind, ranks: Map<V, Size> }
+
+// Compares the exponents of the greatest variable, then those of the next, and so on. So x > y^5,
+// and a remainder is free of the greater variables wherever it can be.
+pub fn TermOrder.lex(first: [V] = []) -> TermOrder<V> {
+  TermOrder { kind: :lex, ranks: ranks_of(first) }
+}
+
+// The higher degree is greater, and `lex` breaks a tie. So y^5 > x, and x*z > y^2.
+pub fn TermOrder.graded_lex(first: [V] = []) -> TermOrder<V> {
+  TermOrder { kind: :graded_lex, ranks: ranks_of(first) }
+}
+
+// The higher degree is greater, and a tie goes to the monomial with less of the least variable. So
+// y^2 > x*z. This order usually completes a basis soonest, and is the default.
+pub fn TermOrder.graded_reverse_lex(first: [V] = []) -> TermOrder<V> {
+  TermOrder { kind: :graded_reverse_lex, ranks: ranks_of(first) }
+}
+
+fn ranks_of<V: Variable>(variables: [V]) -> Map<V, Size> {
+  var ranks = Map<V, Size>()
+  for variable in variables {
+    if not ranks.has(variable) { ranks[variable] = ranks.size }
+  }
+
+  ranks
+}
+
+// Returns -1, 0 or 1, as a is less than, equal to or greater than b.
+pub fn TermOrder.compare(self, a: Monomial<V>, b: Monomial<V>) -> Int {
+  if @kind is not :lex and a.degree != b.degree { return (a.degree - b.degree).sign() }
+
+  // One variable decides: the greatest whose exponents differ, or in reverse the least.
+  is_reverse = @kind is :graded_reverse_lex
+  var deciding_rank: Size = 0, deciding_difference = 0, i: Size = 0, j: Size = 0
+  while i < a.powers.size or j < b.powers.size {
+    column = next_column(a.powers, b.powers, i, j)
+    if column.left > 0 { i += 1 }
+    if column.right > 0 { j += 1 }
+    if column.left == column.right { continue }
+    rank = @ranks.get(column.variable) else @ranks.size
+    decides = if is_reverse { rank >= deciding_rank } else { rank < deciding_rank }
+    if decides or deciding_difference == 0 {
+      (deciding_rank, deciding_difference) = (rank, column.left - column.right)
+    }
+  }
+
+  if is_reverse { -deciding_difference.sign() } else { deciding_difference.sign() }
+}

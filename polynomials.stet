@@ -4,9 +4,11 @@
 pub module
 
 import ./algebra/monomial
+import ./algebra/polynomial
 import ./algebra/rational
 import ./algebra/ring
 import ./algebra/term_order
+import ./algebra/terms
 import ./algebra/variable
 
 pub trait Ring = ring.Ring
@@ -19,3 +21,6 @@ pub type Power<V: Variable> = monomial.Power<V>
 pub type Monomial<V: Variable> = monomial.Monomial<V>
 pub type DegreeOverflow = monomial.DegreeOverflow
 pub type TermOrder<V: Variable> = term_order.TermOrder<V>
+
+pub type Term<V: Variable, C: Ring> = terms.Term<V, C>
+pub type Polynomial<V: Variable, C: Ring> = polynomial.Polynomial<V, C>

@@ -42,14 +42,20 @@ internal fn from_int<C: Ring>(n: Int) -> C {
   if n < 0 { total.neg() } else { total }
 }
 
-internal fn power<C: Ring>(base: C, exponent: Int) -> C {
+// Raises a number or a polynomial to a power, by repeated squaring.
+internal fn power<T: Copy + Owned, E>(
+  take one: T,
+  base: T,
+  exponent: Int,
+  mul: fn(T, T) -> T fails E,
+) -> T fails E {
   require exponent >= 0
 
-  var product = C.one(), square = copy base, rest = exponent
+  var product = take one, square = copy base, rest = exponent
   while rest > 0 {
-    if rest % 2 == 1 { product = product.mul(square) }
+    if rest % 2 == 1 { product = mul(product, square) }
     rest /= 2
-    if rest > 0 { square = square.mul(square) }
+    if rest > 0 { square = mul(square, square) }
   }
 
   product

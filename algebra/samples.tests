@@ -1,7 +1,10 @@
 // Small values that tests can generate.
 
 import ./monomial { Monomial }
+import ./polynomial { Polynomial }
+import ./ring { Field, Ring }
 import ./term_order { TermOrder }
+import ./terms { Term }
 import ./variable { Variable }
 
 // A variable type such as a caller would bring.
@@ -30,4 +33,33 @@ pub fn order_of(choice: OrderChoice) -> TermOrder<Axis> {
     :graded_lex(first) => TermOrder.graded_lex(first)
     :graded_reverse_lex(first) => TermOrder.graded_reverse_lex(first)
   }
+}
+
+// A coefficient type such as a caller would bring: the whole numbers modulo n. It's only a true
+// field if n is prime.
+pub data Modulo<n> { value: Int }
+
+pub Modulo<n> is Ring, Field {
+  fn zero() -> Modulo<n> { Modulo { value: 0 } }
+  fn one() -> Modulo<n> { Modulo { value: 1 % n } }
+  fn add(self, other: Modulo<n>) -> Modulo<n> { Modulo { value: (@value + other.value) % n } }
+  fn neg(self) -> Modulo<n> { Modulo { value: (n - @value) % n } }
+  fn mul(self, other: Modulo<n>) -> Modulo<n> { Modulo { value: @value * other.value % n } }
+
+  fn div(self, divisor: Modulo<n>) -> Modulo<n>? {
+    if divisor.value == 0 { return none }
+    @mul(ring.power(Modulo<n>.one(), divisor, n - 2, (a, b) => a.mul(b)))
+  }
+}
+
+pub type SmallCoefficient = Int where -4 <= it <= 4
+
+// A polynomial's terms, which may be alike or be zero.
+pub type Recipe = List<(SmallCoefficient, Exponents)> where it.size <= 8
+
+pub fn polynomial_of<C: Ring>(recipe: [(SmallCoefficient, Exponents)]) -> Polynomial<Axis, C> {
+  Polynomial.of(recipe.map(((n, exponents)) => Term {
+    coefficient: ring.from_int<C>(n),
+    monomial: monomial_of(exponents),
+  }))
 }

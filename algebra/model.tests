@@ -1,0 +1,56 @@
+// A slow, plain version of the package for tests to compare it with. It does none of its arithmetic
+// with the package's monomials or polynomials.
+
+import ./polynomial { Polynomial }
+import ./ring { Ring }
+import ./samples { Axis }
+
+// The exponents of x, y and z.
+pub type Row = [Int; 3]
+
+// Each monomial's coefficient, where that isn't zero.
+pub type Table<C: Ring> = Map<Row, C>
+
+// Reads a polynomial, and checks that it's in its one standard form.
+pub fn table_of<C: Ring>(polynomial: Polynomial<Axis, C>) -> Table<C> {
+  var table = Map<Row, C>(), keys = List<Row>()
+  for term in polynomial.terms {
+    var row = [0, 0, 0]
+    for power in term.monomial.powers { row[Int(power.variable)] += power.exponent }
+    expect term.monomial.powers.map(power => power.variable)
+      == Axis.all.filter(axis => row[Int(axis)] > 0)
+    expect term.monomial.degree == row.sum()
+    expect term.coefficient != C.zero() and not table.has(row)
+    table[row] = term.coefficient
+    keys.push([-row.sum(), row[2], row[1]])
+  }
+
+  expect keys.is_sorted()
+  table
+}
+
+pub fn add_term<C: Ring>(edit table: Table<C>, row: Row, coefficient: C) {
+  total = (table.get(row) else C.zero()).add(coefficient)
+  if total == C.zero() { _ = table.swap_remove(row) } else { table[row] = total }
+}
+
+pub fn sum<C: Ring>(a: Table<C>, b: Table<C>) -> Table<C> {
+  var total = copy a
+  for row, coefficient in b { add_term(edit total, row, coefficient) }
+  total
+}
+
+pub fn product<C: Ring>(a: Table<C>, b: Table<C>) -> Table<C> {
+  var total = Map<Row, C>()
+  for left, first in a {
+    for right, second in b {
+      add_term(
+        edit total,
+        [left[0] + right[0], left[1] + right[1], left[2] + right[2]],
+        first.mul(second),
+      )
+    }
+  }
+
+  total
+}

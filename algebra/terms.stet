@@ -1,0 +1,97 @@
+// Adding up terms, which is most of the work of every operation.
+//
+// A run is a sequence of terms in strictly descending order, none of which is zero.
+
+import ./monomial { DegreeOverflow, Monomial }
+import ./ring { Ring }
+import ./term_order { TermOrder }
+import ./variable { Variable }
+
+pub data Term<V: Variable, C: Ring> { coefficient: C, monomial: Monomial<V> }
+
+internal fn Term.neg(self) -> Term<V, C> {
+  Term { coefficient: @coefficient.neg(), monomial: @monomial }
+}
+
+// A sum that's still being added up. It's a stack of runs, and only runs of similar sizes are
+// merged, so adding a few terms to a long sum doesn't pass over all of it.
+internal type Sum<V: Variable, C: Ring> { runs: List<Deque<Term<V, C>>> }
+
+internal fn Sum.new() -> Sum<V, C> { Sum { runs: [] } }
+
+// Every call on one Sum has to be given the same order.
+internal fn Sum.add_run(edit self, take run: Deque<Term<V, C>>, order: TermOrder<V>) {
+  var merged = take run
+  while @runs.last() is some(top) and top.size <= 2 * merged.size {
+    merged = merge(@runs.remove(@runs.size - 1), merged, order)
+  }
+
+  @runs.push(merged)
+}
+
+// Adds a run times a term. Multiplying by a monomial leaves a run in order.
+internal fn Sum.add_multiple(edit self, run: [Term<V, C>], factor: Term<V, C>, order: TermOrder<V>)
+    fails DegreeOverflow {
+  var multiple = Deque<Term<V, C>>()
+  multiple.reserve(run.size)
+  for term in run {
+    // In some rings, such as the numbers modulo 6, a product can be zero though its factors aren't.
+    coefficient = factor.coefficient.mul(term.coefficient)
+    if not coefficient.is_zero() {
+      multiple.push_back(Term { coefficient, monomial: factor.monomial.mul(term.monomial) })
+    }
+  }
+
+  @add_run(multiple, order)
+}
+
+internal fn Sum.into_run(take self, order: TermOrder<V>) -> List<Term<V, C>> {
+  var runs = take @runs, merged = Deque<Term<V, C>>()
+  while runs.pop() is some(run) { merged = merge(run, merged, order) }
+  merged.into_list()
+}
+
+// Makes a run from any terms, by sorting them, adding like ones and dropping zeros.
+internal fn collect<V: Variable, C: Ring>(
+  terms: [Term<V, C>],
+  order: TermOrder<V>,
+) -> List<Term<V, C>> {
+  var sum = Sum<V, C>.new()
+  for term in terms {
+    if not term.coefficient.is_zero() { sum.add_run(Deque.of([term]), order) }
+  }
+
+  sum.into_run(order)
+}
+
+// Returns the sum of two runs.
+internal fn merge<V: Variable, C: Ring>(
+  take left: Deque<Term<V, C>>,
+  take right: Deque<Term<V, C>>,
+  order: TermOrder<V>,
+) -> Deque<Term<V, C>> {
+  if right.is_empty() { return left }
+  var merged = Deque<Term<V, C>>()
+  merged.reserve(left.size + right.size)
+  while not left.is_empty() or not right.is_empty() {
+    comparison = if right.is_empty() {
+      1
+    } else if left.is_empty() {
+      -1
+    } else {
+      order.compare(left[0].monomial, right[0].monomial)
+    }
+
+    if comparison > 0 {
+      merged.push_back(left.remove(0))
+    } else if comparison < 0 {
+      merged.push_back(right.remove(0))
+    } else {
+      var term = left.remove(0)
+      term.coefficient = term.coefficient.add(right.remove(0).coefficient)
+      if not term.coefficient.is_zero() { merged.push_back(term) }
+    }
+  }
+
+  merged
+}

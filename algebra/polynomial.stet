@@ -4,7 +4,7 @@ import ./monomial { DegreeOverflow, Exponent, Monomial }
 import ./ring { Ring }
 import ./term_order { TermOrder }
 import ./terms { Sum, Term, collect, merge }
-import ./variable { Variable }
+import ./variable { Variable, position }
 
 // A sum of terms, with variables of type V and coefficients of type C. The terms are a run in the
 // default order, so equal polynomials have equal fields.
@@ -56,4 +56,65 @@ pub fn Polynomial.mul(self, other: Polynomial<V, C>) -> Polynomial<V, C> fails D
 // Any polynomial to the power 0 is 1, even zero.
 pub fn Polynomial.pow(self, exponent: Exponent) -> Polynomial<V, C> fails DegreeOverflow {
   ring.power(Polynomial<V, C>.from_int(1), self, exponent, (a, b) => a.mul(b))
+}
+
+// Returns the highest degree of any term, or none for the zero polynomial.
+pub fn Polynomial.degree(self) -> Exponent? { @terms.first()?.monomial.degree }
+
+// Returns the variables that occur, in their own order.
+pub fn Polynomial.variables(self) -> List<V> {
+  var variables =
+    Set.of(@terms.flat_map(term => term.monomial.powers.map(power => power.variable))).keys()
+  variables.sort_with((a, b) => position(a, b) is :before)
+  variables
+}
+
+// Returns zero for a monomial that doesn't occur.
+pub fn Polynomial.coefficient(self, monomial: Monomial<V>) -> C {
+  order = default_order<V>()
+  at = @terms.partition_point(term => order.compare(term.monomial, monomial) > 0)
+  if @terms.get(at) is some(term) and term.monomial == monomial {
+    term.coefficient
+  } else {
+    C.zero()
+  }
+}
+
+// Returns the terms from the greatest down.
+pub fn Polynomial.terms_in(self, order: TermOrder<V>) -> List<Term<V, C>> { collect(@terms, order) }
+
+// Returns the greatest term, or none for the zero polynomial.
+pub fn Polynomial.leading_term(self, order: TermOrder<V>) -> Term<V, C>? {
+  @terms_in(order).first()
+}
+
+// Writes the terms from the greatest down, as in x^2 - 3/2*x*y + 1.
+pub fn Polynomial.text_in<V: Variable + Shown, C: Ring + Shown>(self, order: TermOrder<V>) -> Text {
+  var text = ""
+  for term in @terms_in(order) {
+    written = term_text(term)
+    if text.is_empty() {
+      text = written
+    } else if written.strip_prefix("-") is some(unsigned) {
+      text.add(" - {unsigned}")
+    } else {
+      text.add(" + {written}")
+    }
+  }
+
+  if @is_zero() { "0" } else { text }
+}
+
+Polynomial<V: Variable + Shown, C: Ring + Shown> is Shown {
+  fn text(self) -> Text { @text_in(default_order()) }
+}
+
+fn term_text<V: Variable + Shown, C: Ring + Shown>(term: Term<V, C>) -> Text {
+  // A coefficient such as 1 + 2i needs parentheses to be read as one factor.
+  written = "{term.coefficient}"
+  is_compound = written.trim_prefix("-").bytes.any(byte => byte is ' ' | '+' | '-')
+  factor = if is_compound { "({written})" } else { written }
+  if term.monomial.degree == 0 { return factor }
+  if term.coefficient == C.one() { return "{term.monomial}" }
+  if factor == "-1" { "-{term.monomial}" } else { "{factor}*{term.monomial}" }
 }

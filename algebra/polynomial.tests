@@ -1,7 +1,7 @@
 import big { Integer }
 import ./model { table_of }
 import ./rational { Rational }
-import ./samples { Axis, Modulo, Recipe, polynomial_of }
+import ./samples { Axis, Modulo, Recipe, monomial_of, polynomial_of, read }
 
 fn check_arithmetic<C: Ring>(first: Recipe, second: Recipe) {
   (a, b) = (polynomial_of<C>(first), polynomial_of<C>(second))
@@ -39,4 +39,62 @@ test "the largest degree can be reached, and the next is refused" {
   expect largest.terms[0].monomial.degree == Int.max_value()
   expect largest.mul(x) fails DegreeOverflow {}
   expect largest.pow(2) fails DegreeOverflow {}
+}
+
+expect "{read("y + x").pow(3)}" == "x^3 + 3*x^2*y + 3*x*y^2 + y^3"
+expect "{read("1 - x*y - 3/2*x^2 - z")}" == "-3/2*x^2 - x*y - z + 1"
+expect "{read("x - x")}" == "0" and "{read("-1")}" == "-1"
+expect read("x + y^2").text_in(TermOrder.lex()) == "x + y^2"
+expect read("x + y^2").text_in(TermOrder.graded_lex()) == "y^2 + x"
+
+expect read("x*y^2 + z").degree() == 3 and read("7").degree() == 0 and read("0").degree() is none
+expect read("z^2 + x*z + 1").variables() == ["x", "z"]
+expect read("2*x + y^2").leading_term(TermOrder.lex())?.coefficient == Rational(2)
+expect read("0").leading_term(TermOrder.lex()) is none
+
+test "each monomial's coefficient is found" (recipe: Recipe) {
+  polynomial = polynomial_of<Rational>(recipe)
+  table = table_of(polynomial)
+  for n in 0..64 {
+    row = [n % 4, n / 4 % 4, n / 16]
+    expect polynomial.coefficient(monomial_of(row)) == (table.get(row) else Rational(0))
+  }
+}
+
+test "what's printed reads back" (recipe: Recipe) {
+  printed = "{polynomial_of<Rational>(recipe)}"
+  expect "{read(printed)}" == printed
+  expect read(printed).terms.map(term => term.coefficient)
+    == polynomial_of<Rational>(recipe).terms.map(term => term.coefficient)
+}
+
+data Gaussian { real: Int, imaginary: Int }
+
+Gaussian is Ring {
+  fn zero() -> Gaussian { Gaussian { real: 0, imaginary: 0 } }
+  fn one() -> Gaussian { Gaussian { real: 1, imaginary: 0 } }
+  fn neg(self) -> Gaussian { Gaussian { real: -@real, imaginary: -@imaginary } }
+
+  fn add(self, other: Gaussian) -> Gaussian {
+    Gaussian { real: @real + other.real, imaginary: @imaginary + other.imaginary }
+  }
+
+  fn mul(self, other: Gaussian) -> Gaussian {
+    Gaussian {
+      real: @real * other.real - @imaginary * other.imaginary,
+      imaginary: @real * other.imaginary + @imaginary * other.real,
+    }
+  }
+}
+
+Gaussian is Shown {
+  fn text(self) -> Text {
+    if @imaginary == 0 { "{@real}" } else { "{@real}+{@imaginary}i" }
+  }
+}
+
+test "a coefficient that's a sum keeps its own sign, in parentheses" {
+  x = Polynomial<Axis, Gaussian>.variable(:x)
+  root = Polynomial<Axis, Gaussian>.constant(Gaussian { real: -1, imaginary: 2 })
+  expect "{x.pow(2).add(root.mul(x)).add(root)}" == "x^2 + (-1+2i)*x + (-1+2i)"
 }

@@ -5,20 +5,20 @@ import big { Integer }
 // Coefficients that can be added and multiplied. The arithmetic has to be exact and obey the usual
 // laws, including a * b == b * a, and equal values have to be `==`. So floats won't do.
 pub trait Ring: Equal + Copy + Owned {
-  zero() -> Self
-  one() -> Self
-  add(self, other: Self) -> Self
-  neg(self) -> Self
-  mul(self, other: Self) -> Self
+  zero() -> Self uses nothing
+  one() -> Self uses nothing
+  add(self, other: Self) -> Self uses nothing
+  neg(self) -> Self uses nothing
+  mul(self, other: Self) -> Self uses nothing
 
   // A type only needs to replace this if it has a faster way.
-  is_zero(self) -> Bool { self == Self.zero() }
+  is_zero(self) -> Bool uses nothing { self == Self.zero() }
 }
 
 // Coefficients that can also be divided, which division and Gröbner bases need.
 pub trait Field: Ring {
   // Returns none exactly when the divisor is zero.
-  div(self, divisor: Self) -> Self?
+  div(self, divisor: Self) -> Self? uses nothing
 }
 
 Integer is Ring {

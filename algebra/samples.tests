@@ -2,6 +2,7 @@
 
 import ./monomial { Monomial }
 import ./polynomial { Polynomial }
+import ./rational { Rational }
 import ./ring { Field, Ring }
 import ./term_order { TermOrder }
 import ./terms { Term }
@@ -63,3 +64,29 @@ pub fn polynomial_of<C: Ring>(recipe: [(SmallCoefficient, Exponents)]) -> Polyno
     monomial: monomial_of(exponents),
   }))
 }
+
+pub type Formula = Polynomial<Text, Rational>
+
+// Reads a polynomial that's written as the package prints one.
+pub fn read(text: Str) -> Formula {
+  var terms = List<Term<Text, Rational>>()
+  for written in text.replace(" - ", " + -").split_text(" + ") {
+    var coefficient = Rational(if written.starts_with("-") { -1 } else { 1 })
+    var monomial = Monomial<Text>.one()
+    for factor in written.trim_prefix("-").split('*') {
+      if factor[0].is_digit() {
+        (numerator, denominator) = factor.cut('/')
+        coefficient = coefficient.mul(Rational(number(numerator), number(denominator else "1")))
+      } else {
+        (variable, exponent) = factor.cut('^')
+        monomial = monomial.mul(Monomial<Text>(variable, number(exponent else "1")))
+      }
+    }
+
+    terms.push(Term { coefficient, monomial })
+  }
+
+  Polynomial.of(terms)
+}
+
+fn number(text: Str) -> Int { text.to_int() else panic("a test has a mistyped number") }

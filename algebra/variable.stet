@@ -4,7 +4,7 @@ pub trait Variable: Key + Copy + Owned {
   // Puts the variables in a row, as `<` does numbers: of two different variables exactly one comes
   // before the other, and if a is before b and b is before c, then a is before c. Earlier variables
   // are printed first, and are the greater ones in a term order.
-  comes_before(self, other: Self) -> Bool
+  comes_before(self, other: Self) -> Bool uses nothing
 }
 
 Text is Variable {

@@ -1,6 +1,6 @@
 // Polynomials, and their arithmetic.
 
-import ./monomial { DegreeOverflow, Exponent, Monomial }
+import ./monomial { DegreeOverflow, Exponent, Monomial, Power }
 import ./ring { Ring }
 import ./term_order { TermOrder }
 import ./terms { Sum, Term, collect, merge }
@@ -56,6 +56,58 @@ pub fn Polynomial.mul(self, other: Polynomial<V, C>) -> Polynomial<V, C> fails D
 // Any polynomial to the power 0 is 1, even zero.
 pub fn Polynomial.pow(self, exponent: Exponent) -> Polynomial<V, C> fails DegreeOverflow {
   ring.power(Polynomial<V, C>.from_int(1), self, exponent, (a, b) => a.mul(b))
+}
+
+pub fn Polynomial.derivative(self, variable: V) -> Polynomial<V, C> {
+  once = Monomial<V>(variable)
+  Polynomial.of(@terms.filter_map(term => {
+    monomial = try term.monomial.div(once)
+    exponent = ring.from_int<C>(term.monomial.exponent(variable))
+    Term { coefficient: term.coefficient.mul(exponent), monomial }
+  }))
+}
+
+// Replaces the listed variables all at once, so x and y can be swapped. The others stay as they
+// are.
+pub fn Polynomial.substitute(self, replacements: Map<V, Polynomial<V, C>>) -> Polynomial<V, C>
+    fails DegreeOverflow {
+  order = default_order<V>()
+  var sum = Sum<V, C>.new(), replaced_powers = Map<Power<V>, Polynomial<V, C>>()
+  for term in @terms {
+    var kept = Monomial<V>.one(), replaced = Polynomial<V, C>.constant(C.one())
+    for power in term.monomial.powers {
+      if replacements.get(power.variable) is some(replacement) {
+        replaced = replaced.mul(
+          replaced_powers.get_or_insert_by(power, () => replacement.pow(power.exponent))
+        )
+      } else {
+        kept = kept.mul(Monomial(power.variable, power.exponent))
+      }
+    }
+
+    sum.add_multiple(replaced.terms, Term { coefficient: term.coefficient, monomial: kept }, order)
+  }
+
+  Polynomial { terms: sum.into_run(order) }
+}
+
+// Returns the value at a point. If value_of fails, as it might for an unknown variable, so does
+// this.
+pub fn Polynomial.evaluate<V: Variable, C: Ring, E>(self, value_of: fn(V) -> C fails E) -> C
+    fails E {
+  var total = C.zero()
+  for term in @terms {
+    var product = copy term.coefficient
+    for power in term.monomial.powers {
+      product = product.mul(
+        ring.power(C.one(), value_of(power.variable), power.exponent, (a, b) => a.mul(b))
+      )
+    }
+
+    total = total.add(product)
+  }
+
+  total
 }
 
 // Returns the highest degree of any term, or none for the zero polynomial.

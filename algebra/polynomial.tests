@@ -68,6 +68,65 @@ test "what's printed reads back" (recipe: Recipe) {
     == polynomial_of<Rational>(recipe).terms.map(term => term.coefficient)
 }
 
+expect read("x^3*y + 2*x + y^2 + 7").derivative("x") == read("3*x^2*y + 2")
+expect read("x^3*y + 2*x").derivative("z").is_zero()
+
+fn check_derivative<C: Ring>(recipe: Recipe, axis: Axis) {
+  polynomial = polynomial_of<C>(recipe)
+  var expected = Map<model.Row, C>()
+  for row, coefficient in table_of(polynomial) {
+    var lowered = copy row
+    lowered[Int(axis)] -= 1
+    for _ in 0..row[Int(axis)] { model.add_term(edit expected, lowered, coefficient) }
+  }
+
+  expect table_of(polynomial.derivative(axis)) == expected
+}
+
+test "a derivative matches the model, even where 1 + 1 is 0" (recipe: Recipe, axis: Axis) {
+  check_derivative<Rational>(recipe, axis)
+  check_derivative<Modulo<2>>(recipe, axis)
+}
+
+fn substituted(text: Str, replacements: [(Str, Str)]) -> Text {
+  "{read(text).substitute(Map.of(replacements, ((name, value)) => ("{name}", read(value))))}"
+}
+
+expect substituted("x^2*y + z", [("x", "y"), ("y", "x")]) == "x*y^2 + z"
+expect substituted("x^2*z - y", [("x", "x + 1"), ("w", "5")]) == "x^2*z + 2*x*z - y + z"
+expect substituted("x*y + 3", [("x", "0")]) == "3"
+expect substituted("x^9223372036854775807", [("x", "y^2")]) fails DegreeOverflow {}
+
+expect read("x^2*y - 1/2").evaluate(name => Rational(if name == "x" { 3 } else { 2 }))
+  == Rational(35, 2)
+
+data Unknown { name: Text }
+
+expect read("x + y")
+  .evaluate(name => if name == "x" { Rational(1) } else { fail Unknown { name } }) fails Unknown {
+    name: "y",
+  }
+
+test "substituting and then evaluating is evaluating at the replacements' values" (
+  recipe: Recipe,
+  for_x: Recipe,
+  for_z: Recipe,
+  point: [u8; 3],
+) {
+  polynomial = polynomial_of<Modulo<101>>(recipe)
+  replacements = Map.of_pairs([
+    (Axis.x, polynomial_of<Modulo<101>>(for_x)),
+    (Axis.z, polynomial_of<Modulo<101>>(for_z)),
+  ])
+  values = point.map(n => ring.from_int<Modulo<101>>(n))
+  moved = Axis.all.map(
+    axis => replacements.get(axis)?.evaluate(each => values[Int(each)]) else values[Int(axis)]
+  )
+  result = polynomial.substitute(replacements)
+  _ = table_of(result)
+  expect result.evaluate(axis => values[Int(axis)]) == polynomial.evaluate(axis => moved[Int(axis)])
+}
+
 data Gaussian { real: Int, imaginary: Int }
 
 Gaussian is Ring {

@@ -24,3 +24,4 @@ pub type TermOrder<V: Variable> = term_order.TermOrder<V>
 
 pub type Term<V: Variable, C: Ring> = terms.Term<V, C>
 pub type Polynomial<V: Variable, C: Ring> = polynomial.Polynomial<V, C>
+pub type Division<V: Variable, C: Ring> = polynomial.Division<V, C>

@@ -3,7 +3,7 @@
 
 import ./polynomial { Polynomial }
 import ./ring { Ring }
-import ./samples { Axis }
+import ./samples { Axis, OrderChoice }
 
 // The exponents of x, y and z.
 pub type Row = [Int; 3]
@@ -53,4 +53,29 @@ pub fn product<C: Ring>(a: Table<C>, b: Table<C>) -> Table<C> {
   }
 
   total
+}
+
+// The textbook definition of each order, as a list of numbers to compare from the left.
+pub fn sort_key(choice: OrderChoice, exponents: Row) -> List<Int> {
+  var ranked = List<Axis>()
+  match choice {
+    :lex(first) | :graded_lex(first) | :graded_reverse_lex(first) => {
+      for axis in first + [Axis.x, Axis.y, Axis.z] { _ = ranked.push_unique(axis) }
+    }
+  }
+
+  row = ranked.map(axis => exponents[Int(axis)])
+  match choice {
+    :lex(_) => row
+    :graded_lex(_) => [row.sum(), row[0], row[1], row[2]]
+    :graded_reverse_lex(_) => [row.sum(), -row[2], -row[1], -row[0]]
+  }
+}
+
+pub fn leading_row<C: Ring>(table: Table<C>, order: OrderChoice) -> Row? {
+  table.keys().max_by(row => sort_key(order, row))
+}
+
+pub fn divides(divisor: Row, multiple: Row) -> Bool {
+  every at in 0..3 { divisor[at] <= multiple[at] }
 }

@@ -1,7 +1,8 @@
 // Polynomials, and their arithmetic.
 
 import ./monomial { DegreeOverflow, Exponent, Monomial, Power }
-import ./ring { Ring }
+import ./reduction { Reduction }
+import ./ring { Field, Ring }
 import ./term_order { TermOrder }
 import ./terms { Sum, Term, collect, merge }
 import ./variable { Variable, position }
@@ -108,6 +109,31 @@ pub fn Polynomial.evaluate<V: Variable, C: Ring, E>(self, value_of: fn(V) -> C f
   }
 
   total
+}
+
+pub data Division<V: Variable, C: Ring> {
+  quotients: List<Polynomial<V, C>>,
+  remainder: Polynomial<V, C>,
+}
+
+// Finds a quotient for each divisor, and a remainder with no term that a divisor's leading term
+// divides. Where several divisors would do, the first is used. One that's zero gets the quotient
+// zero.
+//
+// The remainder can depend on the order of the divisors, so use a Basis to compare formulas.
+pub fn Polynomial.divide<V: Variable, C: Field>(
+  self,
+  divisors: [Polynomial<V, C>],
+  order: TermOrder<V> = TermOrder.graded_reverse_lex(),
+) -> Division<V, C> fails DegreeOverflow {
+  runs = divisors.map(divisor => Frozen.of(divisor.terms_in(order)))
+  var quotients = List.filled(divisors.size, List<Term<V, C>>())
+  var reduction = Reduction.of(@terms_in(order), order)
+  while reduction.step(runs, order) is some(step) { quotients[step.divisor].push(step.factor) }
+  Division {
+    quotients: quotients.map(quotient => Polynomial.of(quotient)),
+    remainder: Polynomial.of(reduction.into_run(order)),
+  }
 }
 
 // Returns the highest degree of any term, or none for the zero polynomial.

@@ -1,3 +1,4 @@
+import ./model
 import ./samples { Axis, Exponents, OrderChoice, monomial_of, order_of }
 
 // The monomials are the ones that Cox, Little and O'Shea sort in Ideals, Varieties, and Algorithms.
@@ -13,27 +14,10 @@ expect descending(TermOrder.graded_lex()) == "x^2*z^2 x*y^2*z x^3 z^2"
 expect descending(TermOrder.graded_reverse_lex()) == "x*y^2*z x^2*z^2 x^3 z^2"
 expect descending(TermOrder.lex([Axis.z])) == "x^2*z^2 z^2 x*y^2*z x^3"
 
-// The textbook definitions, as a list of numbers to compare from the left.
-fn sort_key(choice: OrderChoice, exponents: Exponents) -> List<Int> {
-  var ranked = List<Axis>()
-  match choice {
-    :lex(first) | :graded_lex(first) | :graded_reverse_lex(first) => {
-      for axis in first + [Axis.x, Axis.y, Axis.z] { _ = ranked.push_unique(axis) }
-    }
-  }
-
-  row = ranked.map(axis => Int(exponents[Int(axis)]))
-  match choice {
-    :lex(_) => row
-    :graded_lex(_) => [row.sum(), row[0], row[1], row[2]]
-    :graded_reverse_lex(_) => [row.sum(), -row[2], -row[1], -row[0]]
-  }
-}
-
 test "each order matches its definition on every small pair" (choice: OrderChoice) {
   order = order_of(choice)
-  rows: List<Exponents> = List.filled_by(27, n => [n % 3, n / 3 % 3, n / 9])
-  samples = rows.map(row => (monomial_of(row), sort_key(choice, row)))
+  rows: List<model.Row> = List.filled_by(27, n => [n % 3, n / 3 % 3, n / 9])
+  samples = rows.map(row => (monomial_of(row), model.sort_key(choice, row)))
   for (a, a_key) in samples {
     for (b, b_key) in samples {
       expect order.compare(a, b) == if a_key < b_key { -1 } else if a_key == b_key { 0 } else { 1 }

@@ -45,6 +45,36 @@ internal fn Sum.add_multiple(edit self, run: [Term<V, C>], factor: Term<V, C>, o
   @add_run(multiple, order)
 }
 
+// Removes the greatest term of the sum, or returns none if the sum is zero.
+internal fn Sum.pop_leading(edit self, order: TermOrder<V>) -> Term<V, C>? {
+  loop {
+    at = try @leading_run(order)
+    var leading = @runs[at].remove(0)
+    for edit run in @runs {
+      if run.first() is some(first) and first.monomial == leading.monomial {
+        leading.coefficient = leading.coefficient.add(run.remove(0).coefficient)
+      }
+    }
+
+    if not leading.coefficient.is_zero() { return leading }
+  }
+}
+
+// Finds the run whose first term is greatest.
+fn Sum.leading_run(self, order: TermOrder<V>) -> Size? {
+  var best: Size? = none
+  for at, run in @runs {
+    first = run.first() else continue
+    if best is some(leader) and order.compare(@runs[leader][0].monomial, first.monomial) >= 0 {
+      continue
+    }
+
+    best = at
+  }
+
+  best
+}
+
 internal fn Sum.into_run(take self, order: TermOrder<V>) -> List<Term<V, C>> {
   var runs = take @runs, merged = Deque<Term<V, C>>()
   while runs.pop() is some(run) { merged = merge(run, merged, order) }

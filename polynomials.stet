@@ -3,6 +3,7 @@
 
 pub module
 
+import ./algebra/basis
 import ./algebra/monomial
 import ./algebra/polynomial
 import ./algebra/rational
@@ -25,3 +26,6 @@ pub type TermOrder<V: Variable> = term_order.TermOrder<V>
 pub type Term<V: Variable, C: Ring> = terms.Term<V, C>
 pub type Polynomial<V: Variable, C: Ring> = polynomial.Polynomial<V, C>
 pub type Division<V: Variable, C: Ring> = polynomial.Division<V, C>
+
+pub type Budget = basis.Budget
+pub type Basis<V: Variable, C: Field> = basis.Basis<V, C>

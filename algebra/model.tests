@@ -2,7 +2,7 @@
 // with the package's monomials or polynomials.
 
 import ./polynomial { Polynomial }
-import ./ring { Ring }
+import ./ring { Field, Ring }
 import ./samples { Axis, OrderChoice }
 
 // The exponents of x, y and z.
@@ -78,4 +78,52 @@ pub fn leading_row<C: Ring>(table: Table<C>, order: OrderChoice) -> Row? {
 
 pub fn divides(divisor: Row, multiple: Row) -> Bool {
   every at in 0..3 { divisor[at] <= multiple[at] }
+}
+
+// Returns the multiple of a divisor that has the given leading term.
+fn raised<C: Field>(divisor: Table<C>, row: Row, coefficient: C, order: OrderChoice) -> Table<C> {
+  lead = leading_row(divisor, order) else panic("a divisor isn't zero")
+  factor = coefficient.div(divisor[lead]) else panic("a table has no zeros")
+  product(divisor, Map.of_pairs([([row[0] - lead[0], row[1] - lead[1], row[2] - lead[2]], factor)]))
+}
+
+pub fn remainder<C: Field>(
+  dividend: Table<C>,
+  divisors: [Table<C>],
+  order: OrderChoice,
+) -> Table<C> {
+  leads = divisors.filter_map(divisor => leading_row(divisor, order))
+  var rest = copy dividend, settled = Map<Row, C>()
+  while leading_row(rest, order) is some(row) {
+    if leads.find_where(lead => divides(lead, row)) is some(at) {
+      rest = sum(rest, raised(divisors[at], row, rest[row].neg(), order))
+    } else {
+      settled[row] = rest[row]
+      _ = rest.swap_remove(row)
+    }
+  }
+
+  settled
+}
+
+pub fn s_polynomial<C: Field>(a: Table<C>, b: Table<C>, order: OrderChoice) -> Table<C> {
+  [first, second] =
+    [a, b].filter_map(each => leading_row(each, order)) else panic("neither is zero")
+  lcm = [max(first[0], second[0]), max(first[1], second[1]), max(first[2], second[2])]
+  sum(raised(a, lcm, C.one(), order), raised(b, lcm, C.one().neg(), order))
+}
+
+// Buchberger's algorithm as he first gave it, which tries every pair and never drops a divisor.
+pub fn groebner_basis<C: Field>(equations: [Table<C>], order: OrderChoice) -> List<Table<C>> {
+  var basis = equations.filter(equation => not equation.is_empty()), next = 0
+  while next < basis.size {
+    for earlier in 0..next {
+      rest = remainder(s_polynomial(basis[earlier], basis[next], order), basis, order)
+      if not rest.is_empty() { basis.push(rest) }
+    }
+
+    next += 1
+  }
+
+  basis
 }

@@ -1,5 +1,6 @@
 // Small values that tests can generate.
 
+import random
 import ./monomial { Monomial }
 import ./polynomial { Polynomial }
 import ./rational { Rational }
@@ -63,6 +64,30 @@ pub fn polynomial_of<C: Ring>(recipe: [(SmallCoefficient, Exponents)]) -> Polyno
     coefficient: ring.from_int<C>(n),
     monomial: monomial_of(exponents),
   }))
+}
+
+// Makes up a few sparse equations. Most generated lists of recipes would have a zero or a constant
+// among them, and leave a basis little to do.
+pub fn equations_of<C: Ring>(seed: u64, max_degree: Int) -> List<Polynomial<Axis, C>> {
+  var rng = random.new(seed), equations = List<Polynomial<Axis, C>>()
+  for _ in 0..2 + rng.below(2) {
+    var terms = List<Term<Axis, C>>()
+    for _ in 0..2 + rng.below(2) {
+      var exponents = [0, 0, 0]
+      for _ in 0..max_degree {
+        if rng.below(4) > 0 { exponents[rng.below(3)] += 1 }
+      }
+
+      terms.push(Term {
+        coefficient: ring.from_int<C>(rng.below(9) - 4),
+        monomial: monomial_of(exponents),
+      })
+    }
+
+    equations.push(Polynomial.of(terms))
+  }
+
+  equations
 }
 
 pub type Formula = Polynomial<Text, Rational>

@@ -1,0 +1,85 @@
+import ./basis { Basis }
+import ./model { table_of }
+import ./rational { Rational }
+import ./samples { Axis, Modulo, OrderChoice, equations_of, order_of, read }
+
+const plenty = 1_000_000
+
+fn completed(equations: [Str], order: TermOrder<Text>) -> List<Text> {
+  basis = Basis(equations.map(equation => read(equation)), plenty, order)
+  expect basis.is_complete()
+  basis.divisors().map(divisor => divisor.text_in(order))
+}
+
+// These three have their answers in Cox, Little and O'Shea.
+expect completed(["x^3 - 2*x*y", "x^2*y - 2*y^2 + x"], TermOrder.graded_lex())
+  == ["y^2 - 1/2*x", "x*y", "x^2"]
+
+expect completed(["x^2 + y^2 + z^2 - 1", "x^2 + z^2 - y", "x - z"], TermOrder.lex())
+  == ["z^4 + 1/2*z^2 - 1/4", "y - 2*z^2", "x - z"]
+
+expect completed(["x^2 + y + z - 1", "x + y^2 + z - 1", "x + y + z^2 - 1"], TermOrder.lex()) == [
+  "z^6 - 4*z^4 + 4*z^3 - z^2",
+  "y*z^2 + 1/2*z^4 - 1/2*z^2",
+  "y^2 - y - z^2 + z",
+  "x + y + z^2 - 1",
+]
+
+expect completed([], TermOrder.lex()) == []
+expect completed(["0", "2*x - 2", "x - 1", "0"], TermOrder.lex()) == ["x - 1"]
+expect completed(["x*y - 1", "x^2"], TermOrder.lex()) == ["1"]
+expect completed(["x - t^2", "y - t^3"], TermOrder.lex())[0] == "x^3 - y^2"
+expect completed(["x - y^9223372036854775807", "x^2"], TermOrder.lex()) fails DegreeOverflow {}
+
+fn check_basis<C: Field>(seed: u64, max_degree: Int, order: OrderChoice) {
+  equations = equations_of<C>(seed, max_degree)
+  basis = Basis(equations, plenty, order_of(order))
+  expect basis.is_complete()
+  divisors = basis.divisors().map(divisor => table_of(divisor))
+  leads = divisors.filter_map(divisor => model.leading_row(divisor, order))
+
+  // It says no less than the equations, and no more.
+  tables = equations.map(equation => table_of(equation))
+  expect tables.all(equation => model.remainder(equation, divisors, order).is_empty())
+  plain = model.groebner_basis(tables, order)
+  expect divisors.all(divisor => model.remainder(divisor, plain, order).is_empty())
+
+  // It passes Buchberger's test on every pair, and is reduced.
+  expect leads.size == divisors.size and leads.map(lead => model.sort_key(order, lead)).is_sorted()
+  for i, divisor in divisors {
+    expect divisor[leads[i]] == C.one()
+    for j, other in divisors {
+      if i == j { continue }
+      expect model.remainder(model.s_polynomial(divisor, other, order), divisors, order).is_empty()
+      expect not divisor.any((row, _) => model.divides(leads[j], row))
+    }
+  }
+}
+
+test "a completed basis is the reduced Gröbner basis of its equations" (
+  seed: u64,
+  order: OrderChoice,
+) {
+  check_basis<Rational>(seed, 2, order)
+  check_basis<Modulo<7>>(seed, 3, order)
+}
+
+test "many small budgets reach the same basis as one large one" (seed: u64, order: OrderChoice) {
+  equations = equations_of<Modulo<7>>(seed, 4)
+  expected = Basis(equations, plenty, order_of(order)).divisors()
+  for budget in [1, 7] {
+    var basis = Basis(equations, 0, order_of(order))
+    while not basis.is_complete() { basis = basis.continued(budget) }
+    expect basis.divisors() == expected and basis.continued(budget).divisors() == expected
+  }
+}
+
+test "the budget stops even a single long division" {
+  expect not Basis([read("x - 2"), read("x^1000000000000 - 1")], 100).is_complete()
+}
+
+test "a failure leaves the earlier basis as it was" {
+  basis = Basis([read("x - y^9223372036854775807"), read("x^2")], 1, TermOrder.lex())
+  for _ in 0..2 { expect basis.continued(plenty) fails DegreeOverflow {} }
+  expect not basis.is_complete()
+}

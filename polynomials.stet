@@ -29,3 +29,5 @@ pub type Division<V: Variable, C: Ring> = polynomial.Division<V, C>
 
 pub type Budget = basis.Budget
 pub type Basis<V: Variable, C: Field> = basis.Basis<V, C>
+pub type Verdict = basis.Verdict
+pub type CutShort = basis.CutShort

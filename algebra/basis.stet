@@ -1,8 +1,9 @@
 // Gröbner bases, and arithmetic modulo a set of equations.
 
 import ./completion { Completion }
-import ./monomial { DegreeOverflow }
+import ./monomial { DegreeOverflow, Exponent }
 import ./polynomial { Polynomial }
+import ./reduction { Reduction }
 import ./ring { Field }
 import ./term_order { TermOrder }
 import ./variable { Variable }
@@ -39,4 +40,68 @@ pub fn Basis.is_complete(self) -> Bool { @completion.is_done() }
 // they're the reduced Gröbner basis, which is the same for all equivalent equations in one order.
 pub fn Basis.divisors(self) -> List<Polynomial<V, C>> {
   @completion.divisors.map(divisor => Polynomial.of(divisor))
+}
+
+pub type Verdict =
+  // The formulas differ by a combination of the equations.
+  | same
+  // They don't.
+  | different
+  // The basis was cut short, and what it has isn't enough to tell.
+  | unknown
+
+// Says whether two formulas agree, given the equations.
+pub fn Basis.compare(self, a: Polynomial<V, C>, b: Polynomial<V, C>) -> Verdict
+    fails DegreeOverflow {
+  if @reduce_partly(a.sub(b)).is_zero() { return :same }
+  if @is_complete() { :different } else { :unknown }
+}
+
+// The budget ran out before the basis was complete, so it has no standard remainders to give.
+pub data CutShort {}
+
+CutShort is Shown {
+  fn text(self) -> Text { "the budget ran out before the basis was complete" }
+}
+
+// Returns a formula's standard remainder, so two formulas agree exactly when their results are
+// `==`. That's only so for a complete basis, and any other fails.
+pub fn Basis.reduce(self, formula: Polynomial<V, C>) -> Polynomial<V, C>
+    fails CutShort | DegreeOverflow {
+  if not @is_complete() { fail CutShort {} }
+  @reduce_partly(formula)
+}
+
+// Simplifies a formula with the divisors that have been found so far. The result agrees with the
+// formula, but two results that aren't `==` may still agree with each other, so ask `compare`.
+pub fn Basis.reduce_partly(self, formula: Polynomial<V, C>) -> Polynomial<V, C>
+    fails DegreeOverflow {
+  order = @completion.order
+  var reduction = Reduction.of(formula.terms_in(order), order)
+  while reduction.step(@completion.divisors, order) is not none {}
+  Polynomial.of(reduction.into_run(order))
+}
+
+// Arithmetic modulo the equations. Each of these returns a standard remainder, as `reduce` does.
+
+pub fn Basis.add(self, a: Polynomial<V, C>, b: Polynomial<V, C>) -> Polynomial<V, C>
+    fails CutShort | DegreeOverflow {
+  @reduce(a.add(b))
+}
+
+pub fn Basis.sub(self, a: Polynomial<V, C>, b: Polynomial<V, C>) -> Polynomial<V, C>
+    fails CutShort | DegreeOverflow {
+  @reduce(a.sub(b))
+}
+
+pub fn Basis.mul(self, a: Polynomial<V, C>, b: Polynomial<V, C>) -> Polynomial<V, C>
+    fails CutShort | DegreeOverflow {
+  @reduce(@reduce(a).mul(@reduce(b)))
+}
+
+// This reduces after each product, so it can reach powers that are far too large to expand.
+pub fn Basis.pow(self, base: Polynomial<V, C>, exponent: Exponent) -> Polynomial<V, C>
+    fails CutShort | DegreeOverflow {
+  one = @reduce(Polynomial.from_int(1))
+  ring.power(one, @reduce(base), exponent, (a, b) => @reduce(a.mul(b)))
 }

@@ -63,10 +63,8 @@ internal fn Completion.advance(edit self, budget: Int) fails DegreeOverflow {
 
 fn Completion.add_divisor(edit self, take added: Divisor<V, C>) fails DegreeOverflow {
   lead = added[0].monomial
-  for divisor in @divisors {
-    @pairs.push(Pair { first: divisor, second: added, lcm: divisor[0].monomial.lcm(lead) })
-  }
-
+  @pairs.retain(pair => not pair.is_bridged_by(lead))
+  @pairs.append(needed_pairs(@divisors, added))
   @pairs.sort_with((a, b) => @order.compare(a.lcm, b.lcm) > 0)
 
   // A divisor that the new one supersedes isn't lost, since their pair brings back what's left of
@@ -74,6 +72,44 @@ fn Completion.add_divisor(edit self, take added: Divisor<V, C>) fails DegreeOver
   @divisors.retain(divisor => not lead.divides(divisor[0].monomial))
   at = @divisors.partition_point(divisor => @order.compare(divisor[0].monomial, lead) < 0)
   @divisors.insert(at, added)
+}
+
+// Most pairs would reduce to zero. These are Gebauer and Möller's rules for leaving those out.
+
+// A pair isn't needed once both its divisors have a smaller pair with a third.
+fn Pair.is_bridged_by(self, lead: Monomial<V>) -> Bool fails DegreeOverflow {
+  lead.divides(@lcm)
+    and @first[0].monomial.lcm(lead) != @lcm
+    and @second[0].monomial.lcm(lead) != @lcm
+}
+
+// Nor is a pair whose leading monomials share no variable.
+fn Pair.is_coprime(self) -> Bool {
+  @lcm.degree - @first[0].monomial.degree == @second[0].monomial.degree
+}
+
+// Nor is a new pair whose lcm is a multiple of another new pair's. Of those with equal lcms one is
+// kept, unless any of them is coprime.
+fn needed_pairs<V: Variable, C: Field>(
+  divisors: [Divisor<V, C>],
+  added: Divisor<V, C>,
+) -> List<Pair<V, C>> fails DegreeOverflow {
+  pairs = divisors.map(divisor => Pair {
+    first: divisor,
+    second: added,
+    lcm: divisor[0].monomial.lcm(added[0].monomial),
+  })
+
+  var needed = List<Pair<V, C>>()
+  for pair in pairs {
+    if pair.is_coprime() or needed.any(other => other.lcm == pair.lcm) { continue }
+    is_covered = pairs.any(
+      other => other.lcm.divides(pair.lcm) and (other.lcm != pair.lcm or other.is_coprime())
+    )
+    if not is_covered { needed.push(pair) }
+  }
+
+  needed
 }
 
 data Reduced<V: Variable, C: Field> { run: List<Term<V, C>>, is_finished: Bool }

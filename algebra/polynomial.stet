@@ -47,10 +47,15 @@ pub fn Polynomial.sub(self, other: Polynomial<V, C>) -> Polynomial<V, C> { @add(
 
 pub fn Polynomial.mul(self, other: Polynomial<V, C>) -> Polynomial<V, C> fails DegreeOverflow {
   // A few long runs are quicker to merge than many short ones.
-  if other.terms.size > @terms.size { return other.mul(self) }
+  (short, long) = if @terms.size < other.terms.size {
+    (@terms[..], other.terms[..])
+  } else {
+    (other.terms[..], @terms[..])
+  }
+
   order = default_order<V>()
   var product = Sum<V, C>.new()
-  for factor in other.terms { product.add_multiple(@terms, factor, order) }
+  for factor in short { product.add_multiple(long, factor, order) }
   Polynomial { terms: product.into_run(order) }
 }
 

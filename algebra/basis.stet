@@ -36,8 +36,8 @@ pub fn Basis.continued(take self, budget: Budget) -> Basis<V, C> fails DegreeOve
 // Returns false if the budget cut the basis short.
 pub fn Basis.is_complete(self) -> Bool { @completion.is_done() }
 
-// Returns the divisors that have been found, with the least leading term first. Once complete,
-// they're the reduced Gröbner basis, which is the same for all equivalent equations in one order.
+// Returns the divisors that have been found. Once complete, they're the reduced Gröbner basis with
+// the least leading term first, which is the same for all equivalent equations in one order.
 pub fn Basis.divisors(self) -> List<Polynomial<V, C>> {
   @completion.divisors.map(divisor => Polynomial.of(divisor))
 }

@@ -131,7 +131,7 @@ pub fn Polynomial.divide<V: Variable, C: Field>(
   divisors: [Polynomial<V, C>],
   order: TermOrder<V> = TermOrder.graded_reverse_lex(),
 ) -> Division<V, C> fails DegreeOverflow {
-  runs = divisors.map(divisor => Frozen.of(divisor.terms_in(order)))
+  runs = divisors.map(divisor => divisor.terms_in(order))
   var quotients = List.filled(divisors.size, List<Term<V, C>>())
   var reduction = Reduction.of(@terms_in(order), order)
   while reduction.step(runs, order) is some(step) { quotients[step.divisor].push(step.factor) }

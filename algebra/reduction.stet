@@ -3,28 +3,25 @@
 import ./monomial { DegreeOverflow }
 import ./ring { Field }
 import ./term_order { TermOrder }
-import ./terms { Sum, Term }
+import ./terms { Run, Sum, Term }
 import ./variable { Variable }
-
-// A run, which is shared since a basis and its pairs refer to the same ones.
-internal type Divisor<V: Variable, C: Field> = Frozen<List<Term<V, C>>>
 
 // What's left of a dividend. No divisor applies to the settled terms, and they're all greater than
 // the rest.
-internal type Reduction<V: Variable, C: Field> { settled: List<Term<V, C>>, rest: Sum<V, C> }
+internal type Reduction<V: Variable, C: Field> { settled: Run<V, C>, rest: Sum<V, C> }
 
 // Says that `factor` times the divisor at this index was subtracted.
 internal data Step<V: Variable, C: Field> { divisor: Size, factor: Term<V, C> }
 
-// The dividend is a run. It, the divisors and every later call have to use the same order.
-internal fn Reduction.of(take dividend: List<Term<V, C>>, order: TermOrder<V>) -> Reduction<V, C> {
+// The dividend, the divisors and every later call have to use the same order.
+internal fn Reduction.of(take dividend: Run<V, C>, order: TermOrder<V>) -> Reduction<V, C> {
   var rest = Sum<V, C>.new()
   rest.add_run(Deque.of(dividend), order)
   Reduction { settled: [], rest }
 }
 
 // Cancels the greatest term that a divisor applies to, or returns none if there isn't one.
-internal fn Reduction.step(edit self, divisors: [Divisor<V, C>], order: TermOrder<V>) -> Step<V, C>?
+internal fn Reduction.step(edit self, divisors: [Run<V, C>], order: TermOrder<V>) -> Step<V, C>?
     fails DegreeOverflow {
   while @rest.pop_leading(order) is some(term) {
     if find_step(term, divisors) is some(step) {
@@ -40,12 +37,12 @@ internal fn Reduction.step(edit self, divisors: [Divisor<V, C>], order: TermOrde
 }
 
 // Returns what's left, which is the remainder once `step` has returned none.
-internal fn Reduction.into_run(take self, order: TermOrder<V>) -> List<Term<V, C>> {
+internal fn Reduction.into_run(take self, order: TermOrder<V>) -> Run<V, C> {
   Reduction { settled, rest } = take self
   settled + rest.into_run(order)
 }
 
-fn find_step<V: Variable, C: Field>(term: Term<V, C>, divisors: [Divisor<V, C>]) -> Step<V, C>? {
+fn find_step<V: Variable, C: Field>(term: Term<V, C>, divisors: [Run<V, C>]) -> Step<V, C>? {
   for at, divisor in divisors {
     leading = divisor.first() else continue
     monomial = term.monomial.div(leading.monomial) else continue

@@ -1,6 +1,4 @@
 // Adding up terms, which is most of the work of every operation.
-//
-// A run is a sequence of terms in strictly descending order, none of which is zero.
 
 import ./monomial { DegreeOverflow, Monomial }
 import ./ring { Ring }
@@ -8,6 +6,9 @@ import ./term_order { TermOrder }
 import ./variable { Variable }
 
 pub data Term<V: Variable, C: Ring> { coefficient: C, monomial: Monomial<V> }
+
+// Terms in strictly descending order, none of which is zero.
+internal type Run<V: Variable, C: Ring> = List<Term<V, C>>
 
 internal fn Term.neg(self) -> Term<V, C> {
   Term { coefficient: @coefficient.neg(), monomial: @monomial }
@@ -75,17 +76,14 @@ fn Sum.leading_run(self, order: TermOrder<V>) -> Size? {
   best
 }
 
-internal fn Sum.into_run(take self, order: TermOrder<V>) -> List<Term<V, C>> {
+internal fn Sum.into_run(take self, order: TermOrder<V>) -> Run<V, C> {
   var runs = take @runs, merged = Deque<Term<V, C>>()
   while runs.pop() is some(run) { merged = merge(run, merged, order) }
   merged.into_list()
 }
 
 // Makes a run from any terms, by sorting them, adding like ones and dropping zeros.
-internal fn collect<V: Variable, C: Ring>(
-  terms: [Term<V, C>],
-  order: TermOrder<V>,
-) -> List<Term<V, C>> {
+internal fn collect<V: Variable, C: Ring>(terms: [Term<V, C>], order: TermOrder<V>) -> Run<V, C> {
   var sum = Sum<V, C>.new()
   for term in terms {
     if not term.coefficient.is_zero() { sum.add_run(Deque.of([term]), order) }

@@ -1,6 +1,7 @@
 // Exact fractions of any size, the coefficients that most callers want.
 
 import big { Integer }
+import ./fraction { Fraction, equal_ratios, negated_ratio, product_of_ratios, ratio, sum_of_ratios }
 import ./ring { Field, Ring }
 
 // A fraction in lowest terms, so that equal fractions have equal fields.
@@ -12,35 +13,72 @@ Rational is Equal
 // Makes a fraction from small numbers, as in Rational(3) or Rational(-1, 2).
 pub fn Rational.new(numerator: Int, denominator: Int = 1) -> Rational {
   require denominator != 0
+  claim result.is_ratio_of(numerator, denominator)
 
   in_lowest_terms(Integer.from_int(numerator), Integer.from_int(denominator))
 }
 
 // Makes a fraction from numbers of any size, or returns none if the denominator is zero.
 pub fn Rational.of(numerator: Integer, denominator: Integer) -> Rational? {
+  claim (result is none) == (denominator.value() == 0)
+  claim if result is some(found) { found.is_ratio_of(numerator.value(), denominator.value()) }
+
   if denominator.is_zero() { none } else { in_lowest_terms(numerator, denominator) }
 }
 
+spec fn Rational.top(self) -> Int { @numerator.value() }
+
+spec fn Rational.bottom(self) -> Int {
+  claim result > 0
+
+  @denominator.value()
+}
+
+spec fn Rational.is_ratio_of(self, top: Int, bottom: Int) -> Bool {
+  @top() * bottom == top * @bottom()
+}
+
 pub Rational is Ring, Field {
+  spec fn number(self) -> Fraction { ratio(@top(), @bottom()) }
+
   fn zero() -> Rational { Rational(0) }
   fn one() -> Rational { Rational(1) }
-  fn is_zero(self) -> Bool { @numerator.is_zero() }
+
+  fn is_zero(self) -> Bool {
+    proof if @top() == 0 { equal_ratios(0, @bottom(), 0, 1) }
+    @numerator.is_zero()
+  }
 
   fn add(self, other: Rational) -> Rational {
+    proof sum_of_ratios(@top(), @bottom(), other.top(), other.bottom())
     numerator = @numerator.mul(other.denominator).add(other.numerator.mul(@denominator))
     in_lowest_terms(numerator, @denominator.mul(other.denominator))
   }
 
   fn neg(self) -> Rational {
+    proof negated_ratio(@top(), @bottom())
     Rational { numerator: @numerator.neg(), denominator: @denominator }
   }
 
   fn mul(self, other: Rational) -> Rational {
+    proof product_of_ratios(@top(), @bottom(), other.top(), other.bottom())
     in_lowest_terms(@numerator.mul(other.numerator), @denominator.mul(other.denominator))
   }
 
   fn div(self, divisor: Rational) -> Rational? {
-    Rational.of(@numerator.mul(divisor.denominator), @denominator.mul(divisor.numerator))
+    quotient =
+      try Rational.of(@numerator.mul(divisor.denominator), @denominator.mul(divisor.numerator))
+    proof {
+      product_of_ratios(quotient.top(), quotient.bottom(), divisor.top(), divisor.bottom())
+      equal_ratios(
+        quotient.top() * divisor.top(),
+        quotient.bottom() * divisor.bottom(),
+        @top(),
+        @bottom(),
+      )
+    }
+
+    quotient
   }
 }
 
@@ -52,6 +90,12 @@ Rational is Shown {
 
 fn in_lowest_terms(take numerator: Integer, take denominator: Integer) -> Rational {
   require not denominator.is_zero()
+  spec top = old numerator.value()
+  spec bottom = old denominator.value()
+  claim result.is_ratio_of(top, bottom)
+  claim if bottom > 0 { result.number() == ratio(top, bottom) } by {
+    equal_ratios(result.top(), result.bottom(), top, bottom)
+  }
 
   // The factor has the denominator's sign, which leaves the new denominator positive.
   gcd = numerator.magnitude.gcd(denominator.magnitude)
@@ -64,6 +108,8 @@ fn in_lowest_terms(take numerator: Integer, take denominator: Integer) -> Ration
 }
 
 fn without_factor(number: Integer, factor: Integer) -> Integer {
+  claim result.value() * factor.value() == number.value()
+
   division = number.div_rem_truncated(factor) else panic("a common factor is never zero")
   if not division.remainder.is_zero() { panic("a common factor divides exactly") }
   division.quotient

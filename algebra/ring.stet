@@ -1,33 +1,63 @@
 // What the package asks of a coefficient type.
 
 import big { Integer }
+import ./fraction { Fraction, negated_ratio, product_of_wholes, sum_of_ratios, whole }
 
 // Coefficients that can be added and multiplied. The arithmetic has to be exact and obey the usual
 // laws, including a * b == b * a, and equal values have to be `==`. So floats won't do.
 pub trait Ring: Equal + Copy + Owned {
   zero() -> Self uses nothing
   one() -> Self uses nothing
+
   add(self, other: Self) -> Self uses nothing
+    claim result.number() == @number().plus(other.number())
+
   neg(self) -> Self uses nothing
+    claim result.number() == whole(-1).times(@number())
+
   mul(self, other: Self) -> Self uses nothing
+    claim result.number() == @number().times(other.number())
 
   // A type only needs to replace this if it has a faster way.
-  is_zero(self) -> Bool uses nothing { self == Self.zero() }
+  is_zero(self) -> Bool uses nothing {
+    claim if result { @number() == whole(0) }
+
+    self == Self.zero()
+  }
+
+  // The fraction that a value stands for, which only the package's proofs use. Leave it out of your
+  // own type: with this default the claims above hold whatever it does, and say nothing about it.
+  spec number(self) -> Fraction { whole(0) }
 }
 
 // Coefficients that can also be divided, which division and Gröbner bases need.
 pub trait Field: Ring {
   // Returns none exactly when the divisor is zero.
   div(self, divisor: Self) -> Self? uses nothing
+    claim if result is some(quotient) { quotient.number().times(divisor.number()) == @number() }
 }
 
 Integer is Ring {
   fn zero() -> Integer { Integer.from_int(0) }
   fn one() -> Integer { Integer.from_int(1) }
-  fn add(self, other: Integer) -> Integer { Integer.add(self, other) }
-  fn neg(self) -> Integer { Integer.neg(self) }
-  fn mul(self, other: Integer) -> Integer { Integer.mul(self, other) }
+
+  fn add(self, other: Integer) -> Integer {
+    proof sum_of_ratios(@value(), 1, other.value(), 1)
+    Integer.add(self, other)
+  }
+
+  fn neg(self) -> Integer {
+    proof negated_ratio(@value(), 1)
+    Integer.neg(self)
+  }
+
+  fn mul(self, other: Integer) -> Integer {
+    proof product_of_wholes(@value(), other.value())
+    Integer.mul(self, other)
+  }
+
   fn is_zero(self) -> Bool { Integer.is_zero(self) }
+  spec fn number(self) -> Fraction { whole(@value()) }
 }
 
 // Returns the sum of n ones, which is how any ring sees a whole number.

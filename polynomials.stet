@@ -4,6 +4,7 @@
 pub module
 
 import ./algebra/basis
+import ./algebra/fraction
 import ./algebra/monomial
 import ./algebra/polynomial
 import ./algebra/rational
@@ -31,3 +32,6 @@ pub type Budget = basis.Budget
 pub type Basis<V: Variable, C: Field> = basis.Basis<V, C>
 pub type Verdict = basis.Verdict
 pub type CutShort = basis.CutShort
+
+// Only claims use this.
+pub type Fraction = fraction.Fraction

@@ -31,6 +31,10 @@ pub spec fn Fraction.times(self, other: Fraction) -> Fraction {
   ratio(@top * other.top, @bottom * other.bottom)
 }
 
+pub spec fn Fraction.to_the(self, exponent: Int) -> Fraction {
+  if exponent <= 0 { whole(1) } else { @to_the(exponent - 1).times(self) }
+}
+
 // This rebuilds the number from its continued fraction, which doesn't depend on how it was written.
 spec fn lowest_terms(top: Int, bottom: Int) -> (Int, Int) {
   opaque
@@ -63,6 +67,8 @@ proof fn ratio_keeps_value(top: Int, bottom: Int) {
   require bottom > 0
   claim ratio(top, bottom).top * bottom == top * ratio(top, bottom).bottom
 }
+
+proof fn is_a_ratio(a: Fraction) { claim a == ratio(a.top, a.bottom) }
 
 pub proof fn equal_ratios(a: Int, b: Int, c: Int, d: Int) {
   require b > 0, d > 0, a * d == c * b
@@ -107,16 +113,104 @@ pub proof fn product_of_wholes(a: Int, b: Int) {
   product_of_ratios(a, 1, b, 1)
 }
 
-// The laws of arithmetic, which the prover applies by itself.
+// The laws of 0 and 1, which the prover applies by itself.
 
 proof fn zero_sums(a: Fraction) {
   about a.plus(whole(0))
-  claim a.plus(whole(0)) == a
+  about whole(0).plus(a)
+  claim a.plus(whole(0)) == a and whole(0).plus(a) == a
 }
 
 proof fn zero_products(a: Fraction) {
   about a.times(whole(0))
-  claim a.times(whole(0)) == whole(0)
+  about whole(0).times(a)
+  claim a.times(whole(0)) == whole(0) and whole(0).times(a) == whole(0)
 
+  products_commute(a, whole(0))
   equal_ratios(0, a.bottom * whole(0).bottom, 0, 1)
+}
+
+proof fn one_products(a: Fraction) {
+  about a.times(whole(1))
+  about whole(1).times(a)
+  claim a.times(whole(1)) == a and whole(1).times(a) == a
+
+  is_a_ratio(a)
+  products_commute(a, whole(1))
+  product_of_ratios(a.top, a.bottom, 1, 1)
+}
+
+// The other laws have to be cited, since together they'd give the prover too much to try.
+
+pub proof fn opposites_cancel(a: Fraction) {
+  claim a.plus(whole(-1).times(a)) == whole(0)
+
+  is_a_ratio(a)
+  negated_ratio(a.top, a.bottom)
+  sum_of_ratios(a.top, a.bottom, -a.top, a.bottom)
+  equal_ratios(a.top * a.bottom + -a.top * a.bottom, a.bottom * a.bottom, 0, 1)
+}
+
+pub proof fn products_distribute(a: Fraction, b: Fraction, c: Fraction) {
+  claim a.times(b.plus(c)) == a.times(b).plus(a.times(c))
+
+  is_a_ratio(a)
+  (top, bottom) = (b.top * c.bottom + c.top * b.bottom, b.bottom * c.bottom)
+  product_of_ratios(a.top, a.bottom, top, bottom)
+  (p, q, r, s) = (a.top * b.top, a.bottom * b.bottom, a.top * c.top, a.bottom * c.bottom)
+  sum_of_ratios(p, q, r, s)
+  equal_ratios(a.top * top, a.bottom * bottom, p * s + r * q, q * s)
+}
+
+pub proof fn sums_regroup(a: Fraction, b: Fraction, c: Fraction) {
+  claim a.plus(b).plus(c) == a.plus(b.plus(c))
+
+  is_a_ratio(a)
+  is_a_ratio(c)
+  sum_of_ratios(a.top * b.bottom + b.top * a.bottom, a.bottom * b.bottom, c.top, c.bottom)
+  sum_of_ratios(a.top, a.bottom, b.top * c.bottom + c.top * b.bottom, b.bottom * c.bottom)
+}
+
+pub proof fn products_regroup(a: Fraction, b: Fraction, c: Fraction) {
+  claim a.times(b).times(c) == a.times(b.times(c))
+
+  is_a_ratio(a)
+  is_a_ratio(c)
+  product_of_ratios(a.top * b.top, a.bottom * b.bottom, c.top, c.bottom)
+  product_of_ratios(a.top, a.bottom, b.top * c.top, b.bottom * c.bottom)
+}
+
+pub proof fn sums_commute(a: Fraction, b: Fraction) { claim a.plus(b) == b.plus(a) }
+
+pub proof fn products_commute(a: Fraction, b: Fraction) { claim a.times(b) == b.times(a) }
+
+pub proof fn sums_interchange(a: Fraction, b: Fraction, c: Fraction, d: Fraction) {
+  claim a.plus(b).plus(c.plus(d)) == a.plus(c).plus(b.plus(d))
+
+  sums_regroup(a, b, c.plus(d))
+  sums_regroup(b, c, d)
+  sums_commute(b, c)
+  sums_regroup(c, b, d)
+  sums_regroup(a, c, b.plus(d))
+}
+
+pub proof fn products_interchange(a: Fraction, b: Fraction, c: Fraction, d: Fraction) {
+  claim a.times(b).times(c.times(d)) == a.times(c).times(b.times(d))
+
+  products_regroup(a, b, c.times(d))
+  products_regroup(b, c, d)
+  products_commute(b, c)
+  products_regroup(c, b, d)
+  products_regroup(a, c, b.times(d))
+}
+
+pub proof fn exponents_add(base: Fraction, m: Int, n: Int) {
+  require m >= 0, n >= 0
+  decreases n
+  claim base.to_the(m + n) == base.to_the(m).times(base.to_the(n))
+
+  if n > 0 {
+    exponents_add(base, m, n - 1)
+    products_regroup(base.to_the(m), base.to_the(n - 1), base)
+  }
 }

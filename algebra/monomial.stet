@@ -1,5 +1,8 @@
 // Products of variables, such as x^2*y.
 
+part proofs/monomial
+
+import ./fraction { Fraction, exponents_add, products_interchange, whole }
 import ./variable { Variable, position }
 
 pub type Exponent = Int where it >= 0
@@ -36,17 +39,22 @@ pub fn Monomial.exponent(self, variable: V) -> Exponent {
 }
 
 pub fn Monomial.mul(self, other: Monomial<V>) -> Monomial<V> fails DegreeOverflow {
+  claim if succeeds {
+    every point: Point<V> { result.at(point) == @at(point).times(other.at(point)) }
+  }
+
   degree = @degree.checked_add(other.degree) else fail DegreeOverflow {}
-  Monomial { powers: combine(@powers, other.powers, (a, b) => a + b), degree }
+  Monomial { powers: combine(@powers, other.powers, :product), degree }
 }
 
 // Returns none unless the divisor divides this monomial.
 pub fn Monomial.div(self, divisor: Monomial<V>) -> Monomial<V>? {
-  if not divisor.divides(self) { return none }
-  Monomial {
-    powers: combine(@powers, divisor.powers, (a, b) => a - b),
-    degree: @degree - divisor.degree,
+  claim if result is some(quotient) {
+    every point: Point<V> { quotient.at(point).times(divisor.at(point)) == @at(point) }
   }
+
+  if not divisor.divides(self) { return none }
+  Monomial { powers: combine(@powers, divisor.powers, :quotient), degree: @degree - divisor.degree }
 }
 
 pub fn Monomial.divides(self, multiple: Monomial<V>) -> Bool {
@@ -62,7 +70,7 @@ pub fn Monomial.divides(self, multiple: Monomial<V>) -> Bool {
 
 // Returns the least common multiple.
 pub fn Monomial.lcm(self, other: Monomial<V>) -> Monomial<V> fails DegreeOverflow {
-  powers = combine(@powers, other.powers, (a, b) => max(a, b))
+  powers = combine(@powers, other.powers, :lcm)
   var degree: Exponent = 0
   for power in powers {
     degree = degree.checked_add(power.exponent) else fail DegreeOverflow {}
@@ -71,20 +79,42 @@ pub fn Monomial.lcm(self, other: Monomial<V>) -> Monomial<V> fails DegreeOverflo
   Monomial { powers, degree }
 }
 
+type Operation = product | quotient | lcm
+
+table new_exponent(operation: Operation, left: Exponent, right: Exponent) -> Exponent {
+  :product  | _ | _ => left + right
+  :quotient | _ | _ => left - right
+  :lcm      | _ | _ => max(left, right)
+}
+
 // Gives each variable of either list a new exponent, made from its two old ones.
 fn combine<V: Variable>(
   left: [Power<V>],
   right: [Power<V>],
-  new_exponent: fn(Exponent, Exponent) -> Exponent,
+  operation: Operation,
 ) -> List<Power<V>> {
+  claim combines(operation, left, right, result)
+
   var powers = List<Power<V>>(), i: Size = 0, j: Size = 0
   powers.reserve(left.size + right.size)
   while i < left.size or j < right.size {
+    invariant i <= left.size
+      and j <= right.size
+      and combines(operation, left[..i], right[..j], powers)
+
+    spec before = (left[..i], right[..j], powers)
     column = next_column(left, right, i, j)
-    exponent = new_exponent(column.left, column.right)
+    exponent = new_exponent(operation, column.left, column.right)
     if exponent > 0 { powers.push(Power { variable: column.variable, exponent }) }
     if column.left > 0 { i += 1 }
     if column.right > 0 { j += 1 }
+    proof column_combines(
+      operation,
+      before,
+      (left[..i], right[..j], powers),
+      column.variable,
+      (column.left, column.right, exponent),
+    )
   }
 
   powers
@@ -126,4 +156,18 @@ Monomial<V: Variable + Shown> is Shown {
       })
       .join("*")
   }
+}
+
+// A value for each variable. Those that it leaves out are 0.
+pub type Point<V: Variable> = SpecMap<V, Fraction>
+
+pub spec fn Monomial.at(self, point: Point<V>) -> Fraction { product_at(@powers, point) }
+
+spec fn product_at<V: Variable>(powers: [Power<V>], point: Point<V>) -> Fraction {
+  last = powers.last() else return whole(1)
+  product_at(powers[..powers.size - 1], point).times(power_at(last.variable, last.exponent, point))
+}
+
+spec fn power_at<V: Variable>(variable: V, exponent: Int, point: Point<V>) -> Fraction {
+  (point.get(variable) else whole(0)).to_the(exponent)
 }

@@ -184,6 +184,15 @@ pub proof fn sums_commute(a: Fraction, b: Fraction) { claim a.plus(b) == b.plus(
 
 pub proof fn products_commute(a: Fraction, b: Fraction) { claim a.times(b) == b.times(a) }
 
+pub proof fn factors_add(a: Fraction, b: Fraction, c: Fraction) {
+  claim a.plus(b).times(c) == a.times(c).plus(b.times(c))
+
+  products_distribute(c, a, b)
+  products_commute(c, a)
+  products_commute(c, b)
+  products_commute(c, a.plus(b))
+}
+
 pub proof fn sums_interchange(a: Fraction, b: Fraction, c: Fraction, d: Fraction) {
   claim a.plus(b).plus(c.plus(d)) == a.plus(c).plus(b.plus(d))
 

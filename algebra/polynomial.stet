@@ -1,10 +1,11 @@
 // Polynomials, and their arithmetic.
 
-import ./monomial { DegreeOverflow, Exponent, Monomial, Power }
+import ./fraction { Fraction, whole }
+import ./monomial { DegreeOverflow, Exponent, Monomial, Point, Power }
 import ./reduction { Reduction }
 import ./ring { Field, Ring }
 import ./term_order { TermOrder }
-import ./terms { Sum, Term, collect, merge }
+import ./terms { Sum, Term, collect, merge, total }
 import ./variable { Variable, position }
 
 // A sum of terms, with variables of type V and coefficients of type C. The terms are a run in the
@@ -13,10 +14,15 @@ pub type Polynomial<V: Variable, C: Ring> { pub readonly terms: List<Term<V, C>>
 
 Polynomial is Equal
 
+// The polynomial's value at a point, which is how the claims say what it means.
+pub spec fn Polynomial.at(self, point: Point<V>) -> Fraction { total(@terms, point) }
+
 fn default_order<V: Variable>() -> TermOrder<V> { TermOrder.graded_reverse_lex() }
 
 // Returns the sum of the terms, which may be in any order, be alike or be zero.
 pub fn Polynomial.of(terms: [Term<V, C>]) -> Polynomial<V, C> {
+  claim every point: Point<V> { result.at(point) == total(terms, point) }
+
   Polynomial { terms: collect(terms, default_order()) }
 }
 
@@ -36,16 +42,33 @@ pub fn Polynomial.variable(take variable: V) -> Polynomial<V, C> {
 pub fn Polynomial.is_zero(self) -> Bool { @terms.is_empty() }
 
 pub fn Polynomial.add(self, other: Polynomial<V, C>) -> Polynomial<V, C> {
+  claim every point: Point<V> { result.at(point) == @at(point).plus(other.at(point)) }
+
+  proof terms.totals_add(@terms, other.terms)
   Polynomial { terms: merge(Deque.of(@terms), Deque.of(other.terms), default_order()).into_list() }
 }
 
 pub fn Polynomial.neg(self) -> Polynomial<V, C> {
+  claim every point: Point<V> { result.at(point) == whole(-1).times(@at(point)) } by {
+    terms.negated_total(@terms, result.terms, point)
+  }
+
   Polynomial { terms: @terms.map(term => term.neg()) }
 }
 
-pub fn Polynomial.sub(self, other: Polynomial<V, C>) -> Polynomial<V, C> { @add(other.neg()) }
+pub fn Polynomial.sub(self, other: Polynomial<V, C>) -> Polynomial<V, C> {
+  claim every point: Point<V> {
+    result.at(point) == @at(point).plus(whole(-1).times(other.at(point)))
+  }
+
+  @add(other.neg())
+}
 
 pub fn Polynomial.mul(self, other: Polynomial<V, C>) -> Polynomial<V, C> fails DegreeOverflow {
+  claim if succeeds {
+    every point: Point<V> { result.at(point) == @at(point).times(other.at(point)) }
+  }
+
   // A few long runs are quicker to merge than many short ones.
   (short, long) = if @terms.size < other.terms.size {
     (@terms[..], other.terms[..])
@@ -55,7 +78,20 @@ pub fn Polynomial.mul(self, other: Polynomial<V, C>) -> Polynomial<V, C> fails D
 
   order = default_order<V>()
   var product = Sum<V, C>.new()
-  for factor in short { product.add_multiple(long, factor, order) }
+  for at, factor in short {
+    invariant terms.is_product(product.terms(), short[..at], long)
+
+    spec before = product.terms()
+    product.add_multiple(long, factor, order)
+    proof terms.product_grows(before, product.terms(), short[..at + 1], long)
+  }
+
+  prove every point: Point<V> {
+    @at(point).times(other.at(point)) == other.at(point).times(@at(point))
+  } by {
+    fraction.products_commute(@at(point), other.at(point))
+  }
+
   Polynomial { terms: product.into_run(order) }
 }
 

@@ -40,12 +40,18 @@ fn ranks_of<V: Variable>(variables: [V]) -> Map<V, Size> {
 
 // Returns -1, 0 or 1, as a is less than, equal to or greater than b.
 pub fn TermOrder.compare(self, a: Monomial<V>, b: Monomial<V>) -> Int {
+  // Different monomials never tie.
+  claim if result == 0 { a.powers == b.powers }
+
   if @kind is not :lex and a.degree != b.degree { return (a.degree - b.degree).sign() }
 
   // One variable decides: the greatest whose exponents differ, or in reverse the least.
   is_reverse = @kind is :graded_reverse_lex
   var deciding_rank: Size = 0, deciding_difference = 0, i: Size = 0, j: Size = 0
   while i < a.powers.size or j < b.powers.size {
+    invariant i <= a.powers.size and j <= b.powers.size
+    invariant if deciding_difference == 0 { a.powers[..i] == b.powers[..j] }
+
     column = next_column(a.powers, b.powers, i, j)
     if column.left > 0 { i += 1 }
     if column.right > 0 { j += 1 }

@@ -193,6 +193,14 @@ pub proof fn factors_add(a: Fraction, b: Fraction, c: Fraction) {
   products_commute(c, a.plus(b))
 }
 
+pub proof fn sums_swap(a: Fraction, b: Fraction, c: Fraction) {
+  claim a.plus(b).plus(c) == a.plus(c).plus(b)
+
+  sums_regroup(a, b, c)
+  sums_commute(b, c)
+  sums_regroup(a, c, b)
+}
+
 pub proof fn sums_interchange(a: Fraction, b: Fraction, c: Fraction, d: Fraction) {
   claim a.plus(b).plus(c.plus(d)) == a.plus(c).plus(b.plus(d))
 

@@ -1,8 +1,10 @@
 // Polynomials, and their arithmetic.
 
+part proofs/polynomial
+
 import ./fraction { Fraction, whole }
 import ./monomial { DegreeOverflow, Exponent, Monomial, Point, Power }
-import ./reduction { Reduction }
+import ./reduction { Reduction, combination }
 import ./ring { Field, Ring }
 import ./term_order { TermOrder }
 import ./terms { Sum, Term, collect, merge, total }
@@ -167,14 +169,50 @@ pub fn Polynomial.divide<V: Variable, C: Field>(
   divisors: [Polynomial<V, C>],
   order: TermOrder<V> = TermOrder.graded_reverse_lex(),
 ) -> Division<V, C> fails DegreeOverflow {
+  // The quotients times their divisors, plus the remainder, are the dividend.
+  claim if succeeds {
+    result.quotients.size == divisors.size and every point: Point<V> {
+      sum_of_products(result.quotients, divisors, point).plus(result.remainder.at(point))
+        == @at(point)
+    }
+  }
+
   runs = divisors.map(divisor => divisor.terms_in(order))
   var quotients = List.filled(divisors.size, List<Term<V, C>>())
-  var reduction = Reduction.of(@terms_in(order), order)
-  while reduction.step(runs, order) is some(step) { quotients[step.divisor].push(step.factor) }
-  Division {
-    quotients: quotients.map(quotient => Polynomial.of(quotient)),
-    remainder: Polynomial.of(reduction.into_run(order)),
+  var rest = Reduction.of(@terms_in(order), order)
+  proof reduction.nothing_combines(quotients, runs)
+  loop {
+    invariant reduction.rebuilds(quotients, runs, rest.terms(), @terms)
+
+    spec before = (quotients, rest.terms())
+    step = rest.step(runs, order) else break
+    spec taken = step
+    quotients[step.divisor].push(step.factor)
+    proof reduction.step_rebuilds(before, (quotients, rest.terms()), taken, runs, @terms)
   }
+
+  division = Division {
+    quotients: quotients.map(quotient => Polynomial.of(quotient)),
+    remainder: Polynomial.of(rest.into_run(order)),
+  }
+
+  prove every point: Point<V> {
+    sum_of_products(division.quotients, divisors, point) == combination(quotients, runs, point)
+  } by {
+    same_combination(division.quotients, divisors, quotients, runs, point)
+  }
+
+  division
+}
+
+spec fn sum_of_products<V: Variable, C: Ring>(
+  a: [Polynomial<V, C>],
+  b: [Polynomial<V, C>],
+  point: Point<V>,
+) -> Fraction {
+  if a.is_empty() or b.is_empty() { return whole(0) }
+  (i, j) = (a.size - 1, b.size - 1)
+  sum_of_products(a[..i], b[..j], point).plus(a[i].at(point).times(b[j].at(point)))
 }
 
 // Returns the highest degree of any term, or none for the zero polynomial.

@@ -79,17 +79,34 @@ internal fn Sum.add_multiple(edit self, run: [Term<V, C>], factor: Term<V, C>, o
 
 // Removes the greatest term of the sum, or returns none if the sum is zero.
 internal fn Sum.pop_leading(edit self, order: TermOrder<V>) -> Term<V, C>? {
+  claim agree(if result is some(term) { [term] + @terms() } else { @terms() }, (old self).terms())
+
   loop {
-    at = try @leading_run(order)
-    var leading = @runs[at].remove(0)
-    for edit run in @runs {
-      if run.first() is some(first) and first.monomial == leading.monomial {
-        leading.coefficient = leading.coefficient.add(run.remove(0).coefficient)
+    invariant agree(@terms(), (old self).terms())
+
+    var leading = @take_first(try @leading_run(order))
+    for at in 0..@runs.size {
+      invariant agree([leading] + @terms(), (old self).terms())
+
+      if @runs[at].first() is some(first) and first.monomial == leading.monomial {
+        spec (earlier, rest) = (leading, @terms())
+        like = @take_first(at)
+        leading.coefficient = leading.coefficient.add(like.coefficient)
+        proof agree_within([earlier], [like] + @terms(), rest, [])
+        proof heads_merge([], [earlier], [like] + @terms(), leading)
       }
     }
 
     if not leading.coefficient.is_zero() { return leading }
+    proof zero_adds_nothing([], leading, @terms())
   }
+}
+
+fn Sum.take_first(edit self, at: Size) -> Term<V, C> {
+  claim agree([result] + @terms(), (old self).terms()) by { first_moves_out(old @runs, @runs, at) }
+  claim @runs.size == old @runs.size and identical(result, (old @runs)[at][0])
+
+  @runs[at].remove(0)
 }
 
 // Finds the run whose first term is greatest.

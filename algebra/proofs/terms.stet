@@ -14,7 +14,15 @@ spec fn joined<V: Variable, C: Ring>(runs: [Deque<Term<V, C>>]) -> [Term<V, C>] 
   joined(runs[..runs.size - 1]) + last.items()
 }
 
-proof fn total_of_join<V: Variable, C: Ring>(a: [Term<V, C>], b: [Term<V, C>], point: Point<V>) {
+internal proof fn total_of_one<V: Variable, C: Ring>(term: Term<V, C>, point: Point<V>) {
+  claim total([term], point) == term.at(point)
+}
+
+internal proof fn total_of_join<V: Variable, C: Ring>(
+  a: [Term<V, C>],
+  b: [Term<V, C>],
+  point: Point<V>,
+) {
   decreases b.size
   claim total(a + b, point) == total(a, point).plus(total(b, point))
 
@@ -32,7 +40,7 @@ internal proof fn totals_add<V: Variable, C: Ring>(a: [Term<V, C>], b: [Term<V, 
   }
 }
 
-proof fn agree_within<V: Variable, C: Ring>(
+internal proof fn agree_within<V: Variable, C: Ring>(
   before: [Term<V, C>],
   a: [Term<V, C>],
   b: [Term<V, C>],
@@ -64,6 +72,28 @@ proof fn swap_within<V: Variable, C: Ring>(
   agree_within(before, a + b, b + a, after)
 }
 
+proof fn first_moves_out<V: Variable, C: Ring>(
+  before: [Deque<Term<V, C>>],
+  after: [Deque<Term<V, C>>],
+  at: Int,
+) {
+  require 0 <= at < before.size, before[at].size > 0, after.size == before.size
+  require identical(after, before.with_item_at(at, after[at]))
+  require identical(after[at].items(), before[at].items()[1..])
+  decreases before.size
+  claim agree([before[at][0]] + joined(after), joined(before))
+
+  (last, first) = (before.size - 1, before[at][0])
+  if at == last {
+    prove identical(after[..last], before[..last])
+    prove before[at].items() == [first] + after[at].items()
+    swap_within([], [first], joined(before[..last]), after[at].items())
+  } else {
+    first_moves_out(before[..last], after[..last], at)
+    agree_within([], [first] + joined(after[..last]), joined(before[..last]), before[last].items())
+  }
+}
+
 spec fn is_sum_of_like<V: Variable, C: Ring>(
   sum: Term<V, C>,
   a: Term<V, C>,
@@ -82,6 +112,9 @@ proof fn like_terms_add<V: Variable, C: Ring>(sum: Term<V, C>, a: Term<V, C>, b:
     (first, second, monomial) =
       (a.coefficient.number(), b.coefficient.number(), a.monomial.at(point))
     total_of_join([a], [b], point)
+    total_of_one(a, point)
+    total_of_one(b, point)
+    total_of_one(sum, point)
     fraction.factors_add(first, second, monomial)
   }
 }

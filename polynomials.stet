@@ -4,6 +4,7 @@
 pub module
 
 import ./algebra/basis
+import ./algebra/completion
 import ./algebra/fraction
 import ./algebra/monomial
 import ./algebra/polynomial
@@ -28,7 +29,7 @@ pub type Term<V: Variable, C: Ring> = terms.Term<V, C>
 pub type Polynomial<V: Variable, C: Ring> = polynomial.Polynomial<V, C>
 pub type Division<V: Variable, C: Ring> = polynomial.Division<V, C>
 
-pub type Budget = basis.Budget
+pub type Budget = completion.Budget
 pub type Basis<V: Variable, C: Field> = basis.Basis<V, C>
 pub type Verdict = basis.Verdict
 pub type CutShort = basis.CutShort

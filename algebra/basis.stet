@@ -1,16 +1,13 @@
 // Gröbner bases, and arithmetic modulo a set of equations.
 
-import ./completion { Completion }
-import ./monomial { DegreeOverflow, Exponent }
+import ./completion { Budget, Completion }
+import ./fraction { whole }
+import ./monomial { DegreeOverflow, Exponent, Point }
 import ./polynomial { Polynomial }
-import ./reduction { Reduction }
+import ./reduction { Reduction, agree_given }
 import ./ring { Field }
 import ./term_order { TermOrder }
 import ./variable { Variable }
-
-// A number of steps of division. A step cancels one term, or finds that there's none left to
-// cancel.
-pub type Budget = Int where it >= 0
 
 // A set of equations, completed into a Gröbner basis as far as the budget allowed.
 pub type Basis<V: Variable, C: Field> { completion: Completion<V, C> }
@@ -22,12 +19,24 @@ pub fn Basis.new(
   budget: Budget,
   order: TermOrder<V> = TermOrder.graded_reverse_lex(),
 ) -> Basis<V, C> fails DegreeOverflow {
+  claim if succeeds {
+    every point: Point<V> {
+      if every equation in equations { equation.at(point) == whole(0) } { result.holds_at(point) }
+    }
+  }
+
   runs = equations.map(equation => equation.terms_in(order))
   Basis { completion: Completion(runs, order) }.continued(budget)
 }
 
 // Returns the basis after more work, which starts where the last budget ran out.
 pub fn Basis.continued(take self, budget: Budget) -> Basis<V, C> fails DegreeOverflow {
+  claim if succeeds {
+    every point: Point<V> {
+      if (old self).holds_at(point) { result.holds_at(point) }
+    }
+  }
+
   var completion = take @completion
   completion.advance(budget)
   Basis { completion }
@@ -53,6 +62,25 @@ pub type Verdict =
 // Says whether two formulas agree, given the equations.
 pub fn Basis.compare(self, a: Polynomial<V, C>, b: Polynomial<V, C>) -> Verdict
     fails DegreeOverflow {
+  // A basis that's cut short never declares two formulas different, and a complete one always
+  // decides.
+  claim if succeeds {
+    if @is_complete() { result is not :unknown } else { result is not :different }
+  }
+
+  // Formulas that are called the same have the same value wherever the equations hold.
+  claim if succeeds and result is :same {
+    every point: Point<V> {
+      if @holds_at(point) { a.at(point) == b.at(point) }
+    }
+  }
+
+  prove every point: Point<V> {
+    if a.at(point).plus(whole(-1).times(b.at(point))) == whole(0) { a.at(point) == b.at(point) }
+  } by {
+    fraction.no_difference(a.at(point), b.at(point))
+  }
+
   if @reduce_partly(a.sub(b)).is_zero() { return :same }
   if @is_complete() { :different } else { :unknown }
 }
@@ -68,6 +96,9 @@ CutShort is Shown {
 // `==`. That's only so for a complete basis, and any other fails.
 pub fn Basis.reduce(self, formula: Polynomial<V, C>) -> Polynomial<V, C>
     fails CutShort | DegreeOverflow {
+  claim (fails CutShort) == not @is_complete()
+  claim if succeeds { @keeps_value(formula, result) }
+
   if not @is_complete() { fail CutShort {} }
   @reduce_partly(formula)
 }
@@ -76,9 +107,14 @@ pub fn Basis.reduce(self, formula: Polynomial<V, C>) -> Polynomial<V, C>
 // formula, but two results that aren't `==` may still agree with each other, so ask `compare`.
 pub fn Basis.reduce_partly(self, formula: Polynomial<V, C>) -> Polynomial<V, C>
     fails DegreeOverflow {
+  claim if succeeds { @keeps_value(formula, result) }
+
   order = @completion.order
   var reduction = Reduction.of(formula.terms_in(order), order)
-  while reduction.step(@completion.divisors, order) is not none {}
+  while reduction.step(@completion.divisors, order) is not none {
+    invariant agree_given(@completion.divisors, reduction.terms(), formula.terms)
+  }
+
   Polynomial.of(reduction.into_run(order))
 }
 
@@ -104,4 +140,18 @@ pub fn Basis.pow(self, base: Polynomial<V, C>, exponent: Exponent) -> Polynomial
     fails CutShort | DegreeOverflow {
   one = @reduce(Polynomial.from_int(1))
   ring.power(one, @reduce(base), exponent, (a, b) => @reduce(a.mul(b)))
+}
+
+// All that the basis knows is true at this point. `new` claims that of every solution of the
+// equations.
+pub spec fn Basis.holds_at(self, point: Point<V>) -> Bool { @completion.holds_at(point) }
+
+pub spec fn Basis.keeps_value(
+  self,
+  formula: Polynomial<V, C>,
+  simplified: Polynomial<V, C>,
+) -> Bool {
+  every point: Point<V> {
+    if @holds_at(point) { simplified.at(point) == formula.at(point) }
+  }
 }

@@ -1,12 +1,17 @@
 // Buchberger's algorithm, in a form that can stop after any step and carry on later.
 
-import ./monomial { DegreeOverflow, Monomial }
+import ./fraction { whole }
+import ./monomial { DegreeOverflow, Monomial, Point }
 import ./pairs { PairQueue }
-import ./reduction { Reduction }
+import ./reduction { Reduction, agree_given, all_vanish }
 import ./ring { Field }
 import ./term_order { TermOrder }
-import ./terms { Run, Sum, Term }
+import ./terms { Run, Sum, Term, total, totals_add }
 import ./variable { Variable }
+
+// A number of steps of division. A step cancels one term, or finds that there's none left to
+// cancel.
+pub type Budget = Int where it >= 0
 
 // The work is in three stages, each of which waits until the earlier ones have nothing to do:
 // 1. A waiting polynomial is reduced, and what's left of it becomes a divisor.
@@ -27,6 +32,10 @@ internal type Completion<V: Variable, C: Field> {
 type Waiting<V: Variable, C: Field> { run: Run<V, C>, sugar: i128 }
 
 internal fn Completion.new(equations: [Run<V, C>], order: TermOrder<V>) -> Completion<V, C> {
+  claim every point: Point<V> {
+    if all_vanish(equations, point) { result.holds_at(point) }
+  }
+
   waiting = equations.map(run => Waiting { run, sugar: 0 }).reversed()
   Completion { order, waiting, pairs: PairQueue() }
 }
@@ -37,9 +46,13 @@ internal fn Completion.is_done(self) -> Bool {
 
 // Works until it's done or the budget is spent. After a failure some work may be missing, so the
 // Completion has to be dropped.
-internal fn Completion.advance(edit self, budget: Int) fails DegreeOverflow {
+internal fn Completion.advance(edit self, budget: Budget) fails DegreeOverflow {
+  claim if succeeds { @follows_from(old self) }
+
   var steps_left = budget
   while steps_left > 0 and not @is_done() {
+    invariant @follows_from(old self)
+
     if @waiting.pop() is some(next) {
       @reduce_waiting(next, edit steps_left)
     } else if @pairs.pop() is some(pair) {
@@ -54,6 +67,12 @@ internal fn Completion.advance(edit self, budget: Int) fails DegreeOverflow {
 
 fn Completion.reduce_waiting(edit self, next: Waiting<V, C>, edit steps_left: Int)
     fails DegreeOverflow {
+  claim if succeeds {
+    every point: Point<V> {
+      if (old self).holds_at(point) and total(next.run, point) == whole(0) { @holds_at(point) }
+    }
+  }
+
   Reduced { run, is_finished } = reduce(next.run, @divisors, @order, edit steps_left)
   if not is_finished {
     @waiting.push(Waiting { run, sugar: next.sugar })
@@ -64,8 +83,13 @@ fn Completion.reduce_waiting(edit self, next: Waiting<V, C>, edit steps_left: In
 }
 
 fn Completion.reduce_next_tail(edit self, edit steps_left: Int) fails DegreeOverflow {
+  claim if succeeds { @follows_from(old self) }
+
   divisor = @divisors[@tails_reduced]
   tail = reduce(divisor[1..], @divisors, @order, edit steps_left)
+  prove divisor == divisor[..1] + divisor[1..]
+  proof totals_add(divisor[..1], divisor[1..])
+  proof totals_add(divisor[..1], tail.run)
   @divisors[@tails_reduced] = divisor[..1] + tail.run
   if tail.is_finished { @tails_reduced += 1 }
 }
@@ -79,8 +103,12 @@ fn reduce<V: Variable, C: Field>(
   order: TermOrder<V>,
   edit steps_left: Int,
 ) -> Reduced<V, C> fails DegreeOverflow {
+  claim if succeeds { agree_given(divisors, result.run, old run) }
+
   var reduction = Reduction.of(run, order), is_finished = false
   while steps_left > 0 and not is_finished {
+    invariant agree_given(divisors, reduction.terms(), old run)
+
     steps_left -= 1
     is_finished = reduction.step(divisors, order) is none
   }
@@ -91,6 +119,12 @@ fn reduce<V: Variable, C: Field>(
 // Scales a run that isn't empty so that its leading coefficient is 1.
 fn monic<V: Variable, C: Field>(run: [Term<V, C>], order: TermOrder<V>) -> Run<V, C>
     fails DegreeOverflow {
+  claim if succeeds {
+    every point: Point<V> {
+      if total(run, point) == whole(0) { total(result, point) == whole(0) }
+    }
+  }
+
   inverse = C.one().div(run[0].coefficient) else panic("a field can divide by all but zero")
   var scaled = Sum<V, C>.new()
   scaled.add_multiple(run, Term { coefficient: inverse, monomial: Monomial<V>.one() }, order)
@@ -104,6 +138,14 @@ fn s_polynomial<V: Variable, C: Field>(
   lcm: Monomial<V>,
   order: TermOrder<V>,
 ) -> Run<V, C> fails DegreeOverflow {
+  claim if succeeds {
+    every point: Point<V> {
+      if total(first, point) == whole(0) and total(second, point) == whole(0) {
+        total(result, point) == whole(0)
+      }
+    }
+  }
+
   var difference = Sum<V, C>.new()
   difference.add_multiple(first, factor_to(lcm, first), order)
   difference.add_multiple(second, factor_to(lcm, second).neg(), order)
@@ -120,13 +162,32 @@ fn minimal<V: Variable, C: Field>(
   take divisors: List<Run<V, C>>,
   order: TermOrder<V>,
 ) -> List<Run<V, C>> {
+  claim every point: Point<V> {
+    if all_vanish(old divisors, point) { all_vanish(result, point) }
+  }
+
   divisors.sort_with((a, b) => order.compare(a[0].monomial, b[0].monomial) < 0)
   var kept = List<Run<V, C>>()
   for divisor in divisors {
+    invariant every point: Point<V> {
+      if all_vanish(divisors, point) { all_vanish(kept, point) }
+    }
+
     if not kept.any(earlier => earlier[0].monomial.divides(divisor[0].monomial)) {
       kept.push(divisor)
     }
   }
 
   kept
+}
+
+// Every divisor and waiting polynomial is zero at this point.
+internal spec fn Completion.holds_at(self, point: Point<V>) -> Bool {
+  all_vanish(@divisors, point) and every each in @waiting { total(each.run, point) == whole(0) }
+}
+
+spec fn Completion.follows_from(self, earlier: Completion<V, C>) -> Bool {
+  every point: Point<V> {
+    if earlier.holds_at(point) { @holds_at(point) }
+  }
 }

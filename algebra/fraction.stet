@@ -193,6 +193,14 @@ pub proof fn factors_add(a: Fraction, b: Fraction, c: Fraction) {
   products_commute(c, a.plus(b))
 }
 
+pub proof fn no_difference(a: Fraction, b: Fraction) {
+  claim if a.plus(whole(-1).times(b)) == whole(0) { a == b }
+
+  sums_swap(a, whole(-1).times(b), b)
+  sums_regroup(a, b, whole(-1).times(b))
+  opposites_cancel(b)
+}
+
 pub proof fn sums_swap(a: Fraction, b: Fraction, c: Fraction) {
   claim a.plus(b).plus(c) == a.plus(c).plus(b)
 

@@ -41,6 +41,8 @@ internal fn Reduction.step(edit self, divisors: [Run<V, C>], order: TermOrder<V>
     }
   }
 
+  claim if succeeds { agree_given(divisors, @terms(), (old self).terms()) }
+
   loop {
     invariant agree(@terms(), (old self).terms())
 
@@ -63,6 +65,12 @@ internal fn Reduction.step(edit self, divisors: [Run<V, C>], order: TermOrder<V>
         @rest.terms(),
         step.factor,
         opposite,
+        divisors[step.divisor],
+      )
+      proof terms.multiple_of_zero(
+        (old self).terms(),
+        @terms(),
+        step.factor,
         divisors[step.divisor],
       )
       return step

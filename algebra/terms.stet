@@ -54,6 +54,8 @@ internal fn Sum.add_multiple(edit self, run: [Term<V, C>], factor: Term<V, C>, o
     is_sum_with_multiple(@terms(), (old self).terms(), factor, run)
   }
 
+  claim if succeeds { agree_where_zero(run, @terms(), (old self).terms()) }
+
   var multiple = Deque<Term<V, C>>()
   multiple.reserve(run.size)
   for at, term in run {
@@ -75,6 +77,8 @@ internal fn Sum.add_multiple(edit self, run: [Term<V, C>], factor: Term<V, C>, o
   prove is_sum_with_multiple(@terms(), (old self).terms(), factor, run) by {
     totals_add((old self).terms(), added)
   }
+
+  proof multiple_of_zero(@terms(), (old self).terms(), factor, run)
 }
 
 // Removes the greatest term of the sum, or returns none if the sum is zero.

@@ -4,6 +4,21 @@ part of reduction
 
 internal spec fn Reduction.terms(self) -> [Term<V, C>] { @settled + @rest.terms() }
 
+internal spec fn all_vanish<V: Variable, C: Field>(runs: [Run<V, C>], point: Point<V>) -> Bool {
+  every run in runs { total(run, point) == whole(0) }
+}
+
+// Two lists of terms add up to the same wherever the divisors are all zero.
+internal spec fn agree_given<V: Variable, C: Field>(
+  divisors: [Run<V, C>],
+  a: [Term<V, C>],
+  b: [Term<V, C>],
+) -> Bool {
+  every point: Point<V> {
+    if all_vanish(divisors, point) { total(a, point) == total(b, point) }
+  }
+}
+
 // Dropping a term and subtracting a multiple of the divisor's tail subtracts that multiple of all
 // of it.
 proof fn step_cancels<V: Variable, C: Field>(

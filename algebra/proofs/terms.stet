@@ -189,6 +189,32 @@ internal spec fn is_sum_with_multiple<V: Variable, C: Ring>(
   }
 }
 
+internal spec fn agree_where_zero<V: Variable, C: Ring>(
+  run: [Term<V, C>],
+  a: [Term<V, C>],
+  b: [Term<V, C>],
+) -> Bool {
+  every point: Point<V> {
+    if total(run, point) == whole(0) { total(a, point) == total(b, point) }
+  }
+}
+
+internal proof fn multiple_of_zero<V: Variable, C: Ring>(
+  sum: [Term<V, C>],
+  start: [Term<V, C>],
+  factor: Term<V, C>,
+  run: [Term<V, C>],
+) {
+  require is_sum_with_multiple(sum, start, factor, run)
+  claim agree_where_zero(run, sum, start)
+
+  prove every point: Point<V> {
+    if total(run, point) == whole(0) { total(sum, point) == total(start, point) }
+  } by {
+    prove total(start, point).plus(factor.at(point).times(whole(0))) == total(start, point)
+  }
+}
+
 internal spec fn is_product_of_terms<V: Variable, C: Ring>(
   product: Term<V, C>,
   a: Term<V, C>,

@@ -1,7 +1,9 @@
+import random
 import ./basis { Basis }
 import ./model { table_of }
+import ./polynomial { Polynomial }
 import ./rational { Rational }
-import ./samples { Axis, Modulo, OrderChoice, equations_of, order_of, read }
+import ./samples { Axis, Formula, Modulo, OrderChoice, equations_of, order_of, read }
 
 const plenty = 1_000_000
 
@@ -64,6 +66,43 @@ test "a completed basis is the reduced Gröbner basis of its equations" (
   check_basis<Modulo<7>>(seed, 3, order)
 }
 
+// Two terms each keep the arithmetic cheap, so these can have far more pairs for the rules to drop.
+fn binomials(seed: u64) -> List<Polynomial<Int, Modulo<7>>> {
+  var rng = random.new(seed), equations = List<Polynomial<Int, Modulo<7>>>()
+  for _ in 0..4 {
+    var terms = List<Term<Int, Modulo<7>>>()
+    for _ in 0..2 {
+      var monomial = Monomial<Int>.one()
+      for _ in 0..3 { monomial = monomial.mul(Monomial(rng.below(6))) }
+      terms.push(Term { coefficient: Modulo<7> { value: 1 + rng.below(6) }, monomial })
+    }
+
+    equations.push(Polynomial.of(terms))
+  }
+
+  equations
+}
+
+test "no pair that was left out was needed" (seed: u64) {
+  equations = binomials(seed)
+  for order in [TermOrder<Int>.lex(), TermOrder<Int>.graded_reverse_lex([4, 2])] {
+    divisors = Basis(equations, plenty, order).divisors()
+    leads = divisors.filter_map(divisor => divisor.leading_term(order)?.monomial)
+    expect equations.all(equation => equation.divide(divisors, order).remainder.is_zero())
+    for i in 0..divisors.size {
+      for j in 0..i {
+        lcm = leads[i].lcm(leads[j])
+        [first, second] = [i, j].map(at => {
+          monomial = lcm.div(leads[at]) else panic("an lcm is a multiple")
+          divisors[at].mul(Polynomial.of([Term { coefficient: Modulo<7>.one(), monomial }]))
+        }) else panic("there are two")
+
+        expect first.sub(second).divide(divisors, order).remainder.is_zero()
+      }
+    }
+  }
+}
+
 test "many small budgets reach the same basis as one large one" (seed: u64, order: OrderChoice) {
   equations = equations_of<Modulo<7>>(seed, 4)
   expected = Basis(equations, plenty, order_of(order)).divisors()
@@ -72,6 +111,14 @@ test "many small budgets reach the same basis as one large one" (seed: u64, orde
     while not basis.is_complete() { basis = basis.continued(budget) }
     expect basis.divisors() == expected and basis.continued(budget).divisors() == expected
   }
+}
+
+test "a budget counts steps exactly" {
+  // Each equation takes a step to settle, x^50 takes 50 to become 1, and the one tail takes
+  // another.
+  equations = [read("x - 1"), read("x^50 - 1")]
+  expect not Basis(equations, 52).is_complete() and Basis(equations, 53).is_complete()
+  expect Basis(List<Formula>(), 0).is_complete()
 }
 
 test "the budget stops even a single long division" {

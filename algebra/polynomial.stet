@@ -50,6 +50,11 @@ pub fn Polynomial.add(self, other: Polynomial<V, C>) -> Polynomial<V, C> {
   Polynomial { terms: merge(Deque.of(@terms), Deque.of(other.terms), default_order()).into_list() }
 }
 
+// Adds many polynomials at once. A loop of `add` would copy the growing total each time.
+pub fn Polynomial.sum(parts: [Polynomial<V, C>]) -> Polynomial<V, C> {
+  Polynomial.of(parts.flat_map(part => part.terms))
+}
+
 pub fn Polynomial.neg(self) -> Polynomial<V, C> {
   claim every point: Point<V> { result.at(point) == whole(-1).times(@at(point)) } by {
     terms.negated_total(@terms, result.terms, point)

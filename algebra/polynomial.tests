@@ -14,6 +14,7 @@ fn check_arithmetic<C: Ring>(first: Recipe, second: Recipe) {
   expect table_of(a.add(b)) == model.sum(table_of(a), table_of(b))
   expect model.sum(table_of(a.sub(b)), table_of(b)) == table_of(a)
   expect table_of(a.mul(b)) == model.product(table_of(a), table_of(b))
+  expect Polynomial.sum([a, b, a]) == a.add(b).add(a)
   expect a.mul(b) == b.mul(a) and a.add(b) == b.add(a) and a.sub(a).is_zero()
 }
 

@@ -7,8 +7,6 @@ const plenty = 100_000_000
 
 fn x(index: Int) -> Formula { Formula.variable("x{index.zero_pad(6)}") }
 
-fn sum(parts: [Formula]) -> Formula { Formula.of(parts.flat_map(part => part.terms)) }
-
 // Björck's cyclic n-roots.
 fn cyclic(n: Size) -> List<Formula> {
   List.filled_by(n, at => {
@@ -18,7 +16,7 @@ fn cyclic(n: Size) -> List<Formula> {
       product
     })
 
-    if at == n - 1 { products[0].sub(Formula.from_int(1)) } else { sum(products) }
+    if at == n - 1 { products[0].sub(Formula.from_int(1)) } else { Formula.sum(products) }
   })
 }
 
@@ -26,11 +24,11 @@ fn cyclic(n: Size) -> List<Formula> {
 fn katsura(n: Size) -> List<Formula> {
   indexes = List.filled_by(2 * n + 1, at => at - n)
   var equations = List.filled_by(n, m => {
-    sum(indexes.filter(i => (m - i).abs() <= n).map(i => x(i.abs()).mul(x((m - i).abs()))))
+    Formula.sum(indexes.filter(i => (m - i).abs() <= n).map(i => x(i.abs()).mul(x((m - i).abs()))))
       .sub(x(m))
   })
 
-  equations.push(sum(indexes.map(i => x(i.abs()))).sub(Formula.from_int(1)))
+  equations.push(Formula.sum(indexes.map(i => x(i.abs()))).sub(Formula.from_int(1)))
   equations
 }
 
@@ -42,13 +40,13 @@ fn has_basis_of_size(equations: [Formula], order: TermOrder<Text>, size: Size) -
 // Fateman's product, f * (f + 1), and the division that undoes it.
 fn multiplies_and_divides() -> Bool {
   one = Formula.from_int(1)
-  f = sum([one, x(0), x(1), x(2), x(3)]).pow(10)
+  f = Formula.sum([one, x(0), x(1), x(2), x(3)]).pow(10)
   product = f.mul(f.add(one))
   product.terms.size == 10_626 and product.divide([f]).quotients == [f.add(one)]
 }
 
 fn handles_many_variables() -> Bool {
-  squares = sum(List.filled_by(100_000, at => x(at).pow(2)))
+  squares = Formula.sum(List.filled_by(100_000, at => x(at).pow(2)))
   sphere = Basis([squares.sub(Formula.from_int(1))], plenty)
   squares.variables().size == 100_000 and sphere.reduce(squares.mul(x(7))) == x(7)
 }

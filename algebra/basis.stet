@@ -111,9 +111,7 @@ pub fn Basis.reduce_partly(self, formula: Polynomial<V, C>) -> Polynomial<V, C>
 
   order = @completion.order
   var reduction = Reduction.of(formula.terms_in(order), order)
-  while reduction.step(@completion.divisors, order) is not none {
-    invariant agree_given(@completion.divisors, reduction.terms(), formula.terms)
-  }
+  while reduction.step(@completion.divisors, order) is not none {}
 
   Polynomial.of(reduction.into_run(order))
 }

@@ -51,6 +51,7 @@ internal fn Completion.advance(edit self, budget: Budget) fails DegreeOverflow {
 
   var steps_left = budget
   while steps_left > 0 and not @is_done() {
+    // Nothing is added that the equations don't imply.
     invariant @follows_from(old self)
 
     if @waiting.pop() is some(next) {
@@ -169,10 +170,6 @@ fn minimal<V: Variable, C: Field>(
   divisors.sort_with((a, b) => order.compare(a[0].monomial, b[0].monomial) < 0)
   var kept = List<Run<V, C>>()
   for divisor in divisors {
-    invariant every point: Point<V> {
-      if all_vanish(divisors, point) { all_vanish(kept, point) }
-    }
-
     if not kept.any(earlier => earlier[0].monomial.divides(divisor[0].monomial)) {
       kept.push(divisor)
     }

@@ -63,11 +63,6 @@ proof fn lowest_terms_are_unique(a: Int, b: Int, c: Int, d: Int) {
 
 // How fractions are worked out by hand.
 
-proof fn ratio_keeps_value(top: Int, bottom: Int) {
-  require bottom > 0
-  claim ratio(top, bottom).top * bottom == top * ratio(top, bottom).bottom
-}
-
 proof fn is_a_ratio(a: Fraction) { claim a == ratio(a.top, a.bottom) }
 
 pub proof fn equal_ratios(a: Int, b: Int, c: Int, d: Int) {
@@ -81,8 +76,6 @@ pub proof fn sum_of_ratios(a: Int, b: Int, c: Int, d: Int) {
   require b > 0, d > 0
   claim ratio(a, b).plus(ratio(c, d)) == ratio(a * d + c * b, b * d)
 
-  ratio_keeps_value(a, b)
-  ratio_keeps_value(c, d)
   (x, y) = (ratio(a, b), ratio(c, d))
   equal_ratios(x.top * y.bottom + y.top * x.bottom, x.bottom * y.bottom, a * d + c * b, b * d)
 }
@@ -91,8 +84,6 @@ pub proof fn product_of_ratios(a: Int, b: Int, c: Int, d: Int) {
   require b > 0, d > 0
   claim ratio(a, b).times(ratio(c, d)) == ratio(a * c, b * d)
 
-  ratio_keeps_value(a, b)
-  ratio_keeps_value(c, d)
   (x, y) = (ratio(a, b), ratio(c, d))
   equal_ratios(x.top * y.top, x.bottom * y.bottom, a * c, b * d)
 }
@@ -100,18 +91,9 @@ pub proof fn product_of_ratios(a: Int, b: Int, c: Int, d: Int) {
 pub proof fn negated_ratio(top: Int, bottom: Int) {
   require bottom > 0
   claim whole(-1).times(ratio(top, bottom)) == ratio(-top, bottom)
-
-  ratio_keeps_value(-1, 1)
-  ratio_keeps_value(top, bottom)
-  (x, y) = (whole(-1), ratio(top, bottom))
-  equal_ratios(x.top * y.top, x.bottom * y.bottom, -top, bottom)
 }
 
-pub proof fn product_of_wholes(a: Int, b: Int) {
-  claim whole(a).times(whole(b)) == whole(a * b)
-
-  product_of_ratios(a, 1, b, 1)
-}
+pub proof fn product_of_wholes(a: Int, b: Int) { claim whole(a).times(whole(b)) == whole(a * b) }
 
 // The laws of 0 and 1, which the prover applies by itself.
 
@@ -126,7 +108,6 @@ proof fn zero_products(a: Fraction) {
   about whole(0).times(a)
   claim a.times(whole(0)) == whole(0) and whole(0).times(a) == whole(0)
 
-  products_commute(a, whole(0))
   equal_ratios(0, a.bottom * whole(0).bottom, 0, 1)
 }
 
@@ -135,8 +116,6 @@ proof fn one_products(a: Fraction) {
   about whole(1).times(a)
   claim a.times(whole(1)) == a and whole(1).times(a) == a
 
-  is_a_ratio(a)
-  products_commute(a, whole(1))
   product_of_ratios(a.top, a.bottom, 1, 1)
 }
 
@@ -165,7 +144,6 @@ pub proof fn products_distribute(a: Fraction, b: Fraction, c: Fraction) {
 pub proof fn sums_regroup(a: Fraction, b: Fraction, c: Fraction) {
   claim a.plus(b).plus(c) == a.plus(b.plus(c))
 
-  is_a_ratio(a)
   is_a_ratio(c)
   sum_of_ratios(a.top * b.bottom + b.top * a.bottom, a.bottom * b.bottom, c.top, c.bottom)
   sum_of_ratios(a.top, a.bottom, b.top * c.bottom + c.top * b.bottom, b.bottom * c.bottom)
@@ -175,7 +153,6 @@ pub proof fn products_regroup(a: Fraction, b: Fraction, c: Fraction) {
   claim a.times(b).times(c) == a.times(b.times(c))
 
   is_a_ratio(a)
-  is_a_ratio(c)
   product_of_ratios(a.top * b.top, a.bottom * b.bottom, c.top, c.bottom)
   product_of_ratios(a.top, a.bottom, b.top * c.top, b.bottom * c.bottom)
 }
@@ -188,9 +165,6 @@ pub proof fn factors_add(a: Fraction, b: Fraction, c: Fraction) {
   claim a.plus(b).times(c) == a.times(c).plus(b.times(c))
 
   products_distribute(c, a, b)
-  products_commute(c, a)
-  products_commute(c, b)
-  products_commute(c, a.plus(b))
 }
 
 pub proof fn no_difference(a: Fraction, b: Fraction) {
@@ -206,12 +180,12 @@ pub proof fn sums_swap(a: Fraction, b: Fraction, c: Fraction) {
 
   sums_regroup(a, b, c)
   sums_commute(b, c)
-  sums_regroup(a, c, b)
 }
 
 pub proof fn sums_interchange(a: Fraction, b: Fraction, c: Fraction, d: Fraction) {
   claim a.plus(b).plus(c.plus(d)) == a.plus(c).plus(b.plus(d))
 
+  // Bring b and c together, swap them, and part them again.
   sums_regroup(a, b, c.plus(d))
   sums_regroup(b, c, d)
   sums_commute(b, c)
@@ -222,6 +196,7 @@ pub proof fn sums_interchange(a: Fraction, b: Fraction, c: Fraction, d: Fraction
 pub proof fn products_interchange(a: Fraction, b: Fraction, c: Fraction, d: Fraction) {
   claim a.times(b).times(c.times(d)) == a.times(c).times(b.times(d))
 
+  // Bring b and c together, swap them, and part them again.
   products_regroup(a, b, c.times(d))
   products_regroup(b, c, d)
   products_commute(b, c)

@@ -44,10 +44,7 @@ pub Rational is Ring, Field {
   fn zero() -> Rational { Rational(0) }
   fn one() -> Rational { Rational(1) }
 
-  fn is_zero(self) -> Bool {
-    proof if @top() == 0 { equal_ratios(0, @bottom(), 0, 1) }
-    @numerator.is_zero()
-  }
+  fn is_zero(self) -> Bool { @numerator.is_zero() }
 
   fn add(self, other: Rational) -> Rational {
     proof sum_of_ratios(@top(), @bottom(), other.top(), other.bottom())

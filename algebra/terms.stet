@@ -151,9 +151,7 @@ internal fn collect<V: Variable, C: Ring>(terms: [Term<V, C>], order: TermOrder<
   for at, term in terms {
     invariant agree(sum.terms(), terms[..at])
 
-    proof agree_within([], sum.terms(), terms[..at], [term])
     proof zero_adds_nothing(sum.terms(), term, [])
-    prove terms[..at + 1] == terms[..at] + [term]
     if not term.coefficient.is_zero() { sum.add_run(Deque.of([term]), order) }
   }
 

@@ -75,6 +75,7 @@ proof fn column_combines<V: Variable>(
       product_at(after.2, point),
     )
   } by {
+    // Each side gains a power of the same base.
     growth_multiplies(before.0, after.0, variable, exponents.0, point)
     growth_multiplies(before.1, after.1, variable, exponents.1, point)
     growth_multiplies(before.2, after.2, variable, exponents.2, point)

@@ -146,7 +146,6 @@ proof fn combination_grows<V: Variable, C: Field>(
   earlier = combination(before[..last], divisors[..last], point)
   (quotient, divisor) = (total(before[last], point), total(divisors[last], point))
   if step.divisor == last {
-    prove identical(after[..last], before[..last])
     prove total(after[last], point) == quotient.plus(step.factor.at(point))
     fraction.factors_add(quotient, step.factor.at(point), divisor)
     fraction.sums_regroup(earlier, quotient.times(divisor), added)

@@ -29,7 +29,6 @@ internal proof fn total_of_join<V: Variable, C: Ring>(
   if b.last() is some(last) {
     rest = b[..b.size - 1]
     total_of_join(a, rest, point)
-    prove (a + b)[..a.size + b.size - 1] == a + rest
     fraction.sums_regroup(total(a, point), total(rest, point), last.at(point))
   }
 }
@@ -51,8 +50,6 @@ internal proof fn agree_within<V: Variable, C: Ring>(
 
   totals_add(before, a)
   totals_add(before, b)
-  totals_add(before + a, after)
-  totals_add(before + b, after)
 }
 
 proof fn swap_within<V: Variable, C: Ring>(
@@ -66,7 +63,6 @@ proof fn swap_within<V: Variable, C: Ring>(
   prove every point: Point<V> { total(a + b, point) == total(b + a, point) } by {
     total_of_join(a, b, point)
     total_of_join(b, a, point)
-    fraction.sums_commute(total(a, point), total(b, point))
   }
 
   agree_within(before, a + b, b + a, after)
@@ -85,8 +81,6 @@ proof fn first_moves_out<V: Variable, C: Ring>(
 
   (last, first) = (before.size - 1, before[at][0])
   if at == last {
-    prove identical(after[..last], before[..last])
-    prove before[at].items() == [first] + after[at].items()
     swap_within([], [first], joined(before[..last]), after[at].items())
   } else {
     first_moves_out(before[..last], after[..last], at)
@@ -111,10 +105,8 @@ proof fn like_terms_add<V: Variable, C: Ring>(sum: Term<V, C>, a: Term<V, C>, b:
   prove every point: Point<V> { total([a] + [b], point) == total([sum], point) } by {
     (first, second, monomial) =
       (a.coefficient.number(), b.coefficient.number(), a.monomial.at(point))
-    total_of_join([a], [b], point)
     total_of_one(a, point)
     total_of_one(b, point)
-    total_of_one(sum, point)
     fraction.factors_add(first, second, monomial)
   }
 }
@@ -140,8 +132,6 @@ proof fn heads_merge<V: Variable, C: Ring>(
   claim if sum.coefficient.number() == whole(0) {
     agree(done + left + right, done + left[1..] + right[1..])
   }
-
-  prove done + left + right == done + [left[0]] + left[1..] + [right[0]] + right[1..]
 
   swap_within(done + [left[0]], left[1..], [right[0]], right[1..])
   like_terms_add(sum, left[0], right[0])

@@ -34,7 +34,8 @@ fn katsura(n: Size) -> List<Formula> {
 
 fn has_basis_of_size(equations: [Formula], order: TermOrder<Text>, size: Size) -> Bool {
   basis = Basis(equations, plenty, order)
-  basis.divisors().size == size and equations.all(equation => basis.reduce(equation).is_zero())
+  basis.divisors().size == size
+    and equations.all(equation => basis.compare(equation, Formula.zero()) is :same)
 }
 
 // Fateman's product, f * (f + 1), and the division that undoes it.

@@ -1,5 +1,3 @@
-import arrays
-
 expect "{Rational(6, -4)}" == "-3/2"
 expect "{Rational(0, -4)}" == "0"
 expect "{Rational(Int.min_value(), -1)}" == "9223372036854775808"
@@ -21,7 +19,8 @@ test "equal fractions are ==, however they're written" (
 }
 
 test "fractions obey the laws of a field" (parts: [(Int, Denominator); 3]) {
-  [a, b, c] = arrays.map(parts, ((top, bottom)) => Rational(top, bottom))
+  fractions = parts.map(((top, bottom)) => Rational(top, bottom))
+  (a, b, c) = (fractions[0], fractions[1], fractions[2])
   expect a.add(b) == b.add(a) and a.mul(b) == b.mul(a)
   expect a.add(b).add(c) == a.add(b.add(c)) and a.mul(b).mul(c) == a.mul(b.mul(c))
   expect a.mul(b.add(c)) == a.mul(b).add(a.mul(c))

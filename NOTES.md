@@ -17,3 +17,14 @@
 5. Arithmetic is exact. Nothing is rounded or wrapped, and equal polynomials are `==` however they
    were built.
 6. Completion never takes more steps than its budget.
+
+## Other rules
+- Where several divisors apply, `divide` uses the first. A divisor that's zero gets the quotient zero.
+- Equations that contradict each other complete to the basis [1], and then all formulas are the same.
+- A formula may use variables that the equations don't mention.
+- `substitute` replaces all its variables at once, and doesn't look inside the replacements.
+- Any polynomial to the power 0 is 1, even zero. The zero polynomial has no degree or leading term.
+- Variables that a term order doesn't list rank below those that it does, in their own order.
+- `terms` and printing use the default order, with the greatest term first. A coefficient whose text
+  has a space or an inner sign is put in parentheses.
+- `Rational(n, 0)` is a caller's bug, and panics. `Rational.of` returns none for it.

@@ -1,3 +1,116 @@
 # polynomials
-Sparse polynomials over your own variables and coefficients, with substitution, selectable term
-orders and arithmetic modulo a set of equations.
+Sparse polynomials over your own variables and coefficients. You can add, multiply, differentiate,
+substitute and divide them. Given some equations, the package completes them into a Gröbner basis,
+which simplifies formulas and says whether two of them agree.
+
+Add it with `stet add DIR local/polynomials`, where DIR is this folder.
+
+```stet
+import local/polynomials { Basis, Polynomial, Rational }
+
+type Formula = Polynomial<Text, Rational>
+
+fn main() {
+  (x, y) = (Formula.variable("x"), Formula.variable("y"))
+
+  // An equation is a polynomial that's known to be zero: here x^2 + y^2 - 1.
+  circle = Basis([x.pow(2).add(y.pow(2)).sub(Formula.from_int(1))], budget: 10_000)
+  Console.print("{circle.reduce(x.add(y).pow(2))}")  // 2*x*y + 1
+
+  match circle.compare(x.pow(4).sub(y.pow(4)), x.pow(2).sub(y.pow(2))) {
+    :same => Console.print("they agree")  // This is the answer.
+    :different => Console.print("they differ")
+    :unknown => Console.print("the budget ran out too soon to tell")
+  }
+}
+```
+
+demo/main.stet is a longer program, with a variable type of its own.
+
+## The calls
+| For | Use |
+|-|-|
+| Building | `Polynomial.variable(v)`, `constant(c)`, `from_int(n)`, `zero()`, `sum(parts)`, `of(terms)` |
+| Arithmetic | `p.add(q)`, `sub(q)`, `neg()`, `mul(q)`, `pow(n)`, `derivative(v)` |
+| Substituting | `p.substitute(map)` replaces variables with polynomials, and `evaluate(v => value)` with numbers |
+| Reading | `p.terms`, `degree()`, `variables()`, `coefficient(monomial)`, `is_zero()`, `==`, `"{p}"` |
+| Term orders | `TermOrder.lex()`, `graded_lex()` and the default, `graded_reverse_lex()`. Each may be given a list of variables to rank first |
+| Reading in an order | `p.leading_term(order)`, `terms_in(order)`, `text_in(order)` |
+| Dividing | `p.divide(divisors, order)` returns `quotients` and a `remainder` |
+| Completing | `Basis(equations, budget, order)`, then `is_complete()`, `continued(budget)`, `divisors()` |
+| Modulo the equations | `basis.compare(p, q)`, `reduce(p)`, `add(p, q)`, `sub(p, q)`, `mul(p, q)`, `pow(p, n)` |
+
+A call fails with `DegreeOverflow` if a term's degree wouldn't fit in an Int.
+
+Two formulas are the `same` if their difference is a combination of the equations. That's stricter
+than being equal at every solution: given x^2 = 0, the formulas x and 0 are `different`.
+
+## The budget
+Completing even a few small equations can take very long, so you give it a budget, in steps of
+division. A basis that was cut short can still find that two formulas are the `same`, and otherwise
+says `unknown`. Its `reduce` and its arithmetic fail with `CutShort`, since their answers wouldn't be
+standard. `reduce_partly` simplifies as far as it can, and `continued` returns the basis after more
+work.
+
+The budget isn't a time limit, as a step takes longer when the polynomials and fractions are larger.
+It doesn't cover later calls such as `reduce`, which run to the end.
+
+## Your own types
+Text, Char and Int can be variables. Another type needs a line for `Variable`, which puts its values
+in order. `Rational` (exact fractions of any size) and `big.Integer` can be coefficients. Another type
+needs a line for `Ring`, and for `Field` to divide or to make a Basis, which `big.Integer` can't. Its
+arithmetic has to be exact, so floats won't do.
+
+```stet
+import local/polynomials { Basis, Field, Polynomial, Ring, Variable }
+
+type Switch = left | right
+
+Switch is Variable { fn comes_before(self, other: Switch) -> Bool { Int(self) < Int(other) } }
+
+data Bit { is_set: Bool }
+
+Bit is Ring, Field {
+  fn zero() -> Bit { Bit { is_set: false } }
+  fn one() -> Bit { Bit { is_set: true } }
+  fn add(self, other: Bit) -> Bit { Bit { is_set: @is_set != other.is_set } }
+  fn neg(self) -> Bit { self }
+  fn mul(self, other: Bit) -> Bit { Bit { is_set: @is_set and other.is_set } }
+  fn div(self, divisor: Bit) -> Bit? { if divisor.is_set { self } else { none } }
+}
+
+fn main() {
+  (a, b) = (Polynomial<Switch, Bit>.variable(:left), Polynomial<Switch, Bit>.variable(:right))
+  logic = Basis([a.pow(2).sub(a), b.pow(2).sub(b)], budget: 100)
+  Console.print("{logic.compare(a.add(b).pow(2), a.add(b))}")  // same
+}
+```
+
+## What's proved
+These are proved for Text variables and `Rational` coefficients, in every term order, of each call
+that returns an answer. A value means the exact value when the variables are any fractions.
+- The quotients times their divisors, plus the remainder, have the dividend's value everywhere, and so
+  are the same polynomial.
+- `add`, `sub`, `neg` and `mul` give the right values.
+- Whatever the budget, `reduce` and `reduce_partly` keep a formula's value at each solution of the
+  equations, and formulas that are called the `same` are equal there. Solutions that aren't fractions,
+  such as those of x^2 = 2, are outside the proof.
+- A basis that says it's incomplete never answers `different`, and its `reduce` fails. That it only
+  says it's complete when it really is, is tested.
+
+## What's only tested
+Tests try these on generated input, mostly against a plain model, with fractions and with numbers
+modulo n as the coefficients.
+- With a completed basis, polynomials that differ by a combination of the equations reduce
+  identically. The basis is the reduced Gröbner basis, and no budget gives a wrong verdict.
+- A remainder has nothing left to divide, equal polynomials are `==`, and each term order matches its
+  definition.
+- Building polynomials, powers, derivatives, substitution, evaluation and printing.
+
+Examples test that completion keeps to its budget, and that a call fails when a degree overflows.
+test/large.stet runs problems with known answers, such as the cyclic 6-roots, 1,000 equations and
+100,000 variables, in a few seconds altogether.
+
+Three things are checked at run time, and panic if they fail: that two of your variables don't tie in
+`comes_before`, that your `div` only refuses zero, and that a factor which `Rational` cancels divides
+exactly. The other laws of your own types are taken on trust.

@@ -2,7 +2,7 @@
 
 import ./basis { Basis }
 import ./rational { Rational }
-import ./samples { read }
+import ./samples { Axis, cubics_of, read }
 import ./term_order { TermOrder }
 
 const plenty = 1_000_000
@@ -86,4 +86,17 @@ test "a system where x is free if y and z are 0" {
   expect found.first
     == "z^10 - 23/3*z^9 + 887/48*z^8 - 1805/96*z^7 - 41/48*z^6 + 1967/96*z^5"
       + " - 347/16*z^4 + 375/32*z^3 - 117/32*z^2 + 9/16*z"
+}
+
+// A step's time depends on the size of the fractions, and unlike the time, that always repeats.
+test "a small budget leaves small fractions, however the variables are ranked" (
+  seed: u64,
+  first: List<Axis>,
+) {
+  var basis = Basis(cubics_of<Rational>(seed), 0, TermOrder.lex(first))
+  for _ in 0..40 {
+    basis = basis.continued(10)
+    terms = basis.divisors().flat_map(divisor => divisor.terms)
+    expect terms.all(term => term.coefficient.denominator.magnitude.bit_length() < 10_000)
+  }
 }

@@ -90,6 +90,24 @@ pub fn equations_of<C: Ring>(seed: u64, max_degree: Int) -> List<Polynomial<Axis
   equations
 }
 
+// Makes up three equations of four terms each, with degrees up to 3. In lex order, most take a few
+// dozen divisors to complete.
+pub fn cubics_of<C: Ring>(seed: u64) -> List<Polynomial<Axis, C>> {
+  var rng = random.new(seed), equations = List<Polynomial<Axis, C>>()
+  for _ in 0..3 {
+    var terms = List<Term<Axis, C>>()
+    while terms.size < 4 {
+      (exponents, n) = ([rng.below(4), rng.below(4), rng.below(4)], rng.below(19) - 9)
+      if exponents.sum() > 3 or n == 0 { continue }
+      terms.push(Term { coefficient: ring.from_int<C>(n), monomial: monomial_of(exponents) })
+    }
+
+    equations.push(Polynomial.of(terms))
+  }
+
+  equations
+}
+
 pub type Formula = Polynomial<Text, Rational>
 
 // Reads a polynomial that's written as the package prints one.

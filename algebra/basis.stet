@@ -4,7 +4,7 @@ import ./completion { Budget, Completion }
 import ./fraction { whole }
 import ./monomial { DegreeOverflow, Exponent, Point }
 import ./polynomial { Polynomial }
-import ./reduction { Reduction, agree_given }
+import ./reduction { Reduction, agree_given, first_dividing }
 import ./ring { Field }
 import ./term_order { TermOrder }
 import ./variable { Variable }
@@ -110,8 +110,10 @@ pub fn Basis.reduce_partly(self, formula: Polynomial<V, C>) -> Polynomial<V, C>
   claim if succeeds { @keeps_value(formula, result) }
 
   order = @completion.order
+  divisors = @completion.divisors
   var reduction = Reduction.of(formula.terms_in(order), order)
-  while reduction.step(@completion.divisors, order) is not none {}
+  while reduction.step(divisors, order, monomial => first_dividing(divisors, monomial))
+    is not none {}
 
   Polynomial.of(reduction.into_run(order))
 }

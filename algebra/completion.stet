@@ -3,7 +3,7 @@
 import ./fraction { whole }
 import ./monomial { DegreeOverflow, Monomial, Point }
 import ./pairs { PairQueue }
-import ./reduction { Reduction, agree_given, all_vanish }
+import ./reduction { Reduction, agree_given, all_vanish, first_dividing }
 import ./ring { Field }
 import ./term_order { TermOrder }
 import ./terms { Run, Sum, Term, total, totals_add }
@@ -74,7 +74,13 @@ fn Completion.reduce_waiting(edit self, next: Waiting<V, C>, edit steps_left: In
     }
   }
 
-  Reduced { run, is_finished } = reduce(next.run, @divisors, @order, edit steps_left)
+  Reduced { run, is_finished } = reduce(
+    next.run,
+    @divisors,
+    @order,
+    edit steps_left,
+    monomial => first_dividing(@divisors, monomial),
+  )
   if not is_finished {
     @waiting.push(Waiting { run, sugar: next.sugar })
   } else if run.max_by(term => term.monomial.degree) is some(highest) {
@@ -87,7 +93,13 @@ fn Completion.reduce_next_tail(edit self, edit steps_left: Int) fails DegreeOver
   claim if succeeds { @follows_from(old self) }
 
   divisor = @divisors[@tails_reduced]
-  tail = reduce(divisor[1..], @divisors, @order, edit steps_left)
+  tail = reduce(
+    divisor[1..],
+    @divisors,
+    @order,
+    edit steps_left,
+    monomial => first_dividing(@divisors, monomial),
+  )
   prove divisor == divisor[..1] + divisor[1..]
   proof totals_add(divisor[..1], divisor[1..])
   proof totals_add(divisor[..1], tail.run)
@@ -103,6 +115,7 @@ fn reduce<V: Variable, C: Field>(
   divisors: [Run<V, C>],
   order: TermOrder<V>,
   edit steps_left: Int,
+  choose: pure fn(Monomial<V>) -> Size?,
 ) -> Reduced<V, C> fails DegreeOverflow {
   claim if succeeds { agree_given(divisors, result.run, old run) }
 
@@ -111,7 +124,7 @@ fn reduce<V: Variable, C: Field>(
     invariant agree_given(divisors, reduction.terms(), old run)
 
     steps_left -= 1
-    is_finished = reduction.step(divisors, order) is none
+    is_finished = reduction.step(divisors, order, choose) is none
   }
 
   Reduced { run: reduction.into_run(order), is_finished }

@@ -4,7 +4,7 @@ part proofs/polynomial
 
 import ./fraction { Fraction, whole }
 import ./monomial { DegreeOverflow, Exponent, Monomial, Point, Power }
-import ./reduction { Reduction, combination }
+import ./reduction { Reduction, combination, first_dividing }
 import ./ring { Field, Ring }
 import ./term_order { TermOrder }
 import ./terms { Sum, Term, collect, merge, total }
@@ -190,7 +190,7 @@ pub fn Polynomial.divide<V: Variable, C: Field>(
     invariant reduction.rebuilds(quotients, runs, rest.terms(), @terms)
 
     spec before = (quotients, rest.terms())
-    step = rest.step(runs, order) else break
+    step = rest.step(runs, order, monomial => first_dividing(runs, monomial)) else break
     spec taken = step
     quotients[step.divisor].push(step.factor)
     proof reduction.step_rebuilds(before, (quotients, rest.terms()), taken, runs, @terms)

@@ -3,14 +3,14 @@
 part proofs/reduction
 
 import ./fraction { Fraction, whole }
-import ./monomial { DegreeOverflow, Point }
+import ./monomial { DegreeOverflow, Monomial, Point }
 import ./ring { Field }
 import ./term_order { TermOrder }
 import ./terms { Run, Sum, Term, agree, agree_within, is_product_of_terms, total }
 import ./variable { Variable }
 
-// What's left of a dividend. No divisor applies to the settled terms, and they're all greater than
-// the rest.
+// What's left of a dividend. No divisor was found for the settled terms, and they're all greater
+// than the rest.
 internal type Reduction<V: Variable, C: Field> { settled: Run<V, C>, rest: Sum<V, C> }
 
 // Says that `factor` times the divisor at this index was subtracted.
@@ -25,9 +25,14 @@ internal fn Reduction.of(take dividend: Run<V, C>, order: TermOrder<V>) -> Reduc
   Reduction { settled: [], rest }
 }
 
-// Cancels the greatest term that a divisor applies to, or returns none if there isn't one.
-internal fn Reduction.step(edit self, divisors: [Run<V, C>], order: TermOrder<V>) -> Step<V, C>?
-    fails DegreeOverflow {
+// Cancels the greatest term that `choose` finds a divisor for, or returns none if there isn't one.
+// The chosen divisor's leading monomial has to divide the term's.
+internal fn Reduction.step(
+  edit self,
+  divisors: [Run<V, C>],
+  order: TermOrder<V>,
+  choose: pure fn(Monomial<V>) -> Size?,
+) -> Step<V, C>? fails DegreeOverflow {
   claim if succeeds {
     match result {
       some(step) => step.divisor < divisors.size
@@ -54,7 +59,9 @@ internal fn Reduction.step(edit self, divisors: [Run<V, C>], order: TermOrder<V>
 
     spec others = @rest.terms()
     proof agree_within(@settled, [term] + others, before, [])
-    if find_step(term, divisors) is some(step) {
+    if choose(term.monomial) is some(at) {
+      step = Step { divisor: at, factor: quotient(term, divisors[at][0]) }
+
       // The divisor's leading term cancels the one that was popped, so only its tail is subtracted.
       opposite = step.factor.neg()
       @rest.add_multiple(divisors[step.divisor][1..], opposite, order)
@@ -90,20 +97,19 @@ internal fn Reduction.into_run(take self, order: TermOrder<V>) -> Run<V, C> {
   settled + tail
 }
 
-fn find_step<V: Variable, C: Field>(term: Term<V, C>, divisors: [Run<V, C>]) -> Step<V, C>? {
-  claim if result is some(step) {
-    divisors.get(step.divisor) is some(divisor)
-      and divisor.size > 0
-      and is_product_of_terms(term, step.factor, divisor[0])
-  }
+// The usual choice for `step`, which leaves no term that any divisor applies to.
+internal fn first_dividing<V: Variable, C: Field>(
+  divisors: [Run<V, C>],
+  monomial: Monomial<V>,
+) -> Size? {
+  divisors.find_where(divisor => divisor.first() is some(lead) and lead.monomial.divides(monomial))
+}
 
-  for at, divisor in divisors {
-    leading = divisor.first() else continue
-    monomial = term.monomial.div(leading.monomial) else continue
-    coefficient =
-      term.coefficient.div(leading.coefficient) else panic("a field can divide by all but zero")
-    return Step { divisor: at, factor: Term { coefficient, monomial } }
-  }
+fn quotient<V: Variable, C: Field>(term: Term<V, C>, lead: Term<V, C>) -> Term<V, C> {
+  claim is_product_of_terms(term, result, lead)
 
-  none
+  monomial = term.monomial.div(lead.monomial) else panic("a chosen divisor applies to the term")
+  coefficient =
+    term.coefficient.div(lead.coefficient) else panic("a field can divide by all but zero")
+  Term { coefficient, monomial }
 }

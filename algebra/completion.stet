@@ -13,6 +13,11 @@ import ./variable { Variable }
 // cancel.
 pub type Budget = Int where it >= 0
 
+// Padding (see pairs.stet) starts at this many risky divisors. It isn't used from the start because
+// it makes a divisor of each stage of a long substitution, and so is far slower on easy systems.
+// For three cubics, the fractions get out of hand after about twice as many.
+const risky_before_padding = 9
+
 // The work is in three stages, each of which waits until the earlier ones have nothing to do:
 // 1. A waiting polynomial is reduced, and what's left of it becomes a divisor.
 // 2. A pair of divisors gives another waiting polynomial.
@@ -20,15 +25,17 @@ pub type Budget = Int where it >= 0
 //    only one for its equations and order.
 internal type Completion<V: Variable, C: Field> {
   internal readonly order: TermOrder<V>,
-  // Each has the leading coefficient 1. Until stage 3 they're all kept, oldest first, since
-  // dividing by newer ones makes fractions grow far faster.
+  // Each has the leading coefficient 1. Until stage 3 they're all kept, oldest first, as `pairs`
+  // knows them.
   internal readonly divisors: List<Run<V, C>> = [],
   // These are taken from the end.
   waiting: List<Waiting<V, C>>,
   pairs: PairQueue<V>,
+  risky_divisors: Size = 0,
   tails_reduced: Size = 0,
 }
 
+// The sugar is 0 for one of the equations, and more for what a pair gave.
 type Waiting<V: Variable, C: Field> { run: Run<V, C>, sugar: i128 }
 
 internal fn Completion.new(equations: [Run<V, C>], order: TermOrder<V>) -> Completion<V, C> {
@@ -57,7 +64,7 @@ internal fn Completion.advance(edit self, budget: Budget) fails DegreeOverflow {
     if @waiting.pop() is some(next) {
       @reduce_waiting(next, edit steps_left)
     } else if @pairs.pop() is some(pair) {
-      run = s_polynomial(@divisors[pair.first], @divisors[pair.second], pair.lcm, @order)
+      run = s_polynomial(@divisors[pair.first], @divisors[pair.second], pair.lcm.monomial, @order)
       @waiting.push(Waiting { run, sugar: pair.sugar })
     } else {
       if @tails_reduced == 0 { @divisors = minimal(@divisors, @order) }
@@ -79,13 +86,20 @@ fn Completion.reduce_waiting(edit self, next: Waiting<V, C>, edit steps_left: In
     @divisors,
     @order,
     edit steps_left,
-    monomial => first_dividing(@divisors, monomial),
+    monomial => @pairs.divisor_for(monomial, next.sugar),
   )
   if not is_finished {
     @waiting.push(Waiting { run, sugar: next.sugar })
   } else if run.max_by(term => term.monomial.degree) is some(highest) {
     @pairs.add_divisor(run[0].monomial, max(next.sugar, highest.monomial.degree), @order)
     @divisors.push(monic(run, @order))
+
+    // A risky divisor raises degrees, as none does in a graded order. The equations' own are no
+    // risk yet, and nor is one with two terms, which only ever swaps a term for another.
+    if highest.monomial.degree > run[0].monomial.degree and next.sugar > 0 and run.size > 2 {
+      @risky_divisors += 1
+      if @risky_divisors == risky_before_padding { @pairs.start_padding(@order) }
+    }
   }
 }
 

@@ -3,7 +3,7 @@ import ./basis { Basis }
 import ./model { table_of }
 import ./polynomial { Polynomial }
 import ./rational { Rational }
-import ./samples { Axis, Formula, Modulo, OrderChoice, equations_of, order_of, read }
+import ./samples { Axis, Formula, Modulo, OrderChoice, cubics_of, equations_of, order_of, read }
 
 const plenty = 1_000_000
 
@@ -38,15 +38,18 @@ fn check_basis<C: Field>(seed: u64, max_degree: Int, order: OrderChoice) {
   basis = Basis(equations, plenty, order_of(order))
   expect basis.is_complete()
   divisors = basis.divisors().map(divisor => table_of(divisor))
-  leads = divisors.filter_map(divisor => model.leading_row(divisor, order))
 
   // It says no less than the equations, and no more.
   tables = equations.map(equation => table_of(equation))
   expect tables.all(equation => model.remainder(equation, divisors, order).is_empty())
   plain = model.groebner_basis(tables, order)
   expect divisors.all(divisor => model.remainder(divisor, plain, order).is_empty())
+  check_is_reduced_basis(divisors, order)
+}
 
-  // It passes Buchberger's test on every pair, and is reduced.
+// The divisors pass Buchberger's test on every pair, and are reduced.
+fn check_is_reduced_basis<C: Field>(divisors: [model.Table<C>], order: OrderChoice) {
+  leads = divisors.filter_map(divisor => model.leading_row(divisor, order))
   expect leads.size == divisors.size and leads.map(lead => model.sort_key(order, lead)).is_sorted()
   for i, divisor in divisors {
     expect divisor[leads[i]] == C.one()
@@ -64,6 +67,18 @@ test "a completed basis is the reduced Gröbner basis of its equations" (
 ) {
   check_basis<Rational>(seed, 2, order)
   check_basis<Modulo<7>>(seed, 3, order)
+}
+
+// Most of these need padding. The model can't complete them in lex order in reasonable time, but
+// any order will do to show that a divisor follows from the equations.
+test "a harder basis in lex order is the reduced Gröbner basis too" (seed: u64, first: List<Axis>) {
+  (equations, order) = (cubics_of<Modulo<101>>(seed), OrderChoice.lex(first))
+  divisors = Basis(equations, plenty, order_of(order)).divisors()
+  tables = divisors.map(divisor => table_of(divisor))
+  expect equations.all(equation => model.remainder(table_of(equation), tables, order).is_empty())
+  graded = Basis(equations, plenty)
+  expect divisors.all(divisor => graded.reduce(divisor).is_zero())
+  check_is_reduced_basis(tables, order)
 }
 
 // Two terms each keep the arithmetic cheap, so these can have far more pairs for the rules to drop.
@@ -101,6 +116,37 @@ test "no pair that was left out was needed" (seed: u64) {
       }
     }
   }
+}
+
+test "padding gives the same basis, whenever it starts" (seed: u64, delay: u8) {
+  for order in [TermOrder<Int>.lex(), TermOrder<Int>.graded_reverse_lex([4, 2])] {
+    var plain = Completion(binomials(seed).map(equation => equation.terms_in(order)), order)
+    plain.advance(delay % 32)
+    while not plain.waiting.is_empty() { plain.advance(1) }
+    if plain.pairs.is_empty() { continue }
+
+    var padded = copy plain
+    padded.pairs.start_padding(order)
+    padded.advance(plenty)
+    plain.advance(plenty)
+    expect padded.is_done() and padded.divisors == plain.divisors
+  }
+}
+
+test "with padding, a split budget takes as many steps as a whole one" (
+  seed: u64,
+  first: List<Axis>,
+) {
+  (equations, order) = (cubics_of<Modulo<101>>(seed), TermOrder.lex(first))
+  var basis = Basis(equations, 0, order), steps = 0
+  while not basis.is_complete() {
+    basis = basis.continued(1)
+    steps += 1
+  }
+
+  whole = Basis(equations, steps, order)
+  expect whole.is_complete() and whole.divisors() == basis.divisors()
+  expect not Basis(equations, steps - 1, order).is_complete()
 }
 
 test "many small budgets reach the same basis as one large one" (seed: u64, order: OrderChoice) {

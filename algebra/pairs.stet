@@ -1,73 +1,122 @@
-// Chooses which pairs of divisors Buchberger's algorithm tries, and in what order. It only needs
-// their leading monomials, and knows a divisor by its index, which counts from the first that was
-// added.
+// Chooses which pairs of divisors Buchberger's algorithm tries, in what order, and which divisors
+// reduce them. It only needs their leading monomials, and knows a divisor by its index, which
+// counts from the first that was added.
 //
 // A polynomial's sugar stands for the degree that it would have if nothing had canceled. Trying the
 // pair with the least first keeps the coefficients from growing enormous.
+//
+// In lex order that isn't enough. Dividing by x - y^5 raises a degree, so a pair of low sugar can
+// run far ahead of its turn, and each such divisor's fractions are a multiple of the last one's
+// length. The cure is padding, which the books call homogenizing: work as if a new, least variable
+// padded each term up to its polynomial's sugar. No step can then raise a degree past the sugar, so
+// each degree is finished before the next begins, as in Gaussian elimination. That variable is
+// never stored, since only its exponent in each lead matters.
 
 import ./monomial { DegreeOverflow, Monomial }
 import ./term_order { TermOrder }
 import ./variable { Variable }
 
-// Two divisors, and the least common multiple of their leading monomials.
-internal data Pair<V: Variable> { first: Size, second: Size, lcm: Monomial<V>, sugar: i128 }
+// A monomial times a power of the padding variable. The power is 0 until padding starts.
+internal data Padded<V: Variable> { monomial: Monomial<V>, padding: i128 }
 
-// A divisor is superseded once a later one's leading monomial divides its own, and then gets no
-// more pairs.
-type Lead<V: Variable> { monomial: Monomial<V>, sugar: i128, is_superseded: Bool = false }
+fn Padded.divides(self, multiple: Padded<V>) -> Bool {
+  @padding <= multiple.padding and @monomial.divides(multiple.monomial)
+}
 
-// The pair to try next is last.
-internal type PairQueue<V: Variable> { leads: List<Lead<V>>, pairs: List<Pair<V>> }
+fn Padded.lcm(self, other: Padded<V>) -> Padded<V> fails DegreeOverflow {
+  Padded { monomial: @monomial.lcm(other.monomial), padding: max(@padding, other.padding) }
+}
 
-internal fn PairQueue.new() -> PairQueue<V> { PairQueue { leads: [], pairs: [] } }
+// Two divisors, and the least common multiple of their leads.
+internal data Pair<V: Variable> { first: Size, second: Size, lcm: Padded<V>, sugar: i128 }
+
+// A divisor is superseded once a later one's lead divides its own, and then gets no more pairs.
+type Divisor<V: Variable> { lead: Padded<V>, sugar: i128, is_superseded: Bool = false }
+
+internal type PairQueue<V: Variable> {
+  divisors: List<Divisor<V>>,
+  // The pair to try next is last.
+  pairs: List<Pair<V>>,
+  is_padded: Bool = false,
+}
+
+internal fn PairQueue.new() -> PairQueue<V> { PairQueue { divisors: [], pairs: [] } }
 
 internal fn PairQueue.is_empty(self) -> Bool { @pairs.is_empty() }
 
 internal fn PairQueue.pop(edit self) -> Pair<V>? { @pairs.pop() }
 
+// Pads the divisors from now on. The rules for leaving pairs out then give other answers, so all
+// the pairs are chosen afresh.
+internal fn PairQueue.start_padding(edit self, order: TermOrder<V>) fails DegreeOverflow {
+  unpadded = replace(edit self, PairQueue { divisors: [], pairs: [], is_padded: true })
+  for divisor in unpadded.divisors { @add_divisor(divisor.lead.monomial, divisor.sugar, order) }
+}
+
+// Chooses the divisor that cancels a term of a polynomial with this sugar. Without padding the
+// oldest keeps the fractions smallest, and with it the newest does.
+internal fn PairQueue.divisor_for(self, monomial: Monomial<V>, sugar: i128) -> Size? {
+  if not @is_padded {
+    return @divisors.find_where(each => each.lead.monomial.divides(monomial))
+  }
+
+  padded = Padded { monomial, padding: sugar - monomial.degree }
+  @divisors.find_last_where(each => each.lead.divides(padded))
+}
+
 // Pairs a new divisor with the earlier ones. Most pairs would reduce to zero, and this follows
 // Gebauer and Möller's rules for leaving those out.
-internal fn PairQueue.add_divisor(edit self, lead: Monomial<V>, sugar: i128, order: TermOrder<V>)
-    fails DegreeOverflow {
-  @pairs.retain(pair => not is_bridged(pair, lead, @leads))
+internal fn PairQueue.add_divisor(
+  edit self,
+  monomial: Monomial<V>,
+  sugar: i128,
+  order: TermOrder<V>,
+) fails DegreeOverflow {
+  lead = Padded { monomial, padding: if @is_padded { sugar - monomial.degree } else { 0 } }
+  @pairs.retain(pair => not is_bridged(pair, lead, @divisors))
 
   var candidates = List<Pair<V>>()
-  for at, earlier in @leads {
+  for at, earlier in @divisors {
     if earlier.is_superseded { continue }
-    lcm = earlier.monomial.lcm(lead)
-    excess = max(earlier.sugar - earlier.monomial.degree, sugar - lead.degree)
-    candidates.push(Pair { first: at, second: @leads.size, lcm, sugar: excess + lcm.degree })
+    lcm = earlier.lead.lcm(lead)
+    excess = max(earlier.sugar - earlier.lead.monomial.degree, sugar - monomial.degree)
+    candidates.push(Pair {
+      first: at,
+      second: @divisors.size,
+      lcm,
+      sugar: excess + lcm.monomial.degree,
+    })
   }
 
-  for edit earlier in @leads {
-    if lead.divides(earlier.monomial) { earlier.is_superseded = true }
+  for edit earlier in @divisors {
+    if lead.divides(earlier.lead) { earlier.is_superseded = true }
   }
 
-  @leads.push(Lead { monomial: lead, sugar })
-  @pairs.append(needed_among(candidates, @leads))
+  @divisors.push(Divisor { lead, sugar })
+  @pairs.append(needed_among(candidates, @divisors))
   @pairs.sort_with((a, b) => if a.sugar == b.sugar {
-    order.compare(a.lcm, b.lcm) > 0
+    order.compare(a.lcm.monomial, b.lcm.monomial) > 0
   } else {
     a.sugar > b.sugar
   })
 }
 
 // An old pair isn't needed once both its divisors have a smaller pair with the new one.
-fn is_bridged<V: Variable>(pair: Pair<V>, lead: Monomial<V>, leads: [Lead<V>]) -> Bool
+fn is_bridged<V: Variable>(pair: Pair<V>, lead: Padded<V>, divisors: [Divisor<V>]) -> Bool
     fails DegreeOverflow {
   lead.divides(pair.lcm)
-    and leads[pair.first].monomial.lcm(lead) != pair.lcm
-    and leads[pair.second].monomial.lcm(lead) != pair.lcm
+    and divisors[pair.first].lead.lcm(lead) != pair.lcm
+    and divisors[pair.second].lead.lcm(lead) != pair.lcm
 }
 
 // A new pair isn't needed if it's coprime, or if its lcm is a multiple of another new pair's. Of
 // those with equal lcms one is kept, unless any of them is coprime.
-fn needed_among<V: Variable>(candidates: [Pair<V>], leads: [Lead<V>]) -> List<Pair<V>> {
+fn needed_among<V: Variable>(candidates: [Pair<V>], divisors: [Divisor<V>]) -> List<Pair<V>> {
   var needed = List<Pair<V>>()
   for pair in candidates {
-    if is_coprime(pair, leads) or needed.any(other => other.lcm == pair.lcm) { continue }
+    if is_coprime(pair, divisors) or needed.any(other => other.lcm == pair.lcm) { continue }
     is_covered = candidates.any(other => {
-      other.lcm.divides(pair.lcm) and (other.lcm != pair.lcm or is_coprime(other, leads))
+      other.lcm.divides(pair.lcm) and (other.lcm != pair.lcm or is_coprime(other, divisors))
     })
 
     if not is_covered { needed.push(pair) }
@@ -76,7 +125,9 @@ fn needed_among<V: Variable>(candidates: [Pair<V>], leads: [Lead<V>]) -> List<Pa
   needed
 }
 
-// Whether the two leading monomials share no variable.
-fn is_coprime<V: Variable>(pair: Pair<V>, leads: [Lead<V>]) -> Bool {
-  pair.lcm.degree - leads[pair.first].monomial.degree == leads[pair.second].monomial.degree
+// Whether the two leads share no variable. Sharing the padding doesn't count, since the basis
+// that's wanted is of the equations without it.
+fn is_coprime<V: Variable>(pair: Pair<V>, divisors: [Divisor<V>]) -> Bool {
+  (first, second) = (divisors[pair.first].lead, divisors[pair.second].lead)
+  pair.lcm.monomial.degree - first.monomial.degree == second.monomial.degree
 }

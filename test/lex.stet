@@ -23,8 +23,11 @@ fn draw_equation(edit rng: random.Rng) -> Formula {
   Formula.sum(terms)
 }
 
-fn implies(basis: Basis<Text, Rational>, equations: [Formula]) -> Bool {
-  equations.all(equation => basis.compare(equation, Formula.zero()) is :same)
+// Whether the divisors say no less than the equations, and no more.
+fn are_equivalent(divisors: [Formula], equations: [Formula], order: TermOrder<Text>) -> Bool {
+  graded = Basis(equations, 1_000_000)
+  equations.all(equation => equation.divide(divisors, order).remainder.is_zero())
+    and divisors.all(divisor => graded.reduce(divisor).is_zero())
 }
 
 data TooSlow { system: Text }
@@ -33,8 +36,8 @@ data WrongAnswer { system: Text }
 // Returns how long the system took to complete.
 fn check(equations: [Formula], ranking: [Text]) -> Duration {
   system = "{equations} ranked {ranking}"
-  start = Clock.monotonic()
-  var basis = Basis(equations, 0, TermOrder.lex(ranking))
+  (order, start) = (TermOrder.lex(ranking), Clock.monotonic())
+  var basis = Basis(equations, 0, order)
   while not basis.is_complete() {
     // Short stretches let a slow system fail, where one long one would hang.
     basis = basis.continued(10)
@@ -42,10 +45,7 @@ fn check(equations: [Formula], ranking: [Text]) -> Duration {
   }
 
   elapsed = Clock.monotonic() - start
-  if not implies(basis, equations) or not implies(Basis(equations, 1_000_000), basis.divisors()) {
-    fail WrongAnswer { system }
-  }
-
+  if not are_equivalent(basis.divisors(), equations, order) { fail WrongAnswer { system } }
   elapsed
 }
 

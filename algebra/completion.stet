@@ -43,8 +43,24 @@ internal fn Completion.new(equations: [Run<V, C>], order: TermOrder<V>) -> Compl
     if all_vanish(equations, point) { result.holds_at(point) }
   }
 
-  waiting = equations.map(run => Waiting { run, sugar: 0 }).reversed()
+  var waiting = equations.map(run => Waiting { run, sugar: 0 }).reversed()
+
+  // With the least lead first, a definition such as x - y^2 is substituted into the other equations
+  // before any padding starts, which would make that slow.
+  if order.is_lex() {
+    waiting.sort_with((a, b) => has_greater_lead(a.run, b.run, order))
+  }
+
   Completion { order, waiting, pairs: PairQueue() }
+}
+
+// Zero has no lead, and counts as the least.
+fn has_greater_lead<V: Variable, C: Field>(
+  a: Run<V, C>,
+  b: Run<V, C>,
+  order: TermOrder<V>,
+) -> Bool {
+  not a.is_empty() and (b.is_empty() or order.compare(a[0].monomial, b[0].monomial) > 0)
 }
 
 internal fn Completion.is_done(self) -> Bool {

@@ -100,3 +100,19 @@ test "a small budget leaves small fractions, however the variables are ranked" (
     expect terms.all(term => term.coefficient.denominator.magnitude.bit_length() < 10_000)
   }
 }
+
+test "definitions are substituted, wherever they're listed" {
+  equations = [
+    "y^2 - 2*c*z - b*f",
+    "f - 3*z^2 - y*z - y",
+    "c*e - b*z + 3*a*f",
+    "b - 3*f*z + 2",
+    "a - 3*e*y + 2*c - 2*b*d",
+    "d - 2*f*z - 2*e*z - 2",
+    "c - 2*f*y + 2*f^2",
+    "e + 2*f*y - 3",
+  ]
+
+  expect in_lex(equations, [], 2_000).is_complete()
+  expect outline(equations).leads == ["z^21", "y", "f", "e", "d", "c", "b", "a"]
+}

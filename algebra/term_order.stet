@@ -29,6 +29,8 @@ pub fn TermOrder.graded_reverse_lex(first: [V] = []) -> TermOrder<V> {
   TermOrder { kind: :graded_reverse_lex, ranks: ranks_of(first) }
 }
 
+internal fn TermOrder.is_lex(self) -> Bool { @kind is :lex }
+
 fn ranks_of<V: Variable>(variables: [V]) -> Map<V, Size> {
   var ranks = Map<V, Size>()
   for variable in variables {

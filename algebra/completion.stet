@@ -13,9 +13,12 @@ import ./variable { Variable }
 // cancel.
 pub type Budget = Int where it >= 0
 
-// Padding (see pairs.stet) starts at this many risky divisors. It isn't used from the start because
-// it makes a divisor of each stage of a long substitution, and so is far slower on easy systems.
-// For three cubics, the fractions get out of hand after about twice as many.
+// A divisor that a pair gave is risky if it raises degrees, as none does in a graded order, and has
+// more than two terms, so that it does more than swap one term for another.
+//
+// Padding (see pairs.stet) starts at this many of those. It isn't used from the start because it
+// makes a divisor of each stage of a long substitution, and so is far slower on easy systems. For
+// three cubics, the fractions get out of hand after about twice as many.
 const risky_before_padding = 9
 
 // The work is in three stages, each of which waits until the earlier ones have nothing to do:
@@ -31,6 +34,8 @@ internal type Completion<V: Variable, C: Field> {
   // These are taken from the end.
   waiting: List<Waiting<V, C>>,
   pairs: PairQueue<V>,
+  // How many divisors came straight from the equations. They're the first.
+  from_equations: Size = 0,
   risky_divisors: Size = 0,
   tails_reduced: Size = 0,
 }
@@ -109,12 +114,11 @@ fn Completion.reduce_waiting(edit self, next: Waiting<V, C>, edit steps_left: In
   } else if run.max_by(term => term.monomial.degree) is some(highest) {
     @pairs.add_divisor(run[0].monomial, max(next.sugar, highest.monomial.degree), @order)
     @divisors.push(monic(run, @order))
-
-    // A risky divisor raises degrees, as none does in a graded order. The equations' own are no
-    // risk yet, and nor is one with two terms, which only ever swaps a term for another.
-    if highest.monomial.degree > run[0].monomial.degree and next.sugar > 0 and run.size > 2 {
+    if next.sugar == 0 {
+      @from_equations += 1
+    } else if highest.monomial.degree > run[0].monomial.degree and run.size > 2 {
       @risky_divisors += 1
-      if @risky_divisors == risky_before_padding { @pairs.start_padding(@order) }
+      if @risky_divisors == risky_before_padding { @pairs.start_padding(@from_equations, @order) }
     }
   }
 }

@@ -126,7 +126,7 @@ test "padding gives the same basis, whenever it starts" (seed: u64, delay: u8) {
     if plain.pairs.is_empty() { continue }
 
     var padded = copy plain
-    padded.pairs.start_padding(order)
+    padded.pairs.start_padding(padded.from_equations, order)
     padded.advance(plenty)
     plain.advance(plenty)
     expect padded.is_done() and padded.divisors == plain.divisors

@@ -30,8 +30,14 @@ fn Padded.lcm(self, other: Padded<V>) -> Padded<V> fails DegreeOverflow {
 // Two divisors, and the least common multiple of their leads.
 internal data Pair<V: Variable> { first: Size, second: Size, lcm: Padded<V>, sugar: i128 }
 
-// A divisor is superseded once a later one's lead divides its own, and then gets no more pairs.
-type Divisor<V: Variable> { lead: Padded<V>, sugar: i128, is_superseded: Bool = false }
+type Divisor<V: Variable> { lead: Padded<V>, sugar: i128, standing: Standing = :active }
+
+type Standing =
+  | active
+  // A later divisor's lead divides its own, so it gets no more pairs.
+  | superseded
+  // It was set aside when padding started, so it doesn't reduce anything either.
+  | retired
 
 internal type PairQueue<V: Variable> {
   divisors: List<Divisor<V>>,
@@ -46,11 +52,13 @@ internal fn PairQueue.is_empty(self) -> Bool { @pairs.is_empty() }
 
 internal fn PairQueue.pop(edit self) -> Pair<V>? { @pairs.pop() }
 
-// Pads the divisors from now on. The rules for leaving pairs out then give other answers, so all
-// the pairs are chosen afresh.
-internal fn PairQueue.start_padding(edit self, order: TermOrder<V>) fails DegreeOverflow {
-  unpadded = replace(edit self, PairQueue { divisors: [], pairs: [], is_padded: true })
-  for divisor in unpadded.divisors { @add_divisor(divisor.lead.monomial, divisor.sugar, order) }
+// Starts again with padding, from the first few divisors, which have to say all that the equations
+// do. The others are retired, since their sugar is too low for their fractions.
+internal fn PairQueue.start_padding(edit self, kept: Size, order: TermOrder<V>)
+    fails DegreeOverflow {
+  unpadded = replace(edit self, PairQueue { divisors: [], pairs: [], is_padded: true }).divisors
+  for each in unpadded[..kept] { @add_divisor(each.lead.monomial, each.sugar, order) }
+  for each in unpadded[kept..] { @divisors.push(Divisor { ..each, standing: :retired }) }
 }
 
 // Chooses the divisor that cancels a term of a polynomial with this sugar. Without padding the
@@ -61,7 +69,7 @@ internal fn PairQueue.divisor_for(self, monomial: Monomial<V>, sugar: i128) -> S
   }
 
   padded = Padded { monomial, padding: sugar - monomial.degree }
-  @divisors.find_last_where(each => each.lead.divides(padded))
+  @divisors.find_last_where(each => each.standing is not :retired and each.lead.divides(padded))
 }
 
 // Pairs a new divisor with the earlier ones. Most pairs would reduce to zero, and this follows
@@ -77,7 +85,7 @@ internal fn PairQueue.add_divisor(
 
   var candidates = List<Pair<V>>()
   for at, earlier in @divisors {
-    if earlier.is_superseded { continue }
+    if earlier.standing is not :active { continue }
     lcm = earlier.lead.lcm(lead)
     excess = max(earlier.sugar - earlier.lead.monomial.degree, sugar - monomial.degree)
     candidates.push(Pair {
@@ -89,7 +97,7 @@ internal fn PairQueue.add_divisor(
   }
 
   for edit earlier in @divisors {
-    if lead.divides(earlier.lead) { earlier.is_superseded = true }
+    if earlier.standing is :active and lead.divides(earlier.lead) { earlier.standing = :superseded }
   }
 
   @divisors.push(Divisor { lead, sugar })

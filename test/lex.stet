@@ -27,7 +27,7 @@ fn draw_equation(edit rng: random.Rng) -> Formula {
 fn are_equivalent(divisors: [Formula], equations: [Formula], order: TermOrder<Text>) -> Bool {
   graded = Basis(equations, 1_000_000)
   equations.all(equation => equation.divide(divisors, order).remainder.is_zero())
-    and divisors.all(divisor => graded.reduce(divisor).is_zero())
+    and divisors.all(divisor => graded.compare(divisor, Formula.zero()) is :same)
 }
 
 data TooSlow { system: Text }

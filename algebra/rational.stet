@@ -48,6 +48,7 @@ pub Rational is Ring, Field {
 
   fn add(self, other: Rational) -> Rational {
     proof sum_of_ratios(@top(), @bottom(), other.top(), other.bottom())
+    if @is_long() or other.is_long() { return long_sum(self, other) }
     numerator = @numerator.mul(other.denominator).add(other.numerator.mul(@denominator))
     in_lowest_terms(numerator, @denominator.mul(other.denominator))
   }
@@ -59,6 +60,7 @@ pub Rational is Ring, Field {
 
   fn mul(self, other: Rational) -> Rational {
     proof product_of_ratios(@top(), @bottom(), other.top(), other.bottom())
+    if @is_long() or other.is_long() { return long_product(self, other) }
     in_lowest_terms(@numerator.mul(other.numerator), @denominator.mul(other.denominator))
   }
 
@@ -82,6 +84,41 @@ pub Rational is Ring, Field {
 Rational is Shown {
   fn text(self) -> Text {
     if @denominator.to_int() == 1 { "{@numerator}" } else { "{@numerator}/{@denominator}" }
+  }
+}
+
+// Most of the time for long fractions goes on gcds, and two of half the length take half as long as
+// one. So these cancel before they multiply, which leaves nothing to cancel after (Knuth, 4.5.1).
+// For short fractions that's only more work.
+fn Rational.is_long(self) -> Bool { @denominator.magnitude.bit_length() > 128 }
+
+fn long_sum(a: Rational, b: Rational) -> Rational {
+  claim result.number()
+      == ratio(a.top() * b.bottom() + b.top() * a.bottom(), a.bottom() * b.bottom()) by {
+    equal_ratios(
+      result.top(),
+      result.bottom(),
+      a.top() * b.bottom() + b.top() * a.bottom(),
+      a.bottom() * b.bottom(),
+    )
+  }
+
+  common = a.denominator.magnitude.gcd(b.denominator.magnitude).to_integer()
+  (a_rest, b_rest) = (without_factor(a.denominator, common), without_factor(b.denominator, common))
+  part = in_lowest_terms(a.numerator.mul(b_rest).add(b.numerator.mul(a_rest)), common)
+  Rational { numerator: part.numerator, denominator: part.denominator.mul(a_rest).mul(b_rest) }
+}
+
+fn long_product(a: Rational, b: Rational) -> Rational {
+  claim result.number() == ratio(a.top() * b.top(), a.bottom() * b.bottom()) by {
+    equal_ratios(result.top(), result.bottom(), a.top() * b.top(), a.bottom() * b.bottom())
+  }
+
+  left = in_lowest_terms(a.numerator, b.denominator)
+  right = in_lowest_terms(b.numerator, a.denominator)
+  Rational {
+    numerator: left.numerator.mul(right.numerator),
+    denominator: left.denominator.mul(right.denominator),
   }
 }
 

@@ -28,3 +28,26 @@ test "fractions obey the laws of a field" (parts: [(Int, Denominator); 3]) {
   expect a.add(a.neg()) == Rational.zero()
   expect a.mul(b).div(b) == if b.is_zero() { none } else { some(a) }
 }
+
+// A multiplier and the powers of three primes, so that two fractions often have factors in common.
+type Factored = (i8, [i8; 3])
+
+fn fraction_of(factored: Factored) -> Rational {
+  var top = Integer.from_int(Int(factored.0)), bottom = Integer.from_int(1)
+  for at, prime in [2, 3, 65_537] {
+    exponent = Int(factored.1[at])
+    power = Integer.from_int(prime).pow(exponent.abs())
+    if exponent > 0 { top = top.mul(power) } else { bottom = bottom.mul(power) }
+  }
+
+  in_lowest_terms(top, bottom)
+}
+
+test "long sums and products are in lowest terms" (first: Factored, second: Factored) {
+  (a, b) = (fraction_of(first), fraction_of(second))
+  bottom = a.denominator.mul(b.denominator)
+  top = a.numerator.mul(b.denominator).add(b.numerator.mul(a.denominator))
+  expect a.add(b) == in_lowest_terms(top, bottom)
+  expect a.mul(b) == in_lowest_terms(a.numerator.mul(b.numerator), bottom)
+  expect a.add(b).add(b.neg()) == a and a.add(a.neg()) == Rational.zero()
+}

@@ -13,14 +13,6 @@ import ./variable { Variable }
 // cancel.
 pub type Budget = Int where it >= 0
 
-// A divisor that a pair gave is risky if it raises degrees, as none does in a graded order, and has
-// more than two terms, so that it does more than swap one term for another.
-//
-// Padding (see pairs.stet) starts at this many of those. It isn't used from the start because it
-// makes a divisor of each stage of a long substitution, and so is far slower on easy systems. For
-// three cubics, the fractions get out of hand after about twice as many.
-const risky_before_padding = 9
-
 // The work is in three stages, each of which waits until the earlier ones have nothing to do:
 // 1. A waiting polynomial is reduced, and what's left of it becomes a divisor.
 // 2. A pair of divisors gives another waiting polynomial.
@@ -36,7 +28,6 @@ internal type Completion<V: Variable, C: Field> {
   pairs: PairQueue<V>,
   // How many divisors came straight from the equations. They're the first.
   from_equations: Size = 0,
-  risky_divisors: Size = 0,
   tails_reduced: Size = 0,
 }
 
@@ -113,14 +104,24 @@ fn Completion.reduce_waiting(edit self, next: Waiting<V, C>, edit steps_left: In
     @waiting.push(Waiting { run, sugar: next.sugar })
   } else if run.max_by(term => term.monomial.degree) is some(highest) {
     @pairs.add_divisor(run[0].monomial, max(next.sugar, highest.monomial.degree), @order)
-    @divisors.push(monic(run, @order))
+    divisor = monic(run, @order)
     if next.sugar == 0 {
       @from_equations += 1
-    } else if highest.monomial.degree > run[0].monomial.degree and run.size > 2 {
-      @risky_divisors += 1
-      if @risky_divisors == risky_before_padding { @pairs.start_padding(@from_equations, @order) }
+    } else if not @pairs.is_padded and calls_for_padding(divisor) {
+      @pairs.start_padding(@from_equations, @order)
     }
+
+    @divisors.push(divisor)
   }
+}
+
+// Padding (see pairs.stet) isn't used from the start, since it can be a thousand times slower on
+// systems whose coefficients stay short. It only helps against a divisor that raises degrees, as
+// none does in a graded order, and that does more than swap one term for another.
+fn calls_for_padding<V: Variable, C: Field>(divisor: Run<V, C>) -> Bool {
+  divisor.size > 2
+    and divisor.any(term => term.monomial.degree > divisor[0].monomial.degree)
+    and divisor.any(term => term.coefficient.is_swollen())
 }
 
 fn Completion.reduce_next_tail(edit self, edit steps_left: Int) fails DegreeOverflow {

@@ -97,7 +97,7 @@ test "a small budget leaves small fractions, however the variables are ranked" (
   for _ in 0..40 {
     basis = basis.continued(10)
     terms = basis.divisors().flat_map(divisor => divisor.terms)
-    expect terms.all(term => term.coefficient.denominator.magnitude.bit_length() < 10_000)
+    expect terms.all(term => term.coefficient.denominator.magnitude.bit_length() < 50_000)
   }
 }
 
@@ -115,4 +115,12 @@ test "definitions are substituted, wherever they're listed" {
 
   expect in_lex(equations, [], 2_000).is_complete()
   expect outline(equations).leads == ["z^21", "y", "f", "e", "d", "c", "b", "a"]
+}
+
+// With padding, this would take over 30,000 steps.
+test "a system whose fractions stay short isn't slowed down" {
+  switches = "abcdefghi".char_list().map(name => "{name}^2 - {name}")
+  rules = ["a*e - b + c*h - d*i + f", "b*g + a - e*i + d*h - 1", "c*d - a*f + g - h*i + e"]
+  equations = switches.map(each => each[..]) + rules
+  expect in_lex(equations, [], 15_000).is_complete()
 }

@@ -43,7 +43,7 @@ internal type PairQueue<V: Variable> {
   divisors: List<Divisor<V>>,
   // The pair to try next is last.
   pairs: List<Pair<V>>,
-  is_padded: Bool = false,
+  internal readonly is_padded: Bool = false,
 }
 
 internal fn PairQueue.new() -> PairQueue<V> { PairQueue { divisors: [], pairs: [] } }

@@ -79,6 +79,10 @@ pub Rational is Ring, Field {
 
     quotient
   }
+
+  fn is_swollen(self) -> Bool {
+    max(@numerator.magnitude.bit_length(), @denominator.magnitude.bit_length()) > 2048
+  }
 }
 
 Rational is Shown {

@@ -35,6 +35,11 @@ pub trait Field: Ring {
   // Returns none exactly when the divisor is zero.
   div(self, divisor: Self) -> Self? uses nothing
     claim if result is some(quotient) { quotient.number().times(divisor.number()) == @number() }
+
+  // Whether a value has grown so long that arithmetic on it is slow. Completion in lex order then
+  // changes to a method that keeps values shorter, though it's slower on easy systems. The answer
+  // never changes a completed basis, and a type whose values can't grow should leave this out.
+  is_swollen(self) -> Bool uses nothing { false }
 }
 
 Integer is Ring {

@@ -52,6 +52,9 @@ pub Modulo<n> is Ring, Field {
     if divisor.value == 0 { return none }
     @mul(ring.power(Modulo<n>.one(), divisor, n - 2, (a, b) => a.mul(b)))
   }
+
+  // This lets tests reach padding cheaply, with Modulo<101>.
+  fn is_swollen(self) -> Bool { @value > 98 }
 }
 
 pub type SmallCoefficient = Int where -4 <= it <= 4

@@ -7,20 +7,32 @@ type Formula = Polynomial<Text, Rational>
 
 const variables: List<Text> = ["x", "y", "z"]
 
-fn draw_equation(edit rng: random.Rng) -> Formula {
-  var terms = List<Formula>()
-  while terms.size < 4 {
-    exponents = [rng.below(4), rng.below(4), rng.below(4)]
-    if exponents.sum() > 3 { continue }
-    var term = Formula.from_int(rng.below(9) - 4)
-    for at, variable in variables {
-      term = term.mul(Formula.variable(variable).pow(exponents[at]))
-    }
+// A term's coefficient, and its exponents of x, y and z.
+type Row = [Int; 4]
 
-    terms.push(term)
+// One of the slowest systems that a search found, when it's ranked y, x, z.
+const slowest_known: [[Row; 4]; 3] = [
+  [[5, 0, 2, 1], [9, 0, 2, 0], [-5, 0, 0, 3], [-8, 2, 1, 0]],
+  [[-9, 3, 0, 0], [8, 0, 2, 1], [5, 1, 0, 0], [-2, 3, 0, 0]],
+  [[-8, 0, 0, 1], [-9, 0, 1, 1], [7, 0, 3, 0], [-9, 3, 0, 0]],
+]
+
+fn equation_of(rows: [Row]) -> Formula {
+  Formula.sum(rows.map(row => {
+    var term = Formula.from_int(row[0])
+    for at, variable in variables { term = term.mul(Formula.variable(variable).pow(row[at + 1])) }
+    term
+  }))
+}
+
+fn draw_equation(edit rng: random.Rng) -> Formula {
+  var rows = List<Row>()
+  while rows.size < 4 {
+    row = [rng.below(9) - 4, rng.below(4), rng.below(4), rng.below(4)]
+    if row[1..].sum() <= 3 { rows.push(row) }
   }
 
-  Formula.sum(terms)
+  equation_of(rows)
 }
 
 // Whether the divisors say no less than the equations, and no more.
@@ -57,5 +69,7 @@ fn main() {
     slowest = max(slowest, check(equations, ranking))
   }
 
-  Log.line("the slowest took {slowest.ms()} ms")
+  Log.line("the slowest that was drawn: {slowest.ms()} ms")
+  known = check(slowest_known.map(rows => equation_of(rows)), ["y", "x", "z"])
+  Log.line("the slowest that's known: {known.ms()} ms")
 }

@@ -1,11 +1,7 @@
 # Notes
 
 ## Open questions about the spec
-- **When do two formulas "agree"?** Here they agree when their difference is a combination of the
-  equations, which is what the spec's second rule describes. That's stricter than having the same
-  value at every solution: given only x^2 = 0, the formulas x and 0 are different.
-- **What does the budget count?** The spec doesn't say. Here it counts steps of division, and not
-  pairs or seconds, since one pair can take any amount of work, and time wouldn't repeat.
+None.
 
 ## Rules that must always hold
 1. The quotients times their divisors, plus the remainder, exactly rebuild the dividend.
@@ -16,9 +12,16 @@
    called the same if they have the same value there.
 5. Arithmetic is exact. Nothing is rounded or wrapped, and equal polynomials are `==` however they
    were built.
-6. Completion never takes more steps than its budget.
+6. Completion never takes more steps than its budget. The budget counts steps of division, and all of
+   completion's dividing counts against it.
+7. A completed basis is the one reduced basis for its equations and order, however the budget was
+   split.
 
 ## Other rules
+- With `Rational` coefficients, three equations in three variables, each with up to four terms of
+  degree at most 3 and small whole coefficients, complete within 10 seconds in lex order, however the
+  variables are ranked. A smaller budget comes back as promptly.
+- How far a given budget gets isn't fixed, and nor are the divisors of a basis that was cut short.
 - Where several divisors apply, `divide` uses the first. A divisor that's zero gets the quotient zero.
 - Equations that contradict each other complete to the basis [1], and then all formulas are the same.
 - A formula may use variables that the equations don't mention.

@@ -55,11 +55,30 @@ work.
 The budget isn't a time limit, as a step takes longer when the polynomials and fractions are larger.
 It doesn't cover later calls such as `reduce`, which run to the end.
 
+## Where lex order is slow
+Lex order suits solving equations, but its bases have far higher degrees and longer fractions than the
+default order's. If you only simplify and compare, use the default. These times are for `Rational`:
+
+| Equations | In lex order |
+|-|-|
+| Three in x, y and z, with four terms of degree up to 3 and one-digit coefficients | Usually under 0.1 s. The slowest that a search found takes about 3 s |
+| The same with degree up to 4 | Often seconds, and up to 14 s among 40 that were drawn |
+| The cyclic 6-roots | 5 s, against 0.3 s in the default order |
+| Katsura 5 | 10 s, where Katsura 6 takes 0.5 s in the default order |
+
+Higher degrees, more variables or longer coefficients can take minutes or more, and a budget of a few
+thousand steps may then be slow too. To keep to a deadline, call `continued` with a few steps at a time.
+
+When fractions swell, completion starts again by a method that keeps them shorter, within the same
+budget. That method takes more steps, so a system that only just sets it off can be slower for it.
+
 ## Your own types
 Text, Char and Int can be variables. Another type needs a line for `Variable`, which puts its values
 in order. `Rational` (exact fractions of any size) and `big.Integer` can be coefficients. Another type
 needs a line for `Ring`, and for `Field` to divide or to make a Basis, which `big.Integer` can't. Its
-arithmetic has to be exact, so floats won't do.
+arithmetic has to be exact, so floats won't do. If your field's values can grow, as fractions do, also
+give it `fn is_swollen(self) -> Bool`, which is true of one that's over about 2,000 bits long. Without
+that, completion can't see them swell, and even three small equations can take minutes in lex order.
 
 ```stet
 import local/polynomials { Basis, Field, Polynomial, Ring, Variable }
@@ -102,14 +121,16 @@ that returns an answer. A value means the exact value when the variables are any
 Tests try these on generated input, mostly against a plain model, with fractions and with numbers
 modulo n as the coefficients.
 - With a completed basis, polynomials that differ by a combination of the equations reduce
-  identically. The basis is the reduced Gröbner basis, and no budget gives a wrong verdict.
+  identically. The basis is the reduced Gröbner basis however the budget was split, and no budget gives
+  a wrong verdict.
 - A remainder has nothing left to divide, equal polynomials are `==`, and each term order matches its
   definition.
 - Building polynomials, powers, derivatives, substitution, evaluation and printing.
 
 Examples test that completion keeps to its budget, and that a call fails when a degree overflows.
 test/large.stet runs problems with known answers, such as the cyclic 6-roots, 1,000 equations and
-100,000 variables, in a few seconds altogether.
+100,000 variables, in a few seconds altogether. test/lex.stet gives each of 300 drawn systems of three
+cubics 10 seconds in lex order.
 
 Three things are checked at run time, and panic if they fail: that two of your variables don't tie in
 `comes_before`, that your `div` only refuses zero, and that a factor which `Rational` cancels divides

@@ -69,16 +69,53 @@ test "a completed basis is the reduced Gröbner basis of its equations" (
   check_basis<Modulo<7>>(seed, 3, order)
 }
 
-// Most of these need padding. The model can't complete them in lex order in reasonable time, but
-// any order will do to show that a divisor follows from the equations.
-test "a harder basis in lex order is the reduced Gröbner basis too" (seed: u64, first: List<Axis>) {
-  (equations, order) = (cubics_of<Modulo<101>>(seed), OrderChoice.lex(first))
+// The model can't complete cubics in lex order in reasonable time, but any order will do to show
+// that a divisor follows from the equations.
+fn check_lex_basis<C: Field>(equations: [Polynomial<Axis, C>], first: [Axis]) {
+  order = OrderChoice.lex(first)
   divisors = Basis(equations, plenty, order_of(order)).divisors()
   tables = divisors.map(divisor => table_of(divisor))
   expect equations.all(equation => model.remainder(table_of(equation), tables, order).is_empty())
   graded = Basis(equations, plenty)
   expect divisors.all(divisor => graded.reduce(divisor).is_zero())
   check_is_reduced_basis(tables, order)
+}
+
+// Most of these need padding.
+test "a harder basis in lex order is the reduced Gröbner basis too" (seed: u64, first: List<Axis>) {
+  check_lex_basis(cubics_of<Modulo<101>>(seed), first)
+}
+
+test "so is a basis of more equations than variables" (seed: u64, first: List<Axis>) {
+  for count in 4..=6 { check_lex_basis(cubics_of<Modulo<101>>(seed, count), first) }
+}
+
+// Makes equations that share no variable with each other, or with any in x, y and z.
+fn bystanders(count: Size) -> List<Formula> {
+  List.filled_by(count, at => read("a{at.zero_pad(3)}^2 - 2"))
+}
+
+test "padding keeps every equation, however many there are" {
+  swelling = [
+    read("-6*x^3 - 3*x^2*y - 9*x*z + 5*y"),
+    read("-6*x*y*z - 9*x*z^2 + 3*x^2 + 2*y"),
+    read("-5*x*z^2 - y - 5"),
+  ]
+
+  // These have the least leads, so the three that matter are the last to become divisors.
+  (others, order) = (bystanders(each(1, 100)), TermOrder<Text>.lex(["x", "y", "z"]))
+  var completion = Completion((swelling + others).map(each => each.terms_in(order)), order)
+  completion.advance(plenty)
+  expect completion.is_done() and completion.pairs.is_padded
+  expect Set.of(completion.divisors.map(divisor => "{Polynomial.of(divisor)}"))
+    == Set.of((Basis(swelling, plenty, order).divisors() + others).map(each => "{each}"))
+}
+
+test "two divisors are paired, however many came between them" {
+  (first, last) = (read("x^3 - 2*x*y"), read("x^2*y - 2*y^2 + x"))
+  others = bystanders(each(0, 50, 300))
+  divisors = Basis([first] + others + [last], plenty).divisors()
+  expect divisors == ["y^2 - 1/2*x", "x*y", "x^2"].map(each => read(each)) + others.reversed()
 }
 
 // Two terms each keep the arithmetic cheap, so these can have far more pairs for the rules to drop.

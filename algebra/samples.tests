@@ -93,11 +93,11 @@ pub fn equations_of<C: Ring>(seed: u64, max_degree: Int) -> List<Polynomial<Axis
   equations
 }
 
-// Makes up three equations of four terms each, with degrees up to 3. In lex order, most take a few
-// dozen divisors to complete.
-pub fn cubics_of<C: Ring>(seed: u64) -> List<Polynomial<Axis, C>> {
+// Makes up equations of four terms each, with degrees up to 3. In lex order, three of them usually
+// take a few dozen divisors to complete.
+pub fn cubics_of<C: Ring>(seed: u64, count: Size = 3) -> List<Polynomial<Axis, C>> {
   var rng = random.new(seed), equations = List<Polynomial<Axis, C>>()
-  for _ in 0..3 {
+  for _ in 0..count {
     var terms = List<Term<Axis, C>>()
     while terms.size < 4 {
       (exponents, n) = ([rng.below(4), rng.below(4), rng.below(4)], rng.below(19) - 9)

@@ -204,8 +204,28 @@ test "a budget counts steps exactly" {
   expect Basis(List<Formula>(), 0).is_complete()
 }
 
-test "the budget stops even a single long division" {
-  expect not Basis([read("x - 2"), read("x^1000000000000 - 1")], 100).is_complete()
+test "a pair's steps count" {
+  // The equations and their tails take a step each. Their pair gives x*y^49*z - x*z, which takes 49
+  // steps to cancel, and one to settle.
+  equations = [read("x*y^50 - x"), read("y*z - z")]
+  expect not Basis(equations, 53).is_complete() and Basis(equations, 54).is_complete()
+}
+
+test "a tail's steps count" {
+  // The equations and their tails take a step each to settle, and y^50 takes 50 to become 1.
+  equations = [read("x^60 - y^50"), read("y - 1")]
+  expect not Basis(equations, 53).is_complete() and Basis(equations, 54).is_complete()
+}
+
+test "the budget stops even a single long division, in each stage" {
+  equations = each(
+    ["x - 2", "x^1000000 - 1"],
+    ["x*y^1000000 - x", "y*z - z"],
+    ["x^2000000 - y^1000000", "y - 1"],
+  )
+
+  basis = Basis(equations.map(equation => read(equation)), 100)
+  expect not basis.is_complete() and not basis.continued(100).is_complete()
 }
 
 test "a failure leaves the earlier basis as it was" {

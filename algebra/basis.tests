@@ -19,6 +19,14 @@ test "formulas are simplified on the circle" {
   expect circle.reduce(read("w*x^2 + w*y^2")) == read("w")
 }
 
+test "both operands are simplified" {
+  circle = given(["x^2 + y^2 - 1"])
+  (a, b) = (read("x^2"), read("x^3"))
+  expect circle.add(a, b) == read("1 - y^2 + x - x*y^2")
+  expect circle.sub(a, b) == read("1 - y^2 - x + x*y^2")
+  expect circle.mul(a, b) == read("x - 2*x*y^2 + x*y^4")
+}
+
 test "the order chooses which variable goes" {
   circle = [read("x^2 + y^2 - 1")]
   expect Basis(circle, plenty).reduce(read("x^2 + 2*y^2")) == read("y^2 + 1")
@@ -97,6 +105,24 @@ test "remainders and verdicts match the model" (seed: u64, order: OrderChoice, r
   expect basis.compare(formula, Polynomial.zero())
     == if expected.is_empty() { :same } else { :different }
   expect basis.pow(formula, 3) == basis.reduce(formula.pow(3))
+}
+
+test "arithmetic modulo the equations matches the model" (
+  seed: u64,
+  order: OrderChoice,
+  first: Recipe,
+  second: Recipe,
+) {
+  equations = equations_of<Modulo<7>>(seed, 2)
+  (a, b) = (polynomial_of<Modulo<7>>(first), polynomial_of<Modulo<7>>(second))
+  plain = model.groebner_basis(equations.map(equation => table_of(equation)), order)
+  basis = Basis(equations, plenty, order_of(order))
+  (left, right) = (table_of(a), table_of(b))
+  expect table_of(basis.add(a, b)) == model.remainder(model.sum(left, right), plain, order)
+  expect table_of(basis.sub(a, b))
+    == model.remainder(model.sum(left, table_of(b.neg())), plain, order)
+  expect table_of(basis.mul(a, b)) == model.remainder(model.product(left, right), plain, order)
+  expect table_of(basis.pow(a, 1)) == model.remainder(left, plain, order)
 }
 
 test "no budget gives a wrong verdict, or changes a formula's meaning" (

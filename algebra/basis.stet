@@ -25,6 +25,10 @@ pub fn Basis.new(
     }
   }
 
+  // It takes no more steps of division than the budget, and only stops short once that's spent.
+  claim Reduction.step.calls.size <= budget
+  claim if succeeds { result.is_complete() or Reduction.step.calls.size == budget }
+
   runs = equations.map(equation => equation.terms_in(order))
   Basis { completion: Completion(runs, order) }.continued(budget)
 }
@@ -36,6 +40,9 @@ pub fn Basis.continued(take self, budget: Budget) -> Basis<V, C> fails DegreeOve
       if (old self).holds_at(point) { result.holds_at(point) }
     }
   }
+
+  claim Reduction.step.calls.size <= budget
+  claim if succeeds { result.is_complete() or Reduction.step.calls.size == budget }
 
   var completion = take @completion
   completion.advance(budget)

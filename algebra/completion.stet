@@ -67,11 +67,14 @@ internal fn Completion.is_done(self) -> Bool {
 // Completion has to be dropped.
 internal fn Completion.advance(edit self, budget: Budget) fails DegreeOverflow {
   claim if succeeds { @follows_from(old self) }
+  claim Reduction.step.calls.size <= budget
+  claim if succeeds { @is_done() or Reduction.step.calls.size == budget }
 
   var steps_left = budget
   while steps_left > 0 and not @is_done() {
     // Nothing is added that the equations don't imply.
     invariant @follows_from(old self)
+    invariant has_paid(budget, steps_left)
 
     if @waiting.pop() is some(next) {
       @reduce_waiting(next, edit steps_left)
@@ -87,6 +90,8 @@ internal fn Completion.advance(edit self, budget: Budget) fails DegreeOverflow {
 
 fn Completion.reduce_waiting(edit self, next: Waiting<V, C>, edit steps_left: Int)
     fails DegreeOverflow {
+  proved require steps_left > 0
+  claim has_paid(old steps_left, steps_left)
   claim if succeeds {
     every point: Point<V> {
       if (old self).holds_at(point) and total(next.run, point) == whole(0) { @holds_at(point) }
@@ -125,6 +130,8 @@ fn calls_for_padding<V: Variable, C: Field>(divisor: Run<V, C>) -> Bool {
 }
 
 fn Completion.reduce_next_tail(edit self, edit steps_left: Int) fails DegreeOverflow {
+  proved require steps_left > 0
+  claim has_paid(old steps_left, steps_left)
   claim if succeeds { @follows_from(old self) }
 
   divisor = @divisors[@tails_reduced]
@@ -152,10 +159,13 @@ fn reduce<V: Variable, C: Field>(
   edit steps_left: Int,
   choose: pure fn(Monomial<V>) -> Size?,
 ) -> Reduced<V, C> fails DegreeOverflow {
+  proved require steps_left > 0
+  claim has_paid(old steps_left, steps_left)
   claim if succeeds { agree_given(divisors, result.run, old run) }
 
   var reduction = Reduction.of(run, order), is_finished = false
   while steps_left > 0 and not is_finished {
+    invariant has_paid(old steps_left, steps_left)
     invariant agree_given(divisors, reduction.terms(), old run)
 
     steps_left -= 1
@@ -224,6 +234,11 @@ fn minimal<V: Variable, C: Field>(
   }
 
   kept
+}
+
+// Each step of division so far has been taken from the budget, which isn't overdrawn.
+spec fn has_paid(budget: Int, steps_left: Int) -> Bool {
+  steps_left >= 0 and Reduction.step.calls.size == budget - steps_left
 }
 
 // Every divisor and waiting polynomial is zero at this point.

@@ -72,6 +72,15 @@ pub proof fn equal_ratios(a: Int, b: Int, c: Int, d: Int) {
   lowest_terms_are_unique(a, b, c, d)
 }
 
+pub proof fn zero_ratio(top: Int, bottom: Int) {
+  require bottom > 0
+  claim (ratio(top, bottom) == whole(0)) == (top == 0)
+
+  if top == 0 { equal_ratios(top, bottom, 0, 1) }
+  unfold ratio(top, bottom)
+  unfold ratio(0, 1)
+}
+
 pub proof fn sum_of_ratios(a: Int, b: Int, c: Int, d: Int) {
   require b > 0, d > 0
   claim ratio(a, b).plus(ratio(c, d)) == ratio(a * d + c * b, b * d)

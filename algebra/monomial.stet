@@ -25,10 +25,18 @@ DegreeOverflow is Shown {
   fn text(self) -> Text { "a term's degree is too large for a 64-bit integer" }
 }
 
-pub fn Monomial.one() -> Monomial<V> { Monomial { powers: [], degree: 0 } }
+pub fn Monomial.one() -> Monomial<V> {
+  claim every point: Point<V> { result.at(point) == whole(1) }
+
+  Monomial { powers: [], degree: 0 }
+}
 
 // Returns a power of one variable.
 pub fn Monomial.new(take variable: V, exponent: Exponent = 1) -> Monomial<V> {
+  claim every point: Point<V> {
+    result.at(point) == value_at(variable, point).to_the(exponent)
+  }
+
   if exponent == 0 { return Monomial.one() }
   Monomial { powers: [Power { variable, exponent }], degree: exponent }
 }
@@ -161,6 +169,10 @@ Monomial<V: Variable + Shown> is Shown {
 // A value for each variable. Those that it leaves out are 0.
 pub type Point<V: Variable> = SpecMap<V, Fraction>
 
+pub spec fn value_at<V: Variable>(variable: V, point: Point<V>) -> Fraction {
+  point.get(variable) else whole(0)
+}
+
 pub spec fn Monomial.at(self, point: Point<V>) -> Fraction { product_at(@powers, point) }
 
 spec fn product_at<V: Variable>(powers: [Power<V>], point: Point<V>) -> Fraction {
@@ -169,5 +181,5 @@ spec fn product_at<V: Variable>(powers: [Power<V>], point: Point<V>) -> Fraction
 }
 
 spec fn power_at<V: Variable>(variable: V, exponent: Int, point: Point<V>) -> Fraction {
-  (point.get(variable) else whole(0)).to_the(exponent)
+  value_at(variable, point).to_the(exponent)
 }

@@ -3,7 +3,7 @@
 part proofs/polynomial
 
 import ./fraction { Fraction, whole }
-import ./monomial { DegreeOverflow, Exponent, Monomial, Point, Power }
+import ./monomial { DegreeOverflow, Exponent, Monomial, Point, Power, value_at }
 import ./reduction { Reduction, combination, first_dividing }
 import ./ring { Field, Ring }
 import ./term_order { TermOrder }
@@ -28,16 +28,38 @@ pub fn Polynomial.of(terms: [Term<V, C>]) -> Polynomial<V, C> {
   Polynomial { terms: collect(terms, default_order()) }
 }
 
-pub fn Polynomial.zero() -> Polynomial<V, C> { Polynomial { terms: [] } }
+pub fn Polynomial.zero() -> Polynomial<V, C> {
+  claim every point: Point<V> { result.at(point) == whole(0) }
+
+  Polynomial { terms: [] }
+}
 
 pub fn Polynomial.constant(take value: C) -> Polynomial<V, C> {
-  Polynomial.of([Term { coefficient: value, monomial: Monomial<V>.one() }])
+  claim every point: Point<V> { result.at(point) == value.number() }
+
+  term = Term { coefficient: value, monomial: Monomial<V>.one() }
+  prove every point: Point<V> { total([term], point) == term.coefficient.number() } by {
+    terms.total_of_one(term, point)
+    prove term.monomial.at(point) == whole(1)
+  }
+
+  Polynomial.of([term])
 }
 
 // Returns a whole number as a constant.
-pub fn Polynomial.from_int(n: Int) -> Polynomial<V, C> { Polynomial.constant(ring.from_int<C>(n)) }
+pub fn Polynomial.from_int(n: Int) -> Polynomial<V, C> {
+  claim if C.stands_for_numbers() {
+    every point: Point<V> { result.at(point) == whole(n) }
+  }
+
+  Polynomial.constant(ring.from_int<C>(n))
+}
 
 pub fn Polynomial.variable(take variable: V) -> Polynomial<V, C> {
+  claim if C.stands_for_numbers() {
+    every point: Point<V> { result.at(point) == value_at(variable, point) }
+  }
+
   Polynomial.of([Term { coefficient: C.one(), monomial: Monomial(variable) }])
 }
 
@@ -52,7 +74,16 @@ pub fn Polynomial.add(self, other: Polynomial<V, C>) -> Polynomial<V, C> {
 
 // Adds many polynomials at once. A loop of `add` would copy the growing total each time.
 pub fn Polynomial.sum(parts: [Polynomial<V, C>]) -> Polynomial<V, C> {
+  claim every point: Point<V> { result.at(point) == sum_at(parts, point) } by {
+    terms_of_parts(parts, point)
+  }
+
   Polynomial.of(parts.flat_map(part => part.terms))
+}
+
+spec fn sum_at<V: Variable, C: Ring>(parts: [Polynomial<V, C>], point: Point<V>) -> Fraction {
+  last = parts.last() else return whole(0)
+  sum_at(parts[..parts.size - 1], point).plus(last.at(point))
 }
 
 pub fn Polynomial.neg(self) -> Polynomial<V, C> {

@@ -14,6 +14,7 @@ Rational is Equal
 pub fn Rational.new(numerator: Int, denominator: Int = 1) -> Rational {
   require denominator != 0
   claim result.is_ratio_of(numerator, denominator)
+  claim if denominator > 0 { result.number() == ratio(numerator, denominator) }
 
   in_lowest_terms(Integer.from_int(numerator), Integer.from_int(denominator))
 }
@@ -40,11 +41,15 @@ spec fn Rational.is_ratio_of(self, top: Int, bottom: Int) -> Bool {
 
 pub Rational is Ring, Field {
   spec fn number(self) -> Fraction { ratio(@top(), @bottom()) }
+  spec fn stands_for_numbers() -> Bool { true }
 
   fn zero() -> Rational { Rational(0) }
   fn one() -> Rational { Rational(1) }
 
-  fn is_zero(self) -> Bool { @numerator.is_zero() }
+  fn is_zero(self) -> Bool {
+    proof fraction.zero_ratio(@top(), @bottom())
+    @numerator.is_zero()
+  }
 
   fn add(self, other: Rational) -> Rational {
     proof sum_of_ratios(@top(), @bottom(), other.top(), other.bottom())

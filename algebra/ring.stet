@@ -7,7 +7,10 @@ import ./fraction { Fraction, negated_ratio, product_of_wholes, sum_of_ratios, w
 // laws, including a * b == b * a, and equal values have to be `==`. So floats won't do.
 pub trait Ring: Equal + Copy + Owned {
   zero() -> Self uses nothing
+    claim result.number() == whole(0)
+
   one() -> Self uses nothing
+    claim if Self.stands_for_numbers() { result.number() == whole(1) }
 
   add(self, other: Self) -> Self uses nothing
     claim result.number() == @number().plus(other.number())
@@ -21,6 +24,7 @@ pub trait Ring: Equal + Copy + Owned {
   // A type only needs to replace this if it has a faster way.
   is_zero(self) -> Bool uses nothing {
     claim if result { @number() == whole(0) }
+    claim if Self.stands_for_numbers() and not result { @number() != whole(0) }
 
     self == Self.zero()
   }
@@ -28,6 +32,9 @@ pub trait Ring: Equal + Copy + Owned {
   // The fraction that a value stands for, which only the package's proofs use. Leave it out of your
   // own type: with this default the claims above hold whatever it does, and say nothing about it.
   spec number(self) -> Fraction { whole(0) }
+
+  // Whether the type gives its own `number`. Leave this out too.
+  spec stands_for_numbers() -> Bool { false }
 }
 
 // Coefficients that can also be divided, which division and Gröbner bases need.
@@ -61,19 +68,42 @@ Integer is Ring {
     Integer.mul(self, other)
   }
 
-  fn is_zero(self) -> Bool { Integer.is_zero(self) }
+  fn is_zero(self) -> Bool {
+    proof fraction.zero_ratio(@value(), 1)
+    Integer.is_zero(self)
+  }
+
   spec fn number(self) -> Fraction { whole(@value()) }
+  spec fn stands_for_numbers() -> Bool { true }
 }
 
 // Returns the sum of n ones, which is how any ring sees a whole number.
 internal fn from_int<C: Ring>(n: Int) -> C {
+  claim if C.stands_for_numbers() { result.number() == whole(n) }
+
   var total = C.zero(), place = C.one(), rest = n
+  spec var counted = 0, unit = 1
   while rest != 0 {
+    invariant if n < 0 {
+      rest <= 0 and counted - rest * unit == -n
+    } else {
+      rest >= 0 and counted + rest * unit == n
+    }
+
+    invariant if C.stands_for_numbers() {
+      total.number() == whole(counted) and place.number() == whole(unit)
+    }
+
+    proof sum_of_ratios(counted, 1, unit, 1)
+    proof sum_of_ratios(unit, 1, unit, 1)
+    spec counted += if rest % 2 != 0 { unit } else { 0 }
+    spec unit *= 2
     if rest % 2 != 0 { total = total.add(place) }
     place = place.add(place)
     rest /= 2
   }
 
+  proof negated_ratio(counted, 1)
   if n < 0 { total.neg() } else { total }
 }
 

@@ -79,7 +79,7 @@ proof fn column_combines<V: Variable>(
     growth_multiplies(before.0, after.0, variable, exponents.0, point)
     growth_multiplies(before.1, after.1, variable, exponents.1, point)
     growth_multiplies(before.2, after.2, variable, exponents.2, point)
-    base = point.get(variable) else whole(0)
+    base = value_at(variable, point)
     (right, right_power) = (product_at(before.1, point), base.to_the(exponents.1))
     if operation is :product {
       exponents_add(base, exponents.0, exponents.1)

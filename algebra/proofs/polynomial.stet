@@ -1,4 +1,4 @@
-// Ties the claim about a division's polynomials to the proof about their terms.
+// Ties the claims about polynomials to the proofs about their terms.
 
 part of polynomial
 
@@ -18,5 +18,16 @@ proof fn same_combination<V: Variable, C: Field>(
   last = a.size - 1
   if last >= 0 {
     same_combination(a[..last], b[..last], a_runs[..last], b_runs[..last], point)
+  }
+}
+
+proof fn terms_of_parts<V: Variable, C: Ring>(parts: [Polynomial<V, C>], point: Point<V>) {
+  decreases parts.size
+  claim total(parts.flat_map(part => part.terms), point) == sum_at(parts, point)
+
+  if parts.last() is some(last) {
+    earlier = parts[..parts.size - 1]
+    terms_of_parts(earlier, point)
+    terms.total_of_join(earlier.flat_map(part => part.terms), last.terms, point)
   }
 }

@@ -3,7 +3,7 @@
 
 import ./algebra/fraction { whole }
 import ./algebra/monomial { Point }
-import ./polynomials { Basis, Budget, Division, Polynomial, Rational, TermOrder, Verdict }
+import ./polynomials { Basis, Budget, Division, Exponent, Polynomial, Rational, TermOrder, Verdict }
 
 type Formula = Polynomial<Text, Rational>
 
@@ -54,7 +54,7 @@ pub fn compare(
   basis.compare(a, b)
 }
 
-// These two have no claims of their own, and make the calls whose claims are wanted at these types.
+// The rest have no claims of their own, and make the calls whose claims are wanted at these types.
 
 pub fn divide(
   dividend: Formula,
@@ -65,3 +65,21 @@ pub fn divide(
 }
 
 pub fn difference_of_squares(a: Formula, b: Formula) -> Formula { a.add(b).mul(a.sub(b)) }
+
+pub fn build(name: Text, value: Rational, n: Int, exponent: Exponent) -> Formula {
+  Formula.sum([
+    Formula.variable(name),
+    Formula.constant(value),
+    Formula.from_int(n),
+    Formula.zero(),
+  ]).pow(exponent)
+}
+
+pub fn calculate(
+  basis: Basis<Text, Rational>,
+  a: Formula,
+  b: Formula,
+  exponent: Exponent,
+) -> Formula {
+  basis.pow(basis.mul(basis.add(a, b), basis.sub(a, b)), exponent)
+}

@@ -129,24 +129,58 @@ pub fn Basis.reduce_partly(self, formula: Polynomial<V, C>) -> Polynomial<V, C>
 
 pub fn Basis.add(self, a: Polynomial<V, C>, b: Polynomial<V, C>) -> Polynomial<V, C>
     fails CutShort | DegreeOverflow {
+  claim if succeeds {
+    every point: Point<V> {
+      if @holds_at(point) { result.at(point) == a.at(point).plus(b.at(point)) }
+    }
+  }
+
   @reduce(a.add(b))
 }
 
 pub fn Basis.sub(self, a: Polynomial<V, C>, b: Polynomial<V, C>) -> Polynomial<V, C>
     fails CutShort | DegreeOverflow {
+  claim if succeeds {
+    every point: Point<V> {
+      if @holds_at(point) {
+        result.at(point) == a.at(point).plus(whole(-1).times(b.at(point)))
+      }
+    }
+  }
+
   @reduce(a.sub(b))
 }
 
 pub fn Basis.mul(self, a: Polynomial<V, C>, b: Polynomial<V, C>) -> Polynomial<V, C>
     fails CutShort | DegreeOverflow {
+  claim if succeeds {
+    every point: Point<V> {
+      if @holds_at(point) { result.at(point) == a.at(point).times(b.at(point)) }
+    }
+  }
+
   @reduce(@reduce(a).mul(@reduce(b)))
 }
 
 // This reduces after each product, so it can reach powers that are far too large to expand.
 pub fn Basis.pow(self, base: Polynomial<V, C>, exponent: Exponent) -> Polynomial<V, C>
     fails CutShort | DegreeOverflow {
-  one = @reduce(Polynomial.from_int(1))
-  ring.power(one, @reduce(base), exponent, (a, b) => @reduce(a.mul(b)))
+  decreases exponent
+  claim if succeeds and C.stands_for_numbers() {
+    every point: Point<V> {
+      if @holds_at(point) { result.at(point) == base.at(point).to_the(exponent) }
+    }
+  }
+
+  if exponent == 0 { return @reduce(Polynomial.from_int(1)) }
+  simplified = @reduce(base)
+  if exponent == 1 { return simplified }
+  even_part = @pow(simplified.mul(simplified), exponent / 2)
+  prove every point: Point<V> { fraction.is_power_by_squaring(base.at(point), exponent) } by {
+    fraction.power_by_squaring(base.at(point), exponent)
+  }
+
+  if exponent % 2 == 0 { even_part } else { @reduce(even_part.mul(simplified)) }
 }
 
 // All that the basis knows is true at this point. `new` claims that of every solution of the

@@ -223,3 +223,19 @@ pub proof fn exponents_add(base: Fraction, m: Int, n: Int) {
     products_regroup(base.to_the(m), base.to_the(n - 1), base)
   }
 }
+
+pub spec fn is_power_by_squaring(base: Fraction, exponent: Int) -> Bool {
+  even_part = base.times(base).to_the(exponent / 2)
+  base.to_the(exponent) == if exponent % 2 == 0 { even_part } else { even_part.times(base) }
+}
+
+pub proof fn power_by_squaring(base: Fraction, exponent: Int) {
+  require exponent >= 0
+  decreases exponent
+  claim is_power_by_squaring(base, exponent)
+
+  if exponent > 0 {
+    power_by_squaring(base, exponent - 1)
+    products_regroup(base.times(base).to_the(exponent / 2 - 1), base, base)
+  }
+}

@@ -135,7 +135,19 @@ pub fn Polynomial.mul(self, other: Polynomial<V, C>) -> Polynomial<V, C> fails D
 
 // Any polynomial to the power 0 is 1, even zero.
 pub fn Polynomial.pow(self, exponent: Exponent) -> Polynomial<V, C> fails DegreeOverflow {
-  ring.power(Polynomial<V, C>.from_int(1), self, exponent, (a, b) => a.mul(b))
+  decreases exponent
+  claim if succeeds and C.stands_for_numbers() {
+    every point: Point<V> { result.at(point) == @at(point).to_the(exponent) }
+  }
+
+  if exponent == 0 { return Polynomial.from_int(1) }
+  if exponent == 1 { return self }
+  even_part = @mul(self).pow(exponent / 2)
+  prove every point: Point<V> { fraction.is_power_by_squaring(@at(point), exponent) } by {
+    fraction.power_by_squaring(@at(point), exponent)
+  }
+
+  if exponent % 2 == 0 { even_part } else { even_part.mul(self) }
 }
 
 pub fn Polynomial.derivative(self, variable: V) -> Polynomial<V, C> {
@@ -179,9 +191,7 @@ pub fn Polynomial.evaluate<V: Variable, C: Ring, E>(self, value_of: fn(V) -> C f
   for term in @terms {
     var product = copy term.coefficient
     for power in term.monomial.powers {
-      product = product.mul(
-        ring.power(C.one(), value_of(power.variable), power.exponent, (a, b) => a.mul(b))
-      )
+      product = product.mul(ring.power(value_of(power.variable), power.exponent))
     }
 
     total = total.add(product)

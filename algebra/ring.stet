@@ -107,21 +107,15 @@ internal fn from_int<C: Ring>(n: Int) -> C {
   if n < 0 { total.neg() } else { total }
 }
 
-// Raises a number or a polynomial to a power, by repeated squaring.
-internal fn power<T: Copy + Owned, E>(
-  take one: T,
-  base: T,
-  exponent: Int,
-  mul: fn(T, T) -> T fails E,
-) -> T fails E {
+// Raises a number to a power, by repeated squaring.
+internal fn power<C: Ring>(take base: C, exponent: Int) -> C {
   require exponent >= 0
+  decreases exponent
+  claim if C.stands_for_numbers() { result.number() == base.number().to_the(exponent) }
 
-  var product = take one, square = copy base, rest = exponent
-  while rest > 0 {
-    if rest % 2 == 1 { product = mul(product, square) }
-    rest /= 2
-    if rest > 0 { square = mul(square, square) }
-  }
-
-  product
+  if exponent == 0 { return C.one() }
+  if exponent == 1 { return base }
+  even_part = power(base.mul(base), exponent / 2)
+  proof fraction.power_by_squaring(base.number(), exponent)
+  if exponent % 2 == 0 { even_part } else { even_part.mul(base) }
 }

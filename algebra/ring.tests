@@ -5,6 +5,6 @@ test "a ring sees a whole number as that many ones" (n: Int) {
 expect from_int<Integer>(Int.min_value()) == Integer.from_int(Int.min_value())
 
 test "a power is a repeated product" (base: i16, exponent: u8) {
-  found = power(Integer.from_int(1), Integer.from_int(base), exponent, (a, b) => a.mul(b))
+  found = power(Integer.from_int(base), exponent)
   expect found == Integer.from_int(base).pow(exponent)
 }

@@ -50,7 +50,7 @@ pub Modulo<n> is Ring, Field {
 
   fn div(self, divisor: Modulo<n>) -> Modulo<n>? {
     if divisor.value == 0 { return none }
-    @mul(ring.power(Modulo<n>.one(), divisor, n - 2, (a, b) => a.mul(b)))
+    @mul(ring.power(divisor, n - 2))
   }
 
   // This lets tests reach padding cheaply, with Modulo<101>.

@@ -2,7 +2,7 @@
 // proved for the types that it's given, so this also fixes the types that README.md names.
 
 import ./algebra/fraction { whole }
-import ./algebra/monomial { Point }
+import ./algebra/monomial { Point, value_at }
 import ./polynomials { Basis, Budget, Division, Exponent, Polynomial, Rational, TermOrder, Verdict }
 
 type Formula = Polynomial<Text, Rational>
@@ -54,6 +54,21 @@ pub fn compare(
   basis.compare(a, b)
 }
 
+pub data NoValue {}
+
+// Evaluating gives the formula's value wherever the variables have the values that were looked up.
+pub fn evaluate(formula: Formula, values: Map<Text, Rational>) -> Rational {
+  claim if succeeds {
+    every point: Point<Text> {
+      if every name, value in values { value_at(name, point) == value.number() } {
+        result.number() == formula.at(point)
+      }
+    }
+  }
+
+  formula.evaluate(name => values.get(name) else fail NoValue {})
+}
+
 // The rest have no claims of their own, and make the calls whose claims are wanted at these types.
 
 pub fn divide(
@@ -82,4 +97,8 @@ pub fn calculate(
   exponent: Exponent,
 ) -> Formula {
   basis.pow(basis.mul(basis.add(a, b), basis.sub(a, b)), exponent)
+}
+
+pub fn substitute(formula: Formula, replacements: Map<Text, Formula>) -> Formula {
+  formula.substitute(replacements)
 }

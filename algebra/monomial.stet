@@ -175,7 +175,7 @@ pub spec fn value_at<V: Variable>(variable: V, point: Point<V>) -> Fraction {
 
 pub spec fn Monomial.at(self, point: Point<V>) -> Fraction { product_at(@powers, point) }
 
-spec fn product_at<V: Variable>(powers: [Power<V>], point: Point<V>) -> Fraction {
+pub spec fn product_at<V: Variable>(powers: [Power<V>], point: Point<V>) -> Fraction {
   last = powers.last() else return whole(1)
   product_at(powers[..powers.size - 1], point).times(power_at(last.variable, last.exponent, point))
 }

@@ -3,7 +3,7 @@
 part proofs/polynomial
 
 import ./fraction { Fraction, whole }
-import ./monomial { DegreeOverflow, Exponent, Monomial, Point, Power, value_at }
+import ./monomial { DegreeOverflow, Exponent, Monomial, Point, Power, product_at, value_at }
 import ./reduction { Reduction, combination, first_dividing }
 import ./ring { Field, Ring }
 import ./term_order { TermOrder }
@@ -163,41 +163,116 @@ pub fn Polynomial.derivative(self, variable: V) -> Polynomial<V, C> {
 // are.
 pub fn Polynomial.substitute(self, replacements: Map<V, Polynomial<V, C>>) -> Polynomial<V, C>
     fails DegreeOverflow {
+  claim if succeeds and C.stands_for_numbers() {
+    every point: Point<V> { result.at(point) == @at(moved_by(replacements, point)) }
+  }
+
   order = default_order<V>()
   var sum = Sum<V, C>.new(), replaced_powers = Map<Power<V>, Polynomial<V, C>>()
-  for term in @terms {
-    var kept = Monomial<V>.one(), replaced = Polynomial<V, C>.constant(C.one())
-    for power in term.monomial.powers {
-      if replacements.get(power.variable) is some(replacement) {
-        replaced = replaced.mul(
-          replaced_powers.get_or_insert_by(power, () => replacement.pow(power.exponent))
-        )
-      } else {
-        kept = kept.mul(Monomial(power.variable, power.exponent))
-      }
-    }
+  for at, term in @terms {
+    invariant are_replaced_powers(replaced_powers, replacements)
+    invariant is_substitution(sum.terms(), @terms[..at], replacements)
 
-    sum.add_multiple(replaced.terms, Term { coefficient: term.coefficient, monomial: kept }, order)
+    (kept, replaced) = substitute_in(term.monomial, replacements, edit replaced_powers)
+    spec before = sum.terms()
+    factor = Term { coefficient: term.coefficient, monomial: kept }
+    sum.add_multiple(replaced.terms, factor, order)
+    proof substitution_grows(before, sum.terms(), @terms[..at + 1], replacements, factor, replaced)
   }
 
   Polynomial { terms: sum.into_run(order) }
+}
+
+// Returns the part of a monomial that stays, and the product of what replaces the rest.
+fn substitute_in<V: Variable, C: Ring>(
+  monomial: Monomial<V>,
+  replacements: Map<V, Polynomial<V, C>>,
+  edit replaced_powers: Map<Power<V>, Polynomial<V, C>>,
+) -> (Monomial<V>, Polynomial<V, C>) fails DegreeOverflow {
+  proved require are_replaced_powers(replaced_powers, replacements)
+  claim if succeeds { are_replaced_powers(replaced_powers, replacements) }
+  claim if succeeds {
+    is_split_of(result.0, result.1, monomial.powers, replacements)
+  }
+
+  var kept = Monomial<V>.one(), replaced = Polynomial<V, C>.constant(C.one())
+  for at, power in monomial.powers {
+    invariant are_replaced_powers(replaced_powers, replacements)
+    invariant is_split_of(kept, replaced, monomial.powers[..at], replacements)
+
+    spec before = (kept, replaced)
+    if replacements.get(power.variable) is some(replacement) {
+      replaced =
+        replaced.mul(replaced_powers.get_or_insert_by(power, () => replacement.pow(power.exponent)))
+    } else {
+      kept = kept.mul(Monomial(power.variable, power.exponent))
+    }
+
+    proof split_grows(before, (kept, replaced), monomial.powers[..at + 1], replacements)
+  }
+
+  (kept, replaced)
+}
+
+// Gives each replaced variable the value that its replacement has at the point.
+pub spec fn moved_by<V: Variable, C: Ring>(
+  replacements: Map<V, Polynomial<V, C>>,
+  point: Point<V>,
+) -> Point<V> {
+  opaque
+
+  claim every variable: V {
+    value_at(variable, result)
+      == (replacements.get(variable)?.at(point) else value_at(variable, point))
+  }
+
+  moved_for(replacements.keys(), replacements, point)
 }
 
 // Returns the value at a point. If value_of fails, as it might for an unknown variable, so does
 // this.
 pub fn Polynomial.evaluate<V: Variable, C: Ring, E>(self, value_of: fn(V) -> C fails E) -> C
     fails E {
-  var total = C.zero()
-  for term in @terms {
-    var product = copy term.coefficient
-    for power in term.monomial.powers {
-      product = product.mul(ring.power(value_of(power.variable), power.exponent))
+  claim if succeeds and C.stands_for_numbers() {
+    every point: Point<V> {
+      if gives_values(value_of, point) { result.number() == @at(point) }
     }
-
-    total = total.add(product)
   }
 
-  total
+  var sum = C.zero()
+  for i, term in @terms {
+    invariant every point: Point<V> {
+      if C.stands_for_numbers() and gives_values(value_of, point) {
+        sum.number() == total(@terms[..i], point)
+      }
+    }
+
+    var product = copy term.coefficient
+    for j, power in term.monomial.powers {
+      invariant every point: Point<V> {
+        if C.stands_for_numbers() and gives_values(value_of, point) {
+          product.number()
+            == term.coefficient.number().times(product_at(term.monomial.powers[..j], point))
+        }
+      }
+
+      product = product.mul(ring.power(value_of(power.variable), power.exponent))
+      proof monomial.last_power_multiplies(term.coefficient.number(), term.monomial.powers[..j + 1])
+    }
+
+    sum = sum.add(product)
+  }
+
+  sum
+}
+
+spec fn gives_values<V: Variable, C: Ring, E>(
+  value_of: fn(V) -> C fails E,
+  point: Point<V>,
+) -> Bool {
+  every variable: V {
+    if value_of(variable) returns value { value.number() == value_at(variable, point) }
+  }
 }
 
 pub data Division<V: Variable, C: Ring> {

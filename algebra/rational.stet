@@ -123,8 +123,8 @@ fn long_product(a: Rational, b: Rational) -> Rational {
     equal_ratios(result.top(), result.bottom(), a.top() * b.top(), a.bottom() * b.bottom())
   }
 
-  left = in_lowest_terms(a.numerator, b.denominator)
-  right = in_lowest_terms(b.numerator, a.denominator)
+  left = in_lowest_terms(copy a.numerator, copy b.denominator)
+  right = in_lowest_terms(copy b.numerator, copy a.denominator)
   Rational {
     numerator: left.numerator.mul(right.numerator),
     denominator: left.denominator.mul(right.denominator),

@@ -100,3 +100,20 @@ proof fn column_combines<V: Variable>(
     }
   }
 }
+
+internal proof fn last_power_multiplies<V: Variable>(factor: Fraction, powers: [Power<V>]) {
+  require powers.size > 0
+
+  spec (earlier, last) = (powers[..powers.size - 1], powers[powers.size - 1])
+  claim every point: Point<V> {
+    factor.times(product_at(powers, point)) == factor
+      .times(product_at(earlier, point))
+      .times(power_at(last.variable, last.exponent, point))
+  } by {
+    fraction.products_regroup(
+      factor,
+      product_at(earlier, point),
+      power_at(last.variable, last.exponent, point),
+    )
+  }
+}

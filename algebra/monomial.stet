@@ -1,9 +1,10 @@
 // Products of variables, such as x^2*y.
 
-part proofs/monomial
+part proofs/monomial, proofs/powers
 
+import ./vectors { Vector, Place }
 import ./fraction { Fraction, exponents_add, products_interchange, whole }
-import ./variable { Variable, position }
+import ./variable { Variable, has_places, place_of, position }
 
 pub type Exponent = Int where it >= 0
 
@@ -15,6 +16,8 @@ pub type Monomial<V: Variable> {
   pub readonly powers: List<Power<V>>,
   pub readonly degree: Exponent,
 }
+  claim is_ascending(@powers)
+  claim if has_places<V>() { @degree == exponents_of(@powers).degree() }
 
 Monomial is Equal
 
@@ -27,7 +30,9 @@ DegreeOverflow is Shown {
 
 pub fn Monomial.one() -> Monomial<V> {
   claim every point: Point<V> { result.at(point) == whole(1) }
+  claim result.exponents() == Vector.one()
 
+  proof vectors.degree_of_one()
   Monomial { powers: [], degree: 0 }
 }
 
@@ -37,12 +42,18 @@ pub fn Monomial.new(take variable: V, exponent: Exponent = 1) -> Monomial<V> {
     result.at(point) == value_at(variable, point).to_the(exponent)
   }
 
+  claim result.exponents() == Vector.single(place_of(variable), exponent)
+
+  proof vectors.equal_by_places(Vector.one(), Vector.single(place_of(variable), 0))
+  proof vectors.degree_of_single(place_of(variable), exponent)
   if exponent == 0 { return Monomial.one() }
   Monomial { powers: [Power { variable, exponent }], degree: exponent }
 }
 
 // Returns 0 for a variable that doesn't occur.
 pub fn Monomial.exponent(self, variable: V) -> Exponent {
+  claim if has_places<V>() { result == @exponents().get(place_of(variable)) }
+
   @powers.first_where(power => power.variable == variable)?.exponent else 0
 }
 
@@ -51,8 +62,20 @@ pub fn Monomial.mul(self, other: Monomial<V>) -> Monomial<V> fails DegreeOverflo
     every point: Point<V> { result.at(point) == @at(point).times(other.at(point)) }
   }
 
+  claim if succeeds and has_places<V>() {
+    result.exponents() == @exponents().times(other.exponents())
+  }
+
   degree = @degree.checked_add(other.degree) else fail DegreeOverflow {}
-  Monomial { powers: combine(@powers, other.powers, :product), degree }
+  powers = combine(@powers, other.powers, :product)
+  prove if has_places<V>() {
+    exponents_of(powers) == @exponents().times(other.exponents())
+  } by {
+    vectors.is_product(exponents_of(powers), @exponents(), other.exponents())
+  }
+
+  proof vectors.degrees_add(@exponents(), other.exponents())
+  Monomial { powers, degree }
 }
 
 // Returns none unless the divisor divides this monomial.
@@ -61,15 +84,52 @@ pub fn Monomial.div(self, divisor: Monomial<V>) -> Monomial<V>? {
     every point: Point<V> { quotient.at(point).times(divisor.at(point)) == @at(point) }
   }
 
+  claim if has_places<V>() {
+    (result is not none) == divisor.exponents().divides(@exponents())
+  }
+
+  claim if has_places<V>() and result is some(quotient) {
+    quotient.exponents().times(divisor.exponents()) == @exponents()
+  }
+
   if not divisor.divides(self) { return none }
-  Monomial { powers: combine(@powers, divisor.powers, :quotient), degree: @degree - divisor.degree }
+  powers = combine(@powers, divisor.powers, :quotient)
+  proof if has_places<V>() {
+    vectors.is_product(@exponents(), exponents_of(powers), divisor.exponents())
+  }
+
+  proof vectors.degrees_add(exponents_of(powers), divisor.exponents())
+  Monomial { powers, degree: @degree - divisor.degree }
 }
 
 pub fn Monomial.divides(self, multiple: Monomial<V>) -> Bool {
+  claim if has_places<V>() { result == @exponents().divides(multiple.exponents()) }
+
+  proof if @exponents().divides(multiple.exponents()) {
+    vectors.divisors_have_less_degree(@exponents(), multiple.exponents())
+  }
+
   if @degree > multiple.degree { return false }
   var at: Size = 0
-  for power in @powers {
-    while at < multiple.powers.size and multiple.powers[at].variable != power.variable { at += 1 }
+  for done, power in @powers {
+    invariant at <= multiple.powers.size
+    invariant if has_places<V>() {
+      (done == @powers.size or all_before(multiple.powers[..at], @powers[done].place()))
+        and every each in @powers[..done] {
+          each.exponent <= multiple.exponents().get(each.place())
+        }
+    }
+
+    while at < multiple.powers.size and multiple.powers[at].variable != power.variable {
+      invariant at <= multiple.powers.size
+      invariant if has_places<V>() {
+        every each in multiple.powers[..at] { each.place() != power.place() }
+      }
+
+      at += 1
+    }
+
+    prove if has_places<V>() { @exponents().get(power.place()) == power.exponent }
     if at == multiple.powers.size or multiple.powers[at].exponent < power.exponent { return false }
   }
 
@@ -78,9 +138,17 @@ pub fn Monomial.divides(self, multiple: Monomial<V>) -> Bool {
 
 // Returns the least common multiple.
 pub fn Monomial.lcm(self, other: Monomial<V>) -> Monomial<V> fails DegreeOverflow {
+  claim if succeeds and has_places<V>() {
+    result.exponents() == @exponents().lcm(other.exponents())
+  }
+
   powers = combine(@powers, other.powers, :lcm)
+  proof vectors.equal_by_places(exponents_of(powers), @exponents().lcm(other.exponents()))
+  proof degree_is_sum(powers)
   var degree: Exponent = 0
-  for power in powers {
+  for at, power in powers {
+    invariant degree == powers[..at].sum(each => each.exponent)
+
     degree = degree.checked_add(power.exponent) else fail DegreeOverflow {}
   }
 
@@ -101,7 +169,9 @@ fn combine<V: Variable>(
   right: [Power<V>],
   operation: Operation,
 ) -> List<Power<V>> {
+  proved require is_ascending(left), is_ascending(right)
   claim combines(operation, left, right, result)
+  claim is_ascending(result) and combines_places(operation, left, right, result)
 
   var powers = List<Power<V>>(), i: Size = 0, j: Size = 0
   powers.reserve(left.size + right.size)
@@ -109,6 +179,9 @@ fn combine<V: Variable>(
     invariant i <= left.size
       and j <= right.size
       and combines(operation, left[..i], right[..j], powers)
+    invariant are_in_step(left, right, i, j) and is_ascending(powers)
+    invariant is_behind(powers, left, i) and is_behind(powers, right, j)
+    invariant combines_places(operation, left[..i], right[..j], powers)
 
     spec before = (left[..i], right[..j], powers)
     column = next_column(left, right, i, j)
@@ -117,6 +190,13 @@ fn combine<V: Variable>(
     if column.left > 0 { i += 1 }
     if column.right > 0 { j += 1 }
     proof column_combines(
+      operation,
+      before,
+      (left[..i], right[..j], powers),
+      column.variable,
+      (column.left, column.right, exponent),
+    )
+    proof column_combines_places(
       operation,
       before,
       (left[..i], right[..j], powers),
@@ -138,6 +218,12 @@ internal inline fn next_column<V: Variable>(
   i: Size,
   j: Size,
 ) -> Column<V> {
+  proved require are_in_step(left, right, i, j), i < left.size or j < right.size
+  claim are_in_step(left, right, i + min(result.left, 1), j + min(result.right, 1))
+  claim is_next(left, i, result.variable, result.left)
+    and is_next(right, j, result.variable, result.right)
+  claim result.left > 0 or result.right > 0
+
   side = if j == right.size {
     :before
   } else if i == left.size {

@@ -51,6 +51,7 @@ pub fn TermOrder.compare(self, a: Monomial<V>, b: Monomial<V>) -> Int {
   is_reverse = @kind is :graded_reverse_lex
   var deciding_rank: Size = 0, deciding_difference = 0, i: Size = 0, j: Size = 0
   while i < a.powers.size or j < b.powers.size {
+    invariant monomial.are_in_step(a.powers, b.powers, i, j)
     invariant if deciding_difference == 0 { a.powers[..i] == b.powers[..j] }
 
     column = next_column(a.powers, b.powers, i, j)

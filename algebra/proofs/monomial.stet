@@ -26,7 +26,7 @@ spec fn is_result_of(operation: Operation, left: Fraction, right: Fraction, out:
   }
 }
 
-spec fn grew_by<V: Variable>(
+internal spec fn grew_by<V: Variable>(
   before: [Power<V>],
   after: [Power<V>],
   variable: V,

@@ -1,7 +1,10 @@
 // The ways to decide which term of a polynomial leads.
 
-import ./monomial { Monomial, next_column }
-import ./variable { Variable }
+part proofs/term_order
+
+import ./monomial { Monomial, Power, exponents_of, next_column }
+import ./variable { Variable, has_places, place_of }
+import ./vectors { Place, Vector }
 
 type Kind = lex | graded_lex | graded_reverse_lex
 
@@ -26,12 +29,16 @@ pub fn TermOrder.graded_lex(first: [V] = []) -> TermOrder<V> {
 // The higher degree is greater, and a tie goes to the monomial with less of the least variable. So
 // y^2 > x*z. This order usually completes a basis soonest, and is the default.
 pub fn TermOrder.graded_reverse_lex(first: [V] = []) -> TermOrder<V> {
+  claim if first.is_empty() { result.weights() == default_weights<V>() }
+
   TermOrder { kind: :graded_reverse_lex, ranks: ranks_of(first) }
 }
 
 internal fn TermOrder.is_lex(self) -> Bool { @kind is :lex }
 
 fn ranks_of<V: Variable>(variables: [V]) -> Map<V, Size> {
+  claim if variables.is_empty() { result.entry_list().is_empty() }
+
   var ranks = Map<V, Size>()
   for variable in variables {
     if not ranks.has(variable) { ranks[variable] = ranks.size }
@@ -45,25 +52,53 @@ pub fn TermOrder.compare(self, a: Monomial<V>, b: Monomial<V>) -> Int {
   // Different monomials never tie.
   claim if result == 0 { a.powers == b.powers }
 
+  // The heavier monomial is the greater. Weights add up and are never negative, so multiplying
+  // keeps the order, and no monomials get less forever.
+  claim if has_places<V>() {
+    (result > 0) == (a.weight(@weights()) > b.weight(@weights()))
+      and (result < 0) == (a.weight(@weights()) < b.weight(@weights()))
+  }
+
+  proof degree_weighs_most(self, a, b)
   if @kind is not :lex and a.degree != b.degree { return (a.degree - b.degree).sign() }
 
   // One variable decides: the greatest whose exponents differ, or in reverse the least.
   is_reverse = @kind is :graded_reverse_lex
   var deciding_rank: Size = 0, deciding_difference = 0, i: Size = 0, j: Size = 0
+  spec var deciding_place = Place { index: -1 }
   while i < a.powers.size or j < b.powers.size {
     invariant monomial.are_in_step(a.powers, b.powers, i, j)
     invariant if deciding_difference == 0 { a.powers[..i] == b.powers[..j] }
+    invariant comes_first(deciding_place, a.powers, i) and comes_first(deciding_place, b.powers, j)
+    invariant @is_decided_by(
+      a.powers[..i],
+      b.powers[..j],
+      deciding_rank,
+      deciding_place,
+      deciding_difference,
+    )
 
+    spec before = (a.powers[..i], b.powers[..j])
     column = next_column(a.powers, b.powers, i, j)
     if column.left > 0 { i += 1 }
     if column.right > 0 { j += 1 }
+    proof column_decides(
+      self,
+      before,
+      (a.powers[..i], b.powers[..j]),
+      column.variable,
+      (column.left, column.right),
+      (deciding_rank, deciding_place, deciding_difference),
+    )
     if column.left == column.right { continue }
     rank = @ranks.get(column.variable) else @ranks.size
     decides = if is_reverse { rank >= deciding_rank } else { rank < deciding_rank }
     if decides or deciding_difference == 0 {
       (deciding_rank, deciding_difference) = (rank, column.left - column.right)
+      spec deciding_place = place_of(column.variable)
     }
   }
 
+  proof decider_wins(self, a, b, deciding_rank, deciding_place, deciding_difference)
   if is_reverse { -deciding_difference.sign() } else { deciding_difference.sign() }
 }

@@ -4,6 +4,8 @@ part of monomial
 
 internal spec fn Monomial.exponents(self) -> Vector { exponents_of(@powers) }
 
+internal spec fn Monomial.weight(self, weights: Vector) -> Int { weights.weigh(@exponents()) }
+
 internal spec fn Power.place(self) -> Place { place_of(@variable) }
 
 internal spec fn is_ascending<V: Variable>(powers: [Power<V>]) -> Bool {

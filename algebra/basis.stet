@@ -120,7 +120,10 @@ pub fn Basis.reduce_partly(self, formula: Polynomial<V, C>) -> Polynomial<V, C>
   divisors = @completion.divisors
   var reduction = Reduction.of(formula.terms_in(order), order)
   while reduction.step(divisors, order, monomial => first_dividing(divisors, monomial))
-    is not none {}
+      is not none {
+    invariant reduction.is_sorted(order.weights())
+    invariant agree_given(divisors, reduction.terms(), formula.terms)
+  }
 
   Polynomial.of(reduction.into_run(order))
 }

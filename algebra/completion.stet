@@ -3,10 +3,10 @@
 import ./fraction { whole }
 import ./monomial { DegreeOverflow, Monomial, Point }
 import ./pairs { PairQueue }
-import ./reduction { Reduction, agree_given, all_vanish, first_dividing }
+import ./reduction { Reduction, agree_given, all_vanish, are_runs, first_dividing }
 import ./ring { Field }
 import ./term_order { TermOrder }
-import ./terms { Run, Sum, Term, total, totals_add }
+import ./terms { Run, Sum, Term, is_modeled, is_run, top_of, total, totals_add }
 import ./variable { Variable }
 
 // A number of steps of division. A step cancels one term, or finds that there's none left to
@@ -30,11 +30,14 @@ internal type Completion<V: Variable, C: Field> {
   from_equations: Size = 0,
   tails_reduced: Size = 0,
 }
+  claim are_runs(@divisors, @order.weights())
+  claim every each in @waiting { is_run(each.run, @order.weights()) }
 
 // The sugar is 0 for one of the equations, and more for what a pair gave.
 type Waiting<V: Variable, C: Field> { run: Run<V, C>, sugar: i128 }
 
 internal fn Completion.new(equations: [Run<V, C>], order: TermOrder<V>) -> Completion<V, C> {
+  proved require are_runs(equations, order.weights())
   claim every point: Point<V> {
     if all_vanish(equations, point) { result.holds_at(point) }
   }
@@ -90,7 +93,7 @@ internal fn Completion.advance(edit self, budget: Budget) fails DegreeOverflow {
 
 fn Completion.reduce_waiting(edit self, next: Waiting<V, C>, edit steps_left: Int)
     fails DegreeOverflow {
-  proved require steps_left > 0
+  proved require steps_left > 0, is_run(next.run, @order.weights())
   claim has_paid(old steps_left, steps_left)
   claim if succeeds {
     every point: Point<V> {
@@ -159,14 +162,19 @@ fn reduce<V: Variable, C: Field>(
   edit steps_left: Int,
   choose: pure fn(Monomial<V>) -> Size?,
 ) -> Reduced<V, C> fails DegreeOverflow {
-  proved require steps_left > 0
+  spec weights = order.weights()
+  proved require steps_left > 0, is_run(run, weights), are_runs(divisors, weights)
   claim has_paid(old steps_left, steps_left)
   claim if succeeds { agree_given(divisors, result.run, old run) }
+  claim if succeeds {
+    is_run(result.run, weights) and top_of(result.run, weights) <= top_of(old run, weights)
+  }
 
   var reduction = Reduction.of(run, order), is_finished = false
   while steps_left > 0 and not is_finished {
     invariant has_paid(old steps_left, steps_left)
     invariant agree_given(divisors, reduction.terms(), old run)
+    invariant reduction.is_sorted(weights) and reduction.top(weights) <= top_of(old run, weights)
 
     steps_left -= 1
     is_finished = reduction.step(divisors, order, choose) is none
@@ -178,6 +186,8 @@ fn reduce<V: Variable, C: Field>(
 // Scales a run that isn't empty so that its leading coefficient is 1.
 fn monic<V: Variable, C: Field>(run: [Term<V, C>], order: TermOrder<V>) -> Run<V, C>
     fails DegreeOverflow {
+  proved require is_run(run, order.weights())
+  claim if succeeds { is_run(result, order.weights()) }
   claim if succeeds {
     every point: Point<V> {
       if total(run, point) == whole(0) { total(result, point) == whole(0) }
@@ -197,6 +207,8 @@ fn s_polynomial<V: Variable, C: Field>(
   lcm: Monomial<V>,
   order: TermOrder<V>,
 ) -> Run<V, C> fails DegreeOverflow {
+  proved require is_run(first, order.weights()), is_run(second, order.weights())
+  claim if succeeds { is_run(result, order.weights()) }
   claim if succeeds {
     every point: Point<V> {
       if total(first, point) == whole(0) and total(second, point) == whole(0) {
@@ -221,6 +233,10 @@ fn minimal<V: Variable, C: Field>(
   take divisors: List<Run<V, C>>,
   order: TermOrder<V>,
 ) -> List<Run<V, C>> {
+  claim every kept in result {
+    any divisor in old divisors { identical(kept, divisor) }
+  }
+
   claim every point: Point<V> {
     if all_vanish(old divisors, point) { all_vanish(result, point) }
   }

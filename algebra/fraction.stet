@@ -139,6 +139,17 @@ pub proof fn opposites_cancel(a: Fraction) {
   equal_ratios(a.top * a.bottom + -a.top * a.bottom, a.bottom * a.bottom, 0, 1)
 }
 
+pub proof fn zero_has_no_factors(a: Fraction, b: Fraction) {
+  claim (a.times(b) == whole(0)) == (a == whole(0) or b == whole(0))
+
+  is_a_ratio(a)
+  is_a_ratio(b)
+  zero_ratio(a.top, a.bottom)
+  zero_ratio(b.top, b.bottom)
+  zero_ratio(a.top * b.top, a.bottom * b.bottom)
+  unfold a.times(b)
+}
+
 pub proof fn products_distribute(a: Fraction, b: Fraction, c: Fraction) {
   claim a.times(b.plus(c)) == a.times(b).plus(a.times(c))
 

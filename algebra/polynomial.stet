@@ -6,20 +6,25 @@ import ./fraction { Fraction, whole }
 import ./monomial { DegreeOverflow, Exponent, Monomial, Point, Power, product_at, value_at }
 import ./reduction { Reduction, combination, first_dividing }
 import ./ring { Field, Ring }
-import ./term_order { TermOrder }
-import ./terms { Sum, Term, collect, merge, total }
+import ./term_order { TermOrder, default_weights }
+import ./terms { Sum, Term, collect, is_modeled, is_run, merge, total }
 import ./variable { Variable, position }
 
 // A sum of terms, with variables of type V and coefficients of type C. The terms are a run in the
 // default order, so equal polynomials have equal fields.
 pub type Polynomial<V: Variable, C: Ring> { pub readonly terms: List<Term<V, C>> }
+  claim is_run(@terms, default_weights<V>())
 
 Polynomial is Equal
 
 // The polynomial's value at a point, which is how the claims say what it means.
 pub spec fn Polynomial.at(self, point: Point<V>) -> Fraction { total(@terms, point) }
 
-fn default_order<V: Variable>() -> TermOrder<V> { TermOrder.graded_reverse_lex() }
+fn default_order<V: Variable>() -> TermOrder<V> {
+  claim result.weights() == default_weights<V>()
+
+  TermOrder.graded_reverse_lex()
+}
 
 // Returns the sum of the terms, which may be in any order, be alike or be zero.
 pub fn Polynomial.of(terms: [Term<V, C>]) -> Polynomial<V, C> {
@@ -118,6 +123,7 @@ pub fn Polynomial.mul(self, other: Polynomial<V, C>) -> Polynomial<V, C> fails D
   var product = Sum<V, C>.new()
   for at, factor in short {
     invariant terms.is_product(product.terms(), short[..at], long)
+    invariant product.has_runs(order.weights())
 
     spec before = product.terms()
     product.add_multiple(long, factor, order)
@@ -172,6 +178,7 @@ pub fn Polynomial.substitute(self, replacements: Map<V, Polynomial<V, C>>) -> Po
   for at, term in @terms {
     invariant are_replaced_powers(replaced_powers, replacements)
     invariant is_substitution(sum.terms(), @terms[..at], replacements)
+    invariant sum.has_runs(order.weights())
 
     (kept, replaced) = substitute_in(term.monomial, replacements, edit replaced_powers)
     spec before = sum.terms()
@@ -304,6 +311,7 @@ pub fn Polynomial.divide<V: Variable, C: Field>(
   proof reduction.nothing_combines(quotients, runs)
   loop {
     invariant reduction.rebuilds(quotients, runs, rest.terms(), @terms)
+    invariant rest.is_sorted(order.weights())
 
     spec before = (quotients, rest.terms())
     step = rest.step(runs, order, monomial => first_dividing(runs, monomial)) else break
@@ -359,7 +367,11 @@ pub fn Polynomial.coefficient(self, monomial: Monomial<V>) -> C {
 }
 
 // Returns the terms from the greatest down.
-pub fn Polynomial.terms_in(self, order: TermOrder<V>) -> List<Term<V, C>> { collect(@terms, order) }
+pub fn Polynomial.terms_in(self, order: TermOrder<V>) -> List<Term<V, C>> {
+  claim is_run(result, order.weights()) and terms.agree(result, @terms)
+
+  collect(@terms, order)
+}
 
 // Returns the greatest term, or none for the zero polynomial.
 pub fn Polynomial.leading_term(self, order: TermOrder<V>) -> Term<V, C>? {

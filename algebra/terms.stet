@@ -1,12 +1,13 @@
 // Adding up terms, which is most of the work of every operation.
 
-part proofs/terms
+part proofs/terms, proofs/runs
 
 import ./fraction { Fraction, whole }
 import ./monomial { DegreeOverflow, Monomial, Point }
 import ./ring { Ring }
 import ./term_order { TermOrder }
-import ./variable { Variable }
+import ./variable { Variable, has_places }
+import ./vectors { Vector }
 
 pub data Term<V: Variable, C: Ring> { coefficient: C, monomial: Monomial<V> }
 
@@ -18,6 +19,12 @@ internal fn Term.neg(self) -> Term<V, C> {
     fraction.products_regroup(whole(-1), @coefficient.number(), @monomial.at(point))
   }
 
+  claim identical(result.monomial, @monomial)
+  claim result.is_zero() == @is_zero() by {
+    fraction.zero_ratio(-1, 1)
+    fraction.zero_has_no_factors(whole(-1), @coefficient.number())
+  }
+
   Term { coefficient: @coefficient.neg(), monomial: @monomial }
 }
 
@@ -26,18 +33,24 @@ internal fn Term.neg(self) -> Term<V, C> {
 internal type Sum<V: Variable, C: Ring> { runs: List<Deque<Term<V, C>>> }
 
 internal fn Sum.new() -> Sum<V, C> {
-  claim result.terms().is_empty()
+  claim result.terms().is_empty() and result.is_empty()
 
   Sum { runs: [] }
 }
 
 // Every call on one Sum has to be given the same order.
 internal fn Sum.add_run(edit self, take run: Deque<Term<V, C>>, order: TermOrder<V>) {
+  spec weights = order.weights()
+  spec limit = max((old self).top(weights), top_of((old run).items(), weights))
+  proved require @has_runs(weights), is_run(run.items(), weights)
   claim agree(@terms(), (old self).terms() + (old run).items())
+  claim @has_runs(weights) and @top(weights) <= limit
 
   var merged = take run
   while @runs.last() is some(top) and top.size <= 2 * merged.size {
     invariant agree(@terms() + merged.items(), (old self).terms() + (old run).items())
+    invariant @has_runs(weights) and is_run(merged.items(), weights)
+    invariant @top(weights) <= limit and top_of(merged.items(), weights) <= limit
 
     spec unmerged = top.items() + merged.items()
     merged = merge(@runs.remove(@runs.size - 1), merged, order)
@@ -50,6 +63,13 @@ internal fn Sum.add_run(edit self, take run: Deque<Term<V, C>>, order: TermOrder
 // Adds a run times a term. Multiplying by a monomial leaves a run in order.
 internal fn Sum.add_multiple(edit self, run: [Term<V, C>], factor: Term<V, C>, order: TermOrder<V>)
     fails DegreeOverflow {
+  spec weights = order.weights()
+  spec limit = if run.is_empty() { -1 } else { factor.weight(weights) + top_of(run, weights) }
+  proved require @has_runs(weights), is_run(run, weights)
+  claim if succeeds {
+    @has_runs(weights) and @top(weights) <= max((old self).top(weights), limit)
+  }
+
   claim if succeeds {
     is_sum_with_multiple(@terms(), (old self).terms(), factor, run)
   }
@@ -60,6 +80,12 @@ internal fn Sum.add_multiple(edit self, run: [Term<V, C>], factor: Term<V, C>, o
   multiple.reserve(run.size)
   for at, term in run {
     invariant is_multiple(multiple.items(), factor, run[..at])
+    invariant is_run(multiple.items(), weights) and top_of(multiple.items(), weights) <= limit
+    invariant if is_modeled<V, C>() and at < run.size {
+      every each in multiple.items() {
+        each.weight(weights) > factor.weight(weights) + run[at].weight(weights)
+      }
+    }
 
     spec before = multiple.items()
 
@@ -69,6 +95,7 @@ internal fn Sum.add_multiple(edit self, run: [Term<V, C>], factor: Term<V, C>, o
       multiple.push_back(Term { coefficient, monomial: factor.monomial.mul(term.monomial) })
     }
 
+    proof vectors.weights_add(weights, factor.monomial.exponents(), term.monomial.exponents())
     proof multiple_grows(before, multiple.items(), factor, run[..at + 1])
   }
 
@@ -83,14 +110,32 @@ internal fn Sum.add_multiple(edit self, run: [Term<V, C>], factor: Term<V, C>, o
 
 // Removes the greatest term of the sum, or returns none if the sum is zero.
 internal fn Sum.pop_leading(edit self, order: TermOrder<V>) -> Term<V, C>? {
+  spec weights = order.weights()
+  proved require @has_runs(weights)
   claim agree(if result is some(term) { [term] + @terms() } else { @terms() }, (old self).terms())
+  claim @has_runs(weights)
+  claim if result is some(term) {
+    not is_modeled<V, C>()
+      or (not term.is_zero() and @top(weights) < term.weight(weights) <= (old self).top(weights))
+  } else {
+    @is_empty()
+  }
 
   loop {
     invariant agree(@terms(), (old self).terms())
+    invariant @has_runs(weights) and @top(weights) <= (old self).top(weights)
 
     var leading = @take_first(try @leading_run(order))
+    spec monomial = leading.monomial
     for at in 0..@runs.size {
       invariant agree([leading] + @terms(), (old self).terms())
+      invariant @has_runs(weights) and identical(leading.monomial, monomial)
+      invariant every run in @runs { top_of(run.items(), weights) <= monomial.weight(weights) }
+      invariant every i in 0..at { top_of(@runs[i].items(), weights) < monomial.weight(weights) }
+
+      proof if @runs[at].size > 0 {
+        term_order.weights_differ(order, @runs[at][0].monomial, monomial)
+      }
 
       if @runs[at].first() is some(first) and first.monomial == leading.monomial {
         spec (earlier, rest) = (leading, @terms())
@@ -109,14 +154,20 @@ internal fn Sum.pop_leading(edit self, order: TermOrder<V>) -> Term<V, C>? {
 fn Sum.take_first(edit self, at: Size) -> Term<V, C> {
   claim agree([result] + @terms(), (old self).terms()) by { first_moves_out(old @runs, @runs, at) }
   claim @runs.size == old @runs.size and identical(result, (old @runs)[at][0])
+  claim identical(@runs, (old @runs).with_item_at(at, @runs[at]))
+  claim identical(@runs[at].items(), (old @runs)[at].items()[1..])
 
   @runs[at].remove(0)
 }
 
 // Finds the run whose first term is greatest.
 fn Sum.leading_run(self, order: TermOrder<V>) -> Size? {
+  claim is_leader(result, @runs, order.weights())
+
   var best: Size? = none
   for at, run in @runs {
+    invariant is_leader(best, @runs[..at], order.weights())
+
     first = run.first() else continue
     if best is some(leader) and order.compare(@runs[leader][0].monomial, first.monomial) >= 0 {
       continue
@@ -129,11 +180,19 @@ fn Sum.leading_run(self, order: TermOrder<V>) -> Size? {
 }
 
 internal fn Sum.into_run(take self, order: TermOrder<V>) -> Run<V, C> {
+  spec weights = order.weights()
+  proved require @has_runs(weights)
   claim agree(result, (old self).terms())
+  claim is_run(result, weights) and top_of(result, weights) <= (old self).top(weights)
+  claim if (old self).is_empty() { result.is_empty() }
 
   var runs = take @runs, merged = Deque<Term<V, C>>()
   while runs.pop() is some(run) {
     invariant agree(joined(runs) + merged.items(), (old self).terms())
+    invariant runs.size <= (old @runs).size and identical(runs, (old @runs)[..runs.size])
+    invariant is_run(merged.items(), weights)
+      and top_of(merged.items(), weights) <= (old self).top(weights)
+    invariant if (old self).is_empty() { merged.is_empty() }
 
     spec unmerged = run.items() + merged.items()
     merged = merge(run, merged, order)
@@ -146,10 +205,12 @@ internal fn Sum.into_run(take self, order: TermOrder<V>) -> Run<V, C> {
 // Makes a run from any terms, by sorting them, adding like ones and dropping zeros.
 internal fn collect<V: Variable, C: Ring>(terms: [Term<V, C>], order: TermOrder<V>) -> Run<V, C> {
   claim agree(result, terms)
+  claim is_run(result, order.weights())
 
   var sum = Sum<V, C>.new()
   for at, term in terms {
     invariant agree(sum.terms(), terms[..at])
+    invariant sum.has_runs(order.weights())
 
     proof zero_adds_nothing(sum.terms(), term, [])
     if not term.coefficient.is_zero() { sum.add_run(Deque.of([term]), order) }
@@ -164,7 +225,12 @@ internal fn merge<V: Variable, C: Ring>(
   take right: Deque<Term<V, C>>,
   order: TermOrder<V>,
 ) -> Deque<Term<V, C>> {
+  spec weights = order.weights()
+  spec limit = max(top_of((old left).items(), weights), top_of((old right).items(), weights))
+  proved require is_run(left.items(), weights), is_run(right.items(), weights)
   claim agree(result.items(), (old left).items() + (old right).items())
+  claim is_run(result.items(), weights) and top_of(result.items(), weights) <= limit
+  claim if (old right).is_empty() { identical(result, old left) }
 
   if right.is_empty() { return left }
   var merged = Deque<Term<V, C>>()
@@ -174,6 +240,7 @@ internal fn merge<V: Variable, C: Ring>(
       merged.items() + left.items() + right.items(),
       (old left).items() + (old right).items(),
     )
+    invariant is_merging(merged.items(), left.items(), right.items(), weights, limit)
 
     spec (done, lefts, rights) = (merged.items(), left.items(), right.items())
     comparison = if right.is_empty() {

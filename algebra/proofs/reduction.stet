@@ -4,6 +4,25 @@ part of reduction
 
 internal spec fn Reduction.terms(self) -> [Term<V, C>] { @settled + @rest.terms() }
 
+internal spec fn Reduction.settled_terms(self) -> [Term<V, C>] { @settled }
+
+internal spec fn Reduction.is_finished(self) -> Bool { @rest.is_empty() }
+
+internal spec fn Reduction.is_sorted(self, weights: Vector) -> Bool {
+  is_run(@settled, weights)
+    and @rest.has_runs(weights)
+    and every term in @settled { term.weight(weights) > @rest.top(weights) }
+}
+
+// No term that's left weighs more than this.
+internal spec fn Reduction.top(self, weights: Vector) -> Int {
+  max(top_of(@settled, weights), @rest.top(weights))
+}
+
+internal spec fn are_runs<V: Variable, C: Field>(runs: [Run<V, C>], weights: Vector) -> Bool {
+  every run in runs { is_run(run, weights) }
+}
+
 internal spec fn all_vanish<V: Variable, C: Field>(runs: [Run<V, C>], point: Point<V>) -> Bool {
   every run in runs { total(run, point) == whole(0) }
 }

@@ -326,3 +326,11 @@ proof fn decider_wins<V: Variable>(
       * unit_for(order.kind, V.row_size(), rank, place)
     > 0
 }
+
+internal proof fn weights_differ<V: Variable>(order: TermOrder<V>, a: Monomial<V>, b: Monomial<V>) {
+  claim if has_places<V>() {
+    (a == b) == (a.weight(order.weights()) == b.weight(order.weights()))
+  }
+
+  if has_places<V>() { prove order.compare(a, b) != 0 or a == b }
+}

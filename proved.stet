@@ -102,3 +102,5 @@ pub fn calculate(
 pub fn substitute(formula: Formula, replacements: Map<Text, Formula>) -> Formula {
   formula.substitute(replacements)
 }
+
+pub fn differentiate(formula: Formula, name: Text) -> Formula { formula.derivative(name) }

@@ -1,6 +1,6 @@
 // Products of variables, such as x^2*y.
 
-part proofs/monomial, proofs/powers
+part proofs/monomial, proofs/powers, proofs/slope
 
 import ./vectors { Vector, Place }
 import ./fraction { Fraction, exponents_add, products_interchange, whole }
@@ -268,4 +268,18 @@ pub spec fn product_at<V: Variable>(powers: [Power<V>], point: Point<V>) -> Frac
 
 spec fn power_at<V: Variable>(variable: V, exponent: Int, point: Point<V>) -> Fraction {
   value_at(variable, point).to_the(exponent)
+}
+
+// How fast a product of powers grows with one variable, by the product rule.
+pub spec fn slope_at<V: Variable>(powers: [Power<V>], variable: V, point: Point<V>) -> Fraction {
+  last = powers.last() else return whole(0)
+  earlier = powers[..powers.size - 1]
+  slope_at(earlier, variable, point)
+    .times(power_at(last.variable, last.exponent, point))
+    .plus(product_at(earlier, point).times(last.slope(variable, point)))
+}
+
+spec fn Power.slope(self, variable: V, point: Point<V>) -> Fraction {
+  if @variable != variable { return whole(0) }
+  whole(@exponent).times(power_at(variable, @exponent - 1, point))
 }

@@ -157,12 +157,37 @@ pub fn Polynomial.pow(self, exponent: Exponent) -> Polynomial<V, C> fails Degree
 }
 
 pub fn Polynomial.derivative(self, variable: V) -> Polynomial<V, C> {
-  once = Monomial<V>(variable)
-  Polynomial.of(@terms.filter_map(term => {
-    monomial = try term.monomial.div(once)
-    exponent = ring.from_int<C>(term.monomial.exponent(variable))
-    Term { coefficient: term.coefficient.mul(exponent), monomial }
-  }))
+  claim if is_modeled<V, C>() {
+    every point: Point<V> { result.at(point) == total_slope(@terms, variable, point) }
+  }
+
+  var lowered = List<Term<V, C>>()
+  for at, term in @terms {
+    invariant if is_modeled<V, C>() {
+      every point: Point<V> {
+        total(lowered, point) == total_slope(@terms[..at], variable, point)
+      }
+    }
+
+    prove every point: Point<V> {
+      total_slope(@terms[..at + 1], variable, point)
+        == total_slope(@terms[..at], variable, point).plus(term.slope(variable, point))
+    }
+
+    if term.derivative(variable) is some(each) { lowered.push(each) }
+  }
+
+  Polynomial.of(lowered)
+}
+
+// How fast the terms' total grows with one variable.
+pub spec fn total_slope<V: Variable, C: Ring>(
+  terms: [Term<V, C>],
+  variable: V,
+  point: Point<V>,
+) -> Fraction {
+  last = terms.last() else return whole(0)
+  total_slope(terms[..terms.size - 1], variable, point).plus(last.slope(variable, point))
 }
 
 // Replaces the listed variables all at once, so x and y can be swapped. The others stay as they

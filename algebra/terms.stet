@@ -28,6 +28,31 @@ internal fn Term.neg(self) -> Term<V, C> {
   Term { coefficient: @coefficient.neg(), monomial: @monomial }
 }
 
+// Returns none if the variable doesn't occur.
+internal fn Term.derivative(self, variable: V) -> Term<V, C>? {
+  claim if is_modeled<V, C>() {
+    match result {
+      some(term) => every point: Point<V> { @slope(variable, point) == term.at(point) }
+      none => every point: Point<V> { @slope(variable, point) == whole(0) }
+    }
+  }
+
+  proof monomial.absent_is_flat(@monomial, variable)
+  lowered = try @monomial.div(Monomial(variable))
+  exponent = ring.from_int<C>(@monomial.exponent(variable))
+  prove every point: Point<V> {
+    if is_modeled<V, C>() {
+      @coefficient.number().times(exponent.number()).times(lowered.at(point))
+        == @slope(variable, point)
+    }
+  } by {
+    monomial.power_rule(@monomial, lowered, variable, point)
+    fraction.products_regroup(@coefficient.number(), exponent.number(), lowered.at(point))
+  }
+
+  Term { coefficient: @coefficient.mul(exponent), monomial: lowered }
+}
+
 // A sum that's still being added up. It's a stack of runs, and only runs of similar sizes are
 // merged, so adding a few terms to a long sum doesn't pass over all of it.
 internal type Sum<V: Variable, C: Ring> { runs: List<Deque<Term<V, C>>> }
@@ -270,6 +295,10 @@ internal fn merge<V: Variable, C: Ring>(
 
 pub spec fn Term.at(self, point: Point<V>) -> Fraction {
   @coefficient.number().times(@monomial.at(point))
+}
+
+pub spec fn Term.slope(self, variable: V, point: Point<V>) -> Fraction {
+  @coefficient.number().times(monomial.slope_at(@monomial.powers, variable, point))
 }
 
 // What some terms add up to at a point.

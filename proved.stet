@@ -2,13 +2,33 @@
 // proved for the types that it's given, so this also fixes the types that README.md names.
 
 import ./algebra/fraction { whole }
+import ./algebra/models { are_same_terms }
 import ./algebra/monomial { Point, value_at }
+import ./algebra/polynomial
+import ./algebra/terms { is_modeled }
+import ./algebra/variable
 import ./polynomials { Basis, Budget, Division, Exponent, Polynomial, Rational, TermOrder, Verdict }
 
 type Formula = Polynomial<Text, Rational>
 
 spec fn is_solution(equations: [Formula], point: Point<Text>) -> Bool {
   every equation in equations { equation.at(point) == whole(0) }
+}
+
+// So the claims that begin with this condition hold at these types.
+pub proof fn formulas_are_modeled() {
+  claim is_modeled<Text, Rational>()
+
+  variable.texts_have_places()
+}
+
+// Formulas that have the same value everywhere have the same terms, however they were built.
+pub proof fn values_decide_terms(a: Formula, b: Formula) {
+  require every point: Point<Text> { a.at(point) == b.at(point) }
+  claim are_same_terms(a.terms, b.terms)
+
+  formulas_are_modeled()
+  polynomial.values_decide_terms(a, b)
 }
 
 // However much of the basis was completed, simplifying keeps a formula's value at every solution.

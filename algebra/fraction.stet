@@ -202,6 +202,25 @@ pub proof fn sums_swap(a: Fraction, b: Fraction, c: Fraction) {
   sums_commute(b, c)
 }
 
+pub proof fn products_swap(a: Fraction, b: Fraction, c: Fraction) {
+  claim a.times(b).times(c) == a.times(c).times(b)
+
+  products_regroup(a, b, c)
+  products_commute(b, c)
+  products_regroup(a, c, b)
+}
+
+pub proof fn factors_cancel(a: Fraction, b: Fraction, factor: Fraction) {
+  require factor != whole(0), a.times(factor) == b.times(factor)
+  claim a == b
+
+  factors_add(a, whole(-1).times(b), factor)
+  products_regroup(whole(-1), b, factor)
+  opposites_cancel(b.times(factor))
+  zero_has_no_factors(a.plus(whole(-1).times(b)), factor)
+  no_difference(a, b)
+}
+
 pub proof fn sums_interchange(a: Fraction, b: Fraction, c: Fraction, d: Fraction) {
   claim a.plus(b).plus(c.plus(d)) == a.plus(c).plus(b.plus(d))
 
@@ -248,5 +267,16 @@ pub proof fn power_by_squaring(base: Fraction, exponent: Int) {
   if exponent > 0 {
     power_by_squaring(base, exponent - 1)
     products_regroup(base.times(base).to_the(exponent / 2 - 1), base, base)
+  }
+}
+
+pub proof fn exponents_multiply(base: Fraction, m: Int, n: Int) {
+  require m >= 0, n >= 0
+  decreases n
+  claim base.to_the(m).to_the(n) == base.to_the(m * n)
+
+  if n > 0 {
+    exponents_multiply(base, m, n - 1)
+    exponents_add(base, m * (n - 1), m)
   }
 }

@@ -3,6 +3,7 @@
 part proofs/polynomial
 
 import ./fraction { Fraction, whole }
+import ./models
 import ./monomial { DegreeOverflow, Exponent, Monomial, Point, Power, product_at, value_at }
 import ./reduction { Reduction, combination, first_dividing }
 import ./ring { Field, Ring }
@@ -19,6 +20,14 @@ Polynomial is Equal
 
 // The polynomial's value at a point, which is how the claims say what it means.
 pub spec fn Polynomial.at(self, point: Point<V>) -> Fraction { total(@terms, point) }
+
+// Polynomials that have the same value everywhere have the same terms, however they were built.
+pub proof fn values_decide_terms<V: Variable, C: Ring>(a: Polynomial<V, C>, b: Polynomial<V, C>) {
+  require is_modeled<V, C>(), every point: Point<V> { a.at(point) == b.at(point) }
+  claim models.are_same_terms(a.terms, b.terms)
+
+  models.runs_are_unique(a.terms, b.terms, default_weights<V>())
+}
 
 fn default_order<V: Variable>() -> TermOrder<V> {
   claim result.weights() == default_weights<V>()

@@ -203,6 +203,24 @@ internal proof fn divisors_weigh_less(weights: Vector, divisor: Vector, multiple
   weights_add(weights, multiple.over(divisor), divisor)
 }
 
+// Weights that tell two different monomials apart.
+internal spec fn separator(a: Vector, b: Vector) -> Vector {
+  opaque
+
+  require a != b
+  claim result.weigh(a) != result.weigh(b)
+
+  equal_by_places(a, b)
+  index = indexes_of(a, b).find_where(each => a.item(each) != b.item(each)) else 0
+  prove a.item(index) != b.item(index)
+  single = Vector.single(Place { index }, 1)
+  weighing_commutes(single, a)
+  weighing_commutes(single, b)
+  weight_of_single(a, Place { index }, 1)
+  weight_of_single(b, Place { index }, 1)
+  single
+}
+
 internal spec fn Vector.degree(self) -> Int {
   opaque
 

@@ -236,3 +236,64 @@ internal proof fn values_decide_coefficients(a: Form, b: Form) {
     values_decide_coefficient(a, b, monomial)
   }
 }
+
+internal spec fn Part.times(self, other: Part) -> Part {
+  Part {
+    coefficient: @coefficient.times(other.coefficient),
+    monomial: @monomial.times(other.monomial),
+  }
+}
+
+// Returns `start` plus `factor` times `form`.
+internal spec fn plus_multiple(start: Form, factor: Part, form: Form) -> Form {
+  last = form.last() else return start
+  plus_multiple(start, factor, form[..form.size - 1]) + [factor.times(last)]
+}
+
+// Returns `start` plus `a` times `b`.
+internal spec fn plus_product(start: Form, a: Form, b: Form) -> Form {
+  last = a.last() else return start
+  plus_multiple(plus_product(start, a[..a.size - 1], b), last, b)
+}
+
+internal proof fn value_of_multiple(start: Form, factor: Part, form: Form, scale: Vector) {
+  decreases form.size
+  claim value_of(plus_multiple(start, factor, form), scale)
+    == value_of(start, scale).plus(factor.value(scale).times(value_of(form, scale)))
+
+  if form.last() is some(last) {
+    earlier = form[..form.size - 1]
+    value_of_multiple(start, factor, earlier, scale)
+    prove factor.times(last).value(scale) == factor.value(scale).times(last.value(scale)) by {
+      (m, n) = (scale.weigh(factor.monomial), scale.weigh(last.monomial))
+      vectors.weights_add(scale, factor.monomial, last.monomial)
+      twos_multiply(m, n)
+      fraction.products_interchange(factor.coefficient, last.coefficient, two_to(m), two_to(n))
+    }
+
+    fraction.multiples_add(
+      value_of(start, scale),
+      factor.value(scale),
+      value_of(earlier, scale),
+      last.value(scale),
+    )
+  }
+}
+
+internal proof fn value_of_product(start: Form, a: Form, b: Form, scale: Vector) {
+  decreases a.size
+  claim value_of(plus_product(start, a, b), scale)
+    == value_of(start, scale).plus(value_of(a, scale).times(value_of(b, scale)))
+
+  if a.last() is some(last) {
+    (earlier, other) = (a[..a.size - 1], value_of(b, scale))
+    value_of_product(start, earlier, b, scale)
+    value_of_multiple(plus_product(start, earlier, b), last, b, scale)
+    fraction.factors_add(value_of(earlier, scale), last.value(scale), other)
+    fraction.sums_regroup(
+      value_of(start, scale),
+      value_of(earlier, scale).times(other),
+      last.value(scale).times(other),
+    )
+  }
+}

@@ -187,6 +187,13 @@ pub proof fn factors_add(a: Fraction, b: Fraction, c: Fraction) {
   products_distribute(c, a, b)
 }
 
+pub proof fn multiples_add(start: Fraction, factor: Fraction, a: Fraction, b: Fraction) {
+  claim start.plus(factor.times(a)).plus(factor.times(b)) == start.plus(factor.times(a.plus(b)))
+
+  products_distribute(factor, a, b)
+  sums_regroup(start, factor.times(a), factor.times(b))
+}
+
 pub proof fn no_difference(a: Fraction, b: Fraction) {
   claim if a.plus(whole(-1).times(b)) == whole(0) { a == b }
 

@@ -1,0 +1,282 @@
+// What a Gröbner basis is, and Buchberger's criterion for one. None of this is ever compiled.
+
+import ./forms { Form, Part, coefficient_in, have_same_values, plus_product, value_of }
+import ./fraction { Fraction, whole }
+import ./probes { Divider, Probe, is_monic, top_weight }
+import ./vectors { Vector }
+
+// The form's leading monomial divides this one.
+internal spec fn leads_into(form: Form, monomial: Vector) -> Bool {
+  form.size > 0 and form[0].monomial.divides(monomial)
+}
+
+// No divisor applies to the monomial.
+internal spec fn is_standard(monomial: Vector, divisors: [Form]) -> Bool {
+  every divisor in divisors { not leads_into(divisor, monomial) }
+}
+
+// The probe reads 1 from the target, and 0 from other monomials that are standard or weigh less.
+internal spec fn isolates(probe: Probe, target: Vector, divisors: [Form], weights: Vector) -> Bool {
+  probe.read_monomial(target) == whole(1) and every other: Vector {
+    if other != target
+        and (is_standard(other, divisors) or weights.weigh(other) < weights.weigh(target)) {
+      probe.read_monomial(other) == whole(0)
+    }
+  }
+}
+
+// The divisors are a Gröbner basis if no combination of the equations has a standard monomial as
+// its lead. For each of those, this asks for a probe that shows it.
+internal spec fn is_groebner_basis(divisors: [Form], equations: [Form], weights: Vector) -> Bool {
+  opaque
+  every target: Vector {
+    if is_standard(target, divisors) {
+      any probe: Probe {
+        probe.cancels_all(equations) and isolates(probe, target, divisors, weights)
+      }
+    }
+  }
+}
+
+// Reads the multiple of a divisor that has this lead.
+internal spec fn read_at(probe: Probe, divisor: Form, lead: Vector) -> Fraction {
+  if divisor.is_empty() {
+    whole(0)
+  } else {
+    probe.shifted(lead.over(divisor[0].monomial)).read(divisor)
+  }
+}
+
+// Whichever divisor is used on a monomial, the results only differ by lighter multiples of
+// divisors.
+internal spec fn is_confluent(divisors: [Form], weights: Vector) -> Bool {
+  opaque
+  every probe: Probe {
+    every lead: Vector {
+      if probe.cancels_all_below(divisors, weights, weights.weigh(lead)) {
+        agree_at(probe, divisors, lead)
+      }
+    }
+  }
+}
+
+internal spec fn agree_at(probe: Probe, divisors: [Form], lead: Vector) -> Bool {
+  every a in divisors {
+    every b in divisors {
+      if leads_into(a, lead) and leads_into(b, lead) {
+        read_at(probe, a, lead) == read_at(probe, b, lead)
+      }
+    }
+  }
+}
+
+// A divisor that's been set aside is zero.
+internal spec fn are_divisors(divisors: [Form], weights: Vector) -> Bool {
+  every divisor in divisors { divisor.is_empty() or is_monic(divisor, weights) }
+}
+
+spec fn probe_of(divider: Divider) -> Probe { Probe { divider, shift: Vector.one() } }
+
+proof fn lead_and_tail(divider: Divider, factor: Vector, divisor: Form, end: Int) {
+  require is_monic(divisor, divider.weights), 1 <= end <= divisor.size
+  decreases end
+
+  spec (probe, lead) =
+    (Probe { divider, shift: factor }, divider.read(factor.times(divisor[0].monomial)))
+  claim probe.read(divisor[..end]) == lead.plus(divider.read_tail(factor, divisor, end))
+
+  unfold divider.read_tail(factor, divisor, end)
+  last = divisor[end - 1]
+  added = last.coefficient.times(divider.read(factor.times(last.monomial)))
+  prove probe.read(divisor[..end]) == probe.read(divisor[..end - 1]).plus(added)
+  if end > 1 {
+    lead_and_tail(divider, factor, divisor, end - 1)
+    fraction.sums_regroup(lead, divider.read_tail(factor, divisor, end - 1), added)
+  } else {
+    prove added == lead and probe.read(divisor[..0]) == whole(0)
+  }
+}
+
+proof fn own_choice_cancels(divider: Divider, lead: Vector, divisor: Form) {
+  require divider.divisor_for(lead) == divisor
+  claim read_at(probe_of(divider), divisor, lead) == whole(0)
+
+  factor = lead.over(divisor[0].monomial)
+  tail = divider.read_tail(factor, divisor, divisor.size)
+  vectors.one_products(factor)
+  vectors.quotient_restores(lead, divisor[0].monomial)
+  lead_and_tail(divider, factor, divisor, divisor.size)
+  unfold divider.read(lead)
+  fraction.sums_commute(whole(-1).times(tail), tail)
+  fraction.opposites_cancel(tail)
+}
+
+// The divider's own choice cancels, and by confluence so does any other.
+proof fn lighter_multiples_cancel(divider: Divider, limit: Int) {
+  spec (probe, divisors, weights) = (probe_of(divider), divider.divisors, divider.weights)
+
+  require are_divisors(divisors, weights), is_confluent(divisors, weights)
+  decreases limit
+
+  claim probe.cancels_all_below(divisors, weights, limit)
+
+  if limit <= 0 { return }
+  lighter_multiples_cancel(divider, limit - 1)
+  prove every divisor in divisors {
+    every factor: Vector {
+      if divisor.size > 0 and weights.weigh(factor) + top_weight(divisor, weights) < limit {
+        probe.shifted(factor).read(divisor) == whole(0)
+      }
+    }
+  } by {
+    lead = factor.times(divisor[0].monomial)
+    vectors.weights_add(weights, factor, divisor[0].monomial)
+    vectors.factor_cancels(factor, divisor[0].monomial)
+    prove leads_into(divisor, lead)
+    prove probe.cancels_all_below(divisors, weights, weights.weigh(lead))
+    prove agree_at(probe, divisors, lead) by { unfold is_confluent(divisors, weights) }
+    if divider.divisor_for(lead) is some(chosen) { own_choice_cancels(divider, lead, chosen) }
+  }
+}
+
+proof fn lighter_reads_zero(divider: Divider, monomial: Vector) {
+  require divider.weights.weigh(monomial) < divider.weights.weigh(divider.target)
+  decreases (2 * divider.weights.weigh(monomial) + 1, 0)
+  claim divider.read(monomial) == whole(0)
+
+  unfold divider.read(monomial)
+  if divider.divisor_for(monomial) is some(divisor) {
+    vectors.divisors_weigh_less(divider.weights, divisor[0].monomial, monomial)
+    lighter_tail_reads_zero(divider, monomial.over(divisor[0].monomial), divisor, divisor.size)
+  }
+}
+
+proof fn lighter_tail_reads_zero(divider: Divider, factor: Vector, divisor: Form, end: Int) {
+  spec weight = divider.weights.weigh(factor) + top_weight(divisor, divider.weights)
+
+  require is_monic(divisor, divider.weights), 1 <= end <= divisor.size
+  require weight < divider.weights.weigh(divider.target)
+  decreases (2 * weight, end)
+
+  claim divider.read_tail(factor, divisor, end) == whole(0)
+
+  unfold divider.read_tail(factor, divisor, end)
+  if end > 1 {
+    last = divisor[end - 1]
+    vectors.weights_add(divider.weights, factor, last.monomial)
+    lighter_reads_zero(divider, factor.times(last.monomial))
+    lighter_tail_reads_zero(divider, factor, divisor, end - 1)
+    prove last.coefficient.times(divider.read(factor.times(last.monomial))) == whole(0)
+  }
+}
+
+// The equations are combinations of the divisors.
+internal spec fn implies_all(divisors: [Form], equations: [Form]) -> Bool {
+  every probe: Probe {
+    if probe.cancels_all(divisors) { probe.cancels_all(equations) }
+  }
+}
+
+internal proof fn buchbergers_criterion(divisors: [Form], equations: [Form], weights: Vector) {
+  require are_divisors(divisors, weights),
+    is_confluent(divisors, weights),
+    implies_all(divisors, equations)
+  claim is_groebner_basis(divisors, equations, weights)
+
+  unfold is_groebner_basis(divisors, equations, weights)
+  prove every target: Vector {
+    if is_standard(target, divisors) {
+      any probe: Probe {
+        probe.cancels_all(equations) and isolates(probe, target, divisors, weights)
+      }
+    }
+  } by {
+    divider = Divider { divisors, weights, target }
+    witness = probe_of(divider)
+    prove every divisor in divisors {
+      every factor: Vector { witness.shifted(factor).read(divisor) == whole(0) }
+    } by {
+      lighter_multiples_cancel(divider, weights.weigh(factor) + top_weight(divisor, weights) + 1)
+    }
+
+    prove witness.cancels_all(equations) by { prove witness.cancels_all(divisors) }
+    divider_isolates(divider)
+  }
+}
+
+proof fn divider_isolates(divider: Divider) {
+  spec (probe, target, weights) = (probe_of(divider), divider.target, divider.weights)
+
+  require is_standard(target, divider.divisors)
+
+  claim isolates(probe, target, divider.divisors, weights)
+
+  vectors.one_products(target)
+  unfold divider.read(target)
+  prove every other: Vector {
+    if other != target
+        and (is_standard(other, divider.divisors) or weights.weigh(other) < weights.weigh(target)) {
+      probe.read_monomial(other) == whole(0)
+    }
+  } by {
+    vectors.one_products(other)
+    unfold divider.read(other)
+    if weights.weigh(other) < weights.weigh(target) { lighter_reads_zero(divider, other) }
+  }
+}
+
+// Other divisors will do as well, if they apply to all that these do.
+internal proof fn covering_keeps_basis(
+  before: [Form],
+  after: [Form],
+  equations: [Form],
+  weights: Vector,
+) {
+  require is_groebner_basis(before, equations, weights)
+  require every form in before { form.is_empty() or not is_standard(form[0].monomial, after) }
+  claim is_groebner_basis(after, equations, weights)
+
+  unfold is_groebner_basis(before, equations, weights)
+  unfold is_groebner_basis(after, equations, weights)
+  prove every monomial: Vector {
+    if is_standard(monomial, after) { is_standard(monomial, before) }
+  }
+
+  prove every probe: Probe {
+    every target: Vector {
+      if isolates(probe, target, before, weights) { isolates(probe, target, after, weights) }
+    }
+  }
+}
+
+// Buchberger's first rule. If two leads share no variable, then both of the multiples that meet at
+// their product are the product of the two divisors, less some lighter multiples.
+internal proof fn coprime_leads_agree(probe: Probe, a: Form, b: Form, weights: Vector) {
+  require is_monic(a, weights), is_monic(b, weights)
+  require probe.cancels_all_below([a, b], weights, top_weight(a, weights) + top_weight(b, weights))
+  claim probe.shifted(b[0].monomial).read(a) == probe.shifted(a[0].monomial).read(b)
+
+  prove every scale: Vector {
+    value_of(plus_product([], a, b), scale) == value_of(plus_product([], b, a), scale)
+  } by {
+    forms.value_of_product([], a, b, scale)
+    forms.value_of_product([], b, a, scale)
+    fraction.products_commute(value_of(a, scale), value_of(b, scale))
+  }
+
+  probes.values_decide_reading(probe, plus_product([], a, b), plus_product([], b, a))
+  only_lead_counts(probe, a, b, weights)
+  only_lead_counts(probe, b, a, weights)
+}
+
+proof fn only_lead_counts(probe: Probe, a: Form, b: Form, weights: Vector) {
+  require is_monic(a, weights)
+  require probe.cancels_below(b, weights, top_weight(a, weights) + top_weight(b, weights))
+  claim probe.read(plus_product([], a, b)) == probe.shifted(a[0].monomial).read(b)
+
+  probes.reading_of_product(probe, [], a, b, 1)
+  prove plus_product([], a[..1], b) == forms.plus_multiple([], a[0], b)
+  probes.reading_of_multiple(probe, [], a[0], b)
+  prove a[0].coefficient.times(probe.shifted(a[0].monomial).read(b))
+    == probe.shifted(a[0].monomial).read(b)
+}

@@ -1,0 +1,575 @@
+// Why the pairs that are left out aren't needed.
+//
+// Take any monomial, and label each divisor that applies to it with the result of using that one.
+// A pair that has been tried makes its two labels equal, and so do coprime leads. The queue is
+// sound if those links and the pairs that it still holds are enough to make all the labels equal.
+
+part of pairs
+
+// A padded monomial as mathematics.
+spec data Reach { monomial: Vector, padding: Int }
+
+spec fn Padded.reach(self) -> Reach { Reach { monomial: @monomial.exponents(), padding: @padding } }
+
+spec fn Reach.is_within(self, other: Reach) -> Bool {
+  @padding <= other.padding and @monomial.divides(other.monomial)
+}
+
+spec fn Reach.lcm(self, other: Reach) -> Reach {
+  Reach { monomial: @monomial.lcm(other.monomial), padding: max(@padding, other.padding) }
+}
+
+// This is never negative for the padding that code can hold.
+spec fn Reach.height(self) -> Int { @monomial.degree() + @padding + (1 << 127) }
+
+proof fn within_is_lower(a: Reach, b: Reach) {
+  require a.is_within(b)
+  claim a == b or a.height() < b.height()
+
+  vectors.divisors_have_less_degree(a.monomial, b.monomial)
+}
+
+proof fn equal_by_reach<V: Variable>(a: Padded<V>, b: Padded<V>) {
+  about a.reach(), b.reach()
+  claim if has_places<V>() { (a == b) == (a.reach() == b.reach()) }
+
+  monomial.equal_by_exponents(a.monomial, b.monomial)
+}
+
+// A number for each divisor.
+internal spec data Labels { values: [Fraction] }
+
+internal spec fn Labels.of(self, at: Int) -> Fraction { @values.get(at) else whole(0) }
+
+internal spec fn are_coprime(a: Vector, b: Vector) -> Bool { a.lcm(b) == a.times(b) }
+
+spec fn applies<V: Variable>(divisors: [Divisor<V>], at: Int, reach: Reach) -> Bool {
+  0 <= at < divisors.size
+    and divisors[at].standing is not :retired
+    and divisors[at].lead.reach().is_within(reach)
+}
+
+spec fn keeps_pairs<V: Variable>(labels: Labels, pairs: [Pair<V>], reach: Reach) -> Bool {
+  every pair in pairs {
+    if pair.lcm.reach().is_within(reach) { labels.of(pair.first) == labels.of(pair.second) }
+  }
+}
+
+spec fn keeps_coprimes<V: Variable>(labels: Labels, divisors: [Divisor<V>], reach: Reach) -> Bool {
+  every i in 0..divisors.size {
+    every j in 0..divisors.size {
+      (a, b) = (divisors[i].lead.monomial.exponents(), divisors[j].lead.monomial.exponents())
+      if applies(divisors, i, reach) and applies(divisors, j, reach) and are_coprime(a, b) {
+        labels.of(i) == labels.of(j)
+      }
+    }
+  }
+}
+
+spec fn is_uniform<V: Variable>(labels: Labels, divisors: [Divisor<V>], reach: Reach) -> Bool {
+  every i in 0..divisors.size {
+    every j in 0..divisors.size {
+      if applies(divisors, i, reach) and applies(divisors, j, reach) {
+        labels.of(i) == labels.of(j)
+      }
+    }
+  }
+}
+
+spec fn are_linked<V: Variable>(divisors: [Divisor<V>], pairs: [Pair<V>]) -> Bool {
+  opaque
+  every labels: Labels {
+    every reach: Reach {
+      if keeps_pairs(labels, pairs, reach) and keeps_coprimes(labels, divisors, reach) {
+        is_uniform(labels, divisors, reach)
+      }
+    }
+  }
+}
+
+spec fn is_pair_of<V: Variable>(pair: Pair<V>, divisors: [Divisor<V>]) -> Bool {
+  pair.first < divisors.size
+    and pair.second < divisors.size
+    and divisors[pair.first].standing is not :retired
+    and divisors[pair.second].standing is not :retired
+    and pair.lcm.reach()
+      == divisors[pair.first].lead.reach().lcm(divisors[pair.second].lead.reach())
+}
+
+// An active divisor applies wherever a superseded one does.
+spec fn have_successors<V: Variable>(divisors: [Divisor<V>]) -> Bool {
+  opaque
+  every each in divisors {
+    each.standing is not :superseded or any other in divisors {
+      other.standing is :active and other.lead.reach().is_within(each.lead.reach())
+    }
+  }
+}
+
+internal spec fn PairQueue.is_sound(self) -> Bool {
+  opaque
+  not has_places<V>()
+    or (are_linked(@divisors, @pairs + @tried)
+      and have_successors(@divisors)
+      and (every pair in @pairs + @tried { is_pair_of(pair, @divisors) })
+      and (@is_padded or every each in @divisors { each.standing is not :retired }))
+}
+
+internal spec fn PairQueue.size(self) -> Int { @divisors.size }
+
+internal spec fn PairQueue.lead(self, at: Int) -> Vector {
+  @divisors.get(at)?.lead.monomial.exponents() else Vector.one()
+}
+
+// The divisor hasn't been retired.
+internal spec fn PairQueue.is_live(self, at: Int) -> Bool {
+  @divisors.get(at) is some(each) and each.standing is not :retired
+}
+
+// It still has the earlier queue's divisors.
+internal spec fn PairQueue.extends(self, earlier: PairQueue<V>) -> Bool {
+  every at in 0..earlier.size() {
+    @lead(at) == earlier.lead(at) and @is_live(at) == earlier.is_live(at)
+  }
+}
+
+proof fn nothing_is_linked<V: Variable>() { claim are_linked<V>([], []) and have_successors<V>([]) }
+
+// More retired divisors don't matter, and nor does the order of the pairs.
+proof fn regrouping_keeps_links<V: Variable>(
+  divisors: [Divisor<V>],
+  pairs: [Pair<V>],
+  more_divisors: [Divisor<V>],
+  more_pairs: [Pair<V>],
+) {
+  require are_linked(divisors, pairs), every pair in pairs { more_pairs.has(pair) }
+  require divisors.size <= more_divisors.size, identical(more_divisors[..divisors.size], divisors)
+  require every at in divisors.size..more_divisors.size { more_divisors[at].standing is :retired }
+  claim are_linked(more_divisors, more_pairs)
+
+  unfold are_linked(divisors, pairs)
+  unfold are_linked(more_divisors, more_pairs)
+  prove every labels: Labels {
+    every reach: Reach {
+      if keeps_pairs(labels, more_pairs, reach) and keeps_coprimes(labels, more_divisors, reach) {
+        is_uniform(labels, more_divisors, reach)
+      }
+    }
+  } by {
+    prove keeps_pairs(labels, pairs, reach)
+    prove keeps_coprimes(labels, divisors, reach)
+    prove is_uniform(labels, divisors, reach)
+  }
+}
+
+proof fn retiring_keeps_sound<V: Variable>(before: PairQueue<V>, after: PairQueue<V>) {
+  require before.is_sound(), after.is_padded
+  require identical(after.pairs, before.pairs), identical(after.tried, before.tried)
+  require before.size() <= after.size(), identical(after.divisors[..before.size()], before.divisors)
+  require every at in before.size()..after.size() { not after.is_live(at) }
+  claim after.is_sound()
+
+  unfold before.is_sound()
+  unfold after.is_sound()
+  if not has_places<V>() { return }
+  regrouping_keeps_links(
+    before.divisors,
+    before.pairs + before.tried,
+    after.divisors,
+    after.pairs + after.tried,
+  )
+  unfold have_successors(before.divisors)
+  unfold have_successors(after.divisors)
+}
+
+spec fn has_bridge<V: Variable>(pair: Pair<V>, lead: Reach, divisors: [Divisor<V>]) -> Bool {
+  pair.first < divisors.size
+    and pair.second < divisors.size
+    and lead.is_within(pair.lcm.reach())
+    and divisors[pair.first].lead.reach().lcm(lead) != pair.lcm.reach()
+    and divisors[pair.second].lead.reach().lcm(lead) != pair.lcm.reach()
+}
+
+// These pair a new lead with each active divisor before the end.
+spec fn are_candidates<V: Variable>(
+  pairs: [Pair<V>],
+  divisors: [Divisor<V>],
+  lead: Padded<V>,
+  end: Int,
+) -> Bool {
+  not has_places<V>()
+    or ((every pair in pairs {
+      pair.first < divisors.size
+        and pair.second == divisors.size
+        and divisors[pair.first].standing is :active
+        and pair.lcm.reach() == divisors[pair.first].lead.reach().lcm(lead.reach())
+    })
+      and every at, each in divisors {
+        if at < end and each.standing is :active {
+          any pair in pairs { pair.first == at }
+        }
+      })
+}
+
+spec fn supersedes<V: Variable>(
+  lead: Padded<V>,
+  before: [Divisor<V>],
+  after: [Divisor<V>],
+) -> Bool {
+  before.size == after.size and every at in 0..before.size {
+    (was, now) = (before[at], after[at])
+    identical(now.lead, was.lead)
+      and (now.standing == was.standing
+        or (was.standing is :active
+          and now.standing is :superseded
+          and (not has_places<V>() or lead.reach().is_within(was.lead.reach()))))
+  }
+}
+
+spec fn seems_coprime<V: Variable>(pair: Pair<V>, divisors: [Divisor<V>]) -> Bool {
+  pair.first < divisors.size
+    and pair.second < divisors.size
+    and pair.lcm.monomial.degree
+      == divisors[pair.first].lead.monomial.degree + divisors[pair.second].lead.monomial.degree
+}
+
+proof fn degrees_show_coprime<V: Variable>(a: Monomial<V>, b: Monomial<V>, lcm: Monomial<V>) {
+  require has_places<V>(), lcm.exponents() == a.exponents().lcm(b.exponents())
+  require lcm.degree == a.degree + b.degree
+  claim are_coprime(a.exponents(), b.exponents())
+
+  vectors.degrees_add(a.exponents(), b.exponents())
+  vectors.divisors_have_less_degree(lcm.exponents(), a.exponents().times(b.exponents()))
+}
+
+// The pair is kept, or can leave its job to another.
+spec fn is_excused<V: Variable>(
+  pair: Pair<V>,
+  needed: [Pair<V>],
+  candidates: [Pair<V>],
+  divisors: [Divisor<V>],
+) -> Bool {
+  any other in candidates {
+    other.lcm.reach().is_within(pair.lcm.reach())
+      and (needed.has(other)
+        or seems_coprime(other, divisors)
+        or other.lcm.reach() != pair.lcm.reach())
+  }
+}
+
+// Passing a job on has to end, at a pair that's kept or coprime.
+proof fn excuses_end<V: Variable>(
+  pair: Pair<V>,
+  needed: [Pair<V>],
+  candidates: [Pair<V>],
+  divisors: [Divisor<V>],
+) {
+  require candidates.has(pair),
+    every each in candidates { is_excused(each, needed, candidates, divisors) }
+  decreases pair.lcm.reach().height()
+  claim any other in candidates {
+    other.lcm.reach().is_within(pair.lcm.reach())
+      and (needed.has(other) or seems_coprime(other, divisors))
+  }
+
+  lower = candidates.first_where(other => {
+    other.lcm.reach().is_within(pair.lcm.reach()) and other.lcm.reach() != pair.lcm.reach()
+  })
+
+  if lower is some(other) {
+    within_is_lower(other.lcm.reach(), pair.lcm.reach())
+    excuses_end(other, needed, candidates, divisors)
+  }
+}
+
+// The last divisor is linked to some earlier one, within the reach.
+spec fn is_joined<V: Variable>(divisors: [Divisor<V>], pairs: [Pair<V>], reach: Reach) -> Bool {
+  last = divisors.size - 1
+  any at in 0..last {
+    applies(divisors, at, reach)
+      and (are_coprime(
+        divisors[at].lead.monomial.exponents(),
+        divisors[last].lead.monomial.exponents(),
+      )
+        or any pair in pairs {
+          pair.first == at and pair.second == last and pair.lcm.reach().is_within(reach)
+        })
+  }
+}
+
+// The divisors are the earlier ones and one more, and only their being active may have changed.
+spec fn has_one_more<V: Variable>(before: [Divisor<V>], after: [Divisor<V>]) -> Bool {
+  after.size == before.size + 1
+    and after[before.size].standing is :active
+    and supersedes(after[before.size].lead, before, after[..before.size])
+}
+
+proof fn new_divisor_is_joined<V: Variable>(
+  before: [Divisor<V>],
+  after: [Divisor<V>],
+  pairs: [Pair<V>],
+  candidates: [Pair<V>],
+  needed: [Pair<V>],
+  at: Int,
+  reach: Reach,
+) {
+  require has_places<V>(), has_one_more(before, after), have_successors(before)
+  require are_candidates(candidates, before, after[before.size].lead, before.size)
+  require every each in candidates { is_excused(each, needed, candidates, after) }
+  require every each in needed { pairs.has(each) }
+  require applies(before, at, reach), applies(after, before.size, reach)
+  claim is_joined(after, pairs, reach)
+
+  unfold have_successors(before)
+  lead = after[before.size].lead
+  prove any pair in candidates { pair.lcm.reach().is_within(reach) } by {
+    prove any i in 0..before.size {
+      before[i].standing is :active and before[i].lead.reach().is_within(reach)
+    }
+  }
+
+  if candidates.first_where(pair => pair.lcm.reach().is_within(reach)) is some(start) {
+    excuses_end(start, needed, candidates, after)
+  }
+
+  found = candidates.first_where(pair => {
+    pair.lcm.reach().is_within(reach) and (needed.has(pair) or seems_coprime(pair, after))
+  })
+
+  prove found is not none
+  if found is some(pair) {
+    (a, b) = (after[pair.first].lead.monomial.exponents(), lead.monomial.exponents())
+    prove applies(after, pair.first, reach)
+    prove if seems_coprime(pair, after) { are_coprime(a, b) } by {
+      prove pair.lcm.monomial.exponents() == a.lcm(b)
+      degrees_show_coprime(after[pair.first].lead.monomial, lead.monomial, pair.lcm.monomial)
+    }
+  }
+}
+
+// All that the proof of Gebauer and Möller's rules needs to know about adding a divisor.
+spec fn is_addition<V: Variable>(
+  before: [Divisor<V>],
+  earlier: [Pair<V>],
+  after: [Divisor<V>],
+  later: [Pair<V>],
+) -> Bool {
+  has_one_more(before, after)
+    and are_linked(before, earlier)
+    and (every pair in earlier {
+      is_pair_of(pair, before)
+        and (later.has(pair) or has_bridge(pair, after[before.size].lead.reach(), before))
+    })
+    and every reach: Reach {
+      every at in 0..before.size {
+        if applies(before, at, reach) and applies(after, before.size, reach) {
+          is_joined(after, later, reach)
+        }
+      }
+    }
+}
+
+// A bridged pair's two divisors each meet the new one at a lower reach, where the labels are
+// already known to be equal. So the old divisors are still linked, and the new one is joined on.
+proof fn addition_links<V: Variable>(
+  before: [Divisor<V>],
+  earlier: [Pair<V>],
+  after: [Divisor<V>],
+  later: [Pair<V>],
+  labels: Labels,
+  reach: Reach,
+) {
+  require is_addition(before, earlier, after, later)
+  require keeps_pairs(labels, later, reach), keeps_coprimes(labels, after, reach)
+  decreases (max(reach.height(), 0), 1)
+  claim is_uniform(labels, after, reach)
+
+  prove every pair in earlier {
+    if not later.has(pair) and pair.lcm.reach().is_within(reach) {
+      labels.of(pair.first) == labels.of(pair.second)
+    }
+  } by {
+    bridge_links(before, earlier, after, later, labels, reach, pair.lcm.reach(), pair.first)
+    bridge_links(before, earlier, after, later, labels, reach, pair.lcm.reach(), pair.second)
+  }
+
+  prove every at in 0..before.size { applies(before, at, reach) == applies(after, at, reach) }
+  prove is_uniform(labels, before, reach) by {
+    prove keeps_pairs(labels, earlier, reach)
+    prove keeps_coprimes(labels, before, reach)
+    unfold are_linked(before, earlier)
+  }
+
+  prove every at in 0..before.size {
+    if applies(before, at, reach) and applies(after, before.size, reach) {
+      labels.of(at) == labels.of(before.size)
+    }
+  }
+}
+
+proof fn bridge_links<V: Variable>(
+  before: [Divisor<V>],
+  earlier: [Pair<V>],
+  after: [Divisor<V>],
+  later: [Pair<V>],
+  labels: Labels,
+  reach: Reach,
+  bridged: Reach,
+  at: Int,
+) {
+  require is_addition(before, earlier, after, later)
+  require keeps_pairs(labels, later, reach), keeps_coprimes(labels, after, reach)
+  require bridged.is_within(reach),
+    applies(before, at, bridged),
+    applies(after, before.size, bridged)
+
+  spec lower = before[at].lead.reach().lcm(after[before.size].lead.reach())
+
+  require lower != bridged
+  decreases (max(reach.height(), 0), 0)
+
+  claim labels.of(at) == labels.of(before.size)
+
+  within_is_lower(lower, bridged)
+  within_is_lower(bridged, reach)
+  prove keeps_pairs(labels, later, lower)
+  prove keeps_coprimes(labels, after, lower)
+  addition_links(before, earlier, after, later, labels, lower)
+  prove applies(after, at, lower) and applies(after, before.size, lower)
+}
+
+proof fn adding_keeps_sound<V: Variable>(
+  before: PairQueue<V>,
+  after: PairQueue<V>,
+  unbridged: [Pair<V>],
+  candidates: [Pair<V>],
+  needed: [Pair<V>],
+) {
+  require has_places<V>(), before.is_sound(), has_one_more(before.divisors, after.divisors)
+  require identical(after.tried, before.tried), after.is_padded == before.is_padded
+
+  spec lead = after.divisors[before.size()].lead
+
+  require every pair in before.pairs {
+    unbridged.has(pair) or has_bridge(pair, lead.reach(), before.divisors)
+  }
+
+  require every pair in unbridged { before.pairs.has(pair) and after.pairs.has(pair) }
+  require every pair in needed { candidates.has(pair) and after.pairs.has(pair) }
+  require every pair in after.pairs { unbridged.has(pair) or needed.has(pair) }
+  require are_candidates(candidates, before.divisors, lead, before.size())
+  require every pair in candidates { is_excused(pair, needed, candidates, after.divisors) }
+
+  claim after.is_sound()
+
+  unfold before.is_sound()
+  unfold after.is_sound()
+  (earlier, later) = (before.pairs + before.tried, after.pairs + after.tried)
+  prove every reach: Reach {
+    every at in 0..before.size() {
+      if applies(before.divisors, at, reach) and applies(after.divisors, before.size(), reach) {
+        is_joined(after.divisors, later, reach)
+      }
+    }
+  } by {
+    new_divisor_is_joined(before.divisors, after.divisors, later, candidates, needed, at, reach)
+  }
+
+  prove is_addition(before.divisors, earlier, after.divisors, later)
+  prove every labels: Labels {
+    every reach: Reach {
+      if keeps_pairs(labels, later, reach) and keeps_coprimes(labels, after.divisors, reach) {
+        is_uniform(labels, after.divisors, reach)
+      }
+    }
+  } by {
+    addition_links(before.divisors, earlier, after.divisors, later, labels, reach)
+  }
+
+  prove are_linked(after.divisors, later) by { unfold are_linked(after.divisors, later) }
+  successors_remain(before.divisors, after.divisors)
+  prove every pair in later { is_pair_of(pair, after.divisors) }
+}
+
+proof fn successors_remain<V: Variable>(before: [Divisor<V>], after: [Divisor<V>]) {
+  require has_places<V>(), has_one_more(before, after), have_successors(before)
+  claim have_successors(after)
+
+  unfold have_successors(before)
+  unfold have_successors(after)
+  prove every at in 0..before.size {
+    after[at].standing is not :superseded or any other in after {
+      other.standing is :active and other.lead.reach().is_within(after[at].lead.reach())
+    }
+  } by {
+    successor = before.find_where(
+      other => other.standing is :active and other.lead.reach().is_within(before[at].lead.reach())
+    )
+    if successor is some(i) {
+      prove after[i].standing is :active
+        or after[before.size].lead.reach().is_within(after[at].lead.reach())
+    }
+  }
+}
+
+internal spec fn PairQueue.applies_to(self, at: Int, monomial: Vector) -> Bool {
+  @is_live(at) and @lead(at).divides(monomial)
+}
+
+// What the rest of the proof needs to know of a sound queue.
+
+internal proof fn sound_queues_are_tidy<V: Variable>(queue: PairQueue<V>) {
+  require has_places<V>(), queue.is_sound()
+  claim queue.is_padded or every at in 0..queue.size() { queue.is_live(at) }
+  claim every pair in queue.tried {
+    queue.is_live(pair.first)
+      and queue.is_live(pair.second)
+      and pair.lcm.monomial.exponents() == queue.lead(pair.first).lcm(queue.lead(pair.second))
+  }
+
+  unfold queue.is_sound()
+  prove every pair in queue.tried { is_pair_of(pair, queue.divisors) }
+}
+
+internal proof fn tried_pairs_are_enough<V: Variable>(
+  queue: PairQueue<V>,
+  labels: Labels,
+  monomial: Vector,
+) {
+  require has_places<V>(), queue.is_sound(), queue.is_empty()
+  require every pair in queue.tried {
+    if pair.lcm.monomial.exponents().divides(monomial) {
+      labels.of(pair.first) == labels.of(pair.second)
+    }
+  }
+
+  require every i in 0..queue.size() {
+    every j in 0..queue.size() {
+      if queue.applies_to(i, monomial)
+          and queue.applies_to(j, monomial)
+          and are_coprime(queue.lead(i), queue.lead(j)) {
+        labels.of(i) == labels.of(j)
+      }
+    }
+  }
+
+  claim every i in 0..queue.size() {
+    every j in 0..queue.size() {
+      if queue.applies_to(i, monomial) and queue.applies_to(j, monomial) {
+        labels.of(i) == labels.of(j)
+      }
+    }
+  }
+
+  // With this much padding, only the monomials matter.
+  reach = Reach { monomial, padding: 1 << 127 }
+  unfold queue.is_sound()
+  unfold are_linked(queue.divisors, queue.pairs + queue.tried)
+  prove every at in 0..queue.size() {
+    applies(queue.divisors, at, reach) == queue.applies_to(at, monomial)
+  }
+
+  prove keeps_pairs(labels, queue.pairs + queue.tried, reach)
+  prove keeps_coprimes(labels, queue.divisors, reach)
+  prove is_uniform(labels, queue.divisors, reach)
+}

@@ -1,13 +1,20 @@
 // Buchberger's algorithm, in a form that can stop after any step and carry on later.
 
-import ./fraction { whole }
+part proofs/completion
+
+import ./criterion { is_s_polynomial, leads_into, read_at }
+import ./forms { Form }
+import ./fraction { Fraction, whole }
+import ./models { form_of, forms_of, is_monic_multiple, part_of }
 import ./monomial { DegreeOverflow, Monomial, Point }
 import ./pairs { PairQueue }
+import ./probes { Probe, differ_below, is_monic, top_weight }
 import ./reduction { Reduction, agree_given, all_vanish, are_runs, first_dividing }
 import ./ring { Field }
 import ./term_order { TermOrder }
 import ./terms { Run, Sum, Term, is_modeled, is_run, top_of, total, totals_add }
-import ./variable { Variable }
+import ./variable { Variable, has_places }
+import ./vectors { Vector }
 
 // A number of steps of division. A step cancels one term, or finds that there's none left to
 // cancel.
@@ -106,6 +113,7 @@ fn Completion.reduce_waiting(edit self, next: Waiting<V, C>, edit steps_left: In
     @divisors,
     @order,
     edit steps_left,
+    proof_only(forms_of(@divisors)),
     monomial => @pairs.divisor_for(monomial, next.sugar),
   )
   if not is_finished {
@@ -143,6 +151,7 @@ fn Completion.reduce_next_tail(edit self, edit steps_left: Int) fails DegreeOver
     @divisors,
     @order,
     edit steps_left,
+    proof_only(forms_of(@divisors)),
     monomial => first_dividing(@divisors, monomial),
   )
   prove divisor == divisor[..1] + divisor[1..]
@@ -154,33 +163,71 @@ fn Completion.reduce_next_tail(edit self, edit steps_left: Int) fails DegreeOver
 
 data Reduced<V: Variable, C: Field> { run: Run<V, C>, is_finished: Bool }
 
-// Finding that nothing more cancels counts as a step too, so that no work is free.
+// Finding that nothing more cancels counts as a step too, so that no work is free. `usable` has the
+// divisors that `choose` may pick.
 fn reduce<V: Variable, C: Field>(
   take run: Run<V, C>,
   divisors: [Run<V, C>],
   order: TermOrder<V>,
   edit steps_left: Int,
+  usable: ProofOnly<List<Form>>,
   choose: pure fn(Monomial<V>) -> Size?,
 ) -> Reduced<V, C> fails DegreeOverflow {
   spec weights = order.weights()
+  spec limit = top_of(old run, weights) + 1
   proved require steps_left > 0, is_run(run, weights), are_runs(divisors, weights)
+  proved require every monomial: Monomial<V> {
+    if is_modeled<V, C>() and choose(monomial) returns some(at) {
+      at >= divisors.size or usable.has(form_of(divisors[at]))
+    }
+  }
+
   claim has_paid(old steps_left, steps_left)
   claim if succeeds { agree_given(divisors, result.run, old run) }
   claim if succeeds {
-    is_run(result.run, weights) and top_of(result.run, weights) <= top_of(old run, weights)
+    is_run(result.run, weights) and top_of(result.run, weights) < limit
+  }
+
+  claim if succeeds and is_modeled<V, C>() {
+    differ_below(form_of(old run), form_of(result.run), usable, weights, limit)
   }
 
   var reduction = Reduction.of(run, order), is_finished = false
+  proof if has_places<V>() { models.agreeing_terms_read_alike(reduction.terms(), old run) }
   while steps_left > 0 and not is_finished {
     invariant has_paid(old steps_left, steps_left)
     invariant agree_given(divisors, reduction.terms(), old run)
-    invariant reduction.is_sorted(weights) and reduction.top(weights) <= top_of(old run, weights)
+    invariant reduction.is_sorted(weights) and reduction.top(weights) < limit
+    invariant if is_modeled<V, C>() {
+      differ_below(form_of(old run), form_of(reduction.terms()), usable, weights, limit)
+    }
 
     steps_left -= 1
-    is_finished = reduction.step(divisors, order, choose) is none
+    spec before = reduction.terms()
+    step = reduction.step(divisors, order, choose)
+    is_finished = step is none
+    proof if is_modeled<V, C>() {
+      if step is some(taken) {
+        divisor = divisors[taken.divisor]
+        models.multiple_differs_below(
+          before,
+          reduction.terms(),
+          taken.factor,
+          divisor,
+          usable,
+          weights,
+          limit,
+        )
+      } else {
+        models.agreeing_terms_read_alike(reduction.terms(), before)
+      }
+    }
   }
 
-  Reduced { run: reduction.into_run(order), is_finished }
+  spec left = reduction.terms()
+  rest = reduction.into_run(order)
+  proof if has_places<V>() { models.agreeing_terms_read_alike(rest, left) }
+  Reduced { run: rest, is_finished }
 }
 
 // Scales a run that isn't empty so that its leading coefficient is 1.
@@ -188,6 +235,10 @@ fn monic<V: Variable, C: Field>(run: [Term<V, C>], order: TermOrder<V>) -> Run<V
     fails DegreeOverflow {
   proved require is_run(run, order.weights())
   claim if succeeds { is_run(result, order.weights()) }
+  claim if succeeds and is_modeled<V, C>() {
+    is_monic_multiple(form_of(result), form_of(run), order.weights())
+  }
+
   claim if succeeds {
     every point: Point<V> {
       if total(run, point) == whole(0) { total(result, point) == whole(0) }
@@ -195,9 +246,15 @@ fn monic<V: Variable, C: Field>(run: [Term<V, C>], order: TermOrder<V>) -> Run<V
   }
 
   inverse = C.one().div(run[0].coefficient) else panic("a field can divide by all but zero")
-  var scaled = Sum<V, C>.new()
-  scaled.add_multiple(run, Term { coefficient: inverse, monomial: Monomial<V>.one() }, order)
-  scaled.into_run(order)
+  factor = Term { coefficient: inverse, monomial: Monomial<V>.one() }
+  var sum = Sum<V, C>.new()
+  sum.add_multiple(run, factor, order)
+  scaled = sum.into_run(order)
+  proof if is_modeled<V, C>() {
+    models.scaling_makes_monic(scaled, factor, run, order.weights())
+  }
+
+  scaled
 }
 
 // Multiplies two divisors up to the same leading monomial, and subtracts one from the other.
@@ -209,6 +266,10 @@ fn s_polynomial<V: Variable, C: Field>(
 ) -> Run<V, C> fails DegreeOverflow {
   proved require is_run(first, order.weights()), is_run(second, order.weights())
   claim if succeeds { is_run(result, order.weights()) }
+  claim if succeeds and is_modeled<V, C>() {
+    is_s_polynomial(form_of(result), form_of(first), form_of(second), lcm.exponents())
+  }
+
   claim if succeeds {
     every point: Point<V> {
       if total(first, point) == whole(0) and total(second, point) == whole(0) {
@@ -217,14 +278,24 @@ fn s_polynomial<V: Variable, C: Field>(
     }
   }
 
+  (raising, lowering) = (factor_to(lcm, first), factor_to(lcm, second).neg())
   var difference = Sum<V, C>.new()
-  difference.add_multiple(first, factor_to(lcm, first), order)
-  difference.add_multiple(second, factor_to(lcm, second).neg(), order)
-  difference.into_run(order)
+  difference.add_multiple(first, raising, order)
+  spec raised = difference.terms()
+  difference.add_multiple(second, lowering, order)
+  run = difference.into_run(order)
+  proof if is_modeled<V, C>() {
+    multiples_subtract(run, raised, (raising, first), (lowering, second), lcm.exponents())
+  }
+
+  run
 }
 
 fn factor_to<V: Variable, C: Field>(lcm: Monomial<V>, divisor: [Term<V, C>]) -> Term<V, C> {
+  claim if is_modeled<V, C>() { raises(result, divisor, lcm.exponents(), whole(1)) }
+
   monomial = lcm.div(divisor[0].monomial) else panic("a pair's lcm is a multiple of both its leads")
+  proof vectors.factor_cancels(monomial.exponents(), divisor[0].monomial.exponents())
   Term { coefficient: C.one(), monomial }
 }
 

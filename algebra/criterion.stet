@@ -170,6 +170,54 @@ proof fn lighter_tail_reads_zero(divider: Divider, factor: Vector, divisor: Form
   }
 }
 
+// The form is what's left when two divisors are multiplied up to one lead, and one is subtracted.
+internal spec fn is_s_polynomial(form: Form, a: Form, b: Form, lead: Vector) -> Bool {
+  every probe: Probe {
+    probe.read(form) == read_at(probe, a, lead).plus(whole(-1).times(read_at(probe, b, lead)))
+  }
+}
+
+proof fn reads_only_lead(probe: Probe, divisor: Form, lead: Vector, weights: Vector) {
+  require is_monic(divisor, weights), leads_into(divisor, lead)
+  require every other: Vector {
+    if weights.weigh(other) < weights.weigh(lead) { probe.read_monomial(other) == whole(0) }
+  }
+
+  claim read_at(probe, divisor, lead) == probe.read_monomial(lead)
+
+  factor = lead.over(divisor[0].monomial)
+  vectors.quotient_restores(lead, divisor[0].monomial)
+  prove every at in 0..divisor.size {
+    probe.shifted(factor).read_monomial(divisor[at].monomial)
+      == if at == 0 { probe.read_monomial(lead) } else { whole(0) }
+  } by {
+    vectors.products_regroup(probe.shift, factor, divisor[at].monomial)
+    vectors.weights_add(weights, factor, divisor[at].monomial)
+    vectors.weights_add(weights, factor, divisor[0].monomial)
+    prove at == 0 or probe.read_monomial(factor.times(divisor[at].monomial)) == whole(0)
+  }
+
+  probes.only_lead_is_read(probe.shifted(factor), divisor)
+}
+
+internal proof fn leads_cancel(form: Form, a: Form, b: Form, lead: Vector, weights: Vector) {
+  require forms.is_sorted(form, weights), is_s_polynomial(form, a, b, lead)
+  require is_monic(a, weights), is_monic(b, weights), leads_into(a, lead), leads_into(b, lead)
+  claim top_weight(form, weights) < weights.weigh(lead)
+
+  // Otherwise a probe for the form's own lead would read the same from both multiples.
+  if top_weight(form, weights) >= weights.weigh(lead) {
+    divider = Divider { divisors: [], weights, target: form[0].monomial }
+    probe = probe_of(divider)
+    divider_isolates(divider)
+    reads_only_lead(probe, a, lead, weights)
+    reads_only_lead(probe, b, lead, weights)
+    fraction.opposites_cancel(probe.read_monomial(lead))
+    probes.only_lead_is_read(probe, form)
+    prove probe.read(form) == form[0].coefficient
+  }
+}
+
 // The equations are combinations of the divisors.
 internal spec fn implies_all(divisors: [Form], equations: [Form]) -> Bool {
   every probe: Probe {

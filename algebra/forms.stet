@@ -246,6 +246,9 @@ internal spec fn Part.times(self, other: Part) -> Part {
 
 // Returns `start` plus `factor` times `form`.
 internal spec fn plus_multiple(start: Form, factor: Part, form: Form) -> Form {
+  claim result.size == start.size + form.size
+  claim every at in 0..form.size { result[start.size + at] == factor.times(form[at]) }
+
   last = form.last() else return start
   plus_multiple(start, factor, form[..form.size - 1]) + [factor.times(last)]
 }

@@ -1,11 +1,12 @@
 // Ties the code's terms, and the claims about their values, to forms. None of this is ever
 // compiled.
 
-import ./forms { Form, Part, have_same_values, is_sorted, two_to, value_of }
+import ./forms { Form, Part, have_same_values, is_sorted, plus_multiple, two_to, value_of }
 import ./fraction { Fraction, whole }
 import ./monomial { Point, Power, exponents_of, product_at, value_at }
+import ./probes { Probe, differ_below, is_monic, top_weight }
 import ./ring { Ring }
-import ./terms { Term, agree, is_modeled, is_run, total }
+import ./terms { Term, agree, is_modeled, is_run, is_sum_with_multiple, top_of, total }
 import ./variable { Variable, has_places, place_of }
 import ./vectors { Vector }
 
@@ -167,4 +168,147 @@ internal proof fn runs_are_unique<V: Variable, C: Ring>(
   runs_are_sorted(b, weights)
   forms.sorted_forms_are_unique(form_of(a), form_of(b), weights)
   same_form_same_terms(a, b)
+}
+
+internal spec fn forms_of<V: Variable, C: Ring>(runs: [List<Term<V, C>>]) -> [Form] {
+  opaque
+
+  claim result.size == runs.size
+  claim every at in 0..runs.size { result[at] == form_of(runs[at]) }
+
+  runs.map(run => form_of(run))
+}
+
+internal proof fn agreeing_terms_read_alike<V: Variable, C: Ring>(
+  a: [Term<V, C>],
+  b: [Term<V, C>],
+) {
+  require has_places<V>(), agree(a, b)
+  claim every probe: Probe { probe.read(form_of(a)) == probe.read(form_of(b)) } by {
+    agreeing_forms(a, b)
+    probes.values_decide_reading(probe, form_of(a), form_of(b))
+  }
+}
+
+proof fn forms_of_multiple<V: Variable, C: Ring>(
+  sum: [Term<V, C>],
+  start: [Term<V, C>],
+  factor: Term<V, C>,
+  run: [Term<V, C>],
+) {
+  require has_places<V>(), is_sum_with_multiple(sum, start, factor, run)
+
+  spec expected = plus_multiple(form_of(start), part_of(factor), form_of(run))
+  claim have_same_values(form_of(sum), expected)
+
+  prove every scale: Vector { value_of(form_of(sum), scale) == value_of(expected, scale) } by {
+    point_exists<V>(scale)
+    forms.value_of_multiple(form_of(start), part_of(factor), form_of(run), scale)
+    prove every point: Point<V> {
+      if is_scaled(point, scale) { value_of(form_of(sum), scale) == value_of(expected, scale) }
+    } by {
+      total_at_scale(sum, point, scale)
+      total_at_scale(start, point, scale)
+      total_at_scale(run, point, scale)
+      term_at_scale(factor, point, scale)
+    }
+  }
+}
+
+internal proof fn reading_of_sum<V: Variable, C: Ring>(
+  probe: Probe,
+  sum: [Term<V, C>],
+  start: [Term<V, C>],
+  factor: Term<V, C>,
+  run: [Term<V, C>],
+) {
+  require has_places<V>(), is_sum_with_multiple(sum, start, factor, run)
+
+  spec multiple = probe.shifted(factor.monomial.exponents()).read(form_of(run))
+  claim probe.read(form_of(sum))
+    == probe.read(form_of(start)).plus(factor.coefficient.number().times(multiple))
+
+  forms_of_multiple(sum, start, factor, run)
+  probes.values_decide_reading(
+    probe,
+    form_of(sum),
+    plus_multiple(form_of(start), part_of(factor), form_of(run)),
+  )
+  probes.reading_of_multiple(probe, form_of(start), part_of(factor), form_of(run))
+}
+
+internal proof fn multiple_differs_below<V: Variable, C: Ring>(
+  sum: [Term<V, C>],
+  start: [Term<V, C>],
+  factor: Term<V, C>,
+  divisor: [Term<V, C>],
+  divisors: [Form],
+  weights: Vector,
+  limit: Int,
+) {
+  require is_modeled<V, C>(), is_sum_with_multiple(sum, start, factor, divisor)
+  require divisors.has(form_of(divisor)), factor.weight(weights) + top_of(divisor, weights) < limit
+  claim differ_below(form_of(sum), form_of(start), divisors, weights, limit)
+
+  prove every probe: Probe {
+    if probe.cancels_all_below(divisors, weights, limit) {
+      probe.read(form_of(sum)) == probe.read(form_of(start))
+    }
+  } by {
+    reading_of_sum(probe, sum, start, factor, divisor)
+    multiple = probe.shifted(factor.monomial.exponents()).read(form_of(divisor))
+    prove multiple == whole(0)
+    prove factor.coefficient.number().times(multiple) == whole(0)
+  }
+}
+
+// One form is the other times a number that isn't zero, which makes its leading coefficient 1.
+internal spec fn is_monic_multiple(monic: Form, form: Form, weights: Vector) -> Bool {
+  is_monic(monic, weights) and leads_alike(monic, form) and every probe: Probe {
+    (probe.read(monic) == whole(0)) == (probe.read(form) == whole(0))
+  }
+}
+
+internal spec fn leads_alike(a: Form, b: Form) -> Bool {
+  a.size > 0 and b.size > 0 and a[0].monomial == b[0].monomial
+}
+
+internal proof fn scaling_makes_monic<V: Variable, C: Ring>(
+  scaled: [Term<V, C>],
+  factor: Term<V, C>,
+  run: [Term<V, C>],
+  weights: Vector,
+) {
+  require is_modeled<V, C>(), is_run(run, weights), is_run(scaled, weights), run.size > 0
+  require is_sum_with_multiple(scaled, [], factor, run), factor.monomial.exponents() == Vector.one()
+  require factor.coefficient.number().times(run[0].coefficient.number()) == whole(1)
+  claim is_monic_multiple(form_of(scaled), form_of(run), weights)
+
+  (inverse, form) = (factor.coefficient.number(), form_of(run))
+  expected = plus_multiple([], part_of(factor), form)
+  fraction.zero_ratio(1, 1)
+  fraction.zero_has_no_factors(inverse, run[0].coefficient.number())
+  runs_are_sorted(run, weights)
+  runs_are_sorted(scaled, weights)
+  prove every at in 0..form.size {
+    expected[at].monomial == form[at].monomial and expected[at].coefficient != whole(0)
+  } by {
+    prove expected[at] == part_of(factor).times(form[at])
+    vectors.one_products(form[at].monomial)
+    fraction.zero_has_no_factors(inverse, form[at].coefficient)
+  }
+
+  forms_of_multiple(scaled, [], factor, run)
+  prove form_of<V, C>([]) == []
+  forms.values_decide_coefficients(form_of(scaled), expected)
+  forms.sorted_forms_are_unique(form_of(scaled), expected, weights)
+  prove expected[0] == part_of(factor).times(form[0])
+  prove every probe: Probe {
+    (probe.read(expected) == whole(0)) == (probe.read(form) == whole(0))
+  } by {
+    probes.reading_of_multiple(probe, [], part_of(factor), form)
+    probes.no_shift(probe)
+    fraction.zero_has_no_factors(inverse, probe.read(form))
+    prove probe.read([]) == whole(0)
+  }
 }

@@ -242,3 +242,143 @@ internal proof fn shifting_cancels_below(
     vectors.weights_add(weights, factor, more)
   }
 }
+
+internal proof fn readings_add(probe: Probe, a: Form, b: Form) {
+  decreases b.size
+  claim probe.read(a + b) == probe.read(a).plus(probe.read(b))
+
+  if b.last() is some(last) {
+    earlier = b[..b.size - 1]
+    readings_add(probe, a, earlier)
+    fraction.sums_regroup(
+      probe.read(a),
+      probe.read(earlier),
+      last.coefficient.times(probe.read_monomial(last.monomial)),
+    )
+  }
+}
+
+internal proof fn only_lead_is_read(probe: Probe, form: Form) {
+  require form.size > 0,
+    every at in 1..form.size { probe.read_monomial(form[at].monomial) == whole(0) }
+  decreases form.size
+  claim probe.read(form) == form[0].coefficient.times(probe.read_monomial(form[0].monomial))
+
+  (earlier, last) = (form[..form.size - 1], form[form.size - 1])
+  if form.size > 1 {
+    only_lead_is_read(probe, earlier)
+    prove last.coefficient.times(probe.read_monomial(last.monomial)) == whole(0)
+  } else {
+    prove probe.read(earlier) == whole(0)
+  }
+}
+
+// The form is a combination of the equations.
+internal spec fn follows_from(form: Form, equations: [Form]) -> Bool {
+  every probe: Probe {
+    if probe.cancels_all(equations) { probe.cancels(form) }
+  }
+}
+
+// Two forms differ by multiples of the divisors that weigh less than the limit.
+internal spec fn differ_below(
+  a: Form,
+  b: Form,
+  divisors: [Form],
+  weights: Vector,
+  limit: Int,
+) -> Bool {
+  every probe: Probe {
+    if probe.cancels_all_below(divisors, weights, limit) { probe.read(a) == probe.read(b) }
+  }
+}
+
+// Two forms differ by a combination of the equations.
+internal spec fn are_congruent(a: Form, b: Form, equations: [Form]) -> Bool {
+  every probe: Probe {
+    if probe.cancels_all(equations) { probe.read(a) == probe.read(b) }
+  }
+}
+
+internal proof fn dividing_keeps_congruent(
+  a: Form,
+  b: Form,
+  divisors: [Form],
+  weights: Vector,
+  limit: Int,
+  equations: [Form],
+) {
+  require differ_below(a, b, divisors, weights, limit)
+  require every divisor in divisors { follows_from(divisor, equations) }
+  claim are_congruent(a, b, equations)
+
+  prove every probe: Probe {
+    if probe.cancels_all(equations) { probe.cancels_all_below(divisors, weights, limit) }
+  }
+}
+
+internal proof fn congruent_forms_follow(a: Form, b: Form, equations: [Form]) {
+  require are_congruent(a, b, equations), follows_from(a, equations)
+  claim follows_from(b, equations)
+
+  prove every probe: Probe {
+    every factor: Vector {
+      if probe.cancels_all(equations) { probe.shifted(factor).read(b) == whole(0) }
+    }
+  } by {
+    shifting_cancels(probe, equations, factor)
+    prove probe.shifted(factor).read(a) == whole(0)
+  }
+}
+
+// Given the divisors, one form can stand in for another, and no heavier multiples are needed.
+internal spec fn is_rewrite(before: Form, after: Form, divisors: [Form], weights: Vector) -> Bool {
+  top_weight(after, weights) <= top_weight(before, weights) and every probe: Probe {
+    if probe.cancels_all_below(divisors, weights, top_weight(before, weights) + 1) {
+      (probe.read(before) == whole(0)) == (probe.read(after) == whole(0))
+    }
+  }
+}
+
+internal proof fn rewrite_cancels(
+  probe: Probe,
+  before: Form,
+  after: Form,
+  divisors: [Form],
+  weights: Vector,
+) {
+  require is_rewrite(before, after, divisors, weights), probe.cancels_all(divisors)
+  claim probe.cancels(before) == probe.cancels(after)
+
+  prove every factor: Vector {
+    (probe.shifted(factor).read(before) == whole(0))
+      == (probe.shifted(factor).read(after) == whole(0))
+  } by {
+    shifting_cancels(probe, divisors, factor)
+    prove probe.shifted(factor)
+      .cancels_all_below(divisors, weights, top_weight(before, weights) + 1)
+  }
+}
+
+internal proof fn rewrite_cancels_below(
+  probe: Probe,
+  before: Form,
+  after: Form,
+  divisors: [Form],
+  weights: Vector,
+  limit: Int,
+) {
+  require is_rewrite(before, after, divisors, weights)
+  require probe.cancels_all_below(divisors, weights, limit),
+    probe.cancels_below(after, weights, limit)
+  claim probe.cancels_below(before, weights, limit)
+
+  prove every factor: Vector {
+    if weights.weigh(factor) + top_weight(before, weights) < limit {
+      probe.shifted(factor).read(before) == whole(0)
+    }
+  } by {
+    shifting_cancels_below(probe, divisors, weights, limit, factor, top_weight(before, weights) + 1)
+    prove probe.shifted(factor).read(after) == whole(0)
+  }
+}

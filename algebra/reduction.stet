@@ -70,6 +70,15 @@ internal fn Reduction.step(
 
   claim if succeeds and result is none { @is_finished() }
 
+  // What's subtracted is a multiple of a chosen divisor, and no heavier than what was there.
+  claim if succeeds and result is some(step) {
+    step.divisor < divisors.size
+      and (any monomial: Monomial<V> { choose(monomial) == step.divisor })
+      and (not is_modeled<V, C>()
+        or step.factor.weight(weights) + top_of(divisors[step.divisor], weights)
+          <= (old self).top(weights))
+  }
+
   loop {
     invariant agree(@terms(), (old self).terms())
     invariant @is_sorted(weights) and @top(weights) <= (old self).top(weights)
@@ -136,6 +145,7 @@ internal fn first_dividing<V: Variable, C: Field>(
   divisors: [Run<V, C>],
   monomial: Monomial<V>,
 ) -> Size? {
+  claim if result is some(at) { at < divisors.size }
   claim if result is none { is_irreducible(monomial, divisors) }
 
   divisors.find_where(divisor => divisor.first() is some(lead) and lead.monomial.divides(monomial))

@@ -20,6 +20,7 @@ internal fn Term.neg(self) -> Term<V, C> {
   }
 
   claim identical(result.monomial, @monomial)
+  claim result.coefficient.number() == whole(-1).times(@coefficient.number())
   claim result.is_zero() == @is_zero() by {
     fraction.zero_ratio(-1, 1)
     fraction.zero_has_no_factors(whole(-1), @coefficient.number())

@@ -11,6 +11,7 @@ import ./variable { Variable }
 
 // A set of equations, completed into a Gröbner basis as far as the budget allowed.
 pub type Basis<V: Variable, C: Field> { completion: Completion<V, C> }
+  claim @completion.is_sound()
 
 // Completes the equations, each of which says that its polynomial is zero. That can take very long
 // even for a few small ones, so it stops when the budget is spent.

@@ -2,15 +2,16 @@
 
 part proofs/completion
 
-import ./criterion { is_s_polynomial, leads_into, read_at }
+import ./criterion { is_groebner_basis, is_s_polynomial, is_standard, leads_into, read_at }
 import ./forms { Form }
 import ./fraction { Fraction, whole }
 import ./models { form_of, forms_of, is_monic_multiple, part_of }
 import ./monomial { DegreeOverflow, Monomial, Point }
-import ./pairs { PairQueue }
-import ./probes { Probe, differ_below, is_monic, top_weight }
-import ./reduction { Reduction, agree_given, all_vanish, are_runs, first_dividing }
+import ./pairs { Pair, PairQueue }
+import ./probes { Probe, differ_below, follows_from, is_rewrite, is_monic, top_weight }
+import ./reduction { Reduction, agree_given, all_vanish, are_runs, first_dividing, is_irreducible }
 import ./ring { Field }
+import ./search { Search, are_implied }
 import ./term_order { TermOrder }
 import ./terms { Run, Sum, Term, is_modeled, is_run, top_of, total, totals_add }
 import ./variable { Variable, has_places }
@@ -27,6 +28,7 @@ pub type Budget = Int where it >= 0
 //    only one for its equations and order.
 internal type Completion<V: Variable, C: Field> {
   internal readonly order: TermOrder<V>,
+  internal readonly equations: ProofOnly<List<Run<V, C>>>,
   // Each has the leading coefficient 1. Until stage 3 they're all kept, oldest first, as `pairs`
   // knows them.
   internal readonly divisors: List<Run<V, C>> = [],
@@ -45,6 +47,9 @@ type Waiting<V: Variable, C: Field> { run: Run<V, C>, sugar: i128 }
 
 internal fn Completion.new(equations: [Run<V, C>], order: TermOrder<V>) -> Completion<V, C> {
   proved require are_runs(equations, order.weights())
+  claim result.is_sound()
+    and identical(result.equations, equations)
+    and identical(result.order, order)
   claim every point: Point<V> {
     if all_vanish(equations, point) { result.holds_at(point) }
   }
@@ -57,7 +62,9 @@ internal fn Completion.new(equations: [Run<V, C>], order: TermOrder<V>) -> Compl
     waiting.sort_with((a, b) => has_greater_lead(a.run, b.run, order))
   }
 
-  Completion { order, waiting, pairs: PairQueue() }
+  started = Completion { order, equations: proof_only(equations), waiting, pairs: PairQueue() }
+  proof if is_modeled<V, C>() { completion_starts(started) }
+  started
 }
 
 // Zero has no lead, and counts as the least.
@@ -76,6 +83,8 @@ internal fn Completion.is_done(self) -> Bool {
 // Works until it's done or the budget is spent. After a failure some work may be missing, so the
 // Completion has to be dropped.
 internal fn Completion.advance(edit self, budget: Budget) fails DegreeOverflow {
+  proved require @is_sound()
+  claim if succeeds { @is_sound() and @has_same_goal(old self) }
   claim if succeeds { @follows_from(old self) }
   claim Reduction.step.calls.size <= budget
   claim if succeeds { @is_done() or Reduction.step.calls.size == budget }
@@ -85,14 +94,19 @@ internal fn Completion.advance(edit self, budget: Budget) fails DegreeOverflow {
     // Nothing is added that the equations don't imply.
     invariant @follows_from(old self)
     invariant has_paid(budget, steps_left)
+    invariant @is_sound() and @has_same_goal(old self)
 
+    spec before = self
     if @waiting.pop() is some(next) {
       @reduce_waiting(next, edit steps_left)
     } else if @pairs.pop() is some(pair) {
       run = s_polynomial(@divisors[pair.first], @divisors[pair.second], pair.lcm.monomial, @order)
       @waiting.push(Waiting { run, sugar: pair.sugar })
+      proof if is_modeled<V, C>() { pairing_keeps_searching(before, self, pair) }
     } else {
+      proof if is_modeled<V, C>() { search_is_over(self) }
       if @tails_reduced == 0 { @divisors = minimal(@divisors, @order) }
+      proof if is_modeled<V, C>() { dropping_keeps_basis(before, self) }
       @reduce_next_tail(edit steps_left)
     }
   }
@@ -101,6 +115,8 @@ internal fn Completion.advance(edit self, budget: Budget) fails DegreeOverflow {
 fn Completion.reduce_waiting(edit self, next: Waiting<V, C>, edit steps_left: Int)
     fails DegreeOverflow {
   proved require steps_left > 0, is_run(next.run, @order.weights())
+  proved require not is_modeled<V, C>() or @is_searching(@waiting + [next])
+  claim if succeeds { @is_sound() and @has_same_goal(old self) }
   claim has_paid(old steps_left, steps_left)
   claim if succeeds {
     every point: Point<V> {
@@ -108,26 +124,39 @@ fn Completion.reduce_waiting(edit self, next: Waiting<V, C>, edit steps_left: In
     }
   }
 
+  spec before = @search(@waiting + [next])
+  proof if is_modeled<V, C>() { live_divisors_are_usable(self, @waiting + [next]) }
   Reduced { run, is_finished } = reduce(
     next.run,
     @divisors,
     @order,
     edit steps_left,
-    proof_only(forms_of(@divisors)),
+    proof_only(before.live()),
     monomial => @pairs.divisor_for(monomial, next.sugar),
   )
+  spec rest = run
+  prove if is_modeled<V, C>() {
+    is_rewrite(form_of(next.run), form_of(rest), before.live(), before.weights)
+  }
+
   if not is_finished {
     @waiting.push(Waiting { run, sugar: next.sugar })
+    proof if is_modeled<V, C>() { waiting_again_keeps_searching(old self, self, next, rest) }
   } else if run.max_by(term => term.monomial.degree) is some(highest) {
     @pairs.add_divisor(run[0].monomial, max(next.sugar, highest.monomial.degree), @order)
     divisor = monic(run, @order)
-    if next.sugar == 0 {
-      @from_equations += 1
-    } else if not @pairs.is_padded and calls_for_padding(divisor) {
-      @pairs.start_padding(@from_equations, @order)
-    }
-
+    should_pad = next.sugar != 0 and not @pairs.is_padded and calls_for_padding(divisor)
+    if next.sugar == 0 { @from_equations += 1 }
     @divisors.push(divisor)
+    proof if is_modeled<V, C>() { new_divisor_keeps_searching(old self, self, next, rest) }
+
+    spec unpadded = self
+    if should_pad {
+      @pairs.start_padding(@from_equations, @order)
+      proof if is_modeled<V, C>() { padding_keeps_searching(unpadded, self) }
+    }
+  } else {
+    proof if is_modeled<V, C>() { waiting_again_keeps_searching(old self, self, next, rest) }
   }
 }
 
@@ -141,7 +170,8 @@ fn calls_for_padding<V: Variable, C: Field>(divisor: Run<V, C>) -> Bool {
 }
 
 fn Completion.reduce_next_tail(edit self, edit steps_left: Int) fails DegreeOverflow {
-  proved require steps_left > 0
+  proved require steps_left > 0, not is_modeled<V, C>() or @has_basis()
+  claim if succeeds { @is_sound() and @has_same_goal(old self) }
   claim has_paid(old steps_left, steps_left)
   claim if succeeds { @follows_from(old self) }
 
@@ -157,8 +187,10 @@ fn Completion.reduce_next_tail(edit self, edit steps_left: Int) fails DegreeOver
   prove divisor == divisor[..1] + divisor[1..]
   proof totals_add(divisor[..1], divisor[1..])
   proof totals_add(divisor[..1], tail.run)
+  spec new_tail = tail.run
   @divisors[@tails_reduced] = divisor[..1] + tail.run
   if tail.is_finished { @tails_reduced += 1 }
+  proof if is_modeled<V, C>() { new_tail_keeps_basis(old self, self, new_tail) }
 }
 
 data Reduced<V: Variable, C: Field> { run: Run<V, C>, is_finished: Bool }
@@ -304,17 +336,16 @@ fn minimal<V: Variable, C: Field>(
   take divisors: List<Run<V, C>>,
   order: TermOrder<V>,
 ) -> List<Run<V, C>> {
-  claim every kept in result {
-    any divisor in old divisors { identical(kept, divisor) }
-  }
-
+  claim is_cover(result, old divisors)
   claim every point: Point<V> {
     if all_vanish(old divisors, point) { all_vanish(result, point) }
   }
 
   divisors.sort_with((a, b) => order.compare(a[0].monomial, b[0].monomial) < 0)
   var kept = List<Run<V, C>>()
-  for divisor in divisors {
+  for at, divisor in divisors {
+    invariant is_cover(kept, divisors[..at])
+
     if not kept.any(earlier => earlier[0].monomial.divides(divisor[0].monomial)) {
       kept.push(divisor)
     }

@@ -57,7 +57,10 @@ internal type PairQueue<V: Variable> {
 }
 
 internal fn PairQueue.new() -> PairQueue<V> {
-  claim result.is_sound() and result.size() == 0 and result.tried.is_empty()
+  claim result.is_sound()
+    and result.size() == 0
+    and result.tried.is_empty()
+    and not result.is_padded
 
   proof nothing_is_linked<V>()
   PairQueue { divisors: [], pairs: [] }

@@ -41,3 +41,361 @@ proof fn multiples_subtract<V: Variable, C: Field>(
     prove probe.read(form_of(raised)) == multiple
   }
 }
+
+spec fn waiting_forms<V: Variable, C: Field>(waiting: [Waiting<V, C>]) -> [Form] {
+  opaque
+
+  claim result.size == waiting.size
+  claim every at in 0..waiting.size { result[at] == form_of(waiting[at].run) }
+
+  waiting.map(each => form_of(each.run))
+}
+
+// `waiting` is given separately, since a polynomial is off the list while it's being reduced.
+spec fn Completion.search(self, waiting: [Waiting<V, C>]) -> Search<V> {
+  Search {
+    weights: @order.weights(),
+    equations: forms_of(@equations),
+    divisors: forms_of(@divisors),
+    waiting: waiting_forms(waiting),
+    is_loading: every each in waiting { each.sugar == 0 },
+    pairs: @pairs,
+    from_equations: @from_equations,
+  }
+}
+
+// It's in stage 1 or 2.
+spec fn Completion.is_searching(self, waiting: [Waiting<V, C>]) -> Bool {
+  @tails_reduced == 0 and @search(waiting).is_sound()
+}
+
+// It's in stage 3.
+spec fn Completion.has_basis(self) -> Bool {
+  @waiting.is_empty() and @pairs.is_empty() and @is_groebner_basis()
+}
+
+// The divisors are combinations of the equations, and a Gröbner basis for all of those.
+internal spec fn Completion.is_groebner_basis(self) -> Bool {
+  opaque
+  are_implied(forms_of(@divisors), forms_of(@equations), @order.weights())
+    and is_groebner_basis(forms_of(@divisors), forms_of(@equations), @order.weights())
+}
+
+internal spec fn Completion.is_sound(self) -> Bool {
+  not is_modeled<V, C>() or @is_searching(@waiting) or @has_basis()
+}
+
+internal spec fn Completion.has_same_goal(self, other: Completion<V, C>) -> Bool {
+  identical(@order, other.order) and identical(@equations, other.equations)
+}
+
+proof fn completion_starts<V: Variable, C: Field>(started: Completion<V, C>) {
+  require started.divisors.is_empty(), started.from_equations == 0, started.tails_reduced == 0
+
+  spec queue = started.pairs
+
+  require queue.is_sound(), queue.size() == 0, queue.tried.is_empty(), not queue.is_padded
+  require every each in started.waiting {
+    each.sugar == 0 and any run in started.equations { identical(run, each.run) }
+  }
+
+  require every run in started.equations {
+    any each in started.waiting { identical(run, each.run) }
+  }
+
+  claim started.is_searching(started.waiting)
+
+  (waiting, equations) = (waiting_forms(started.waiting), forms_of(started.equations))
+  prove every run in started.equations { equations.has(form_of(run)) }
+  prove every each in started.waiting { waiting.has(form_of(each.run)) }
+  search.search_starts(started.search(started.waiting))
+}
+
+proof fn live_divisors_are_usable<V: Variable, C: Field>(
+  completion: Completion<V, C>,
+  waiting: [Waiting<V, C>],
+) {
+  require completion.is_searching(waiting)
+
+  spec (queue, live) = (completion.pairs, completion.search(waiting).live())
+  claim queue.is_sound() and queue.size() == completion.divisors.size
+  claim every at in 0..queue.size() {
+    if queue.is_live(at) { live.has(form_of(completion.divisors[at])) }
+  }
+
+  search.sound_search_is_tidy(completion.search(waiting))
+  prove every at in 0..queue.size() {
+    if queue.is_live(at) { live[at] == form_of(completion.divisors[at]) }
+  }
+}
+
+spec fn is_reducing<V: Variable, C: Field>(
+  before: Completion<V, C>,
+  next: Waiting<V, C>,
+  rest: [Term<V, C>],
+) -> Bool {
+  before.is_searching(before.waiting + [next])
+    and is_rewrite(
+      form_of(next.run),
+      form_of(rest),
+      before.search(before.waiting + [next]).live(),
+      before.order.weights(),
+    )
+}
+
+// What's left of a polynomial goes back on the list, unless it's zero.
+proof fn waiting_again_keeps_searching<V: Variable, C: Field>(
+  before: Completion<V, C>,
+  after: Completion<V, C>,
+  next: Waiting<V, C>,
+  rest: [Term<V, C>],
+) {
+  require is_reducing(before, next, rest),
+    identical(after, Completion { ..before, waiting: after.waiting })
+
+  spec others = before.waiting.size
+
+  require if after.waiting.size == others + 1 {
+    identical(after.waiting[..others], before.waiting)
+      and identical(after.waiting[others].run, rest)
+      and after.waiting[others].sugar == next.sugar
+  } else {
+    rest.is_empty() and identical(after.waiting, before.waiting)
+  }
+
+  claim after.is_searching(after.waiting)
+
+  (was, now) = (before.search(before.waiting + [next]), after.search(after.waiting))
+  prove was.waiting == waiting_forms(before.waiting) + [form_of(next.run)]
+  prove now.waiting
+    == waiting_forms(before.waiting)
+      + if after.waiting.size > others { [form_of(rest)] } else { [] }
+  search.reduction_keeps_sound(was, now, form_of(next.run), form_of(rest))
+}
+
+proof fn new_divisor_keeps_searching<V: Variable, C: Field>(
+  before: Completion<V, C>,
+  after: Completion<V, C>,
+  next: Waiting<V, C>,
+  rest: [Term<V, C>],
+) {
+  spec added = before.divisors.size
+
+  require is_reducing(before, next, rest), after.has_same_goal(before), after.tails_reduced == 0
+  require identical(after.waiting, before.waiting)
+  require after.divisors.size == added + 1, identical(after.divisors[..added], before.divisors)
+
+  spec divisor = form_of(after.divisors[added])
+
+  require is_monic_multiple(divisor, form_of(rest), before.order.weights())
+  require after.pairs.is_sound(), after.pairs.size() == added + 1, after.pairs.extends(before.pairs)
+  require after.pairs.is_live(added), after.pairs.lead(added) == rest[0].monomial.exponents()
+  require identical(after.pairs.tried, before.pairs.tried),
+    after.pairs.is_padded == before.pairs.is_padded
+  require after.from_equations == before.from_equations + if next.sugar == 0 { 1 } else { 0 }
+
+  claim after.is_searching(after.waiting)
+  claim next.sugar == 0 or after.pairs.is_padded or after.from_equations < after.divisors.size
+
+  (was, now) = (before.search(before.waiting + [next]), after.search(after.waiting))
+  search.sound_search_is_tidy(was)
+  prove was.waiting == now.waiting + [form_of(next.run)]
+  prove now.divisors == was.divisors + [divisor]
+  prove is_rewrite(form_of(next.run), divisor, was.live(), was.weights)
+  search.reduction_keeps_sound(was, now, form_of(next.run), divisor)
+}
+
+proof fn padding_keeps_searching<V: Variable, C: Field>(
+  before: Completion<V, C>,
+  after: Completion<V, C>,
+) {
+  spec queue = after.pairs
+
+  require before.is_searching(before.waiting),
+    identical(after, Completion { ..before, pairs: queue })
+  require not before.pairs.is_padded, before.from_equations < before.divisors.size
+  require queue.is_sound(),
+    queue.is_padded,
+    queue.size() == before.pairs.size(),
+    queue.tried.is_empty()
+  require every at in 0..queue.size() {
+    queue.lead(at) == before.pairs.lead(at) and queue.is_live(at) == (at < before.from_equations)
+  }
+
+  claim after.is_searching(after.waiting)
+
+  search.padding_keeps_sound(before.search(before.waiting), queue)
+}
+
+proof fn pairing_keeps_searching<V: Variable, C: Field>(
+  before: Completion<V, C>,
+  after: Completion<V, C>,
+  pair: Pair<V>,
+) {
+  spec queue = after.pairs
+
+  require is_modeled<V, C>(),
+    before.is_searching(before.waiting),
+    before.waiting.is_empty(),
+    after.waiting.size == 1
+  require identical(after, Completion { ..before, pairs: queue, waiting: after.waiting })
+  require queue.is_sound() or not before.pairs.is_sound()
+  require queue.size() == before.pairs.size(), queue.extends(before.pairs)
+  require queue.is_padded == before.pairs.is_padded,
+    identical(queue.tried, before.pairs.tried + [pair])
+  require pair.first < before.divisors.size, pair.second < before.divisors.size
+
+  spec form = form_of(after.waiting[0].run)
+
+  require is_s_polynomial(
+    form,
+    form_of(before.divisors[pair.first]),
+    form_of(before.divisors[pair.second]),
+    pair.lcm.monomial.exponents(),
+  )
+
+  claim after.is_searching(after.waiting)
+
+  search.sound_search_is_tidy(before.search(before.waiting))
+  models.runs_are_sorted(after.waiting[0].run, after.order.weights())
+  search.pairing_keeps_sound(before.search(before.waiting), after.search(after.waiting), pair, form)
+}
+
+proof fn search_is_over<V: Variable, C: Field>(completion: Completion<V, C>) {
+  require is_modeled<V, C>(),
+    completion.is_sound(),
+    completion.waiting.is_empty(),
+    completion.pairs.is_empty()
+  claim completion.has_basis()
+
+  if not completion.has_basis() {
+    search.sound_search_is_tidy(completion.search(completion.waiting))
+    search.search_ends_in_basis(completion.search(completion.waiting))
+    unfold completion.is_groebner_basis()
+  }
+}
+
+// The kept divisors are some of the others, and apply wherever those do.
+spec fn is_cover<V: Variable, C: Field>(kept: [Run<V, C>], divisors: [Run<V, C>]) -> Bool {
+  (every each in kept {
+    any divisor in divisors { identical(each, divisor) }
+  })
+    and every divisor in divisors {
+      not has_places<V>() or divisor.is_empty() or not is_irreducible(divisor[0].monomial, kept)
+    }
+}
+
+internal proof fn irreducible_is_standard<V: Variable, C: Field>(
+  monomial: Monomial<V>,
+  divisors: [Run<V, C>],
+) {
+  require has_places<V>()
+  claim is_irreducible(monomial, divisors) == is_standard(monomial.exponents(), forms_of(divisors))
+
+  prove every at in 0..divisors.size {
+    leads_into(forms_of(divisors)[at], monomial.exponents())
+      == (divisors[at].size > 0
+        and divisors[at][0].monomial.exponents().divides(monomial.exponents()))
+  }
+}
+
+proof fn dropping_keeps_basis<V: Variable, C: Field>(
+  before: Completion<V, C>,
+  after: Completion<V, C>,
+) {
+  require has_places<V>(),
+    before.has_basis(),
+    identical(after, Completion { ..before, divisors: after.divisors })
+  require identical(after.divisors, before.divisors) or is_cover(after.divisors, before.divisors)
+  claim after.has_basis()
+
+  if identical(after.divisors, before.divisors) { return }
+  unfold before.is_groebner_basis()
+  unfold after.is_groebner_basis()
+  (was, now) = (forms_of(before.divisors), forms_of(after.divisors))
+  prove every divisor in before.divisors { was.has(form_of(divisor)) }
+  prove every form in now { was.has(form) }
+  prove every at in 0..was.size { not is_standard(was[at][0].monomial, now) } by {
+    irreducible_is_standard(before.divisors[at][0].monomial, after.divisors)
+  }
+
+  criterion.covering_keeps_basis(was, now, forms_of(before.equations), before.order.weights())
+}
+
+proof fn new_tail_keeps_basis<V: Variable, C: Field>(
+  before: Completion<V, C>,
+  after: Completion<V, C>,
+  tail: [Term<V, C>],
+) {
+  spec (at, weights) = (before.tails_reduced, before.order.weights())
+
+  require is_modeled<V, C>(),
+    before.has_basis(),
+    after.has_same_goal(before),
+    at < before.divisors.size
+  require after.waiting.is_empty(),
+    identical(after.pairs, before.pairs),
+    before.divisors[at].size > 0
+  require after.divisors.size == before.divisors.size
+  require identical(after.divisors, before.divisors.with_item_at(at, after.divisors[at]))
+  require identical(after.divisors[at], before.divisors[at][..1] + tail)
+
+  spec old_tail = before.divisors[at][1..]
+
+  require differ_below(
+    form_of(old_tail),
+    form_of(tail),
+    forms_of(before.divisors),
+    weights,
+    top_of(old_tail, weights) + 1,
+  )
+
+  claim after.has_basis()
+
+  unfold before.is_groebner_basis()
+  unfold after.is_groebner_basis()
+  (was, now, equations) =
+    (forms_of(before.divisors), forms_of(after.divisors), forms_of(before.equations))
+  lead = was[at][..1]
+  prove was[at] == lead + form_of(old_tail)
+  prove now[at] == lead + form_of(tail)
+  probes.dividing_keeps_congruent(
+    form_of(old_tail),
+    form_of(tail),
+    was,
+    weights,
+    top_of(old_tail, weights) + 1,
+    equations,
+  )
+  prove every probe: Probe {
+    if probe.cancels_all(equations) { probe.read(was[at]) == probe.read(now[at]) }
+  } by {
+    probes.readings_add(probe, lead, form_of(old_tail))
+    probes.readings_add(probe, lead, form_of(tail))
+  }
+
+  probes.congruent_forms_follow(was[at], now[at], equations)
+  prove is_monic(now[at], weights) by { models.runs_are_sorted(after.divisors[at], weights) }
+  prove every i in 0..was.size { i == at or now[i] == was[i] }
+  prove every i in 0..was.size { leads_into(now[i], was[i][0].monomial) }
+  criterion.covering_keeps_basis(was, now, equations, weights)
+}
+
+// What the rest of the proof needs to know of a sound completion.
+internal proof fn sound_completions_have_bases<V: Variable, C: Field>(
+  completion: Completion<V, C>,
+) {
+  require is_modeled<V, C>(), completion.is_sound()
+
+  spec (divisors, equations) = (forms_of(completion.divisors), forms_of(completion.equations))
+  claim are_implied(divisors, equations, completion.order.weights())
+  claim if completion.is_done() {
+    is_groebner_basis(divisors, equations, completion.order.weights())
+  }
+
+  unfold completion.is_groebner_basis()
+  if completion.is_done() { search_is_over(completion) }
+  if not completion.has_basis() {
+    search.sound_search_is_tidy(completion.search(completion.waiting))
+  }
+}

@@ -1,13 +1,16 @@
 // This file is only here for its proofs, and the package's users can't import it. Generic code is
 // proved for the types that it's given, so this also fixes the types that README.md names.
 
+import ./algebra/basis { differ_by_combination, is_groebner_basis }
 import ./algebra/fraction { whole }
 import ./algebra/models { are_same_terms }
 import ./algebra/monomial { Point, value_at }
 import ./algebra/polynomial
 import ./algebra/terms { is_modeled }
 import ./algebra/variable
-import ./polynomials { Basis, Budget, Division, Exponent, Polynomial, Rational, TermOrder, Verdict }
+import ./polynomials {
+  Basis, Budget, Division, Exponent, Polynomial, Rational, Term, TermOrder, Verdict,
+}
 
 type Formula = Polynomial<Text, Rational>
 
@@ -44,11 +47,41 @@ pub fn simplify(
     }
   }
 
-  basis = Basis(equations, budget, order)
-  if basis.is_complete() { basis.reduce(formula) } else { basis.reduce_partly(formula) }
+  found = Basis(equations, budget, order)
+  if found.is_complete() { found.reduce(formula) } else { found.reduce_partly(formula) }
 }
 
-// However the budget was split, formulas that differ at some solution are never called the same.
+// The basis after each of the budgets in turn.
+fn completed(
+  equations: [Formula],
+  order: TermOrder<Text>,
+  budgets: [Budget],
+) -> Basis<Text, Rational> {
+  claim if succeeds { is_made_from(result, equations, order) }
+
+  var found = Basis(equations, 0, order)
+  for budget in budgets {
+    invariant is_made_from(found, equations, order)
+
+    found = found.continued(budget)
+  }
+
+  found
+}
+
+spec fn is_made_from(
+  found: Basis<Text, Rational>,
+  equations: [Formula],
+  order: TermOrder<Text>,
+) -> Bool {
+  identical(found.equations, equations)
+    and identical(found.order(), order)
+    and every point: Point<Text> {
+      if is_solution(equations, point) { found.holds_at(point) }
+    }
+}
+
+// However the budget was split, neither verdict is ever wrong.
 pub fn compare(
   a: Formula,
   b: Formula,
@@ -62,16 +95,45 @@ pub fn compare(
     }
   }
 
-  var basis = Basis(equations, 0, order)
-  for budget in budgets {
-    invariant every point: Point<Text> {
-      if is_solution(equations, point) { basis.holds_at(point) }
-    }
+  claim if succeeds and result is :different { not differ_by_combination(a, b, equations) }
 
-    basis = basis.continued(budget)
+  proof formulas_are_modeled()
+  completed(equations, order, budgets).compare(a, b)
+}
+
+// Formulas that differ by a combination of the equations reduce identically.
+pub fn reduce_both(
+  a: Formula,
+  b: Formula,
+  equations: [Formula],
+  order: TermOrder<Text>,
+  budgets: [Budget],
+) -> (Formula, Formula) {
+  claim if succeeds and differ_by_combination(a, b, equations) {
+    are_same_terms(result.0.terms, result.1.terms)
   }
 
-  basis.compare(a, b)
+  proof formulas_are_modeled()
+  found = completed(equations, order, budgets)
+  remainders = (found.reduce(a), found.reduce(b))
+  proof if differ_by_combination(a, b, equations) {
+    basis.remainders_are_standard(found, (a, b), remainders)
+  }
+
+  remainders
+}
+
+// A basis that says it's complete is a Gröbner basis for all of the equations.
+pub fn complete_divisors(
+  equations: [Formula],
+  order: TermOrder<Text>,
+  budgets: [Budget],
+) -> List<Formula>? {
+  claim if succeeds and result is some(divisors) { is_groebner_basis(divisors, equations, order) }
+
+  proof formulas_are_modeled()
+  found = completed(equations, order, budgets)
+  if found.is_complete() { found.divisors() } else { none }
 }
 
 pub data NoValue {}
@@ -111,12 +173,12 @@ pub fn build(name: Text, value: Rational, n: Int, exponent: Exponent) -> Formula
 }
 
 pub fn calculate(
-  basis: Basis<Text, Rational>,
+  modulo: Basis<Text, Rational>,
   a: Formula,
   b: Formula,
   exponent: Exponent,
 ) -> Formula {
-  basis.pow(basis.mul(basis.add(a, b), basis.sub(a, b)), exponent)
+  modulo.pow(modulo.mul(modulo.add(a, b), modulo.sub(a, b)), exponent)
 }
 
 pub fn substitute(formula: Formula, replacements: Map<Text, Formula>) -> Formula {
@@ -124,3 +186,7 @@ pub fn substitute(formula: Formula, replacements: Map<Text, Formula>) -> Formula
 }
 
 pub fn differentiate(formula: Formula, name: Text) -> Formula { formula.derivative(name) }
+
+pub fn lead(formula: Formula, order: TermOrder<Text>) -> Term<Text, Rational>? {
+  formula.leading_term(order)
+}

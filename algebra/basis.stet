@@ -1,17 +1,28 @@
 // Gröbner bases, and arithmetic modulo a set of equations.
 
+part proofs/basis
+
 import ./completion { Budget, Completion }
+import ./criterion
+import ./forms
 import ./fraction { whole }
-import ./monomial { DegreeOverflow, Exponent, Point }
-import ./polynomial { Polynomial }
-import ./reduction { Reduction, agree_given, first_dividing }
+import ./models { are_same_terms, form_of, forms_of }
+import ./monomial { DegreeOverflow, Exponent, Monomial, Point }
+import ./polynomial { Polynomial, sum_of_products }
+import ./probes { Probe, are_congruent }
+import ./reduction { Reduction, Step, agree_given, first_dividing, is_irreducible }
 import ./ring { Field }
 import ./term_order { TermOrder }
+import ./terms { Term, agree, is_modeled, is_run }
 import ./variable { Variable }
 
 // A set of equations, completed into a Gröbner basis as far as the budget allowed.
-pub type Basis<V: Variable, C: Field> { completion: Completion<V, C> }
-  claim @completion.is_sound()
+pub type Basis<V: Variable, C: Field> {
+  completion: Completion<V, C>,
+  // What it was made from, which only claims can read.
+  pub readonly equations: ProofOnly<List<Polynomial<V, C>>>,
+}
+  claim @completion.is_sound() and are_sorted_copies(@completion.equations, @equations)
 
 // Completes the equations, each of which says that its polynomial is zero. That can take very long
 // even for a few small ones, so it stops when the budget is spent.
@@ -30,8 +41,12 @@ pub fn Basis.new(
   claim Reduction.step.calls.size <= budget
   claim if succeeds { result.is_complete() or Reduction.step.calls.size == budget }
 
+  claim if succeeds {
+    identical(result.equations, equations) and identical(result.order(), order)
+  }
+
   runs = equations.map(equation => equation.terms_in(order))
-  Basis { completion: Completion(runs, order) }.continued(budget)
+  Basis { completion: Completion(runs, order), equations: proof_only(equations) }.continued(budget)
 }
 
 // Returns the basis after more work, which starts where the last budget ran out.
@@ -45,9 +60,14 @@ pub fn Basis.continued(take self, budget: Budget) -> Basis<V, C> fails DegreeOve
   claim Reduction.step.calls.size <= budget
   claim if succeeds { result.is_complete() or Reduction.step.calls.size == budget }
 
-  var completion = take @completion
+  claim if succeeds {
+    identical(result.equations, old @equations) and identical(result.order(), (old self).order())
+  }
+
+  Basis { completion: earlier, equations } = take self
+  var completion = take earlier
   completion.advance(budget)
-  Basis { completion }
+  Basis { completion, equations }
 }
 
 // Returns false if the budget cut the basis short.
@@ -56,7 +76,11 @@ pub fn Basis.is_complete(self) -> Bool { @completion.is_done() }
 // Returns the divisors that have been found. Once complete, they're the reduced Gröbner basis with
 // the least leading term first, which is the same for all equivalent equations in one order.
 pub fn Basis.divisors(self) -> List<Polynomial<V, C>> {
-  @completion.divisors.map(divisor => Polynomial.of(divisor))
+  claim if is_modeled<V, C>() and @is_complete() { is_groebner_basis(result, @equations, @order()) }
+
+  divisors = @completion.divisors.map(divisor => Polynomial.of(divisor))
+  proof if is_modeled<V, C>() and @is_complete() { divisors_are_a_basis(self, divisors) }
+  divisors
 }
 
 pub type Verdict =
@@ -83,13 +107,24 @@ pub fn Basis.compare(self, a: Polynomial<V, C>, b: Polynomial<V, C>) -> Verdict
     }
   }
 
+  // Formulas that differ by a combination of the equations are never called different.
+  claim if succeeds and is_modeled<V, C>() and differ_by_combination(a, b, @equations) {
+    result is not :different
+  }
+
   prove every point: Point<V> {
     if a.at(point).plus(whole(-1).times(b.at(point))) == whole(0) { a.at(point) == b.at(point) }
   } by {
     fraction.no_difference(a.at(point), b.at(point))
   }
 
-  if @reduce_partly(a.sub(b)).is_zero() { return :same }
+  difference = a.sub(b)
+  rest = @reduce_partly(difference)
+  proof if is_modeled<V, C>() and @is_complete() and differ_by_combination(a, b, @equations) {
+    combinations_reduce_to_zero(self, a, b, difference, rest)
+  }
+
+  if rest.is_zero() { return :same }
   if @is_complete() { :different } else { :unknown }
 }
 
@@ -106,6 +141,7 @@ pub fn Basis.reduce(self, formula: Polynomial<V, C>) -> Polynomial<V, C>
     fails CutShort | DegreeOverflow {
   claim (fails CutShort) == not @is_complete()
   claim if succeeds { @keeps_value(formula, result) }
+  claim if succeeds { @is_simplified(result) and @are_congruent(formula, result) }
 
   if not @is_complete() { fail CutShort {} }
   @reduce_partly(formula)
@@ -116,23 +152,43 @@ pub fn Basis.reduce(self, formula: Polynomial<V, C>) -> Polynomial<V, C>
 pub fn Basis.reduce_partly(self, formula: Polynomial<V, C>) -> Polynomial<V, C>
     fails DegreeOverflow {
   claim if succeeds { @keeps_value(formula, result) }
+  claim if succeeds { @is_simplified(result) and @are_congruent(formula, result) }
 
   order = @completion.order
   divisors = @completion.divisors
   var reduction = Reduction.of(formula.terms_in(order), order)
-  while reduction.step(divisors, order, monomial => first_dividing(divisors, monomial))
-      is not none {
-    invariant reduction.is_sorted(order.weights())
-    invariant agree_given(divisors, reduction.terms(), formula.terms)
+  proof if is_modeled<V, C>() {
+    agreeing_is_congruent(self, formula.terms, reduction.terms())
   }
 
-  Polynomial.of(reduction.into_run(order))
+  loop {
+    invariant reduction.is_sorted(order.weights())
+    invariant agree_given(divisors, reduction.terms(), formula.terms)
+    invariant every term in reduction.settled_terms() { is_irreducible(term.monomial, divisors) }
+    invariant @have_congruent_terms(formula.terms, reduction.terms())
+
+    spec before = reduction.terms()
+    step = reduction.step(divisors, order, monomial => first_dividing(divisors, monomial))
+    proof if is_modeled<V, C>() { step_is_congruent(self, before, reduction.terms(), step) }
+    if step is none { break }
+  }
+
+  spec left = reduction.terms()
+  settled = reduction.into_run(order)
+  remainder = Polynomial.of(settled)
+  proof if is_modeled<V, C>() {
+    agreeing_is_congruent(self, left, remainder.terms)
+    models.monomials_carry_over(remainder.terms, term_order.default_weights<V>(), settled)
+  }
+
+  remainder
 }
 
 // Arithmetic modulo the equations. Each of these returns a standard remainder, as `reduce` does.
 
 pub fn Basis.add(self, a: Polynomial<V, C>, b: Polynomial<V, C>) -> Polynomial<V, C>
     fails CutShort | DegreeOverflow {
+  claim if succeeds { @is_complete() and @is_simplified(result) }
   claim if succeeds {
     every point: Point<V> {
       if @holds_at(point) { result.at(point) == a.at(point).plus(b.at(point)) }
@@ -144,6 +200,7 @@ pub fn Basis.add(self, a: Polynomial<V, C>, b: Polynomial<V, C>) -> Polynomial<V
 
 pub fn Basis.sub(self, a: Polynomial<V, C>, b: Polynomial<V, C>) -> Polynomial<V, C>
     fails CutShort | DegreeOverflow {
+  claim if succeeds { @is_complete() and @is_simplified(result) }
   claim if succeeds {
     every point: Point<V> {
       if @holds_at(point) {
@@ -157,6 +214,7 @@ pub fn Basis.sub(self, a: Polynomial<V, C>, b: Polynomial<V, C>) -> Polynomial<V
 
 pub fn Basis.mul(self, a: Polynomial<V, C>, b: Polynomial<V, C>) -> Polynomial<V, C>
     fails CutShort | DegreeOverflow {
+  claim if succeeds { @is_complete() and @is_simplified(result) }
   claim if succeeds {
     every point: Point<V> {
       if @holds_at(point) { result.at(point) == a.at(point).times(b.at(point)) }
@@ -170,6 +228,7 @@ pub fn Basis.mul(self, a: Polynomial<V, C>, b: Polynomial<V, C>) -> Polynomial<V
 pub fn Basis.pow(self, base: Polynomial<V, C>, exponent: Exponent) -> Polynomial<V, C>
     fails CutShort | DegreeOverflow {
   decreases exponent
+  claim if succeeds { @is_complete() and @is_simplified(result) }
   claim if succeeds and C.stands_for_numbers() {
     every point: Point<V> {
       if @holds_at(point) { result.at(point) == base.at(point).to_the(exponent) }
@@ -199,4 +258,66 @@ pub spec fn Basis.keeps_value(
   every point: Point<V> {
     if @holds_at(point) { simplified.at(point) == formula.at(point) }
   }
+}
+
+pub spec fn Basis.order(self) -> TermOrder<V> { @completion.order }
+
+// `a` is `b` plus each equation times some polynomial.
+pub spec fn differ_by_combination<V: Variable, C: Field>(
+  a: Polynomial<V, C>,
+  b: Polynomial<V, C>,
+  equations: [Polynomial<V, C>],
+) -> Bool {
+  any factors: List<Polynomial<V, C>> {
+    factors.size == equations.size and every point: Point<V> {
+      sum_of_products(factors, equations, point).plus(b.at(point)) == a.at(point)
+    }
+  }
+}
+
+// Each combination of the equations has a leading monomial that some divisor's divides.
+pub spec fn is_groebner_basis<V: Variable, C: Field>(
+  divisors: [Polynomial<V, C>],
+  equations: [Polynomial<V, C>],
+  order: TermOrder<V>,
+) -> Bool {
+  every combination: Polynomial<V, C> {
+    every zero: Polynomial<V, C> {
+      every lead: Monomial<V> {
+        if zero.terms.is_empty()
+            and differ_by_combination(combination, zero, equations)
+            and combination.has_lead(lead, order) {
+          any divisor in divisors {
+            any term in divisor.terms {
+              divisor.has_lead(term.monomial, order)
+                and term.monomial.exponents().divides(lead.exponents())
+            }
+          }
+        }
+      }
+    }
+  }
+}
+
+// No divisor applies to any of the formula's terms.
+pub spec fn Basis.is_simplified(self, formula: Polynomial<V, C>) -> Bool {
+  not is_modeled<V, C>()
+    or every term in formula.terms { is_irreducible(term.monomial, @completion.divisors) }
+}
+
+// What `reduce` claims of its answers is enough to make them standard.
+pub proof fn remainders_are_standard<V: Variable, C: Field>(
+  basis: Basis<V, C>,
+  formulas: (Polynomial<V, C>, Polynomial<V, C>),
+  remainders: (Polynomial<V, C>, Polynomial<V, C>),
+) {
+  require is_modeled<V, C>(),
+    basis.is_complete(),
+    differ_by_combination(formulas.0, formulas.1, basis.equations)
+  require basis.are_congruent(formulas.0, remainders.0), basis.is_simplified(remainders.0)
+  require basis.are_congruent(formulas.1, remainders.1), basis.is_simplified(remainders.1)
+  claim are_same_terms(remainders.0.terms, remainders.1.terms)
+
+  combination_is_congruent(basis, formulas.0, formulas.1)
+  simplified_terms_are_unique(basis, remainders.0.terms, remainders.1.terms)
 }

@@ -1,8 +1,8 @@
 // What a Gröbner basis is, and Buchberger's criterion for one. None of this is ever compiled.
 
-import ./forms { Form, Part, coefficient_in, have_same_values, plus_product, value_of }
+import ./forms { Form, Part, coefficient_in, is_sorted, plus_product, value_of }
 import ./fraction { Fraction, whole }
-import ./probes { Divider, Probe, is_monic, top_weight }
+import ./probes { Divider, Probe, are_congruent, is_monic, top_weight }
 import ./vectors { Vector }
 
 // The form's leading monomial divides this one.
@@ -201,7 +201,7 @@ proof fn reads_only_lead(probe: Probe, divisor: Form, lead: Vector, weights: Vec
 }
 
 internal proof fn leads_cancel(form: Form, a: Form, b: Form, lead: Vector, weights: Vector) {
-  require forms.is_sorted(form, weights), is_s_polynomial(form, a, b, lead)
+  require is_sorted(form, weights), is_s_polynomial(form, a, b, lead)
   require is_monic(a, weights), is_monic(b, weights), leads_into(a, lead), leads_into(b, lead)
   claim top_weight(form, weights) < weights.weigh(lead)
 
@@ -270,6 +270,79 @@ proof fn divider_isolates(divider: Divider) {
     vectors.one_products(other)
     unfold divider.read(other)
     if weights.weigh(other) < weights.weigh(target) { lighter_reads_zero(divider, other) }
+  }
+}
+
+internal spec fn is_remainder(form: Form, divisors: [Form]) -> Bool {
+  every part in form { is_standard(part.monomial, divisors) }
+}
+
+proof fn isolating_reads_coefficient(probe: Probe, form: Form, target: Vector) {
+  require every part in form {
+    probe.read_monomial(part.monomial) == whole(if part.monomial == target { 1 } else { 0 })
+  }
+
+  decreases form.size
+  claim probe.read(form) == coefficient_in(form, target)
+
+  if form.last() is some(last) {
+    isolating_reads_coefficient(probe, form[..form.size - 1], target)
+    prove last.coefficient.times(probe.read_monomial(last.monomial))
+      == if last.monomial == target { last.coefficient } else { whole(0) }
+  }
+}
+
+// In a Gröbner basis, some divisor applies to the lead of each combination of the equations.
+internal proof fn leads_are_divisible(
+  form: Form,
+  lead: Vector,
+  divisors: [Form],
+  equations: [Form],
+  weights: Vector,
+) {
+  require is_groebner_basis(divisors, equations, weights), are_congruent(form, [], equations)
+  require coefficient_in(form, lead) != whole(0)
+  require every part in form {
+    part.monomial == lead or weights.weigh(part.monomial) < weights.weigh(lead)
+  }
+
+  claim not is_standard(lead, divisors)
+
+  unfold is_groebner_basis(divisors, equations, weights)
+  prove every probe: Probe {
+    if isolates(probe, lead, divisors, weights) { not probe.cancels_all(equations) }
+  } by {
+    isolating_reads_coefficient(probe, form, lead)
+    prove probe.read([]) == whole(0)
+  }
+}
+
+// Remainders that differ by a combination of the equations don't differ at all.
+internal proof fn remainders_are_unique(
+  a: Form,
+  b: Form,
+  divisors: [Form],
+  equations: [Form],
+  weights: Vector,
+) {
+  require is_groebner_basis(divisors, equations, weights), are_congruent(a, b, equations)
+  require is_remainder(a, divisors), is_remainder(b, divisors)
+  claim forms.have_same_coefficients(a, b)
+
+  unfold is_groebner_basis(divisors, equations, weights)
+  prove every target: Vector {
+    every probe: Probe {
+      if probe.cancels_all(equations) and isolates(probe, target, divisors, weights) {
+        coefficient_in(a, target) == coefficient_in(b, target)
+      }
+    }
+  } by {
+    isolating_reads_coefficient(probe, a, target)
+    isolating_reads_coefficient(probe, b, target)
+  }
+
+  prove every target: Vector { coefficient_in(a, target) == coefficient_in(b, target) } by {
+    cases is_standard(target, divisors)
   }
 }
 

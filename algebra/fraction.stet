@@ -202,6 +202,21 @@ pub proof fn no_difference(a: Fraction, b: Fraction) {
   opposites_cancel(b)
 }
 
+pub proof fn difference_restores(a: Fraction, b: Fraction) {
+  claim a.plus(whole(-1).times(b)).plus(b) == a
+
+  sums_swap(a, whole(-1).times(b), b)
+  sums_regroup(a, b, whole(-1).times(b))
+  opposites_cancel(b)
+}
+
+pub proof fn only_zero_adds_nothing(a: Fraction, b: Fraction) {
+  claim if a.plus(b) == b { a == whole(0) }
+
+  sums_regroup(a, b, whole(-1).times(b))
+  opposites_cancel(b)
+}
+
 pub proof fn sums_swap(a: Fraction, b: Fraction, c: Fraction) {
   claim a.plus(b).plus(c) == a.plus(c).plus(b)
 

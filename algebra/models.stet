@@ -1,11 +1,14 @@
 // Ties the code's terms, and the claims about their values, to forms. None of this is ever
 // compiled.
 
-import ./forms { Form, Part, have_same_values, is_sorted, plus_multiple, two_to, value_of }
+import ./forms {
+  Form, Part, have_same_values, is_sorted, plus_multiple, plus_product, two_to, value_of,
+}
 import ./fraction { Fraction, whole }
 import ./monomial { Point, Power, exponents_of, product_at, value_at }
-import ./probes { Probe, differ_below, is_monic, top_weight }
-import ./ring { Ring }
+import ./probes { Probe, are_congruent, differ_below, is_monic, top_weight }
+import ./reduction { combination, rebuilds }
+import ./ring { Field, Ring }
 import ./terms { Term, agree, is_modeled, is_run, is_sum_with_multiple, top_of, total }
 import ./variable { Variable, has_places, place_of }
 import ./vectors { Vector }
@@ -310,5 +313,129 @@ internal proof fn scaling_makes_monic<V: Variable, C: Ring>(
     probes.no_shift(probe)
     fraction.zero_has_no_factors(inverse, probe.read(form))
     prove probe.read([]) == whole(0)
+  }
+}
+
+// Runs that agree have the same monomials, whatever order each is in.
+internal proof fn monomials_carry_over<V: Variable, C: Ring>(
+  run: [Term<V, C>],
+  weights: Vector,
+  other: [Term<V, C>],
+) {
+  require is_modeled<V, C>(), is_run(run, weights), agree(run, other)
+  claim every term in run {
+    any each in other { each.monomial == term.monomial }
+  }
+
+  agreeing_forms(run, other)
+  forms.values_decide_coefficients(form_of(run), form_of(other))
+  runs_are_sorted(run, weights)
+  forms.sorted_coefficients(form_of(run), weights)
+  prove every at in 0..run.size {
+    any each in other { each.monomial == run[at].monomial }
+  } by {
+    part = form_of(run)[at]
+    prove forms.coefficient_in(form_of(other), part.monomial) != whole(0)
+    found = form_of(other).find_where(each => each.monomial == part.monomial)
+    if found is some(i) {
+      monomial.equal_by_exponents(other[i].monomial, run[at].monomial)
+    }
+  }
+}
+
+// Returns `start` plus each factor times its equation.
+spec fn plus_combination<V: Variable, C: Ring>(
+  start: Form,
+  factors: [List<Term<V, C>>],
+  equations: [List<Term<V, C>>],
+) -> Form {
+  if factors.is_empty() or equations.is_empty() { return start }
+  (i, j) = (factors.size - 1, equations.size - 1)
+  plus_product(
+    plus_combination(start, factors[..i], equations[..j]),
+    form_of(factors[i]),
+    form_of(equations[j]),
+  )
+}
+
+proof fn combination_at_scale<V: Variable, C: Field>(
+  start: Form,
+  factors: [List<Term<V, C>>],
+  equations: [List<Term<V, C>>],
+  point: Point<V>,
+  scale: Vector,
+) {
+  require has_places<V>(), is_scaled(point, scale)
+  decreases factors.size
+  claim value_of(plus_combination(start, factors, equations), scale)
+    == value_of(start, scale).plus(combination(factors, equations, point))
+
+  if factors.is_empty() or equations.is_empty() { return }
+  (i, j) = (factors.size - 1, equations.size - 1)
+  combination_at_scale(start, factors[..i], equations[..j], point, scale)
+  total_at_scale(factors[i], point, scale)
+  total_at_scale(equations[j], point, scale)
+  forms.value_of_product(
+    plus_combination(start, factors[..i], equations[..j]),
+    form_of(factors[i]),
+    form_of(equations[j]),
+    scale,
+  )
+  fraction.sums_regroup(
+    value_of(start, scale),
+    combination(factors[..i], equations[..j], point),
+    total(factors[i], point).times(total(equations[j], point)),
+  )
+}
+
+proof fn combination_reads_zero<V: Variable, C: Ring>(
+  probe: Probe,
+  start: Form,
+  factors: [List<Term<V, C>>],
+  equations: [List<Term<V, C>>],
+) {
+  require every equation in equations { probe.cancels(form_of(equation)) }
+  decreases factors.size
+  claim probe.read(plus_combination(start, factors, equations)) == probe.read(start)
+
+  if factors.is_empty() or equations.is_empty() { return }
+  (i, j) = (factors.size - 1, equations.size - 1)
+  combination_reads_zero(probe, start, factors[..i], equations[..j])
+  earlier = plus_combination(start, factors[..i], equations[..j])
+  probes.reading_of_product(probe, earlier, form_of(factors[i]), form_of(equations[j]), 0)
+}
+
+// What's a combination of the equations by its values is one to a probe too.
+internal proof fn combinations_are_congruent<V: Variable, C: Field>(
+  a: [Term<V, C>],
+  b: [Term<V, C>],
+  factors: [List<Term<V, C>>],
+  equations: [List<Term<V, C>>],
+) {
+  require has_places<V>(), rebuilds(factors, equations, b, a)
+  claim are_congruent(form_of(a), form_of(b), forms_of(equations))
+
+  expected = plus_combination(form_of(b), factors, equations)
+  prove every scale: Vector { value_of(form_of(a), scale) == value_of(expected, scale) } by {
+    point_exists<V>(scale)
+    prove every point: Point<V> {
+      if is_scaled(point, scale) { value_of(form_of(a), scale) == value_of(expected, scale) }
+    } by {
+      combination_at_scale(form_of(b), factors, equations, point, scale)
+      total_at_scale(a, point, scale)
+      total_at_scale(b, point, scale)
+      fraction.sums_commute(total(b, point), combination(factors, equations, point))
+    }
+  }
+
+  prove every probe: Probe {
+    if probe.cancels_all(forms_of(equations)) { probe.read(form_of(a)) == probe.read(form_of(b)) }
+  } by {
+    prove every at in 0..equations.size { probe.cancels(form_of(equations[at])) } by {
+      prove probe.cancels(forms_of(equations)[at])
+    }
+
+    combination_reads_zero(probe, form_of(b), factors, equations)
+    probes.values_decide_reading(probe, form_of(a), expected)
   }
 }

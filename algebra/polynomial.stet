@@ -368,7 +368,7 @@ pub fn Polynomial.divide<V: Variable, C: Field>(
   division
 }
 
-spec fn sum_of_products<V: Variable, C: Ring>(
+pub spec fn sum_of_products<V: Variable, C: Ring>(
   a: [Polynomial<V, C>],
   b: [Polynomial<V, C>],
   point: Point<V>,
@@ -409,7 +409,19 @@ pub fn Polynomial.terms_in(self, order: TermOrder<V>) -> List<Term<V, C>> {
 
 // Returns the greatest term, or none for the zero polynomial.
 pub fn Polynomial.leading_term(self, order: TermOrder<V>) -> Term<V, C>? {
-  @terms_in(order).first()
+  claim if is_modeled<V, C>() {
+    if result is some(term) { @has_lead(term.monomial, order) } else { @is_zero() }
+  }
+
+  sorted = @terms_in(order)
+  proof if is_modeled<V, C>() { leads_come_first(self, sorted, order) }
+  sorted.first()
+}
+
+// The monomial is that of the polynomial's greatest term.
+pub spec fn Polynomial.has_lead(self, lead: Monomial<V>, order: TermOrder<V>) -> Bool {
+  (any term in @terms { term.monomial == lead })
+    and every term in @terms { term.weight(order.weights()) <= lead.weight(order.weights()) }
 }
 
 // Writes the terms from the greatest down, as in x^2 - 3/2*x*y + 1.

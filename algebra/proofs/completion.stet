@@ -299,6 +299,18 @@ internal proof fn irreducible_is_standard<V: Variable, C: Field>(
   }
 }
 
+internal proof fn irreducible_is_remainder<V: Variable, C: Field>(
+  run: [Term<V, C>],
+  divisors: [Run<V, C>],
+) {
+  require has_places<V>(), every term in run { is_irreducible(term.monomial, divisors) }
+  claim criterion.is_remainder(form_of(run), forms_of(divisors))
+
+  prove every at in 0..run.size { is_standard(form_of(run)[at].monomial, forms_of(divisors)) } by {
+    irreducible_is_standard(run[at].monomial, divisors)
+  }
+}
+
 proof fn dropping_keeps_basis<V: Variable, C: Field>(
   before: Completion<V, C>,
   after: Completion<V, C>,

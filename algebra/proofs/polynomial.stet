@@ -2,7 +2,7 @@
 
 part of polynomial
 
-proof fn same_combination<V: Variable, C: Field>(
+internal proof fn same_combination<V: Variable, C: Field>(
   a: [Polynomial<V, C>],
   b: [Polynomial<V, C>],
   a_runs: [List<Term<V, C>>],
@@ -159,4 +159,26 @@ proof fn substitution_grows<V: Variable, C: Ring>(
       replaced.at(point),
     )
   }
+}
+
+internal proof fn leads_come_first<V: Variable, C: Ring>(
+  polynomial: Polynomial<V, C>,
+  run: [Term<V, C>],
+  order: TermOrder<V>,
+) {
+  require is_modeled<V, C>(), is_run(run, order.weights()), terms.agree(run, polynomial.terms)
+  claim run.is_empty() == polynomial.terms.is_empty()
+  claim run.is_empty() or polynomial.has_lead(run[0].monomial, order)
+  claim every lead: Monomial<V> {
+    if polynomial.has_lead(lead, order) { run.size > 0 and run[0].monomial == lead }
+  } by {
+    models.monomials_carry_over(run, order.weights(), polynomial.terms)
+    models.monomials_carry_over(polynomial.terms, default_weights<V>(), run)
+    if run.size > 0 { term_order.weights_differ(order, run[0].monomial, lead) }
+  }
+
+  models.monomials_carry_over(run, order.weights(), polynomial.terms)
+  models.monomials_carry_over(polynomial.terms, default_weights<V>(), run)
+  prove polynomial.terms.is_empty()
+    or any term in run { term.monomial == polynomial.terms[0].monomial }
 }

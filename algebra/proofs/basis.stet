@@ -1,0 +1,242 @@
+// Ties the claims about a Basis to the proof about its completion.
+
+part of basis
+
+spec fn are_sorted_copies<V: Variable, C: Field>(
+  runs: [List<Term<V, C>>],
+  polynomials: [Polynomial<V, C>],
+) -> Bool {
+  runs.size == polynomials.size
+    and every at in 0..runs.size { agree(runs[at], polynomials[at].terms) }
+}
+
+// No probe that cancels the equations can tell the two apart (see probes.stet).
+pub spec fn Basis.are_congruent(self, a: Polynomial<V, C>, b: Polynomial<V, C>) -> Bool {
+  @have_congruent_terms(a.terms, b.terms)
+}
+
+spec fn Basis.have_congruent_terms(self, a: [Term<V, C>], b: [Term<V, C>]) -> Bool {
+  not is_modeled<V, C>() or are_congruent(form_of(a), form_of(b), forms_of(@completion.equations))
+}
+
+proof fn agreeing_is_congruent<V: Variable, C: Field>(
+  basis: Basis<V, C>,
+  a: [Term<V, C>],
+  b: [Term<V, C>],
+) {
+  require is_modeled<V, C>(), agree(a, b)
+  claim basis.have_congruent_terms(a, b)
+
+  models.agreeing_terms_read_alike(a, b)
+}
+
+proof fn step_is_congruent<V: Variable, C: Field>(
+  basis: Basis<V, C>,
+  before: [Term<V, C>],
+  after: [Term<V, C>],
+  step: Step<V, C>?,
+) {
+  spec (divisors, weights) = (basis.completion.divisors, basis.completion.order.weights())
+
+  require is_modeled<V, C>()
+  require match step {
+    some(taken) => taken.divisor < divisors.size
+      and terms.is_sum_with_multiple(before, after, taken.factor, divisors[taken.divisor])
+    none => agree(after, before)
+  }
+
+  claim basis.have_congruent_terms(before, after)
+
+  if step is some(taken) {
+    divisor = divisors[taken.divisor]
+    limit = taken.factor.weight(weights) + terms.top_of(divisor, weights) + 1
+    completion.sound_completions_have_bases(basis.completion)
+    prove forms_of(divisors)[taken.divisor] == form_of(divisor)
+    models.multiple_differs_below(
+      before,
+      after,
+      taken.factor,
+      divisor,
+      forms_of(divisors),
+      weights,
+      limit,
+    )
+    probes.dividing_keeps_congruent(
+      form_of(before),
+      form_of(after),
+      forms_of(divisors),
+      weights,
+      limit,
+      forms_of(basis.completion.equations),
+    )
+  } else {
+    agreeing_is_congruent(basis, before, after)
+  }
+}
+
+proof fn combination_is_congruent<V: Variable, C: Field>(
+  basis: Basis<V, C>,
+  a: Polynomial<V, C>,
+  b: Polynomial<V, C>,
+) {
+  require is_modeled<V, C>(), differ_by_combination(a, b, basis.equations)
+  claim basis.are_congruent(a, b)
+
+  prove every factors: List<Polynomial<V, C>> {
+    if factors.size == basis.equations.size
+        and (every point: Point<V> {
+          sum_of_products(factors, basis.equations, point).plus(b.at(point)) == a.at(point)
+        }) {
+      basis.are_congruent(a, b)
+    }
+  } by {
+    (runs, equations) = (factors.map(factor => factor.terms), basis.completion.equations)
+    prove every point: Point<V> {
+      reduction.combination(runs, equations, point).plus(b.at(point)) == a.at(point)
+    } by {
+      polynomial.same_combination(factors, basis.equations, runs, equations, point)
+    }
+
+    models.combinations_are_congruent(a.terms, b.terms, runs, equations)
+  }
+}
+
+proof fn simplified_terms_are_unique<V: Variable, C: Field>(
+  basis: Basis<V, C>,
+  a: [Term<V, C>],
+  b: [Term<V, C>],
+) {
+  spec (divisors, weights) = (basis.completion.divisors, term_order.default_weights<V>())
+
+  require is_modeled<V, C>(), basis.is_complete(), basis.have_congruent_terms(a, b)
+  require is_run(a, weights), every term in a { is_irreducible(term.monomial, divisors) }
+  require is_run(b, weights), every term in b { is_irreducible(term.monomial, divisors) }
+
+  claim are_same_terms(a, b)
+
+  completion.sound_completions_have_bases(basis.completion)
+  completion.irreducible_is_remainder(a, divisors)
+  completion.irreducible_is_remainder(b, divisors)
+  criterion.remainders_are_unique(
+    form_of(a),
+    form_of(b),
+    forms_of(divisors),
+    forms_of(basis.completion.equations),
+    basis.order().weights(),
+  )
+  models.runs_are_sorted(a, weights)
+  models.runs_are_sorted(b, weights)
+  forms.sorted_forms_are_unique(form_of(a), form_of(b), weights)
+  models.same_form_same_terms(a, b)
+}
+
+proof fn combinations_reduce_to_zero<V: Variable, C: Field>(
+  basis: Basis<V, C>,
+  a: Polynomial<V, C>,
+  b: Polynomial<V, C>,
+  difference: Polynomial<V, C>,
+  rest: Polynomial<V, C>,
+) {
+  require is_modeled<V, C>(), basis.is_complete(), differ_by_combination(a, b, basis.equations)
+  require every point: Point<V> {
+    difference.at(point) == a.at(point).plus(whole(-1).times(b.at(point)))
+  }
+
+  require basis.are_congruent(difference, rest), basis.is_simplified(rest)
+  claim rest.terms.is_empty()
+
+  combination_is_congruent(basis, a, b)
+  prove every point: Point<V> {
+    terms.total(difference.terms + b.terms, point) == a.at(point)
+  } by {
+    terms.total_of_join(difference.terms, b.terms, point)
+    fraction.difference_restores(a.at(point), b.at(point))
+  }
+
+  agreeing_is_congruent(basis, difference.terms + b.terms, a.terms)
+  prove form_of(difference.terms + b.terms) == form_of(difference.terms) + form_of(b.terms)
+  prove every probe: Probe {
+    if probe.cancels_all(forms_of(basis.completion.equations)) {
+      probe.read(form_of(rest.terms)) == probe.read(form_of<V, C>([]))
+    }
+  } by {
+    probes.readings_add(probe, form_of(difference.terms), form_of(b.terms))
+    fraction.only_zero_adds_nothing(
+      probe.read(form_of(difference.terms)),
+      probe.read(form_of(b.terms)),
+    )
+  }
+
+  simplified_terms_are_unique(basis, rest.terms, [])
+}
+
+proof fn divisor_applies_to_lead<V: Variable, C: Field>(
+  basis: Basis<V, C>,
+  combination: Polynomial<V, C>,
+  zero: Polynomial<V, C>,
+  lead: Monomial<V>,
+) {
+  require is_modeled<V, C>(), basis.is_complete(), zero.terms.is_empty()
+  require differ_by_combination(combination, zero, basis.equations),
+    combination.has_lead(lead, basis.order())
+  claim not is_irreducible(lead, basis.completion.divisors)
+
+  (divisors, form, weights) =
+    (basis.completion.divisors, form_of(combination.terms), basis.order().weights())
+  combination_is_congruent(basis, combination, zero)
+  prove form_of(zero.terms) == []
+  completion.sound_completions_have_bases(basis.completion)
+  models.runs_are_sorted(combination.terms, term_order.default_weights<V>())
+  forms.sorted_coefficients(form, term_order.default_weights<V>())
+  prove any part in form { part.monomial == lead.exponents() } by {
+    if combination.terms.find_where(term => term.monomial == lead) is some(at) {
+      prove form[at].monomial == lead.exponents()
+    }
+  }
+
+  prove every at in 0..form.size {
+    form[at].monomial == lead.exponents() or weights.weigh(form[at].monomial) < lead.weight(weights)
+  } by {
+    term_order.weights_differ(basis.order(), combination.terms[at].monomial, lead)
+  }
+
+  criterion.leads_are_divisible(
+    form,
+    lead.exponents(),
+    forms_of(divisors),
+    forms_of(basis.completion.equations),
+    weights,
+  )
+  completion.irreducible_is_standard(lead, divisors)
+}
+
+proof fn divisors_are_a_basis<V: Variable, C: Field>(
+  basis: Basis<V, C>,
+  divisors: [Polynomial<V, C>],
+) {
+  spec (runs, order) = (basis.completion.divisors, basis.order())
+
+  require is_modeled<V, C>(), basis.is_complete(), are_sorted_copies(runs, divisors)
+
+  claim is_groebner_basis(divisors, basis.equations, order)
+
+  prove every at in 0..runs.size {
+    runs[at].is_empty() or divisors[at].has_lead(runs[at][0].monomial, order)
+  } by {
+    polynomial.leads_come_first(divisors[at], runs[at], order)
+  }
+
+  prove every combination: Polynomial<V, C> {
+    every zero: Polynomial<V, C> {
+      every lead: Monomial<V> {
+        if zero.terms.is_empty()
+            and differ_by_combination(combination, zero, basis.equations)
+            and combination.has_lead(lead, order) {
+          not is_irreducible(lead, runs)
+        }
+      }
+    }
+  } by {
+    divisor_applies_to_lead(basis, combination, zero, lead)
+  }
+}

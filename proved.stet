@@ -1,7 +1,7 @@
 // This file is only here for its proofs, and the package's users can't import it. Generic code is
 // proved for the types that it's given, so this also fixes the types that README.md names.
 
-import ./algebra/basis { differ_by_combination, is_groebner_basis }
+import ./algebra/basis { are_same_lists, differ_by_combination, is_groebner_basis }
 import ./algebra/fraction { whole }
 import ./algebra/models { are_same_terms }
 import ./algebra/monomial { Point, value_at }
@@ -134,6 +134,23 @@ pub fn complete_divisors(
   proof formulas_are_modeled()
   found = completed(equations, order, budgets)
   if found.is_complete() { found.divisors() } else { none }
+}
+
+// A complete basis has the same divisors, however the budget was split.
+pub fn complete_twice(
+  equations: [Formula],
+  order: TermOrder<Text>,
+  first_budgets: [Budget],
+  second_budgets: [Budget],
+) -> (List<Formula>, List<Formula>)? {
+  claim if succeeds and result is some(divisors) { are_same_lists(divisors.0, divisors.1) }
+
+  proof formulas_are_modeled()
+  bases = (completed(equations, order, first_budgets), completed(equations, order, second_budgets))
+  if not bases.0.is_complete() or not bases.1.is_complete() { return none }
+  divisors = (bases.0.divisors(), bases.1.divisors())
+  proof basis.complete_bases_are_unique(bases, divisors)
+  divisors
 }
 
 pub data NoValue {}

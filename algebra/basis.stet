@@ -10,6 +10,7 @@ import ./models { are_same_terms, form_of, forms_of }
 import ./monomial { DegreeOverflow, Exponent, Monomial, Point }
 import ./polynomial { Polynomial, sum_of_products }
 import ./probes { Probe, are_congruent }
+import ./reduced
 import ./reduction { Reduction, Step, agree_given, first_dividing, is_irreducible }
 import ./ring { Field }
 import ./term_order { TermOrder }
@@ -77,6 +78,8 @@ pub fn Basis.is_complete(self) -> Bool { @completion.is_done() }
 // the least leading term first, which is the same for all equivalent equations in one order.
 pub fn Basis.divisors(self) -> List<Polynomial<V, C>> {
   claim if is_modeled<V, C>() and @is_complete() { is_groebner_basis(result, @equations, @order()) }
+
+  claim @has_divisors(result)
 
   divisors = @completion.divisors.map(divisor => Polynomial.of(divisor))
   proof if is_modeled<V, C>() and @is_complete() { divisors_are_a_basis(self, divisors) }
@@ -320,4 +323,32 @@ pub proof fn remainders_are_standard<V: Variable, C: Field>(
 
   combination_is_congruent(basis, formulas.0, formulas.1)
   simplified_terms_are_unique(basis, remainders.0.terms, remainders.1.terms)
+}
+
+// Complete bases for the same equations and order have the same divisors.
+pub proof fn complete_bases_are_unique<V: Variable, C: Field>(
+  bases: (Basis<V, C>, Basis<V, C>),
+  divisors: ([Polynomial<V, C>], [Polynomial<V, C>]),
+) {
+  require is_modeled<V, C>(), bases.0.is_complete(), bases.1.is_complete()
+  require identical(bases.0.equations, bases.1.equations),
+    identical(bases.0.order(), bases.1.order())
+  require bases.0.has_divisors(divisors.0), bases.1.has_divisors(divisors.1)
+  claim are_same_lists(divisors.0, divisors.1)
+
+  completions_match(bases.0, bases.1)
+  prove every at in 0..divisors.0.size {
+    are_same_terms(divisors.0[at].terms, divisors.1[at].terms)
+  } by {
+    copies_match(
+      bases.0.completion.divisors, bases.1.completion.divisors, divisors.0, divisors.1, at,
+    )
+  }
+}
+
+pub spec fn are_same_lists<V: Variable, C: Field>(
+  a: [Polynomial<V, C>],
+  b: [Polynomial<V, C>],
+) -> Bool {
+  a.size == b.size and every at in 0..a.size { are_same_terms(a[at].terms, b[at].terms) }
 }

@@ -9,6 +9,7 @@ import ./models { form_of, forms_of, is_monic_multiple, part_of }
 import ./monomial { DegreeOverflow, Monomial, Point }
 import ./pairs { Pair, PairQueue }
 import ./probes { Probe, differ_below, follows_from, is_rewrite, is_monic, top_weight }
+import ./reduced { have_reduced_tails, is_minimal, is_reduced_basis }
 import ./reduction { Reduction, agree_given, all_vanish, are_runs, first_dividing, is_irreducible }
 import ./ring { Field }
 import ./search { Search, are_implied }
@@ -39,7 +40,7 @@ internal type Completion<V: Variable, C: Field> {
   from_equations: Size = 0,
   tails_reduced: Size = 0,
 }
-  claim are_runs(@divisors, @order.weights())
+  claim are_runs(@equations, @order.weights()) and are_runs(@divisors, @order.weights())
   claim every each in @waiting { is_run(each.run, @order.weights()) }
 
 // The sugar is 0 for one of the equations, and more for what a pair gave.
@@ -73,6 +74,10 @@ fn has_greater_lead<V: Variable, C: Field>(
   b: Run<V, C>,
   order: TermOrder<V>,
 ) -> Bool {
+  claim if is_modeled<V, C>() {
+    result == (top_of(a, order.weights()) > top_of(b, order.weights()))
+  }
+
   not a.is_empty() and (b.is_empty() or order.compare(a[0].monomial, b[0].monomial) > 0)
 }
 
@@ -170,7 +175,8 @@ fn calls_for_padding<V: Variable, C: Field>(divisor: Run<V, C>) -> Bool {
 }
 
 fn Completion.reduce_next_tail(edit self, edit steps_left: Int) fails DegreeOverflow {
-  proved require steps_left > 0, not is_modeled<V, C>() or @has_basis()
+  proved require steps_left > 0,
+    not is_modeled<V, C>() or (@has_basis() and @has_minimal_divisors())
   claim if succeeds { @is_sound() and @has_same_goal(old self) }
   claim has_paid(old steps_left, steps_left)
   claim if succeeds { @follows_from(old self) }
@@ -224,12 +230,18 @@ fn reduce<V: Variable, C: Field>(
     differ_below(form_of(old run), form_of(result.run), usable, weights, limit)
   }
 
+  claim if succeeds and result.is_finished {
+    every term in result.run { choose(term.monomial) is none }
+  }
+
   var reduction = Reduction.of(run, order), is_finished = false
   proof if has_places<V>() { models.agreeing_terms_read_alike(reduction.terms(), old run) }
   while steps_left > 0 and not is_finished {
     invariant has_paid(old steps_left, steps_left)
     invariant agree_given(divisors, reduction.terms(), old run)
     invariant reduction.is_sorted(weights) and reduction.top(weights) < limit
+    invariant every term in reduction.settled_terms() { choose(term.monomial) is none }
+    invariant if is_finished { reduction.is_finished() }
     invariant if is_modeled<V, C>() {
       differ_below(form_of(old run), form_of(reduction.terms()), usable, weights, limit)
     }
@@ -337,14 +349,40 @@ fn minimal<V: Variable, C: Field>(
   order: TermOrder<V>,
 ) -> List<Run<V, C>> {
   claim is_cover(result, old divisors)
+  claim if is_modeled<V, C>() and every divisor in old divisors { divisor.size > 0 } {
+    are_minimal(result, order.weights())
+  }
+
   claim every point: Point<V> {
     if all_vanish(old divisors, point) { all_vanish(result, point) }
   }
 
-  divisors.sort_with((a, b) => order.compare(a[0].monomial, b[0].monomial) < 0)
+  divisors.sort_with((a, b) => has_greater_lead(b, a, order))
+  prove if is_modeled<V, C>() and every each in divisors { each.size > 0 } {
+    every j in 0..divisors.size {
+      every i in 0..j {
+        top_of(divisors[i], order.weights()) <= top_of(divisors[j], order.weights())
+      }
+    }
+  }
+
   var kept = List<Run<V, C>>()
   for at, divisor in divisors {
     invariant is_cover(kept, divisors[..at])
+    invariant if is_modeled<V, C>() and every each in divisors { each.size > 0 } {
+      are_minimal(kept, order.weights())
+    }
+
+    prove every earlier in kept {
+      if has_places<V>()
+          and earlier.size > 0
+          and divisor.size > 0
+          and earlier[0].weight(order.weights()) == divisor[0].weight(order.weights()) {
+        earlier[0].monomial == divisor[0].monomial
+      }
+    } by {
+      term_order.weights_differ(order, earlier[0].monomial, divisor[0].monomial)
+    }
 
     if not kept.any(earlier => earlier[0].monomial.divides(divisor[0].monomial)) {
       kept.push(divisor)

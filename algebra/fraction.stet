@@ -217,6 +217,15 @@ pub proof fn only_zero_adds_nothing(a: Fraction, b: Fraction) {
   opposites_cancel(b)
 }
 
+pub proof fn summands_cancel(start: Fraction, a: Fraction, b: Fraction) {
+  require start.plus(a) == start.plus(b)
+  claim a == b
+
+  sums_swap(start, a, whole(-1).times(start))
+  sums_swap(start, b, whole(-1).times(start))
+  opposites_cancel(start)
+}
+
 pub proof fn sums_swap(a: Fraction, b: Fraction, c: Fraction) {
   claim a.plus(b).plus(c) == a.plus(c).plus(b)
 

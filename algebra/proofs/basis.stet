@@ -240,3 +240,52 @@ proof fn divisors_are_a_basis<V: Variable, C: Field>(
     divisor_applies_to_lead(basis, combination, zero, lead)
   }
 }
+
+pub spec fn Basis.has_divisors(self, divisors: [Polynomial<V, C>]) -> Bool {
+  are_sorted_copies(@completion.divisors, divisors)
+}
+
+proof fn completions_match<V: Variable, C: Field>(a: Basis<V, C>, b: Basis<V, C>) {
+  require is_modeled<V, C>(), a.is_complete(), b.is_complete()
+  require identical(a.equations, b.equations), identical(a.order(), b.order())
+  claim forms_of(a.completion.divisors) == forms_of(b.completion.divisors)
+
+  (first, second, weights) = (a.completion, b.completion, a.order().weights())
+  prove every at in 0..a.equations.size {
+    form_of(first.equations[at]) == form_of(second.equations[at])
+  } by {
+    models.runs_are_unique(first.equations[at], second.equations[at], weights)
+  }
+
+  prove forms_of(first.equations) == forms_of(second.equations)
+  completion.sound_completions_have_bases(first)
+  completion.sound_completions_have_bases(second)
+  reduced.reduced_bases_are_unique(
+    forms_of(first.divisors),
+    forms_of(second.divisors),
+    forms_of(first.equations),
+    weights,
+  )
+}
+
+proof fn copies_match<V: Variable, C: Field>(
+  a_runs: [List<Term<V, C>>],
+  b_runs: [List<Term<V, C>>],
+  a: [Polynomial<V, C>],
+  b: [Polynomial<V, C>],
+  at: Int,
+) {
+  require is_modeled<V, C>(), forms_of(a_runs) == forms_of(b_runs), 0 <= at < a.size
+  require are_sorted_copies(a_runs, a), are_sorted_copies(b_runs, b)
+  claim are_same_terms(a[at].terms, b[at].terms)
+
+  (first, second, weights) = (a[at].terms, b[at].terms, term_order.default_weights<V>())
+  prove forms_of(a_runs)[at] == forms_of(b_runs)[at]
+  models.agreeing_forms(a_runs[at], first)
+  models.agreeing_forms(b_runs[at], second)
+  forms.values_decide_coefficients(form_of(first), form_of(second))
+  models.runs_are_sorted(first, weights)
+  models.runs_are_sorted(second, weights)
+  forms.sorted_forms_are_unique(form_of(first), form_of(second), weights)
+  models.same_form_same_terms(first, second)
+}

@@ -71,7 +71,25 @@ spec fn Completion.is_searching(self, waiting: [Waiting<V, C>]) -> Bool {
 
 // It's in stage 3.
 spec fn Completion.has_basis(self) -> Bool {
-  @waiting.is_empty() and @pairs.is_empty() and @is_groebner_basis()
+  @waiting.is_empty()
+    and @pairs.is_empty()
+    and @is_groebner_basis()
+    and (@tails_reduced == 0 or @has_minimal_divisors())
+    and have_reduced_tails(forms_of(@divisors), @tails_reduced)
+}
+
+spec fn Completion.has_minimal_divisors(self) -> Bool {
+  is_minimal(forms_of(@divisors), @order.weights())
+}
+
+// The same as `is_minimal`, for runs.
+spec fn are_minimal<V: Variable, C: Field>(runs: [Run<V, C>], weights: Vector) -> Bool {
+  every j in 0..runs.size {
+    runs[j].size > 0 and every i in 0..j {
+      top_of(runs[i], weights) < top_of(runs[j], weights)
+        and not runs[i][0].monomial.exponents().divides(runs[j][0].monomial.exponents())
+    }
+  }
 }
 
 // The divisors are combinations of the equations, and a Gröbner basis for all of those.
@@ -267,12 +285,15 @@ proof fn search_is_over<V: Variable, C: Field>(completion: Completion<V, C>) {
     completion.waiting.is_empty(),
     completion.pairs.is_empty()
   claim completion.has_basis()
+  claim every divisor in completion.divisors { divisor.size > 0 }
 
   if not completion.has_basis() {
     search.sound_search_is_tidy(completion.search(completion.waiting))
     search.search_ends_in_basis(completion.search(completion.waiting))
-    unfold completion.is_groebner_basis()
   }
+
+  unfold completion.is_groebner_basis()
+  prove every at in 0..completion.divisors.size { forms_of(completion.divisors)[at].size > 0 }
 }
 
 // The kept divisors are some of the others, and apply wherever those do.
@@ -315,13 +336,18 @@ proof fn dropping_keeps_basis<V: Variable, C: Field>(
   before: Completion<V, C>,
   after: Completion<V, C>,
 ) {
-  require has_places<V>(),
+  require is_modeled<V, C>(),
     before.has_basis(),
     identical(after, Completion { ..before, divisors: after.divisors })
-  require identical(after.divisors, before.divisors) or is_cover(after.divisors, before.divisors)
-  claim after.has_basis()
+  require if before.tails_reduced == 0 {
+    is_cover(after.divisors, before.divisors) and are_minimal(after.divisors, after.order.weights())
+  } else {
+    identical(after.divisors, before.divisors)
+  }
 
-  if identical(after.divisors, before.divisors) { return }
+  claim after.has_basis() and after.has_minimal_divisors()
+
+  if before.tails_reduced > 0 { return }
   unfold before.is_groebner_basis()
   unfold after.is_groebner_basis()
   (was, now) = (forms_of(before.divisors), forms_of(after.divisors))
@@ -362,6 +388,11 @@ proof fn new_tail_keeps_basis<V: Variable, C: Field>(
     top_of(old_tail, weights) + 1,
   )
 
+  require before.has_minimal_divisors()
+  require after.tails_reduced == at
+    or (after.tails_reduced == at + 1
+      and every term in tail { is_irreducible(term.monomial, before.divisors) })
+
   claim after.has_basis()
 
   unfold before.is_groebner_basis()
@@ -391,6 +422,16 @@ proof fn new_tail_keeps_basis<V: Variable, C: Field>(
   prove every i in 0..was.size { i == at or now[i] == was[i] }
   prove every i in 0..was.size { leads_into(now[i], was[i][0].monomial) }
   criterion.covering_keeps_basis(was, now, equations, weights)
+
+  // The leads haven't changed, so the same monomials are standard.
+  prove every i in 0..was.size { now[i].size > 0 and now[i][0].monomial == was[i][0].monomial }
+  prove after.has_minimal_divisors()
+  prove every monomial: Vector {
+    if is_standard(monomial, was) { is_standard(monomial, now) }
+  }
+
+  if after.tails_reduced > at { irreducible_is_remainder(tail, before.divisors) }
+  prove now[at][1..] == form_of(tail)
 }
 
 // What the rest of the proof needs to know of a sound completion.
@@ -402,7 +443,13 @@ internal proof fn sound_completions_have_bases<V: Variable, C: Field>(
   spec (divisors, equations) = (forms_of(completion.divisors), forms_of(completion.equations))
   claim are_implied(divisors, equations, completion.order.weights())
   claim if completion.is_done() {
-    is_groebner_basis(divisors, equations, completion.order.weights())
+    is_reduced_basis(divisors, equations, completion.order.weights())
+  }
+
+  prove every at in 0..divisors.size {
+    forms.is_sorted(divisors[at], completion.order.weights())
+  } by {
+    models.runs_are_sorted(completion.divisors[at], completion.order.weights())
   }
 
   unfold completion.is_groebner_basis()

@@ -339,6 +339,11 @@ pub fn Polynomial.divide<V: Variable, C: Field>(
     }
   }
 
+  // Nothing is left to divide.
+  claim if succeeds and is_modeled<V, C>() {
+    every divisor in divisors { not divisor.applies_to(result.remainder, order) }
+  }
+
   runs = divisors.map(divisor => divisor.terms_in(order))
   var quotients = List.filled(divisors.size, List<Term<V, C>>())
   var rest = Reduction.of(@terms_in(order), order)
@@ -346,6 +351,7 @@ pub fn Polynomial.divide<V: Variable, C: Field>(
   loop {
     invariant reduction.rebuilds(quotients, runs, rest.terms(), @terms)
     invariant rest.is_sorted(order.weights())
+    invariant every term in rest.settled_terms() { reduction.is_irreducible(term.monomial, runs) }
 
     spec before = (quotients, rest.terms())
     step = rest.step(runs, order, monomial => first_dividing(runs, monomial)) else break
@@ -354,9 +360,10 @@ pub fn Polynomial.divide<V: Variable, C: Field>(
     proof reduction.step_rebuilds(before, (quotients, rest.terms()), taken, runs, @terms)
   }
 
+  settled = rest.into_run(order)
   division = Division {
     quotients: quotients.map(quotient => Polynomial.of(quotient)),
-    remainder: Polynomial.of(rest.into_run(order)),
+    remainder: Polynomial.of(settled),
   }
 
   prove every point: Point<V> {
@@ -365,7 +372,19 @@ pub fn Polynomial.divide<V: Variable, C: Field>(
     same_combination(division.quotients, divisors, quotients, runs, point)
   }
 
+  proof if is_modeled<V, C>() {
+    nothing_is_left(division.remainder, settled, divisors, runs, order)
+  }
+
   division
+}
+
+// Its leading monomial divides one of the other's terms.
+pub spec fn Polynomial.applies_to(self, other: Polynomial<V, C>, order: TermOrder<V>) -> Bool {
+  any lead in @terms {
+    @has_lead(lead.monomial, order)
+      and any term in other.terms { lead.monomial.exponents().divides(term.monomial.exponents()) }
+  }
 }
 
 pub spec fn sum_of_products<V: Variable, C: Ring>(

@@ -182,3 +182,22 @@ internal proof fn leads_come_first<V: Variable, C: Ring>(
   prove polynomial.terms.is_empty()
     or any term in run { term.monomial == polynomial.terms[0].monomial }
 }
+
+proof fn nothing_is_left<V: Variable, C: Field>(
+  remainder: Polynomial<V, C>,
+  settled: [Term<V, C>],
+  divisors: [Polynomial<V, C>],
+  runs: [List<Term<V, C>>],
+  order: TermOrder<V>,
+) {
+  require is_modeled<V, C>(), terms.agree(remainder.terms, settled), runs.size == divisors.size
+  require every at in 0..runs.size {
+    is_run(runs[at], order.weights()) and terms.agree(runs[at], divisors[at].terms)
+  }
+
+  require every term in settled { reduction.is_irreducible(term.monomial, runs) }
+  claim every at in 0..runs.size { not divisors[at].applies_to(remainder, order) } by {
+    models.monomials_carry_over(remainder.terms, default_weights<V>(), settled)
+    leads_come_first(divisors[at], runs[at], order)
+  }
+}

@@ -5,7 +5,7 @@ import ./algebra/basis { are_same_lists, differ_by_combination, is_groebner_basi
 import ./algebra/fraction { whole }
 import ./algebra/models { are_same_terms }
 import ./algebra/monomial { Point, value_at }
-import ./algebra/polynomial
+import ./algebra/polynomial { sum_of_products }
 import ./algebra/terms { is_modeled }
 import ./algebra/variable
 import ./polynomials {
@@ -99,6 +99,46 @@ pub fn compare(
 
   proof formulas_are_modeled()
   completed(equations, order, budgets).compare(a, b)
+}
+
+// A basis says all that its equations do: none of them is ever called different from zero.
+pub fn compare_with_zero(
+  equations: [Formula],
+  at: Size,
+  order: TermOrder<Text>,
+  budgets: [Budget],
+) -> Verdict {
+  require at < equations.size
+  claim if succeeds { result is not :different }
+
+  (zero, one) = (Formula.zero(), Formula.from_int(1))
+  var factors = List.filled(equations.size, zero)
+  factors[at] = one
+  prove every point: Point<Text> {
+    sum_of_products(factors, equations, point).plus(zero.at(point)) == equations[at].at(point)
+  } by {
+    one_factor_counts(factors, equations, at, point)
+  }
+
+  prove differ_by_combination(equations[at], zero, equations)
+  compare(equations[at], zero, equations, order, budgets)
+}
+
+proof fn one_factor_counts(factors: [Formula], equations: [Formula], at: Int, point: Point<Text>) {
+  require factors.size == equations.size, at >= 0
+  require every i in 0..factors.size {
+    factors[i].at(point) == if i == at { whole(1) } else { whole(0) }
+  }
+
+  decreases factors.size
+  claim sum_of_products(factors, equations, point) == (equations.get(at)?.at(point) else whole(0))
+
+  last = factors.size - 1
+  if last >= 0 {
+    one_factor_counts(factors[..last], equations[..last], at, point)
+    prove factors[last].at(point).times(equations[last].at(point))
+      == if last == at { equations[last].at(point) } else { whole(0) }
+  }
 }
 
 // Formulas that differ by a combination of the equations reduce identically.

@@ -3,9 +3,9 @@
 
 import ./algebra/basis { are_same_lists, differ_by_combination, is_groebner_basis }
 import ./algebra/fraction { whole }
-import ./algebra/models { are_same_terms }
 import ./algebra/monomial { Point, value_at }
 import ./algebra/polynomial { sum_of_products }
+import ./algebra/term_forms { are_same_terms }
 import ./algebra/terms { is_modeled }
 import ./algebra/variable
 import ./polynomials {

@@ -6,13 +6,13 @@ import ./completion { Budget, Completion }
 import ./criterion
 import ./forms
 import ./fraction { whole }
-import ./models { are_same_terms, form_of, forms_of }
 import ./monomial { DegreeOverflow, Exponent, Monomial, Point }
 import ./polynomial { Polynomial, sum_of_products }
 import ./probes { Probe, are_congruent }
 import ./reduced
 import ./reduction { Reduction, Step, agree_given, first_dividing, is_irreducible }
 import ./ring { Field }
+import ./term_forms { are_same_terms, form_of, forms_of }
 import ./term_order { TermOrder }
 import ./terms { Term, agree, is_modeled, is_run }
 import ./variable { Variable }
@@ -181,7 +181,7 @@ pub fn Basis.reduce_partly(self, formula: Polynomial<V, C>) -> Polynomial<V, C>
   remainder = Polynomial.of(settled)
   proof if is_modeled<V, C>() {
     agreeing_is_congruent(self, left, remainder.terms)
-    models.monomials_carry_over(remainder.terms, term_order.default_weights<V>(), settled)
+    term_forms.monomials_carry_over(remainder.terms, term_order.default_weights<V>(), settled)
   }
 
   remainder

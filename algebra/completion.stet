@@ -5,14 +5,14 @@ part proofs/completion
 import ./criterion { is_groebner_basis, is_s_polynomial, is_standard, leads_into, read_at }
 import ./forms { Form }
 import ./fraction { Fraction, whole }
-import ./models { form_of, forms_of, is_monic_multiple, part_of }
 import ./monomial { DegreeOverflow, Monomial, Point }
 import ./pairs { Pair, PairQueue }
-import ./probes { Probe, differ_below, follows_from, is_rewrite, is_monic, top_weight }
+import ./probes { Probe, differ_below, is_monic, is_rewrite }
 import ./reduced { have_reduced_tails, is_minimal, is_reduced_basis }
 import ./reduction { Reduction, agree_given, all_vanish, are_runs, first_dividing, is_irreducible }
 import ./ring { Field }
 import ./search { Search, are_implied }
+import ./term_forms { form_of, forms_of, is_monic_multiple }
 import ./term_order { TermOrder }
 import ./terms { Run, Sum, Term, is_modeled, is_run, top_of, total, totals_add }
 import ./variable { Variable, has_places }
@@ -235,7 +235,10 @@ fn reduce<V: Variable, C: Field>(
   }
 
   var reduction = Reduction.of(run, order), is_finished = false
-  proof if has_places<V>() { models.agreeing_terms_read_alike(reduction.terms(), old run) }
+  proof if has_places<V>() {
+    term_forms.agreeing_terms_read_alike(reduction.terms(), old run)
+  }
+
   while steps_left > 0 and not is_finished {
     invariant has_paid(old steps_left, steps_left)
     invariant agree_given(divisors, reduction.terms(), old run)
@@ -253,7 +256,7 @@ fn reduce<V: Variable, C: Field>(
     proof if is_modeled<V, C>() {
       if step is some(taken) {
         divisor = divisors[taken.divisor]
-        models.multiple_differs_below(
+        term_forms.multiple_differs_below(
           before,
           reduction.terms(),
           taken.factor,
@@ -263,14 +266,14 @@ fn reduce<V: Variable, C: Field>(
           limit,
         )
       } else {
-        models.agreeing_terms_read_alike(reduction.terms(), before)
+        term_forms.agreeing_terms_read_alike(reduction.terms(), before)
       }
     }
   }
 
   spec left = reduction.terms()
   rest = reduction.into_run(order)
-  proof if has_places<V>() { models.agreeing_terms_read_alike(rest, left) }
+  proof if has_places<V>() { term_forms.agreeing_terms_read_alike(rest, left) }
   Reduced { run: rest, is_finished }
 }
 
@@ -295,7 +298,7 @@ fn monic<V: Variable, C: Field>(run: [Term<V, C>], order: TermOrder<V>) -> Run<V
   sum.add_multiple(run, factor, order)
   scaled = sum.into_run(order)
   proof if is_modeled<V, C>() {
-    models.scaling_makes_monic(scaled, factor, run, order.weights())
+    term_forms.scaling_makes_monic(scaled, factor, run, order.weights())
   }
 
   scaled

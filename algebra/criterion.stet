@@ -1,6 +1,6 @@
 // What a Gröbner basis is, and Buchberger's criterion for one. None of this is ever compiled.
 
-import ./forms { Form, Part, coefficient_in, is_sorted, plus_product, value_of }
+import ./forms { Form, coefficient_in, is_sorted, plus_product, value_of }
 import ./fraction { Fraction, whole }
 import ./probes { Divider, Probe, are_congruent, is_monic, top_weight }
 import ./vectors { Vector }

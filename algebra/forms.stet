@@ -4,7 +4,7 @@
 // so that those claims also say what terms the answers have.
 
 import ./fraction { Fraction, whole }
-import ./vectors { Place, Vector }
+import ./vectors { Vector }
 
 internal spec data Part { coefficient: Fraction, monomial: Vector }
 

@@ -2,9 +2,9 @@
 
 part proofs/monomial, proofs/powers, proofs/slope
 
-import ./vectors { Vector, Place }
 import ./fraction { Fraction, exponents_add, products_interchange, whole }
 import ./variable { Variable, has_places, place_of, position }
+import ./vectors { Place, Vector }
 
 pub type Exponent = Int where it >= 0
 

@@ -3,10 +3,10 @@
 part proofs/polynomial
 
 import ./fraction { Fraction, whole }
-import ./models
 import ./monomial { DegreeOverflow, Exponent, Monomial, Point, Power, product_at, value_at }
 import ./reduction { Reduction, combination, first_dividing }
 import ./ring { Field, Ring }
+import ./term_forms
 import ./term_order { TermOrder, default_weights }
 import ./terms { Sum, Term, collect, is_modeled, is_run, merge, total }
 import ./variable { Variable, position }
@@ -24,9 +24,9 @@ pub spec fn Polynomial.at(self, point: Point<V>) -> Fraction { total(@terms, poi
 // Polynomials that have the same value everywhere have the same terms, however they were built.
 pub proof fn values_decide_terms<V: Variable, C: Ring>(a: Polynomial<V, C>, b: Polynomial<V, C>) {
   require is_modeled<V, C>(), every point: Point<V> { a.at(point) == b.at(point) }
-  claim models.are_same_terms(a.terms, b.terms)
+  claim term_forms.are_same_terms(a.terms, b.terms)
 
-  models.runs_are_unique(a.terms, b.terms, default_weights<V>())
+  term_forms.runs_are_unique(a.terms, b.terms, default_weights<V>())
 }
 
 fn default_order<V: Variable>() -> TermOrder<V> {

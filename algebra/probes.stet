@@ -6,7 +6,6 @@
 
 import ./forms {
   Form, Part, coefficient_in, have_same_coefficients, have_same_values, plus_multiple, plus_product,
-  value_of,
 }
 import ./fraction { Fraction, whole }
 import ./vectors { Vector }

@@ -3,7 +3,7 @@
 import ./criterion { is_groebner_basis, is_remainder, is_standard, leads_into }
 import ./forms { Form, is_sorted }
 import ./fraction { whole }
-import ./probes { Probe, are_congruent, top_weight }
+import ./probes { Probe, top_weight }
 import ./search { are_implied }
 import ./vectors { Vector }
 

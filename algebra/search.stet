@@ -6,7 +6,7 @@ import ./criterion {
 import ./forms { Form, is_sorted }
 import ./fraction { whole }
 import ./pairs { Labels, Pair, PairQueue, are_coprime }
-import ./probes { Probe, follows_from, is_monic, is_rewrite, top_weight }
+import ./probes { Probe, follows_from, is_monic, is_rewrite }
 import ./variable { Variable, has_places }
 import ./vectors { Vector }
 

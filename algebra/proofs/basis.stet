@@ -27,7 +27,7 @@ proof fn agreeing_is_congruent<V: Variable, C: Field>(
   require is_modeled<V, C>(), agree(a, b)
   claim basis.have_congruent_terms(a, b)
 
-  models.agreeing_terms_read_alike(a, b)
+  term_forms.agreeing_terms_read_alike(a, b)
 }
 
 proof fn step_is_congruent<V: Variable, C: Field>(
@@ -52,7 +52,7 @@ proof fn step_is_congruent<V: Variable, C: Field>(
     limit = taken.factor.weight(weights) + terms.top_of(divisor, weights) + 1
     completion.sound_completions_have_bases(basis.completion)
     prove forms_of(divisors)[taken.divisor] == form_of(divisor)
-    models.multiple_differs_below(
+    term_forms.multiple_differs_below(
       before,
       after,
       taken.factor,
@@ -97,7 +97,7 @@ proof fn combination_is_congruent<V: Variable, C: Field>(
       polynomial.same_combination(factors, basis.equations, runs, equations, point)
     }
 
-    models.combinations_are_congruent(a.terms, b.terms, runs, equations)
+    term_forms.combinations_are_congruent(a.terms, b.terms, runs, equations)
   }
 }
 
@@ -124,10 +124,10 @@ proof fn simplified_terms_are_unique<V: Variable, C: Field>(
     forms_of(basis.completion.equations),
     basis.order().weights(),
   )
-  models.runs_are_sorted(a, weights)
-  models.runs_are_sorted(b, weights)
+  term_forms.runs_are_sorted(a, weights)
+  term_forms.runs_are_sorted(b, weights)
   forms.sorted_forms_are_unique(form_of(a), form_of(b), weights)
-  models.same_form_same_terms(a, b)
+  term_forms.same_form_same_terms(a, b)
 }
 
 proof fn combinations_reduce_to_zero<V: Variable, C: Field>(
@@ -186,7 +186,7 @@ proof fn divisor_applies_to_lead<V: Variable, C: Field>(
   combination_is_congruent(basis, combination, zero)
   prove form_of(zero.terms) == []
   completion.sound_completions_have_bases(basis.completion)
-  models.runs_are_sorted(combination.terms, term_order.default_weights<V>())
+  term_forms.runs_are_sorted(combination.terms, term_order.default_weights<V>())
   forms.sorted_coefficients(form, term_order.default_weights<V>())
   prove any part in form { part.monomial == lead.exponents() } by {
     if combination.terms.find_where(term => term.monomial == lead) is some(at) {
@@ -254,7 +254,7 @@ proof fn completions_match<V: Variable, C: Field>(a: Basis<V, C>, b: Basis<V, C>
   prove every at in 0..a.equations.size {
     form_of(first.equations[at]) == form_of(second.equations[at])
   } by {
-    models.runs_are_unique(first.equations[at], second.equations[at], weights)
+    term_forms.runs_are_unique(first.equations[at], second.equations[at], weights)
   }
 
   prove forms_of(first.equations) == forms_of(second.equations)
@@ -281,11 +281,11 @@ proof fn copies_match<V: Variable, C: Field>(
 
   (first, second, weights) = (a[at].terms, b[at].terms, term_order.default_weights<V>())
   prove forms_of(a_runs)[at] == forms_of(b_runs)[at]
-  models.agreeing_forms(a_runs[at], first)
-  models.agreeing_forms(b_runs[at], second)
+  term_forms.agreeing_forms(a_runs[at], first)
+  term_forms.agreeing_forms(b_runs[at], second)
   forms.values_decide_coefficients(form_of(first), form_of(second))
-  models.runs_are_sorted(first, weights)
-  models.runs_are_sorted(second, weights)
+  term_forms.runs_are_sorted(first, weights)
+  term_forms.runs_are_sorted(second, weights)
   forms.sorted_forms_are_unique(form_of(first), form_of(second), weights)
-  models.same_form_same_terms(first, second)
+  term_forms.same_form_same_terms(first, second)
 }

@@ -33,8 +33,8 @@ proof fn multiples_subtract<V: Variable, C: Field>(
     probe.read(form_of(difference)) == read_at(probe, form_of(first.1), lead)
       .plus(whole(-1).times(read_at(probe, form_of(second.1), lead)))
   } by {
-    models.reading_of_sum(probe, raised, [], first.0, first.1)
-    models.reading_of_sum(probe, difference, raised, second.0, second.1)
+    term_forms.reading_of_sum(probe, raised, [], first.0, first.1)
+    term_forms.reading_of_sum(probe, difference, raised, second.0, second.1)
     prove probe.read(form_of<V, C>([])) == whole(0)
     multiple = read_at(probe, form_of(first.1), lead)
     prove whole(1).times(multiple) == multiple
@@ -275,7 +275,7 @@ proof fn pairing_keeps_searching<V: Variable, C: Field>(
   claim after.is_searching(after.waiting)
 
   search.sound_search_is_tidy(before.search(before.waiting))
-  models.runs_are_sorted(after.waiting[0].run, after.order.weights())
+  term_forms.runs_are_sorted(after.waiting[0].run, after.order.weights())
   search.pairing_keeps_sound(before.search(before.waiting), after.search(after.waiting), pair, form)
 }
 
@@ -418,7 +418,7 @@ proof fn new_tail_keeps_basis<V: Variable, C: Field>(
   }
 
   probes.congruent_forms_follow(was[at], now[at], equations)
-  prove is_monic(now[at], weights) by { models.runs_are_sorted(after.divisors[at], weights) }
+  prove is_monic(now[at], weights) by { term_forms.runs_are_sorted(after.divisors[at], weights) }
   prove every i in 0..was.size { i == at or now[i] == was[i] }
   prove every i in 0..was.size { leads_into(now[i], was[i][0].monomial) }
   criterion.covering_keeps_basis(was, now, equations, weights)
@@ -449,7 +449,7 @@ internal proof fn sound_completions_have_bases<V: Variable, C: Field>(
   prove every at in 0..divisors.size {
     forms.is_sorted(divisors[at], completion.order.weights())
   } by {
-    models.runs_are_sorted(completion.divisors[at], completion.order.weights())
+    term_forms.runs_are_sorted(completion.divisors[at], completion.order.weights())
   }
 
   unfold completion.is_groebner_basis()

@@ -172,13 +172,13 @@ internal proof fn leads_come_first<V: Variable, C: Ring>(
   claim every lead: Monomial<V> {
     if polynomial.has_lead(lead, order) { run.size > 0 and run[0].monomial == lead }
   } by {
-    models.monomials_carry_over(run, order.weights(), polynomial.terms)
-    models.monomials_carry_over(polynomial.terms, default_weights<V>(), run)
+    term_forms.monomials_carry_over(run, order.weights(), polynomial.terms)
+    term_forms.monomials_carry_over(polynomial.terms, default_weights<V>(), run)
     if run.size > 0 { term_order.weights_differ(order, run[0].monomial, lead) }
   }
 
-  models.monomials_carry_over(run, order.weights(), polynomial.terms)
-  models.monomials_carry_over(polynomial.terms, default_weights<V>(), run)
+  term_forms.monomials_carry_over(run, order.weights(), polynomial.terms)
+  term_forms.monomials_carry_over(polynomial.terms, default_weights<V>(), run)
   prove polynomial.terms.is_empty()
     or any term in run { term.monomial == polynomial.terms[0].monomial }
 }
@@ -197,7 +197,7 @@ proof fn nothing_is_left<V: Variable, C: Field>(
 
   require every term in settled { reduction.is_irreducible(term.monomial, runs) }
   claim every at in 0..runs.size { not divisors[at].applies_to(remainder, order) } by {
-    models.monomials_carry_over(remainder.terms, default_weights<V>(), settled)
+    term_forms.monomials_carry_over(remainder.terms, default_weights<V>(), settled)
     leads_come_first(divisors[at], runs[at], order)
   }
 }

@@ -6,7 +6,7 @@ import ./forms {
 }
 import ./fraction { Fraction, whole }
 import ./monomial { Point, Power, exponents_of, product_at, value_at }
-import ./probes { Probe, are_congruent, differ_below, is_monic, top_weight }
+import ./probes { Probe, are_congruent, differ_below, is_monic }
 import ./reduction { combination, rebuilds }
 import ./ring { Field, Ring }
 import ./terms { Term, agree, is_modeled, is_run, is_sum_with_multiple, top_of, total }

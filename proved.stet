@@ -120,7 +120,6 @@ pub fn compare_with_zero(
     one_factor_counts(factors, equations, at, point)
   }
 
-  prove differ_by_combination(equations[at], zero, equations)
   compare(equations[at], zero, equations, order, budgets)
 }
 

@@ -85,10 +85,8 @@ proof fn lead_and_tail(divider: Divider, factor: Vector, divisor: Form, end: Int
     (Probe { divider, shift: factor }, divider.read(factor.times(divisor[0].monomial)))
   claim probe.read(divisor[..end]) == lead.plus(divider.read_tail(factor, divisor, end))
 
-  unfold divider.read_tail(factor, divisor, end)
   last = divisor[end - 1]
   added = last.coefficient.times(divider.read(factor.times(last.monomial)))
-  prove probe.read(divisor[..end]) == probe.read(divisor[..end - 1]).plus(added)
   if end > 1 {
     lead_and_tail(divider, factor, divisor, end - 1)
     fraction.sums_regroup(lead, divider.read_tail(factor, divisor, end - 1), added)
@@ -160,13 +158,11 @@ proof fn lighter_tail_reads_zero(divider: Divider, factor: Vector, divisor: Form
 
   claim divider.read_tail(factor, divisor, end) == whole(0)
 
-  unfold divider.read_tail(factor, divisor, end)
   if end > 1 {
     last = divisor[end - 1]
     vectors.weights_add(divider.weights, factor, last.monomial)
     lighter_reads_zero(divider, factor.times(last.monomial))
     lighter_tail_reads_zero(divider, factor, divisor, end - 1)
-    prove last.coefficient.times(divider.read(factor.times(last.monomial))) == whole(0)
   }
 }
 
@@ -231,7 +227,6 @@ internal proof fn buchbergers_criterion(divisors: [Form], equations: [Form], wei
     implies_all(divisors, equations)
   claim is_groebner_basis(divisors, equations, weights)
 
-  unfold is_groebner_basis(divisors, equations, weights)
   prove every target: Vector {
     if is_standard(target, divisors) {
       any probe: Probe {
@@ -247,7 +242,6 @@ internal proof fn buchbergers_criterion(divisors: [Form], equations: [Form], wei
       lighter_multiples_cancel(divider, weights.weigh(factor) + top_weight(divisor, weights) + 1)
     }
 
-    prove witness.cancels_all(equations) by { prove witness.cancels_all(divisors) }
     divider_isolates(divider)
   }
 }
@@ -260,7 +254,6 @@ proof fn divider_isolates(divider: Divider) {
   claim isolates(probe, target, divider.divisors, weights)
 
   vectors.one_products(target)
-  unfold divider.read(target)
   prove every other: Vector {
     if other != target
         and (is_standard(other, divider.divisors) or weights.weigh(other) < weights.weigh(target)) {
@@ -268,7 +261,6 @@ proof fn divider_isolates(divider: Divider) {
     }
   } by {
     vectors.one_products(other)
-    unfold divider.read(other)
     if weights.weigh(other) < weights.weigh(target) { lighter_reads_zero(divider, other) }
   }
 }
@@ -308,12 +300,10 @@ internal proof fn leads_are_divisible(
 
   claim not is_standard(lead, divisors)
 
-  unfold is_groebner_basis(divisors, equations, weights)
   prove every probe: Probe {
     if isolates(probe, lead, divisors, weights) { not probe.cancels_all(equations) }
   } by {
     isolating_reads_coefficient(probe, form, lead)
-    prove probe.read([]) == whole(0)
   }
 }
 
@@ -329,7 +319,6 @@ internal proof fn remainders_are_unique(
   require is_remainder(a, divisors), is_remainder(b, divisors)
   claim forms.have_same_coefficients(a, b)
 
-  unfold is_groebner_basis(divisors, equations, weights)
   prove every target: Vector {
     every probe: Probe {
       if probe.cancels_all(equations) and isolates(probe, target, divisors, weights) {
@@ -357,8 +346,6 @@ internal proof fn covering_keeps_basis(
   require every form in before { form.is_empty() or not is_standard(form[0].monomial, after) }
   claim is_groebner_basis(after, equations, weights)
 
-  unfold is_groebner_basis(before, equations, weights)
-  unfold is_groebner_basis(after, equations, weights)
   prove every monomial: Vector {
     if is_standard(monomial, after) { is_standard(monomial, before) }
   }

@@ -49,8 +49,6 @@ internal proof fn sorted_forms_are_unique(a: Form, b: Form, weights: Vector) {
 
   sorted_coefficients(a, weights)
   sorted_coefficients(b, weights)
-  prove every part in a { b.has(part) } by { prove coefficient_in(b, part.monomial) != whole(0) }
-  prove every part in b { a.has(part) } by { prove coefficient_in(a, part.monomial) != whole(0) }
   same_members_sorted(a, b, (x, y) => weights.weigh(x.monomial) > weights.weigh(y.monomial))
 }
 
@@ -83,8 +81,6 @@ proof fn twos_differ(m: Int, n: Int) {
 
   twos_are_whole(m)
   twos_are_whole(n)
-  unfold fraction.ratio(1 << m, 1)
-  unfold fraction.ratio(1 << n, 1)
 }
 
 // A form's value when each variable is 2 to the power that `scale` gives it. These points are

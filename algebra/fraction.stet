@@ -120,7 +120,7 @@ proof fn zero_products(a: Fraction) {
   equal_ratios(0, a.bottom * whole(0).bottom, 0, 1)
 }
 
-proof fn one_products(a: Fraction) {
+pub proof fn one_products(a: Fraction) {
   about a.times(whole(1))
   about whole(1).times(a)
   claim a.times(whole(1)) == a and whole(1).times(a) == a

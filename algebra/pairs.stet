@@ -77,6 +77,8 @@ internal fn PairQueue.pop(edit self) -> Pair<V>? {
 
   pair = try @pairs.pop()
   @tried = proof_only(@tried + [pair])
+
+  // The pair links its divisors whichever list it's on.
   proof if has_places<V>() and (old self).is_sound() {
     regrouping_keeps_links(@divisors, old @pairs + old @tried, @divisors, @pairs + @tried)
   }
@@ -119,6 +121,7 @@ internal fn PairQueue.start_padding(edit self, kept: Size, order: TermOrder<V>)
     @divisors.push(Divisor { ..each, standing: :retired })
   }
 
+  // No pair has to link a retired divisor.
   proof retiring_keeps_sound(restarted, self)
 }
 
@@ -222,6 +225,7 @@ fn needed_among<V: Variable>(candidates: [Pair<V>], divisors: [Divisor<V>]) -> L
 
   var needed = List<Pair<V>>()
   for at, pair in candidates {
+    // Each candidate so far is kept, or leaves its job to another.
     invariant every each in needed { candidates.has(each) }
     invariant if has_places<V>() {
       every each in candidates[..at] { is_excused(each, needed, candidates, divisors) }

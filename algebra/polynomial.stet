@@ -52,11 +52,7 @@ pub fn Polynomial.constant(take value: C) -> Polynomial<V, C> {
   claim every point: Point<V> { result.at(point) == value.number() }
 
   term = Term { coefficient: value, monomial: Monomial<V>.one() }
-  prove every point: Point<V> { total([term], point) == term.coefficient.number() } by {
-    terms.total_of_one(term, point)
-    prove term.monomial.at(point) == whole(1)
-  }
-
+  proof terms.totals_of_one(term)
   Polynomial.of([term])
 }
 
@@ -74,7 +70,9 @@ pub fn Polynomial.variable(take variable: V) -> Polynomial<V, C> {
     every point: Point<V> { result.at(point) == value_at(variable, point) }
   }
 
-  Polynomial.of([Term { coefficient: C.one(), monomial: Monomial(variable) }])
+  term = Term { coefficient: C.one(), monomial: Monomial<V>(variable) }
+  proof terms.totals_of_one(term)
+  Polynomial.of([term])
 }
 
 pub fn Polynomial.is_zero(self) -> Bool { @terms.is_empty() }
@@ -210,6 +208,7 @@ pub fn Polynomial.substitute(self, replacements: Map<V, Polynomial<V, C>>) -> Po
   order = default_order<V>()
   var sum = Sum<V, C>.new(), replaced_powers = Map<Power<V>, Polynomial<V, C>>()
   for at, term in @terms {
+    // The saved powers are right, and so is the sum so far.
     invariant are_replaced_powers(replaced_powers, replacements)
     invariant is_substitution(sum.terms(), @terms[..at], replacements)
     invariant sum.has_runs(order.weights())

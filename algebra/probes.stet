@@ -121,7 +121,6 @@ proof fn reading_splits(probe: Probe, form: Form, monomial: Vector) {
       fraction.factors_add(like, last.coefficient, unit)
       fraction.sums_regroup(others, like.times(unit), added)
     } else {
-      prove probe.read(without(form, monomial)) == others.plus(added)
       fraction.sums_swap(others, like.times(unit), added)
     }
   }
@@ -158,9 +157,6 @@ internal proof fn reading_of_multiple(probe: Probe, start: Form, factor: Part, f
     (earlier, unit) = (form[..form.size - 1], shifted.read_monomial(last.monomial))
     reading_of_multiple(probe, start, factor, earlier)
     vectors.products_regroup(probe.shift, factor.monomial, last.monomial)
-    prove probe.read(plus_multiple(start, factor, form))
-      == probe.read(plus_multiple(start, factor, earlier))
-        .plus(factor.coefficient.times(last.coefficient).times(unit))
     fraction.products_regroup(factor.coefficient, last.coefficient, unit)
     fraction.multiples_add(
       probe.read(start),
@@ -310,10 +306,6 @@ internal proof fn dividing_keeps_congruent(
   require differ_below(a, b, divisors, weights, limit)
   require every divisor in divisors { follows_from(divisor, equations) }
   claim are_congruent(a, b, equations)
-
-  prove every probe: Probe {
-    if probe.cancels_all(equations) { probe.cancels_all_below(divisors, weights, limit) }
-  }
 }
 
 internal proof fn congruent_forms_follow(a: Form, b: Form, equations: [Form]) {
@@ -326,7 +318,6 @@ internal proof fn congruent_forms_follow(a: Form, b: Form, equations: [Form]) {
     }
   } by {
     shifting_cancels(probe, equations, factor)
-    prove probe.shifted(factor).read(a) == whole(0)
   }
 }
 
@@ -354,8 +345,6 @@ internal proof fn rewrite_cancels(
       == (probe.shifted(factor).read(after) == whole(0))
   } by {
     shifting_cancels(probe, divisors, factor)
-    prove probe.shifted(factor)
-      .cancels_all_below(divisors, weights, top_weight(before, weights) + 1)
   }
 }
 
@@ -378,6 +367,5 @@ internal proof fn rewrite_cancels_below(
     }
   } by {
     shifting_cancels_below(probe, divisors, weights, limit, factor, top_weight(before, weights) + 1)
-    prove probe.shifted(factor).read(after) == whole(0)
   }
 }

@@ -40,7 +40,11 @@ spec fn Rational.is_ratio_of(self, top: Int, bottom: Int) -> Bool {
 }
 
 pub Rational is Ring, Field {
-  spec fn number(self) -> Fraction { ratio(@top(), @bottom()) }
+  spec fn number(self) -> Fraction {
+    opaque
+    ratio(@top(), @bottom())
+  }
+
   spec fn stands_for_numbers() -> Bool { true }
 
   fn zero() -> Rational { Rational(0) }

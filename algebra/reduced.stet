@@ -55,7 +55,6 @@ proof fn leads_match(a: [Form], weights: Vector, at: Int, other: Form) {
 
   if a.find_where(each => leads_into(each, other[0].monomial)) is some(back) {
     vectors.divisors_weigh_less(weights, a[back][0].monomial, a[at][0].monomial)
-    prove back == at
     vectors.equal_by_places(other[0].monomial, a[at][0].monomial)
   }
 }
@@ -81,7 +80,6 @@ proof fn tails_match(
     if probe.cancels_all(equations) { probe.read(first[1..]) == probe.read(second[1..]) }
   } by {
     probes.no_shift(probe)
-    prove probe.read(first) == whole(0) and probe.read(second) == whole(0)
     probes.readings_add(probe, lead, first[1..])
     probes.readings_add(probe, lead, second[1..])
     fraction.summands_cancel(probe.read(lead), probe.read(first[1..]), probe.read(second[1..]))

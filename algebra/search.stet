@@ -106,8 +106,6 @@ internal proof fn sound_search_is_tidy<V: Variable>(search: Search<V>) {
   claim search.pairs.is_sound() and search.pairs.size() == search.divisors.size
   claim are_implied(search.divisors, search.equations, search.weights)
   claim search.pairs.is_padded or search.from_equations <= search.divisors.size
-
-  unfold search.is_sound()
 }
 
 internal proof fn search_starts<V: Variable>(search: Search<V>) {
@@ -119,9 +117,6 @@ internal proof fn search_starts<V: Variable>(search: Search<V>) {
   require every form in search.waiting { search.equations.has(form) }
   require every form in search.equations { search.waiting.has(form) }
   claim search.is_sound()
-
-  unfold search.is_sound()
-  prove search.will_load()
 }
 
 // A waiting polynomial has been replaced by what's left of it, which is zero, waiting or a divisor.
@@ -170,9 +165,6 @@ proof fn live_divisors_stay<V: Variable>(
   require is_reduction(before, after, next, rest), before.is_known_to_pairs()
   claim every form in before.live() { after.live().has(form) }
   claim rest.is_empty() or after.waiting.has(rest) or after.live().has(rest)
-
-  prove every at in 0..before.divisors.size { after.live()[at] == before.live()[at] }
-  prove if after.divisors.size > before.divisors.size { after.live()[before.divisors.size] == rest }
 }
 
 proof fn reduction_says_no_more<V: Variable>(
@@ -188,7 +180,6 @@ proof fn reduction_says_no_more<V: Variable>(
   prove every probe: Probe {
     if probe.cancels_all(before.equations) { probe.cancels(rest) }
   } by {
-    prove probe.cancels_all(before.live())
     probes.rewrite_cancels(probe, next, rest, before.live(), before.weights)
   }
 }
@@ -216,13 +207,8 @@ proof fn reduction_says_no_less<V: Variable>(
         probe.cancels_all(before.equations)
       }
     } by {
-      prove probe.cancels_all(before.divisors) and probe.cancels(rest)
-      prove probe.cancels_all(before.live())
       probes.rewrite_cancels(probe, next, rest, before.live(), before.weights)
-      prove probe.cancels_all(before.waiting)
     }
-
-    prove after.will_load()
   }
 }
 
@@ -242,8 +228,6 @@ proof fn reduction_keeps_resolved<V: Variable>(
   prove every probe: Probe {
     if after.is_canceled_below(probe, limit) { before.is_canceled_below(probe, limit) }
   } by {
-    prove probe.cancels_all_below(before.live(), before.weights, limit)
-    prove probe.cancels_below(rest, before.weights, limit)
     probes.rewrite_cancels_below(probe, next, rest, before.live(), before.weights, limit)
   }
 }
@@ -258,8 +242,6 @@ internal proof fn reduction_keeps_sound<V: Variable>(
   require is_rewrite(next, rest, before.live(), before.weights)
   claim after.is_sound()
 
-  unfold before.is_sound()
-  unfold after.is_sound()
   reduction_says_no_more(before, after, next, rest)
   reduction_says_no_less(before, after, next, rest)
   prove after.is_known_to_pairs()
@@ -282,16 +264,6 @@ internal proof fn padding_keeps_sound<V: Variable>(before: Search<V>, pairs: Pai
 
   spec after = Search { ..before, pairs }
   claim after.is_sound()
-
-  unfold before.is_sound()
-  unfold after.is_sound()
-  prove every probe: Probe {
-    if probe.cancels_all(after.live()) { probe.cancels_all(before.equations) }
-  } by {
-    prove every at in 0..before.from_equations { probe.cancels(before.divisors[at]) } by {
-      prove after.live()[at] == before.divisors[at]
-    }
-  }
 }
 
 proof fn s_polynomial_follows(form: Form, a: Form, b: Form, lead: Vector, equations: [Form]) {
@@ -305,7 +277,6 @@ proof fn s_polynomial_follows(form: Form, a: Form, b: Form, lead: Vector, equati
   } by {
     shifted = probe.shifted(factor)
     probes.shifting_cancels(probe, equations, factor)
-    prove read_at(shifted, a, lead) == whole(0) and read_at(shifted, b, lead) == whole(0)
     fraction.opposites_cancel(whole(0))
   }
 }
@@ -411,7 +382,6 @@ proof fn pair_agrees<V: Variable>(
     vectors.products_commute(a[0].monomial, b[0].monomial)
     vectors.factor_cancels(a[0].monomial, b[0].monomial)
     vectors.factor_cancels(b[0].monomial, a[0].monomial)
-    prove search.live()[i] == a and search.live()[j] == b
     criterion.coprime_leads_agree(shifted, a, b, weights)
   } else {
     prove search.is_canceled_below(shifted, weights.weigh(lead))
@@ -423,7 +393,6 @@ proof fn live_divisors_agree<V: Variable>(search: Search<V>, probe: Probe, lead:
   require probe.cancels_all_below(search.live(), search.weights, search.weights.weigh(lead))
   claim agree_at(probe, search.live(), lead)
 
-  unfold search.is_sound()
   pairs.sound_queues_are_tidy(search.pairs)
   (queue, size) = (search.pairs, search.divisors.size)
   labels = Labels { values: search.divisors.map(divisor => read_at(probe, divisor, lead)) }
@@ -449,11 +418,6 @@ proof fn live_divisors_agree<V: Variable>(search: Search<V>, probe: Probe, lead:
   }
 
   pairs.tried_pairs_are_enough(queue, labels, lead)
-  prove every at in 0..size {
-    if leads_into(search.live()[at], lead) {
-      queue.applies_to(at, lead) and read_at(probe, search.live()[at], lead) == labels.of(at)
-    }
-  }
 }
 
 internal proof fn search_ends_in_basis<V: Variable>(search: Search<V>) {

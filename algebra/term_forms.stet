@@ -84,7 +84,6 @@ proof fn product_at_scale<V: Variable>(powers: [Power<V>], point: Point<V>, scal
         == two_to(weight * last.exponent) by {
       fraction.exponents_multiply(whole(2), weight, last.exponent)
       unfold two_to(weight)
-      unfold two_to(weight * last.exponent)
     }
 
     forms.twos_multiply(scale.weigh(exponents_of(earlier)), weight * last.exponent)
@@ -114,7 +113,6 @@ internal proof fn total_at_scale<V: Variable, C: Ring>(
   if terms.last() is some(last) {
     total_at_scale(terms[..terms.size - 1], point, scale)
     term_at_scale(last, point, scale)
-    prove form_of(terms)[..terms.size - 1] == form_of(terms[..terms.size - 1])
   }
 }
 
@@ -152,7 +150,6 @@ internal proof fn same_form_same_terms<V: Variable, C: Ring>(a: [Term<V, C>], b:
   prove every at in 0..a.size {
     a[at].monomial == b[at].monomial and a[at].coefficient.number() == b[at].coefficient.number()
   } by {
-    prove form_of(a)[at] == form_of(b)[at]
     monomial.equal_by_exponents(a[at].monomial, b[at].monomial)
   }
 }
@@ -431,10 +428,6 @@ internal proof fn combinations_are_congruent<V: Variable, C: Field>(
   prove every probe: Probe {
     if probe.cancels_all(forms_of(equations)) { probe.read(form_of(a)) == probe.read(form_of(b)) }
   } by {
-    prove every at in 0..equations.size { probe.cancels(form_of(equations[at])) } by {
-      prove probe.cancels(forms_of(equations)[at])
-    }
-
     combination_reads_zero(probe, form_of(b), factors, equations)
     probes.values_decide_reading(probe, form_of(a), expected)
   }

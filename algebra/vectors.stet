@@ -89,7 +89,6 @@ internal proof fn equal_by_places(a: Vector, b: Vector) {
   if every place: Place { a.get(place) == b.get(place) } {
     prove a.item(a.items.size - 1) == b.item(a.items.size - 1)
     prove a.item(b.items.size - 1) == b.item(b.items.size - 1)
-    prove a.items.size == b.items.size
     prove every index in 0..a.items.size { a.items[index] == b.items[index] } by {
       prove a.item(index) == b.item(index)
     }

@@ -50,6 +50,8 @@ proof fn step_is_congruent<V: Variable, C: Field>(
   if step is some(taken) {
     divisor = divisors[taken.divisor]
     limit = taken.factor.weight(weights) + terms.top_of(divisor, weights) + 1
+
+    // The divisor is a combination of the equations, so its multiple is too.
     completion.sound_completions_have_bases(basis.completion)
     prove forms_of(divisors)[taken.divisor] == form_of(divisor)
     term_forms.multiple_differs_below(
@@ -280,7 +282,6 @@ proof fn copies_match<V: Variable, C: Field>(
   claim are_same_terms(a[at].terms, b[at].terms)
 
   (first, second, weights) = (a[at].terms, b[at].terms, term_order.default_weights<V>())
-  prove forms_of(a_runs)[at] == forms_of(b_runs)[at]
   term_forms.agreeing_forms(a_runs[at], first)
   term_forms.agreeing_forms(b_runs[at], second)
   forms.values_decide_coefficients(form_of(first), form_of(second))

@@ -184,10 +184,6 @@ proof fn waiting_again_keeps_searching<V: Variable, C: Field>(
   claim after.is_searching(after.waiting)
 
   (was, now) = (before.search(before.waiting + [next]), after.search(after.waiting))
-  prove was.waiting == waiting_forms(before.waiting) + [form_of(next.run)]
-  prove now.waiting
-    == waiting_forms(before.waiting)
-      + if after.waiting.size > others { [form_of(rest)] } else { [] }
   search.reduction_keeps_sound(was, now, form_of(next.run), form_of(rest))
 }
 
@@ -218,8 +214,6 @@ proof fn new_divisor_keeps_searching<V: Variable, C: Field>(
   (was, now) = (before.search(before.waiting + [next]), after.search(after.waiting))
   search.sound_search_is_tidy(was)
   prove was.waiting == now.waiting + [form_of(next.run)]
-  prove now.divisors == was.divisors + [divisor]
-  prove is_rewrite(form_of(next.run), divisor, was.live(), was.weights)
   search.reduction_keeps_sound(was, now, form_of(next.run), divisor)
 }
 
@@ -291,9 +285,6 @@ proof fn search_is_over<V: Variable, C: Field>(completion: Completion<V, C>) {
     search.sound_search_is_tidy(completion.search(completion.waiting))
     search.search_ends_in_basis(completion.search(completion.waiting))
   }
-
-  unfold completion.is_groebner_basis()
-  prove every at in 0..completion.divisors.size { forms_of(completion.divisors)[at].size > 0 }
 }
 
 // The kept divisors are some of the others, and apply wherever those do.
@@ -312,12 +303,6 @@ internal proof fn irreducible_is_standard<V: Variable, C: Field>(
 ) {
   require has_places<V>()
   claim is_irreducible(monomial, divisors) == is_standard(monomial.exponents(), forms_of(divisors))
-
-  prove every at in 0..divisors.size {
-    leads_into(forms_of(divisors)[at], monomial.exponents())
-      == (divisors[at].size > 0
-        and divisors[at][0].monomial.exponents().divides(monomial.exponents()))
-  }
 }
 
 internal proof fn irreducible_is_remainder<V: Variable, C: Field>(
@@ -395,8 +380,6 @@ proof fn new_tail_keeps_basis<V: Variable, C: Field>(
 
   claim after.has_basis()
 
-  unfold before.is_groebner_basis()
-  unfold after.is_groebner_basis()
   (was, now, equations) =
     (forms_of(before.divisors), forms_of(after.divisors), forms_of(before.equations))
   lead = was[at][..1]
@@ -452,7 +435,6 @@ internal proof fn sound_completions_have_bases<V: Variable, C: Field>(
     term_forms.runs_are_sorted(completion.divisors[at], completion.order.weights())
   }
 
-  unfold completion.is_groebner_basis()
   if completion.is_done() { search_is_over(completion) }
   if not completion.has_basis() {
     search.sound_search_is_tidy(completion.search(completion.waiting))

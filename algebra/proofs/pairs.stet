@@ -526,9 +526,6 @@ internal proof fn sound_queues_are_tidy<V: Variable>(queue: PairQueue<V>) {
       and queue.is_live(pair.second)
       and pair.lcm.monomial.exponents() == queue.lead(pair.first).lcm(queue.lead(pair.second))
   }
-
-  unfold queue.is_sound()
-  prove every pair in queue.tried { is_pair_of(pair, queue.divisors) }
 }
 
 internal proof fn tried_pairs_are_enough<V: Variable>(
@@ -563,13 +560,8 @@ internal proof fn tried_pairs_are_enough<V: Variable>(
 
   // With this much padding, only the monomials matter.
   reach = Reach { monomial, padding: 1 << 127 }
-  unfold queue.is_sound()
   unfold are_linked(queue.divisors, queue.pairs + queue.tried)
   prove every at in 0..queue.size() {
     applies(queue.divisors, at, reach) == queue.applies_to(at, monomial)
   }
-
-  prove keeps_pairs(labels, queue.pairs + queue.tried, reach)
-  prove keeps_coprimes(labels, queue.divisors, reach)
-  prove is_uniform(labels, queue.divisors, reach)
 }

@@ -58,11 +58,7 @@ proof fn same_powers<V: Variable>(a: [Power<V>], b: [Power<V>]) {
   decreases a.size
   claim identical(a, b)
 
-  prove every power in a { exponents_of(b).get(power.place()) > 0 }
-  prove every power in b { exponents_of(a).get(power.place()) > 0 }
-
   if a.last() is some(left) and b.last() is some(right) {
-    prove left.place() == right.place() and left.exponent == right.exponent
     (a_rest, b_rest) = (a[..a.size - 1], b[..b.size - 1])
     vectors.equal_by_places(exponents_of(a_rest), exponents_of(b_rest))
     same_powers(a_rest, b_rest)

@@ -42,7 +42,6 @@ proof fn tiers_grow(low: Int, high: Int) {
   decreases high
   claim tier(low) << 64 <= tier(high)
 
-  unfold tier(high)
   if low < high - 1 { tiers_grow(low, high - 1) }
 }
 
@@ -83,7 +82,6 @@ proof fn units_are_small(kind: Kind, row_size: Int, rank: Int, place: Place) {
   claim unit_for(kind, row_size, rank, place) << 64 <= tier(top_level(row_size))
 
   position = rank * row_size + place.index
-  prove 0 <= position < row_size << 57
   tiers_grow(position, top_level(row_size))
   tiers_grow(top_level(row_size) - 1 - position, top_level(row_size))
 }
@@ -98,7 +96,6 @@ proof fn units_are_apart(kind: Kind, row_size: Int, first: (Int, Place), second:
   claim if kind is :graded_reverse_lex { a << 64 <= b } else { b << 64 <= a }
 
   (low, high) = (first.0 * row_size + first.1.index, second.0 * row_size + second.1.index)
-  prove 0 <= low < high and high < row_size << 57
   tiers_grow(low, high)
   tiers_grow(top_level(row_size) - 1 - high, top_level(row_size) - 1 - low)
 }
@@ -122,10 +119,7 @@ proof fn weight_of_variable<V: Variable>(order: TermOrder<V>, variable: V) {
   claim order.weights().get(place_of(variable))
     == weight_from(order.kind, V.row_size(), 1, order.unit(variable))
 
-  prove rank_at(order.ranks.entry_list(), place_of(variable)) == order.rank_of(variable)
-
   units_are_small(order.kind, V.row_size(), order.rank_of(variable), place_of(variable))
-  unfold weight_for(order.kind, V.row_size(), order.rank_of(variable), place_of(variable))
 }
 
 proof fn weight_of_powers<V: Variable>(order: TermOrder<V>, powers: [Power<V>]) {
@@ -140,7 +134,6 @@ proof fn weight_of_powers<V: Variable>(order: TermOrder<V>, powers: [Power<V>]) 
     earlier = powers[..powers.size - 1]
     weight_of_powers(order, earlier)
     weight_of_variable(order, last.variable)
-    prove degree_of(powers) == degree_of(earlier) + last.exponent
     vectors.weight_of_single(order.weights(), last.place(), last.exponent)
     vectors.weights_add(
       order.weights(),
@@ -215,10 +208,6 @@ proof fn lead_changes(
   prove if next << 64 <= unit {
     (left * next) << 64 <= left * unit and (right * next) << 64 <= right * unit
   }
-
-  prove if unit << 64 <= next { (seen * unit) << 64 <= seen * next }
-  prove if left > right { left * next - right * next >= next }
-  prove if left < right { right * next - left * next >= next }
 }
 
 spec fn TermOrder.is_decided_by(
@@ -276,9 +265,6 @@ proof fn column_decides<V: Variable>(
     order.is_decided_by(after.0, after.1, decider.0, decider.1, decider.2)
   }
 
-  unfold order.is_decided_by(before.0, before.1, decider.0, decider.1, decider.2)
-  unfold order.is_decided_by(after.0, after.1, decider.0, decider.1, decider.2)
-  unfold order.is_decided_by(after.0, after.1, rank, place, column.0 - column.1)
   if not has_places<V>() { return }
   growth_adds_units(order, before.0, after.0, variable, column.0)
   growth_adds_units(order, before.1, after.1, variable, column.1)
@@ -317,14 +303,10 @@ proof fn decider_wins<V: Variable>(
   claim if has_places<V>() { (verdict > 0) == (gap > 0) and (verdict < 0) == (gap < 0) }
 
   if not has_places<V>() { return }
-  unfold order.is_decided_by(a.powers, b.powers, rank, place, difference)
   monomial.degree_is_sum(a.powers)
   monomial.degree_is_sum(b.powers)
   weight_of_powers(order, a.powers)
   weight_of_powers(order, b.powers)
-  prove ((1 << 64) - (degree_of(a.powers) + degree_of(b.powers)))
-      * unit_for(order.kind, V.row_size(), rank, place)
-    > 0
 }
 
 internal proof fn weights_differ<V: Variable>(order: TermOrder<V>, a: Monomial<V>, b: Monomial<V>) {

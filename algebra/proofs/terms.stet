@@ -18,6 +18,18 @@ internal proof fn total_of_one<V: Variable, C: Ring>(term: Term<V, C>, point: Po
   claim total([term], point) == term.at(point)
 }
 
+internal proof fn totals_of_one<V: Variable, C: Ring>(term: Term<V, C>) {
+  claim every point: Point<V> {
+    (coefficient, monomial) = (term.coefficient.number(), term.monomial.at(point))
+    (monomial != whole(1) or total([term], point) == coefficient)
+      and (coefficient != whole(1) or total([term], point) == monomial)
+  } by {
+    total_of_one(term, point)
+    fraction.one_products(term.coefficient.number())
+    fraction.one_products(term.monomial.at(point))
+  }
+}
+
 internal proof fn total_of_join<V: Variable, C: Ring>(
   a: [Term<V, C>],
   b: [Term<V, C>],

@@ -37,8 +37,6 @@ proof fn texts_keep_order(a: [u8], b: [u8], room: Int) {
   claim (a < b) == (texts_before(a, room) < texts_before(b, room))
   claim (a == b) == (texts_before(a, room) == texts_before(b, room))
 
-  unfold texts_before(a, room)
-  unfold texts_before(b, room)
   if a.size > 0 and b.size > 0 { texts_keep_order(a[1..], b[1..], room - 1) }
 }
 

@@ -136,7 +136,6 @@ fn Completion.reduce_waiting(edit self, next: Waiting<V, C>, edit steps_left: In
     @divisors,
     @order,
     edit steps_left,
-    proof_only(before.live()),
     monomial => @pairs.divisor_for(monomial, next.sugar),
   )
   spec rest = run
@@ -187,7 +186,6 @@ fn Completion.reduce_next_tail(edit self, edit steps_left: Int) fails DegreeOver
     @divisors,
     @order,
     edit steps_left,
-    proof_only(forms_of(@divisors)),
     monomial => first_dividing(@divisors, monomial),
   )
   prove divisor == divisor[..1] + divisor[1..]
@@ -201,25 +199,17 @@ fn Completion.reduce_next_tail(edit self, edit steps_left: Int) fails DegreeOver
 
 data Reduced<V: Variable, C: Field> { run: Run<V, C>, is_finished: Bool }
 
-// Finding that nothing more cancels counts as a step too, so that no work is free. `usable` has the
-// divisors that `choose` may pick.
+// Finding that nothing more cancels counts as a step too, so that no work is free.
 fn reduce<V: Variable, C: Field>(
   take run: Run<V, C>,
   divisors: [Run<V, C>],
   order: TermOrder<V>,
   edit steps_left: Int,
-  usable: ProofOnly<List<Form>>,
   choose: pure fn(Monomial<V>) -> Size?,
 ) -> Reduced<V, C> fails DegreeOverflow {
   spec weights = order.weights()
   spec limit = top_of(old run, weights) + 1
   proved require steps_left > 0, is_run(run, weights), are_runs(divisors, weights)
-  proved require every monomial: Monomial<V> {
-    if is_modeled<V, C>() and choose(monomial) returns some(at) {
-      at >= divisors.size or usable.has(form_of(divisors[at]))
-    }
-  }
-
   claim has_paid(old steps_left, steps_left)
   claim if succeeds { agree_given(divisors, result.run, old run) }
   claim if succeeds {
@@ -227,7 +217,7 @@ fn reduce<V: Variable, C: Field>(
   }
 
   claim if succeeds and is_modeled<V, C>() {
-    differ_below(form_of(old run), form_of(result.run), usable, weights, limit)
+    differ_by_chosen(old run, result.run, divisors, weights, limit, choose)
   }
 
   claim if succeeds and result.is_finished {
@@ -246,7 +236,7 @@ fn reduce<V: Variable, C: Field>(
     invariant every term in reduction.settled_terms() { choose(term.monomial) is none }
     invariant if is_finished { reduction.is_finished() }
     invariant if is_modeled<V, C>() {
-      differ_below(form_of(old run), form_of(reduction.terms()), usable, weights, limit)
+      differ_by_chosen(old run, reduction.terms(), divisors, weights, limit, choose)
     }
 
     steps_left -= 1
@@ -261,7 +251,7 @@ fn reduce<V: Variable, C: Field>(
           reduction.terms(),
           taken.factor,
           divisor,
-          usable,
+          [form_of(divisor)],
           weights,
           limit,
         )

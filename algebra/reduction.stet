@@ -104,6 +104,10 @@ internal fn Reduction.step(
       // The divisor's leading term cancels the one that was popped, so only its tail is subtracted.
       opposite = step.factor.neg()
       @rest.add_multiple(divisors[step.divisor][1..], opposite, order)
+      prove @is_sorted(weights) and @top(weights) <= (old self).top(weights) by {
+        prove not is_modeled<V, C>() or @rest.top(weights) < term.weight(weights)
+      }
+
       proof step_cancels(
         @settled,
         term,

@@ -42,6 +42,26 @@ proof fn multiples_subtract<V: Variable, C: Field>(
   }
 }
 
+// The two differ by multiples that weigh less than the limit, of divisors that `choose` may pick.
+spec fn differ_by_chosen<V: Variable, C: Field>(
+  a: [Term<V, C>],
+  b: [Term<V, C>],
+  divisors: [Run<V, C>],
+  weights: Vector,
+  limit: Int,
+  choose: pure fn(Monomial<V>) -> Size?,
+) -> Bool {
+  every probe: Probe {
+    cancels_chosen = every monomial: Monomial<V> {
+      if choose(monomial) returns some(at) {
+        at >= divisors.size or probe.cancels_below(form_of(divisors[at]), weights, limit)
+      }
+    }
+
+    if cancels_chosen { probe.read(form_of(a)) == probe.read(form_of(b)) }
+  }
+}
+
 spec fn waiting_forms<V: Variable, C: Field>(waiting: [Waiting<V, C>]) -> [Form] {
   opaque
 

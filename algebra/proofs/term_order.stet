@@ -154,8 +154,20 @@ proof fn degree_weighs_most<V: Variable>(order: TermOrder<V>, a: Monomial<V>, b:
   monomial.degree_is_sum(b.powers)
   weight_of_powers(order, a.powers)
   weight_of_powers(order, b.powers)
-  top = tier(top_level(V.row_size()))
-  prove order.units(a.powers) < top and order.units(b.powers) < top
+  degrees_decide(
+    a.degree,
+    b.degree,
+    order.units(a.powers),
+    order.units(b.powers),
+    tier(top_level(V.row_size())),
+  )
+}
+
+proof fn degrees_decide(a: Int, b: Int, a_units: Int, b_units: Int, top: Int) {
+  require 0 <= a < 1 << 63, 0 <= b < 1 << 63, top > 0
+  require 0 <= a_units, a_units << 64 <= a * top, 0 <= b_units, b_units << 64 <= b * top
+  claim a_units < top and b_units < top
+  claim (a <= b or a * top >= b * top + top) and (b <= a or b * top >= a * top + top)
 }
 
 spec fn comes_first<V: Variable>(place: Place, powers: [Power<V>], at: Int) -> Bool {

@@ -107,30 +107,53 @@ fn main() {
 
 ## What's proved
 These are proved for Text variables and `Rational` coefficients, in every term order, of each call
-that returns an answer. A value means the exact value when the variables are any fractions.
+that returns an answer. A value means the exact value when the variables are any fractions. "The same
+terms" means the same monomials in the same order, with coefficients that are equal as numbers.
+
+**Formulas**
+- `variable`, `constant`, `from_int`, `zero`, `of`, `sum`, `add`, `sub`, `neg`, `mul`, `pow` and
+  `substitute` give the right values, and `derivative` gives the value that the product rule does.
+  `evaluate` returns a formula's value, which is proved for a function that looks values up in a Map.
+- A polynomial's terms are always in order, and none is zero or like another. Polynomials that have
+  the same value everywhere have the same terms, however they were built.
 - The quotients times their divisors, plus the remainder, have the dividend's value everywhere, and so
-  are the same polynomial.
-- `add`, `sub`, `neg` and `mul` give the right values.
-- Whatever the budget, `reduce` and `reduce_partly` keep a formula's value at each solution of the
-  equations, and formulas that are called the `same` are equal there. Solutions that aren't fractions,
-  such as those of x^2 = 2, are outside the proof.
-- A basis that says it's incomplete never answers `different`, and its `reduce` fails. That it only
-  says it's complete when it really is, is tested.
+  its terms. No divisor's leading term divides any term of the remainder.
+
+**Bases,** however the budget is split
+- A basis that says it's complete is a Gröbner basis for all of its equations: the leading term of
+  each combination of them is divisible by a divisor's. It's the reduced one, and two complete bases
+  for the same equations and order have divisors with the same terms.
+- Formulas that differ by a combination of the equations are never called `different`, and `reduce`
+  gives them the same terms. A complete basis never answers `unknown`.
+- A basis that says it's incomplete never answers `different`, and its `reduce` fails.
+- `reduce` and `reduce_partly` keep a formula's value at each solution of the equations, and the
+  basis's `add`, `sub`, `mul` and `pow` have the right values there. None of them leaves a term that a
+  divisor applies to.
+- Formulas that are called the `same` are equal at each solution. Solutions that aren't fractions,
+  such as those of x^2 = 2, are outside this claim and the one above.
+- `Basis(…)` and `continued` take no more steps of division than their budget, and only return an
+  incomplete basis once they've taken that many.
+
+proved.stet states the rules that span several calls. The proof about bases has a file for each part,
+in algebra/: vectors.stet and forms.stet have the mathematics of monomials and polynomials,
+probes.stet that of combinations, criterion.stet Buchberger's criterion, proofs/pairs.stet the pairs
+that are left out, search.stet the steps of completion, and reduced.stet why there's only one answer.
 
 ## What's only tested
-Tests try these on generated input, mostly against a plain model, with fractions and with numbers
-modulo n as the coefficients.
-- With a completed basis, polynomials that differ by a combination of the equations reduce
-  identically. The basis is the reduced Gröbner basis however the budget was split, and no budget gives
-  a wrong verdict.
-- A remainder has nothing left to divide, equal polynomials are `==`, and each term order matches its
-  definition.
-- Building polynomials, powers, derivatives, substitution, evaluation and printing.
+Tests try these on generated input, mostly against a plain model.
+- The rules above for other types of variable, and for numbers modulo n as the coefficients.
+- That a `Rational` is always in lowest terms, which is what makes polynomials with the same terms
+  `==`. It rests on the `big` package's gcd, which isn't proved.
+- That formulas which are called the `same` differ by a combination of the equations.
+- That each term order matches its definition, such as that `lex` is lex. The proof only shows that
+  each is a valid term order.
+- That completion and division come to an end, and don't panic.
+- `coefficient` and printing.
 
-Examples test that completion keeps to its budget, and that a call fails when a degree overflows.
-test/large.stet runs problems with known answers, such as the cyclic 6-roots, 1,000 equations and
-100,000 variables, in a few seconds altogether. test/lex.stet gives each of 300 drawn systems of three
-cubics 10 seconds in lex order.
+Examples test `degree` and `variables`, that `divide` uses the first divisor that applies, and that a
+call fails with `DegreeOverflow` just when it should. test/large.stet runs problems with known answers,
+such as the cyclic 6-roots, 1,000 equations and 100,000 variables, in a few seconds altogether.
+test/lex.stet gives each of 300 drawn systems of three cubics 10 seconds in lex order.
 
 Three things are checked at run time, and panic if they fail: that two of your variables don't tie in
 `comes_before`, that your `div` only refuses zero, and that a factor which `Rational` cancels divides

@@ -57,6 +57,17 @@ pub Modulo<n> is Ring, Field {
   fn is_swollen(self) -> Bool { @value > 98 }
 }
 
+// A coefficient type that's exact as far as an Int goes, and panics past that.
+pub data Word { value: Int }
+
+pub Word is Ring {
+  fn zero() -> Word { Word { value: 0 } }
+  fn one() -> Word { Word { value: 1 } }
+  fn add(self, other: Word) -> Word { Word { value: @value + other.value } }
+  fn neg(self) -> Word { Word { value: -@value } }
+  fn mul(self, other: Word) -> Word { Word { value: @value * other.value } }
+}
+
 pub type SmallCoefficient = Int where -4 <= it <= 4
 
 // A polynomial's terms, which may be alike or be zero.

@@ -1,7 +1,7 @@
 import big { Integer }
 import ./model { table_of }
 import ./rational { Rational }
-import ./samples { Axis, Modulo, Recipe, monomial_of, polynomial_of, read }
+import ./samples { Axis, Modulo, Recipe, Word, monomial_of, polynomial_of, read }
 
 fn check_arithmetic<C: Ring>(first: Recipe, second: Recipe) {
   (a, b) = (polynomial_of<C>(first), polynomial_of<C>(second))
@@ -126,6 +126,27 @@ test "substituting and then evaluating is evaluating at the replacements' values
   result = polynomial.substitute(replacements)
   _ = table_of(result)
   expect result.evaluate(axis => values[Int(axis)]) == polynomial.evaluate(axis => moved[Int(axis)])
+}
+
+fn word(value: Int) -> Polynomial<Axis, Word> { Polynomial.constant(Word { value }) }
+
+// These calls double or square their way to a coefficient, and mustn't go past it.
+test "a coefficient that fits is reached without overflow" (n: Int, base: i16, exponent: u8) {
+  x = Polynomial<Axis, Word>.variable(:x)
+  expect Polynomial<Axis, Word>.from_int(n) == word(n)
+  if n > 0 {
+    expect x.pow(n).derivative(:x).terms[0].coefficient.value == n
+  }
+
+  // This takes the highest power that fits.
+  var highest = 0, expected = 1
+  while highest < exponent and expected.checked_mul(base) is some(next) {
+    (highest, expected) = (highest + 1, next)
+  }
+
+  expect x.pow(highest).evaluate(_ => Word { value: base }).value == expected
+  expect word(base).pow(highest) == word(expected)
+  expect x.pow(highest).substitute(Map.of_pairs([(Axis.x, word(base))])) == word(expected)
 }
 
 data Gaussian { real: Int, imaginary: Int }

@@ -77,34 +77,19 @@ Integer is Ring {
   spec fn stands_for_numbers() -> Bool { true }
 }
 
-// Returns the sum of n ones, which is how any ring sees a whole number.
+// Returns the sum of n ones, which is how any ring sees a whole number. Each sum on the way is
+// between 0 and n, so a ring that can hold n doesn't overflow.
 internal fn from_int<C: Ring>(n: Int) -> C {
+  decreases if n < 0 { -n } else { n }
   claim if C.stands_for_numbers() { result.number() == whole(n) }
 
-  var total = C.zero(), place = C.one(), rest = n
-  spec var counted = 0, unit = 1
-  while rest != 0 {
-    invariant if n < 0 {
-      rest <= 0 and counted - rest * unit == -n
-    } else {
-      rest >= 0 and counted + rest * unit == n
-    }
-
-    invariant if C.stands_for_numbers() {
-      total.number() == whole(counted) and place.number() == whole(unit)
-    }
-
-    proof sum_of_ratios(counted, 1, unit, 1)
-    proof sum_of_ratios(unit, 1, unit, 1)
-    spec counted += if rest % 2 != 0 { unit } else { 0 }
-    spec unit *= 2
-    if rest % 2 != 0 { total = total.add(place) }
-    place = place.add(place)
-    rest /= 2
-  }
-
-  proof negated_ratio(counted, 1)
-  if n < 0 { total.neg() } else { total }
+  if n == 0 { return C.zero() }
+  half = from_int<C>(n / 2)
+  even_part = half.add(half)
+  proof sum_of_ratios(n / 2, 1, n / 2, 1)
+  proof sum_of_ratios(n / 2 * 2, 1, n % 2, 1)
+  if n % 2 == 0 { return even_part }
+  even_part.add(if n < 0 { C.one().neg() } else { C.one() })
 }
 
 // Raises a number to a power, by repeated squaring.

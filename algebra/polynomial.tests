@@ -98,6 +98,14 @@ expect substituted("x^2*z - y", [("x", "x + 1"), ("w", "5")]) == "x^2*z + 2*x*z 
 expect substituted("x*y + 3", [("x", "0")]) == "3"
 expect substituted("x^9223372036854775807", [("x", "y^2")]) fails DegreeOverflow {}
 
+test "a long polynomial is shifted promptly" {
+  // Modulo a prime p, the sum of x^0 to x^(p - 1) is (x - 1)^(p - 1).
+  x = Polynomial<Axis, Modulo<2003>>.variable(:x)
+  all_powers = Polynomial.sum(List.filled_by(2003, exponent => x.pow(exponent)))
+  shift = Map.of_pairs([(Axis.x, x.add(Polynomial.from_int(1)))])
+  expect all_powers.substitute(shift) == x.pow(2002)
+}
+
 expect read("x^2*y - 1/2").evaluate(name => Rational(if name == "x" { 3 } else { 2 }))
   == Rational(35, 2)
 

@@ -206,14 +206,13 @@ pub fn Polynomial.substitute(self, replacements: Map<V, Polynomial<V, C>>) -> Po
   }
 
   order = default_order<V>()
-  var sum = Sum<V, C>.new(), replaced_powers = Map<Power<V>, Polynomial<V, C>>()
+  replaced_powers = replace_powers(@terms.flat_map(term => term.monomial.powers), replacements)
+  var sum = Sum<V, C>.new()
   for at, term in @terms {
-    // The saved powers are right, and so is the sum so far.
-    invariant are_replaced_powers(replaced_powers, replacements)
     invariant is_substitution(sum.terms(), @terms[..at], replacements)
     invariant sum.has_runs(order.weights())
 
-    (kept, replaced) = substitute_in(term.monomial, replacements, edit replaced_powers)
+    (kept, replaced) = substitute_in(term.monomial, replacements, replaced_powers)
     spec before = sum.terms()
     factor = Term { coefficient: term.coefficient, monomial: kept }
     sum.add_multiple(replaced.terms, factor, order)
@@ -223,27 +222,63 @@ pub fn Polynomial.substitute(self, replacements: Map<V, Polynomial<V, C>>) -> Po
   Polynomial { terms: sum.into_run(order) }
 }
 
+// Finds what replaces each of these powers, if its variable is replaced.
+fn replace_powers<V: Variable, C: Ring>(
+  powers: [Power<V>],
+  replacements: Map<V, Polynomial<V, C>>,
+) -> Map<Power<V>, Polynomial<V, C>> fails DegreeOverflow {
+  claim if succeeds { are_replaced_powers(result, replacements) }
+
+  var replaced_powers = Map<Power<V>, Polynomial<V, C>>(), highest = Map<V, Power<V>>()
+  for power in Set.of(powers).keys().sorted_by(each => each.exponent) {
+    invariant are_replaced_powers(replaced_powers, replacements)
+    invariant every variable, each in highest { each.variable == variable }
+
+    replacement = replacements.get(power.variable) else continue
+
+    // Starting afresh multiplies two long polynomials, so this builds on a lower power if one is
+    // near. A long gap may cost more than the whole: modulo 2, (x + 1)^64 has two terms, and
+    // (x + 1)^63 has 64.
+    replaced = if highest.get(power.variable) is some(lower)
+        and power.exponent - lower.exponent < replaced_powers[lower].terms.size {
+      gap: Exponent = power.exponent - lower.exponent
+      prove every point: Point<V> {
+        value = replacement.at(point)
+        value.to_the(power.exponent) == value.to_the(lower.exponent).times(value.to_the(gap))
+      } by {
+        fraction.exponents_add(replacement.at(point), lower.exponent, gap)
+      }
+
+      replaced_powers[lower].mul(replacement.pow(gap))
+    } else {
+      replacement.pow(power.exponent)
+    }
+
+    replaced_powers[power] = replaced
+    highest[power.variable] = power
+  }
+
+  replaced_powers
+}
+
 // Returns the part of a monomial that stays, and the product of what replaces the rest.
 fn substitute_in<V: Variable, C: Ring>(
   monomial: Monomial<V>,
   replacements: Map<V, Polynomial<V, C>>,
-  edit replaced_powers: Map<Power<V>, Polynomial<V, C>>,
+  replaced_powers: Map<Power<V>, Polynomial<V, C>>,
 ) -> (Monomial<V>, Polynomial<V, C>) fails DegreeOverflow {
   proved require are_replaced_powers(replaced_powers, replacements)
-  claim if succeeds { are_replaced_powers(replaced_powers, replacements) }
   claim if succeeds {
     is_split_of(result.0, result.1, monomial.powers, replacements)
   }
 
   var kept = Monomial<V>.one(), replaced = Polynomial<V, C>.constant(C.one())
   for at, power in monomial.powers {
-    invariant are_replaced_powers(replaced_powers, replacements)
     invariant is_split_of(kept, replaced, monomial.powers[..at], replacements)
 
     spec before = (kept, replaced)
-    if replacements.get(power.variable) is some(replacement) {
-      replaced =
-        replaced.mul(replaced_powers.get_or_insert_by(power, () => replacement.pow(power.exponent)))
+    if replacements.has(power.variable) {
+      replaced = replaced.mul(replaced_powers[power])
     } else {
       kept = kept.mul(Monomial(power.variable, power.exponent))
     }

@@ -106,6 +106,13 @@ test "a long polynomial is shifted promptly" {
   expect all_powers.substitute(shift) == x.pow(2002)
 }
 
+test "a high power that stays short isn't reached by way of a long one" {
+  // Modulo 2, (x + 1)^n is x^n + 1 if n is a power of 2.
+  x = Polynomial<Axis, Modulo<2>>.variable(:x)
+  sparse = x.pow(1 << 40).add(x.pow(each(1, 1 << 20)))
+  expect sparse.substitute(Map.of_pairs([(Axis.x, x.add(Polynomial.from_int(1)))])) == sparse
+}
+
 expect read("x^2*y - 1/2").evaluate(name => Rational(if name == "x" { 3 } else { 2 }))
   == Rational(35, 2)
 

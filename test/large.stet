@@ -1,11 +1,14 @@
 // Runs the package on large problems whose answers are known, and prints how long each took.
 import polynomials { Basis, Polynomial, Rational, TermOrder }
+import random
 
 type Formula = Polynomial<Text, Rational>
 
 const plenty = 100_000_000
 
-fn x(index: Int) -> Formula { Formula.variable("x{index.zero_pad(6)}") }
+fn name(index: Int) -> Text { "x{index.zero_pad(6)}" }
+
+fn x(index: Int) -> Formula { Formula.variable(name(index)) }
 
 // Björck's cyclic n-roots.
 fn cyclic(n: Size) -> List<Formula> {
@@ -57,6 +60,59 @@ fn handles_many_equations() -> Bool {
   chain.reduce(x(0)) == x(1000)
 }
 
+// The coefficient of one power of x(0).
+data Row { exponent: Size, coefficient: Formula }
+
+// The exponents fall from 600, by gaps of up to `widest`. If `mixing` isn't 0, some coefficients
+// get x(1) to that power, so that the terms aren't in the order of their exponents.
+fn draw_rows(edit rng: random.Rng, widest: Int, mixing: Size) -> List<Row> {
+  var rows = List<Row>(), exponent = 600
+  while exponent >= 0 {
+    coefficient = Formula.from_int(1 + rng.below(9)).mul(x(1).pow(mixing * rng.below(2)))
+    rows.push(Row { exponent, coefficient })
+    exponent -= 1 + rng.below(widest)
+  }
+
+  rows
+}
+
+fn by_horner(rows: [Row], replacement: Formula) -> Formula {
+  var total = Formula.zero()
+  for at, row in rows {
+    gap = row.exponent - (rows.get(at + 1)?.exponent else 0)
+    inner = row.coefficient.add(total)
+    total = inner.mul(replacement.pow(gap))
+  }
+
+  total
+}
+
+data TooSlow { took: Duration, horner_took: Duration }
+
+// The time limit is a multiple of Horner's rule's, so a slow machine doesn't change the verdict.
+fn substitutes_like_horner(rows: [Row], replacement: Formula) -> Bool {
+  formula = Formula.sum(rows.map(row => row.coefficient.mul(x(0).pow(row.exponent))))
+  start = Clock.monotonic()
+  expected = by_horner(rows, replacement)
+  middle = Clock.monotonic()
+  found = formula.substitute(Map.of_pairs([(name(0), replacement)]))
+  (horner_took, took) = (middle - start, Clock.monotonic() - middle)
+  if took > horner_took * 20 { fail TooSlow { took, horner_took } }
+  found == expected
+}
+
+fn shifts_long_polynomials() -> Bool {
+  var rng = random.new(1)
+  for widest in [1, 2, 4] {
+    for mixing in [0, 1000] {
+      shift = x(0).add(Formula.from_int(1 + rng.below(3)))
+      if not substitutes_like_horner(draw_rows(edit rng, widest, mixing), shift) { return false }
+    }
+  }
+
+  true
+}
+
 data WrongAnswer { problem: Text }
 
 fn run<E>(problem: Str, is_right: fn() -> Bool fails E) {
@@ -69,6 +125,7 @@ fn main() {
   run("a product of 1,001 terms by 1,001", multiplies_and_divides)
   run("100,000 variables", handles_many_variables)
   run("1,000 equations", handles_many_equations)
+  run("six shifts of degree 600", shifts_long_polynomials)
   run("Katsura 6", () => has_basis_of_size(katsura(6), TermOrder.graded_reverse_lex(), 41))
   run("cyclic 6", () => has_basis_of_size(cyclic(6), TermOrder.graded_reverse_lex(), 45))
   run("cyclic 5 in lex", () => has_basis_of_size(cyclic(5), TermOrder.lex(), 11))

@@ -131,6 +131,8 @@ terms" means the same monomials in the same order, with coefficients that are eq
   divisor applies to.
 - Formulas that are called the `same` are equal at each solution. Solutions that aren't fractions,
   such as those of x^2 = 2, are outside this claim and the one above.
+- Whatever the solutions are, formulas that are called the `same`, even by an incomplete basis, get the
+  same terms from `reduce` once it's complete.
 - `Basis(…)` and `continued` take no more steps of division than their budget, and only return an
   incomplete basis once they've taken that many.
 

@@ -2,7 +2,7 @@
 // proved for the types that it's given, so this also fixes the types that README.md names.
 
 import ./algebra/basis { are_same_lists, differ_by_combination, is_groebner_basis }
-import ./algebra/fraction { whole }
+import ./algebra/fraction { Fraction, whole }
 import ./algebra/monomial { Point, value_at }
 import ./algebra/polynomial { sum_of_products }
 import ./algebra/term_forms { are_same_terms }
@@ -118,9 +118,15 @@ pub fn compare_with_zero(
     sum_of_products(factors, equations, point).plus(zero.at(point)) == equations[at].at(point)
   } by {
     one_factor_counts(factors, equations, at, point)
+    zero_adds_nothing(sum_of_products(factors, equations, point), zero.at(point))
   }
 
   compare(equations[at], zero, equations, order, budgets)
+}
+
+proof fn zero_adds_nothing(a: Fraction, zero: Fraction) {
+  require zero == whole(0)
+  claim a.plus(zero) == a
 }
 
 proof fn one_factor_counts(factors: [Formula], equations: [Formula], at: Int, point: Point<Text>) {
@@ -160,6 +166,32 @@ pub fn reduce_both(
   }
 
   remainders
+}
+
+// Formulas that are called the same, even by a basis that was cut short, reduce identically once
+// it's complete. That holds whether or not any fractions solve the equations.
+pub fn compare_and_reduce(
+  a: Formula,
+  b: Formula,
+  equations: [Formula],
+  order: TermOrder<Text>,
+  budgets: [Budget],
+  last_budget: Budget,
+) -> (Verdict, Formula, Formula) {
+  claim if succeeds and result.0 is :same { are_same_terms(result.1.terms, result.2.terms) }
+
+  proof formulas_are_modeled()
+  early = completed(equations, order, budgets)
+  verdict = early.compare(a, b)
+  spec before = early
+  found = early.continued(last_budget)
+  remainders = (found.reduce(a), found.reduce(b))
+  proof if verdict is :same {
+    basis.congruence_is_shared((before, found), a, b)
+    basis.remainders_are_standard(found, (a, b), remainders)
+  }
+
+  (verdict, remainders.0, remainders.1)
 }
 
 // A basis that says it's complete is a Gröbner basis for all of the equations.

@@ -110,6 +110,9 @@ pub fn Basis.compare(self, a: Polynomial<V, C>, b: Polynomial<V, C>) -> Verdict
     }
   }
 
+  // That says nothing if no fractions solve the equations, as with x^2 = 2. This holds even then.
+  claim if succeeds and result is :same { @are_congruent(a, b) }
+
   // Formulas that differ by a combination of the equations are never called different.
   claim if succeeds and is_modeled<V, C>() and differ_by_combination(a, b, @equations) {
     result is not :different
@@ -123,8 +126,10 @@ pub fn Basis.compare(self, a: Polynomial<V, C>, b: Polynomial<V, C>) -> Verdict
 
   difference = a.sub(b)
   rest = @reduce_partly(difference)
+  proof if is_modeled<V, C>() { difference_is_congruent(self, a, b, difference) }
   proof if is_modeled<V, C>() and @is_complete() and differ_by_combination(a, b, @equations) {
-    combinations_reduce_to_zero(self, a, b, difference, rest)
+    combination_is_congruent(self, a, b)
+    simplified_terms_are_unique(self, rest.terms, [])
   }
 
   if rest.is_zero() { return :same }
@@ -314,15 +319,32 @@ pub proof fn remainders_are_standard<V: Variable, C: Field>(
   formulas: (Polynomial<V, C>, Polynomial<V, C>),
   remainders: (Polynomial<V, C>, Polynomial<V, C>),
 ) {
-  require is_modeled<V, C>(),
-    basis.is_complete(),
-    differ_by_combination(formulas.0, formulas.1, basis.equations)
+  require is_modeled<V, C>(), basis.is_complete()
+  require differ_by_combination(formulas.0, formulas.1, basis.equations)
+    or basis.are_congruent(formulas.0, formulas.1)
   require basis.are_congruent(formulas.0, remainders.0), basis.is_simplified(remainders.0)
   require basis.are_congruent(formulas.1, remainders.1), basis.is_simplified(remainders.1)
   claim are_same_terms(remainders.0.terms, remainders.1.terms)
 
-  combination_is_congruent(basis, formulas.0, formulas.1)
+  if not basis.are_congruent(formulas.0, formulas.1) {
+    combination_is_congruent(basis, formulas.0, formulas.1)
+  }
+
   simplified_terms_are_unique(basis, remainders.0.terms, remainders.1.terms)
+}
+
+// Whether formulas are congruent doesn't depend on how far completion has got.
+pub proof fn congruence_is_shared<V: Variable, C: Field>(
+  bases: (Basis<V, C>, Basis<V, C>),
+  a: Polynomial<V, C>,
+  b: Polynomial<V, C>,
+) {
+  require is_modeled<V, C>()
+  require identical(bases.0.equations, bases.1.equations),
+    identical(bases.0.order(), bases.1.order())
+  claim bases.0.are_congruent(a, b) == bases.1.are_congruent(a, b)
+
+  equations_match(bases.0, bases.1)
 }
 
 // Complete bases for the same equations and order have the same divisors.

@@ -181,7 +181,13 @@ pub fn Polynomial.derivative(self, variable: V) -> Polynomial<V, C> {
         == total_slope(@terms[..at], variable, point).plus(term.slope(variable, point))
     }
 
+    spec before = lowered
     if term.derivative(variable) is some(each) { lowered.push(each) }
+    prove every point: Point<V> {
+      if is_modeled<V, C>() {
+        total(lowered, point) == total(before, point).plus(term.slope(variable, point))
+      }
+    }
   }
 
   Polynomial.of(lowered)

@@ -132,22 +132,19 @@ proof fn simplified_terms_are_unique<V: Variable, C: Field>(
   term_forms.same_form_same_terms(a, b)
 }
 
-proof fn combinations_reduce_to_zero<V: Variable, C: Field>(
+proof fn difference_is_congruent<V: Variable, C: Field>(
   basis: Basis<V, C>,
   a: Polynomial<V, C>,
   b: Polynomial<V, C>,
   difference: Polynomial<V, C>,
-  rest: Polynomial<V, C>,
 ) {
-  require is_modeled<V, C>(), basis.is_complete(), differ_by_combination(a, b, basis.equations)
+  require is_modeled<V, C>()
   require every point: Point<V> {
     difference.at(point) == a.at(point).plus(whole(-1).times(b.at(point)))
   }
 
-  require basis.are_congruent(difference, rest), basis.is_simplified(rest)
-  claim rest.terms.is_empty()
+  claim basis.are_congruent(a, b) == basis.have_congruent_terms(difference.terms, [])
 
-  combination_is_congruent(basis, a, b)
   prove every point: Point<V> {
     terms.total(difference.terms + b.terms, point) == a.at(point)
   } by {
@@ -155,12 +152,11 @@ proof fn combinations_reduce_to_zero<V: Variable, C: Field>(
     fraction.difference_restores(a.at(point), b.at(point))
   }
 
-  agreeing_is_congruent(basis, difference.terms + b.terms, a.terms)
+  term_forms.agreeing_terms_read_alike(difference.terms + b.terms, a.terms)
   prove form_of(difference.terms + b.terms) == form_of(difference.terms) + form_of(b.terms)
   prove every probe: Probe {
-    if probe.cancels_all(forms_of(basis.completion.equations)) {
-      probe.read(form_of(rest.terms)) == probe.read(form_of<V, C>([]))
-    }
+    (probe.read(form_of(a.terms)) == probe.read(form_of(b.terms)))
+      == (probe.read(form_of(difference.terms)) == probe.read(form_of<V, C>([])))
   } by {
     probes.readings_add(probe, form_of(difference.terms), form_of(b.terms))
     fraction.only_zero_adds_nothing(
@@ -168,8 +164,6 @@ proof fn combinations_reduce_to_zero<V: Variable, C: Field>(
       probe.read(form_of(b.terms)),
     )
   }
-
-  simplified_terms_are_unique(basis, rest.terms, [])
 }
 
 proof fn divisor_applies_to_lead<V: Variable, C: Field>(
@@ -247,19 +241,24 @@ pub spec fn Basis.has_divisors(self, divisors: [Polynomial<V, C>]) -> Bool {
   are_sorted_copies(@completion.divisors, divisors)
 }
 
+proof fn equations_match<V: Variable, C: Field>(a: Basis<V, C>, b: Basis<V, C>) {
+  require is_modeled<V, C>(), identical(a.equations, b.equations), identical(a.order(), b.order())
+
+  spec (first, second) = (a.completion.equations, b.completion.equations)
+  claim forms_of(first) == forms_of(second)
+
+  prove every at in 0..a.equations.size { form_of(first[at]) == form_of(second[at]) } by {
+    term_forms.runs_are_unique(first[at], second[at], a.order().weights())
+  }
+}
+
 proof fn completions_match<V: Variable, C: Field>(a: Basis<V, C>, b: Basis<V, C>) {
   require is_modeled<V, C>(), a.is_complete(), b.is_complete()
   require identical(a.equations, b.equations), identical(a.order(), b.order())
   claim forms_of(a.completion.divisors) == forms_of(b.completion.divisors)
 
   (first, second, weights) = (a.completion, b.completion, a.order().weights())
-  prove every at in 0..a.equations.size {
-    form_of(first.equations[at]) == form_of(second.equations[at])
-  } by {
-    term_forms.runs_are_unique(first.equations[at], second.equations[at], weights)
-  }
-
-  prove forms_of(first.equations) == forms_of(second.equations)
+  equations_match(a, b)
   completion.sound_completions_have_bases(first)
   completion.sound_completions_have_bases(second)
   reduced.reduced_bases_are_unique(

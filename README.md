@@ -40,7 +40,9 @@ demo/main.stet is a longer program, with a variable type of its own.
 | Completing | `Basis(equations, budget, order)`, then `is_complete()`, `continued(budget)`, `divisors()` |
 | Modulo the equations | `basis.compare(p, q)`, `reduce(p)`, `add(p, q)`, `sub(p, q)`, `mul(p, q)`, `pow(p, n)` |
 
-A call fails with `DegreeOverflow` if a term's degree wouldn't fit in an Int.
+A call fails with `DegreeOverflow` if it comes to a term whose degree wouldn't fit in an Int, even one
+that isn't in the answer. In completion, that includes the least common multiple of two leading terms.
+Nothing limits a result's size, so a huge power of a sum runs out of time or memory before it overflows.
 
 Two formulas are the `same` if their difference is a combination of the equations. That's stricter
 than being equal at every solution: given x^2 = 0, the formulas x and 0 are `different`.
@@ -53,7 +55,10 @@ standard. `reduce_partly` simplifies as far as it can, and `continued` returns t
 work.
 
 The budget isn't a time limit, as a step takes longer when the polynomials and fractions are larger.
-It doesn't cover later calls such as `reduce`, which run to the end.
+Choosing pairs of divisors takes no steps, and its time can grow with the cube of their number: 800
+equations whose leading terms share a variable take about 10 s, even on a budget of 800.
+
+The budget doesn't cover later calls such as `reduce`, which run to the end.
 
 ## Where lex order is slow
 Lex order suits solving equations, but its bases have far higher degrees and longer fractions than the
@@ -61,7 +66,7 @@ default order's. If you only simplify and compare, use the default. These times 
 
 | Equations | In lex order |
 |-|-|
-| Three in x, y and z, with four terms of degree up to 3 and one-digit coefficients | Usually under 0.1 s. The slowest that a search found takes about 3 s |
+| Three in x, y and z, with four terms of degree up to 3 and one-digit coefficients | Usually under 0.1 s. The slowest that a search found takes about 5 s |
 | The same with degree up to 4 | Often seconds, and up to 14 s among 40 that were drawn |
 | The cyclic 6-roots | 5 s, against 0.3 s in the default order |
 | Katsura 5 | 10 s, where Katsura 6 takes 0.5 s in the default order |
@@ -74,7 +79,10 @@ budget. That method takes more steps, so a system that only just sets it off can
 
 ## Your own types
 Text, Char and Int can be variables. Another type needs a line for `Variable`, which puts its values
-in order. `Rational` (exact fractions of any size) and `big.Integer` can be coefficients. Another type
+in order. A variable is printed as its own text, so an Int looks like a coefficient. If people will
+read the formulas, wrap it in a type that prints a name.
+
+`Rational` (exact fractions of any size) and `big.Integer` can be coefficients. Another type
 needs a line for `Ring`, and for `Field` to divide or to make a Basis, which `big.Integer` can't. Its
 arithmetic has to be exact, so floats won't do. If your field's values can grow, as fractions do, also
 give it `fn is_swollen(self) -> Bool`, which is true of one that's over about 2,000 bits long. Without
@@ -151,10 +159,12 @@ Tests try these on generated input, mostly against a plain model.
   each is a valid term order.
 - That completion and division come to an end, and don't panic.
 - `coefficient` and printing.
+- That whole numbers and powers of numbers don't overflow a coefficient type that can hold them.
 
-Examples test `degree` and `variables`, that `divide` uses the first divisor that applies, and that a
-call fails with `DegreeOverflow` just when it should. test/large.stet runs problems with known answers,
-such as the cyclic 6-roots, 1,000 equations and 100,000 variables, in a few seconds altogether.
+Examples test `degree` and `variables`, that `divide` uses the first divisor that applies, and some
+calls on each side of `DegreeOverflow`. No claim says when that failure happens. test/large.stet runs
+problems with known answers, such as the cyclic 6-roots, 1,000 equations and 100,000 variables, in a few
+seconds altogether. It also holds `substitute` to within 20 times the time of Horner's rule.
 test/lex.stet gives each of 300 drawn systems of three cubics 10 seconds in lex order.
 
 Three things are checked at run time, and panic if they fail: that two of your variables don't tie in

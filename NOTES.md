@@ -5,12 +5,6 @@
    variables, variable 1 plus the constant 1 prints as `1 + 1`, and the cube of variable 2 as `2^3`. A
    Text such as `a+b` or `-a` misleads too. The alternative is to bracket any text that isn't a plain
    name, as in `[2]^3`, which changes what those callers print.
-2. Should every field have to say when its values are swollen? Today `is_swollen` defaults to never, so
-   a caller's own fractions can take minutes in lex order on three equations that `Rational` completes
-   in 4 s. The alternative is no default, so that each existing field type needs one more line.
-3. Should `DegreeOverflow` only be about the answer? Today it's about any term on the way, so the
-   equations x^(2^62) = 1 and y^(2^62) = 1 fail, though they're a basis already. The alternative is
-   exponents of any size, which would slow every call.
 
 ## Rules that must always hold
 1. The quotients times their divisors, plus the remainder, exactly rebuild the dividend.

@@ -84,9 +84,11 @@ read the formulas, wrap it in a type that prints a name.
 
 `Rational` (exact fractions of any size) and `big.Integer` can be coefficients. Another type
 needs a line for `Ring`, and for `Field` to divide or to make a Basis, which `big.Integer` can't. Its
-arithmetic has to be exact, so floats won't do. If your field's values can grow, as fractions do, also
-give it `fn is_swollen(self) -> Bool`, which is true of one that's over about 2,000 bits long. Without
-that, completion can't see them swell, and even three small equations can take minutes in lex order.
+arithmetic has to be exact, so floats won't do.
+
+Every `Field` has to give `is_swollen`, or the program won't compile. If its values can't grow, answer
+false. If they can, as fractions do, answer true for one that's over about 2,000 bits long. Otherwise
+completion can't see them swell, and even three small equations can take minutes in lex order.
 
 ```stet
 import local/polynomials { Basis, Field, Polynomial, Ring, Variable }
@@ -104,6 +106,7 @@ Bit is Ring, Field {
   fn neg(self) -> Bit { self }
   fn mul(self, other: Bit) -> Bit { Bit { is_set: @is_set and other.is_set } }
   fn div(self, divisor: Bit) -> Bit? { if divisor.is_set { self } else { none } }
+  fn is_swollen(self) -> Bool { false }
 }
 
 fn main() {

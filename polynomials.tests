@@ -7,9 +7,12 @@ Bit is Ring, Field {
   fn add(self, other: Bit) -> Bit { Bit { is_set: @is_set != other.is_set } }
   fn neg(self) -> Bit { self }
   fn mul(self, other: Bit) -> Bit { Bit { is_set: @is_set and other.is_set } }
+
   fn div(self, divisor: Bit) -> Bit? {
     if divisor.is_set { self } else { none }
   }
+
+  fn is_swollen(self) -> Bool { false }
 }
 
 test "a caller's own coefficients can decide logic" {

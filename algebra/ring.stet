@@ -45,8 +45,9 @@ pub trait Field: Ring {
 
   // Whether a value has grown so long that arithmetic on it is slow. Completion in lex order then
   // changes to a method that keeps values shorter, though it's slower on easy systems. The answer
-  // never changes a completed basis, and a type whose values can't grow should leave this out.
-  is_swollen(self) -> Bool uses nothing { false }
+  // never changes a completed basis, and a type whose values can't grow answers false. There's no
+  // default, since a wrong false costs minutes with no hint of why.
+  is_swollen(self) -> Bool uses nothing
 }
 
 Integer is Ring {

@@ -3,7 +3,7 @@
 import ./monomial { Monomial }
 import ./polynomial { Polynomial }
 import ./rational { Rational }
-import ./samples { Formula }
+import ./samples { Formula, Recipe }
 import ./term_order { TermOrder }
 
 fn numbered(variable: Int) -> Polynomial<Int, Rational> { Polynomial.variable(variable) }
@@ -35,4 +35,50 @@ test "a monomial and text_in bracket it too" {
 test "a name is printed as it is" {
   parts = [named("sin(t)").pow(2), named("arm.length"), named("x[1]"), named("θ")]
   expect "{Formula.sum(parts)}" == "sin(t)^2 + arm.length + x[1] + θ"
+}
+
+const separators = ascii_set("* \t\n")
+
+// Reads a formula with whole coefficients as a person would. Outside square brackets, signs and
+// digits have their usual meanings, and factors that stand side by side are multiplied.
+fn read_as_shown(text: Str) -> Formula? {
+  var plain = "", bracketed = Map<Text, Formula>()
+  for at, piece in text.split_in(ascii_set("[]")).list() {
+    if at % 2 == 1 { bracketed["@{at}"] = named(piece) }
+    plain.add(if at % 2 == 1 { "@{at}" } else { piece })
+  }
+
+  var total = Formula.zero()
+  for term in plain.replace("-", "+-").trim_prefix("+").split('+') {
+    var product = Formula.from_int(if term.starts_with("-") { -1 } else { 1 })
+    for factor in term.trim_prefix("-").split_in(separators).filter(each => not each.is_empty()) {
+      (base, exponent) = factor.cut('^')
+      if base.is_empty() or base.has('/') { return none }
+      value = if base[0].is_digit() { Formula.from_int(try base.to_int()) } else { named(base) }
+      product = product.mul(value.pow(try Size.of(try (exponent else "1").to_int())))
+    }
+
+    total = total.add(product)
+  }
+
+  total.substitute(bracketed)
+}
+
+const alphabet: List<Str> = ["a", "B", "_", "θ", "0", "1", "+", "-", "*", "/", "^", " ", "\t", "("]
+
+// Each byte picks a character from the alphabet.
+type Spelling = List<u8> where it.size <= 3
+
+test "a formula reads as itself, whatever its variables are called" (
+  spellings: [Spelling; 3],
+  recipe: Recipe,
+) {
+  names = spellings.map(spelling => spelling.map(n => alphabet[n % alphabet.size]).join(""))
+  formula = Formula.sum(recipe.map(((n, exponents)) => {
+    var term = Formula.from_int(n)
+    for at, name in names { term = term.mul(named(name).pow(exponents[at])) }
+    term
+  }))
+
+  expect read_as_shown("{formula}") == formula
 }

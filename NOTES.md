@@ -1,10 +1,8 @@
 # Notes
 
 ## Open questions about the spec
-1. Should printing mark a variable whose text could be misread? Today it's printed as it is, so with Int
-   variables, variable 1 plus the constant 1 prints as `1 + 1`, and the cube of variable 2 as `2^3`. A
-   Text such as `a+b` or `-a` misleads too. The alternative is to bracket any text that isn't a plain
-   name, as in `[2]^3`, which changes what those callers print.
+1. Should a `]` inside a bracketed variable be marked somehow? Nothing is escaped, as the owner asked,
+   so the one variable `a] + [b` prints as `[a] + [b]`. That passes for a sum, against rule 8.
 
 ## Rules that must always hold
 1. The quotients times their divisors, plus the remainder, exactly rebuild the dividend.
@@ -19,6 +17,7 @@
    completion's dividing counts against it.
 7. A completed basis is the one reduced basis for its equations and order, however the budget was
    split.
+8. A printed variable never passes for a number, a sum or a negation.
 
 ## Other rules
 - With `Rational` coefficients, three equations in three variables, each with up to four terms of
@@ -33,4 +32,5 @@
 - Variables that a term order doesn't list rank below those that it does, in their own order.
 - `terms` and printing use the default order, with the greatest term first. A coefficient whose text
   has a space or an inner sign is put in parentheses.
+- In a variable's text, ASCII white space includes the vertical tab.
 - `Rational(n, 0)` is a caller's bug, and panics. `Rational.of` returns none for it.

@@ -79,8 +79,12 @@ budget. That method takes more steps, so a system that only just sets it off can
 
 ## Your own types
 Text, Char and Int can be variables. Another type needs a line for `Variable`, which puts its values
-in order. A variable is printed as its own text, so an Int looks like a coefficient. If people will
-read the formulas, wrap it in a type that prints a name.
+in order.
+
+A variable's text is printed as it is if it begins with a letter or `_`, and has no ASCII white space
+and none of `+`, `-`, `*`, `/` and `^`. Any character beyond ASCII counts as a letter. Any other text,
+even an empty one, goes in square brackets, as in `[2]^3` or `[dx/dt]*[wind speed]`. Nothing inside them
+is changed or escaped, so a text that has a `]` of its own can still be misread.
 
 `Rational` (exact fractions of any size) and `big.Integer` can be coefficients. Another type
 needs a line for `Ring`, and for `Field` to divide or to make a Basis, which `big.Integer` can't. Its
@@ -161,7 +165,7 @@ Tests try these on generated input, mostly against a plain model.
 - That each term order matches its definition, such as that `lex` is lex. The proof only shows that
   each is a valid term order.
 - That completion and division come to an end, and don't panic.
-- `coefficient` and printing.
+- `coefficient` and printing, including that a formula reads as itself whatever its variables are called.
 - That whole numbers and powers of numbers don't overflow a coefficient type that can hold them.
 
 Examples test `degree` and `variables`, that `divide` uses the first divisor that applies, and some

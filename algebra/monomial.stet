@@ -243,13 +243,22 @@ Monomial<V: Variable + Shown> is Shown {
   fn text(self) -> Text {
     if @powers.is_empty() { return "1" }
     @powers
-      .map(power => if power.exponent == 1 {
-        "{power.variable}"
-      } else {
-        "{power.variable}^{power.exponent}"
+      .map(power => {
+        name = bracket_unless_plain("{power.variable}")
+        if power.exponent == 1 { name } else { "{name}^{power.exponent}" }
       })
       .join("*")
   }
+}
+
+// Bytes 9 to 13 are the tab, line feed, vertical tab, form feed and carriage return.
+const splits_a_name = ascii_set_where(c => c is 9..=13 | ' ' | '+' | '-' | '*' | '/' | '^')
+
+// Brackets a variable's text if it could be read as a number, as a formula or as nothing at all.
+// Any character beyond ASCII counts as a letter.
+fn bracket_unless_plain(name: Str) -> Text {
+  starts_well = name.get(0) is some(first) and (first.is_letter() or first == '_' or first >= 128)
+  if starts_well and name.bytes.find_in(splits_a_name) is none { name } else { "[{name}]" }
 }
 
 // A value for each variable. Those that it leaves out are 0.

@@ -37,6 +37,26 @@ test "a name is printed as it is" {
   expect "{Formula.sum(parts)}" == "sin(t)^2 + arm.length + x[1] + θ"
 }
 
+test "each ASCII character is judged as the first of a name, and as a later one" {
+  for code in 0..128 {
+    char = Char(u8(code))
+    (first, later) = ("{char}x", "x{char}")
+    can_start = char is 'a'..='z' | 'A'..='Z' | '_'
+    can_follow = not char.is_space() and char is not '+' | '-' | '*' | '/' | '^'
+    expect "{named(first)}" == if can_start { first } else { "[{first}]" }
+    expect "{named(later)}" == if can_follow { later } else { "[{later}]" }
+  }
+}
+
+test "every other character is a letter" (char: Char) {
+  if Int(char) >= 128 { expect "{named("{char}{char}")}" == "{char}{char}" }
+}
+
+test "nothing inside the brackets is changed" {
+  name = each("a] + [b", "[1]", "\"a\"\n\\")
+  expect "{named(name)}" == "[{name}]"
+}
+
 const separators = ascii_set("* \t\n")
 
 // Reads a formula with whole coefficients as a person would. Outside square brackets, signs and

@@ -196,6 +196,16 @@ test "many small budgets reach the same basis as one large one" (seed: u64, orde
   }
 }
 
+test "ten forces complete within 1,360 steps, together or one at a time" {
+  forces = List.filled_by(10, at => read("m*a{at + 1} - f{at + 1}"))
+  whole = Basis(forces, 1360)
+  expect whole.is_complete() and whole.divisors().size == 55
+
+  var basis = Basis(forces, 0)
+  for _ in 0..1360 { basis = basis.continued(1) }
+  expect basis.is_complete() and basis.divisors() == whole.divisors()
+}
+
 test "a budget counts steps exactly" {
   // Each equation takes a step to settle, x^50 takes 50 to become 1, and the one tail takes
   // another.

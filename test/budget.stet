@@ -1,0 +1,84 @@
+// Gives modest budgets to models with many short equations. Each run has to end within 10 s.
+import polynomials { Basis, Polynomial, Rational, TermOrder }
+import tasks
+
+type Formula = Polynomial<Text, Rational>
+
+fn named(letter: Str, index: Int) -> Formula { Formula.variable("{letter}{index}") }
+
+// Force is mass times acceleration, for each component.
+fn forces(count: Size) -> List<Formula> {
+  List.filled_by(count, at => Formula.variable("m").mul(named("a", at + 1)).sub(named("f", at + 1)))
+}
+
+fn distance(step: Int) -> Formula { named("x", step).sub(named("x", step - 1)) }
+
+// Each step's distance is its velocity times the time h.
+fn time_steps(count: Size) -> List<Formula> {
+  List.filled_by(count, at => distance(at + 1).sub(Formula.variable("h").mul(named("v", at + 1))))
+}
+
+// The two formulas agree, given the equations.
+fn never_tells_apart(
+  equations: [Formula],
+  budget: Size,
+  order: TermOrder<Text>,
+  formulas: (Formula, Formula),
+) -> Bool {
+  Basis(equations, budget, order).compare(formulas.0, formulas.1) is not :different
+}
+
+fn completes_30_forces() -> Bool {
+  var expected = forces(30)
+  for j in 1..=30 {
+    for i in 1..j {
+      expected.push(named("a", i).mul(named("f", j)).sub(named("a", j).mul(named("f", i))))
+    }
+  }
+
+  basis = Basis(forces(30), 100_000_000)
+  divisors = basis.divisors()
+  divisors.size == 465
+    and expected.all(each => divisors.has(each) or divisors.has(each.neg()))
+    and basis.compare(named("a", 1).mul(named("f", 2)), named("a", 2).mul(named("f", 1))) is :same
+    and basis.compare(named("a", 1), named("a", 2)) is :different
+}
+
+data Stopped { problem: Text }
+data WrongAnswer { problem: Text }
+
+fn run<E: Copy>(problem: Str, is_right: concurrent fn() -> Bool fails E) {
+  start = Clock.monotonic()
+  was_right = tasks.isolated(
+    limits: tasks.Limits { cpu: :total(10s) },
+    is_right,
+  ) catch tasks.StopReport(_) {
+    fail Stopped { problem }
+  }
+
+  if not was_right { fail WrongAnswer { problem } }
+  Log.line("{problem}: {(Clock.monotonic() - start).ms()} ms")
+}
+
+fn main() {
+  ratios = (named("a", 1).mul(named("f", 2)), named("a", 2).mul(named("f", 1)))
+  speeds = (named("v", 1).mul(distance(2)), named("v", 2).mul(distance(1)))
+  for is_lex in [false, true] {
+    order = if is_lex { TermOrder<Text>.lex() } else { TermOrder<Text>.graded_reverse_lex() }
+    for count in [100, 80, 20, 50, 400, 1600] {
+      for budget in [10_000, 1600] {
+        setting = "on {budget}{if is_lex { " in lex" } else { "" }}"
+        run(
+          "{count} forces {setting}",
+          () => never_tells_apart(forces(count), budget, order, ratios),
+        )
+        run(
+          "{count} steps {setting}",
+          () => never_tells_apart(time_steps(count), budget, order, speeds),
+        )
+      }
+    }
+  }
+
+  run("30 forces, completed", completes_30_forces)
+}

@@ -94,6 +94,9 @@ internal fn Completion.advance(edit self, budget: Budget) fails DegreeOverflow {
   claim Reduction.step.calls.size <= budget
   claim if succeeds { @is_done() or Reduction.step.calls.size == budget }
 
+  // Pairs can't pile up faster than the budget is spent.
+  claim if succeeds { @pairs.backlog() <= (old @pairs).backlog() + budget }
+
   var steps_left = budget
   while steps_left > 0 and not @is_done() {
     // Nothing is added that the equations don't imply.

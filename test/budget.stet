@@ -1,5 +1,6 @@
 // Gives modest budgets to models with many short equations. Each run has to end within 10 s.
 import polynomials { Basis, Polynomial, Rational, TermOrder }
+import random
 import tasks
 
 type Formula = Polynomial<Text, Rational>
@@ -44,6 +45,32 @@ fn completes_30_forces() -> Bool {
     and basis.compare(named("a", 1), named("a", 2)) is :different
 }
 
+// Makes up a model in a few parts, each of which repeats one equation for many components. An
+// equation has two or three terms, in its own variables, the next component's and some shared ones.
+fn draw_model(edit rng: random.Rng) -> List<Formula> {
+  var equations = List<Formula>()
+  for _ in 0..1 + rng.below(3) {
+    count = 10 << rng.below(7)
+    var columns = List<List<Formula>>()
+    for _ in 0..2 + rng.below(2) {
+      var terms = List.filled(count, Formula.from_int(2 * rng.below(2) - 1))
+      for _ in 0..1 + rng.below(2) {
+        (letter, is_shared, offset) =
+          (Char(u8('a' + rng.below(26))), rng.below(3) == 0, rng.below(2))
+        for at, edit term in terms {
+          term = term.mul(named("{letter}", if is_shared { 0 } else { at + 1 + offset }))
+        }
+      }
+
+      columns.push(terms)
+    }
+
+    for at in 0..count { equations.push(Formula.sum(columns.map(terms => terms[at]))) }
+  }
+
+  equations
+}
+
 data Stopped { problem: Text }
 data WrongAnswer { problem: Text }
 
@@ -60,11 +87,24 @@ fn run<E: Copy>(problem: Str, is_right: concurrent fn() -> Bool fails E) {
   Log.line("{problem}: {(Clock.monotonic() - start).ms()} ms")
 }
 
+fn order_of(is_lex: Bool) -> TermOrder<Text> {
+  if is_lex { TermOrder.lex() } else { TermOrder.graded_reverse_lex() }
+}
+
 fn main() {
+  var rng = random.new(1)
+  for number in 0..40 {
+    (equations, order) = (draw_model(edit rng), order_of(number % 2 == 1))
+    run(
+      "drawn model {number}, of {equations.size} equations",
+      () => never_tells_apart(equations, 10_000, order, (copy equations[0], Formula.zero())),
+    )
+  }
+
   ratios = (named("a", 1).mul(named("f", 2)), named("a", 2).mul(named("f", 1)))
   speeds = (named("v", 1).mul(distance(2)), named("v", 2).mul(distance(1)))
   for is_lex in [false, true] {
-    order = if is_lex { TermOrder<Text>.lex() } else { TermOrder<Text>.graded_reverse_lex() }
+    order = order_of(is_lex)
     for count in [100, 80, 20, 50, 400, 1600] {
       for budget in [10_000, 1600] {
         setting = "on {budget}{if is_lex { " in lex" } else { "" }}"

@@ -117,6 +117,9 @@ internal spec fn PairQueue.is_sound(self) -> Bool {
 
 internal spec fn PairQueue.size(self) -> Int { @divisors.size }
 
+// How many pairs have been chosen and not yet popped.
+internal spec fn PairQueue.backlog(self) -> Int { @pairs.size }
+
 internal spec fn PairQueue.lead(self, at: Int) -> Vector {
   @divisors.get(at)?.lead.monomial.exponents() else Vector.one()
 }

@@ -13,8 +13,9 @@
    called the same if they have the same value there.
 5. Arithmetic is exact. Nothing is rounded or wrapped, and equal polynomials are `==` however they
    were built.
-6. Completion never takes more steps than its budget. The budget counts steps of division, and all of
-   completion's dividing counts against it.
+6. Completion never takes more steps than its budget. All of its dividing and all of its choosing of
+   pairs count against it, so a modest budget comes back promptly from a model with many short
+   equations.
 7. A completed basis is the one reduced basis for its equations and order, however the budget was
    split.
 8. A printed variable never passes for a number, a sum or a negation.
@@ -23,7 +24,12 @@
 - With `Rational` coefficients, three equations in three variables, each with up to four terms of
   degree at most 3 and small whole coefficients, complete within 10 seconds in lex order, however the
   variables are ranked. A smaller budget comes back as promptly.
-- How far a given budget gets isn't fixed, and nor are the divisors of a basis that was cut short.
+- For up to 1,600 equations such as `m*ai - fi` or `xi - x(i-1) - h*vi`, in the default order or in lex,
+  a budget of up to 10,000 comes back within 10 seconds.
+- In the default order, the cyclic 6-roots complete within 25,966 steps, and ten equations `m*ai - fi`
+  within 1,360. Otherwise how far a given budget gets isn't fixed, and nor are the divisors of a basis
+  that was cut short.
+- Repeating `continued` completes the basis, even with one step at a time.
 - Where several divisors apply, `divide` uses the first. A divisor that's zero gets the quotient zero.
 - Equations that contradict each other complete to the basis [1], and then all formulas are the same.
 - A formula may use variables that the equations don't mention.

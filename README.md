@@ -48,15 +48,21 @@ Two formulas are the `same` if their difference is a combination of the equation
 than being equal at every solution: given x^2 = 0, the formulas x and 0 are `different`.
 
 ## The budget
-Completing even a few small equations can take very long, so you give it a budget, in steps of
-division. A basis that was cut short can still find that two formulas are the `same`, and otherwise
-says `unknown`. Its `reduce` and its arithmetic fail with `CutShort`, since their answers wouldn't be
-standard. `reduce_partly` simplifies as far as it can, and `continued` returns the basis after more
-work.
+Completing even a few small equations can take very long, so you give it a budget, in steps. A basis
+that was cut short can still find that two formulas are the `same`, and otherwise says `unknown`. Its
+`reduce` and its arithmetic fail with `CutShort`, since their answers wouldn't be standard.
+`reduce_partly` simplifies as far as it can, and `continued` returns the basis after more work.
 
-The budget isn't a time limit, as a step takes longer when the polynomials and fractions are larger.
-Choosing pairs of divisors takes no steps, and its time can grow with the cube of their number: 800
-equations whose leading terms share a variable take about 10 s, even on a budget of 800.
+There are two kinds of step:
+- A step of division cancels one term, or finds that there's none left to cancel.
+- A step of pairing chooses one pair of divisors to try, or finds that a divisor needs none. The
+  equations all become divisors first. If n of them have leading terms that share a variable, pairing
+  them can take n^2/2 steps.
+
+The budget isn't a time limit, as a step takes longer when the polynomials and fractions are larger, and
+when there are more divisors and pairs. But a model of up to 1,600 short equations, such as `m*a1 - f1`
+to `m*a1600 - f1600`, comes back from a budget of 10,000 in about a second or less. Ten of those
+equations complete in about 1,000 steps, and thirty in 27,000.
 
 The budget doesn't cover later calls such as `reduce`, which run to the end.
 
@@ -148,8 +154,9 @@ terms" means the same monomials in the same order, with coefficients that are eq
   such as those of x^2 = 2, are outside this claim and the one above.
 - Whatever the solutions are, formulas that are called the `same`, even by an incomplete basis, get the
   same terms from `reduce` once it's complete.
-- `Basis(…)` and `continued` take no more steps of division than their budget, and only return an
-  incomplete basis once they've taken that many.
+- `Basis(…)` and `continued` take no more steps than their budget, counting both kinds, and only return
+  an incomplete basis once they've taken that many. The pairs that are waiting to be tried grow by no
+  more than the budget. How long a step takes is only tested.
 
 proved.stet states the rules that span several calls. The proof about bases has a file for each part,
 in algebra/: vectors.stet and forms.stet have the mathematics of monomials and polynomials,
@@ -172,7 +179,9 @@ Examples test `degree` and `variables`, that `divide` uses the first divisor tha
 calls on each side of `DegreeOverflow`. No claim says when that failure happens. test/large.stet runs
 problems with known answers, such as the cyclic 6-roots, 1,000 equations and 100,000 variables, in a few
 seconds altogether. It also holds `substitute` to within 20 times the time of Horner's rule.
-test/lex.stet gives each of 300 drawn systems of three cubics 10 seconds in lex order.
+test/lex.stet gives each of 300 drawn systems of three cubics 10 seconds in lex order. test/budget.stet gives
+as long to a budget of 10,000, on models with many short equations, 40 of which are drawn.
+test/readme_field.sh runs the `Bit` program above, and checks that it's refused without `is_swollen`.
 
 Three things are checked at run time, and panic if they fail: that two of your variables don't tie in
 `comes_before`, that your `div` only refuses zero, and that a factor which `Rational` cancels divides

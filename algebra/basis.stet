@@ -2,7 +2,7 @@
 
 part proofs/basis
 
-import ./completion { Budget, Completion }
+import ./completion { Budget, Completion, steps_taken }
 import ./criterion
 import ./forms
 import ./fraction { whole }
@@ -38,9 +38,9 @@ pub fn Basis.new(
     }
   }
 
-  // It takes no more steps of division than the budget, and only stops short once that's spent.
-  claim Reduction.step.calls.size <= budget
-  claim if succeeds { result.is_complete() or Reduction.step.calls.size == budget }
+  // It takes no more steps than the budget, and only stops short once that's spent.
+  claim steps_taken() <= budget
+  claim if succeeds { result.is_complete() or steps_taken() == budget }
 
   claim if succeeds {
     identical(result.equations, equations) and identical(result.order(), order)
@@ -58,8 +58,8 @@ pub fn Basis.continued(take self, budget: Budget) -> Basis<V, C> fails DegreeOve
     }
   }
 
-  claim Reduction.step.calls.size <= budget
-  claim if succeeds { result.is_complete() or Reduction.step.calls.size == budget }
+  claim steps_taken() <= budget
+  claim if succeeds { result.is_complete() or steps_taken() == budget }
 
   claim if succeeds {
     identical(result.equations, old @equations) and identical(result.order(), (old self).order())

@@ -18,13 +18,13 @@ import ./terms { Run, Sum, Term, is_modeled, is_run, top_of, total, totals_add }
 import ./variable { Variable, has_places }
 import ./vectors { Vector }
 
-// A number of steps of division. A step cancels one term, or finds that there's none left to
-// cancel.
+// A number of steps. A step of division cancels one term, or finds that there's none left to
+// cancel. A step of pairing chooses one pair of divisors to try, or finds that one needs none.
 pub type Budget = Int where it >= 0
 
 // The work is in three stages, each of which waits until the earlier ones have nothing to do:
 // 1. A waiting polynomial is reduced, and what's left of it becomes a divisor.
-// 2. A pair of divisors gives another waiting polynomial.
+// 2. New divisors have their pairs chosen, and then a pair gives another waiting polynomial.
 // 3. Needless divisors are dropped and the others' tails are reduced, which makes the basis the
 //    only one for its equations and order.
 internal type Completion<V: Variable, C: Field> {
@@ -91,8 +91,8 @@ internal fn Completion.advance(edit self, budget: Budget) fails DegreeOverflow {
   proved require @is_sound()
   claim if succeeds { @is_sound() and @has_same_goal(old self) }
   claim if succeeds { @follows_from(old self) }
-  claim Reduction.step.calls.size <= budget
-  claim if succeeds { @is_done() or Reduction.step.calls.size == budget }
+  claim steps_taken() <= budget
+  claim if succeeds { @is_done() or steps_taken() == budget }
 
   // Pairs can't pile up faster than the budget is spent.
   claim if succeeds { @pairs.backlog() <= (old @pairs).backlog() + budget }
@@ -103,10 +103,15 @@ internal fn Completion.advance(edit self, budget: Budget) fails DegreeOverflow {
     invariant @follows_from(old self)
     invariant has_paid(budget, steps_left)
     invariant @is_sound() and @has_same_goal(old self)
+    invariant @pairs.backlog() + steps_left <= (old @pairs).backlog() + budget
 
     spec before = self
     if @waiting.pop() is some(next) {
       @reduce_waiting(next, edit steps_left)
+    } else if @pairs.is_choosing() {
+      steps_left -= 1
+      @pairs.choose(@order)
+      proof if is_modeled<V, C>() { choosing_keeps_searching(before, self) }
     } else if @pairs.pop() is some(pair) {
       run = s_polynomial(@divisors[pair.first], @divisors[pair.second], pair.lcm.monomial, @order)
       @waiting.push(Waiting { run, sugar: pair.sugar })
@@ -125,7 +130,7 @@ fn Completion.reduce_waiting(edit self, next: Waiting<V, C>, edit steps_left: In
   proved require steps_left > 0, is_run(next.run, @order.weights())
   proved require not is_modeled<V, C>() or @is_searching(@waiting + [next])
   claim if succeeds { @is_sound() and @has_same_goal(old self) }
-  claim has_paid(old steps_left, steps_left)
+  claim has_paid(old steps_left, steps_left) and @pairs.backlog() <= (old @pairs).backlog()
   claim if succeeds {
     every point: Point<V> {
       if (old self).holds_at(point) and total(next.run, point) == whole(0) { @holds_at(point) }
@@ -150,7 +155,7 @@ fn Completion.reduce_waiting(edit self, next: Waiting<V, C>, edit steps_left: In
     @waiting.push(Waiting { run, sugar: next.sugar })
     proof if is_modeled<V, C>() { waiting_again_keeps_searching(old self, self, next, rest) }
   } else if run.max_by(term => term.monomial.degree) is some(highest) {
-    @pairs.add_divisor(run[0].monomial, max(next.sugar, highest.monomial.degree), @order)
+    @pairs.add_divisor(run[0].monomial, max(next.sugar, highest.monomial.degree))
     divisor = monic(run, @order)
     should_pad = next.sugar != 0 and not @pairs.is_padded and calls_for_padding(divisor)
     if next.sugar == 0 { @from_equations += 1 }
@@ -159,7 +164,7 @@ fn Completion.reduce_waiting(edit self, next: Waiting<V, C>, edit steps_left: In
 
     spec unpadded = self
     if should_pad {
-      @pairs.start_padding(@from_equations, @order)
+      @pairs.start_padding(@from_equations)
       proof if is_modeled<V, C>() { padding_keeps_searching(unpadded, self) }
     }
   } else {
@@ -180,7 +185,7 @@ fn Completion.reduce_next_tail(edit self, edit steps_left: Int) fails DegreeOver
   proved require steps_left > 0,
     not is_modeled<V, C>() or (@has_basis() and @has_minimal_divisors())
   claim if succeeds { @is_sound() and @has_same_goal(old self) }
-  claim has_paid(old steps_left, steps_left)
+  claim has_paid(old steps_left, steps_left) and identical(@pairs, old @pairs)
   claim if succeeds { @follows_from(old self) }
 
   divisor = @divisors[@tails_reduced]
@@ -388,9 +393,12 @@ fn minimal<V: Variable, C: Field>(
   kept
 }
 
-// Each step of division so far has been taken from the budget, which isn't overdrawn.
+// How many steps this call has taken, of either kind.
+pub spec fn steps_taken() -> Int { Reduction.step.calls.size + PairQueue.choose.calls.size }
+
+// Each step so far has been taken from the budget, which isn't overdrawn.
 spec fn has_paid(budget: Int, steps_left: Int) -> Bool {
-  steps_left >= 0 and Reduction.step.calls.size == budget - steps_left
+  steps_left >= 0 and steps_taken() == budget - steps_left
 }
 
 // Every divisor and waiting polynomial is zero at this point.

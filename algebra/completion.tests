@@ -158,12 +158,12 @@ test "no pair that was left out was needed" (seed: u64) {
 test "padding gives the same basis, whenever it starts" (seed: u64, delay: u8) {
   for order in [TermOrder<Int>.lex(), TermOrder<Int>.graded_reverse_lex([4, 2])] {
     var plain = Completion(binomials(seed).map(equation => equation.terms_in(order)), order)
-    plain.advance(delay % 32)
+    plain.advance(delay % 64)
     while not plain.waiting.is_empty() { plain.advance(1) }
     if plain.pairs.is_empty() { continue }
 
     var padded = copy plain
-    padded.pairs.start_padding(padded.from_equations, order)
+    padded.pairs.start_padding(padded.from_equations)
     padded.advance(plenty)
     plain.advance(plenty)
     expect padded.is_done() and padded.divisors == plain.divisors
@@ -196,35 +196,54 @@ test "many small budgets reach the same basis as one large one" (seed: u64, orde
   }
 }
 
+fn forces(count: Size) -> List<Formula> {
+  List.filled_by(count, at => read("m*a{at + 1} - f{at + 1}"))
+}
+
 test "ten forces complete within 1,360 steps, together or one at a time" {
-  forces = List.filled_by(10, at => read("m*a{at + 1} - f{at + 1}"))
-  whole = Basis(forces, 1360)
+  whole = Basis(forces(10), 1360)
   expect whole.is_complete() and whole.divisors().size == 55
 
-  var basis = Basis(forces, 0)
+  var basis = Basis(forces(10), 0)
   for _ in 0..1360 { basis = basis.continued(1) }
   expect basis.is_complete() and basis.divisors() == whole.divisors()
 }
 
 test "a budget counts steps exactly" {
-  // Each equation takes a step to settle, x^50 takes 50 to become 1, and the one tail takes
-  // another.
+  // Each equation takes a step to settle, and x^50 takes 50 to become 1. The one divisor takes a
+  // step to find that it needs no pair, and its tail takes another.
   equations = [read("x - 1"), read("x^50 - 1")]
-  expect not Basis(equations, 52).is_complete() and Basis(equations, 53).is_complete()
+  expect not Basis(equations, 53).is_complete() and Basis(equations, 54).is_complete()
   expect Basis(List<Formula>(), 0).is_complete()
 }
 
 test "a pair's steps count" {
-  // The equations and their tails take a step each. Their pair gives x*y^49*z - x*z, which takes 49
-  // steps to cancel, and one to settle.
+  // Each equation takes a step to settle, one for pairing and one for its tail. Their pair gives
+  // x*y^49*z - x*z, which takes 49 steps to cancel, and one to settle.
   equations = [read("x*y^50 - x"), read("y*z - z")]
-  expect not Basis(equations, 53).is_complete() and Basis(equations, 54).is_complete()
+  expect not Basis(equations, 55).is_complete() and Basis(equations, 56).is_complete()
 }
 
 test "a tail's steps count" {
-  // The equations and their tails take a step each to settle, and y^50 takes 50 to become 1.
+  // Each equation takes those three steps again, and y^50 takes 50 to become 1.
   equations = [read("x^60 - y^50"), read("y - 1")]
-  expect not Basis(equations, 53).is_complete() and Basis(equations, 54).is_complete()
+  expect not Basis(equations, 55).is_complete() and Basis(equations, 56).is_complete()
+}
+
+test "each pair that's chosen takes a step, and one that's left out takes none" {
+  // Ten equations and their tails take a step each to settle, and the first finds no pair. Each
+  // pair takes a step to choose and one to settle. With m*a1 to m*a10, all 45 are needed.
+  fan = List.filled_by(10, at => read("m*a{at + 1}"))
+  expect not Basis(fan, 110).is_complete() and Basis(fan, 111).is_complete()
+
+  // With y^9, x*y^8 and so on to x^9, only the nine pairs of neighbors are.
+  stairs = List.filled_by(10, at => read("x^{at}*y^{9 - at}"))
+  expect not Basis(stairs, 38).is_complete() and Basis(stairs, 39).is_complete()
+}
+
+test "every equation becomes a divisor before the budget goes on pairs" {
+  basis = Basis(forces(200), 200)
+  expect forces(200).all(equation => basis.compare(equation, read("0")) == :same)
 }
 
 test "the budget stops even a single long division, in each stage" {

@@ -1,6 +1,7 @@
 // Chooses which pairs of divisors Buchberger's algorithm tries, in what order, and which divisors
 // reduce them. It only needs their leading monomials, and knows a divisor by its index, which
-// counts from the first that was added.
+// counts from the first that was added. A thousand divisors can need half a million pairs, so
+// they're chosen one at a time, and completion pays a step of its budget for each.
 //
 // A polynomial's sugar stands for the degree that it would have if nothing had canceled. Trying the
 // pair with the least first keeps the coefficients from growing enormous.
@@ -49,7 +50,11 @@ type Standing =
 
 internal type PairQueue<V: Variable> {
   divisors: List<Divisor<V>>,
-  // The pair to try next is last.
+  // How many divisors have had all their pairs with earlier ones chosen. They're the first.
+  paired: Size = 0,
+  // The next divisor's pairs that have yet to be chosen or left out, once it's been started on.
+  candidates: List<Pair<V>> = [],
+  // When there's nothing left to choose, the pair to try next is last.
   pairs: List<Pair<V>>,
   internal readonly is_padded: Bool = false,
   // The pairs that have been popped since any padding started.
@@ -66,49 +71,46 @@ internal fn PairQueue.new() -> PairQueue<V> {
   PairQueue { divisors: [], pairs: [] }
 }
 
-internal fn PairQueue.is_empty(self) -> Bool { @pairs.is_empty() }
+internal fn PairQueue.is_choosing(self) -> Bool { @paired < @divisors.size }
+
+internal fn PairQueue.is_empty(self) -> Bool { @pairs.is_empty() and not @is_choosing() }
 
 internal fn PairQueue.pop(edit self) -> Pair<V>? {
+  proved require not @is_choosing()
   claim if (old self).is_sound() { @is_sound() }
   claim @size() == (old self).size() and @extends(old self) and @is_padded == old @is_padded
   claim identical(@tried, if result is some(pair) { old @tried + [pair] } else { old @tried })
-  claim (result is none) == (old self).is_empty()
+  claim (result is none) == (old self).is_empty() and @backlog() <= (old self).backlog()
   claim if result is none { identical(self, old self) }
 
   pair = try @pairs.pop()
   @tried = proof_only(@tried + [pair])
 
   // The pair links its divisors whichever list it's on.
-  proof if has_places<V>() and (old self).is_sound() {
-    regrouping_keeps_links(@divisors, old @pairs + old @tried, @divisors, @pairs + @tried)
-  }
+  proof if has_places<V>() and (old self).is_sound() { regrouping_keeps_sound(old self, self) }
 
   pair
 }
 
 // Starts again with padding, from the first few divisors, which have to say all that the equations
 // do. The others are retired, since their sugar is too low for their fractions.
-internal fn PairQueue.start_padding(edit self, kept: Size, order: TermOrder<V>)
-    fails DegreeOverflow {
-  claim if succeeds {
-    @is_sound() and @size() == (old self).size() and @tried.is_empty() and @is_padded
-  }
-
-  claim if succeeds {
-    every at in 0..@size() {
-      @lead(at) == (old self).lead(at) and @is_live(at) == (at < kept)
-    }
+internal fn PairQueue.start_padding(edit self, kept: Size) {
+  claim @is_sound() and @size() == (old self).size() and @tried.is_empty() and @is_padded
+  claim @backlog() == 0
+  claim every at in 0..@size() {
+    @lead(at) == (old self).lead(at) and @is_live(at) == (at < kept)
   }
 
   unpadded = replace(edit self, PairQueue { divisors: [], pairs: [], is_padded: true }).divisors
   proof nothing_is_linked<V>()
   for at, each in unpadded[..kept] {
     invariant @is_sound() and @size() == at and @tried.is_empty() and @is_padded
+    invariant @backlog() == 0
     invariant every i in 0..at {
       @lead(i) == unpadded[i].lead.monomial.exponents() and @is_live(i)
     }
 
-    @add_divisor(each.lead.monomial, each.sugar, order)
+    @add_divisor(each.lead.monomial, each.sugar)
   }
 
   spec restarted = self
@@ -121,8 +123,7 @@ internal fn PairQueue.start_padding(edit self, kept: Size, order: TermOrder<V>)
     @divisors.push(Divisor { ..each, standing: :retired })
   }
 
-  // No pair has to link a retired divisor.
-  proof retiring_keeps_sound(restarted, self)
+  proof adding_keeps_sound(restarted, self)
 }
 
 // Chooses the divisor that cancels a term of a polynomial with this sugar. Without padding the
@@ -140,67 +141,137 @@ internal fn PairQueue.divisor_for(self, monomial: Monomial<V>, sugar: i128) -> S
   @divisors.find_last_where(each => each.standing is not :retired and each.lead.divides(padded))
 }
 
-// Pairs a new divisor with the earlier ones. Most pairs would reduce to zero, and this follows
-// Gebauer and Möller's rules for leaving those out.
-internal fn PairQueue.add_divisor(
-  edit self,
-  monomial: Monomial<V>,
-  sugar: i128,
-  order: TermOrder<V>,
-) fails DegreeOverflow {
-  claim if succeeds and (old self).is_sound() { @is_sound() }
-  claim if succeeds {
-    added = (old self).size()
-    @size() == added + 1
-      and @extends(old self)
-      and @is_live(added)
-      and @lead(added) == monomial.exponents()
-  }
+// The divisor can reduce at once, and gets its pairs from `choose`.
+internal fn PairQueue.add_divisor(edit self, monomial: Monomial<V>, sugar: i128) {
+  claim if (old self).is_sound() { @is_sound() }
 
-  claim identical(@tried, old @tried) and @is_padded == old @is_padded
+  spec added = (old self).size()
+  claim @size() == added + 1 and @extends(old self)
+  claim @is_live(added) and @lead(added) == monomial.exponents()
+  claim identical(self, PairQueue { ..old self, divisors: @divisors })
 
   lead = Padded { monomial, padding: if @is_padded { sugar - monomial.degree } else { 0 } }
-  @pairs.retain(pair => not is_bridged(pair, lead, @divisors))
-  spec unbridged = @pairs
-  prove if has_places<V>() {
-    every pair in old @pairs {
-      unbridged.has(pair) or has_bridge(pair, lead.reach(), @divisors)
-    }
-  }
-
-  var candidates = List<Pair<V>>()
-  for at, earlier in @divisors {
-    invariant are_candidates(candidates, @divisors, lead, at)
-
-    if earlier.standing is not :active { continue }
-    lcm = earlier.lead.lcm(lead)
-    excess = max(earlier.sugar - earlier.lead.monomial.degree, sugar - monomial.degree)
-    candidates.push(Pair {
-      first: at,
-      second: @divisors.size,
-      lcm,
-      sugar: excess + lcm.monomial.degree,
-    })
-  }
-
-  for edit earlier in @divisors {
-    invariant supersedes(lead, old @divisors, @divisors)
-
-    if earlier.standing is :active and lead.divides(earlier.lead) { earlier.standing = :superseded }
-  }
-
   @divisors.push(Divisor { lead, sugar })
-  needed = needed_among(candidates, @divisors)
-  spec chosen = needed
-  @pairs.append(needed)
+  proof if (old self).is_sound() { adding_keeps_sound(old self, self) }
+}
+
+// Chooses one pair for the next divisor, or finds that it needs none. Most pairs would reduce to
+// zero, and this follows Gebauer and Möller's rules for leaving those out.
+internal fn PairQueue.choose(edit self, order: TermOrder<V>) fails DegreeOverflow {
+  proved require @is_choosing()
+  claim if succeeds and (old self).is_sound() { @is_sound() }
+  claim if succeeds {
+    @is_later_stage_of(old self) and @backlog() <= (old self).backlog() + 1
+  }
+
+  spec was_sound = has_places<V>() and @is_sound()
+  if @divisors[@paired].standing is :retired {
+    @paired += 1
+    proof if was_sound { skipping_keeps_sound(old self, self) }
+  } else {
+    if @candidates.is_empty() {
+      @candidates = candidates_for_last(@divisors[..@paired + 1])
+      proof if was_sound { starting_leads_midway(old self, self) }
+    }
+
+    @choose_least_candidate()
+    if @candidates.is_empty() { @finish_divisor() }
+  }
+
+  if @is_choosing() { return }
+  spec unsorted = self
   @pairs.sort_with((a, b) => if a.sugar == b.sugar {
     order.compare(a.lcm.monomial, b.lcm.monomial) > 0
   } else {
     a.sugar > b.sugar
   })
 
-  proof if has_places<V>() and (old self).is_sound() {
-    adding_keeps_sound(old self, self, unbridged, candidates, chosen)
+  proof if was_sound { regrouping_keeps_sound(unsorted, self) }
+}
+
+// Pairs the last divisor with each active one, unless they're coprime.
+fn candidates_for_last<V: Variable>(divisors: [Divisor<V>]) -> List<Pair<V>> fails DegreeOverflow {
+  spec can_pair = has_places<V>() and divisors.last()?.standing != :retired
+  claim if succeeds and can_pair {
+    are_candidates(result, divisors) and leave_none_out(result, divisors, divisors.size - 1)
+  }
+
+  var candidates = List<Pair<V>>()
+  for at, earlier in divisors[..divisors.size - 1] {
+    invariant if can_pair {
+      are_candidates(candidates, divisors) and leave_none_out(candidates, divisors, at)
+    }
+
+    if earlier.standing is not :active { continue }
+    pair = pair_with_last(divisors, at)
+    if not is_coprime(pair, divisors) { candidates.push(pair) }
+  }
+
+  candidates
+}
+
+fn pair_with_last<V: Variable>(divisors: [Divisor<V>], at: Size) -> Pair<V> fails DegreeOverflow {
+  claim if succeeds { result.first == at and result.second == divisors.size - 1 }
+  claim if succeeds and has_places<V>() { has_right_lcm(result, divisors) }
+
+  (earlier, last) = (divisors[at], divisors[divisors.size - 1])
+  lcm = earlier.lead.lcm(last.lead)
+  excess = max(earlier.sugar - earlier.lead.monomial.degree, last.sugar - last.lead.monomial.degree)
+  Pair { first: at, second: divisors.size - 1, lcm, sugar: excess + lcm.monomial.degree }
+}
+
+// A divisor's pair isn't needed if its lcm is a multiple of another's, even a coprime one's. So the
+// least candidate does the job of all that its lcm divides.
+fn PairQueue.choose_least_candidate(edit self) fails DegreeOverflow {
+  claim identical(self, PairQueue { ..old self, pairs: @pairs, candidates: @candidates })
+  claim @backlog() <= (old self).backlog() + 1
+  claim if succeeds and (old self).is_midway() { @is_midway() }
+
+  least = @candidates.min_by(pair => pair.lcm.padding + pair.lcm.monomial.degree) else return
+  spec chosen = least
+  @candidates.retain(pair => not least.lcm.divides(pair.lcm))
+  if not has_coprime_within(@divisors[..@paired + 1], least.lcm) { @pairs.push(least) }
+  proof if (old self).is_midway() { covering_keeps_midway(old self, self, chosen) }
+}
+
+// Whether the last divisor is coprime with an active one whose lead divides this lcm.
+fn has_coprime_within<V: Variable>(divisors: [Divisor<V>], lcm: Padded<V>) -> Bool
+    fails DegreeOverflow {
+  claim if succeeds and result and has_places<V>() { is_joined(divisors, [], lcm.reach()) }
+
+  for at, earlier in divisors[..divisors.size - 1] {
+    if earlier.standing is not :active or not earlier.lead.divides(lcm) { continue }
+    if is_coprime(pair_with_last(divisors, at), divisors) { return true }
+  }
+
+  false
+}
+
+// The next divisor has all its pairs, so it takes over from the older pairs and divisors that it
+// can.
+fn PairQueue.finish_divisor(edit self) {
+  claim if (old self).is_midway() and (old @candidates).is_empty() { @is_sound() }
+  claim @is_later_stage_of(old self) and @backlog() <= (old self).backlog()
+
+  (next, lead) = (@paired, @divisors[@paired].lead)
+  @pairs.retain(pair => pair.second == next or not is_bridged(pair, lead, @divisors[..next]))
+  prove if has_places<V>() {
+    every pair in old @pairs {
+      @pairs.has(pair) or has_bridge(pair, lead.reach(), @divisors[..next])
+    }
+  }
+
+  for at in 0..next {
+    invariant @size() == (old self).size() and identical(@divisors[next..], (old @divisors)[next..])
+    invariant supersedes(lead, (old @divisors)[..next], @divisors[..next])
+
+    edit earlier = @divisors[at]
+    if earlier.standing is :active and lead.divides(earlier.lead) { earlier.standing = :superseded }
+  }
+
+  @paired += 1
+  proof if (old self).is_midway() and @candidates.is_empty() {
+    finishing_keeps_sound(old self, self)
   }
 }
 
@@ -215,37 +286,21 @@ fn is_bridged<V: Variable>(pair: Pair<V>, lead: Padded<V>, divisors: [Divisor<V>
   }
 }
 
-// A new pair isn't needed if it's coprime, or if its lcm is a multiple of another new pair's. Of
-// those with equal lcms one is kept, unless any of them is coprime.
-fn needed_among<V: Variable>(candidates: [Pair<V>], divisors: [Divisor<V>]) -> List<Pair<V>> {
-  claim every pair in result { candidates.has(pair) }
-  claim if has_places<V>() {
-    every pair in candidates { is_excused(pair, result, candidates, divisors) }
-  }
-
-  var needed = List<Pair<V>>()
-  for at, pair in candidates {
-    // Each candidate so far is kept, or leaves its job to another.
-    invariant every each in needed { candidates.has(each) }
-    invariant if has_places<V>() {
-      every each in candidates[..at] { is_excused(each, needed, candidates, divisors) }
-    }
-
-    if is_coprime(pair, divisors) or needed.any(other => other.lcm == pair.lcm) { continue }
-    is_covered = candidates.any(other => {
-      other.lcm.divides(pair.lcm) and (other.lcm != pair.lcm or is_coprime(other, divisors))
-    })
-
-    if not is_covered { needed.push(pair) }
-  }
-
-  needed
-}
-
 // Whether the two leads share no variable. Sharing the padding doesn't count, since the basis
 // that's wanted is of the equations without it.
 fn is_coprime<V: Variable>(pair: Pair<V>, divisors: [Divisor<V>]) -> Bool {
-  claim if has_places<V>() { result == seems_coprime(pair, divisors) }
+  claim if result and has_places<V>() and has_right_lcm(pair, divisors) {
+    are_coprime(
+      divisors[pair.first].lead.monomial.exponents(),
+      divisors[pair.second].lead.monomial.exponents(),
+    )
+  } by {
+    degrees_show_coprime(
+      divisors[pair.first].lead.monomial,
+      divisors[pair.second].lead.monomial,
+      pair.lcm.monomial,
+    )
+  }
 
   (first, second) = (divisors[pair.first].lead, divisors[pair.second].lead)
   pair.lcm.monomial.degree - first.monomial.degree == second.monomial.degree

@@ -39,7 +39,10 @@ fn completes_30_forces() -> Bool {
 
   basis = Basis(forces(30), 100_000_000)
   divisors = basis.divisors()
+
+  // Keep a call of `divide` here. Without one, `stet prove` tries its lemmas for any variable type.
   divisors.size == 465
+    and named("a", 1).divide(divisors).remainder == named("a", 1)
     and expected.all(each => divisors.has(each) or divisors.has(each.neg()))
     and basis.compare(named("a", 1).mul(named("f", 2)), named("a", 2).mul(named("f", 1))) is :same
     and basis.compare(named("a", 1), named("a", 2)) is :different

@@ -128,7 +128,7 @@ fn main() {
   run("six shifts of degree 600", shifts_long_polynomials)
   run("Katsura 6", () => has_basis_of_size(katsura(6), TermOrder.graded_reverse_lex(), 41))
   run("cyclic 6", () => has_basis_of_size(cyclic(6), TermOrder.graded_reverse_lex(), 45))
-  run("cyclic 6 on a budget of 26,000", () => Basis(cyclic(6), 26_000).is_complete())
+  run("cyclic 6 on a budget of 25,966", () => Basis(cyclic(6), 25_966).is_complete())
   run("cyclic 5 in lex", () => has_basis_of_size(cyclic(5), TermOrder.lex(), 11))
   run("Katsura 4 in lex", () => has_basis_of_size(katsura(4), TermOrder.lex(), 5))
 }

@@ -2,7 +2,8 @@
 //
 // Take any monomial, and label each divisor that applies to it with the result of using that one.
 // A pair that has been tried makes its two labels equal, and so do coprime leads. The queue is
-// sound if those links and the pairs that it still holds are enough to make all the labels equal.
+// sound if those links and the pairs that it still holds are enough to make all the labels equal,
+// among the divisors whose pairs have been chosen.
 
 part of pairs
 
@@ -87,13 +88,17 @@ spec fn are_linked<V: Variable>(divisors: [Divisor<V>], pairs: [Pair<V>]) -> Boo
   }
 }
 
-spec fn is_pair_of<V: Variable>(pair: Pair<V>, divisors: [Divisor<V>]) -> Bool {
+spec fn has_right_lcm<V: Variable>(pair: Pair<V>, divisors: [Divisor<V>]) -> Bool {
   pair.first < divisors.size
     and pair.second < divisors.size
-    and divisors[pair.first].standing is not :retired
-    and divisors[pair.second].standing is not :retired
     and pair.lcm.reach()
       == divisors[pair.first].lead.reach().lcm(divisors[pair.second].lead.reach())
+}
+
+spec fn is_pair_of<V: Variable>(pair: Pair<V>, divisors: [Divisor<V>]) -> Bool {
+  has_right_lcm(pair, divisors)
+    and divisors[pair.first].standing is not :retired
+    and divisors[pair.second].standing is not :retired
 }
 
 // An active divisor applies wherever a superseded one does.
@@ -106,13 +111,32 @@ spec fn have_successors<V: Variable>(divisors: [Divisor<V>]) -> Bool {
   }
 }
 
+// All is in order but the candidates.
+spec fn PairQueue.links_paired(self) -> Bool {
+  @paired <= @divisors.size
+    and are_linked(@divisors[..@paired], @pairs + @tried)
+    and have_successors(@divisors[..@paired])
+    and (every pair in @pairs + @tried { is_pair_of(pair, @divisors) })
+    and (every at in @paired..@divisors.size { @divisors[at].standing is not :superseded })
+    and (@is_padded or every each in @divisors { each.standing is not :retired })
+}
+
+// The next divisor has been started on, and its pairs and candidates are enough to link it.
+spec fn PairQueue.joins_next(self) -> Bool {
+  @paired < @divisors.size
+    and @divisors[@paired].standing is :active
+    and are_candidates(@candidates, @divisors[..@paired + 1])
+    and joins_last(@divisors[..@paired + 1], @pairs + @candidates)
+}
+
+spec fn PairQueue.is_midway(self) -> Bool {
+  opaque
+  has_places<V>() and @links_paired() and @joins_next()
+}
+
 internal spec fn PairQueue.is_sound(self) -> Bool {
   opaque
-  not has_places<V>()
-    or (are_linked(@divisors, @pairs + @tried)
-      and have_successors(@divisors)
-      and (every pair in @pairs + @tried { is_pair_of(pair, @divisors) })
-      and (@is_padded or every each in @divisors { each.standing is not :retired }))
+  not has_places<V>() or (@links_paired() and (@candidates.is_empty() or @joins_next()))
 }
 
 internal spec fn PairQueue.size(self) -> Int { @divisors.size }
@@ -134,6 +158,14 @@ internal spec fn PairQueue.extends(self, earlier: PairQueue<V>) -> Bool {
   every at in 0..earlier.size() {
     @lead(at) == earlier.lead(at) and @is_live(at) == earlier.is_live(at)
   }
+}
+
+// Only the choice of pairs has moved on.
+internal spec fn PairQueue.is_later_stage_of(self, earlier: PairQueue<V>) -> Bool {
+  @size() == earlier.size()
+    and @extends(earlier)
+    and identical(@tried, earlier.tried)
+    and @is_padded == earlier.is_padded
 }
 
 proof fn nothing_is_linked<V: Variable>() { claim are_linked<V>([], []) and have_successors<V>([]) }
@@ -165,24 +197,55 @@ proof fn regrouping_keeps_links<V: Variable>(
   }
 }
 
-proof fn retiring_keeps_sound<V: Variable>(before: PairQueue<V>, after: PairQueue<V>) {
-  require before.is_sound(), after.is_padded
-  require identical(after.pairs, before.pairs), identical(after.tried, before.tried)
+// No pair has to link a divisor before its turn.
+proof fn adding_keeps_sound<V: Variable>(before: PairQueue<V>, after: PairQueue<V>) {
+  require before.is_sound(), identical(after, PairQueue { ..before, divisors: after.divisors })
   require before.size() <= after.size(), identical(after.divisors[..before.size()], before.divisors)
-  require every at in before.size()..after.size() { not after.is_live(at) }
+  require every at in before.size()..after.size() {
+    after.divisors[at].standing is :active or (after.is_padded and not after.is_live(at))
+  }
+
   claim after.is_sound()
 
   unfold before.is_sound()
   unfold after.is_sound()
   if not has_places<V>() { return }
-  regrouping_keeps_links(
-    before.divisors,
-    before.pairs + before.tried,
-    after.divisors,
-    after.pairs + after.tried,
-  )
-  unfold have_successors(before.divisors)
-  unfold have_successors(after.divisors)
+  prove identical(after.divisors[..after.paired], before.divisors[..before.paired])
+  prove after.links_paired()
+  if not after.candidates.is_empty() {
+    prove identical(after.divisors[..after.paired + 1], before.divisors[..before.paired + 1])
+  }
+}
+
+// Nor a retired one at all.
+proof fn skipping_keeps_sound<V: Variable>(before: PairQueue<V>, after: PairQueue<V>) {
+  require has_places<V>(),
+    before.is_sound(),
+    before.is_choosing(),
+    not before.is_live(before.paired)
+  require identical(after, PairQueue { ..before, paired: after.paired })
+  require after.paired == before.paired + 1
+  claim after.is_sound()
+
+  unfold before.is_sound()
+  unfold after.is_sound()
+  (was, now) = (before.divisors[..before.paired], after.divisors[..after.paired])
+  regrouping_keeps_links(was, before.pairs + before.tried, now, after.pairs + after.tried)
+  unfold have_successors(was)
+  unfold have_successors(now)
+}
+
+proof fn regrouping_keeps_sound<V: Variable>(before: PairQueue<V>, after: PairQueue<V>) {
+  require has_places<V>(), before.is_sound(), not before.is_choosing()
+  require identical(after, PairQueue { ..before, pairs: after.pairs, tried: after.tried })
+  require every pair in before.pairs + before.tried { (after.pairs + after.tried).has(pair) }
+  require every pair in after.pairs + after.tried { (before.pairs + before.tried).has(pair) }
+  claim after.is_sound()
+
+  unfold before.is_sound()
+  unfold after.is_sound()
+  paired = before.divisors[..before.paired]
+  regrouping_keeps_links(paired, before.pairs + before.tried, paired, after.pairs + after.tried)
 }
 
 spec fn has_bridge<V: Variable>(pair: Pair<V>, lead: Reach, divisors: [Divisor<V>]) -> Bool {
@@ -193,25 +256,28 @@ spec fn has_bridge<V: Variable>(pair: Pair<V>, lead: Reach, divisors: [Divisor<V
     and divisors[pair.second].lead.reach().lcm(lead) != pair.lcm.reach()
 }
 
-// These pair a new lead with each active divisor before the end.
-spec fn are_candidates<V: Variable>(
-  pairs: [Pair<V>],
-  divisors: [Divisor<V>],
-  lead: Padded<V>,
-  end: Int,
-) -> Bool {
-  not has_places<V>()
-    or ((every pair in pairs {
-      pair.first < divisors.size
-        and pair.second == divisors.size
-        and divisors[pair.first].standing is :active
-        and pair.lcm.reach() == divisors[pair.first].lead.reach().lcm(lead.reach())
-    })
-      and every at, each in divisors {
-        if at < end and each.standing is :active {
-          any pair in pairs { pair.first == at }
-        }
-      })
+// Each pairs the last divisor with an earlier one.
+spec fn are_candidates<V: Variable>(pairs: [Pair<V>], divisors: [Divisor<V>]) -> Bool {
+  every pair in pairs {
+    is_pair_of(pair, divisors) and pair.first < pair.second and pair.second == divisors.size - 1
+  }
+}
+
+spec fn is_coprime_with_last<V: Variable>(divisors: [Divisor<V>], at: Int) -> Bool {
+  0 <= at < divisors.size
+    and are_coprime(
+      divisors[at].lead.monomial.exponents(),
+      divisors[divisors.size - 1].lead.monomial.exponents(),
+    )
+}
+
+// Each active divisor before the end has a pair with the last, unless they're coprime.
+spec fn leave_none_out<V: Variable>(pairs: [Pair<V>], divisors: [Divisor<V>], end: Int) -> Bool {
+  every at, each in divisors {
+    if at < end and each.standing is :active {
+      is_coprime_with_last(divisors, at) or any pair in pairs { pair.first == at }
+    }
+  }
 }
 
 spec fn supersedes<V: Variable>(
@@ -229,13 +295,6 @@ spec fn supersedes<V: Variable>(
   }
 }
 
-spec fn seems_coprime<V: Variable>(pair: Pair<V>, divisors: [Divisor<V>]) -> Bool {
-  pair.first < divisors.size
-    and pair.second < divisors.size
-    and pair.lcm.monomial.degree
-      == divisors[pair.first].lead.monomial.degree + divisors[pair.second].lead.monomial.degree
-}
-
 proof fn degrees_show_coprime<V: Variable>(a: Monomial<V>, b: Monomial<V>, lcm: Monomial<V>) {
   require has_places<V>(), lcm.exponents() == a.exponents().lcm(b.exponents())
   require lcm.degree == a.degree + b.degree
@@ -245,59 +304,134 @@ proof fn degrees_show_coprime<V: Variable>(a: Monomial<V>, b: Monomial<V>, lcm: 
   vectors.divisors_have_less_degree(lcm.exponents(), a.exponents().times(b.exponents()))
 }
 
-// The pair is kept, or can leave its job to another.
-spec fn is_excused<V: Variable>(
-  pair: Pair<V>,
-  needed: [Pair<V>],
-  candidates: [Pair<V>],
-  divisors: [Divisor<V>],
-) -> Bool {
-  any other in candidates {
-    other.lcm.reach().is_within(pair.lcm.reach())
-      and (needed.has(other)
-        or seems_coprime(other, divisors)
-        or other.lcm.reach() != pair.lcm.reach())
-  }
-}
-
-// Passing a job on has to end, at a pair that's kept or coprime.
-proof fn excuses_end<V: Variable>(
-  pair: Pair<V>,
-  needed: [Pair<V>],
-  candidates: [Pair<V>],
-  divisors: [Divisor<V>],
-) {
-  require candidates.has(pair),
-    every each in candidates { is_excused(each, needed, candidates, divisors) }
-  decreases pair.lcm.reach().height()
-  claim any other in candidates {
-    other.lcm.reach().is_within(pair.lcm.reach())
-      and (needed.has(other) or seems_coprime(other, divisors))
-  }
-
-  lower = candidates.first_where(other => {
-    other.lcm.reach().is_within(pair.lcm.reach()) and other.lcm.reach() != pair.lcm.reach()
-  })
-
-  if lower is some(other) {
-    within_is_lower(other.lcm.reach(), pair.lcm.reach())
-    excuses_end(other, needed, candidates, divisors)
-  }
-}
-
 // The last divisor is linked to some earlier one, within the reach.
 spec fn is_joined<V: Variable>(divisors: [Divisor<V>], pairs: [Pair<V>], reach: Reach) -> Bool {
   last = divisors.size - 1
   any at in 0..last {
     applies(divisors, at, reach)
-      and (are_coprime(
-        divisors[at].lead.monomial.exponents(),
-        divisors[last].lead.monomial.exponents(),
-      )
-        or any pair in pairs {
-          pair.first == at and pair.second == last and pair.lcm.reach().is_within(reach)
-        })
+      and (is_coprime_with_last(divisors, at) or any pair in pairs {
+        pair.first == at and pair.second == last and pair.lcm.reach().is_within(reach)
+      })
   }
+}
+
+// It's joined wherever it and an earlier one both apply.
+spec fn joins_last<V: Variable>(divisors: [Divisor<V>], pairs: [Pair<V>]) -> Bool {
+  opaque
+  every reach: Reach {
+    every at in 0..divisors.size - 1 {
+      if applies(divisors, at, reach) and applies(divisors, divisors.size - 1, reach) {
+        is_joined(divisors, pairs, reach)
+      }
+    }
+  }
+}
+
+proof fn new_divisor_is_joined<V: Variable>(
+  divisors: [Divisor<V>],
+  candidates: [Pair<V>],
+  pairs: [Pair<V>],
+  at: Int,
+  reach: Reach,
+) {
+  spec last = divisors.size - 1
+
+  require at < last, applies(divisors, at, reach), applies(divisors, last, reach)
+  require have_successors(divisors[..last]), every pair in candidates { pairs.has(pair) }
+  require are_candidates(candidates, divisors), leave_none_out(candidates, divisors, last)
+
+  claim is_joined(divisors, pairs, reach)
+
+  unfold have_successors(divisors[..last])
+  active = divisors[..last].find_where(
+    each => each.standing is :active and each.lead.reach().is_within(reach)
+  )
+  prove active is not none
+  if active is some(i) {
+    prove applies(divisors, i, reach)
+    if candidates.first_where(pair => pair.first == i) is some(pair) {
+      prove pair.lcm.reach().is_within(reach) and pairs.has(pair)
+    }
+  }
+}
+
+proof fn starting_leads_midway<V: Variable>(before: PairQueue<V>, after: PairQueue<V>) {
+  require has_places<V>(), before.is_sound(), before.is_choosing(), before.is_live(before.paired)
+  require identical(after, PairQueue { ..before, candidates: after.candidates })
+
+  spec divisors = after.divisors[..after.paired + 1]
+
+  require are_candidates(after.candidates, divisors)
+  require leave_none_out(after.candidates, divisors, after.paired)
+
+  claim after.is_midway()
+
+  unfold before.is_sound()
+  unfold after.is_midway()
+  pairs = after.pairs + after.candidates
+  prove identical(divisors[..after.paired], before.divisors[..before.paired])
+  prove every reach: Reach {
+    every at in 0..after.paired {
+      if applies(divisors, at, reach) and applies(divisors, after.paired, reach) {
+        is_joined(divisors, pairs, reach)
+      }
+    }
+  } by {
+    new_divisor_is_joined(divisors, after.candidates, pairs, at, reach)
+  }
+
+  unfold joins_last(divisors, pairs)
+}
+
+// A pair can go if the last divisor is joined without it, within a divisor of its lcm.
+proof fn cover_keeps_joined<V: Variable>(
+  divisors: [Divisor<V>],
+  earlier: [Pair<V>],
+  later: [Pair<V>],
+  cover: Reach,
+) {
+  require joins_last(divisors, earlier), is_joined(divisors, later, cover)
+  require every pair in earlier { later.has(pair) or cover.is_within(pair.lcm.reach()) }
+  claim joins_last(divisors, later)
+
+  unfold joins_last(divisors, earlier)
+  unfold joins_last(divisors, later)
+  prove every reach: Reach {
+    if is_joined(divisors, earlier, reach) { is_joined(divisors, later, reach) }
+  } by {
+    cases cover.is_within(reach)
+  }
+}
+
+proof fn covering_keeps_midway<V: Variable>(
+  before: PairQueue<V>,
+  after: PairQueue<V>,
+  least: Pair<V>,
+) {
+  require before.is_midway(), before.candidates.has(least)
+  require identical(after, PairQueue { ..before, pairs: after.pairs, candidates: after.candidates })
+
+  spec (divisors, cover) = (before.divisors[..before.paired + 1], least.lcm.reach())
+
+  require every pair in after.candidates { before.candidates.has(pair) }
+  require every pair in before.candidates {
+    after.candidates.has(pair) or cover.is_within(pair.lcm.reach())
+  }
+
+  require identical(after.pairs, before.pairs + [least])
+    or (identical(after.pairs, before.pairs) and is_joined(divisors, [], cover))
+
+  claim after.is_midway()
+
+  unfold before.is_midway()
+  unfold after.is_midway()
+  paired = before.divisors[..before.paired]
+  regrouping_keeps_links(paired, before.pairs + before.tried, paired, after.pairs + after.tried)
+  prove is_pair_of(least, before.divisors)
+  prove applies(divisors, least.first, cover)
+  later = after.pairs + after.candidates
+  prove is_joined(divisors, later, cover)
+  cover_keeps_joined(divisors, before.pairs + before.candidates, later, cover)
 }
 
 // The divisors are the earlier ones and one more, and only their being active may have changed.
@@ -305,49 +439,6 @@ spec fn has_one_more<V: Variable>(before: [Divisor<V>], after: [Divisor<V>]) -> 
   after.size == before.size + 1
     and after[before.size].standing is :active
     and supersedes(after[before.size].lead, before, after[..before.size])
-}
-
-proof fn new_divisor_is_joined<V: Variable>(
-  before: [Divisor<V>],
-  after: [Divisor<V>],
-  pairs: [Pair<V>],
-  candidates: [Pair<V>],
-  needed: [Pair<V>],
-  at: Int,
-  reach: Reach,
-) {
-  require has_places<V>(), has_one_more(before, after), have_successors(before)
-  require are_candidates(candidates, before, after[before.size].lead, before.size)
-  require every each in candidates { is_excused(each, needed, candidates, after) }
-  require every each in needed { pairs.has(each) }
-  require applies(before, at, reach), applies(after, before.size, reach)
-  claim is_joined(after, pairs, reach)
-
-  unfold have_successors(before)
-  lead = after[before.size].lead
-  prove any pair in candidates { pair.lcm.reach().is_within(reach) } by {
-    prove any i in 0..before.size {
-      before[i].standing is :active and before[i].lead.reach().is_within(reach)
-    }
-  }
-
-  if candidates.first_where(pair => pair.lcm.reach().is_within(reach)) is some(start) {
-    excuses_end(start, needed, candidates, after)
-  }
-
-  found = candidates.first_where(pair => {
-    pair.lcm.reach().is_within(reach) and (needed.has(pair) or seems_coprime(pair, after))
-  })
-
-  prove found is not none
-  if found is some(pair) {
-    (a, b) = (after[pair.first].lead.monomial.exponents(), lead.monomial.exponents())
-    prove applies(after, pair.first, reach)
-    prove if seems_coprime(pair, after) { are_coprime(a, b) } by {
-      prove pair.lcm.monomial.exponents() == a.lcm(b)
-      degrees_show_coprime(after[pair.first].lead.monomial, lead.monomial, pair.lcm.monomial)
-    }
-  }
 }
 
 // All that the proof of Gebauer and Möller's rules needs to know about adding a divisor.
@@ -360,8 +451,8 @@ spec fn is_addition<V: Variable>(
   has_one_more(before, after)
     and are_linked(before, earlier)
     and (every pair in earlier {
-      is_pair_of(pair, before)
-        and (later.has(pair) or has_bridge(pair, after[before.size].lead.reach(), before))
+      later.has(pair)
+        or (is_pair_of(pair, before) and has_bridge(pair, after[before.size].lead.reach(), before))
     })
     and every reach: Reach {
       every at in 0..before.size {
@@ -441,56 +532,59 @@ proof fn bridge_links<V: Variable>(
   prove applies(after, at, lower) and applies(after, before.size, lower)
 }
 
-proof fn adding_keeps_sound<V: Variable>(
-  before: PairQueue<V>,
-  after: PairQueue<V>,
-  unbridged: [Pair<V>],
-  candidates: [Pair<V>],
-  needed: [Pair<V>],
-) {
-  require has_places<V>(), before.is_sound(), has_one_more(before.divisors, after.divisors)
+proof fn finishing_keeps_sound<V: Variable>(before: PairQueue<V>, after: PairQueue<V>) {
+  spec next = before.paired
+
+  require before.is_midway(), before.candidates.is_empty(), after.candidates.is_empty()
+  require after.paired == next + 1, after.size() == before.size()
   require identical(after.tried, before.tried), after.is_padded == before.is_padded
 
-  spec lead = after.divisors[before.size()].lead
+  spec (was, lead) = (before.divisors[..next], before.divisors[next].lead)
 
+  require supersedes(lead, was, after.divisors[..next])
+  require identical(after.divisors[next..], before.divisors[next..])
+  require every pair in after.pairs { before.pairs.has(pair) }
   require every pair in before.pairs {
-    unbridged.has(pair) or has_bridge(pair, lead.reach(), before.divisors)
+    after.pairs.has(pair) or has_bridge(pair, lead.reach(), was)
   }
-
-  require every pair in unbridged { before.pairs.has(pair) and after.pairs.has(pair) }
-  require every pair in needed { candidates.has(pair) and after.pairs.has(pair) }
-  require every pair in after.pairs { unbridged.has(pair) or needed.has(pair) }
-  require are_candidates(candidates, before.divisors, lead, before.size())
-  require every pair in candidates { is_excused(pair, needed, candidates, after.divisors) }
 
   claim after.is_sound()
 
-  unfold before.is_sound()
+  unfold before.is_midway()
   unfold after.is_sound()
+  (joining, now) = (before.divisors[..next + 1], after.divisors[..next + 1])
   (earlier, later) = (before.pairs + before.tried, after.pairs + after.tried)
-  prove every reach: Reach {
-    every at in 0..before.size() {
-      if applies(before.divisors, at, reach) and applies(after.divisors, before.size(), reach) {
-        is_joined(after.divisors, later, reach)
-      }
-    }
-  } by {
-    new_divisor_is_joined(before.divisors, after.divisors, later, candidates, needed, at, reach)
+  prove every at in 0..before.size() {
+    identical(after.divisors[at].lead, before.divisors[at].lead)
+      and after.is_live(at) == before.is_live(at)
   }
 
-  prove is_addition(before.divisors, earlier, after.divisors, later)
+  prove has_one_more(was, now)
+  prove every reach: Reach {
+    every at in 0..next {
+      if applies(was, at, reach) and applies(now, next, reach) { is_joined(now, later, reach) }
+    }
+  } by {
+    unfold joins_last(joining, before.pairs + before.candidates)
+    prove applies(joining, at, reach) and applies(joining, next, reach)
+    prove is_joined(joining, before.pairs + before.candidates, reach)
+    prove every pair in before.pairs { pair.second != next or later.has(pair) }
+    prove is_joined(joining, later, reach)
+  }
+
+  prove is_addition(was, earlier, now, later)
   prove every labels: Labels {
     every reach: Reach {
-      if keeps_pairs(labels, later, reach) and keeps_coprimes(labels, after.divisors, reach) {
-        is_uniform(labels, after.divisors, reach)
+      if keeps_pairs(labels, later, reach) and keeps_coprimes(labels, now, reach) {
+        is_uniform(labels, now, reach)
       }
     }
   } by {
-    addition_links(before.divisors, earlier, after.divisors, later, labels, reach)
+    addition_links(was, earlier, now, later, labels, reach)
   }
 
-  prove are_linked(after.divisors, later) by { unfold are_linked(after.divisors, later) }
-  successors_remain(before.divisors, after.divisors)
+  prove are_linked(now, later) by { unfold are_linked(now, later) }
+  successors_remain(was, now)
   prove every pair in later { is_pair_of(pair, after.divisors) }
 }
 
@@ -563,6 +657,8 @@ internal proof fn tried_pairs_are_enough<V: Variable>(
 
   // With this much padding, only the monomials matter.
   reach = Reach { monomial, padding: 1 << 127 }
+  unfold queue.is_sound()
+  prove identical(queue.divisors[..queue.paired], queue.divisors)
   unfold are_linked(queue.divisors, queue.pairs + queue.tried)
   prove every at in 0..queue.size() {
     applies(queue.divisors, at, reach) == queue.applies_to(at, monomial)

@@ -40,6 +40,7 @@ pub fn Basis.new(
 
   // It takes no more steps than the budget, and only stops short once that's spent.
   claim steps_taken() <= budget
+  claim Reduction.step.calls.size <= budget
   claim if succeeds { result.is_complete() or steps_taken() == budget }
 
   claim if succeeds {
@@ -59,6 +60,7 @@ pub fn Basis.continued(take self, budget: Budget) -> Basis<V, C> fails DegreeOve
   }
 
   claim steps_taken() <= budget
+  claim Reduction.step.calls.size <= budget
   claim if succeeds { result.is_complete() or steps_taken() == budget }
 
   claim if succeeds {

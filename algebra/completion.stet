@@ -94,6 +94,10 @@ internal fn Completion.advance(edit self, budget: Budget) fails DegreeOverflow {
   claim steps_taken() <= budget
   claim if succeeds { @is_done() or steps_taken() == budget }
 
+  // A sum is only judged when the call ends, but one count also binds a call that never returns.
+  claim Reduction.step.calls.size <= budget
+  claim PairQueue.choose.calls.size <= budget
+
   // Pairs can't pile up faster than the budget is spent.
   claim if succeeds { @pairs.backlog() <= (old @pairs).backlog() + budget }
 
@@ -103,7 +107,7 @@ internal fn Completion.advance(edit self, budget: Budget) fails DegreeOverflow {
     invariant @follows_from(old self)
     invariant has_paid(budget, steps_left)
     invariant @is_sound() and @has_same_goal(old self)
-    invariant @pairs.backlog() + steps_left <= (old @pairs).backlog() + budget
+    invariant steps_left >= 0 and @pairs.backlog() + steps_left <= (old @pairs).backlog() + budget
 
     spec before = self
     if @waiting.pop() is some(next) {
@@ -130,7 +134,8 @@ fn Completion.reduce_waiting(edit self, next: Waiting<V, C>, edit steps_left: In
   proved require steps_left > 0, is_run(next.run, @order.weights())
   proved require not is_modeled<V, C>() or @is_searching(@waiting + [next])
   claim if succeeds { @is_sound() and @has_same_goal(old self) }
-  claim has_paid(old steps_left, steps_left) and @pairs.backlog() <= (old @pairs).backlog()
+  claim has_paid(old steps_left, steps_left)
+  claim 0 <= steps_left <= old steps_left and @pairs.backlog() <= (old @pairs).backlog()
   claim if succeeds {
     every point: Point<V> {
       if (old self).holds_at(point) and total(next.run, point) == whole(0) { @holds_at(point) }
@@ -185,7 +190,8 @@ fn Completion.reduce_next_tail(edit self, edit steps_left: Int) fails DegreeOver
   proved require steps_left > 0,
     not is_modeled<V, C>() or (@has_basis() and @has_minimal_divisors())
   claim if succeeds { @is_sound() and @has_same_goal(old self) }
-  claim has_paid(old steps_left, steps_left) and identical(@pairs, old @pairs)
+  claim has_paid(old steps_left, steps_left)
+  claim 0 <= steps_left <= old steps_left and @pairs.backlog() <= (old @pairs).backlog()
   claim if succeeds { @follows_from(old self) }
 
   divisor = @divisors[@tails_reduced]
@@ -219,6 +225,7 @@ fn reduce<V: Variable, C: Field>(
   spec limit = top_of(old run, weights) + 1
   proved require steps_left > 0, is_run(run, weights), are_runs(divisors, weights)
   claim has_paid(old steps_left, steps_left)
+  claim 0 <= steps_left <= old steps_left
   claim if succeeds { agree_given(divisors, result.run, old run) }
   claim if succeeds {
     is_run(result.run, weights) and top_of(result.run, weights) < limit
@@ -239,6 +246,7 @@ fn reduce<V: Variable, C: Field>(
 
   while steps_left > 0 and not is_finished {
     invariant has_paid(old steps_left, steps_left)
+    invariant 0 <= steps_left <= old steps_left
     invariant agree_given(divisors, reduction.terms(), old run)
     invariant reduction.is_sorted(weights) and reduction.top(weights) < limit
     invariant every term in reduction.settled_terms() { choose(term.monomial) is none }

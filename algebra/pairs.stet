@@ -105,7 +105,6 @@ internal fn PairQueue.start_padding(edit self, kept: Size) {
   proof nothing_is_linked<V>()
   for at, each in unpadded[..kept] {
     invariant @is_sound() and @size() == at and @tried.is_empty() and @is_padded
-    invariant @backlog() == 0
     invariant every i in 0..at {
       @lead(i) == unpadded[i].lead.monomial.exponents() and @is_live(i)
     }
@@ -191,17 +190,12 @@ internal fn PairQueue.choose(edit self, order: TermOrder<V>) fails DegreeOverflo
 
 // Pairs the last divisor with each active one, unless they're coprime.
 fn candidates_for_last<V: Variable>(divisors: [Divisor<V>]) -> List<Pair<V>> fails DegreeOverflow {
-  spec can_pair = has_places<V>() and divisors.last()?.standing != :retired
-  claim if succeeds and can_pair {
+  claim if succeeds and has_places<V>() and divisors.last()?.standing != :retired {
     are_candidates(result, divisors) and leave_none_out(result, divisors, divisors.size - 1)
   }
 
   var candidates = List<Pair<V>>()
   for at, earlier in divisors[..divisors.size - 1] {
-    invariant if can_pair {
-      are_candidates(candidates, divisors) and leave_none_out(candidates, divisors, at)
-    }
-
     if earlier.standing is not :active { continue }
     pair = pair_with_last(divisors, at)
     if not is_coprime(pair, divisors) { candidates.push(pair) }

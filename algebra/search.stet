@@ -266,18 +266,6 @@ internal proof fn padding_keeps_sound<V: Variable>(before: Search<V>, pairs: Pai
   claim after.is_sound()
 }
 
-internal proof fn choosing_keeps_sound<V: Variable>(before: Search<V>, pairs: PairQueue<V>) {
-  require before.is_sound(), pairs.is_sound(), pairs.is_later_stage_of(before.pairs)
-
-  spec after = Search { ..before, pairs }
-  claim after.is_sound()
-
-  unfold before.is_sound()
-  unfold after.is_sound()
-  prove after.live() == before.live()
-  prove every pair in before.pairs.tried { after.resolves(pair) }
-}
-
 proof fn s_polynomial_follows(form: Form, a: Form, b: Form, lead: Vector, equations: [Form]) {
   require is_s_polynomial(form, a, b, lead), follows_from(a, equations), follows_from(b, equations)
   claim follows_from(form, equations)

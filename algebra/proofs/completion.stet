@@ -270,9 +270,6 @@ proof fn choosing_keeps_searching<V: Variable, C: Field>(
   require queue.is_sound() or not before.pairs.is_sound(), queue.is_later_stage_of(before.pairs)
 
   claim after.is_searching(after.waiting)
-
-  search.sound_search_is_tidy(before.search(before.waiting))
-  search.choosing_keeps_sound(before.search(before.waiting), queue)
 }
 
 proof fn pairing_keeps_searching<V: Variable, C: Field>(

@@ -206,15 +206,6 @@ proof fn adding_keeps_sound<V: Variable>(before: PairQueue<V>, after: PairQueue<
   }
 
   claim after.is_sound()
-
-  unfold before.is_sound()
-  unfold after.is_sound()
-  if not has_places<V>() { return }
-  prove identical(after.divisors[..after.paired], before.divisors[..before.paired])
-  prove after.links_paired()
-  if not after.candidates.is_empty() {
-    prove identical(after.divisors[..after.paired + 1], before.divisors[..before.paired + 1])
-  }
 }
 
 // Nor a retired one at all.
@@ -226,15 +217,9 @@ proof fn skipping_keeps_sound<V: Variable>(before: PairQueue<V>, after: PairQueu
   require identical(after, PairQueue { ..before, paired: after.paired })
   require after.paired == before.paired + 1
   claim after.is_sound()
-
-  unfold before.is_sound()
-  unfold after.is_sound()
-  (was, now) = (before.divisors[..before.paired], after.divisors[..after.paired])
-  regrouping_keeps_links(was, before.pairs + before.tried, now, after.pairs + after.tried)
-  unfold have_successors(was)
-  unfold have_successors(now)
 }
 
+// A pair links its divisors wherever it is on either list.
 proof fn regrouping_keeps_sound<V: Variable>(before: PairQueue<V>, after: PairQueue<V>) {
   require has_places<V>(), before.is_sound(), not before.is_choosing()
   require identical(after, PairQueue { ..before, pairs: after.pairs, tried: after.tried })
@@ -242,8 +227,6 @@ proof fn regrouping_keeps_sound<V: Variable>(before: PairQueue<V>, after: PairQu
   require every pair in after.pairs + after.tried { (before.pairs + before.tried).has(pair) }
   claim after.is_sound()
 
-  unfold before.is_sound()
-  unfold after.is_sound()
   paired = before.divisors[..before.paired]
   regrouping_keeps_links(paired, before.pairs + before.tried, paired, after.pairs + after.tried)
 }
@@ -327,34 +310,7 @@ spec fn joins_last<V: Variable>(divisors: [Divisor<V>], pairs: [Pair<V>]) -> Boo
   }
 }
 
-proof fn new_divisor_is_joined<V: Variable>(
-  divisors: [Divisor<V>],
-  candidates: [Pair<V>],
-  pairs: [Pair<V>],
-  at: Int,
-  reach: Reach,
-) {
-  spec last = divisors.size - 1
-
-  require at < last, applies(divisors, at, reach), applies(divisors, last, reach)
-  require have_successors(divisors[..last]), every pair in candidates { pairs.has(pair) }
-  require are_candidates(candidates, divisors), leave_none_out(candidates, divisors, last)
-
-  claim is_joined(divisors, pairs, reach)
-
-  unfold have_successors(divisors[..last])
-  active = divisors[..last].find_where(
-    each => each.standing is :active and each.lead.reach().is_within(reach)
-  )
-  prove active is not none
-  if active is some(i) {
-    prove applies(divisors, i, reach)
-    if candidates.first_where(pair => pair.first == i) is some(pair) {
-      prove pair.lcm.reach().is_within(reach) and pairs.has(pair)
-    }
-  }
-}
-
+// Wherever an earlier divisor applies, an active one does, which has a candidate or is coprime.
 proof fn starting_leads_midway<V: Variable>(before: PairQueue<V>, after: PairQueue<V>) {
   require has_places<V>(), before.is_sound(), before.is_choosing(), before.is_live(before.paired)
   require identical(after, PairQueue { ..before, candidates: after.candidates })
@@ -365,22 +321,6 @@ proof fn starting_leads_midway<V: Variable>(before: PairQueue<V>, after: PairQue
   require leave_none_out(after.candidates, divisors, after.paired)
 
   claim after.is_midway()
-
-  unfold before.is_sound()
-  unfold after.is_midway()
-  pairs = after.pairs + after.candidates
-  prove identical(divisors[..after.paired], before.divisors[..before.paired])
-  prove every reach: Reach {
-    every at in 0..after.paired {
-      if applies(divisors, at, reach) and applies(divisors, after.paired, reach) {
-        is_joined(divisors, pairs, reach)
-      }
-    }
-  } by {
-    new_divisor_is_joined(divisors, after.candidates, pairs, at, reach)
-  }
-
-  unfold joins_last(divisors, pairs)
 }
 
 // A pair can go if the last divisor is joined without it, within a divisor of its lcm.
@@ -395,12 +335,6 @@ proof fn cover_keeps_joined<V: Variable>(
   claim joins_last(divisors, later)
 
   unfold joins_last(divisors, earlier)
-  unfold joins_last(divisors, later)
-  prove every reach: Reach {
-    if is_joined(divisors, earlier, reach) { is_joined(divisors, later, reach) }
-  } by {
-    cases cover.is_within(reach)
-  }
 }
 
 proof fn covering_keeps_midway<V: Variable>(

@@ -1,38 +1,46 @@
 # Notes
 
 ## Open questions about the spec
-1. Should a `]` inside a bracketed variable be marked somehow? Nothing is escaped, as the owner asked,
-   so the one variable `a] + [b` prints as `[a] + [b]`. That passes for a sum, against rule 8.
+None.
 
 ## Rules that must always hold
 1. The quotients times their divisors, plus the remainder, exactly rebuild the dividend.
-2. With a completed basis, polynomials that differ by a combination of the equations reduce
-   identically.
-3. A basis that the budget cut short never declares two formulas different.
-4. Simplifying never changes a formula's value where the equations hold, and two formulas are only
-   called the same if they have the same value there.
+2. With a completed basis, formulas that are the same reduce identically. They're the same exactly when
+   their difference, times some product of the formulas that are listed as not zero, is a combination of
+   the equations. The product may repeat a formula, or have none.
+3. A basis that the budget cut short never declares two formulas different, or its model consistent.
+4. Wherever the equations hold and no listed formula is zero, simplifying keeps a formula's value, and
+   formulas that are called the same are equal. If there's such a point, the model is never called
+   contradictory.
 5. Arithmetic is exact. Nothing is rounded or wrapped, and equal polynomials are `==` however they
    were built.
 6. Completion never takes more steps than its budget. All of its dividing and all of its choosing of
-   pairs count against it, so a modest budget comes back promptly from a model with many short
-   equations.
-7. A completed basis is the one reduced basis for its equations and order, however the budget was
-   split.
-8. A printed variable never passes for a number, a sum or a negation.
+   pairs count against it, including what the list causes, so a modest budget comes back promptly from
+   a model with many short equations.
+7. A completed basis is the one reduced basis, in its order, of all formulas that are the same as zero,
+   however the budget was split. Each divisor of a basis that was cut short is the same as zero too.
+8. A printed variable never passes for a number, a sum or a negation. Nothing inside square brackets is
+   escaped, so this doesn't cover a text with an unmatched `]` of its own, such as `a] + [b`.
+9. Answers have only the caller's own variables, even from a basis that was cut short. No name is
+   reserved.
 
 ## Other rules
 - With `Rational` coefficients, three equations in three variables, each with up to four terms of
   degree at most 3 and small whole coefficients, complete within 10 seconds in lex order, however the
   variables are ranked. A smaller budget comes back as promptly.
 - For up to 1,600 equations such as `m*ai - fi` or `xi - x(i-1) - h*vi`, in the default order or in lex,
-  a budget of up to 10,000 comes back within 10 seconds.
+  a budget of up to 10,000 comes back within 10 seconds. So it does for the latter with h and each
+  `xi - x(i-1)` listed, and for `mi*ai - fi` with each mi listed.
+- The 30 equations `(xi - x(i-1))*(ui - vi)`, with each `xi - x(i-1)` listed, complete within 10 seconds
+  in the default order or in lex. So do the cyclic 6-roots in the default order, with their first
+  variable listed.
 - In the default order, the cyclic 6-roots complete within 25,966 steps, and ten equations `m*ai - fi`
   within 1,360. Otherwise how far a given budget gets isn't fixed, and nor are the divisors of a basis
   that was cut short.
 - Repeating `continued` completes the basis, even with one step at a time.
 - Where several divisors apply, `divide` uses the first. A divisor that's zero gets the quotient zero.
-- Equations that contradict each other complete to the basis [1], and then all formulas are the same.
-- A formula may use variables that the equations don't mention.
+- A contradictory model completes to the basis [1], and then all formulas are the same.
+- A formula, even a listed one, may use variables that the equations don't mention.
 - `substitute` replaces all its variables at once, and doesn't look inside the replacements.
 - Any polynomial to the power 0 is 1, even zero. The zero polynomial has no degree or leading term.
 - Variables that a term order doesn't list rank below those that it does, in their own order.

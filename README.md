@@ -90,7 +90,8 @@ in order.
 A variable's text is printed as it is if it begins with a letter or `_`, and has no ASCII white space
 and none of `+`, `-`, `*`, `/` and `^`. Any character beyond ASCII counts as a letter. Any other text,
 even an empty one, goes in square brackets, as in `[2]^3` or `[dx/dt]*[wind speed]`. Nothing inside them
-is changed or escaped, so a text that has a `]` of its own can still be misread.
+is changed or escaped, so this rule doesn't cover a text with an unmatched `]` of its own: the one
+variable `a] + [b` prints as `[a] + [b]`.
 
 `Rational` (exact fractions of any size) and `big.Integer` can be coefficients. Another type
 needs a line for `Ring`, and for `Field` to divide or to make a Basis, which `big.Integer` can't. Its

@@ -39,6 +39,7 @@ demo/main.stet is a longer program, with a variable type of its own.
 | Dividing | `p.divide(divisors, order)` returns `quotients` and a `remainder` |
 | Completing | `Basis(equations, budget, order)`, then `is_complete()`, `continued(budget)`, `divisors()` |
 | Modulo the equations | `basis.compare(p, q)`, `reduce(p)`, `add(p, q)`, `sub(p, q)`, `mul(p, q)`, `pow(p, n)` |
+| Whether the model can hold | `basis.consistency()` is `contradictory`, `consistent` or `unknown` |
 
 A call fails with `DegreeOverflow` if it comes to a term whose degree wouldn't fit in an Int, even one
 that isn't in the answer. In completion, that includes the least common multiple of two leading terms.

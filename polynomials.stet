@@ -32,6 +32,7 @@ pub type Division<V: Variable, C: Ring> = polynomial.Division<V, C>
 pub type Budget = completion.Budget
 pub type Basis<V: Variable, C: Field> = basis.Basis<V, C>
 pub type Verdict = basis.Verdict
+pub type Consistency = basis.Consistency
 pub type CutShort = basis.CutShort
 
 // Only claims use this.

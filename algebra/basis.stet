@@ -138,6 +138,32 @@ pub fn Basis.compare(self, a: Polynomial<V, C>, b: Polynomial<V, C>) -> Verdict
   if @is_complete() { :different } else { :unknown }
 }
 
+pub type Consistency =
+  // 1 is the same as 0, and so are any two formulas.
+  | contradictory
+  // It isn't, so there's a solution, though it may lie beyond the coefficient type.
+  | consistent
+  // The basis was cut short, and hasn't found a contradiction.
+  | unknown
+
+// Says whether the model can hold at all.
+pub fn Basis.consistency(self) -> Consistency {
+  claim if @is_complete() { result is not :unknown } else { result is not :consistent }
+  claim if result is :contradictory and C.stands_for_numbers() {
+    every point: Point<V> { not @holds_at(point) }
+  }
+
+  verdict = @compare(Polynomial.from_int(1), Polynomial.zero()) catch _ {
+    panic("only a constant divides a constant, so no degree grows")
+  }
+
+  match verdict {
+    :same => :contradictory
+    :different => :consistent
+    :unknown => :unknown
+  }
+}
+
 // The budget ran out before the basis was complete, so it has no standard remainders to give.
 pub data CutShort {}
 

@@ -60,6 +60,18 @@ test "a basis that's cut short says so, and still does what it can" {
   expect whole.compare(read("x^2"), zero) == :same and whole.compare(x, zero) == :different
 }
 
+expect given([]).consistency() == :consistent
+expect given(["x^2 + 1"]).consistency() == :consistent
+expect given(["x^2 + y^2 - 1", "x - 1", "y - 1"]).consistency() == :contradictory
+
+test "a basis that's cut short may have found a contradiction, but is never consistent" {
+  expect given(["x", "y"], 2).consistency() == :unknown
+  expect given(["x", "x - 1", "y"], 2).consistency() == :unknown
+
+  short = given(["x", "x - 1", "y"], 3)
+  expect not short.is_complete() and short.consistency() == :contradictory
+}
+
 fn plus_combination<C: Field>(
   formula: Polynomial<Axis, C>,
   equations: [Polynomial<Axis, C>],
@@ -104,6 +116,13 @@ test "remainders and verdicts match the model" (seed: u64, order: OrderChoice, r
   expect table_of(basis.reduce(formula)) == expected
   expect basis.compare(formula, Polynomial.zero())
     == if expected.is_empty() { :same } else { :different }
+  expect basis.consistency()
+    == if plain.any(divisor => divisor.keys() == [[0, 0, 0]]) {
+      :contradictory
+    } else {
+      :consistent
+    }
+
   expect basis.pow(formula, 3) == basis.reduce(formula.pow(3))
 }
 

@@ -13,7 +13,14 @@ type Kind = lex | graded_lex | graded_reverse_lex
 //
 // Each constructor may be given variables to rank first, from the greatest down. The rest follow in
 // their own order. If a variable is listed twice, its first place counts.
-pub type TermOrder<V: Variable> { kind: Kind, ranks: Map<V, Size> }
+pub type TermOrder<V: Variable> {
+  kind: Kind,
+  ranks: Map<V, Size>,
+  // The variables that come before this one are eliminated: a monomial with a higher degree in them
+  // is the greater, and the kind only breaks a tie. Callers' orders have none.
+  eliminates_before: V? = none,
+}
+  claim if has_places<V>() { @eliminates_before is none }
 
 // Compares the exponents of the greatest variable, then those of the next, and so on. So x > y^5,
 // and a remainder is free of the greater variables wherever it can be.
@@ -36,6 +43,25 @@ pub fn TermOrder.graded_reverse_lex(first: [V] = []) -> TermOrder<V> {
 
 internal fn TermOrder.is_lex(self) -> Bool { @kind is :lex }
 
+// Returns this order for variables with new names, and eliminates those before the boundary.
+internal fn TermOrder.eliminating<V: Variable, W: Variable>(
+  self,
+  take boundary: W,
+  name_of: fn(V) -> W,
+) -> TermOrder<W> {
+  proved require not has_places<W>()
+
+  ranks = ranks_of(@ranks.keys().map(variable => name_of(variable)))
+  TermOrder { kind: @kind, ranks, eliminates_before: boundary }
+}
+
+// Returns the powers of eliminated variables, which are a monomial's first.
+fn TermOrder.eliminated_in(self, monomial: Monomial<V>) -> [Power<V>] {
+  boundary = @eliminates_before else return monomial.powers[..0]
+  end = monomial.powers.find_where(power => not power.variable.comes_before(boundary))
+  monomial.powers[..end else monomial.powers.size]
+}
+
 fn ranks_of<V: Variable>(variables: [V]) -> Map<V, Size> {
   claim if variables.is_empty() { result.entry_list().is_empty() }
 
@@ -57,6 +83,12 @@ pub fn TermOrder.compare(self, a: Monomial<V>, b: Monomial<V>) -> Int {
   claim if has_places<V>() {
     (result > 0) == (a.weight(@weights()) > b.weight(@weights()))
       and (result < 0) == (a.weight(@weights()) < b.weight(@weights()))
+  }
+
+  if @eliminates_before is not none {
+    excess = @eliminated_in(a).sum(power => power.exponent)
+      - @eliminated_in(b).sum(power => power.exponent)
+    if excess != 0 { return excess.sign() }
   }
 
   proof degree_weighs_most(self, a, b)

@@ -75,6 +75,7 @@ spec fn is_made_from(
   order: TermOrder<Text>,
 ) -> Bool {
   identical(found.equations, equations)
+    and found.nonzero.is_empty()
     and identical(found.order(), order)
     and every point: Point<Text> {
       if is_solution(equations, point) { found.holds_at(point) }

@@ -6,6 +6,7 @@ import ./completion { Budget, Completion, steps_taken }
 import ./criterion
 import ./forms
 import ./fraction { whole }
+import ./inverses { Extended, extended, restricted }
 import ./monomial { DegreeOverflow, Exponent, Monomial, Point }
 import ./polynomial { Polynomial, sum_of_products }
 import ./probes { Probe, are_congruent }
@@ -17,22 +18,37 @@ import ./term_order { TermOrder }
 import ./terms { Term, agree, is_modeled, is_run }
 import ./variable { Variable }
 
-// A set of equations, completed into a Gröbner basis as far as the budget allowed.
+// A set of equations, and perhaps of formulas that aren't zero, completed into a Gröbner basis as
+// far as the budget allowed.
 pub type Basis<V: Variable, C: Field> {
-  completion: Completion<V, C>,
+  work: Work<V, C>,
   // What it was made from, which only claims can read.
   pub readonly equations: ProofOnly<List<Polynomial<V, C>>>,
+  pub readonly nonzero: ProofOnly<List<Polynomial<V, C>>>,
 }
-  claim @completion.is_sound() and are_sorted_copies(@completion.equations, @equations)
+  claim match @work {
+    :plain(plain) =>
+      @nonzero.is_empty() and plain.is_sound() and are_sorted_copies(plain.equations, @equations)
+    :with_inverses(wider) => not @nonzero.is_empty() and wider.is_sound()
+  }
+
+// Each formula that isn't zero needs a variable for its inverse (see inverses.stet).
+type Work<V: Variable, C: Field> =
+  | plain(Completion<V, C>)
+  | with_inverses(Completion<Extended<V>, C>)
 
 // Completes the equations, each of which says that its polynomial is zero. That can take very long
 // even for a few small ones, so it stops when the budget is spent.
+//
+// `nonzero` lists formulas that are known not to be zero, and so can be canceled: with m listed,
+// m*u - m*v makes u the same as v.
 pub fn Basis.new(
   equations: [Polynomial<V, C>],
   budget: Budget,
   order: TermOrder<V> = TermOrder.graded_reverse_lex(),
+  nonzero: [Polynomial<V, C>] = [],
 ) -> Basis<V, C> fails DegreeOverflow {
-  claim if succeeds {
+  claim if succeeds and nonzero.is_empty() {
     every point: Point<V> {
       if every equation in equations { equation.at(point) == whole(0) } { result.holds_at(point) }
     }
@@ -44,11 +60,18 @@ pub fn Basis.new(
   claim if succeeds { result.is_complete() or steps_taken() == budget }
 
   claim if succeeds {
-    identical(result.equations, equations) and identical(result.order(), order)
+    identical(result.equations, equations) and identical(result.nonzero, nonzero)
   }
 
-  runs = equations.map(equation => equation.terms_in(order))
-  Basis { completion: Completion(runs, order), equations: proof_only(equations) }.continued(budget)
+  claim if succeeds and nonzero.is_empty() { identical(result.order(), order) }
+
+  work: Work<V, C> = if nonzero.is_empty() {
+    :plain(Completion(equations.map(equation => equation.terms_in(order)), order))
+  } else {
+    :with_inverses(inverses.start_completion(equations, nonzero, order))
+  }
+
+  Basis { work, equations: proof_only(equations), nonzero: proof_only(nonzero) }.continued(budget)
 }
 
 // Returns the basis after more work, which starts where the last budget ran out.
@@ -64,34 +87,54 @@ pub fn Basis.continued(take self, budget: Budget) -> Basis<V, C> fails DegreeOve
   claim if succeeds { result.is_complete() or steps_taken() == budget }
 
   claim if succeeds {
-    identical(result.equations, old @equations) and identical(result.order(), (old self).order())
+    identical(result.equations, old @equations) and identical(result.nonzero, old @nonzero)
   }
 
-  Basis { completion: earlier, equations } = take self
-  var completion = take earlier
-  completion.advance(budget)
-  Basis { completion, equations }
+  claim if succeeds and result.nonzero.is_empty() { identical(result.order(), (old self).order()) }
+
+  Basis { work: earlier, equations, nonzero } = take self
+  var work = take earlier
+  match edit work {
+    :plain(plain) => plain.advance(budget)
+    :with_inverses(wider) => wider.advance(budget)
+  }
+
+  Basis { work, equations, nonzero }
 }
 
 // Returns false if the budget cut the basis short.
-pub fn Basis.is_complete(self) -> Bool { @completion.is_done() }
+pub fn Basis.is_complete(self) -> Bool {
+  match @work {
+    :plain(plain) => plain.is_done()
+    :with_inverses(wider) => wider.is_done()
+  }
+}
 
-// Returns the divisors that have been found. Once complete, they're the reduced Gröbner basis with
-// the least leading term first, which is the same for all equivalent equations in one order.
+// Returns the divisors that have been found. Once complete, they're the reduced Gröbner basis of
+// all formulas that are the same as zero, with the least leading term first. That's the same for
+// all equivalent models in one order.
 pub fn Basis.divisors(self) -> List<Polynomial<V, C>> {
-  claim if is_modeled<V, C>() and @is_complete() { is_groebner_basis(result, @equations, @order()) }
+  claim if @has_modeled_order() and @is_complete() {
+    is_groebner_basis(result, @equations, @order())
+  }
 
-  claim @has_divisors(result)
+  claim if @nonzero.is_empty() { @has_divisors(result) }
 
-  divisors = @completion.divisors.map(divisor => Polynomial.of(divisor))
-  proof if is_modeled<V, C>() and @is_complete() { divisors_are_a_basis(self, divisors) }
-  divisors
+  match @work {
+    :plain(plain) => {
+      divisors = plain.divisors.map(divisor => Polynomial.of(divisor))
+      proof if is_modeled<V, C>() and @is_complete() { divisors_are_a_basis(self, divisors) }
+      divisors
+    }
+    :with_inverses(wider) => wider.divisors.filter_map(divisor => restricted(divisor))
+  }
 }
 
 pub type Verdict =
-  // The formulas differ by a combination of the equations.
+  // The formulas' difference, times some product of those that aren't zero, is a combination of the
+  // equations. The product may have no factors.
   | same
-  // They don't.
+  // It isn't.
   | different
   // The basis was cut short, and what it has isn't enough to tell.
   | unknown
@@ -116,7 +159,7 @@ pub fn Basis.compare(self, a: Polynomial<V, C>, b: Polynomial<V, C>) -> Verdict
   claim if succeeds and result is :same { @are_congruent(a, b) }
 
   // Formulas that differ by a combination of the equations are never called different.
-  claim if succeeds and is_modeled<V, C>() and differ_by_combination(a, b, @equations) {
+  claim if succeeds and @has_modeled_order() and differ_by_combination(a, b, @equations) {
     result is not :different
   }
 
@@ -128,8 +171,8 @@ pub fn Basis.compare(self, a: Polynomial<V, C>, b: Polynomial<V, C>) -> Verdict
 
   difference = a.sub(b)
   rest = @reduce_partly(difference)
-  proof if is_modeled<V, C>() { difference_is_congruent(self, a, b, difference) }
-  proof if is_modeled<V, C>() and @is_complete() and differ_by_combination(a, b, @equations) {
+  proof if @has_modeled_order() { difference_is_congruent(self, a, b, difference) }
+  proof if @has_modeled_order() and @is_complete() and differ_by_combination(a, b, @equations) {
     combination_is_congruent(self, a, b)
     simplified_terms_are_unique(self, rest.terms, [])
   }
@@ -190,22 +233,44 @@ pub fn Basis.reduce_partly(self, formula: Polynomial<V, C>) -> Polynomial<V, C>
   claim if succeeds { @keeps_value(formula, result) }
   claim if succeeds { @is_simplified(result) and @are_congruent(formula, result) }
 
-  order = @completion.order
-  divisors = @completion.divisors
+  match @work {
+    :plain(plain) => remainder_of(formula, plain)
+    :with_inverses(wider) => restricted(remainder_of(extended(formula), wider).terms)
+      else panic("dividing brings in no inverse")
+  }
+}
+
+fn remainder_of<V: Variable, C: Field>(
+  formula: Polynomial<V, C>,
+  found: Completion<V, C>,
+) -> Polynomial<V, C> fails DegreeOverflow {
+  proved require found.is_sound()
+  claim if succeeds {
+    every point: Point<V> {
+      if found.holds_at(point) { result.at(point) == formula.at(point) }
+    }
+  }
+
+  claim if succeeds {
+    is_simplified_by(found, result) and have_congruent_terms(found, formula.terms, result.terms)
+  }
+
+  order = found.order
+  divisors = found.divisors
   var reduction = Reduction.of(formula.terms_in(order), order)
   proof if is_modeled<V, C>() {
-    agreeing_is_congruent(self, formula.terms, reduction.terms())
+    agreeing_is_congruent(found, formula.terms, reduction.terms())
   }
 
   loop {
     invariant reduction.is_sorted(order.weights())
     invariant agree_given(divisors, reduction.terms(), formula.terms)
     invariant every term in reduction.settled_terms() { is_irreducible(term.monomial, divisors) }
-    invariant @have_congruent_terms(formula.terms, reduction.terms())
+    invariant have_congruent_terms(found, formula.terms, reduction.terms())
 
     spec before = reduction.terms()
     step = reduction.step(divisors, order, monomial => first_dividing(divisors, monomial))
-    proof if is_modeled<V, C>() { step_is_congruent(self, before, reduction.terms(), step) }
+    proof if is_modeled<V, C>() { step_is_congruent(found, before, reduction.terms(), step) }
     if step is none { break }
   }
 
@@ -213,7 +278,7 @@ pub fn Basis.reduce_partly(self, formula: Polynomial<V, C>) -> Polynomial<V, C>
   settled = reduction.into_run(order)
   remainder = Polynomial.of(settled)
   proof if is_modeled<V, C>() {
-    agreeing_is_congruent(self, left, remainder.terms)
+    agreeing_is_congruent(found, left, remainder.terms)
     term_forms.monomials_carry_over(remainder.terms, term_order.default_weights<V>(), settled)
   }
 
@@ -284,7 +349,9 @@ pub fn Basis.pow(self, base: Polynomial<V, C>, exponent: Exponent) -> Polynomial
 
 // All that the basis knows is true at this point. `new` claims that of every solution of the
 // equations.
-pub spec fn Basis.holds_at(self, point: Point<V>) -> Bool { @completion.holds_at(point) }
+pub spec fn Basis.holds_at(self, point: Point<V>) -> Bool {
+  @work is :plain(plain) and plain.holds_at(point)
+}
 
 pub spec fn Basis.keeps_value(
   self,
@@ -296,7 +363,15 @@ pub spec fn Basis.keeps_value(
   }
 }
 
-pub spec fn Basis.order(self) -> TermOrder<V> { @completion.order }
+// The claims about leading terms and combinations are for these bases. The order that eliminates
+// inverses has no weights for them to speak of.
+pub spec fn Basis.has_modeled_order(self) -> Bool { is_modeled<V, C>() and @nonzero.is_empty() }
+
+pub spec fn Basis.order(self) -> TermOrder<V> {
+  require @nonzero.is_empty()
+
+  @plain().order
+}
 
 // `a` is `b` plus each equation times some polynomial.
 pub spec fn differ_by_combination<V: Variable, C: Field>(
@@ -337,8 +412,7 @@ pub spec fn is_groebner_basis<V: Variable, C: Field>(
 
 // No divisor applies to any of the formula's terms.
 pub spec fn Basis.is_simplified(self, formula: Polynomial<V, C>) -> Bool {
-  not is_modeled<V, C>()
-    or every term in formula.terms { is_irreducible(term.monomial, @completion.divisors) }
+  not @has_modeled_order() or is_simplified_by(@plain(), formula)
 }
 
 // What `reduce` claims of its answers is enough to make them standard.
@@ -347,7 +421,7 @@ pub proof fn remainders_are_standard<V: Variable, C: Field>(
   formulas: (Polynomial<V, C>, Polynomial<V, C>),
   remainders: (Polynomial<V, C>, Polynomial<V, C>),
 ) {
-  require is_modeled<V, C>(), basis.is_complete()
+  require basis.has_modeled_order(), basis.is_complete()
   require differ_by_combination(formulas.0, formulas.1, basis.equations)
     or basis.are_congruent(formulas.0, formulas.1)
   require basis.are_congruent(formulas.0, remainders.0), basis.is_simplified(remainders.0)
@@ -367,7 +441,7 @@ pub proof fn congruence_is_shared<V: Variable, C: Field>(
   a: Polynomial<V, C>,
   b: Polynomial<V, C>,
 ) {
-  require is_modeled<V, C>()
+  require bases.0.has_modeled_order(), bases.1.has_modeled_order()
   require identical(bases.0.equations, bases.1.equations),
     identical(bases.0.order(), bases.1.order())
   claim bases.0.are_congruent(a, b) == bases.1.are_congruent(a, b)
@@ -380,7 +454,8 @@ pub proof fn complete_bases_are_unique<V: Variable, C: Field>(
   bases: (Basis<V, C>, Basis<V, C>),
   divisors: ([Polynomial<V, C>], [Polynomial<V, C>]),
 ) {
-  require is_modeled<V, C>(), bases.0.is_complete(), bases.1.is_complete()
+  require bases.0.has_modeled_order(), bases.1.has_modeled_order()
+  require bases.0.is_complete(), bases.1.is_complete()
   require identical(bases.0.equations, bases.1.equations),
     identical(bases.0.order(), bases.1.order())
   require bases.0.has_divisors(divisors.0), bases.1.has_divisors(divisors.1)
@@ -390,9 +465,7 @@ pub proof fn complete_bases_are_unique<V: Variable, C: Field>(
   prove every at in 0..divisors.0.size {
     are_same_terms(divisors.0[at].terms, divisors.1[at].terms)
   } by {
-    copies_match(
-      bases.0.completion.divisors, bases.1.completion.divisors, divisors.0, divisors.1, at,
-    )
+    copies_match(bases.0.plain().divisors, bases.1.plain().divisors, divisors.0, divisors.1, at)
   }
 }
 

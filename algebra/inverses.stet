@@ -6,9 +6,10 @@
 // So dividing never brings one into a formula, and the divisors of a complete basis that have none
 // are the reduced basis that's wanted.
 
+import ./completion { Completion }
 import ./monomial { DegreeOverflow, Monomial }
 import ./polynomial { Polynomial }
-import ./ring { Ring }
+import ./ring { Field, Ring }
 import ./term_order { TermOrder }
 import ./terms { Term }
 import ./variable { Variable }
@@ -27,11 +28,24 @@ pub Extended<V: Variable> is Variable {
   }
 }
 
-// Eliminates this many inverses, and agrees with the caller's order on terms that have none.
-internal fn extended_order<V: Variable>(
+// The caller's equations come first, so a small budget gets as far with them as without a list.
+internal fn start_completion<V: Variable, C: Field>(
+  equations: [Polynomial<V, C>],
+  nonzero: [Polynomial<V, C>],
   order: TermOrder<V>,
-  count: Size,
-) -> TermOrder<Extended<V>> {
+) -> Completion<Extended<V>, C> fails DegreeOverflow {
+  eliminating = extended_order(order, nonzero.size)
+  var runs = equations.map(equation => extended(equation).terms_in(eliminating))
+  for at, formula in nonzero {
+    product = extended(formula).mul(Polynomial.variable(Extended<V>.inverse(at)))
+    runs.push(product.sub(Polynomial.from_int(1)).terms_in(eliminating))
+  }
+
+  Completion(runs, eliminating)
+}
+
+// Eliminates this many inverses, and agrees with the caller's order on terms that have none.
+fn extended_order<V: Variable>(order: TermOrder<V>, count: Size) -> TermOrder<Extended<V>> {
   order.eliminating(Extended<V>.inverse(count), variable => Extended<V>.own(variable))
 }
 

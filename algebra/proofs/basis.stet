@@ -10,49 +10,66 @@ spec fn are_sorted_copies<V: Variable, C: Field>(
     and every at in 0..runs.size { agree(runs[at], polynomials[at].terms) }
 }
 
-// No probe that cancels the equations can tell the two apart (see probes.stet).
-pub spec fn Basis.are_congruent(self, a: Polynomial<V, C>, b: Polynomial<V, C>) -> Bool {
-  @have_congruent_terms(a.terms, b.terms)
+// The completion of a basis that has no list. No claim uses what this gives for one that has.
+spec fn Basis.plain(self) -> Completion<V, C> {
+  if @work is :plain(plain) { plain } else { Completion<V, C>([], TermOrder.lex()) }
 }
 
-spec fn Basis.have_congruent_terms(self, a: [Term<V, C>], b: [Term<V, C>]) -> Bool {
-  not is_modeled<V, C>() or are_congruent(form_of(a), form_of(b), forms_of(@completion.equations))
+// No probe that cancels the equations can tell the two apart (see probes.stet).
+pub spec fn Basis.are_congruent(self, a: Polynomial<V, C>, b: Polynomial<V, C>) -> Bool {
+  not @has_modeled_order() or have_congruent_terms(@plain(), a.terms, b.terms)
+}
+
+spec fn have_congruent_terms<V: Variable, C: Field>(
+  found: Completion<V, C>,
+  a: [Term<V, C>],
+  b: [Term<V, C>],
+) -> Bool {
+  not is_modeled<V, C>() or are_congruent(form_of(a), form_of(b), forms_of(found.equations))
+}
+
+spec fn is_simplified_by<V: Variable, C: Field>(
+  found: Completion<V, C>,
+  formula: Polynomial<V, C>,
+) -> Bool {
+  not is_modeled<V, C>()
+    or every term in formula.terms { is_irreducible(term.monomial, found.divisors) }
 }
 
 proof fn agreeing_is_congruent<V: Variable, C: Field>(
-  basis: Basis<V, C>,
+  found: Completion<V, C>,
   a: [Term<V, C>],
   b: [Term<V, C>],
 ) {
   require is_modeled<V, C>(), agree(a, b)
-  claim basis.have_congruent_terms(a, b)
+  claim have_congruent_terms(found, a, b)
 
   term_forms.agreeing_terms_read_alike(a, b)
 }
 
 proof fn step_is_congruent<V: Variable, C: Field>(
-  basis: Basis<V, C>,
+  found: Completion<V, C>,
   before: [Term<V, C>],
   after: [Term<V, C>],
   step: Step<V, C>?,
 ) {
-  spec (divisors, weights) = (basis.completion.divisors, basis.completion.order.weights())
+  spec (divisors, weights) = (found.divisors, found.order.weights())
 
-  require is_modeled<V, C>()
+  require is_modeled<V, C>(), found.is_sound()
   require match step {
     some(taken) => taken.divisor < divisors.size
       and terms.is_sum_with_multiple(before, after, taken.factor, divisors[taken.divisor])
     none => agree(after, before)
   }
 
-  claim basis.have_congruent_terms(before, after)
+  claim have_congruent_terms(found, before, after)
 
   if step is some(taken) {
     divisor = divisors[taken.divisor]
     limit = taken.factor.weight(weights) + terms.top_of(divisor, weights) + 1
 
     // The divisor is a combination of the equations, so its multiple is too.
-    completion.sound_completions_have_bases(basis.completion)
+    completion.sound_completions_have_bases(found)
     prove forms_of(divisors)[taken.divisor] == form_of(divisor)
     term_forms.multiple_differs_below(
       before,
@@ -69,10 +86,10 @@ proof fn step_is_congruent<V: Variable, C: Field>(
       forms_of(divisors),
       weights,
       limit,
-      forms_of(basis.completion.equations),
+      forms_of(found.equations),
     )
   } else {
-    agreeing_is_congruent(basis, before, after)
+    agreeing_is_congruent(found, before, after)
   }
 }
 
@@ -81,7 +98,7 @@ proof fn combination_is_congruent<V: Variable, C: Field>(
   a: Polynomial<V, C>,
   b: Polynomial<V, C>,
 ) {
-  require is_modeled<V, C>(), differ_by_combination(a, b, basis.equations)
+  require basis.has_modeled_order(), differ_by_combination(a, b, basis.equations)
   claim basis.are_congruent(a, b)
 
   prove every factors: List<Polynomial<V, C>> {
@@ -92,7 +109,7 @@ proof fn combination_is_congruent<V: Variable, C: Field>(
       basis.are_congruent(a, b)
     }
   } by {
-    (runs, equations) = (factors.map(factor => factor.terms), basis.completion.equations)
+    (runs, equations) = (factors.map(factor => factor.terms), basis.plain().equations)
     prove every point: Point<V> {
       reduction.combination(runs, equations, point).plus(b.at(point)) == a.at(point)
     } by {
@@ -108,22 +125,24 @@ proof fn simplified_terms_are_unique<V: Variable, C: Field>(
   a: [Term<V, C>],
   b: [Term<V, C>],
 ) {
-  spec (divisors, weights) = (basis.completion.divisors, term_order.default_weights<V>())
+  require basis.has_modeled_order()
 
-  require is_modeled<V, C>(), basis.is_complete(), basis.have_congruent_terms(a, b)
+  spec (divisors, weights) = (basis.plain().divisors, term_order.default_weights<V>())
+
+  require basis.is_complete(), have_congruent_terms(basis.plain(), a, b)
   require is_run(a, weights), every term in a { is_irreducible(term.monomial, divisors) }
   require is_run(b, weights), every term in b { is_irreducible(term.monomial, divisors) }
 
   claim are_same_terms(a, b)
 
-  completion.sound_completions_have_bases(basis.completion)
+  completion.sound_completions_have_bases(basis.plain())
   completion.irreducible_is_remainder(a, divisors)
   completion.irreducible_is_remainder(b, divisors)
   criterion.remainders_are_unique(
     form_of(a),
     form_of(b),
     forms_of(divisors),
-    forms_of(basis.completion.equations),
+    forms_of(basis.plain().equations),
     basis.order().weights(),
   )
   term_forms.runs_are_sorted(a, weights)
@@ -138,12 +157,12 @@ proof fn difference_is_congruent<V: Variable, C: Field>(
   b: Polynomial<V, C>,
   difference: Polynomial<V, C>,
 ) {
-  require is_modeled<V, C>()
+  require basis.has_modeled_order()
   require every point: Point<V> {
     difference.at(point) == a.at(point).plus(whole(-1).times(b.at(point)))
   }
 
-  claim basis.are_congruent(a, b) == basis.have_congruent_terms(difference.terms, [])
+  claim basis.are_congruent(a, b) == have_congruent_terms(basis.plain(), difference.terms, [])
 
   prove every point: Point<V> {
     terms.total(difference.terms + b.terms, point) == a.at(point)
@@ -172,16 +191,16 @@ proof fn divisor_applies_to_lead<V: Variable, C: Field>(
   zero: Polynomial<V, C>,
   lead: Monomial<V>,
 ) {
-  require is_modeled<V, C>(), basis.is_complete(), zero.terms.is_empty()
+  require basis.has_modeled_order(), basis.is_complete(), zero.terms.is_empty()
   require differ_by_combination(combination, zero, basis.equations),
     combination.has_lead(lead, basis.order())
-  claim not is_irreducible(lead, basis.completion.divisors)
+  claim not is_irreducible(lead, basis.plain().divisors)
 
   (divisors, form, weights) =
-    (basis.completion.divisors, form_of(combination.terms), basis.order().weights())
+    (basis.plain().divisors, form_of(combination.terms), basis.order().weights())
   combination_is_congruent(basis, combination, zero)
   prove form_of(zero.terms) == []
-  completion.sound_completions_have_bases(basis.completion)
+  completion.sound_completions_have_bases(basis.plain())
   term_forms.runs_are_sorted(combination.terms, term_order.default_weights<V>())
   forms.sorted_coefficients(form, term_order.default_weights<V>())
   prove any part in form { part.monomial == lead.exponents() } by {
@@ -200,7 +219,7 @@ proof fn divisor_applies_to_lead<V: Variable, C: Field>(
     form,
     lead.exponents(),
     forms_of(divisors),
-    forms_of(basis.completion.equations),
+    forms_of(basis.plain().equations),
     weights,
   )
   completion.irreducible_is_standard(lead, divisors)
@@ -210,9 +229,11 @@ proof fn divisors_are_a_basis<V: Variable, C: Field>(
   basis: Basis<V, C>,
   divisors: [Polynomial<V, C>],
 ) {
-  spec (runs, order) = (basis.completion.divisors, basis.order())
+  require basis.has_modeled_order()
 
-  require is_modeled<V, C>(), basis.is_complete(), are_sorted_copies(runs, divisors)
+  spec (runs, order) = (basis.plain().divisors, basis.order())
+
+  require basis.is_complete(), are_sorted_copies(runs, divisors)
 
   claim is_groebner_basis(divisors, basis.equations, order)
 
@@ -238,13 +259,14 @@ proof fn divisors_are_a_basis<V: Variable, C: Field>(
 }
 
 pub spec fn Basis.has_divisors(self, divisors: [Polynomial<V, C>]) -> Bool {
-  are_sorted_copies(@completion.divisors, divisors)
+  @nonzero.is_empty() and are_sorted_copies(@plain().divisors, divisors)
 }
 
 proof fn equations_match<V: Variable, C: Field>(a: Basis<V, C>, b: Basis<V, C>) {
-  require is_modeled<V, C>(), identical(a.equations, b.equations), identical(a.order(), b.order())
+  require a.has_modeled_order(), b.has_modeled_order()
+  require identical(a.equations, b.equations), identical(a.order(), b.order())
 
-  spec (first, second) = (a.completion.equations, b.completion.equations)
+  spec (first, second) = (a.plain().equations, b.plain().equations)
   claim forms_of(first) == forms_of(second)
 
   prove every at in 0..a.equations.size { form_of(first[at]) == form_of(second[at]) } by {
@@ -253,11 +275,11 @@ proof fn equations_match<V: Variable, C: Field>(a: Basis<V, C>, b: Basis<V, C>) 
 }
 
 proof fn completions_match<V: Variable, C: Field>(a: Basis<V, C>, b: Basis<V, C>) {
-  require is_modeled<V, C>(), a.is_complete(), b.is_complete()
+  require a.has_modeled_order(), b.has_modeled_order(), a.is_complete(), b.is_complete()
   require identical(a.equations, b.equations), identical(a.order(), b.order())
-  claim forms_of(a.completion.divisors) == forms_of(b.completion.divisors)
+  claim forms_of(a.plain().divisors) == forms_of(b.plain().divisors)
 
-  (first, second, weights) = (a.completion, b.completion, a.order().weights())
+  (first, second, weights) = (a.plain(), b.plain(), a.order().weights())
   equations_match(a, b)
   completion.sound_completions_have_bases(first)
   completion.sound_completions_have_bases(second)

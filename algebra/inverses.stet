@@ -5,6 +5,12 @@
 // The inverses are eliminated, which means that a term with one is greater than any term without.
 // So dividing never brings one into a formula, and the divisors of a complete basis that have none
 // are the reduced basis that's wanted.
+//
+// Divisors with different inverses are never paired, so no polynomial has more than one. Those
+// pairs would find how the inverses relate, which takes most of the work if listed formulas share
+// variables. They aren't needed: the divisors with one inverse or none still become a Gröbner
+// basis, so its formula can be canceled. That holds for each formula, and so for any product of
+// them.
 
 import ./completion { Completion }
 import ./monomial { DegreeOverflow, Monomial }

@@ -123,6 +123,23 @@ test "a basis that's cut short uses the equations that it has reached" {
   expect basis.compare(read(collision[0]), read("0")) == :same
 }
 
+test "a factor cancels only once another has" {
+  // k*(a - b) follows from the first, and then the second gives m*c.
+  equations = ["m*k*a - m*k*b", "a*d - b*d + m*c"]
+  expect printed(given(equations, each(["m", "k"], ["k", "m"]))) == ["c", "a - b"]
+}
+
+test "listed formulas that share variables cost a few steps each" {
+  var gaps = List<Text>()
+  for j in 0..20 {
+    for i in 0..j { gaps.push("x{i} - x{j}") }
+  }
+
+  nonzero = each(gaps, List.filled(190, gaps[0]), List.filled_by(190, at => "x0 - {at}*x1"))
+  basis = given(["u*x0 - u*x1"], nonzero.map(each => each[..]), 10 * nonzero.size)
+  expect printed(basis) == ["u"]
+}
+
 test "the budget stops the canceling of a high power" {
   basis = given(["m^1000000000*u"], ["m"], 1000)
   expect not basis.is_complete() and not basis.continued(1000).is_complete()

@@ -169,7 +169,7 @@ internal fn PairQueue.choose(edit self, order: TermOrder<V>) fails DegreeOverflo
     proof if was_sound { skipping_keeps_sound(old self, self) }
   } else {
     if @candidates.is_empty() {
-      @candidates = candidates_for_last(@divisors[..@paired + 1])
+      @candidates = candidates_for_last(@divisors[..@paired + 1], order)
       proof if was_sound { starting_leads_midway(old self, self) }
     }
 
@@ -188,8 +188,10 @@ internal fn PairQueue.choose(edit self, order: TermOrder<V>) fails DegreeOverflo
   proof if was_sound { regrouping_keeps_sound(unsorted, self) }
 }
 
-// Pairs the last divisor with each active one, unless they're coprime.
-fn candidates_for_last<V: Variable>(divisors: [Divisor<V>]) -> List<Pair<V>> fails DegreeOverflow {
+// Pairs the last divisor with each active one, unless they're coprime or have different inverses
+// (see inverses.stet).
+fn candidates_for_last<V: Variable>(divisors: [Divisor<V>], order: TermOrder<V>) -> List<Pair<V>>
+    fails DegreeOverflow {
   claim if succeeds and has_places<V>() and divisors.last()?.standing != :retired {
     are_candidates(result, divisors) and leave_none_out(result, divisors, divisors.size - 1)
   }
@@ -198,7 +200,9 @@ fn candidates_for_last<V: Variable>(divisors: [Divisor<V>]) -> List<Pair<V>> fai
   for at, earlier in divisors[..divisors.size - 1] {
     if earlier.standing is not :active { continue }
     pair = pair_with_last(divisors, at)
-    if not is_coprime(pair, divisors) { candidates.push(pair) }
+    if not is_coprime(pair, divisors) and not order.mixes_eliminated(pair.lcm.monomial) {
+      candidates.push(pair)
+    }
   }
 
   candidates

@@ -55,6 +55,13 @@ internal fn TermOrder.eliminating<V: Variable, W: Variable>(
   TermOrder { kind: @kind, ranks, eliminates_before: boundary }
 }
 
+// Whether the monomial has two different variables that are eliminated.
+internal fn TermOrder.mixes_eliminated(self, monomial: Monomial<V>) -> Bool {
+  claim if has_places<V>() { not result }
+
+  @eliminated_in(monomial).size > 1
+}
+
 // Returns the powers of eliminated variables, which are a monomial's first.
 fn TermOrder.eliminated_in(self, monomial: Monomial<V>) -> [Power<V>] {
   boundary = @eliminates_before else return monomial.powers[..0]

@@ -48,6 +48,35 @@ fn completes_30_forces() -> Bool {
     and basis.compare(named("a", 1), named("a", 2)) is :different
 }
 
+// The equations and the formulas that aren't zero.
+type Model = (List<Formula>, List<Formula>)
+
+fn moving_steps(count: Size) -> Model {
+  (time_steps(count), [Formula.variable("h")] + List.filled_by(count, at => distance(at + 1)))
+}
+
+fn separate_masses(count: Size) -> Model {
+  masses = List.filled_by(count, at => named("m", at + 1))
+  (List.filled_by(count, at => masses[at].mul(named("a", at + 1)).sub(named("f", at + 1))), masses)
+}
+
+fn may_hold(model: Model, budget: Size, order: TermOrder<Text>) -> Bool {
+  basis = Basis(model.0, budget, order, nonzero: model.1)
+  basis.consistency() is not :contradictory
+    and basis.compare(model.0[0], Formula.zero()) is not :different
+    and not basis.divisors().is_empty()
+}
+
+// With no list, these equations' divisors would have millions of terms.
+fn cancels_30_distances(order: TermOrder<Text>) -> Bool {
+  distances = List.filled_by(30, at => distance(at + 1))
+  expected = List.filled_by(30, at => named("u", at + 1).sub(named("v", at + 1)))
+  equations = List.filled_by(30, at => distances[at].mul(expected[at]))
+  basis = Basis(equations, 100_000_000, order, nonzero: distances)
+  divisors = basis.divisors()
+  basis.is_complete() and divisors.size == 30 and expected.all(each => divisors.has(each))
+}
+
 // Makes up a model in a few parts, each of which repeats one equation for many components. An
 // equation has two or three terms, in its own variables, the next component's and some shared ones.
 fn draw_model(edit rng: random.Rng) -> List<Formula> {
@@ -119,8 +148,12 @@ fn main() {
           "{count} steps {setting}",
           () => never_tells_apart(time_steps(count), budget, order, speeds),
         )
+        run("{count} moving steps {setting}", () => may_hold(moving_steps(count), budget, order))
+        run("{count} masses {setting}", () => may_hold(separate_masses(count), budget, order))
       }
     }
+
+    run("30 distances, canceled", () => cancels_30_distances(order))
   }
 
   run("30 forces, completed", completes_30_forces)

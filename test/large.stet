@@ -41,6 +41,12 @@ fn has_basis_of_size(equations: [Formula], order: TermOrder<Text>, size: Size) -
     and equations.all(equation => basis.compare(equation, Formula.zero()) is :same)
 }
 
+// The roots' product is 1, so it's no news that one of them isn't zero.
+fn lists_a_cyclic_root() -> Bool {
+  basis = Basis(cyclic(6), plenty, nonzero: [x(0)])
+  basis.is_complete() and basis.divisors() == Basis(cyclic(6), plenty).divisors()
+}
+
 // Fateman's product, f * (f + 1), and the division that undoes it.
 fn multiplies_and_divides() -> Bool {
   one = Formula.from_int(1)
@@ -129,6 +135,7 @@ fn main() {
   run("Katsura 6", () => has_basis_of_size(katsura(6), TermOrder.graded_reverse_lex(), 41))
   run("cyclic 6", () => has_basis_of_size(cyclic(6), TermOrder.graded_reverse_lex(), 45))
   run("cyclic 6 on a budget of 25,966", () => Basis(cyclic(6), 25_966).is_complete())
+  run("cyclic 6 with a root listed, and without", lists_a_cyclic_root)
   run("cyclic 5 in lex", () => has_basis_of_size(cyclic(5), TermOrder.lex(), 11))
   run("Katsura 4 in lex", () => has_basis_of_size(katsura(4), TermOrder.lex(), 5))
 }

@@ -9,13 +9,17 @@ import ./algebra/term_forms { are_same_terms }
 import ./algebra/terms { is_modeled }
 import ./algebra/variable
 import ./polynomials {
-  Basis, Budget, Division, Exponent, Polynomial, Rational, Term, TermOrder, Verdict,
+  Basis, Budget, Consistency, Division, Exponent, Polynomial, Rational, Term, TermOrder, Verdict,
 }
 
 type Formula = Polynomial<Text, Rational>
 
 spec fn is_solution(equations: [Formula], point: Point<Text>) -> Bool {
   every equation in equations { equation.at(point) == whole(0) }
+}
+
+spec fn has_no_zero(formulas: [Formula], point: Point<Text>) -> Bool {
+  every formula in formulas { formula.at(point) != whole(0) }
 }
 
 // So the claims that begin with this condition hold at these types.
@@ -56,12 +60,13 @@ fn completed(
   equations: [Formula],
   order: TermOrder<Text>,
   budgets: [Budget],
+  nonzero: List<Formula> = [],
 ) -> Basis<Text, Rational> {
-  claim if succeeds { is_made_from(result, equations, order) }
+  claim if succeeds { is_made_from(result, equations, order, nonzero) }
 
-  var found = Basis(equations, 0, order)
+  var found = Basis(equations, 0, order, nonzero)
   for budget in budgets {
-    invariant is_made_from(found, equations, order)
+    invariant is_made_from(found, equations, order, nonzero)
 
     found = found.continued(budget)
   }
@@ -73,12 +78,13 @@ spec fn is_made_from(
   found: Basis<Text, Rational>,
   equations: [Formula],
   order: TermOrder<Text>,
+  nonzero: [Formula],
 ) -> Bool {
   identical(found.equations, equations)
-    and found.nonzero.is_empty()
-    and identical(found.order(), order)
+    and identical(found.nonzero, nonzero)
+    and (not nonzero.is_empty() or identical(found.order(), order))
     and every point: Point<Text> {
-      if is_solution(equations, point) { found.holds_at(point) }
+      if is_solution(equations, point) and has_no_zero(nonzero, point) { found.holds_at(point) }
     }
 }
 
@@ -223,6 +229,42 @@ pub fn complete_twice(
   divisors = (bases.0.divisors(), bases.1.divisors())
   proof basis.complete_bases_are_unique(bases, divisors)
   divisors
+}
+
+pub data Answers {
+  simplified: Formula,
+  verdict: Verdict,
+  consistency: Consistency,
+  divisors: List<Formula>,
+}
+
+// Knowing what isn't zero never gives a false answer, however the budget was split.
+pub fn answers_given(
+  a: Formula,
+  b: Formula,
+  equations: [Formula],
+  nonzero: [Formula],
+  order: TermOrder<Text>,
+  budgets: [Budget],
+) -> Answers {
+  claim if succeeds {
+    every point: Point<Text> {
+      if is_solution(equations, point) and has_no_zero(nonzero, point) {
+        result.simplified.at(point) == a.at(point)
+          and (result.verdict is not :same or a.at(point) == b.at(point))
+          and result.consistency is not :contradictory
+          and is_solution(result.divisors, point)
+      }
+    }
+  }
+
+  found = completed(equations, order, budgets, nonzero)
+  Answers {
+    simplified: if found.is_complete() { found.reduce(a) } else { found.reduce_partly(a) },
+    verdict: found.compare(a, b),
+    consistency: found.consistency(),
+    divisors: found.divisors(),
+  }
 }
 
 pub data NoValue {}

@@ -6,7 +6,7 @@ import ./completion { Budget, Completion, steps_taken }
 import ./criterion
 import ./forms
 import ./fraction { whole }
-import ./inverses { Extended, extended, restricted }
+import ./inverses { Extended, extended, is_solution, restricted, with_inverses }
 import ./monomial { DegreeOverflow, Exponent, Monomial, Point }
 import ./polynomial { Polynomial, sum_of_products }
 import ./probes { Probe, are_congruent }
@@ -29,7 +29,7 @@ pub type Basis<V: Variable, C: Field> {
   claim match @work {
     :plain(plain) =>
       @nonzero.is_empty() and plain.is_sound() and are_sorted_copies(plain.equations, @equations)
-    :with_inverses(wider) => not @nonzero.is_empty() and wider.is_sound()
+    :with_inverses(_) => not @nonzero.is_empty()
   }
 
 // Each formula that isn't zero needs a variable for its inverse (see inverses.stet).
@@ -46,11 +46,12 @@ pub fn Basis.new(
   equations: [Polynomial<V, C>],
   budget: Budget,
   order: TermOrder<V> = TermOrder.graded_reverse_lex(),
-  nonzero: [Polynomial<V, C>] = [],
+  // With an empty slice as the default, `stet prove` finds a circle among the types' claims.
+  nonzero: List<Polynomial<V, C>> = [],
 ) -> Basis<V, C> fails DegreeOverflow {
-  claim if succeeds and nonzero.is_empty() {
+  claim if succeeds and (nonzero.is_empty() or C.stands_for_numbers()) {
     every point: Point<V> {
-      if every equation in equations { equation.at(point) == whole(0) } { result.holds_at(point) }
+      if is_solution(equations, nonzero, point) { result.holds_at(point) }
     }
   }
 
@@ -119,6 +120,11 @@ pub fn Basis.divisors(self) -> List<Polynomial<V, C>> {
   }
 
   claim if @nonzero.is_empty() { @has_divisors(result) }
+  claim every point: Point<V> {
+    if @holds_at(point) {
+      every divisor in result { divisor.at(point) == whole(0) }
+    }
+  }
 
   match @work {
     :plain(plain) => {
@@ -194,6 +200,14 @@ pub fn Basis.consistency(self) -> Consistency {
   claim if @is_complete() { result is not :unknown } else { result is not :consistent }
   claim if result is :contradictory and C.stands_for_numbers() {
     every point: Point<V> { not @holds_at(point) }
+  }
+
+  // If 1 is a combination of the equations, they're never called consistent.
+  claim if @has_modeled_order() and result is :consistent {
+    every factors: List<Polynomial<V, C>> {
+      factors.size != @equations.size
+        or any point: Point<V> { sum_of_products(factors, @equations, point) != whole(1) }
+    }
   }
 
   verdict = @compare(Polynomial.from_int(1), Polynomial.zero()) catch _ {
@@ -347,10 +361,13 @@ pub fn Basis.pow(self, base: Polynomial<V, C>, exponent: Exponent) -> Polynomial
   if exponent % 2 == 0 { even_part } else { @reduce(even_part.mul(simplified)) }
 }
 
-// All that the basis knows is true at this point. `new` claims that of every solution of the
-// equations.
+// All that the basis knows is true at this point. `new` claims that wherever the equations hold and
+// no listed formula is zero.
 pub spec fn Basis.holds_at(self, point: Point<V>) -> Bool {
-  @work is :plain(plain) and plain.holds_at(point)
+  match @work {
+    :plain(plain) => plain.holds_at(point)
+    :with_inverses(wider) => wider.holds_at(with_inverses(point, @nonzero))
+  }
 }
 
 pub spec fn Basis.keeps_value(

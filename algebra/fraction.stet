@@ -35,6 +35,21 @@ pub spec fn Fraction.to_the(self, exponent: Int) -> Fraction {
   if exponent <= 0 { whole(1) } else { @to_the(exponent - 1).times(self) }
 }
 
+// Zero has no inverse, and gives zero.
+pub spec fn Fraction.inverse(self) -> Fraction {
+  opaque
+
+  claim self == whole(0) or @times(result) == whole(1)
+
+  is_a_ratio(self)
+  zero_ratio(@top, @bottom)
+  if @top == 0 { return self }
+  (top, bottom) = if @top > 0 { (@bottom, @top) } else { (-@bottom, -@top) }
+  product_of_ratios(@top, @bottom, top, bottom)
+  equal_ratios(@top * top, @bottom * bottom, 1, 1)
+  ratio(top, bottom)
+}
+
 // This rebuilds the number from its continued fraction, which doesn't depend on how it was written.
 spec fn lowest_terms(top: Int, bottom: Int) -> (Int, Int) {
   opaque

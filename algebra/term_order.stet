@@ -62,6 +62,10 @@ internal fn TermOrder.mixes_eliminated(self, monomial: Monomial<V>) -> Bool {
   @eliminated_in(monomial).size > 1
 }
 
+fn TermOrder.eliminated_degree(self, monomial: Monomial<V>) -> i128 {
+  @eliminated_in(monomial).sum(power => i128(power.exponent))
+}
+
 // Returns the powers of eliminated variables, which are a monomial's first.
 fn TermOrder.eliminated_in(self, monomial: Monomial<V>) -> [Power<V>] {
   boundary = @eliminates_before else return monomial.powers[..0]
@@ -93,9 +97,10 @@ pub fn TermOrder.compare(self, a: Monomial<V>, b: Monomial<V>) -> Int {
   }
 
   if @eliminates_before is not none {
-    excess = @eliminated_in(a).sum(power => power.exponent)
-      - @eliminated_in(b).sum(power => power.exponent)
-    if excess != 0 { return excess.sign() }
+    (left, right) = (@eliminated_degree(a), @eliminated_degree(b))
+    if left != right {
+      return if left > right { 1 } else { -1 }
+    }
   }
 
   proof degree_weighs_most(self, a, b)

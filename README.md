@@ -1,7 +1,7 @@
 # polynomials
 Sparse polynomials over your own variables and coefficients. You can add, multiply, differentiate,
 substitute and divide them. Given some equations, the package completes them into a Gröbner basis,
-which simplifies formulas and says whether two of them agree.
+which simplifies formulas, says whether two of them agree, and says whether the equations can hold at all.
 
 Add it with `stet add DIR local/polynomials`, where DIR is this folder.
 
@@ -37,16 +37,77 @@ demo/main.stet is a longer program, with a variable type of its own.
 | Term orders | `TermOrder.lex()`, `graded_lex()` and the default, `graded_reverse_lex()`. Each may be given a list of variables to rank first |
 | Reading in an order | `p.leading_term(order)`, `terms_in(order)`, `text_in(order)` |
 | Dividing | `p.divide(divisors, order)` returns `quotients` and a `remainder` |
-| Completing | `Basis(equations, budget, order)`, then `is_complete()`, `continued(budget)`, `divisors()` |
+| Completing | `Basis(equations, budget, order, nonzero)`, then `is_complete()`, `continued(budget)`, `divisors()` |
 | Modulo the equations | `basis.compare(p, q)`, `reduce(p)`, `add(p, q)`, `sub(p, q)`, `mul(p, q)`, `pow(p, n)` |
 | Whether the model can hold | `basis.consistency()` is `contradictory`, `consistent` or `unknown` |
 
 A call fails with `DegreeOverflow` if it comes to a term whose degree wouldn't fit in an Int, even one
-that isn't in the answer. In completion, that includes the least common multiple of two leading terms.
+that isn't in the answer. In completion, that includes the least common multiple of two leading terms,
+and a formula that's listed as not zero counts as one degree higher than it is.
 Nothing limits a result's size, so a huge power of a sum runs out of time or memory before it overflows.
 
 Two formulas are the `same` if their difference is a combination of the equations. That's stricter
 than being equal at every solution: given x^2 = 0, the formulas x and 0 are `different`.
+
+## Formulas that aren't zero
+Give a basis the formulas that can't be zero, such as a mass or a gap, and it cancels them. Two formulas
+are then the `same` if their difference, times some product of listed formulas, is a combination of the
+equations. The product may repeat a formula, or have none.
+
+```stet
+import local/polynomials { Basis, Polynomial, Rational }
+
+type Formula = Polynomial<Text, Rational>
+
+fn main() {
+  // Two masses collide. Their velocities are u1 and u2 before, and v1 and v2 after.
+  (m1, m2) = (Formula.variable("m1"), Formula.variable("m2"))
+  (u1, u2) = (Formula.variable("u1"), Formula.variable("u2"))
+  (v1, v2) = (Formula.variable("v1"), Formula.variable("v2"))
+  momentum = m1.mul(u1.sub(v1)).add(m2.mul(u2.sub(v2)))
+  energy = m1.mul(u1.pow(2).sub(v1.pow(2))).add(m2.mul(u2.pow(2).sub(v2.pow(2))))
+
+  // The first has a mass, and its velocity changes. So they part as fast as they met.
+  collision = Basis([momentum, energy], budget: 10_000, nonzero: [m1, u1.sub(v1)])
+  Console.print("{collision.compare(u1.sub(u2), v2.sub(v1))}")  // same
+  Console.print("{collision.divisors()[0]}")  // u1 - u2 + v1 - v2
+  Console.print("{collision.consistency()}")  // consistent
+}
+```
+
+A listed formula can be any polynomial, even in variables that the equations don't mention. A complete
+basis's divisors are the reduced basis of all formulas that are the same as zero, whatever the list's
+order, repeats and constants other than zero. Answers only have your own variables, and never divide by
+a formula: given `m*a - f` with m listed, `a` stays as it is.
+
+## Whether a model can hold
+One slip can make a model contradict itself, and then all formulas are the `same`. So ask any basis for
+its `consistency()`:
+- `contradictory`: 1 is the same as 0. Listing zero does that, as does listing a formula that's zero at
+  every solution. A basis may find this before it's complete, and ends with the one divisor 1.
+- `consistent`: the basis is complete, and isn't contradictory. Its solutions may lie beyond your
+  coefficients, as those of x^2 + 1 do.
+- `unknown`: the basis was cut short, and hasn't found a contradiction.
+
+To learn whether two formulas are equal at every solution, list their difference, and see if that's
+contradictory. Solutions beyond your coefficients count here too, such as complex ones for `Rational`.
+
+```stet
+import local/polynomials { Basis, Polynomial, Rational }
+
+type Formula = Polynomial<Text, Rational>
+
+fn main() {
+  // These circles only touch at (1, 0).
+  (x, y, one) = (Formula.variable("x"), Formula.variable("y"), Formula.from_int(1))
+  circles = [x, x.sub(Formula.from_int(2))].map(offset => offset.pow(2).add(y.pow(2)).sub(one))
+
+  // x + y and 1 aren't the same, but there's no solution where they differ.
+  Console.print("{Basis(circles, budget: 1000).compare(x.add(y), one)}")  // different
+  apart = Basis(circles, budget: 1000, nonzero: [x.add(y).sub(one)])
+  Console.print("{apart.consistency()}")  // contradictory
+}
+```
 
 ## The budget
 Completing even a few small equations can take very long, so you give it a budget, in steps. A basis
@@ -64,6 +125,12 @@ The budget isn't a time limit, as a step takes longer when the polynomials and f
 when there are more divisors and pairs. But a model of up to 1,600 short equations, such as `m*a1 - f1`
 to `m*a1600 - f1600`, comes back from a budget of 10,000 in about a second or less. Ten of those
 equations complete in about 1,000 steps, and thirty in 27,000.
+
+The same budget covers a list of formulas that aren't zero. Each is like one more equation,
+except that they're never paired with each other. 1,600 equations `mi*ai - fi`, with each mi listed,
+come back from a budget of 10,000 in about a second. Short equations can still have long divisors, and
+slow steps: in lex with x1600 down to x0 ranked first, the equations `xi - x(i-1) - h*vi` give over a
+million terms, and that budget takes up to a minute, with or without a list.
 
 The budget doesn't cover later calls such as `reduce`, which run to the end.
 
@@ -142,28 +209,39 @@ terms" means the same monomials in the same order, with coefficients that are eq
 - The quotients times their divisors, plus the remainder, have the dividend's value everywhere, and so
   its terms. No divisor's leading term divides any term of the remainder.
 
-**Bases,** however the budget is split
+**Bases with no list,** however the budget is split
 - A basis that says it's complete is a Gröbner basis for all of its equations: the leading term of
   each combination of them is divisible by a divisor's. It's the reduced one, and two complete bases
   for the same equations and order have divisors with the same terms.
 - Formulas that differ by a combination of the equations are never called `different`, and `reduce`
-  gives them the same terms. A complete basis never answers `unknown`.
-- A basis that says it's incomplete never answers `different`, and its `reduce` fails.
-- `reduce` and `reduce_partly` keep a formula's value at each solution of the equations, and the
-  basis's `add`, `sub`, `mul` and `pow` have the right values there. None of them leaves a term that a
-  divisor applies to.
-- Formulas that are called the `same` are equal at each solution. Solutions that aren't fractions,
-  such as those of x^2 = 2, are outside this claim and the one above.
+  gives them the same terms.
+- `reduce`, `reduce_partly` and the basis's `add`, `sub`, `mul` and `pow` leave no term that a divisor
+  applies to.
 - Whatever the solutions are, formulas that are called the `same`, even by an incomplete basis, get the
   same terms from `reduce` once it's complete.
+- If 1 is a combination of the equations, they're never called `consistent`.
+
+**Bases with or without a list,** however the budget is split. Here a solution is a point, in fractions,
+where the equations hold and no listed formula is zero. Others, such as those of x^2 = 2, are outside
+these claims.
+- `reduce` and `reduce_partly` keep a formula's value at each solution, and the basis's `add`, `sub`,
+  `mul` and `pow` have the right values there. Formulas that are called the `same` are equal there, and
+  each divisor is zero there.
+- A model that has a solution is never called `contradictory`.
+- A basis that says it's incomplete never answers `different` or `consistent`, and its `reduce` fails. A
+  complete one never answers `unknown`.
 - `Basis(…)` and `continued` take no more steps than their budget, counting both kinds, and only return
   an incomplete basis once they've taken that many. The pairs that are waiting to be tried grow by no
   more than the budget. How long a step takes is only tested.
+
+So a list is proved never to make formulas the `same` that differ at a solution. That it cancels all
+that it should, or anything at all, is only tested.
 
 proved.stet states the rules that span several calls. The proof about bases has a file for each part,
 in algebra/: vectors.stet and forms.stet have the mathematics of monomials and polynomials,
 probes.stet that of combinations, criterion.stet Buchberger's criterion, proofs/pairs.stet the pairs
 that are left out, search.stet the steps of completion, and reduced.stet why there's only one answer.
+inverses.stet says how a list works, and proofs/inverses.stet why it gives no false answer.
 
 ## What's only tested
 Tests try these on generated input, mostly against a plain model.
@@ -171,6 +249,11 @@ Tests try these on generated input, mostly against a plain model.
 - That a `Rational` is always in lowest terms, which is what makes polynomials with the same terms
   `==`. It rests on the `big` package's gcd, which isn't proved.
 - That formulas which are called the `same` differ by a combination of the equations.
+- With a list, that a complete basis is the reduced one of all formulas that are the same as zero, and
+  simplifies those that are the same identically, however the budget was split. So its `different` and
+  `consistent` are only tested too. The tests compare it with the textbook's method, which needs no list.
+- With a list, that each divisor is the same as zero, which says more than being zero at each solution.
+- That a model which is called `contradictory` has no solution beyond the fractions either.
 - That each term order matches its definition, such as that `lex` is lex. The proof only shows that
   each is a valid term order.
 - That completion and division come to an end, and don't panic.
@@ -182,9 +265,10 @@ calls on each side of `DegreeOverflow`. No claim says when that failure happens.
 problems with known answers, such as the cyclic 6-roots, 1,000 equations and 100,000 variables, in a few
 seconds altogether. It also holds `substitute` to within 20 times the time of Horner's rule.
 test/lex.stet gives each of 300 drawn systems of three cubics 10 seconds in lex order. test/budget.stet gives
-as long to a budget of 10,000, on models with many short equations, 40 of which are drawn.
-test/readme_field.sh runs the `Bit` program above, and checks that it's refused without `is_swollen`.
+as long to a budget of 10,000, on models with many short equations, 40 of which are drawn, and on some with
+long lists. test/readme_nonzero.sh runs the collision and the two circles above. test/readme_field.sh runs
+the `Bit` program, and checks that it's refused without `is_swollen`.
 
-Three things are checked at run time, and panic if they fail: that two of your variables don't tie in
-`comes_before`, that your `div` only refuses zero, and that a factor which `Rational` cancels divides
-exactly. The other laws of your own types are taken on trust.
+Four things are checked at run time, and panic if they fail: that two of your variables don't tie in
+`comes_before`, that your `div` only refuses zero, that a factor which `Rational` cancels divides
+exactly, and that simplifying with a list brings in no variable of the package's own. The other laws of your own types are taken on trust.

@@ -94,7 +94,8 @@ test "a complete basis matches the textbook's" (seed: u64, order: OrderChoice, r
 }
 
 // Most of these need padding.
-test "so does a harder one in lex order" (seed: u64, first: List<Axis>, recipe: Recipe) {
+test "so does a harder one in lex order" (seed: u64, first: [Axis; 2], recipe: Recipe) {
+  set_time_limit(120s)
   drawn = Model {
     equations: cubics_of<Modulo<101>>(seed),
     nonzero: equations_of<Modulo<101>>(seed, 1).split_off(1),

@@ -18,7 +18,7 @@ import ./completion { Completion }
 import ./fraction { whole }
 import ./monomial { DegreeOverflow, Monomial, Point, product_at, value_at }
 import ./polynomial { Polynomial }
-import ./reduction { are_runs }
+import ./reduction
 import ./ring { Field, Ring }
 import ./term_order { TermOrder }
 import ./terms { Term, total }

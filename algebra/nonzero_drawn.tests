@@ -66,17 +66,19 @@ fn in_variables<V: Variable, W: Variable, C: Field>(
   }))
 }
 
-// The textbook's way, with bases that have no list: variable 3 is the inverse of the whole product,
-// and lex order eliminates it.
+// The textbook's way, with bases that have no list: variable 3 is the inverse of each listed
+// formula in turn, and lex order eliminates it. The graded basis in between only saves time.
 fn Model.textbook_basis(self, order: OrderChoice) -> Basis<Axis, C> {
   (inverse, one) = (Polynomial<Int, C>.variable(3), Polynomial<Int, C>.from_int(1))
-  var numbered = @equations.map(equation => in_variables(equation, axis => Int(axis)))
-  numbered.push(in_variables(@product(), axis => Int(axis)).mul(inverse).sub(one))
-  graded = Basis(numbered, plenty).divisors()
-  eliminated = Basis(graded, plenty, TermOrder<Int>.lex([3]))
-  expect eliminated.is_complete()
-  kept = eliminated.divisors().filter(divisor => not divisor.variables().has(3))
-  Basis(kept.map(divisor => in_variables(divisor, at => Axis.all[at])), plenty, order_of(order))
+  var known = @equations.map(equation => in_variables(equation, axis => Int(axis)))
+  for formula in @nonzero {
+    known.push(in_variables(formula, axis => Int(axis)).mul(inverse).sub(one))
+    eliminated = Basis(Basis(known, plenty).divisors(), plenty, TermOrder<Int>.lex([3]))
+    expect eliminated.is_complete()
+    known = eliminated.divisors().filter(divisor => not divisor.variables().has(3))
+  }
+
+  Basis(known.map(divisor => in_variables(divisor, at => Axis.all[at])), plenty, order_of(order))
 }
 
 fn check_against_textbook<C: Field>(drawn: Model<C>, order: OrderChoice, recipe: Recipe) {
@@ -91,6 +93,10 @@ fn check_against_textbook<C: Field>(drawn: Model<C>, order: OrderChoice, recipe:
 test "a complete basis matches the textbook's" (seed: u64, order: OrderChoice, recipe: Recipe) {
   check_against_textbook(model_of<Modulo<7>>(seed), order, recipe)
   check_against_textbook(model_of<Rational>(seed), order, recipe)
+}
+
+test "so does one whose list has a product of high degree" {
+  check_against_textbook(model_of<Rational>(15734119419439515578), :lex([Axis.y]), [])
 }
 
 // Most of these need padding.

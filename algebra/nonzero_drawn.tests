@@ -9,7 +9,6 @@ import ./ring { Field }
 import ./samples {
   Axis, Modulo, OrderChoice, Recipe, cubics_of, equations_of, order_of, polynomial_of,
 }
-import ./term_order { TermOrder }
 import ./variable { Variable }
 
 const plenty = 1_000_000
@@ -66,19 +65,37 @@ fn in_variables<V: Variable, W: Variable, C: Field>(
   }))
 }
 
-// The textbook's way, with bases that have no list: variable 3 is the inverse of each listed
-// formula in turn, and lex order eliminates it. The graded basis in between only saves time.
+// Pads each term up to the formula's degree with variable 3.
+fn homogenized<C: Field>(formula: Polynomial<Int, C>) -> Polynomial<Int, C> {
+  (padding, degree) = (Polynomial<Int, C>.variable(3), formula.degree() else return formula)
+  Polynomial.sum(
+    formula.terms.map(term => Polynomial.of([term]).mul(padding.pow(degree - term.monomial.degree)))
+  )
+}
+
+// Bayer's method from the textbooks, which needs neither a list nor inverses. Variable 4 stands for
+// each listed formula in turn. It's the least, so once the equations are homogeneous, it's enough
+// to cancel it from each divisor of their basis in the default order.
 fn Model.textbook_basis(self, order: OrderChoice) -> Basis<Axis, C> {
-  (inverse, one) = (Polynomial<Int, C>.variable(3), Polynomial<Int, C>.from_int(1))
+  (stand_in, one) = (Polynomial<Int, C>.variable(4), Polynomial<Int, C>.from_int(1))
   var known = @equations.map(equation => in_variables(equation, axis => Int(axis)))
   for formula in @nonzero {
-    known.push(in_variables(formula, axis => Int(axis)).mul(inverse).sub(one))
-    eliminated = Basis(Basis(known, plenty).divisors(), plenty, TermOrder<Int>.lex([3]))
-    expect eliminated.is_complete()
-    known = eliminated.divisors().filter(divisor => not divisor.variables().has(3))
+    listed = in_variables(formula, axis => Int(axis))
+    known = Basis(known, plenty).divisors() + [stand_in.sub(listed)]
+    homogeneous = Basis(known.map(each => homogenized(each)), plenty)
+    expect homogeneous.is_complete()
+    known = homogeneous.divisors()
+    for edit divisor in known {
+      while divisor.terms.all(term => term.monomial.exponent(4) > 0) {
+        divisor = divisor.divide([stand_in]).quotients[0]
+      }
+
+      divisor = divisor.substitute(Map.of_pairs([(3, one), (4, listed)]))
+    }
   }
 
-  Basis(known.map(divisor => in_variables(divisor, at => Axis.all[at])), plenty, order_of(order))
+  simplest = Basis(known, plenty).divisors()
+  Basis(simplest.map(divisor => in_variables(divisor, at => Axis.all[at])), plenty, order_of(order))
 }
 
 fn check_against_textbook<C: Field>(drawn: Model<C>, order: OrderChoice, recipe: Recipe) {
@@ -95,13 +112,13 @@ test "a complete basis matches the textbook's" (seed: u64, order: OrderChoice, r
   check_against_textbook(model_of<Rational>(seed), order, recipe)
 }
 
-test "so does one whose list has a product of high degree" {
+test "so do two whose inverses would be slow to eliminate in lex order" {
+  check_against_textbook(model_of<Rational>(8985206724154832478), :graded_lex([Axis.z]), [])
   check_against_textbook(model_of<Rational>(15734119419439515578), :lex([Axis.y]), [])
 }
 
 // Most of these need padding.
 test "so does a harder one in lex order" (seed: u64, first: [Axis; 2], recipe: Recipe) {
-  set_time_limit(120s)
   drawn = Model {
     equations: cubics_of<Modulo<101>>(seed),
     nonzero: equations_of<Modulo<101>>(seed, 1).split_off(1),

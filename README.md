@@ -126,11 +126,13 @@ when there are more divisors and pairs. But a model of up to 1,600 short equatio
 to `m*a1600 - f1600`, comes back from a budget of 10,000 in about a second or less. Ten of those
 equations complete in about 1,000 steps, and thirty in 27,000.
 
-The same budget covers a list of formulas that aren't zero. Each is like one more equation,
-except that they're never paired with each other. 1,600 equations `mi*ai - fi`, with each mi listed,
-come back from a budget of 10,000 in about a second. Short equations can still have long divisors, and
-slow steps: in lex with x1600 down to x0 ranked first, the equations `xi - x(i-1) - h*vi` give over a
-million terms, and that budget takes up to a minute, with or without a list.
+The same budget covers a list of formulas that aren't zero. Each is like one more equation, except that
+they're never paired with each other. The 1,600 equations `mi*ai - fi`, with each mi listed, come back
+from a budget of 10,000 in about a second.
+
+Short equations can still have long divisors, and then slow steps, with or without a list. In lex with
+x1600 down to x0 ranked first, `xi - x(i-1) - h*vi` gives divisors with over a million terms in all, and a
+budget of 10,000 takes up to a minute.
 
 The budget doesn't cover later calls such as `reduce`, which run to the end.
 
@@ -251,7 +253,7 @@ Tests try these on generated input, mostly against a plain model.
 - That formulas which are called the `same` differ by a combination of the equations.
 - With a list, that a complete basis is the reduced one of all formulas that are the same as zero, and
   simplifies those that are the same identically, however the budget was split. So its `different` and
-  `consistent` are only tested too. The tests compare it with the textbook's method, which needs no list.
+  `consistent` are only tested too. The tests compare it with Bayer's method, on bases with no list.
 - With a list, that each divisor is the same as zero, which says more than being zero at each solution.
 - That a model which is called `contradictory` has no solution beyond the fractions either.
 - That each term order matches its definition, such as that `lex` is lex. The proof only shows that

@@ -250,7 +250,7 @@ Tests try these on generated input, mostly against a plain model.
 - The rules above for other types of variable, and for numbers modulo n as the coefficients.
 - That a `Rational` is always in lowest terms, which is what makes polynomials with the same terms
   `==`. It rests on the `big` package's gcd, which isn't proved.
-- That formulas which are called the `same` differ by a combination of the equations.
+- With no list, that formulas which are called the `same` differ by a combination of the equations.
 - With a list, that a complete basis is the reduced one of all formulas that are the same as zero, and
   simplifies those that are the same identically, however the budget was split. So its `different` and
   `consistent` are only tested too. The tests compare it with Bayer's method, on bases with no list.
@@ -267,10 +267,11 @@ calls on each side of `DegreeOverflow`. No claim says when that failure happens.
 problems with known answers, such as the cyclic 6-roots, 1,000 equations and 100,000 variables, in a few
 seconds altogether. It also holds `substitute` to within 20 times the time of Horner's rule.
 test/lex.stet gives each of 300 drawn systems of three cubics 10 seconds in lex order. test/budget.stet gives
-as long to a budget of 10,000, on models with many short equations, 40 of which are drawn, and on some with
-long lists. test/readme_nonzero.sh runs the collision and the two circles above. test/readme_field.sh runs
-the `Bit` program, and checks that it's refused without `is_swollen`.
+as long to a budget of 10,000, on models with many short equations, 40 of which are drawn, and on some
+with long lists. test/readme_nonzero.sh runs the collision and the two circles above.
+test/readme_field.sh runs the `Bit` program, and checks that it's refused without `is_swollen`.
 
 Four things are checked at run time, and panic if they fail: that two of your variables don't tie in
 `comes_before`, that your `div` only refuses zero, that a factor which `Rational` cancels divides
-exactly, and that simplifying with a list brings in no variable of the package's own. The other laws of your own types are taken on trust.
+exactly, and that simplifying with a list brings in no variable of the package's own. The other laws
+of your own types are taken on trust.

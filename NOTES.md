@@ -1,7 +1,9 @@
 # Notes
 
 ## Open questions about the spec
-None.
+- Should a basis that was cut short offer groups that promise less? The ticket lets any basis sort
+  formulas into groups, and says that formulas in separate groups are different. Rule 3 forbids such a
+  basis to say that. So it answers if there's one group or none, and otherwise fails with `CutShort`.
 
 ## Rules that must always hold
 1. The quotients times their divisors, plus the remainder, exactly rebuild the dividend.
@@ -9,6 +11,7 @@ None.
    their difference, times some product of the formulas that are listed as not zero, is a combination of
    the equations. The product may repeat a formula, or have none.
 3. A basis that the budget cut short never declares two formulas different, or its model consistent.
+   So it never puts two formulas in separate groups.
 4. Wherever the equations hold and no listed formula is zero, simplifying keeps a formula's value, and
    formulas that are called the same are equal. If there's such a point, the model is never called
    contradictory.
@@ -23,6 +26,8 @@ None.
    escaped, so this doesn't cover a text with an unmatched `]` of its own, such as `a] + [b`.
 9. Answers have only the caller's own variables, even from a basis that was cut short. No name is
    reserved.
+10. When formulas are sorted into groups, each position is in exactly one group, and no group is empty.
+11. Formulas that share a group are the same, and formulas in separate groups are different.
 
 ## Other rules
 - With `Rational` coefficients, three equations in three variables, each with up to four terms of
@@ -37,6 +42,10 @@ None.
 - In the default order, the cyclic 6-roots complete within 25,966 steps, and ten equations `m*ai - fi`
   within 1,360. Otherwise how far a given budget gets isn't fixed, and nor are the divisors of a basis
   that was cut short.
+- Given `x^2 + y^2 - 1`, the 4,000 formulas `x^20 + k` and `(1 - y^2)^10 + k` are sorted into groups
+  within 10 seconds.
+- Sorting into groups simplifies every formula, even a lone one. So it fails with `DegreeOverflow` if
+  `reduce_partly` would for any of them, and that comes before `CutShort`.
 - Repeating `continued` completes the basis, even with one step at a time.
 - Where several divisors apply, `divide` uses the first. A divisor that's zero gets the quotient zero.
 - A contradictory model completes to the basis [1], and then all formulas are the same.

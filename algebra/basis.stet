@@ -6,6 +6,7 @@ import ./completion { Budget, Completion, steps_taken }
 import ./criterion
 import ./forms
 import ./fraction { whole }
+import ./groups { group_equal }
 import ./inverses { Extended, extended, is_solution, restricted, with_inverses }
 import ./monomial { DegreeOverflow, Exponent, Monomial, Point }
 import ./polynomial { Polynomial, sum_of_products }
@@ -297,6 +298,18 @@ fn remainder_of<V: Variable, C: Field>(
   }
 
   remainder
+}
+
+// Sorts formulas into groups that are the same, and returns each group's positions in rising order.
+// The groups are in the order of their first positions.
+//
+// Formulas in separate groups are different, which a basis that's cut short can't tell. So it fails
+// unless it finds that they're all the same.
+pub fn Basis.groups(self, formulas: [Polynomial<V, C>]) -> List<List<Size>>
+    fails CutShort | DegreeOverflow {
+  found = group_equal(formulas.map(formula => @reduce_partly(formula)))
+  if found.size > 1 and not @is_complete() { fail CutShort {} }
+  found
 }
 
 // Arithmetic modulo the equations. Each of these returns a standard remainder, as `reduce` does.

@@ -1,0 +1,118 @@
+import ./basis { Basis, CutShort }
+import ./monomial { DegreeOverflow }
+import ./rational { Rational }
+import ./ring { Field }
+import ./samples { Formula, Modulo, read }
+import ./term_order { TermOrder }
+
+const plenty = 1_000_000
+
+fn read_all(texts: [Str]) -> List<Formula> { texts.map(text => read(text)) }
+
+fn given(equations: [Str], nonzero: [Str] = [], budget: Size = plenty) -> Basis<Text, Rational> {
+  Basis(read_all(equations), budget, nonzero: read_all(nonzero))
+}
+
+test "formulas are grouped on the circle, in any order" {
+  order = each(TermOrder<Text>.graded_reverse_lex(), TermOrder<Text>.lex(["y"]))
+  circle = Basis([read("x^2 + y^2 - 1")], plenty, order)
+  formulas = read_all(["x^2", "1", "1 - y^2", "x", "x^2 + y^2", "x^4 - y^4", "x^2 - y^2", "x^2"])
+  expect circle.groups(formulas) == [[0, 2, 7], [1, 4], [3], [5, 6]]
+  expect circle.groups([]) == []
+  expect circle.groups([read("x")]) == [[0]]
+}
+
+expect given([]).groups(read_all(["x", "2*x", "-x", "0", "x + x", "x - x"]))
+  == [[0], [1, 4], [2], [3, 5]]
+
+expect given(["x^2"]).groups(read_all(["x", "0", "x^3"])) == [[0], [1, 2]]
+
+test "what isn't zero joins groups in a collision" {
+  collision = ["m1*u1 + m2*u2 - m1*v1 - m2*v2", "m1*u1^2 + m2*u2^2 - m1*v1^2 - m2*v2^2"]
+  formulas = read_all(["u1 - u2", "u1 + v1", "v2 - v1", "u2 + v2", "u1"])
+  expect given(collision, ["m1", "u1 - v1"]).groups(formulas) == [[0, 2], [1, 3], [4]]
+  expect given(collision).groups(formulas) == [[0], [1], [2], [3], [4]]
+}
+
+test "the last of a hundred listed formulas counts" {
+  (equations, formulas) = (read_all(["m100*u - m100*v"]), read_all(["u", "m100", "v"]))
+  masses = List.filled_by(100, at => read("m{at + 1}"))
+  expect Basis(equations, plenty, nonzero: masses).groups(formulas) == [[0, 2], [1]]
+  expect Basis(equations, plenty, nonzero: masses[..99]).groups(formulas) == [[0], [1], [2]]
+}
+
+expect given(["x - 1", "x - 2"]).groups(read_all(["x", "y", "0", "1"])) == [[0, 1, 2, 3]]
+
+test "a basis that's cut short answers if no two formulas would be apart" {
+  short = given(["x^2 + y^2 - 1"], budget: 0)
+  expect short.groups([read("x + y").pow(2), read("x^2 + 2*x*y + y^2")]) == [[0, 1]]
+  expect short.groups([read("x")]) == [[0]]
+  expect short.groups([]) == []
+}
+
+test "a basis that's cut short never puts formulas apart, whether or not they're the same" {
+  // x^2 is a combination of these, though neither divides it.
+  short = given(["x^3 - 2*x*y", "x^2*y - 2*y^2 + x"], budget: 2)
+  expect short.groups(read_all(["x^3", "2*x*y"])) == [[0, 1]]
+  expect short.groups(read_all(["x^2", "0"])) fails CutShort {}
+  expect short.groups(read_all(["x^3", "2*x*y", "x"])) fails CutShort {}
+  expect short.continued(plenty).groups(read_all(["x^2", "x", "0"])) == [[0, 2], [1]]
+}
+
+test "a contradiction makes one group, even before the basis is complete" {
+  short = given(["x", "x - 1", "y"], budget: 3)
+  expect not short.is_complete() and short.groups(read_all(["x", "w", "1"])) == [[0, 1, 2]]
+}
+
+test "a degree that's too large fails as it does when simplifying" {
+  (equations, huge) = (read_all(["x - y^9223372036854775807", "z^2"]), read("x*y"))
+  budget = each(2, plenty)
+  basis = Basis(equations, budget, TermOrder.lex())
+  expect basis.is_complete() == (budget == plenty)
+  expect basis.reduce_partly(huge) fails DegreeOverflow {}
+  expect basis.groups([huge]) fails DegreeOverflow {}
+  expect basis.groups([read("y"), read("z"), huge]) fails DegreeOverflow {}
+}
+
+type Side = left | right
+
+Side is Variable {
+  fn comes_before(self, other: Side) -> Bool { Int(self) < Int(other) }
+}
+
+// The numbers modulo 2, in a type that can't be hashed, sorted or printed.
+type Parity { ones: Set<Int> }
+
+Parity is Ring, Field {
+  fn zero() -> Parity { Parity { ones: Set() } }
+  fn one() -> Parity { Parity { ones: Set.of([1]) } }
+
+  fn add(self, other: Parity) -> Parity {
+    if self == other { Parity.zero() } else { Parity.one() }
+  }
+
+  fn neg(self) -> Parity { self }
+  fn mul(self, other: Parity) -> Parity { Parity { ones: @ones.intersection(other.ones) } }
+
+  fn div(self, divisor: Parity) -> Parity? {
+    if divisor.ones.is_empty() { none } else { self }
+  }
+
+  fn is_swollen(self) -> Bool { false }
+}
+
+fn groups_in_logic<C: Field>() -> List<List<Size>> {
+  (left, right) = (Polynomial<Side, C>.variable(:left), Polynomial<Side, C>.variable(:right))
+  Basis([left.pow(2).sub(left), right.pow(2).sub(right)], plenty).groups([
+    left.add(right),
+    left.mul(right),
+    left.add(right).pow(2),
+    left.pow(2).mul(right),
+    left.pow(2).add(left),
+  ])
+}
+
+test "the caller's types need nothing new" {
+  expect groups_in_logic<Modulo<2>>() == [[0, 2], [1, 3], [4]]
+  expect groups_in_logic<Parity>() == [[0, 2], [1, 3], [4]]
+}

@@ -1,8 +1,11 @@
+import random
 import ./basis { Basis, CutShort }
 import ./monomial { DegreeOverflow }
 import ./rational { Rational }
 import ./ring { Field }
-import ./samples { Formula, Modulo, read }
+import ./samples {
+  Axis, Formula, Modulo, OrderChoice, Recipe, equations_of, order_of, polynomial_of, read,
+}
 import ./term_order { TermOrder }
 
 const plenty = 1_000_000
@@ -115,4 +118,75 @@ fn groups_in_logic<C: Field>() -> List<List<Size>> {
 test "the caller's types need nothing new" {
   expect groups_in_logic<Modulo<2>>() == [[0, 2], [1, 3], [4]]
   expect groups_in_logic<Parity>() == [[0, 2], [1, 3], [4]]
+}
+
+// The ticket's slow way, which asks for a verdict on each pair.
+fn groups_by_verdicts<C: Field>(
+  basis: Basis<Axis, C>,
+  formulas: [Polynomial<Axis, C>],
+) -> List<List<Size>> {
+  positions = List.filled_by(formulas.size, at => Size(at))
+  positions.filter_map(at => {
+    same = positions.filter(other => basis.compare(formulas[at], formulas[other]) is :same)
+    if same[0] == at { some(same) } else { none }
+  })
+}
+
+// Each formula is the recipe with a term or two changed, so that many begin or end alike. Some also
+// get a multiple of one of the disguises.
+fn variations_of<C: Field>(
+  seed: u64,
+  recipe: Recipe,
+  disguises: [Polynomial<Axis, C>],
+) -> List<Polynomial<Axis, C>> {
+  var rng = random.new(seed), formulas = List<Polynomial<Axis, C>>()
+  for _ in 0..rng.below(12) {
+    var varied = recipe.map(term => term)
+    for edit term in varied {
+      if rng.below(recipe.size) == 0 { term.0 = rng.below(3) }
+    }
+
+    factor = polynomial_of<C>([(rng.below(3), [rng.below(2), rng.below(2), 0])])
+    formulas.push(polynomial_of<C>(varied).add(disguises[rng.below(disguises.size)].mul(factor)))
+  }
+
+  formulas
+}
+
+fn check_against_verdicts<C: Field>(seed: u64, order: OrderChoice, recipe: Recipe, budget: Size) {
+  // With a list, each equation has the listed formula as a factor, which has to be canceled.
+  (disguises, listed) = (equations_of<C>(seed, 2), equations_of<C>(seed +% 1, 1)[0])
+  basis = if seed % 2 == 0 {
+    Basis(disguises, budget, order_of(order))
+  } else {
+    Basis(disguises.map(each => each.mul(listed)), budget, order_of(order), [listed])
+  }
+
+  formulas = variations_of(seed, recipe, disguises)
+  expected = groups_by_verdicts(basis, formulas)
+  if basis.is_complete() or expected.size <= 1 {
+    expect basis.groups(formulas) == expected
+  } else {
+    expect basis.groups(formulas) fails CutShort {}
+  }
+}
+
+test "the groups match the verdicts on each pair" (seed: u64, order: OrderChoice, recipe: Recipe) {
+  check_against_verdicts<Rational>(seed, order, recipe, plenty)
+  check_against_verdicts<Modulo<7>>(seed, order, recipe, plenty)
+}
+
+test "on any budget they match, or else the call fails" (
+  seed: u64,
+  order: OrderChoice,
+  recipe: Recipe,
+  budget: u8,
+) {
+  check_against_verdicts<Modulo<7>>(seed, order, recipe, budget % 32)
+}
+
+test "with no equations, only equal formulas share a group" (seed: u64, recipe: Recipe) {
+  basis = Basis<Axis, Rational>([], plenty)
+  formulas = variations_of(seed, recipe, [Polynomial<Axis, Rational>.zero()])
+  expect basis.groups(formulas) == groups_by_verdicts(basis, formulas)
 }

@@ -119,6 +119,42 @@ fn shifts_long_polynomials() -> Bool {
   true
 }
 
+data SlowGroups { took: Duration }
+
+// The list has `combine(first, k)` for each k below 2,000, and then the same with `second`, which
+// agrees with `first` on the circle.
+fn groups_in_pairs<E>(
+  first: Formula,
+  second: Formula,
+  combine: fn(Formula, Formula) -> Formula fails E,
+) -> Bool {
+  start = Clock.monotonic()
+  circle = Basis([x(0).pow(2).add(x(1).pow(2)).sub(Formula.from_int(1))], plenty)
+  numbers = List.filled_by(2000, k => Formula.from_int(k))
+  groups = circle.groups(numbers.map(k => combine(first, k)) + numbers.map(k => combine(second, k)))
+  took = Clock.monotonic() - start
+  if took > 10s { fail SlowGroups { took } }
+  groups.size == 2000 and every k in 0..2000 { groups[k] == [k, 2000 + k] }
+}
+
+fn groups_short_formulas() -> Bool {
+  one = Formula.from_int(1)
+  (power, expanded) = (x(0).pow(20), one.sub(x(1).pow(2)).pow(10))
+  groups_in_pairs(power, expanded, (formula, k) => formula.add(k))
+    and groups_in_pairs(power, expanded, (formula, k) => formula.mul(k))
+}
+
+// Comparing whole formulas would pass over 285 equal terms for each pair.
+fn groups_long_formulas() -> Bool {
+  one = Formula.from_int(1)
+  long = Formula.sum([x(1), x(2), x(3), one]).pow(10)
+  groups_in_pairs(
+    long.add(x(0).pow(2)),
+    long.add(one).sub(x(1).pow(2)),
+    (formula, k) => formula.add(k),
+  )
+}
+
 data WrongAnswer { problem: Text }
 
 fn run<E>(problem: Str, is_right: fn() -> Bool fails E) {
@@ -132,6 +168,8 @@ fn main() {
   run("100,000 variables", handles_many_variables)
   run("1,000 equations", handles_many_equations)
   run("six shifts of degree 600", shifts_long_polynomials)
+  run("two lists of 4,000 short formulas in groups", groups_short_formulas)
+  run("4,000 long formulas in groups", groups_long_formulas)
   run("Katsura 6", () => has_basis_of_size(katsura(6), TermOrder.graded_reverse_lex(), 41))
   run("cyclic 6", () => has_basis_of_size(cyclic(6), TermOrder.graded_reverse_lex(), 45))
   run("cyclic 6 on a budget of 25,966", () => Basis(cyclic(6), 25_966).is_complete())

@@ -3,6 +3,7 @@
 
 import ./algebra/basis { are_same_lists, differ_by_combination, is_groebner_basis }
 import ./algebra/fraction { Fraction, whole }
+import ./algebra/groups { is_partition }
 import ./algebra/monomial { Point, value_at }
 import ./algebra/polynomial { sum_of_products }
 import ./algebra/term_forms { are_same_terms }
@@ -265,6 +266,29 @@ pub fn answers_given(
     consistency: found.consistency(),
     divisors: found.divisors(),
   }
+}
+
+// However the budget was split, each formula is in one group, and can stand in for the others
+// there.
+pub fn groups_given(
+  formulas: [Formula],
+  equations: [Formula],
+  nonzero: [Formula],
+  order: TermOrder<Text>,
+  budgets: [Budget],
+) -> List<List<Size>> {
+  claim if succeeds { is_partition(result, formulas.size) }
+  claim if succeeds {
+    every point: Point<Text> {
+      if is_solution(equations, point) and has_no_zero(nonzero, point) {
+        every group in result {
+          every at in group { formulas[at].at(point) == formulas[group[0]].at(point) }
+        }
+      }
+    }
+  }
+
+  completed(equations, order, budgets, nonzero).groups(formulas)
 }
 
 pub data NoValue {}

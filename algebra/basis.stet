@@ -6,7 +6,7 @@ import ./completion { Budget, Completion, steps_taken }
 import ./criterion
 import ./forms
 import ./fraction { whole }
-import ./groups { group_equal }
+import ./groups { group_equal, is_in_order, is_partition }
 import ./inverses { Extended, extended, is_solution, restricted, with_inverses }
 import ./monomial { DegreeOverflow, Exponent, Monomial, Point }
 import ./polynomial { Polynomial, sum_of_products }
@@ -307,6 +307,36 @@ fn remainder_of<V: Variable, C: Field>(
 // unless it finds that they're all the same.
 pub fn Basis.groups(self, formulas: [Polynomial<V, C>]) -> List<List<Size>>
     fails CutShort | DegreeOverflow {
+  claim if succeeds { is_partition(result, formulas.size) and is_in_order(result) }
+
+  // One formula can be computed in place of the rest of its group.
+  claim if succeeds {
+    every group in result {
+      every a in group {
+        every b in group {
+          @keeps_value(formulas[a], formulas[b]) and @are_congruent(formulas[a], formulas[b])
+        }
+      }
+    }
+  }
+
+  // Formulas share a group exactly if they simplify alike.
+  claim if succeeds {
+    every g, group in result {
+      every h, other in result {
+        every a in group {
+          every b in other {
+            (@reduce_partly(formulas[a]) == @reduce_partly(formulas[b])) == (g == h)
+          }
+        }
+      }
+    }
+  }
+
+  // A basis that's cut short never declares two formulas different, and a complete one always
+  // decides.
+  claim if @is_complete() { never (fails CutShort) } else { fails or result.size <= 1 }
+
   found = group_equal(formulas.map(formula => @reduce_partly(formula)))
   if found.size > 1 and not @is_complete() { fail CutShort {} }
   found

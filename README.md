@@ -39,6 +39,7 @@ demo/main.stet is a longer program, with a variable type of its own.
 | Dividing | `p.divide(divisors, order)` returns `quotients` and a `remainder` |
 | Completing | `Basis(equations, budget, order, nonzero)`, then `is_complete()`, `continued(budget)`, `divisors()` |
 | Modulo the equations | `basis.compare(p, q)`, `reduce(p)`, `add(p, q)`, `sub(p, q)`, `mul(p, q)`, `pow(p, n)` |
+| Finding which of many formulas agree | `basis.groups(formulas)` |
 | Whether the model can hold | `basis.consistency()` is `contradictory`, `consistent` or `unknown` |
 
 A call fails with `DegreeOverflow` if it comes to a term whose degree wouldn't fit in an Int, even one
@@ -48,6 +49,35 @@ Nothing limits a result's size, so a huge power of a sum runs out of time or mem
 
 Two formulas are the `same` if their difference is a combination of the equations. That's stricter
 than being equal at every solution: given x^2 = 0, the formulas x and 0 are `different`.
+
+## Groups of formulas that agree
+To compute each distinct formula of a long list only once, sort the list into groups. Formulas that are
+the `same` share a group, and those in separate groups are `different`.
+
+```stet
+import local/polynomials { Basis, Polynomial, Rational }
+
+type Formula = Polynomial<Text, Rational>
+
+fn main() {
+  (x, y, one) = (Formula.variable("x"), Formula.variable("y"), Formula.from_int(1))
+  circle = Basis([x.pow(2).add(y.pow(2)).sub(one)], budget: 10_000)
+
+  entries = [x.pow(2), one, one.sub(y.pow(2)), x, x.pow(2).add(y.pow(2))]
+  groups = circle.groups(entries)
+  Console.print("{groups}")  // [[0, 2], [1, 4], [3]]
+  Console.print("{groups.map(group => entries[group[0]])}")  // [x^2, 1, x]
+}
+```
+
+A group lists its positions in rising order, and the groups come in the order of their first positions.
+A basis that was cut short can't tell that two formulas are different. So it answers if the list is empty
+or it finds that they're all the same, and otherwise fails with `CutShort`.
+
+Each formula is simplified once, which is most of the time for thousands of them: 4,000 with a dozen terms
+take about 0.1 s. Coefficients can only be compared with `==`, so the time grows with the square of the
+number of groups that first differ in one and the same term's coefficient. 100,000 formulas in 50,000 such
+groups take about 13 s.
 
 ## Formulas that aren't zero
 Give a basis the formulas that can't be zero, such as a mass or a gap, and it cancels them. Two formulas
@@ -134,7 +164,7 @@ Short equations can still have long divisors, and then slow steps, with or witho
 x1600 down to x0 ranked first, `xi - x(i-1) - h*vi` gives divisors with over a million terms in all, and a
 budget of 10,000 takes up to a minute.
 
-The budget doesn't cover later calls such as `reduce`, which run to the end.
+The budget doesn't cover later calls such as `reduce` and `groups`, which run to the end.
 
 ## Where lex order is slow
 Lex order suits solving equations, but its bases have far higher degrees and longer fractions than the
@@ -229,9 +259,12 @@ these claims.
 - `reduce` and `reduce_partly` keep a formula's value at each solution, and the basis's `add`, `sub`,
   `mul` and `pow` have the right values there. Formulas that are called the `same` are equal there, and
   each divisor is zero there.
+- `groups` puts each position in exactly one group, in the order given above, and no group is empty.
+  Formulas that share a group are equal at each solution. Whatever the solutions are, two formulas share
+  a group exactly if `reduce_partly` gives them results that are `==`.
 - A model that has a solution is never called `contradictory`.
-- A basis that says it's incomplete never answers `different` or `consistent`, and its `reduce` fails. A
-  complete one never answers `unknown`.
+- A basis that says it's incomplete never answers `different` or `consistent`, or gives two groups, and
+  its `reduce` fails. A complete one never answers `unknown`, and its `groups` never fails with `CutShort`.
 - `Basis(…)` and `continued` take no more steps than their budget, counting both kinds, and only return
   an incomplete basis once they've taken that many. The pairs that are waiting to be tried grow by no
   more than the budget. How long a step takes is only tested.
@@ -244,6 +277,7 @@ in algebra/: vectors.stet and forms.stet have the mathematics of monomials and p
 probes.stet that of combinations, criterion.stet Buchberger's criterion, proofs/pairs.stet the pairs
 that are left out, search.stet the steps of completion, and reduced.stet why there's only one answer.
 inverses.stet says how a list works, and proofs/inverses.stet why it gives no false answer.
+groups.stet says how equal remainders are found, and proofs/groups.stet why that works.
 
 ## What's only tested
 Tests try these on generated input, mostly against a plain model.
@@ -255,6 +289,9 @@ Tests try these on generated input, mostly against a plain model.
   simplifies those that are the same identically, however the budget was split. So its `different` and
   `consistent` are only tested too. The tests compare it with Bayer's method, on bases with no list.
 - With a list, that each divisor is the same as zero, which says more than being zero at each solution.
+- That formulas in separate groups are `different`. It rests on a `Rational`'s lowest terms, and with a
+  list on the basis being the reduced one. The tests compare the groups with the verdict on each pair, on
+  any budget, and check that an incomplete basis only fails with `CutShort` if some verdict is `unknown`.
 - That a model which is called `contradictory` has no solution beyond the fractions either.
 - That each term order matches its definition, such as that `lex` is lex. The proof only shows that
   each is a valid term order.
@@ -265,10 +302,11 @@ Tests try these on generated input, mostly against a plain model.
 Examples test `degree` and `variables`, that `divide` uses the first divisor that applies, and some
 calls on each side of `DegreeOverflow`. No claim says when that failure happens. test/large.stet runs
 problems with known answers, such as the cyclic 6-roots, 1,000 equations and 100,000 variables, in a few
-seconds altogether. It also holds `substitute` to within 20 times the time of Horner's rule.
-test/lex.stet gives each of 300 drawn systems of three cubics 10 seconds in lex order. test/budget.stet gives
-as long to a budget of 10,000, on models with many short equations, 40 of which are drawn, and on some
-with long lists. test/readme_nonzero.sh runs the collision and the two circles above.
+seconds altogether. It also holds `substitute` to within 20 times the time of Horner's rule, and gives
+`groups` 10 seconds for each of three lists of 4,000 formulas.
+test/lex.stet gives each of 300 drawn systems of three cubics 10 seconds in lex order. test/budget.stet
+gives as long to a budget of 10,000, on models with many short equations, 40 of which are drawn, and on
+some with long lists. test/readme_examples.sh runs the groups, the collision and the two circles above.
 test/readme_field.sh runs the `Bit` program, and checks that it's refused without `is_swollen`.
 
 Four things are checked at run time, and panic if they fail: that two of your variables don't tie in

@@ -1,12 +1,12 @@
 #!/bin/sh
-# README.md's programs that list formulas which aren't zero print what their comments say.
+# README.md's programs under these headings print what their comments say.
 set -eu
 
 mkdir -p tmp
-folder=$(mktemp -d tmp/readme_nonzero.XXXXXX)
+folder=$(mktemp -d tmp/readme_examples.XXXXXX)
 trap 'rm -r "$folder"' EXIT
 
-for heading in "Formulas that aren't zero" "Whether a model can hold"; do
+for heading in "Groups of formulas that agree" "Formulas that aren't zero" "Whether a model can hold"; do
   sed -n "/^## $heading\$/,/^\`\`\`\$/p" README.md | sed -n '/^import /,$p' |
     sed -e '/^```/d' -e 's|local/polynomials|polynomials|' > "$folder/example.stet"
   sed -n 's|.*Console.print(.*)  // ||p' "$folder/example.stet" > "$folder/expected.txt"

@@ -67,6 +67,7 @@ fn completed(
 
   var found = Basis(equations, 0, order, nonzero)
   for budget in budgets {
+    // More work never changes what the basis is made from.
     invariant is_made_from(found, equations, order, nonzero)
 
     found = found.continued(budget)

@@ -104,8 +104,6 @@ proof fn own_choice_cancels(divider: Divider, lead: Vector, divisor: Form) {
   vectors.one_products(factor)
   vectors.quotient_restores(lead, divisor[0].monomial)
   lead_and_tail(divider, factor, divisor, divisor.size)
-  unfold divider.read(lead)
-  fraction.sums_commute(whole(-1).times(tail), tail)
   fraction.opposites_cancel(tail)
 }
 
@@ -128,11 +126,8 @@ proof fn lighter_multiples_cancel(divider: Divider, limit: Int) {
     }
   } by {
     lead = factor.times(divisor[0].monomial)
-    vectors.weights_add(weights, factor, divisor[0].monomial)
     vectors.factor_cancels(factor, divisor[0].monomial)
-    prove leads_into(divisor, lead)
-    prove probe.cancels_all_below(divisors, weights, weights.weigh(lead))
-    prove agree_at(probe, divisors, lead) by { unfold is_confluent(divisors, weights) }
+    prove agree_at(probe, divisors, lead)
     if divider.divisor_for(lead) is some(chosen) { own_choice_cancels(divider, lead, chosen) }
   }
 }
@@ -160,7 +155,6 @@ proof fn lighter_tail_reads_zero(divider: Divider, factor: Vector, divisor: Form
 
   if end > 1 {
     last = divisor[end - 1]
-    vectors.weights_add(divider.weights, factor, last.monomial)
     lighter_reads_zero(divider, factor.times(last.monomial))
     lighter_tail_reads_zero(divider, factor, divisor, end - 1)
   }
@@ -188,9 +182,6 @@ proof fn reads_only_lead(probe: Probe, divisor: Form, lead: Vector, weights: Vec
       == if at == 0 { probe.read_monomial(lead) } else { whole(0) }
   } by {
     vectors.products_regroup(probe.shift, factor, divisor[at].monomial)
-    vectors.weights_add(weights, factor, divisor[at].monomial)
-    vectors.weights_add(weights, factor, divisor[0].monomial)
-    prove at == 0 or probe.read_monomial(factor.times(divisor[at].monomial)) == whole(0)
   }
 
   probes.only_lead_is_read(probe.shifted(factor), divisor)
@@ -329,10 +320,6 @@ internal proof fn remainders_are_unique(
     isolating_reads_coefficient(probe, a, target)
     isolating_reads_coefficient(probe, b, target)
   }
-
-  prove every target: Vector { coefficient_in(a, target) == coefficient_in(b, target) } by {
-    cases is_standard(target, divisors)
-  }
 }
 
 // Other divisors will do as well, if they apply to all that these do.
@@ -346,10 +333,12 @@ internal proof fn covering_keeps_basis(
   require every form in before { form.is_empty() or not is_standard(form[0].monomial, after) }
   claim is_groebner_basis(after, equations, weights)
 
+  // The new divisors leave no more standard monomials than the old ones did.
   prove every monomial: Vector {
     if is_standard(monomial, after) { is_standard(monomial, before) }
   }
 
+  // So a probe that isolated one still does.
   prove every probe: Probe {
     every target: Vector {
       if isolates(probe, target, before, weights) { isolates(probe, target, after, weights) }
@@ -369,11 +358,12 @@ internal proof fn coprime_leads_agree(probe: Probe, a: Form, b: Form, weights: V
   } by {
     forms.value_of_product([], a, b, scale)
     forms.value_of_product([], b, a, scale)
-    fraction.products_commute(value_of(a, scale), value_of(b, scale))
   }
 
   probes.values_decide_reading(probe, plus_product([], a, b), plus_product([], b, a))
   only_lead_counts(probe, a, b, weights)
+
+  // The same goes with the two divisors swapped.
   only_lead_counts(probe, b, a, weights)
 }
 

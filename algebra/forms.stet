@@ -37,10 +37,7 @@ internal proof fn sorted_coefficients(form: Form, weights: Vector) {
   decreases form.size
   claim every part in form { coefficient_in(form, part.monomial) == part.coefficient }
 
-  if form.last() is some(last) {
-    sorted_coefficients(form[..form.size - 1], weights)
-    prove coefficient_in(form[..form.size - 1], last.monomial) == whole(0)
-  }
+  if form.last() is some(last) { sorted_coefficients(form[..form.size - 1], weights) }
 }
 
 internal proof fn sorted_forms_are_unique(a: Form, b: Form, weights: Vector) {
@@ -79,6 +76,7 @@ proof fn twos_differ(m: Int, n: Int) {
   require m >= 0, n >= 0, m != n
   claim two_to(m) != two_to(n)
 
+  // Both powers are whole numbers.
   twos_are_whole(m)
   twos_are_whole(n)
 }
@@ -137,9 +135,6 @@ proof fn twisted_part(part: Part, doubled: Vector, canceled: Vector, scale: Vect
       .times(two_to(scale.weigh(part.monomial)))
     == part.value(scale.times(doubled)).plus(part.value(scale).times(less))
 
-  vectors.weighing_commutes(scale.times(doubled), part.monomial)
-  vectors.weights_add(part.monomial, scale, doubled)
-  vectors.weighing_commutes(scale, part.monomial)
   vectors.weighing_commutes(doubled, part.monomial)
   twos_multiply(scale.weigh(part.monomial), doubled.weigh(part.monomial))
   (value, more) = (two_to(scale.weigh(part.monomial)), two_to(doubled.weigh(part.monomial)))
@@ -220,6 +215,8 @@ proof fn values_decide_coefficient(a: Form, b: Form, monomial: Vector) {
     )
   } else {
     like_parts_add(a, monomial)
+
+    // The same goes for b.
     like_parts_add(b, monomial)
   }
 }

@@ -90,10 +90,6 @@ pub proof fn equal_ratios(a: Int, b: Int, c: Int, d: Int) {
 pub proof fn zero_ratio(top: Int, bottom: Int) {
   require bottom > 0
   claim (ratio(top, bottom) == whole(0)) == (top == 0)
-
-  if top == 0 { equal_ratios(top, bottom, 0, 1) }
-  unfold ratio(top, bottom)
-  unfold ratio(0, 1)
 }
 
 pub proof fn sum_of_ratios(a: Int, b: Int, c: Int, d: Int) {
@@ -131,8 +127,6 @@ proof fn zero_products(a: Fraction) {
   about a.times(whole(0))
   about whole(0).times(a)
   claim a.times(whole(0)) == whole(0) and whole(0).times(a) == whole(0)
-
-  equal_ratios(0, a.bottom * whole(0).bottom, 0, 1)
 }
 
 pub proof fn one_products(a: Fraction) {
@@ -151,18 +145,12 @@ pub proof fn opposites_cancel(a: Fraction) {
   is_a_ratio(a)
   negated_ratio(a.top, a.bottom)
   sum_of_ratios(a.top, a.bottom, -a.top, a.bottom)
-  equal_ratios(a.top * a.bottom + -a.top * a.bottom, a.bottom * a.bottom, 0, 1)
 }
 
 pub proof fn zero_has_no_factors(a: Fraction, b: Fraction) {
   claim (a.times(b) == whole(0)) == (a == whole(0) or b == whole(0))
 
-  is_a_ratio(a)
-  is_a_ratio(b)
   zero_ratio(a.top, a.bottom)
-  zero_ratio(b.top, b.bottom)
-  zero_ratio(a.top * b.top, a.bottom * b.bottom)
-  unfold a.times(b)
 }
 
 pub proof fn products_distribute(a: Fraction, b: Fraction, c: Fraction) {
@@ -253,6 +241,8 @@ pub proof fn products_swap(a: Fraction, b: Fraction, c: Fraction) {
 
   products_regroup(a, b, c)
   products_commute(b, c)
+
+  // Part them again, now that they're swapped.
   products_regroup(a, c, b)
 }
 
@@ -270,22 +260,30 @@ pub proof fn factors_cancel(a: Fraction, b: Fraction, factor: Fraction) {
 pub proof fn sums_interchange(a: Fraction, b: Fraction, c: Fraction, d: Fraction) {
   claim a.plus(b).plus(c.plus(d)) == a.plus(c).plus(b.plus(d))
 
-  // Bring b and c together, swap them, and part them again.
+  // Bring b and c together.
   sums_regroup(a, b, c.plus(d))
   sums_regroup(b, c, d)
+
+  // Swap them.
   sums_commute(b, c)
   sums_regroup(c, b, d)
+
+  // Part them again.
   sums_regroup(a, c, b.plus(d))
 }
 
 pub proof fn products_interchange(a: Fraction, b: Fraction, c: Fraction, d: Fraction) {
   claim a.times(b).times(c.times(d)) == a.times(c).times(b.times(d))
 
-  // Bring b and c together, swap them, and part them again.
+  // Bring b and c together.
   products_regroup(a, b, c.times(d))
   products_regroup(b, c, d)
+
+  // Swap them.
   products_commute(b, c)
   products_regroup(c, b, d)
+
+  // Part them again.
   products_regroup(a, c, b.times(d))
 }
 

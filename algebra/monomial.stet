@@ -32,6 +32,7 @@ pub fn Monomial.one() -> Monomial<V> {
   claim every point: Point<V> { result.at(point) == whole(1) }
   claim result.exponents() == Vector.one()
 
+  // The stored degree is that of its exponents.
   proof vectors.degree_of_one()
   Monomial { powers: [], degree: 0 }
 }

@@ -67,6 +67,7 @@ internal fn PairQueue.new() -> PairQueue<V> {
     and result.tried.is_empty()
     and not result.is_padded
 
+  // With no divisors, there's nothing to link.
   proof nothing_is_linked<V>()
   PairQueue { divisors: [], pairs: [] }
 }
@@ -102,9 +103,13 @@ internal fn PairQueue.start_padding(edit self, kept: Size) {
   }
 
   unpadded = replace(edit self, PairQueue { divisors: [], pairs: [], is_padded: true }).divisors
+
+  // The new queue starts sound, since it's empty.
   proof nothing_is_linked<V>()
   for at, each in unpadded[..kept] {
     invariant @is_sound() and @size() == at and @tried.is_empty() and @is_padded
+
+    // The kept divisors have their old leads, and are live.
     invariant every i in 0..at {
       @lead(i) == unpadded[i].lead.monomial.exponents() and @is_live(i)
     }
@@ -114,7 +119,10 @@ internal fn PairQueue.start_padding(edit self, kept: Size) {
 
   spec restarted = self
   for at, each in unpadded[kept..] {
+    // The kept divisors are left alone.
     invariant @size() == kept + at and identical(@divisors[..kept], restarted.divisors)
+
+    // The others have their old leads too, but are retired.
     invariant every i in kept..@size() {
       @lead(i) == unpadded[i].lead.monomial.exponents() and not @is_live(i)
     }
@@ -122,6 +130,7 @@ internal fn PairQueue.start_padding(edit self, kept: Size) {
     @divisors.push(Divisor { ..each, standing: :retired })
   }
 
+  // Retired divisors need no pairs.
   proof adding_keeps_sound(restarted, self)
 }
 
@@ -151,6 +160,8 @@ internal fn PairQueue.add_divisor(edit self, monomial: Monomial<V>, sugar: i128)
 
   lead = Padded { monomial, padding: if @is_padded { sugar - monomial.degree } else { 0 } }
   @divisors.push(Divisor { lead, sugar })
+
+  // The new divisor needs no pairs until its turn.
   proof if (old self).is_sound() { adding_keeps_sound(old self, self) }
 }
 

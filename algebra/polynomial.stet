@@ -215,7 +215,10 @@ pub fn Polynomial.substitute(self, replacements: Map<V, Polynomial<V, C>>) -> Po
   replaced_powers = replace_powers(@terms.flat_map(term => term.monomial.powers), replacements)
   var sum = Sum<V, C>.new()
   for at, term in @terms {
+    // The sum holds what the terms so far have become.
     invariant is_substitution(sum.terms(), @terms[..at], replacements)
+
+    // Its runs stay in order.
     invariant sum.has_runs(order.weights())
 
     (kept, replaced) = substitute_in(term.monomial, replacements, replaced_powers)

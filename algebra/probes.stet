@@ -86,11 +86,7 @@ internal proof fn shifts_compose(probe: Probe, a: Vector, b: Vector) {
   vectors.products_regroup(probe.shift, a, b)
 }
 
-internal proof fn no_shift(probe: Probe) {
-  claim probe.shifted(Vector.one()) == probe
-
-  vectors.equal_by_places(probe.shift.times(Vector.one()), probe.shift)
-}
+internal proof fn no_shift(probe: Probe) { claim probe.shifted(Vector.one()) == probe }
 
 spec fn without(form: Form, monomial: Vector) -> Form {
   claim result.size <= form.size
@@ -234,7 +230,6 @@ internal proof fn shifting_cancels_below(
     }
   } by {
     shifts_compose(probe, factor, more)
-    vectors.weights_add(weights, factor, more)
   }
 }
 

@@ -50,10 +50,7 @@ pub Rational is Ring, Field {
   fn zero() -> Rational { Rational(0) }
   fn one() -> Rational { Rational(1) }
 
-  fn is_zero(self) -> Bool {
-    proof fraction.zero_ratio(@top(), @bottom())
-    @numerator.is_zero()
-  }
+  fn is_zero(self) -> Bool { @numerator.is_zero() }
 
   fn add(self, other: Rational) -> Rational {
     proof sum_of_ratios(@top(), @bottom(), other.top(), other.bottom())

@@ -81,6 +81,8 @@ proof fn tails_match(
   } by {
     probes.no_shift(probe)
     probes.readings_add(probe, lead, first[1..])
+
+    // The second splits into the same lead and its own tail.
     probes.readings_add(probe, lead, second[1..])
     fraction.summands_cancel(probe.read(lead), probe.read(first[1..]), probe.read(second[1..]))
   }

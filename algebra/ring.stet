@@ -69,10 +69,7 @@ Integer is Ring {
     Integer.mul(self, other)
   }
 
-  fn is_zero(self) -> Bool {
-    proof fraction.zero_ratio(@value(), 1)
-    Integer.is_zero(self)
-  }
+  fn is_zero(self) -> Bool { Integer.is_zero(self) }
 
   spec fn number(self) -> Fraction { whole(@value()) }
   spec fn stands_for_numbers() -> Bool { true }

@@ -196,10 +196,13 @@ proof fn reduction_says_no_less<V: Variable>(
 
   if before.pairs.is_padded {
     live_divisors_stay(before, after, next, rest)
+
+    // Each divisor that was live still is.
     prove every probe: Probe {
       if probe.cancels_all(after.live()) { probe.cancels_all(before.live()) }
     }
   } else if before.has_loaded() {
+    // Equations that were loaded stay loaded.
     prove after.has_loaded()
   } else {
     prove every probe: Probe {
@@ -244,7 +247,6 @@ internal proof fn reduction_keeps_sound<V: Variable>(
 
   reduction_says_no_more(before, after, next, rest)
   reduction_says_no_less(before, after, next, rest)
-  prove after.is_known_to_pairs()
   prove every pair in before.pairs.tried { after.resolves(pair) } by {
     reduction_keeps_resolved(before, after, next, rest, pair)
   }
@@ -378,12 +380,12 @@ proof fn pair_agrees<V: Variable>(
   reading_shifts(probe, a, lead, multiple)
   reading_shifts(probe, b, lead, multiple)
   if are_coprime(a[0].monomial, b[0].monomial) {
-    vectors.weights_add(weights, a[0].monomial, b[0].monomial)
     vectors.products_commute(a[0].monomial, b[0].monomial)
     vectors.factor_cancels(a[0].monomial, b[0].monomial)
     vectors.factor_cancels(b[0].monomial, a[0].monomial)
     criterion.coprime_leads_agree(shifted, a, b, weights)
   } else {
+    // Otherwise the pair has been tried.
     prove search.is_canceled_below(shifted, weights.weigh(lead))
   }
 }
@@ -396,7 +398,6 @@ proof fn live_divisors_agree<V: Variable>(search: Search<V>, probe: Probe, lead:
   pairs.sound_queues_are_tidy(search.pairs)
   (queue, size) = (search.pairs, search.divisors.size)
   labels = Labels { values: search.divisors.map(divisor => read_at(probe, divisor, lead)) }
-  prove every at in 0..size { labels.of(at) == read_at(probe, search.divisors[at], lead) }
   prove every pair in queue.tried {
     if pair.lcm.monomial.exponents().divides(lead) {
       labels.of(pair.first) == labels.of(pair.second)
@@ -405,6 +406,7 @@ proof fn live_divisors_agree<V: Variable>(search: Search<V>, probe: Probe, lead:
     pair_agrees(search, probe, pair.first, pair.second, lead)
   }
 
+  // Divisors with coprime leads agree without being tried.
   prove every i in 0..size {
     every j in 0..size {
       if queue.applies_to(i, lead)
@@ -434,7 +436,10 @@ internal proof fn search_ends_in_basis<V: Variable>(search: Search<V>) {
     live_divisors_agree(search, probe, lead)
   }
 
+  // The criterion needs the live divisors to agree wherever they meet.
   prove is_confluent(live, weights) by { unfold is_confluent(live, weights) }
+
+  // It also needs them to imply the equations.
   prove criterion.implies_all(live, search.equations) by {
     pairs.sound_queues_are_tidy(search.pairs)
     prove search.pairs.is_padded or live == search.divisors

@@ -74,7 +74,6 @@ proof fn product_at_scale<V: Variable>(powers: [Power<V>], point: Point<V>, scal
   claim product_at(powers, point) == two_to(scale.weigh(exponents_of(powers)))
 
   vectors.weight_of_one(scale)
-  forms.twos_multiply(0, 0)
   if powers.last() is some(last) {
     (earlier, weight) = (powers[..powers.size - 1], scale.get(last.place()))
     product_at_scale(earlier, point, scale)
@@ -126,6 +125,8 @@ internal proof fn agreeing_forms<V: Variable, C: Ring>(a: [Term<V, C>], b: [Term
       if is_scaled(point, scale) { value_of(form_of(a), scale) == value_of(form_of(b), scale) }
     } by {
       total_at_scale(a, point, scale)
+
+      // The same goes for b.
       total_at_scale(b, point, scale)
     }
   }
@@ -164,8 +165,6 @@ internal proof fn runs_are_unique<V: Variable, C: Ring>(
 
   agreeing_forms(a, b)
   forms.values_decide_coefficients(form_of(a), form_of(b))
-  runs_are_sorted(a, weights)
-  runs_are_sorted(b, weights)
   forms.sorted_forms_are_unique(form_of(a), form_of(b), weights)
   same_form_same_terms(a, b)
 }
@@ -371,6 +370,8 @@ proof fn combination_at_scale<V: Variable, C: Field>(
   (i, j) = (factors.size - 1, equations.size - 1)
   combination_at_scale(start, factors[..i], equations[..j], point, scale)
   total_at_scale(factors[i], point, scale)
+
+  // The same goes for the factor's equation.
   total_at_scale(equations[j], point, scale)
   forms.value_of_product(
     plus_combination(start, factors[..i], equations[..j]),
@@ -419,9 +420,10 @@ internal proof fn combinations_are_congruent<V: Variable, C: Field>(
       if is_scaled(point, scale) { value_of(form_of(a), scale) == value_of(expected, scale) }
     } by {
       combination_at_scale(form_of(b), factors, equations, point, scale)
+
+      // Each side's value at the point is its form's value at the scale.
       total_at_scale(a, point, scale)
       total_at_scale(b, point, scale)
-      fraction.sums_commute(total(b, point), combination(factors, equations, point))
     }
   }
 

@@ -111,9 +111,12 @@ pub fn TermOrder.compare(self, a: Monomial<V>, b: Monomial<V>) -> Int {
   var deciding_rank: Size = 0, deciding_difference = 0, i: Size = 0, j: Size = 0
   spec var deciding_place = Place { index: -1 }
   while i < a.powers.size or j < b.powers.size {
+    // Both monomials have been read up to the same variable.
     invariant monomial.are_in_step(a.powers, b.powers, i, j)
     invariant if deciding_difference == 0 { a.powers[..i] == b.powers[..j] }
     invariant comes_first(deciding_place, a.powers, i) and comes_first(deciding_place, b.powers, j)
+
+    // Of the variables so far, this is the one that decides.
     invariant @is_decided_by(
       a.powers[..i],
       b.powers[..j],

@@ -21,10 +21,7 @@ internal fn Term.neg(self) -> Term<V, C> {
 
   claim identical(result.monomial, @monomial)
   claim result.coefficient.number() == whole(-1).times(@coefficient.number())
-  claim result.is_zero() == @is_zero() by {
-    fraction.zero_ratio(-1, 1)
-    fraction.zero_has_no_factors(whole(-1), @coefficient.number())
-  }
+  claim result.is_zero() == @is_zero() by { fraction.zero_ratio(-1, 1) }
 
   Term { coefficient: @coefficient.neg(), monomial: @monomial }
 }
@@ -75,8 +72,6 @@ internal fn Sum.add_run(edit self, take run: Deque<Term<V, C>>, order: TermOrder
   var merged = take run
   while @runs.last() is some(top) and top.size <= 2 * merged.size {
     invariant agree(@terms() + merged.items(), (old self).terms() + (old run).items())
-    invariant @has_runs(weights) and is_run(merged.items(), weights)
-    invariant @top(weights) <= limit and top_of(merged.items(), weights) <= limit
 
     spec unmerged = top.items() + merged.items()
     merged = merge(@runs.remove(@runs.size - 1), merged, order)
@@ -192,6 +187,7 @@ fn Sum.leading_run(self, order: TermOrder<V>) -> Size? {
 
   var best: Size? = none
   for at, run in @runs {
+    // It's the leader of the runs so far.
     invariant is_leader(best, @runs[..at], order.weights())
 
     first = run.first() else continue
@@ -215,10 +211,6 @@ internal fn Sum.into_run(take self, order: TermOrder<V>) -> Run<V, C> {
   var runs = take @runs, merged = Deque<Term<V, C>>()
   while runs.pop() is some(run) {
     invariant agree(joined(runs) + merged.items(), (old self).terms())
-    invariant runs.size <= (old @runs).size and identical(runs, (old @runs)[..runs.size])
-    invariant is_run(merged.items(), weights)
-      and top_of(merged.items(), weights) <= (old self).top(weights)
-    invariant if (old self).is_empty() { merged.is_empty() }
 
     spec unmerged = run.items() + merged.items()
     merged = merge(run, merged, order)
@@ -236,7 +228,6 @@ internal fn collect<V: Variable, C: Ring>(terms: [Term<V, C>], order: TermOrder<
   var sum = Sum<V, C>.new()
   for at, term in terms {
     invariant agree(sum.terms(), terms[..at])
-    invariant sum.has_runs(order.weights())
 
     proof zero_adds_nothing(sum.terms(), term, [])
     if not term.coefficient.is_zero() { sum.add_run(Deque.of([term]), order) }

@@ -102,11 +102,7 @@ internal proof fn is_product(product: Vector, a: Vector, b: Vector) {
   equal_by_places(product, a.times(b))
 }
 
-internal proof fn products_commute(a: Vector, b: Vector) {
-  claim a.times(b) == b.times(a)
-
-  equal_by_places(a.times(b), b.times(a))
-}
+internal proof fn products_commute(a: Vector, b: Vector) { claim a.times(b) == b.times(a) }
 
 internal proof fn products_regroup(a: Vector, b: Vector, c: Vector) {
   claim a.times(b).times(c) == a.times(b.times(c))
@@ -117,15 +113,11 @@ internal proof fn products_regroup(a: Vector, b: Vector, c: Vector) {
 internal proof fn one_products(a: Vector) {
   about Vector.one().times(a)
   claim Vector.one().times(a) == a
-
-  equal_by_places(Vector.one().times(a), a)
 }
 
 internal proof fn quotient_restores(multiple: Vector, divisor: Vector) {
   require divisor.divides(multiple)
   claim multiple.over(divisor).times(divisor) == multiple
-
-  equal_by_places(multiple.over(divisor).times(divisor), multiple)
 }
 
 internal proof fn factor_cancels(a: Vector, factor: Vector) {
@@ -164,6 +156,8 @@ internal proof fn weighing_commutes(a: Vector, b: Vector) {
   end = max(a.items.size, b.items.size)
   prove every n in 0..=end { weight_before(a, b, n) == weight_before(b, a, n) }
   weight_is_settled(a, b, end)
+
+  // The same goes with the two swapped.
   weight_is_settled(b, a, end)
 }
 
@@ -180,8 +174,6 @@ internal proof fn weights_add(weights: Vector, a: Vector, b: Vector) {
 internal proof fn weight_of_one(weights: Vector) {
   about weights.weigh(Vector.one())
   claim weights.weigh(Vector.one()) == 0
-
-  weights_add(weights, Vector.one(), Vector.one())
 }
 
 internal proof fn weight_of_single(weights: Vector, at: Place, exponent: Int) {
@@ -252,25 +244,13 @@ internal proof fn degrees_add(a: Vector, b: Vector) {
   }
 
   degree_is_settled(a, end)
-  degree_is_settled(b, end)
-  degree_is_settled(a.times(b), end)
 }
 
-internal proof fn degree_of_one() {
-  claim Vector.one().degree() == 0
-
-  degrees_add(Vector.one(), Vector.one())
-}
+internal proof fn degree_of_one() { claim Vector.one().degree() == 0 }
 
 internal proof fn degree_of_single(at: Place, exponent: Int) {
   require at.index >= 0, exponent >= 0
   claim Vector.single(at, exponent).degree() == exponent
-
-  single = Vector.single(at, exponent)
-  prove single.get(at) == exponent
-  prove every n in 0..=single.items.size {
-    degree_before(single, n) == if at.index < n { exponent } else { 0 }
-  }
 }
 
 internal proof fn divisors_have_less_degree(divisor: Vector, multiple: Vector) {
@@ -281,6 +261,7 @@ internal proof fn divisors_have_less_degree(divisor: Vector, multiple: Vector) {
   quotient_restores(multiple, divisor)
   degrees_add(quotient, divisor)
   if quotient.items.is_empty() {
+    // If the quotient is 1, the two are equal.
     equal_by_places(divisor, multiple)
   } else {
     prove quotient.degree() > 0

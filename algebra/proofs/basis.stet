@@ -70,7 +70,6 @@ proof fn step_is_congruent<V: Variable, C: Field>(
 
     // The divisor is a combination of the equations, so its multiple is too.
     completion.sound_completions_have_bases(found)
-    prove forms_of(divisors)[taken.divisor] == form_of(divisor)
     term_forms.multiple_differs_below(
       before,
       after,
@@ -80,6 +79,8 @@ proof fn step_is_congruent<V: Variable, C: Field>(
       weights,
       limit,
     )
+
+    // So taking that multiple away leaves a congruent formula.
     probes.dividing_keeps_congruent(
       form_of(before),
       form_of(after),
@@ -137,6 +138,8 @@ proof fn simplified_terms_are_unique<V: Variable, C: Field>(
 
   completion.sound_completions_have_bases(basis.plain())
   completion.irreducible_is_remainder(a, divisors)
+
+  // b is a remainder too.
   completion.irreducible_is_remainder(b, divisors)
   criterion.remainders_are_unique(
     form_of(a),
@@ -146,6 +149,8 @@ proof fn simplified_terms_are_unique<V: Variable, C: Field>(
     basis.order().weights(),
   )
   term_forms.runs_are_sorted(a, weights)
+
+  // b is in order too.
   term_forms.runs_are_sorted(b, weights)
   forms.sorted_forms_are_unique(form_of(a), form_of(b), weights)
   term_forms.same_form_same_terms(a, b)
@@ -281,6 +286,8 @@ proof fn completions_match<V: Variable, C: Field>(a: Basis<V, C>, b: Basis<V, C>
 
   (first, second, weights) = (a.plain(), b.plain(), a.order().weights())
   equations_match(a, b)
+
+  // Both are reduced bases, and there's only one of those.
   completion.sound_completions_have_bases(first)
   completion.sound_completions_have_bases(second)
   reduced.reduced_bases_are_unique(
@@ -304,10 +311,10 @@ proof fn copies_match<V: Variable, C: Field>(
 
   (first, second, weights) = (a[at].terms, b[at].terms, term_order.default_weights<V>())
   term_forms.agreeing_forms(a_runs[at], first)
+
+  // The second agrees with its run too.
   term_forms.agreeing_forms(b_runs[at], second)
   forms.values_decide_coefficients(form_of(first), form_of(second))
-  term_forms.runs_are_sorted(first, weights)
-  term_forms.runs_are_sorted(second, weights)
   forms.sorted_forms_are_unique(form_of(first), form_of(second), weights)
   term_forms.same_form_same_terms(first, second)
 }

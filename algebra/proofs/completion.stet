@@ -143,9 +143,6 @@ proof fn completion_starts<V: Variable, C: Field>(started: Completion<V, C>) {
 
   claim started.is_searching(started.waiting)
 
-  (waiting, equations) = (waiting_forms(started.waiting), forms_of(started.equations))
-  prove every run in started.equations { equations.has(form_of(run)) }
-  prove every each in started.waiting { waiting.has(form_of(each.run)) }
   search.search_starts(started.search(started.waiting))
 }
 
@@ -159,11 +156,6 @@ proof fn live_divisors_are_usable<V: Variable, C: Field>(
   claim queue.is_sound() and queue.size() == completion.divisors.size
   claim every at in 0..queue.size() {
     if queue.is_live(at) { live.has(form_of(completion.divisors[at])) }
-  }
-
-  search.sound_search_is_tidy(completion.search(waiting))
-  prove every at in 0..queue.size() {
-    if queue.is_live(at) { live[at] == form_of(completion.divisors[at]) }
   }
 }
 
@@ -232,8 +224,6 @@ proof fn new_divisor_keeps_searching<V: Variable, C: Field>(
   claim next.sugar == 0 or after.pairs.is_padded or after.from_equations < after.divisors.size
 
   (was, now) = (before.search(before.waiting + [next]), after.search(after.waiting))
-  search.sound_search_is_tidy(was)
-  prove was.waiting == now.waiting + [form_of(next.run)]
   search.reduction_keeps_sound(was, now, form_of(next.run), divisor)
 }
 
@@ -256,6 +246,7 @@ proof fn padding_keeps_searching<V: Variable, C: Field>(
 
   claim after.is_searching(after.waiting)
 
+  // The search is still sound when it starts again with padding.
   search.padding_keeps_sound(before.search(before.waiting), queue)
 }
 
@@ -315,7 +306,6 @@ proof fn search_is_over<V: Variable, C: Field>(completion: Completion<V, C>) {
   claim every divisor in completion.divisors { divisor.size > 0 }
 
   if not completion.has_basis() {
-    search.sound_search_is_tidy(completion.search(completion.waiting))
     search.search_ends_in_basis(completion.search(completion.waiting))
   }
 }
@@ -462,14 +452,7 @@ internal proof fn sound_completions_have_bases<V: Variable, C: Field>(
     is_reduced_basis(divisors, equations, completion.order.weights())
   }
 
-  prove every at in 0..divisors.size {
-    forms.is_sorted(divisors[at], completion.order.weights())
-  } by {
-    term_forms.runs_are_sorted(completion.divisors[at], completion.order.weights())
-  }
+  prove every at in 0..divisors.size { forms.is_sorted(divisors[at], completion.order.weights()) }
 
   if completion.is_done() { search_is_over(completion) }
-  if not completion.has_basis() {
-    search.sound_search_is_tidy(completion.search(completion.waiting))
-  }
 }

@@ -78,6 +78,8 @@ proof fn column_combines<V: Variable>(
     // Each side gains a power of the same base.
     growth_multiplies(before.0, after.0, variable, exponents.0, point)
     growth_multiplies(before.1, after.1, variable, exponents.1, point)
+
+    // So does the result.
     growth_multiplies(before.2, after.2, variable, exponents.2, point)
     base = value_at(variable, point)
     (right, right_power) = (product_at(before.1, point), base.to_the(exponents.1))

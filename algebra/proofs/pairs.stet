@@ -183,7 +183,11 @@ proof fn regrouping_keeps_links<V: Variable>(
   claim are_linked(more_divisors, more_pairs)
 
   unfold are_linked(divisors, pairs)
+
+  // This is what has to be shown.
   unfold are_linked(more_divisors, more_pairs)
+
+  // Labels that keep the new links keep the old ones, and so are uniform.
   prove every labels: Labels {
     every reach: Reach {
       if keeps_pairs(labels, more_pairs, reach) and keeps_coprimes(labels, more_divisors, reach) {
@@ -228,6 +232,8 @@ proof fn regrouping_keeps_sound<V: Variable>(before: PairQueue<V>, after: PairQu
   claim after.is_sound()
 
   paired = before.divisors[..before.paired]
+
+  // The two lists hold the same pairs between them as before.
   regrouping_keeps_links(paired, before.pairs + before.tried, paired, after.pairs + after.tried)
 }
 
@@ -422,11 +428,7 @@ proof fn addition_links<V: Variable>(
   }
 
   prove every at in 0..before.size { applies(before, at, reach) == applies(after, at, reach) }
-  prove is_uniform(labels, before, reach) by {
-    prove keeps_pairs(labels, earlier, reach)
-    prove keeps_coprimes(labels, before, reach)
-    unfold are_linked(before, earlier)
-  }
+  prove is_uniform(labels, before, reach)
 
   prove every at in 0..before.size {
     if applies(before, at, reach) and applies(after, before.size, reach) {
@@ -459,8 +461,6 @@ proof fn bridge_links<V: Variable>(
   claim labels.of(at) == labels.of(before.size)
 
   within_is_lower(lower, bridged)
-  within_is_lower(bridged, reach)
-  prove keeps_pairs(labels, later, lower)
   prove keeps_coprimes(labels, after, lower)
   addition_links(before, earlier, after, later, labels, lower)
   prove applies(after, at, lower) and applies(after, before.size, lower)
@@ -526,8 +526,13 @@ proof fn successors_remain<V: Variable>(before: [Divisor<V>], after: [Divisor<V>
   require has_places<V>(), has_one_more(before, after), have_successors(before)
   claim have_successors(after)
 
+  // Each superseded divisor had an active successor.
   unfold have_successors(before)
+
+  // It has to have one still.
   unfold have_successors(after)
+
+  // Either that successor is still active, or the new divisor takes its place.
   prove every at in 0..before.size {
     after[at].standing is not :superseded or any other in after {
       other.standing is :active and other.lead.reach().is_within(after[at].lead.reach())

@@ -35,7 +35,6 @@ internal proof fn degree_is_sum<V: Variable>(powers: [Power<V>]) {
   decreases powers.size
   claim exponents_of(powers).degree() == powers.sum(each => each.exponent)
 
-  vectors.degree_of_one()
   if powers.last() is some(last) {
     degree_is_sum(powers[..powers.size - 1])
     vectors.degree_of_single(last.place(), last.exponent)
@@ -136,8 +135,6 @@ internal proof fn growth_adds<V: Variable>(
 
   spec added = Vector.single(place_of(variable), exponent)
   claim exponents_of(after) == exponents_of(before).times(added)
-
-  vectors.equal_by_places(exponents_of(after), exponents_of(before).times(added))
 }
 
 // Each triple has the left side, the right side and the result.
@@ -158,7 +155,13 @@ proof fn column_combines_places<V: Variable>(
   claim combines_places(operation, after.0, after.1, after.2)
 
   if not has_places<V>() { return }
+
+  // The left side gains its exponent at the variable's place.
   growth_adds(before.0, after.0, variable, column.0)
+
+  // So does the right side.
   growth_adds(before.1, after.1, variable, column.1)
+
+  // So does the result.
   growth_adds(before.2, after.2, variable, column.2)
 }

@@ -54,16 +54,13 @@ proof fn step_cancels<V: Variable, C: Field>(
   require terms.is_sum_with_multiple(rest, others, opposite, divisor[1..])
   claim terms.is_sum_with_multiple(settled + [term] + others, settled + rest, factor, divisor)
 
-  prove divisor == [divisor[0]] + divisor[1..]
   prove every point: Point<V> {
     total(settled + [term] + others, point)
       == total(settled + rest, point).plus(factor.at(point).times(total(divisor, point)))
   } by {
     terms.total_of_join(settled + [term], others, point)
-    terms.total_of_join(settled, [term], point)
     terms.total_of_join(settled, rest, point)
     terms.total_of_join([divisor[0]], divisor[1..], point)
-    terms.total_of_one(term, point)
     terms.total_of_one(divisor[0], point)
     fraction.products_interchange(
       factor.coefficient.number(),
@@ -165,7 +162,6 @@ proof fn combination_grows<V: Variable, C: Field>(
   earlier = combination(before[..last], divisors[..last], point)
   (quotient, divisor) = (total(before[last], point), total(divisors[last], point))
   if step.divisor == last {
-    prove total(after[last], point) == quotient.plus(step.factor.at(point))
     fraction.factors_add(quotient, step.factor.at(point), divisor)
     fraction.sums_regroup(earlier, quotient.times(divisor), added)
   } else {

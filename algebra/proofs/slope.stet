@@ -94,7 +94,6 @@ proof fn one_side_slopes(
   fraction.products_regroup(a, n, rest)
   fraction.products_commute(a, n)
   fraction.products_regroup(n, a, rest)
-  fraction.products_regroup(n, rest, b)
 }
 
 internal proof fn power_rule<V: Variable>(

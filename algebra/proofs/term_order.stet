@@ -129,7 +129,6 @@ proof fn weight_of_powers<V: Variable>(order: TermOrder<V>, powers: [Power<V>]) 
   claim order.weights().weigh(exponents_of(powers))
     == weight_from(order.kind, V.row_size(), degree_of(powers), order.units(powers))
 
-  vectors.weight_of_one(order.weights())
   if powers.last() is some(last) {
     earlier = powers[..powers.size - 1]
     weight_of_powers(order, earlier)
@@ -151,6 +150,8 @@ proof fn degree_weighs_most<V: Variable>(order: TermOrder<V>, a: Monomial<V>, b:
 
   if not has_places<V>() { return }
   monomial.degree_is_sum(a.powers)
+
+  // b's degree is the sum of its exponents too.
   monomial.degree_is_sum(b.powers)
   weight_of_powers(order, a.powers)
   weight_of_powers(order, b.powers)
@@ -241,20 +242,6 @@ spec fn TermOrder.is_decided_by(
       ))
 }
 
-proof fn growth_adds_units<V: Variable>(
-  order: TermOrder<V>,
-  before: [Power<V>],
-  after: [Power<V>],
-  variable: V,
-  exponent: Int,
-) {
-  require monomial.grew_by(before, after, variable, exponent)
-  claim order.units(after) == order.units(before) + exponent * order.unit(variable)
-  claim degree_of(after) == degree_of(before) + exponent
-    and degree_of(before) >= 0
-    and exponent >= 0
-}
-
 // `decider` has the rank, the place and the difference of the variable that decides so far.
 proof fn column_decides<V: Variable>(
   order: TermOrder<V>,
@@ -278,8 +265,6 @@ proof fn column_decides<V: Variable>(
   }
 
   if not has_places<V>() { return }
-  growth_adds_units(order, before.0, after.0, variable, column.0)
-  growth_adds_units(order, before.1, after.1, variable, column.1)
   if decider.2 != 0 {
     if rank >= decider.0 {
       units_are_apart(order.kind, V.row_size(), (decider.0, decider.1), (rank, place))
@@ -316,6 +301,8 @@ proof fn decider_wins<V: Variable>(
 
   if not has_places<V>() { return }
   monomial.degree_is_sum(a.powers)
+
+  // b's degree is the sum of its exponents too.
   monomial.degree_is_sum(b.powers)
   weight_of_powers(order, a.powers)
   weight_of_powers(order, b.powers)

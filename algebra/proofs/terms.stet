@@ -25,7 +25,6 @@ internal proof fn totals_of_one<V: Variable, C: Ring>(term: Term<V, C>) {
       and (coefficient != whole(1) or total([term], point) == monomial)
   } by {
     total_of_one(term, point)
-    fraction.one_products(term.coefficient.number())
     fraction.one_products(term.monomial.at(point))
   }
 }
@@ -118,6 +117,8 @@ proof fn like_terms_add<V: Variable, C: Ring>(sum: Term<V, C>, a: Term<V, C>, b:
     (first, second, monomial) =
       (a.coefficient.number(), b.coefficient.number(), a.monomial.at(point))
     total_of_one(a, point)
+
+    // The same goes for b.
     total_of_one(b, point)
     fraction.factors_add(first, second, monomial)
   }

@@ -135,6 +135,9 @@ internal proof fn growth_adds<V: Variable>(
 
   spec added = Vector.single(place_of(variable), exponent)
   claim exponents_of(after) == exponents_of(before).times(added)
+
+  // The two are equal because they agree at each place.
+  vectors.equal_by_places(exponents_of(after), exponents_of(before).times(added))
 }
 
 // Each triple has the left side, the right side and the result.

@@ -241,7 +241,7 @@ terms" means the same monomials in the same order, with coefficients that are eq
 - The quotients times their divisors, plus the remainder, have the dividend's value everywhere, and so
   its terms. No divisor's leading term divides any term of the remainder.
 
-**Bases with no list,** however the budget is split
+**Bases that list no formula as not zero,** however the budget is split
 - A basis that says it's complete is a Gröbner basis for all of its equations: the leading term of
   each combination of them is divisible by a divisor's. It's the reduced one, and two complete bases
   for the same equations and order have divisors with the same terms.
@@ -253,24 +253,28 @@ terms" means the same monomials in the same order, with coefficients that are eq
   same terms from `reduce` once it's complete.
 - If 1 is a combination of the equations, they're never called `consistent`.
 
-**Bases with or without a list,** however the budget is split. Here a solution is a point, in fractions,
-where the equations hold and no listed formula is zero. Others, such as those of x^2 = 2, are outside
-these claims.
-- `reduce` and `reduce_partly` keep a formula's value at each solution, and the basis's `add`, `sub`,
-  `mul` and `pow` have the right values there. Formulas that are called the `same` are equal there, and
-  each divisor is zero there.
-- `groups` puts each position in exactly one group, in the order given above, and no group is empty.
-  Formulas that share a group are equal at each solution. Whatever the solutions are, two formulas share
-  a group exactly if `reduce_partly` gives them results that are `==`.
+**Any basis, at each solution,** however the budget is split. Here a solution is a point, in fractions,
+where the equations hold and no listed formula is zero. So these say nothing of a model that no fractions
+solve, such as x^2 = 2.
+- `reduce` and `reduce_partly` keep a formula's value, and the basis's `add`, `sub`, `mul` and `pow` have
+  the right values.
+- Formulas that are called the `same`, or that share a group, have equal values. Each divisor is zero.
 - A model that has a solution is never called `contradictory`.
-- A basis that says it's incomplete never answers `different` or `consistent`, or gives two groups, and
-  its `reduce` fails. A complete one never answers `unknown`, and its `groups` never fails with `CutShort`.
+
+**Any basis, whatever its solutions**
+- `groups` puts each position in exactly one group, and no group is empty. Each group's positions rise,
+  and the groups are in the order of their first positions.
+- Two formulas share a group exactly if `reduce_partly` gives them results that are `==`.
+- A basis that says it's incomplete never answers `different` or `consistent`, never gives more than one
+  group, and fails to `reduce`. A complete one never answers `unknown`, and its `reduce` and `groups`
+  never fail with `CutShort`.
 - `Basis(…)` and `continued` take no more steps than their budget, counting both kinds, and only return
   an incomplete basis once they've taken that many. The pairs that are waiting to be tried grow by no
   more than the budget. How long a step takes is only tested.
 
-So a list is proved never to make formulas the `same` that differ at a solution. That it cancels all
-that it should, or anything at all, is only tested.
+Once a formula is listed as not zero, it's only tested that the basis simplifies all that it should, or
+even that it uses the equations. So with a list, `different`, `consistent` and separate groups aren't
+proved to be right.
 
 proved.stet states the rules that span several calls. The proof about bases has a file for each part,
 in algebra/: vectors.stet and forms.stet have the mathematics of monomials and polynomials,
@@ -286,12 +290,12 @@ Tests try these on generated input, mostly against a plain model.
   `==`. It rests on the `big` package's gcd, which isn't proved.
 - With no list, that formulas which are called the `same` differ by a combination of the equations.
 - With a list, that a complete basis is the reduced one of all formulas that are the same as zero, and
-  simplifies those that are the same identically, however the budget was split. So its `different` and
-  `consistent` are only tested too. The tests compare it with Bayer's method, on bases with no list.
+  simplifies those that are the same identically, however the budget was split. The tests compare it
+  with Bayer's method, which gets that basis without using a list.
 - With a list, that each divisor is the same as zero, which says more than being zero at each solution.
-- That formulas in separate groups are `different`. It rests on a `Rational`'s lowest terms, and with a
-  list on the basis being the reduced one. The tests compare the groups with the verdict on each pair, on
-  any budget, and check that an incomplete basis only fails with `CutShort` if some verdict is `unknown`.
+- That `groups` matches `compare`: formulas in one group are the `same`, and those in separate groups are
+  `different`. Even with no list, the latter rests on a `Rational`'s lowest terms. The tests also check
+  that `groups` only fails with `CutShort` if some pair's verdict is `unknown`.
 - That a model which is called `contradictory` has no solution beyond the fractions either.
 - That each term order matches its definition, such as that `lex` is lex. The proof only shows that
   each is a valid term order.

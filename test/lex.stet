@@ -1,14 +1,8 @@
 // Completes 300 drawn systems in lex order, each of which has to be right and take under 10 s. Each
 // is three equations in x, y and z, with up to four terms of degree at most 3.
-import polynomials { Basis, Polynomial, Rational, TermOrder }
+import polynomials { Basis, TermOrder }
 import random
-
-type Formula = Polynomial<Text, Rational>
-
-const variables: List<Text> = ["x", "y", "z"]
-
-// A term's coefficient, and its exponents of x, y and z.
-type Row = [Int; 4]
+import ./systems { Formula, Row, TooSlow, WrongAnswer, equation_of, variables }
 
 // One of the slowest systems that a search found, when it's ranked y, x, z.
 const slowest_known: [[Row; 4]; 3] = [
@@ -16,14 +10,6 @@ const slowest_known: [[Row; 4]; 3] = [
   [[-9, 3, 0, 0], [8, 0, 2, 1], [5, 1, 0, 0], [-2, 3, 0, 0]],
   [[-8, 0, 0, 1], [-9, 0, 1, 1], [7, 0, 3, 0], [-9, 3, 0, 0]],
 ]
-
-fn equation_of(rows: [Row]) -> Formula {
-  Formula.sum(rows.map(row => {
-    var term = Formula.from_int(row[0])
-    for at, variable in variables { term = term.mul(Formula.variable(variable).pow(row[at + 1])) }
-    term
-  }))
-}
 
 fn draw_equation(edit rng: random.Rng) -> Formula {
   var rows = List<Row>()
@@ -41,9 +27,6 @@ fn are_equivalent(divisors: [Formula], equations: [Formula], order: TermOrder<Te
   equations.all(equation => equation.divide(divisors, order).remainder.is_zero())
     and divisors.all(divisor => graded.compare(divisor, Formula.zero()) is :same)
 }
-
-data TooSlow { system: Text }
-data WrongAnswer { system: Text }
 
 // Returns how long the system took to complete.
 fn check(equations: [Formula], ranking: [Text]) -> Duration {

@@ -1,5 +1,6 @@
 // Small systems in x, y and z, for the scripts that time their completion.
 import polynomials { Basis, Polynomial, Rational, TermOrder }
+import random
 import tasks
 
 pub type Formula = Polynomial<Text, Rational>
@@ -16,6 +17,18 @@ pub fn equation_of(rows: [Row]) -> Formula {
     for at, variable in variables { term = term.mul(Formula.variable(variable).pow(row[at + 1])) }
     term
   }))
+}
+
+// Draws four different terms of up to this degree, with one-digit coefficients.
+pub fn draw_terms(edit rng: random.Rng, degree: Size) -> Formula {
+  var sum = Formula.zero()
+  while sum.terms.size < 4 {
+    row = [rng.below(19) - 9, rng.below(degree + 1), rng.below(degree + 1), rng.below(degree + 1)]
+    longer = sum.add(equation_of([row]))
+    if row[1..].sum() <= degree and longer.terms.size > sum.terms.size { sum = longer }
+  }
+
+  sum
 }
 
 pub data TooSlow { system: Text }

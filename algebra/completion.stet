@@ -162,7 +162,9 @@ fn Completion.reduce_waiting(edit self, next: Waiting<V, C>, edit steps_left: In
   } else if run.max_by(term => term.monomial.degree) is some(highest) {
     @pairs.add_divisor(run[0].monomial, max(next.sugar, highest.monomial.degree))
     divisor = monic(run, @order)
-    should_pad = next.sugar != 0 and not @pairs.is_padded and calls_for_padding(divisor)
+    should_pad = next.sugar != 0
+      and not @pairs.is_padded
+      and calls_for_padding(divisor, next.sugar, @divisors.size)
     if next.sugar == 0 { @from_equations += 1 }
     @divisors.push(divisor)
     proof if is_modeled<V, C>() { new_divisor_keeps_searching(old self, self, next, rest) }
@@ -178,11 +180,21 @@ fn Completion.reduce_waiting(edit self, next: Waiting<V, C>, edit steps_left: In
 }
 
 // Padding (see pairs.stet) isn't used from the start, since it can be a thousand times slower on
-// systems whose coefficients stay short. It only helps against a divisor that raises degrees, as
-// none does in a graded order, and that does more than swap one term for another.
-fn calls_for_padding<V: Variable, C: Field>(divisor: Run<V, C>) -> Bool {
+// systems whose coefficients stay short. It only helps against a divisor that lets pairs run ahead
+// of their sugar, and that does more than swap one term for another.
+fn calls_for_padding<V: Variable, C: Field>(
+  divisor: Run<V, C>,
+  sugar: i128,
+  divisors_so_far: Size,
+) -> Bool {
+  degree = divisor[0].monomial.degree
+  raises_degrees = divisor.any(term => term.monomial.degree > degree)
+
+  // Padding can take a divisor for each degree of a fall, so it's no help with one that was made in
+  // a few leaps, as when x^2000 is divided away.
+  has_fallen_gradually = degree < sugar <= i128(degree) + divisors_so_far
   divisor.size > 2
-    and divisor.any(term => term.monomial.degree > divisor[0].monomial.degree)
+    and (raises_degrees or has_fallen_gradually)
     and divisor.any(term => term.coefficient.is_swollen())
 }
 

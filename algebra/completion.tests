@@ -111,6 +111,12 @@ test "padding keeps every equation, however many there are" {
     == Set.of((Basis(swelling, plenty, order).divisors() + others).map(each => "{each}"))
 }
 
+// With padding, this would take two million steps.
+test "a high power that leaves long fractions doesn't set off padding" {
+  equations = ["x^2*y - 3*y - 1", "x^2000*z - y + 1", "y^2 - 5*y - 1", "z^2 - x"]
+  expect Basis(equations.map(equation => read(equation)), 5_000).is_complete()
+}
+
 test "two divisors are paired, however many came between them" {
   (first, last) = (read("x^3 - 2*x*y"), read("x^2*y - 2*y^2 + x"))
   others = bystanders(each(0, 50, 300))

@@ -6,12 +6,13 @@
 // A polynomial's sugar stands for the degree that it would have if nothing had canceled. Trying the
 // pair with the least first keeps the coefficients from growing enormous.
 //
-// In lex order that isn't enough. Dividing by x - y^5 raises a degree, so a pair of low sugar can
-// run far ahead of its turn, and each such divisor's fractions are a multiple of the last one's
-// length. The cure is padding, which the books call homogenizing: work as if a new, least variable
-// padded each term up to its polynomial's sugar. No step can then raise a degree past the sugar, so
-// each degree is finished before the next begins, as in Gaussian elimination. That variable is
-// never stored, since only its exponent in each lead matters.
+// That isn't always enough. In lex order, dividing by x - y^5 raises a degree, and in any order a
+// divisor's degree can fall below its sugar. Either lets a pair of low sugar run far ahead of its
+// turn, and each such divisor's fractions are a multiple of the last one's length. The cure is
+// padding, which the books call homogenizing: work as if a new, least variable padded each term up
+// to its polynomial's sugar. No step can then raise a degree past the sugar, so each degree is
+// finished before the next begins, as in Gaussian elimination. That variable is never stored, since
+// only its exponent in each lead matters.
 
 part proofs/pairs
 

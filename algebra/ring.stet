@@ -43,7 +43,7 @@ pub trait Field: Ring {
   div(self, divisor: Self) -> Self? uses nothing
     claim if result is some(quotient) { quotient.number().times(divisor.number()) == @number() }
 
-  // Whether a value has grown so long that arithmetic on it is slow. Completion in lex order then
+  // Whether a value has grown so long that arithmetic on it is slow. Completion then
   // changes to a method that keeps values shorter, though it's slower on easy systems. The answer
   // never changes a completed basis, and a type whose values can't grow answers false. There's no
   // default, since a wrong false costs minutes with no hint of why.

@@ -23,7 +23,8 @@ import ./vectors { Vector }
 pub type Budget = Int where it >= 0
 
 // The work is in three stages, each of which waits until the earlier ones have nothing to do:
-// 1. A waiting polynomial is reduced, and what's left of it becomes a divisor.
+// 1. A waiting polynomial is reduced, and what's left of it becomes a divisor. With padding, that
+//    then reduces the tails of the others that have its sugar.
 // 2. New divisors have their pairs chosen, and then a pair gives another waiting polynomial.
 // 3. Needless divisors are dropped and the others' tails are reduced, which makes the basis the
 //    only one for its equations and order.
@@ -36,6 +37,8 @@ internal type Completion<V: Variable, C: Field> {
   // These are taken from the end.
   waiting: List<Waiting<V, C>>,
   pairs: PairQueue<V>,
+  // The divisors whose tails have the newest one's lead. These are taken from the end too.
+  untidy: List<Size> = [],
   // How many divisors came straight from the equations. They're the first.
   from_equations: Size = 0,
   tails_reduced: Size = 0,
@@ -112,6 +115,8 @@ internal fn Completion.advance(edit self, budget: Budget) fails DegreeOverflow {
     spec before = self
     if @waiting.pop() is some(next) {
       @reduce_waiting(next, edit steps_left)
+    } else if @pairs.is_choosing() and not @untidy.is_empty() {
+      @tidy_next_tail(edit steps_left)
     } else if @pairs.is_choosing() {
       steps_left -= 1
       @pairs.choose(@order)
@@ -160,6 +165,7 @@ fn Completion.reduce_waiting(edit self, next: Waiting<V, C>, edit steps_left: In
     @waiting.push(Waiting { run, sugar: next.sugar })
     proof if is_modeled<V, C>() { waiting_again_keeps_searching(old self, self, next, rest) }
   } else if run.max_by(term => term.monomial.degree) is some(highest) {
+    @untidy = @padded_with_term(run[0].monomial, next.sugar)
     @pairs.add_divisor(run[0].monomial, max(next.sugar, highest.monomial.degree))
     divisor = monic(run, @order)
     should_pad = next.sugar != 0
@@ -196,6 +202,41 @@ fn calls_for_padding<V: Variable, C: Field>(
   divisor.size > 2
     and (raises_degrees or has_fallen_gradually)
     and divisor.any(term => term.coefficient.is_swollen())
+}
+
+// Finds the divisors that are padded to this sugar, and have a term with this monomial.
+fn Completion.padded_with_term(self, monomial: Monomial<V>, sugar: i128) -> List<Size> {
+  var found = List<Size>()
+  for at, divisor in @divisors {
+    if @pairs.padded_sugar(at) == sugar and divisor.any(term => term.monomial == monomial) {
+      found.push(at)
+    }
+  }
+
+  found
+}
+
+// This is the back substitution of Gaussian elimination. Without it, the first divisors of each
+// sugar keep more terms and far longer fractions than the last, and every later pair pays for that.
+fn Completion.tidy_next_tail(edit self, edit steps_left: Int) fails DegreeOverflow {
+  proved require steps_left > 0, @is_sound(), @pairs.is_choosing()
+  claim if succeeds { @is_sound() and @has_same_goal(old self) }
+  claim has_paid(old steps_left, steps_left)
+  claim 0 <= steps_left <= old steps_left and @pairs.backlog() <= (old @pairs).backlog()
+  claim if succeeds { @follows_from(old self) }
+
+  at = @untidy[@untidy.size - 1]
+  sugar = @pairs.padded_sugar(at) else panic("only padded divisors are untidy")
+  divisor = @divisors[at]
+  tail = reduce(
+    divisor[1..],
+    @divisors,
+    @order,
+    edit steps_left,
+    monomial => @pairs.divisor_for(monomial, sugar),
+  )
+  @divisors[at] = divisor[..1] + tail.run
+  if tail.is_finished { _ = @untidy.pop() }
 }
 
 fn Completion.reduce_next_tail(edit self, edit steps_left: Int) fails DegreeOverflow {

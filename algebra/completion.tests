@@ -69,25 +69,36 @@ test "a completed basis is the reduced Gröbner basis of its equations" (
   check_basis<Modulo<7>>(seed, 3, order)
 }
 
-// The model can't complete cubics in lex order in reasonable time, but any order will do to show
-// that a divisor follows from the equations.
-fn check_lex_basis<C: Field>(equations: [Polynomial<Axis, C>], first: [Axis]) {
-  order = OrderChoice.lex(first)
+// The model can't complete cubics in reasonable time, but another order will do to show that a
+// divisor follows from the equations.
+fn check_hard_basis<C: Field>(equations: [Polynomial<Axis, C>], order: OrderChoice) {
   divisors = Basis(equations, plenty, order_of(order)).divisors()
   tables = divisors.map(divisor => table_of(divisor))
   expect equations.all(equation => model.remainder(table_of(equation), tables, order).is_empty())
-  graded = Basis(equations, plenty)
-  expect divisors.all(divisor => graded.reduce(divisor).is_zero())
+  other = Basis(
+    equations,
+    plenty,
+    order_of(if order is :lex(_) { :graded_reverse_lex([]) } else { :lex([]) }),
+  )
+  expect divisors.all(divisor => other.reduce(divisor).is_zero())
   check_is_reduced_basis(tables, order)
 }
 
 // Most of these need padding.
 test "a harder basis in lex order is the reduced Gröbner basis too" (seed: u64, first: List<Axis>) {
-  check_lex_basis(cubics_of<Modulo<101>>(seed), first)
+  check_hard_basis(cubics_of<Modulo<101>>(seed), :lex(first))
 }
 
 test "so is a basis of more equations than variables" (seed: u64, first: List<Axis>) {
-  for count in 4..=6 { check_lex_basis(cubics_of<Modulo<101>>(seed, count), first) }
+  for count in 4..=6 {
+    check_hard_basis(cubics_of<Modulo<101>>(seed, count), :lex(first))
+  }
+}
+
+// With more equations than variables, degrees fall, and most of these need padding too.
+test "so is one in a graded order" (seed: u64, first: List<Axis>) {
+  order = each(OrderChoice.graded_lex(first), OrderChoice.graded_reverse_lex(first))
+  check_hard_basis(cubics_of<Modulo<101>>(seed, 4), order)
 }
 
 // Makes equations that share no variable with each other, or with any in x, y and z.

@@ -150,6 +150,14 @@ internal fn PairQueue.divisor_for(self, monomial: Monomial<V>, sugar: i128) -> S
   @divisors.find_last_where(each => each.standing is not :retired and each.lead.divides(padded))
 }
 
+// Returns none unless padding has started, and the divisor is in use.
+internal fn PairQueue.padded_sugar(self, at: Size) -> i128? {
+  claim if result is not none { @is_padded and @is_live(at) }
+
+  divisor = @divisors[at]
+  if @is_padded and divisor.standing is not :retired { divisor.sugar } else { none }
+}
+
 // The divisor can reduce at once, and gets its pairs from `choose`.
 internal fn PairQueue.add_divisor(edit self, monomial: Monomial<V>, sugar: i128) {
   claim if (old self).is_sound() { @is_sound() }

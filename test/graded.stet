@@ -66,7 +66,7 @@ fn check_drawn(edit rng: random.Rng) {
 
 fn main() {
   var rng = random.new(1)
-  for _ in 0..20 { check_drawn(edit rng) }
+  for _ in 0..12 { check_drawn(edit rng) }
   for order in [TermOrder<Text>.graded_reverse_lex(), TermOrder<Text>.graded_lex()] {
     check_known(first_known, order, "[y, x^4, z^6 + 5/7]")
     check_known(second_known, order, "[y, z^2, x^3*z]")

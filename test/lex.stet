@@ -2,7 +2,7 @@
 // is three equations in x, y and z, with up to four terms of degree at most 3.
 import polynomials { Basis, TermOrder }
 import random
-import ./systems { Formula, Row, TooSlow, WrongAnswer, equation_of, variables }
+import ./systems { Formula, Row, TooSlow, WrongAnswer, equation_of, plenty, promptly, variables }
 
 // One of the slowest systems that a search found, when it's ranked y, x, z.
 const slowest_known: [[Row; 4]; 3] = [
@@ -44,7 +44,30 @@ fn check(equations: [Formula], ranking: [Text]) -> Duration {
   elapsed
 }
 
+// Nothing cancels here, whichever of these is listed.
+fn check_known_lists() {
+  equations = [
+    equation_of([[8, 2, 0, 1], [-7, 1, 1, 1], [-3, 0, 3, 0], [-1, 0, 0, 0]]),
+    equation_of([[-7, 3, 0, 0], [5, 1, 1, 0], [-6, 1, 0, 1], [4, 0, 0, 3]]),
+  ]
+
+  f = equation_of([[7, 2, 1, 0], [5, 1, 1, 0], [-8, 1, 0, 1], [-4, 0, 0, 0]])
+  (sum, order) = (equation_of([[1, 1, 0, 0], [1, 0, 1, 0]]), TermOrder<Text>.lex())
+  lists: List<List<Formula>> = [[f], [f.mul(sum)], [f.pow(2)], [f, sum]]
+  for nonzero in lists {
+    basis = promptly(equations, plenty, order, nonzero)
+    leads = basis.divisors().filter_map(divisor => divisor.leading_term(order)?.monomial)
+    if basis.consistency() is not :consistent
+        or basis.divisors() != Basis(equations, plenty, order).divisors()
+        or leads.map(lead => "{lead}").join(" ") != "y^9 x*z^11 x*y*z^2 x*y^3 x^2*z x^3" {
+      fail WrongAnswer { system: "{equations} with {nonzero} listed" }
+    }
+  }
+}
+
 fn main() {
+  check_known_lists()
+
   var rng = random.new(1), ranking = copy variables, slowest = 0s
   for _ in 0..300 {
     equations = [draw_equation(edit rng), draw_equation(edit rng), draw_equation(edit rng)]

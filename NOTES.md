@@ -32,8 +32,10 @@
 ## Other rules
 - With `Rational` coefficients, three equations in three variables, each with up to four terms of
   degree at most 3 and small whole coefficients, complete within 10 seconds in lex order, however the
-  variables are ranked. A smaller budget comes back as promptly.
-- So do four such equations of degree at most 5, with one-digit coefficients, in either graded order.
+  variables are ranked. A smaller budget comes back as promptly. So it is with two such equations, and a
+  third such formula listed as not zero.
+- Four equations in three variables, each with up to four terms of degree at most 5 and one-digit
+  coefficients, complete within 10 seconds in either graded order. A smaller budget comes back as promptly.
 - For up to 1,600 equations such as `m*ai - fi` or `xi - x(i-1) - h*vi`, in the default order or in lex,
   a budget of up to 10,000 comes back within 10 seconds. So it does for the latter with h and each
   `xi - x(i-1)` listed, and for `mi*ai - fi` with each mi listed.

@@ -1,8 +1,11 @@
-// Completes 300 drawn systems in lex order, each of which has to be right and take under 10 s. Each
-// is three equations in x, y and z, with up to four terms of degree at most 3.
+// Completes drawn systems in lex order, each of which has to be right and take under 10 s. Each is
+// three formulas in x, y and z, with up to four terms of degree at most 3. In 300 they're all
+// equations, and in 150 one is listed as not zero.
 import polynomials { Basis, TermOrder }
 import random
-import ./systems { Formula, Row, TooSlow, WrongAnswer, equation_of, plenty, promptly, variables }
+import ./systems {
+  Formula, Row, TooSlow, WrongAnswer, draw_terms, equation_of, plenty, promptly, variables,
+}
 
 // One of the slowest systems that a search found, when it's ranked y, x, z.
 const slowest_known: [[Row; 4]; 3] = [
@@ -65,8 +68,28 @@ fn check_known_lists() {
   }
 }
 
-fn main() {
+// The listed formula may be squared, and may be a factor of an equation, so that it cancels.
+fn check_drawn_list(edit rng: random.Rng) {
+  var equations: List<Formula> = [draw_terms(edit rng, 3), draw_terms(edit rng, 3)]
+  var ranking = copy variables
+  rng.shuffle(edit ranking)
+  (formula, order) = (draw_terms(edit rng, 3), TermOrder.lex(ranking))
+  if rng.below(4) == 0 { equations[0] = equations[0].mul(formula) }
+  nonzero: List<Formula> = [formula.pow(1 + rng.below(2))]
+  divisors = promptly(equations, plenty, order, nonzero).divisors()
+  if not are_equivalent(divisors, Basis(equations, plenty, nonzero: nonzero).divisors(), order) {
+    fail WrongAnswer { system: "{equations} with {nonzero} listed, ranked {ranking}" }
+  }
+}
+
+fn check_lists() {
+  var rng = random.new(1)
+  for _ in 0..150 { check_drawn_list(edit rng) }
   check_known_lists()
+}
+
+fn main() {
+  check_lists()
 
   var rng = random.new(1), ranking = copy variables, slowest = 0s
   for _ in 0..300 {

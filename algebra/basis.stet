@@ -2,12 +2,13 @@
 
 part proofs/basis
 
+import ./canceling { Canceling }
 import ./completion { Budget, Completion, steps_taken }
 import ./criterion
 import ./forms
 import ./fraction { whole }
 import ./groups { group_equal, is_in_order, is_partition }
-import ./inverses { Extended, extended, is_solution, restricted, with_inverses }
+import ./inverses { extended, is_solution, restricted, with_inverses }
 import ./monomial { DegreeOverflow, Exponent, Monomial, Point }
 import ./polynomial { Polynomial, sum_of_products }
 import ./probes { Probe, are_congruent }
@@ -34,9 +35,7 @@ pub type Basis<V: Variable, C: Field> {
   }
 
 // Each formula that isn't zero needs a variable for its inverse (see inverses.stet).
-type Work<V: Variable, C: Field> =
-  | plain(Completion<V, C>)
-  | with_inverses(Completion<Extended<V>, C>)
+type Work<V: Variable, C: Field> = plain(Completion<V, C>) | with_inverses(Canceling<V, C>)
 
 // Completes the equations, each of which says that its polynomial is zero. That can take very long
 // even for a few small ones, so it stops when the budget is spent.
@@ -70,7 +69,7 @@ pub fn Basis.new(
   work: Work<V, C> = if nonzero.is_empty() {
     :plain(Completion(equations.map(equation => equation.terms_in(order)), order))
   } else {
-    :with_inverses(inverses.start_completion(equations, nonzero, order))
+    :with_inverses(Canceling(inverses.start_completion(equations, nonzero, order)))
   }
 
   Basis { work, equations: proof_only(equations), nonzero: proof_only(nonzero) }.continued(budget)
@@ -97,7 +96,7 @@ pub fn Basis.continued(take self, budget: Budget) -> Basis<V, C> fails DegreeOve
   Basis { work: earlier, equations, nonzero } = take self
   var work = take earlier
   match edit work {
-    :plain(plain) => plain.advance(budget)
+    :plain(plain) => { _ = plain.advance(budget) }
     :with_inverses(wider) => wider.advance(budget)
   }
 
@@ -133,7 +132,7 @@ pub fn Basis.divisors(self) -> List<Polynomial<V, C>> {
       proof if is_modeled<V, C>() and @is_complete() { divisors_are_a_basis(self, divisors) }
       divisors
     }
-    :with_inverses(wider) => wider.divisors.filter_map(divisor => restricted(divisor))
+    :with_inverses(wider) => wider.found.divisors.filter_map(divisor => restricted(divisor))
   }
 }
 
@@ -250,7 +249,7 @@ pub fn Basis.reduce_partly(self, formula: Polynomial<V, C>) -> Polynomial<V, C>
 
   match @work {
     :plain(plain) => remainder_of(formula, plain)
-    :with_inverses(wider) => restricted(remainder_of(extended(formula), wider).terms)
+    :with_inverses(wider) => restricted(remainder_of(extended(formula), wider.found).terms)
       else panic("dividing brings in no inverse")
   }
 }

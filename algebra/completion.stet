@@ -40,7 +40,7 @@ internal type Completion<V: Variable, C: Field> {
   // The divisors whose tails have the newest one's lead. These are taken from the end too.
   untidy: List<Size> = [],
   // How many divisors came straight from the equations. They're the first.
-  from_equations: Size = 0,
+  internal readonly from_equations: Size = 0,
   tails_reduced: Size = 0,
 }
   claim are_runs(@equations, @order.weights()) and are_runs(@divisors, @order.weights())
@@ -88,14 +88,22 @@ internal fn Completion.is_done(self) -> Bool {
   @waiting.is_empty() and @pairs.is_empty() and @tails_reduced == @divisors.size
 }
 
-// Works until it's done or the budget is spent. After a failure some work may be missing, so the
-// Completion has to be dropped.
-internal fn Completion.advance(edit self, budget: Budget) fails DegreeOverflow {
+internal data Progress { steps_left: Budget, has_swollen: Bool }
+
+// Works until it's done or the budget is spent, or if asked, until a pair's fractions swell. After
+// a failure some work may be missing, so the Completion has to be dropped.
+internal fn Completion.advance(
+  edit self,
+  budget: Budget,
+  stops_if_swollen: Bool = false,
+) -> Progress fails DegreeOverflow {
   proved require @is_sound()
   claim if succeeds { @is_sound() and @has_same_goal(old self) }
   claim if succeeds { @follows_from(old self) }
   claim steps_taken() <= budget
-  claim if succeeds { @is_done() or steps_taken() == budget }
+  claim if succeeds { steps_taken() == budget - result.steps_left }
+  claim if succeeds { @is_done() or result.steps_left == 0 or result.has_swollen }
+  claim if succeeds and result.has_swollen { stops_if_swollen }
 
   // A sum is only judged when the call ends, but one count also binds a call that never returns.
   claim Reduction.step.calls.size <= budget
@@ -104,8 +112,8 @@ internal fn Completion.advance(edit self, budget: Budget) fails DegreeOverflow {
   // Pairs can't pile up faster than the budget is spent.
   claim if succeeds { @pairs.backlog() <= (old @pairs).backlog() + budget }
 
-  var steps_left = budget
-  while steps_left > 0 and not @is_done() {
+  var steps_left = budget, has_swollen = false
+  while steps_left > 0 and not @is_done() and not has_swollen {
     // Nothing is added that the equations don't imply.
     invariant @follows_from(old self)
     invariant has_paid(budget, steps_left)
@@ -114,7 +122,7 @@ internal fn Completion.advance(edit self, budget: Budget) fails DegreeOverflow {
 
     spec before = self
     if @waiting.pop() is some(next) {
-      @reduce_waiting(next, edit steps_left)
+      has_swollen = @reduce_waiting(next, edit steps_left, stops_if_swollen)
     } else if @pairs.is_choosing() and not @untidy.is_empty() {
       @tidy_next_tail(edit steps_left)
     } else if @pairs.is_choosing() {
@@ -132,15 +140,23 @@ internal fn Completion.advance(edit self, budget: Budget) fails DegreeOverflow {
       @reduce_next_tail(edit steps_left)
     }
   }
+
+  Progress { steps_left, has_swollen }
 }
 
-fn Completion.reduce_waiting(edit self, next: Waiting<V, C>, edit steps_left: Int)
-    fails DegreeOverflow {
+// Returns true if it was asked to stop at a swollen fraction, and came to one.
+fn Completion.reduce_waiting(
+  edit self,
+  next: Waiting<V, C>,
+  edit steps_left: Int,
+  stops_if_swollen: Bool,
+) -> Bool fails DegreeOverflow {
   proved require steps_left > 0, is_run(next.run, @order.weights())
   proved require not is_modeled<V, C>() or @is_searching(@waiting + [next])
   claim if succeeds { @is_sound() and @has_same_goal(old self) }
   claim has_paid(old steps_left, steps_left)
   claim 0 <= steps_left <= old steps_left and @pairs.backlog() <= (old @pairs).backlog()
+  claim if succeeds and result { stops_if_swollen }
   claim if succeeds {
     every point: Point<V> {
       if (old self).holds_at(point) and total(next.run, point) == whole(0) { @holds_at(point) }
@@ -149,12 +165,13 @@ fn Completion.reduce_waiting(edit self, next: Waiting<V, C>, edit steps_left: In
 
   spec before = @search(@waiting + [next])
   proof if is_modeled<V, C>() { live_divisors_are_usable(self, @waiting + [next]) }
-  Reduced { run, is_finished } = reduce(
+  Reduced { run, is_finished, has_swollen } = reduce(
     next.run,
     @divisors,
     @order,
     edit steps_left,
     monomial => @pairs.divisor_for(monomial, next.sugar),
+    stops_if_swollen and next.sugar != 0,
   )
   spec rest = run
   prove if is_modeled<V, C>() {
@@ -183,6 +200,8 @@ fn Completion.reduce_waiting(edit self, next: Waiting<V, C>, edit steps_left: In
   } else {
     proof if is_modeled<V, C>() { waiting_again_keeps_searching(old self, self, next, rest) }
   }
+
+  stops_if_swollen and (has_swollen or @pairs.is_padded)
 }
 
 // Padding (see pairs.stet) isn't used from the start, since it can be a thousand times slower on
@@ -264,7 +283,7 @@ fn Completion.reduce_next_tail(edit self, edit steps_left: Int) fails DegreeOver
   proof if is_modeled<V, C>() { new_tail_keeps_basis(old self, self, new_tail) }
 }
 
-data Reduced<V: Variable, C: Field> { run: Run<V, C>, is_finished: Bool }
+data Reduced<V: Variable, C: Field> { run: Run<V, C>, is_finished: Bool, has_swollen: Bool }
 
 // Finding that nothing more cancels counts as a step too, so that no work is free.
 fn reduce<V: Variable, C: Field>(
@@ -273,6 +292,7 @@ fn reduce<V: Variable, C: Field>(
   order: TermOrder<V>,
   edit steps_left: Int,
   choose: pure fn(Monomial<V>) -> Size?,
+  stops_if_swollen: Bool = false,
 ) -> Reduced<V, C> fails DegreeOverflow {
   spec weights = order.weights()
   spec limit = top_of(old run, weights) + 1
@@ -292,12 +312,12 @@ fn reduce<V: Variable, C: Field>(
     every term in result.run { choose(term.monomial) is none }
   }
 
-  var reduction = Reduction.of(run, order), is_finished = false
+  var reduction = Reduction.of(run, order), is_finished = false, has_swollen = false
   proof if has_places<V>() {
     term_forms.agreeing_terms_read_alike(reduction.terms(), old run)
   }
 
-  while steps_left > 0 and not is_finished {
+  while steps_left > 0 and not is_finished and not has_swollen {
     invariant has_paid(old steps_left, steps_left)
     invariant 0 <= steps_left <= old steps_left
     invariant agree_given(divisors, reduction.terms(), old run)
@@ -312,6 +332,7 @@ fn reduce<V: Variable, C: Field>(
     spec before = reduction.terms()
     step = reduction.step(divisors, order, choose)
     is_finished = step is none
+    has_swollen = stops_if_swollen and step is some(last) and last.factor.coefficient.is_swollen()
     proof if is_modeled<V, C>() {
       if step is some(taken) {
         divisor = divisors[taken.divisor]
@@ -333,7 +354,7 @@ fn reduce<V: Variable, C: Field>(
   spec left = reduction.terms()
   rest = reduction.into_run(order)
   proof if has_places<V>() { term_forms.agreeing_terms_read_alike(rest, left) }
-  Reduced { run: rest, is_finished }
+  Reduced { run: rest, is_finished, has_swollen }
 }
 
 // Scales a run that isn't empty so that its leading coefficient is 1.

@@ -116,7 +116,7 @@ test "padding keeps every equation, however many there are" {
   // These have the least leads, so the three that matter are the last to become divisors.
   (others, order) = (bystanders(each(1, 100)), TermOrder<Text>.lex(["x", "y", "z"]))
   var completion = Completion((swelling + others).map(each => each.terms_in(order)), order)
-  completion.advance(plenty)
+  _ = completion.advance(plenty)
   expect completion.is_done() and completion.pairs.is_padded
   expect Set.of(completion.divisors.map(divisor => "{Polynomial.of(divisor)}"))
     == Set.of((Basis(swelling, plenty, order).divisors() + others).map(each => "{each}"))
@@ -175,14 +175,14 @@ test "no pair that was left out was needed" (seed: u64) {
 test "padding gives the same basis, whenever it starts" (seed: u64, delay: u8) {
   for order in [TermOrder<Int>.lex(), TermOrder<Int>.graded_reverse_lex([4, 2])] {
     var plain = Completion(binomials(seed).map(equation => equation.terms_in(order)), order)
-    plain.advance(delay % 64)
-    while not plain.waiting.is_empty() { plain.advance(1) }
+    _ = plain.advance(delay % 64)
+    while not plain.waiting.is_empty() { _ = plain.advance(1) }
     if plain.pairs.is_empty() { continue }
 
     var padded = copy plain
     padded.pairs.start_padding(padded.from_equations)
-    padded.advance(plenty)
-    plain.advance(plenty)
+    _ = padded.advance(plenty)
+    _ = plain.advance(plenty)
     expect padded.is_done() and padded.divisors == plain.divisors
   }
 }

@@ -55,6 +55,16 @@ internal fn TermOrder.eliminating<V: Variable, W: Variable>(
   TermOrder { kind: @kind, ranks, eliminates_before: boundary }
 }
 
+// Returns the default kind of order, which ranks and eliminates the same variables.
+internal fn TermOrder.graded(self) -> TermOrder<V> {
+  TermOrder { ..self, kind: :graded_reverse_lex }
+}
+
+// Whether the monomial has a variable that's eliminated.
+internal fn TermOrder.eliminates(self, monomial: Monomial<V>) -> Bool {
+  not @eliminated_in(monomial).is_empty()
+}
+
 // Whether the monomial has two different variables that are eliminated.
 internal fn TermOrder.mixes_eliminated(self, monomial: Monomial<V>) -> Bool {
   claim if has_places<V>() { not result }

@@ -1,0 +1,130 @@
+// Completes a model that lists formulas which aren't zero (see inverses.stet).
+//
+// In lex order the divisors that have an inverse can be enormous, though none of them is wanted. So
+// if fractions swell there, this takes a detour. It cancels in the default order, where they stay
+// small, and then completes what's left in lex order, with no inverses. It doesn't start that way,
+// since some models are already nearly complete in lex order, and far from it in the default.
+
+import ./completion { Budget, Completion, steps_taken }
+import ./monomial { DegreeOverflow, Point }
+import ./inverses { Extended }
+import ./polynomial { Polynomial }
+import ./reduction { Reduction, all_vanish, are_runs }
+import ./ring { Field }
+import ./term_order { TermOrder }
+import ./terms { Run, collect }
+import ./variable { Variable }
+
+internal type Canceling<V: Variable, C: Field> {
+  // This is always in the caller's order, and answers for the basis. It waits during a detour.
+  internal readonly found: Completion<Extended<V>, C>,
+  route: Route<Extended<V>, C>,
+}
+
+type Route<V: Variable, C: Field> = before_detour | detour(Detour<V, C>) | direct
+
+type Detour<V: Variable, C: Field> { graded: Completion<V, C>, bystanders: List<Run<V, C>> }
+
+internal fn Canceling.new(take found: Completion<Extended<V>, C>) -> Canceling<V, C> {
+  claim every point: Point<Extended<V>> {
+    if (old found).holds_at(point) { result.holds_at(point) }
+  }
+
+  route: Route<Extended<V>, C> = if found.order.is_lex() { :before_detour } else { :direct }
+  Canceling { found, route }
+}
+
+internal fn Canceling.is_done(self) -> Bool { @route is not :detour(_) and @found.is_done() }
+
+// Works until it's done or the budget is spent. After a failure it has to be dropped.
+internal fn Canceling.advance(edit self, budget: Budget) fails DegreeOverflow {
+  claim if succeeds {
+    every point: Point<Extended<V>> {
+      if (old self).holds_at(point) { @holds_at(point) }
+    }
+  }
+
+  claim steps_taken() <= budget
+  claim Reduction.step.calls.size <= budget
+  claim if succeeds { @is_done() or steps_taken() == budget }
+
+  var steps_left = budget
+  if @route is :before_detour {
+    progress = @found.advance(steps_left, stops_if_swollen: true)
+    if not progress.has_swollen { return }
+    steps_left = progress.steps_left
+    @route = :detour(Detour(@found))
+  }
+
+  if edit @route is :detour(detour) {
+    steps_left = detour.graded.advance(steps_left).steps_left
+    if not detour.graded.is_done() { return }
+    @found = detour.way_back(@found.order)
+    @route = :direct
+  }
+
+  _ = @found.advance(steps_left)
+}
+
+fn Detour.new(found: Completion<V, C>) -> Detour<V, C> {
+  claim every point: Point<V> {
+    if found.holds_at(point) { result.holds_at(point) }
+  }
+
+  (bystanders, others) = split_off_bystanders(found.divisors[..found.from_equations])
+  Detour { graded: started_in(found.order.graded(), others), bystanders }
+}
+
+// Starts again from all that has no inverse.
+fn Detour.way_back(self, order: TermOrder<V>) -> Completion<V, C> {
+  claim every point: Point<V> {
+    if @holds_at(point) { result.holds_at(point) }
+  }
+
+  divisors = @graded.divisors + @bystanders
+  started_in(order, divisors.filter(divisor => not order.eliminates(divisor[0].monomial)))
+}
+
+fn started_in<V: Variable, C: Field>(order: TermOrder<V>, runs: [Run<V, C>]) -> Completion<V, C> {
+  claim every point: Point<V> {
+    if all_vanish(runs, point) { result.holds_at(point) }
+  }
+
+  Completion(runs.map(run => collect(run, order)), order)
+}
+
+// Returns the bystanders, and then the other divisors. A bystander's lead has only variables that
+// the others lack, as a definition's does, so it needs no pairs and changes nothing that cancels.
+// In another order it would have another lead, and might need many.
+fn split_off_bystanders<V: Variable, C: Field>(
+  divisors: [Run<V, C>],
+) -> (List<Run<V, C>>, List<Run<V, C>>) {
+  claim every point: Point<V> {
+    if all_vanish(divisors, point) { all_vanish(result.0, point) and all_vanish(result.1, point) }
+  }
+
+  variables = divisors.map(divisor => Polynomial.of(divisor).variables())
+  var uses = Map<V, Int>(), bystanders = List<Run<V, C>>(), others = List<Run<V, C>>()
+  for variable in variables.flat_map(each => each) { uses.increment(variable) }
+
+  // A definition may use an earlier one, which is then free once the later has gone.
+  for at, divisor in reverse divisors {
+    if divisor[0].monomial.powers.all(power => uses[power.variable] == 1) {
+      for variable in variables[at] { uses[variable] -= 1 }
+      bystanders.push(divisor)
+    } else {
+      others.push(divisor)
+    }
+  }
+
+  (bystanders, others.reversed())
+}
+
+// All that it knows is true at this point.
+internal spec fn Canceling.holds_at(self, point: Point<Extended<V>>) -> Bool {
+  @found.holds_at(point) and if @route is :detour(detour) { detour.holds_at(point) } else { true }
+}
+
+spec fn Detour.holds_at(self, point: Point<V>) -> Bool {
+  @graded.holds_at(point) and all_vanish(@bystanders, point)
+}

@@ -39,6 +39,7 @@ expect given(["x", "x - 1"]).compare(read("x"), read("y")) == :same
 expect given(["x", "x - 1"]).pow(read("y"), 0).is_zero()
 expect given(["x^2"]).compare(read("x"), read("0")) == :different
 expect given(["i^2 + 1"]).pow(read("i"), Int.max_value()) == read("-i")
+expect given(["x^2 + 1"]).pow(read("x"), 1_000_000_000) == read("1")
 
 expect given(["x^2 - x - 1"]).pow(read("x"), 90)
   == read("2880067194370816120*x + 1779979416004714189")

@@ -194,3 +194,16 @@ test "a coefficient that's a sum keeps its own sign, in parentheses" {
   root = Polynomial<Axis, Gaussian>.constant(Gaussian { real: -1, imaginary: 2 })
   expect "{x.pow(2).add(root.mul(x)).add(root)}" == "x^2 + (-1+2i)*x + (-1+2i)"
 }
+
+test "huge powers that have few terms come at once" {
+  (x, n) = (read("x"), Int.max_value())
+  expect x.pow(n) == read("x^{n}")
+  expect read("x^{n} + x + 1").evaluate(_ => Rational(-1)) == Rational(-1)
+  expect substituted("x^1000000000000000000 + y", [("x", "y"), ("y", "x")])
+    == "y^1000000000000000000 + x"
+}
+
+test "so do those of a sum, modulo 2" {
+  parts = [0, 1, 2, 3].map(at => Polynomial<Int, Modulo<2>>.variable(at)) + [Polynomial.from_int(1)]
+  expect Polynomial.sum(parts).pow(1 << 40) == Polynomial.sum(parts.map(part => part.pow(1 << 40)))
+}

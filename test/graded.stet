@@ -2,7 +2,7 @@
 // take under 10 s.
 import polynomials { Basis, Rational, TermOrder }
 import random
-import ./systems {
+import ./shared {
   Formula, Row, TooSlow, WrongAnswer, draw_terms, equation_of, plenty, promptly, variables,
 }
 
@@ -27,7 +27,7 @@ fn check_known(system: [[Row; 4]], order: TermOrder<Text>, expected: Str) {
   Log.line("{expected}: {(Clock.monotonic() - start).ms()} ms")
   in_parts = promptly(equations, 3000, order).continued(plenty)
   if "{whole.divisors()}" != expected or "{in_parts.divisors()}" != expected {
-    fail WrongAnswer { system: "{equations}" }
+    fail WrongAnswer { problem: "{equations}" }
   }
 }
 
@@ -42,7 +42,7 @@ fn with_short_fractions(equations: [Formula], order: TermOrder<Text>) -> Basis<T
     terms = basis.divisors().flat_map(divisor => divisor.terms)
     bits = terms.map(term => term.coefficient.denominator.magnitude.bit_length()).max() else 0
     if bits > 10_000 { fail Swollen { system, bits } }
-    if Clock.monotonic() - start > 10s { fail TooSlow { system } }
+    if Clock.monotonic() - start > 10s { fail TooSlow { problem: system } }
   }
 
   basis
@@ -59,7 +59,7 @@ fn check_drawn(edit rng: random.Rng) {
   for at, basis in bases {
     formulas = bases[1 - at].divisors() + equations[..]
     if formulas.any(formula => not basis.reduce(formula).is_zero()) {
-      fail WrongAnswer { system: "{equations} ranked {ranking}" }
+      fail WrongAnswer { problem: "{equations} ranked {ranking}" }
     }
   }
 }

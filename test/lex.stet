@@ -3,7 +3,7 @@
 // equations, and in 150 one is listed as not zero.
 import polynomials { Basis, TermOrder }
 import random
-import ./systems {
+import ./shared {
   Formula, Row, TooSlow, WrongAnswer, draw_terms, equation_of, plenty, promptly, variables,
 }
 
@@ -39,11 +39,11 @@ fn check(equations: [Formula], ranking: [Text]) -> Duration {
   while not basis.is_complete() {
     // Short stretches let a slow system fail, where one long one would hang.
     basis = basis.continued(10)
-    if Clock.monotonic() - start > 10s { fail TooSlow { system } }
+    if Clock.monotonic() - start > 10s { fail TooSlow { problem: system } }
   }
 
   elapsed = Clock.monotonic() - start
-  if not are_equivalent(basis.divisors(), equations, order) { fail WrongAnswer { system } }
+  if not are_equivalent(basis.divisors(), equations, order) { fail WrongAnswer { problem: system } }
   elapsed
 }
 
@@ -63,7 +63,7 @@ fn check_known_lists() {
     if basis.consistency() is not :consistent
         or basis.divisors() != Basis(equations, plenty, order).divisors()
         or leads.map(lead => "{lead}").join(" ") != "y^9 x*z^11 x*y*z^2 x*y^3 x^2*z x^3" {
-      fail WrongAnswer { system: "{equations} with {nonzero} listed" }
+      fail WrongAnswer { problem: "{equations} with {nonzero} listed" }
     }
   }
 }
@@ -78,7 +78,7 @@ fn check_drawn_list(edit rng: random.Rng) {
   nonzero: List<Formula> = [formula.pow(1 + rng.below(2))]
   divisors = promptly(equations, plenty, order, nonzero).divisors()
   if not are_equivalent(divisors, Basis(equations, plenty, nonzero: nonzero).divisors(), order) {
-    fail WrongAnswer { system: "{equations} with {nonzero} listed, ranked {ranking}" }
+    fail WrongAnswer { problem: "{equations} with {nonzero} listed, ranked {ranking}" }
   }
 }
 

@@ -1,4 +1,4 @@
-// Small systems in x, y and z, for the scripts that time their completion.
+// What the scripts share: small formulas in x, y and z, and time limits.
 import polynomials { Basis, Polynomial, Rational, TermOrder }
 import random
 import tasks
@@ -31,20 +31,25 @@ pub fn draw_terms(edit rng: random.Rng, degree: Size) -> Formula {
   sum
 }
 
-pub data TooSlow { system: Text }
-pub data WrongAnswer { system: Text }
+pub data TooSlow { problem: Text }
+pub data WrongAnswer { problem: Text }
 
-// Gives the call 10 s of the processor's time.
+// Stops the call once it has had this much of the processor's time.
+pub fn within<R: Copy + Owned, E: Copy>(
+  limit: Duration,
+  problem: Str,
+  call: concurrent fn() -> R fails E,
+) -> R {
+  tasks.isolated(limits: tasks.Limits { cpu: :total(limit) }, call) catch tasks.StopReport(_) {
+    fail TooSlow { problem }
+  }
+}
+
 pub fn promptly(
   equations: [Formula],
   budget: Size,
   order: TermOrder<Text>,
   nonzero: List<Formula> = [],
 ) -> Basis<Text, Rational> {
-  tasks.isolated(
-    limits: tasks.Limits { cpu: :total(10s) },
-    () => Basis(equations, budget, order, nonzero),
-  ) catch tasks.StopReport(_) {
-    fail TooSlow { system: "{equations} with {nonzero} listed" }
-  }
+  within(10s, "{equations} with {nonzero} listed", () => Basis(equations, budget, order, nonzero))
 }

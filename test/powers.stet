@@ -1,5 +1,6 @@
 // Raises sums to high powers. Each has to be right, and come within its time.
 import polynomials { Basis, Polynomial, Rational }
+import random
 import ./shared { Formula, WrongAnswer, plenty, within }
 
 fn sum_of(names: Str) -> Formula {
@@ -41,7 +42,67 @@ fn check_eight_terms() {
   }
 }
 
+// Draws up to seven terms in up to six variables. The coefficients have one digit or nine, or are
+// fractions.
+fn draw_sum(edit rng: random.Rng) -> Formula {
+  (variables, kind, count) = (1 + rng.below(6), rng.below(3), 2 + rng.below(6))
+  var sum = Formula.zero()
+  while sum.terms.size < count {
+    numerator = 1 + rng.below(if kind == 0 { 999_999_999 } else { 9 })
+    var term = Formula.constant(Rational(numerator, if kind == 1 { 1 + rng.below(9) } else { 1 }))
+    for _ in 0..rng.below(count) {
+      term = term.mul(Formula.variable("{"cstuvw".char_list()[rng.below(variables)]}"))
+    }
+
+    sum = Formula.sum([sum, term])
+  }
+
+  sum
+}
+
+data Multiplied { exponent: Size, power: Formula, limit: Duration }
+
+// Multiplies by the base for a while. The limit is a multiple of the time that this took, so a slow
+// machine doesn't change the verdict.
+fn multiplied<E>(times_base: fn(Formula) -> Formula fails E) -> Multiplied {
+  var power = Formula.from_int(1), exponent = 0
+  start = Clock.monotonic()
+  while Clock.monotonic() - start < 200ms {
+    power = times_base(power)
+    exponent += 1
+  }
+
+  Multiplied { exponent, power, limit: (Clock.monotonic() - start) * 2 + 200ms }
+}
+
+fn check_pace(base: Formula) {
+  Multiplied { exponent, power, limit } = multiplied(each => each.mul(base))
+  problem = "({base})^{exponent}"
+  if within(limit, problem, () => base.pow(exponent)) != power { fail WrongAnswer { problem } }
+
+  // The lower power is one that the higher might be built on.
+  formula = sum_of("x").pow(exponent).add(sum_of("x").pow(exponent / 2))
+  replacements = Map<Text, Formula>.of_pairs([("x", base)])
+  substituted = within(limit, "{problem}, substituted", () => formula.substitute(replacements))
+  if substituted != power.add(base.pow(exponent / 2)) { fail WrongAnswer { problem } }
+}
+
+fn check_pace_modulo(basis: Basis<Text, Rational>, base: Formula) {
+  Multiplied { exponent, power, limit } = multiplied(each => basis.mul(each, base))
+  problem = "({base})^{exponent} on the circle"
+  if within(limit, problem, () => basis.pow(base, exponent)) != power {
+    fail WrongAnswer { problem }
+  }
+}
+
 fn main() {
+  var rng = random.new(1)
+  for _ in 0..16 {
+    base = draw_sum(edit rng)
+    check_pace(base)
+    check_pace_modulo(circle(), base)
+  }
+
   check_five_terms()
   check_eight_terms()
 }

@@ -12,6 +12,7 @@ import ./inverses { extended, is_solution, restricted, with_inverses }
 import ./monomial { DegreeOverflow, Exponent, Monomial, Point }
 import ./polynomial { Polynomial, sum_of_products }
 import ./probes { Probe, are_congruent }
+import ./raising { Base, simplified_step_work }
 import ./reduced
 import ./reduction { Reduction, Step, agree_given, first_dividing, is_irreducible }
 import ./ring { Field }
@@ -384,7 +385,6 @@ pub fn Basis.mul(self, a: Polynomial<V, C>, b: Polynomial<V, C>) -> Polynomial<V
 // This reduces after each product, so it can reach powers that are far too large to expand.
 pub fn Basis.pow(self, base: Polynomial<V, C>, exponent: Exponent) -> Polynomial<V, C>
     fails CutShort | DegreeOverflow {
-  decreases exponent
   claim if succeeds { @is_complete() and @is_simplified(result) }
   claim if succeeds and C.stands_for_numbers() {
     every point: Point<V> {
@@ -394,13 +394,10 @@ pub fn Basis.pow(self, base: Polynomial<V, C>, exponent: Exponent) -> Polynomial
 
   if exponent == 0 { return @reduce(Polynomial.from_int(1)) }
   simplified = @reduce(base)
-  if exponent == 1 { return simplified }
-  even_part = @pow(simplified.mul(simplified), exponent / 2)
-  prove every point: Point<V> { fraction.is_power_by_squaring(base.at(point), exponent) } by {
-    fraction.power_by_squaring(base.at(point), exponent)
-  }
-
-  if exponent % 2 == 0 { even_part } else { @reduce(even_part.mul(simplified)) }
+  Base { value: simplified, work: simplified_step_work }.to_the(
+    exponent,
+    (a, b) => @reduce(a.mul(b)),
+  )
 }
 
 // All that the basis knows is true at this point. `new` claims that wherever the equations hold and

@@ -59,7 +59,7 @@ internal fn Canceling.advance(edit self, budget: Budget) fails DegreeOverflow {
   if edit @route is :detour(detour) {
     steps_left = detour.graded.advance(steps_left).steps_left
     if not detour.graded.is_done() { return }
-    @found = detour.way_back(@found.order)
+    @found = detour.way_back(copy @found.order)
     @route = :direct
   }
 

@@ -4,6 +4,7 @@ part proofs/polynomial
 
 import ./fraction { Fraction, whole }
 import ./monomial { DegreeOverflow, Exponent, Monomial, Point, Power, product_at, value_at }
+import ./raising { Base, Raised }
 import ./reduction { Reduction, combination, first_dividing }
 import ./ring { Field, Ring }
 import ./term_forms
@@ -148,19 +149,12 @@ pub fn Polynomial.mul(self, other: Polynomial<V, C>) -> Polynomial<V, C> fails D
 
 // Any polynomial to the power 0 is 1, even zero.
 pub fn Polynomial.pow(self, exponent: Exponent) -> Polynomial<V, C> fails DegreeOverflow {
-  decreases exponent
   claim if succeeds and C.stands_for_numbers() {
     every point: Point<V> { result.at(point) == @at(point).to_the(exponent) }
   }
 
   if exponent == 0 { return Polynomial.from_int(1) }
-  if exponent == 1 { return self }
-  even_part = @mul(self).pow(exponent / 2)
-  prove every point: Point<V> { fraction.is_power_by_squaring(@at(point), exponent) } by {
-    fraction.power_by_squaring(@at(point), exponent)
-  }
-
-  if exponent % 2 == 0 { even_part } else { even_part.mul(self) }
+  Base { value: self }.to_the(exponent, (a, b) => a.mul(b))
 }
 
 pub fn Polynomial.derivative(self, variable: V) -> Polynomial<V, C> {
@@ -245,11 +239,12 @@ fn replace_powers<V: Variable, C: Ring>(
 
     replacement = replacements.get(power.variable) else continue
 
-    // Starting afresh multiplies two long polynomials, so this builds on a lower power if one is
-    // near. A long gap may cost more than the whole: modulo 2, (x + 1)^64 has two terms, and
+    // Starting afresh would repeat the work of the lower powers, so this builds on a lower power if
+    // one is near. A long gap may cost more than the whole: modulo 2, (x + 1)^64 has two terms, and
     // (x + 1)^63 has 64.
     replaced = if highest.get(power.variable) is some(lower)
-        and power.exponent - lower.exponent < replaced_powers[lower].terms.size {
+        and power.exponent - lower.exponent
+          <= min(lower.exponent, replaced_powers[lower].terms.size - 1) {
       gap: Exponent = power.exponent - lower.exponent
       prove every point: Point<V> {
         value = replacement.at(point)
@@ -258,7 +253,12 @@ fn replace_powers<V: Variable, C: Ring>(
         fraction.exponents_add(replacement.at(point), lower.exponent, gap)
       }
 
-      replaced_powers[lower].mul(replacement.pow(gap))
+      step = replacement.pow(gap)
+      Base { value: replacement }.times_power(
+        replaced_powers[lower],
+        Raised { exponent: gap, value: step },
+        (a, b) => a.mul(b),
+      )
     } else {
       replacement.pow(power.exponent)
     }

@@ -1,0 +1,89 @@
+// Raising a polynomial to a power.
+//
+// Squaring reaches a huge exponent in a few products, but it multiplies long polynomials by each
+// other. That's only quick while the powers stay short, as those of x do, or of any sum modulo 2.
+// Where they grow, it's far quicker to take steps, each of which multiplies by the base. So this
+// squares, but makes each product in whichever of those ways is less work.
+
+import ./monomial { DegreeOverflow, Exponent, Point }
+import ./polynomial { Polynomial }
+import ./ring { Ring }
+import ./variable { Variable }
+
+// Work is counted for each product of two terms. It's least in a step, where one coefficient is the
+// base's and likely to be short. Simplifying after each step about doubles it.
+internal const step_work = 1
+internal const simplified_step_work = 2
+const leap_work = 4
+
+internal data Base<V: Variable, C: Ring> { value: read Polynomial<V, C>, work: Int = step_work }
+
+// The base to this exponent.
+internal data Raised<V: Variable, C: Ring> { exponent: Exponent, value: read Polynomial<V, C> }
+
+// The work of multiplying by a power all at once.
+internal fn work_of_leap<V: Variable, C: Ring>(a: Polynomial<V, C>, b: Polynomial<V, C>) -> i128 {
+  i128(a.terms.size) * b.terms.size * leap_work
+}
+
+// `times` makes every product, and may simplify it.
+internal fn Base.to_the<V: Variable, C: Ring, E>(
+  self,
+  exponent: Exponent,
+  times: fn(Polynomial<V, C>, Polynomial<V, C>) -> Polynomial<V, C> fails E,
+) -> Polynomial<V, C> fails E {
+  require exponent > 0
+
+  @repeat(Raised { exponent: 1, value: @value }, exponent, times)
+}
+
+// Raises a known power to the power `count`.
+fn Base.repeat<V: Variable, C: Ring, E>(
+  self,
+  known: Raised<V, C>,
+  count: Int,
+  times: fn(Polynomial<V, C>, Polynomial<V, C>) -> Polynomial<V, C> fails E,
+) -> Polynomial<V, C> fails E {
+  require count > 0
+  decreases count
+
+  if count == 1 { return known.value }
+  square = @times_power(known.value, known, times)
+  even_part = @repeat(Raised { exponent: 2 * known.exponent, value: square }, count / 2, times)
+  if count % 2 == 0 { even_part } else { @times_power(even_part, known, times) }
+}
+
+// Multiplies by a known power, in steps unless they'd be more work than a leap.
+internal fn Base.times_power<V: Variable, C: Ring, E>(
+  self,
+  start: Polynomial<V, C>,
+  known: Raised<V, C>,
+  times: fn(Polynomial<V, C>, Polynomial<V, C>) -> Polynomial<V, C> fails E,
+) -> Polynomial<V, C> fails E {
+  if known.exponent == 1 { return times(start, known.value) }
+  var work_left = work_of_leap(start, known.value)
+  @step_down(start, known.exponent, 0, edit work_left, times) else times(start, known.value)
+}
+
+// Takes a step for each exponent between `from` and `to`. It gives up as soon as the work that's
+// left wouldn't last down to 0, as the products on the way can be far longer than the last.
+internal fn Base.step_down<V: Variable, C: Ring, E>(
+  self,
+  take start: Polynomial<V, C>,
+  from: Exponent,
+  to: Exponent,
+  edit work_left: i128,
+  times: fn(Polynomial<V, C>, Polynomial<V, C>) -> Polynomial<V, C> fails E,
+) -> Polynomial<V, C>? fails E {
+  require from >= to
+
+  var product = take start
+  for done in 0..from - to {
+    work = max(i128(product.terms.size) * @value.terms.size * @work, 1)
+    if work > work_left / (from - done) { return none }
+    work_left -= work
+    product = times(product, @value)
+  }
+
+  product
+}

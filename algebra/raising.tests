@@ -1,0 +1,45 @@
+import ./basis { Basis }
+import ./samples { Axis, Modulo, OrderChoice, Recipe, equations_of, order_of, polynomial_of, read }
+
+type ShortRecipe = Recipe where it.size <= 3
+
+fn check_powers<C: Ring>(recipe: ShortRecipe) {
+  base = polynomial_of<C>(recipe)
+  var product = Polynomial<Axis, C>.from_int(1)
+  for exponent in 0..=20 {
+    expect base.pow(exponent) == product
+    product = product.mul(base)
+  }
+}
+
+// Terms vanish in these rings, so some products are leaps, and some steps are given up.
+test "a power is a repeated product, whichever way it's reached" (recipe: ShortRecipe) {
+  check_powers<Modulo<2>>(recipe)
+  check_powers<Modulo<3>>(recipe)
+  check_powers<Modulo<4>>(recipe)
+}
+
+test "so is one modulo some equations" (seed: u64, order: OrderChoice, recipe: ShortRecipe) {
+  basis = Basis(equations_of<Modulo<7>>(seed, 2), 1_000_000, order_of(order))
+  base = polynomial_of<Modulo<7>>(recipe)
+  var product = basis.reduce(Polynomial.from_int(1))
+  for exponent in 0..=9 {
+    expect basis.pow(base, exponent) == product
+    product = basis.mul(product, base)
+  }
+}
+
+fn sum_of_variables<C: Ring>(count: Size) -> Polynomial<Int, C> {
+  Polynomial.sum(List.filled_by(count, at => Polynomial<Int, C>.variable(at)))
+}
+
+test "a huge power that stays short isn't reached by way of long ones" {
+  expect sum_of_variables<Modulo<2>>(5).pow(63 << 34).terms.size == 15_625
+  expect sum_of_variables<Modulo<2>>(50).pow(1 << 40).terms.size == 50
+  expect sum_of_variables<Modulo<4>>(12).pow(1 << 40).terms.size == 78
+}
+
+test "nor is one that the equations keep short" {
+  small = Basis([read("x^3"), read("y^3")], 100)
+  expect small.pow(read("x + y + 1"), Int.max_value()).terms.size == 9
+}

@@ -1,5 +1,7 @@
 // Substitutes into long formulas. Each answer has to be right, and come within its time.
-import ./shared { Formula, WrongAnswer, equation_of, within }
+import polynomials { Monomial, Term }
+import random
+import ./shared { Formula, WrongAnswer, equation_of, variables, within }
 
 // The coefficients of x, y, z and 1.
 fn linear(row: [Int; 4]) -> Formula {
@@ -21,4 +23,68 @@ fn check_new_coordinates() {
   }
 }
 
-fn main() { check_new_coordinates() }
+// Horner's rule, in one variable after another.
+fn by_horner(formula: Formula, replacements: [(Text, Formula)]) -> Formula {
+  decreases replacements.size
+
+  (name, replacement) = replacements.first() else return formula
+  rows = formula.terms.group_by(term => term.monomial.exponent(name))
+  var total = Formula.zero()
+  for exponent in reverse 0..=(rows.keys().max() else 0) {
+    total = total.mul(replacement)
+    row = rows.get(exponent) else continue
+    coefficient = Formula.of(row.map(term => Term {
+      coefficient: term.coefficient,
+      monomial: term.monomial.div(Monomial(name, exponent)) else panic("its row has this power"),
+    }))
+
+    inner = by_horner(coefficient, replacements[1..]).add(total)
+    total = inner
+  }
+
+  total
+}
+
+// The time limit is a multiple of Horner's rule's, so a slow machine doesn't change the verdict.
+fn check_like_horner(formula: Formula, replacements: [(Text, Formula)]) {
+  (problem, start) = ("{replacements} in {formula.terms.size} terms", Clock.monotonic())
+  expected = by_horner(formula, replacements)
+  limit = (Clock.monotonic() - start) * 20 + 50ms
+  map = Map.of_pairs(copy replacements)
+  if within(limit, problem, () => formula.substitute(map)) != expected {
+    fail WrongAnswer { problem }
+  }
+}
+
+// Has all the terms up to this degree, or a share of them.
+fn draw_formula(edit rng: random.Rng, degree: Size) -> Formula {
+  rarity = 1 + rng.below(3)
+  var rows = List<[Int; 4]>()
+  for i in 0..=degree {
+    for j in 0..=degree - i {
+      for k in 0..=degree - i - j {
+        if rng.below(rarity) == 0 { rows.push([1 + rng.below(9), i, j, k]) }
+      }
+    }
+  }
+
+  equation_of(rows)
+}
+
+// Replaces two or three of the variables, with up to four terms each.
+fn check_drawn(edit rng: random.Rng) {
+  var names = copy variables, replacements = List<(Text, Formula)>()
+  rng.shuffle(edit names)
+  for name in names[..2 + rng.below(2)] {
+    row = [rng.below(7) - 3, rng.below(7) - 3, rng.below(7) - 3, rng.below(7) - 3]
+    replacements.push((name, linear(row)))
+  }
+
+  check_like_horner(draw_formula(edit rng, 20), replacements)
+}
+
+fn main() {
+  var rng = random.new(1)
+  for _ in 0..20 { check_drawn(edit rng) }
+  check_new_coordinates()
+}

@@ -1,10 +1,10 @@
 // Polynomials, and their arithmetic.
 
-part proofs/polynomial
+part substitution, proofs/polynomial
 
 import ./fraction { Fraction, whole }
 import ./monomial { DegreeOverflow, Exponent, Monomial, Point, Power, product_at, value_at }
-import ./raising { Base, Raised }
+import ./raising { Base, Raised, work_of_leap }
 import ./reduction { Reduction, combination, first_dividing }
 import ./ring { Field, Ring }
 import ./term_forms
@@ -205,97 +205,17 @@ pub fn Polynomial.substitute(self, replacements: Map<V, Polynomial<V, C>>) -> Po
     every point: Point<V> { result.at(point) == @at(moved_by(replacements, point)) }
   }
 
-  order = default_order<V>()
-  replaced_powers = replace_powers(@terms.flat_map(term => term.monomial.powers), replacements)
-  var sum = Sum<V, C>.new()
-  for at, term in @terms {
-    // The sum holds what the terms so far have become.
-    invariant is_substitution(sum.terms(), @terms[..at], replacements)
-
-    // Its runs stay in order.
-    invariant sum.has_runs(order.weights())
-
-    (kept, replaced) = substitute_in(term.monomial, replacements, replaced_powers)
-    spec before = sum.terms()
-    factor = Term { coefficient: term.coefficient, monomial: kept }
-    sum.add_multiple(replaced.terms, factor, order)
-    proof substitution_grows(before, sum.terms(), @terms[..at + 1], replacements, factor, replaced)
+  // The longest replacements are outermost, so they multiply least often, and zero is innermost.
+  nested = @variables()
+    .filter(variable => replacements.has(variable))
+    .sorted_by(variable => -replacements[variable].terms.size)
+  substitution = Substitution {
+    replacements,
+    nesting: Map.of_pairs(List.filled_by(nested.size, at => (nested[at], at))),
+    powers: replace_powers(@terms.flat_map(term => term.monomial.powers), replacements),
   }
 
-  Polynomial { terms: sum.into_run(order) }
-}
-
-// Finds what replaces each of these powers, if its variable is replaced.
-fn replace_powers<V: Variable, C: Ring>(
-  powers: [Power<V>],
-  replacements: Map<V, Polynomial<V, C>>,
-) -> Map<Power<V>, Polynomial<V, C>> fails DegreeOverflow {
-  claim if succeeds { are_replaced_powers(result, replacements) }
-
-  var replaced_powers = Map<Power<V>, Polynomial<V, C>>(), highest = Map<V, Power<V>>()
-  for power in Set.of(powers).keys().sorted_by(each => each.exponent) {
-    invariant are_replaced_powers(replaced_powers, replacements)
-    invariant every variable, each in highest { each.variable == variable }
-
-    replacement = replacements.get(power.variable) else continue
-
-    // Starting afresh would repeat the work of the lower powers, so this builds on a lower power if
-    // one is near. A long gap may cost more than the whole: modulo 2, (x + 1)^64 has two terms, and
-    // (x + 1)^63 has 64.
-    replaced = if highest.get(power.variable) is some(lower)
-        and power.exponent - lower.exponent
-          <= min(lower.exponent, replaced_powers[lower].terms.size - 1) {
-      gap: Exponent = power.exponent - lower.exponent
-      prove every point: Point<V> {
-        value = replacement.at(point)
-        value.to_the(power.exponent) == value.to_the(lower.exponent).times(value.to_the(gap))
-      } by {
-        fraction.exponents_add(replacement.at(point), lower.exponent, gap)
-      }
-
-      step = replacement.pow(gap)
-      Base { value: replacement }.times_power(
-        replaced_powers[lower],
-        Raised { exponent: gap, value: step },
-        (a, b) => a.mul(b),
-      )
-    } else {
-      replacement.pow(power.exponent)
-    }
-
-    replaced_powers[power] = replaced
-    highest[power.variable] = power
-  }
-
-  replaced_powers
-}
-
-// Returns the part of a monomial that stays, and the product of what replaces the rest.
-fn substitute_in<V: Variable, C: Ring>(
-  monomial: Monomial<V>,
-  replacements: Map<V, Polynomial<V, C>>,
-  replaced_powers: Map<Power<V>, Polynomial<V, C>>,
-) -> (Monomial<V>, Polynomial<V, C>) fails DegreeOverflow {
-  proved require are_replaced_powers(replaced_powers, replacements)
-  claim if succeeds {
-    is_split_of(result.0, result.1, monomial.powers, replacements)
-  }
-
-  var kept = Monomial<V>.one(), replaced = Polynomial<V, C>.constant(C.one())
-  for at, power in monomial.powers {
-    invariant is_split_of(kept, replaced, monomial.powers[..at], replacements)
-
-    spec before = (kept, replaced)
-    if replacements.has(power.variable) {
-      replaced = replaced.mul(replaced_powers[power])
-    } else {
-      kept = kept.mul(Monomial(power.variable, power.exponent))
-    }
-
-    proof split_grows(before, (kept, replaced), monomial.powers[..at + 1], replacements)
-  }
-
-  (kept, replaced)
+  substitution.apply(@terms_in(TermOrder.lex(nested)), 0)
 }
 
 // Gives each replaced variable the value that its replacement has at the point.

@@ -1,7 +1,7 @@
 import big { Integer }
 import ./model { table_of }
 import ./rational { Rational }
-import ./samples { Axis, Modulo, Recipe, Word, monomial_of, polynomial_of, read }
+import ./samples { Axis, Modulo, Recipe, ShortRecipe, Word, monomial_of, polynomial_of, read }
 
 fn check_arithmetic<C: Ring>(first: Recipe, second: Recipe) {
   (a, b) = (polynomial_of<C>(first), polynomial_of<C>(second))
@@ -111,6 +111,57 @@ test "a high power that stays short isn't reached by way of a long one" {
   x = Polynomial<Axis, Modulo<2>>.variable(:x)
   sparse = x.pow(1 << 40).add(x.pow(each(1, 1 << 20)))
   expect sparse.substitute(Map.of_pairs([(Axis.x, x.add(Polynomial.from_int(1)))])) == sparse
+}
+
+fn check_substitution<C: Ring>(recipe: Recipe, recipes: [ShortRecipe?; 3]) {
+  var replacements = Map<Axis, Polynomial<Axis, C>>(), parts = List<Polynomial<Axis, C>>()
+  for at, axis in Axis.all {
+    if recipes[at] is some(each) { replacements[axis] = polynomial_of<C>(each) }
+  }
+
+  for (n, exponents) in recipe {
+    var product = Polynomial<Axis, C>.from_int(n)
+    for at, axis in Axis.all {
+      factor = replacements.get(axis) else Polynomial<Axis, C>.variable(axis)
+      for _ in 0..exponents[at] { product = product.mul(factor) }
+    }
+
+    parts.push(product)
+  }
+
+  expect polynomial_of<C>(recipe).substitute(replacements) == Polynomial.sum(parts)
+}
+
+test "substituting is multiplying out each term" (recipe: Recipe, recipes: [ShortRecipe?; 3]) {
+  check_substitution<Rational>(recipe, recipes)
+  check_substitution<Modulo<2>>(recipe, recipes)
+  check_substitution<Modulo<6>>(recipe, recipes)
+}
+
+test "a high power stays short when it has a longer coefficient too" {
+  (x, y) = (Polynomial<Axis, Modulo<2>>.variable(:x), Polynomial<Axis, Modulo<2>>.variable(:y))
+  one = Polynomial<Axis, Modulo<2>>.from_int(1)
+  sparse = x.pow(1 << 40).add(x).mul(y.add(one))
+  expect sparse.substitute(Map.of_pairs([(Axis.x, x.add(one))])) == sparse
+}
+
+test "a zero cancels its terms before the other replacements can overflow" {
+  half = "w^{1 << 62}"
+  expect substituted("a*b*c + 1", [("a", "0"), ("b", half), ("c", half)]) == "1"
+}
+
+test "terms may have more variables than are ever nested" {
+  var product = Polynomial<Int, Modulo<101>>.from_int(1)
+  var doubling = Map<Int, Polynomial<Int, Modulo<101>>>()
+  for at in 0..100 {
+    variable = Polynomial<Int, Modulo<101>>.variable(at)
+    product = product.mul(variable)
+    doubling[at] = variable.add(variable)
+  }
+
+  // Modulo 101, 2^100 is 1.
+  formula = product.add(product.pow(2))
+  expect formula.substitute(doubling) == formula
 }
 
 expect read("x^2*y - 1/2").evaluate(name => Rational(if name == "x" { 3 } else { 2 }))

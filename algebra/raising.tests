@@ -1,7 +1,7 @@
 import ./basis { Basis }
-import ./samples { Axis, Modulo, OrderChoice, Recipe, equations_of, order_of, polynomial_of, read }
-
-type ShortRecipe = Recipe where it.size <= 3
+import ./samples {
+  Axis, Modulo, OrderChoice, ShortRecipe, equations_of, order_of, polynomial_of, read,
+}
 
 fn check_powers<C: Ring>(recipe: ShortRecipe) {
   base = polynomial_of<C>(recipe)

@@ -72,6 +72,7 @@ pub type SmallCoefficient = Int where -4 <= it <= 4
 
 // A polynomial's terms, which may be alike or be zero.
 pub type Recipe = List<(SmallCoefficient, Exponents)> where it.size <= 8
+pub type ShortRecipe = Recipe where it.size <= 3
 
 pub fn polynomial_of<C: Ring>(recipe: [(SmallCoefficient, Exponents)]) -> Polynomial<Axis, C> {
   Polynomial.of(recipe.map(((n, exponents)) => Term {

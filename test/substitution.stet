@@ -25,6 +25,7 @@ fn check_new_coordinates() {
 
 // Horner's rule, in one variable after another.
 fn by_horner(formula: Formula, replacements: [(Text, Formula)]) -> Formula {
+  // allow(deep-input): there are at most three replacements.
   decreases replacements.size
 
   (name, replacement) = replacements.first() else return formula

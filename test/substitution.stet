@@ -1,5 +1,7 @@
-// Substitutes into long formulas. Each answer has to be right, and come within its time.
-import polynomials { Monomial, Term }
+// Substitutes into long formulas, and evaluates them. Each answer has to be right, and come within
+// its time.
+import big { Integer }
+import polynomials { Monomial, Rational, Term }
 import random
 import ./shared { Formula, WrongAnswer, equation_of, variables, within }
 
@@ -84,7 +86,24 @@ fn check_drawn(edit rng: random.Rng) {
   check_like_horner(draw_formula(edit rng, 20), replacements)
 }
 
+// The present value of 30 years of daily payments.
+fn check_present_value() {
+  formula = equation_of(List.filled_by(10_951, at => [1, at, 0, 0]))
+  (rate, problem) = (Rational(7300, 7301), "30 years of daily payments")
+  (top, bottom) = (Integer.from_int(7300), Integer.from_int(7301))
+  expected = Rational.of(bottom.pow(10_951).sub(top.pow(10_951)), bottom.pow(10_950))
+    else panic("a power of 7301 isn't zero")
+  replacements = Map<Text, Formula>.of_pairs([("x", Formula.constant(rate))])
+  if within(10s, problem, () => formula.evaluate(_ => rate)) != expected
+      or within(10s, problem, () => formula.substitute(replacements))
+        != Formula.constant(expected) {
+    fail WrongAnswer { problem }
+  }
+}
+
 fn main() {
+  check_present_value()
+
   var rng = random.new(1)
   for _ in 0..20 { check_drawn(edit rng) }
   check_new_coordinates()

@@ -48,7 +48,8 @@
 - A power of a sum takes no more than about twice as long as multiplying by the sum that many times,
   whether it comes of `pow`, of `substitute` or of a basis's `pow`. A huge power that has few terms comes
   at once, as that of `x` does, or modulo 2 the 2^40th of a sum.
-- `substitute` takes no more than 20 times as long as Horner's rule, however many variables it replaces.
+- `substitute` and `evaluate` take no more than 20 times as long as Horner's rule, however many variables
+  are replaced, and even by fractions.
 - Given `x^2 + y^2 - 1`, the 4,000 formulas `x^20 + k` and `(1 - y^2)^10 + k` are sorted into groups
   within 10 seconds.
 - Sorting into groups simplifies every formula, even a lone one. So it fails with `DegreeOverflow` if

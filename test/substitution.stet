@@ -1,7 +1,7 @@
 // Substitutes into long formulas, and evaluates them. Each answer has to be right, and come within
 // its time.
 import big { Integer }
-import polynomials { Monomial, Rational, Term }
+import polynomials { Monomial, Rational, Ring, Term }
 import random
 import ./shared { Formula, WrongAnswer, equation_of, variables, within }
 
@@ -27,7 +27,6 @@ fn check_new_coordinates() {
 
 // Horner's rule, in one variable after another.
 fn by_horner(formula: Formula, replacements: [(Text, Formula)]) -> Formula {
-  // allow(deep-input): there are at most three replacements.
   decreases replacements.size
 
   (name, replacement) = replacements.first() else return formula
@@ -41,6 +40,7 @@ fn by_horner(formula: Formula, replacements: [(Text, Formula)]) -> Formula {
       monomial: term.monomial.div(Monomial(name, exponent)) else panic("its row has this power"),
     }))
 
+    // allow(deep-input): there are at most three replacements.
     inner = by_horner(coefficient, replacements[1..]).add(total)
     total = inner
   }
@@ -49,6 +49,7 @@ fn by_horner(formula: Formula, replacements: [(Text, Formula)]) -> Formula {
 }
 
 // The time limit is a multiple of Horner's rule's, so a slow machine doesn't change the verdict.
+// If every variable is given a number, evaluating has to keep that pace too.
 fn check_like_horner(formula: Formula, replacements: [(Text, Formula)]) {
   (problem, start) = ("{replacements} in {formula.terms.size} terms", Clock.monotonic())
   expected = by_horner(formula, replacements)
@@ -56,6 +57,11 @@ fn check_like_horner(formula: Formula, replacements: [(Text, Formula)]) {
   map = Map.of_pairs(copy replacements)
   if within(limit, problem, () => formula.substitute(map)) != expected {
     fail WrongAnswer { problem }
+  }
+
+  if formula.variables().all(name => map.get(name)?.degree() == 0) {
+    value = within(limit, problem, () => formula.evaluate(name => map[name].terms[0].coefficient))
+    if Formula.constant(value) != expected { fail WrongAnswer { problem } }
   }
 }
 
@@ -86,6 +92,35 @@ fn check_drawn(edit rng: random.Rng) {
   check_like_horner(draw_formula(edit rng, 20), replacements)
 }
 
+// Draws a long series in one variable, with gaps, and perhaps low powers of the others. It's given
+// a fraction, and they're given fractions too, or stay, or are swapped.
+fn check_drawn_series(edit rng: random.Rng, others: Size) {
+  var names = copy variables, rows = List<[Int; 4]>(), exponent = 0
+  rng.shuffle(edit names)
+  (widest, mixing) = (1 + rng.below(3), rng.below(3))
+  while exponent < 2500 {
+    var row = [
+      1 + rng.below(9),
+      rng.below(mixing + 1),
+      rng.below(mixing + 1),
+      rng.below(mixing + 1),
+    ]
+    row[1 + (variables.find(names[0]) else panic("it's one of them"))] = exponent
+    rows.push(row)
+    exponent += 1 + rng.below(widest)
+  }
+
+  var replacements =
+    names.map(name => (name, Formula.constant(Rational(1 + rng.below(9999), 7301))))
+  if others == 1 { replacements.truncate(1) }
+  if others == 2 {
+    (replacements[1].1, replacements[2].1) =
+      (Formula.variable(names[2]), Formula.variable(names[1]))
+  }
+
+  check_like_horner(equation_of(rows), replacements)
+}
+
 // The present value of 30 years of daily payments.
 fn check_present_value() {
   formula = equation_of(List.filled_by(10_951, at => [1, at, 0, 0]))
@@ -102,9 +137,9 @@ fn check_present_value() {
 }
 
 fn main() {
-  check_present_value()
-
   var rng = random.new(1)
+  for at in 0..18 { check_drawn_series(edit rng, at % 3) }
+  check_present_value()
   for _ in 0..20 { check_drawn(edit rng) }
   check_new_coordinates()
 }

@@ -156,12 +156,20 @@ pub fn Monomial.lcm(self, other: Monomial<V>) -> Monomial<V> fails DegreeOverflo
   Monomial { powers, degree }
 }
 
-type Operation = product | quotient | lcm
+// Returns the greatest common divisor.
+internal fn Monomial.gcd(self, other: Monomial<V>) -> Monomial<V> {
+  powers = combine(@powers, other.powers, :gcd)
+  proof degree_is_sum(powers)
+  Monomial { powers, degree: powers.sum(each => each.exponent) }
+}
+
+type Operation = product | quotient | lcm | gcd
 
 table new_exponent(operation: Operation, left: Exponent, right: Exponent) -> Exponent {
   :product  | _ | _ => left + right
   :quotient | _ | _ => left - right
   :lcm      | _ | _ => max(left, right)
+  :gcd      | _ | _ => min(left, right)
 }
 
 // Gives each variable of either list a new exponent, made from its two old ones.

@@ -1,9 +1,11 @@
 // Polynomials, and their arithmetic.
 
-part substitution, proofs/polynomial
+part evaluation, substitution, proofs/polynomial
 
 import ./fraction { Fraction, whole }
-import ./monomial { DegreeOverflow, Exponent, Monomial, Point, Power, product_at, value_at }
+import ./monomial {
+  DegreeOverflow, Exponent, Monomial, Point, Power, last_power_multiplies, product_at, value_at,
+}
 import ./raising { Base, Raised, work_of_leap }
 import ./reduction { Reduction, combination, first_dividing }
 import ./ring { Field, Ring }
@@ -206,7 +208,7 @@ pub fn Polynomial.substitute(self, replacements: Map<V, Polynomial<V, C>>) -> Po
   }
 
   // The longest replacements are outermost, so they multiply least often, and zero is innermost.
-  nested = @variables()
+  nested = @variables_by_degree()
     .filter(variable => replacements.has(variable))
     .sorted_by(variable => -replacements[variable].terms.size)
   substitution = Substitution {
@@ -243,6 +245,7 @@ pub fn Polynomial.evaluate<V: Variable, C: Ring, E>(self, value_of: fn(V) -> C f
     }
   }
 
+  if @degree() is some(degree) and degree > highest_plain_degree { return @by_halves(value_of) }
   var sum = C.zero()
   for i, term in @terms {
     invariant every point: Point<V> {
@@ -251,20 +254,7 @@ pub fn Polynomial.evaluate<V: Variable, C: Ring, E>(self, value_of: fn(V) -> C f
       }
     }
 
-    var product = copy term.coefficient
-    for j, power in term.monomial.powers {
-      invariant every point: Point<V> {
-        if C.stands_for_numbers() and gives_values(value_of, point) {
-          product.number()
-            == term.coefficient.number().times(product_at(term.monomial.powers[..j], point))
-        }
-      }
-
-      product = product.mul(ring.power(value_of(power.variable), power.exponent))
-      proof monomial.last_power_multiplies(term.coefficient.number(), term.monomial.powers[..j + 1])
-    }
-
-    sum = sum.add(product)
+    sum = sum.add(value_of_term(term.coefficient, term.monomial, value_of))
   }
 
   sum
@@ -369,6 +359,20 @@ pub fn Polynomial.variables(self) -> List<V> {
     Set.of(@terms.flat_map(term => term.monomial.powers.map(power => power.variable))).keys()
   variables.sort_with((a, b) => position(a, b) is :before)
   variables
+}
+
+// Returns the variables that occur, from the one with the highest exponent down. Horner's rule does
+// best with that one outermost, where it alone makes numbers long.
+fn Polynomial.variables_by_degree(self) -> List<V> {
+  var highest = Map<V, Exponent>()
+  for term in @terms {
+    for power in term.monomial.powers {
+      edit exponent = highest.get_or_insert(power.variable, 0)
+      exponent = max(exponent, power.exponent)
+    }
+  }
+
+  highest.keys().sorted_by(variable => -highest[variable])
 }
 
 // Returns zero for a monomial that doesn't occur.

@@ -174,6 +174,31 @@ expect read("x + y")
     name: "y",
   }
 
+test "the first term's unknown variable is the one that fails, whatever the degree" {
+  formula = read(each("a^2 + b*c*d", "a^20 + b^10*c^10*d^10"))
+  expect formula.evaluate(name => if name == "c" {
+    Rational(1)
+  } else {
+    fail Unknown { name }
+  }) fails Unknown { name: "b" }
+}
+
+test "a value is the sum of its terms' values" (recipes: [Recipe; 2], point: [i8; 3]) {
+  // Most of these products have a degree that's high enough to be taken in halves.
+  formula = polynomial_of<Rational>(recipes[0]).mul(polynomial_of<Rational>(recipes[1]))
+  var expected = Rational(0)
+  for row, coefficient in table_of(formula) {
+    var product = copy coefficient
+    for at in 0..3 {
+      for _ in 0..row[at] { product = product.mul(Rational(point[at], 6)) }
+    }
+
+    expected = expected.add(product)
+  }
+
+  expect formula.evaluate(axis => Rational(point[Int(axis)], 6)) == expected
+}
+
 test "substituting and then evaluating is evaluating at the replacements' values" (
   recipe: Recipe,
   for_x: Recipe,

@@ -22,7 +22,7 @@ spec fn is_result_of(operation: Operation, left: Fraction, right: Fraction, out:
   match operation {
     :product => out == left.times(right)
     :quotient => out.times(right) == left
-    :lcm => true
+    :lcm | :gcd => true
   }
 }
 

@@ -122,6 +122,7 @@ spec fn combined(operation: Operation, left: Int, right: Int) -> Int {
     :product => left + right
     :quotient => left - right
     :lcm => max(left, right)
+    :gcd => min(left, right)
   }
 }
 

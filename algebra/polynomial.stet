@@ -211,7 +211,7 @@ pub fn Polynomial.substitute(self, replacements: Map<V, Polynomial<V, C>>) -> Po
   nested = @variables_by_degree()
     .filter(variable => replacements.has(variable))
     .sorted_by(variable => -replacements[variable].terms.size)
-  substitution = Substitution {
+  var substitution = Substitution {
     replacements,
     nesting: Map.of_pairs(List.filled_by(nested.size, at => (nested[at], at))),
     powers: replace_powers(@terms.flat_map(term => term.monomial.powers), replacements),

@@ -9,7 +9,8 @@ type Substitution<V: Variable, C: Ring> {
   replacements: read Map<V, Polynomial<V, C>>,
   // Numbers the replaced variables, from the outermost in.
   nesting: Map<V, Int>,
-  // What replaces each power that occurs.
+  // What replaces each power that occurs, if a sum replaces its variable. The powers of single
+  // terms are only added as they're needed, since few are, and a fraction's are long.
   powers: Map<Power<V>, Polynomial<V, C>>,
 }
 
@@ -22,7 +23,7 @@ const deepest_nesting = 32
 
 // The terms are in lex order, with the variables ranked as they're nested. Any other order would
 // give the same answer, but more slowly.
-fn Substitution.apply(self, terms: [Term<V, C>], depth: Size) -> Polynomial<V, C>
+fn Substitution.apply(edit self, terms: [Term<V, C>], depth: Size) -> Polynomial<V, C>
     fails DegreeOverflow {
   decreases deepest_nesting - depth
 
@@ -43,7 +44,7 @@ fn Substitution.apply(self, terms: [Term<V, C>], depth: Size) -> Polynomial<V, C
   }
 
   for term in terms[done..] {
-    (kept, replaced) = substitute_in(term.monomial, @replacements, @powers)
+    (kept, replaced) = @split(term.monomial)
     sum.add_multiple(replaced.terms, Term { coefficient: term.coefficient, monomial: kept }, order)
   }
 
@@ -68,9 +69,10 @@ fn without_power<V: Variable, C: Ring>(terms: [Term<V, C>], power: Power<V>) -> 
 //
 // Horner's rule only pays if the rows' products have like terms. For a0 + a1*x + a2*x^2 and so on
 // they have none, and modulo 2 a gap can be far longer than the powers on either side of it.
-fn Substitution.join(self, rows: [Row<V, C>]) -> Polynomial<V, C> fails DegreeOverflow {
+fn Substitution.join(edit self, rows: [Row<V, C>]) -> Polynomial<V, C> fails DegreeOverflow {
   replacement = @replacements[rows[0].power.variable]
-  if replacement.terms.size > 1 and rows.any(row => row.value.terms.size > 1) {
+  if replacement.terms.size <= 1 { return @join_in_halves(rows, 0) }
+  if rows.any(row => row.value.terms.size > 1) {
     work = rows.sum(row => work_of_leap(row.value, @powers[row.power]))
     if by_horner(rows, replacement, work) is some(joined) { return joined }
   }
@@ -82,6 +84,39 @@ fn Substitution.join(self, rows: [Row<V, C>]) -> Polynomial<V, C> fails DegreeOv
   }
 
   Polynomial { terms: sum.into_run(order) }
+}
+
+// Joins the rows as if their exponents were all less by `lowest`. Horner's rule would pass over the
+// whole sum for each row, which is slow if x only becomes y. This passes over it once for each
+// halving, and still leaves few sums of long fractions.
+fn Substitution.join_in_halves(edit self, rows: [Row<V, C>], lowest: Exponent) -> Polynomial<V, C>
+    fails DegreeOverflow {
+  decreases rows.size
+
+  if rows.size == 1 { return @times_gap(rows[0].value, rows[0].power, lowest) }
+  middle = rows.size / 2
+  pivot = rows[middle - 1].power
+  upper = @join_in_halves(rows[..middle], pivot.exponent)
+  @times_gap(upper, pivot, lowest).add(@join_in_halves(rows[middle..], lowest))
+}
+
+// Multiplies by what replaces the power, with its exponent less by `lowest`.
+fn Substitution.times_gap(
+  edit self,
+  take value: Polynomial<V, C>,
+  power: Power<V>,
+  lowest: Exponent,
+) -> Polynomial<V, C> fails DegreeOverflow {
+  if power.exponent == lowest { return value }
+  value.mul(@replace(Power { variable: power.variable, exponent: power.exponent - lowest }))
+}
+
+fn Substitution.replace(edit self, power: Power<V>) -> Polynomial<V, C> fails DegreeOverflow {
+  if not @powers.has(power) {
+    @powers[power] = @replacements[power.variable].pow(power.exponent)
+  }
+
+  @powers[power]
 }
 
 // Returns none if it would be more work than this.
@@ -105,7 +140,7 @@ fn by_horner<V: Variable, C: Ring>(
   sum
 }
 
-// Finds what replaces each of these powers, if its variable is replaced.
+// Finds what replaces each of these powers, if a sum replaces its variable.
 fn replace_powers<V: Variable, C: Ring>(
   powers: [Power<V>],
   replacements: Map<V, Polynomial<V, C>>,
@@ -118,6 +153,7 @@ fn replace_powers<V: Variable, C: Ring>(
     invariant every variable, each in highest { each.variable == variable }
 
     replacement = replacements.get(power.variable) else continue
+    if replacement.terms.size <= 1 { continue }
 
     // Starting afresh would repeat the work of the lower powers, so this builds on a lower power if
     // one is near. A long gap may cost more than the whole: modulo 2, (x + 1)^64 has two terms, and
@@ -151,28 +187,24 @@ fn replace_powers<V: Variable, C: Ring>(
 }
 
 // Returns the part of a monomial that stays, and the product of what replaces the rest.
-fn substitute_in<V: Variable, C: Ring>(
-  monomial: Monomial<V>,
-  replacements: Map<V, Polynomial<V, C>>,
-  replaced_powers: Map<Power<V>, Polynomial<V, C>>,
-) -> (Monomial<V>, Polynomial<V, C>) fails DegreeOverflow {
-  proved require are_replaced_powers(replaced_powers, replacements)
+fn Substitution.split(edit self, monomial: Monomial<V>) -> (Monomial<V>, Polynomial<V, C>)
+    fails DegreeOverflow {
   claim if succeeds {
-    is_split_of(result.0, result.1, monomial.powers, replacements)
+    is_split_of(result.0, result.1, monomial.powers, @replacements)
   }
 
   var kept = Monomial<V>.one(), replaced = Polynomial<V, C>.constant(C.one())
   for at, power in monomial.powers {
-    invariant is_split_of(kept, replaced, monomial.powers[..at], replacements)
+    invariant is_split_of(kept, replaced, monomial.powers[..at], @replacements)
 
     spec before = (kept, replaced)
-    if replacements.has(power.variable) {
-      replaced = replaced.mul(replaced_powers[power])
+    if @replacements.has(power.variable) {
+      replaced = replaced.mul(@replace(power))
     } else {
       kept = kept.mul(Monomial(power.variable, power.exponent))
     }
 
-    proof split_grows(before, (kept, replaced), monomial.powers[..at + 1], replacements)
+    proof split_grows(before, (kept, replaced), monomial.powers[..at + 1], @replacements)
   }
 
   (kept, replaced)

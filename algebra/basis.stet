@@ -394,10 +394,13 @@ pub fn Basis.pow(self, base: Polynomial<V, C>, exponent: Exponent) -> Polynomial
 
   if exponent == 0 { return @reduce(Polynomial.from_int(1)) }
   simplified = @reduce(base)
-  Base { value: simplified, work: simplified_step_work }.to_the(
+  raised = Base { value: simplified, work: simplified_step_work }.to_the(
     exponent,
     (a, b) => @reduce(a.mul(b)),
   )
+
+  // This changes nothing, but shows that it's a standard remainder.
+  @reduce(raised)
 }
 
 // All that the basis knows is true at this point. `new` claims that wherever the equations hold and

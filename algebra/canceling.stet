@@ -47,6 +47,7 @@ internal fn Canceling.advance(edit self, budget: Budget) fails DegreeOverflow {
   claim steps_taken() <= budget
   claim Reduction.step.calls.size <= budget
   claim if succeeds { @is_done() or steps_taken() == budget }
+  claim if succeeds { @backlog() <= (old self).backlog() + budget }
 
   var steps_left = budget
   if @route is :before_detour {
@@ -67,6 +68,7 @@ internal fn Canceling.advance(edit self, budget: Budget) fails DegreeOverflow {
 }
 
 fn Detour.new(found: Completion<V, C>) -> Detour<V, C> {
+  claim result.graded.backlog() == 0
   claim every point: Point<V> {
     if found.holds_at(point) { result.holds_at(point) }
   }
@@ -77,6 +79,7 @@ fn Detour.new(found: Completion<V, C>) -> Detour<V, C> {
 
 // Starts again from all that has no inverse.
 fn Detour.way_back(self, order: TermOrder<V>) -> Completion<V, C> {
+  claim result.backlog() == 0
   claim every point: Point<V> {
     if @holds_at(point) { result.holds_at(point) }
   }
@@ -86,6 +89,7 @@ fn Detour.way_back(self, order: TermOrder<V>) -> Completion<V, C> {
 }
 
 fn started_in<V: Variable, C: Field>(order: TermOrder<V>, runs: [Run<V, C>]) -> Completion<V, C> {
+  claim result.backlog() == 0
   claim every point: Point<V> {
     if all_vanish(runs, point) { result.holds_at(point) }
   }
@@ -123,6 +127,10 @@ fn split_off_bystanders<V: Variable, C: Field>(
 // All that it knows is true at this point.
 internal spec fn Canceling.holds_at(self, point: Point<Extended<V>>) -> Bool {
   @found.holds_at(point) and if @route is :detour(detour) { detour.holds_at(point) } else { true }
+}
+
+spec fn Canceling.backlog(self) -> Int {
+  @found.backlog() + if @route is :detour(detour) { detour.graded.backlog() } else { 0 }
 }
 
 spec fn Detour.holds_at(self, point: Point<V>) -> Bool {

@@ -54,6 +54,7 @@ internal fn Completion.new(equations: [Run<V, C>], order: TermOrder<V>) -> Compl
   claim result.is_sound()
     and identical(result.equations, equations)
     and identical(result.order, order)
+    and result.backlog() == 0
   claim every point: Point<V> {
     if all_vanish(equations, point) { result.holds_at(point) }
   }
@@ -110,7 +111,9 @@ internal fn Completion.advance(
   claim PairQueue.choose.calls.size <= budget
 
   // Pairs can't pile up faster than the budget is spent.
-  claim if succeeds { @pairs.backlog() <= (old @pairs).backlog() + budget }
+  claim if succeeds {
+    @backlog() + result.steps_left <= (old self).backlog() + budget
+  }
 
   var steps_left = budget, has_swollen = false
   while steps_left > 0 and not @is_done() and not has_swollen {
@@ -247,6 +250,7 @@ fn Completion.tidy_next_tail(edit self, edit steps_left: Int) fails DegreeOverfl
   at = @untidy[@untidy.size - 1]
   sugar = @pairs.padded_sugar(at) else panic("only padded divisors are untidy")
   divisor = @divisors[at]
+  proof if is_modeled<V, C>() { live_divisors_are_usable(self, @waiting) }
   tail = reduce(
     divisor[1..],
     @divisors,
@@ -254,8 +258,13 @@ fn Completion.tidy_next_tail(edit self, edit steps_left: Int) fails DegreeOverfl
     edit steps_left,
     monomial => @pairs.divisor_for(monomial, sugar),
   )
+  prove divisor == divisor[..1] + divisor[1..]
+  proof totals_add(divisor[..1], divisor[1..])
+  proof totals_add(divisor[..1], tail.run)
+  spec new_tail = tail.run
   @divisors[at] = divisor[..1] + tail.run
   if tail.is_finished { _ = @untidy.pop() }
+  proof if is_modeled<V, C>() { tidying_keeps_searching(old self, self, at, new_tail) }
 }
 
 fn Completion.reduce_next_tail(edit self, edit steps_left: Int) fails DegreeOverflow {
@@ -477,6 +486,9 @@ fn minimal<V: Variable, C: Field>(
 
 // How many steps this call has taken, of either kind.
 pub spec fn steps_taken() -> Int { Reduction.step.calls.size + PairQueue.choose.calls.size }
+
+// How many pairs are waiting to be tried.
+internal spec fn Completion.backlog(self) -> Int { @pairs.backlog() }
 
 // Each step so far has been taken from the budget, which isn't overdrawn.
 spec fn has_paid(budget: Int, steps_left: Int) -> Bool {

@@ -1,6 +1,6 @@
 // Polynomials, and their arithmetic.
 
-part evaluation, substitution, proofs/polynomial
+part evaluation, substitution, proofs/polynomial, proofs/substitution
 
 import ./fraction { Fraction, whole }
 import ./monomial {
@@ -11,7 +11,7 @@ import ./reduction { Reduction, combination, first_dividing }
 import ./ring { Field, Ring }
 import ./term_forms
 import ./term_order { TermOrder, default_weights }
-import ./terms { Sum, Term, collect, is_modeled, is_run, merge, total }
+import ./terms { Sum, Term, collect, is_modeled, is_run, merge, total, totals_add, totals_of_one }
 import ./variable { Variable, position }
 
 // A sum of terms, with variables of type V and coefficients of type C. The terms are a run in the

@@ -5,6 +5,7 @@
 // Where they grow, it's far quicker to take steps, each of which multiplies by the base. So this
 // squares, but makes each product in whichever of those ways is less work.
 
+import ./fraction
 import ./monomial { DegreeOverflow, Exponent, Point }
 import ./polynomial { Polynomial }
 import ./ring { Ring }
@@ -33,6 +34,11 @@ internal fn Base.to_the<V: Variable, C: Ring, E>(
   times: fn(Polynomial<V, C>, Polynomial<V, C>) -> Polynomial<V, C> fails E,
 ) -> Polynomial<V, C> fails E {
   require exponent > 0
+  claim if succeeds {
+    every point: Point<V> {
+      if multiplies_at(times, point) { result.at(point) == @value.at(point).to_the(exponent) }
+    }
+  }
 
   @repeat(Raised { exponent: 1, value: @value }, exponent, times)
 }
@@ -46,9 +52,26 @@ fn Base.repeat<V: Variable, C: Ring, E>(
 ) -> Polynomial<V, C> fails E {
   require count > 0
   decreases count
+  claim if succeeds {
+    every point: Point<V> {
+      if multiplies_at(times, point) and @has_power(known, point) {
+        result.at(point) == known.value.at(point).to_the(count)
+      }
+    }
+  }
 
   if count == 1 { return known.value }
   square = @times_power(known.value, known, times)
+  prove every point: Point<V> {
+    (base, value) = (@value.at(point), known.value.at(point))
+    base.to_the(2 * known.exponent)
+        == base.to_the(known.exponent).times(base.to_the(known.exponent))
+      and fraction.is_power_by_squaring(value, count)
+  } by {
+    fraction.exponents_add(@value.at(point), known.exponent, known.exponent)
+    fraction.power_by_squaring(known.value.at(point), count)
+  }
+
   even_part = @repeat(Raised { exponent: 2 * known.exponent, value: square }, count / 2, times)
   if count % 2 == 0 { even_part } else { @times_power(even_part, known, times) }
 }
@@ -60,6 +83,14 @@ internal fn Base.times_power<V: Variable, C: Ring, E>(
   known: Raised<V, C>,
   times: fn(Polynomial<V, C>, Polynomial<V, C>) -> Polynomial<V, C> fails E,
 ) -> Polynomial<V, C> fails E {
+  claim if succeeds {
+    every point: Point<V> {
+      if multiplies_at(times, point) and @has_power(known, point) {
+        result.at(point) == start.at(point).times(known.value.at(point))
+      }
+    }
+  }
+
   if known.exponent == 1 { return times(start, known.value) }
   var work_left = work_of_leap(start, known.value)
   @step_down(start, known.exponent, 0, edit work_left, times) else times(start, known.value)
@@ -76,14 +107,57 @@ internal fn Base.step_down<V: Variable, C: Ring, E>(
   times: fn(Polynomial<V, C>, Polynomial<V, C>) -> Polynomial<V, C> fails E,
 ) -> Polynomial<V, C>? fails E {
   require from >= to
+  claim if succeeds and result is some(found) { @is_stepped(found, old start, from - to, times) }
 
   var product = take start
   for done in 0..from - to {
+    invariant @is_stepped(product, old start, done, times)
+
     work = max(i128(product.terms.size) * @value.terms.size * @work, 1)
     if work > work_left / (from - done) { return none }
     work_left -= work
     product = times(product, @value)
+    prove every point: Point<V> {
+      (first, base) = ((old start).at(point), @value.at(point))
+      first.times(base.to_the(done)).times(base) == first.times(base.to_the(done + 1))
+    } by {
+      fraction.products_regroup(
+        (old start).at(point),
+        @value.at(point).to_the(done),
+        @value.at(point),
+      )
+    }
   }
 
   product
+}
+
+// What `times` returns has the product's value at this point.
+internal spec fn multiplies_at<V: Variable, C: Ring, E>(
+  times: fn(Polynomial<V, C>, Polynomial<V, C>) -> Polynomial<V, C> fails E,
+  point: Point<V>,
+) -> Bool {
+  every a: Polynomial<V, C> {
+    every b: Polynomial<V, C> {
+      if times(a, b) returns product { product.at(point) == a.at(point).times(b.at(point)) }
+    }
+  }
+}
+
+internal spec fn Base.has_power(self, known: Raised<V, C>, point: Point<V>) -> Bool {
+  known.value.at(point) == @value.at(point).to_the(known.exponent)
+}
+
+internal spec fn Base.is_stepped<V: Variable, C: Ring, E>(
+  self,
+  product: Polynomial<V, C>,
+  start: Polynomial<V, C>,
+  steps: Int,
+  times: fn(Polynomial<V, C>, Polynomial<V, C>) -> Polynomial<V, C> fails E,
+) -> Bool {
+  every point: Point<V> {
+    if multiplies_at(times, point) {
+      product.at(point) == start.at(point).times(@value.at(point).to_the(steps))
+    }
+  }
 }

@@ -6,7 +6,7 @@ import ./criterion {
 import ./forms { Form, is_sorted }
 import ./fraction { whole }
 import ./pairs { Labels, Pair, PairQueue, are_coprime }
-import ./probes { Probe, follows_from, is_monic, is_rewrite }
+import ./probes { Probe, differ_below, follows_from, is_monic, is_rewrite, top_weight }
 import ./variable { Variable, has_places }
 import ./vectors { Vector }
 
@@ -266,6 +266,160 @@ internal proof fn padding_keeps_sound<V: Variable>(before: Search<V>, pairs: Pai
 
   spec after = Search { ..before, pairs }
   claim after.is_sound()
+}
+
+// With padding, one live divisor has lost some lighter multiples of the others from its tail.
+internal spec fn is_new_tail<V: Variable>(before: Search<V>, after: Search<V>, at: Int) -> Bool {
+  identical(after, Search { ..before, divisors: after.divisors })
+    and before.pairs.is_padded
+    and before.pairs.is_live(at)
+    and 0 <= at < before.divisors.size
+    and after.divisors.size == before.divisors.size
+    and (every i in 0..before.divisors.size { i == at or after.divisors[i] == before.divisors[i] })
+    and is_monic(after.divisors[at], before.weights)
+    and leads_alike(before.divisors[at], after.divisors[at])
+    and differ_below(
+      before.divisors[at],
+      after.divisors[at],
+      before.live(),
+      before.weights,
+      top_weight(before.divisors[at], before.weights),
+    )
+}
+
+spec fn leads_alike(a: Form, b: Form) -> Bool {
+  a.size > 0 and b.size > 0 and a[0].monomial == b[0].monomial
+}
+
+// The divisor itself has no multiple that's lighter than its lead, so the others are enough.
+proof fn tails_read_alike<V: Variable>(
+  before: Search<V>,
+  after: Search<V>,
+  at: Int,
+  probe: Probe,
+  limit: Int,
+  factor: Vector,
+) {
+  require is_new_tail(before, after, at),
+    probe.cancels_all_below(after.live(), before.weights, limit)
+
+  spec (shifted, top) = (probe.shifted(factor), top_weight(before.divisors[at], before.weights))
+  claim if before.weights.weigh(factor) + top <= limit {
+    shifted.read(before.divisors[at]) == shifted.read(after.divisors[at])
+  }
+
+  if before.weights.weigh(factor) + top > limit { return }
+  probes.shifting_cancels_below(probe, after.live(), before.weights, limit, factor, top)
+  prove shifted.cancels_below(before.divisors[at], before.weights, top)
+  prove every i in 0..before.divisors.size { i == at or before.live()[i] == after.live()[i] }
+  prove every i in 0..before.divisors.size {
+    shifted.cancels_below(before.live()[i], before.weights, top)
+  }
+}
+
+proof fn new_tail_says_no_less<V: Variable>(
+  before: Search<V>,
+  after: Search<V>,
+  at: Int,
+  probe: Probe,
+) {
+  require is_new_tail(before, after, at), probe.cancels_all(after.live())
+  claim probe.cancels_all(before.live())
+
+  prove probe.cancels(after.live()[at])
+  prove every factor: Vector { probe.shifted(factor).read(before.divisors[at]) == whole(0) } by {
+    limit = before.weights.weigh(factor) + top_weight(before.divisors[at], before.weights)
+    tails_read_alike(before, after, at, probe, limit, factor)
+  }
+
+  prove every i in 0..before.divisors.size { i == at or before.live()[i] == after.live()[i] }
+}
+
+proof fn new_tail_cancels_below<V: Variable>(
+  before: Search<V>,
+  after: Search<V>,
+  at: Int,
+  probe: Probe,
+  limit: Int,
+) {
+  require is_new_tail(before, after, at), after.is_canceled_below(probe, limit)
+  claim before.is_canceled_below(probe, limit)
+
+  prove probe.cancels_below(after.live()[at], before.weights, limit)
+  prove every factor: Vector {
+    if before.weights.weigh(factor) + top_weight(before.divisors[at], before.weights) < limit {
+      probe.shifted(factor).read(before.divisors[at]) == whole(0)
+    }
+  } by {
+    tails_read_alike(before, after, at, probe, limit, factor)
+  }
+
+  prove every i in 0..before.divisors.size { i == at or before.live()[i] == after.live()[i] }
+}
+
+proof fn new_tail_keeps_resolved<V: Variable>(
+  before: Search<V>,
+  after: Search<V>,
+  at: Int,
+  pair: Pair<V>,
+) {
+  require is_new_tail(before, after, at), before.is_known_to_pairs(), before.resolves(pair)
+
+  spec lead = pair.lcm.monomial.exponents()
+
+  require lead == before.pairs.lead(pair.first).lcm(before.pairs.lead(pair.second))
+
+  claim after.resolves(pair)
+
+  (limit, own) = (before.weights.weigh(lead), before.divisors[at][0].monomial)
+  prove every probe: Probe {
+    if after.is_canceled_below(probe, limit) {
+      read_at(probe, after.divisors[pair.first], lead)
+        == read_at(probe, after.divisors[pair.second], lead)
+    }
+  } by {
+    new_tail_cancels_below(before, after, at, probe, limit)
+    if at == pair.first or at == pair.second {
+      prove own.divides(lead)
+      vectors.divisors_weigh_less(before.weights, own, lead)
+      tails_read_alike(before, after, at, probe, limit, lead.over(own))
+      prove read_at(probe, before.divisors[at], lead) == read_at(probe, after.divisors[at], lead)
+    }
+  }
+}
+
+internal proof fn new_tail_keeps_sound<V: Variable>(before: Search<V>, after: Search<V>, at: Int) {
+  require has_places<V>(), before.is_sound(), is_new_tail(before, after, at)
+  claim after.is_sound()
+
+  unfold before.is_sound()
+  unfold after.is_sound()
+  (was, now) = (before.divisors[at], after.divisors[at])
+  pairs.sound_queues_are_tidy(before.pairs)
+  prove after.says_no_more() by {
+    prove every form in before.live() { follows_from(form, before.equations) }
+    probes.dividing_keeps_congruent(
+      was,
+      now,
+      before.live(),
+      before.weights,
+      top_weight(was, before.weights),
+      before.equations,
+    )
+    probes.congruent_forms_follow(was, now, before.equations)
+  }
+
+  prove every probe: Probe {
+    if probe.cancels_all(after.live()) { probe.cancels_all(before.live()) }
+  } by {
+    new_tail_says_no_less(before, after, at, probe)
+  }
+
+  prove after.says_no_less()
+  prove after.is_known_to_pairs()
+  prove every pair in before.pairs.tried { after.resolves(pair) } by {
+    new_tail_keeps_resolved(before, after, at, pair)
+  }
 }
 
 proof fn s_polynomial_follows(form: Form, a: Form, b: Form, lead: Vector, equations: [Form]) {

@@ -13,6 +13,7 @@ type Substitution<V: Variable, C: Ring> {
   // terms are only added as they're needed, since few are, and a fraction's are long.
   powers: Map<Power<V>, Polynomial<V, C>>,
 }
+  claim are_replaced_powers(@powers, @replacements)
 
 // What multiplies one power of a variable, with its own variables already replaced.
 data Row<V: Variable, C: Ring> { power: Power<V>, value: Polynomial<V, C> }
@@ -25,30 +26,82 @@ const deepest_nesting = 32
 // give the same answer, but more slowly.
 fn Substitution.apply(edit self, terms: [Term<V, C>], depth: Size) -> Polynomial<V, C>
     fails DegreeOverflow {
-  decreases deepest_nesting - depth
+  decreases (deepest_nesting - depth, 1)
+  claim identical(@replacements, old @replacements)
+  claim if succeeds { is_substitution(result.terms, terms, @replacements) }
 
   order = default_order<V>()
   var sum = Sum<V, C>.new(), done: Size = 0
-  while depth < deepest_nesting and done < terms.size and @outermost(terms[done]) is some(first) {
-    var rows = List<Row<V, C>>()
-    while done < terms.size
-        and @outermost(terms[done]) is some(power)
-        and power.variable == first.variable {
-      rest = terms[done..]
-      count = rest.find_where(term => @outermost(term) != power) else rest.size
-      rows.push(Row { power, value: @apply(without_power(rest[..count], power), depth + 1) })
+  while done < terms.size {
+    // The sum holds what the terms so far have become.
+    invariant done <= terms.size and is_substitution(sum.terms(), terms[..done], @replacements)
+    invariant sum.has_runs(order.weights()) and identical(@replacements, old @replacements)
+
+    spec before = sum.terms()
+    rest = terms[done..]
+    if depth < deepest_nesting and @outermost(rest[0]) is some(power) {
+      count = rest.find_where(term => @outermost(term)?.variable != power.variable) else rest.size
+
+      // allow(deep-input): the depth stops at deepest_nesting.
+      joined = @join(power.variable, @rows_of(power.variable, rest[..count], depth))
+      spec added = joined.terms
+      sum.add_run(Deque.of(joined.terms), order)
+      prove identical(terms[..done + count][done..], rest[..count])
+      proof substitutions_add(
+        before,
+        added,
+        sum.terms(),
+        terms[..done + count],
+        done,
+        @replacements,
+      )
       done += count
+    } else {
+      (kept, replaced) = @split(rest[0].monomial)
+      factor = Term { coefficient: rest[0].coefficient, monomial: kept }
+      sum.add_multiple(replaced.terms, factor, order)
+      proof substitution_grows(
+        before,
+        sum.terms(),
+        terms[..done + 1],
+        @replacements,
+        factor,
+        replaced,
+      )
+      done += 1
     }
-
-    sum.add_run(Deque.of(@join(rows).terms), order)
-  }
-
-  for term in terms[done..] {
-    (kept, replaced) = @split(term.monomial)
-    sum.add_multiple(replaced.terms, Term { coefficient: term.coefficient, monomial: kept }, order)
   }
 
   Polynomial { terms: sum.into_run(order) }
+}
+
+// Each of the terms has this variable outermost.
+fn Substitution.rows_of(edit self, variable: V, terms: [Term<V, C>], depth: Size) -> List<Row<V, C>>
+    fails DegreeOverflow {
+  require depth < deepest_nesting
+  decreases (deepest_nesting - depth, 0)
+  claim identical(@replacements, old @replacements)
+  claim if succeeds {
+    are_rows_of(result, variable) and become_rows(terms, result, variable, @replacements)
+  }
+
+  var rows = List<Row<V, C>>(), done: Size = 0
+  while done < terms.size {
+    invariant done <= terms.size and become_rows(terms[..done], rows, variable, @replacements)
+    invariant are_rows_of(rows, variable) and identical(@replacements, old @replacements)
+
+    rest = terms[done..]
+    power = Power { variable, exponent: rest[0].monomial.exponent(variable) }
+    count =
+      rest.find_where(term => term.monomial.exponent(variable) != power.exponent) else rest.size
+    others = without_power(rest[..count], power)
+    rows.push(Row { power, value: @apply(others, depth + 1) })
+    prove identical(terms[..done + count][done..], rest[..count])
+    proof rows_grow(terms[..done + count], done, others, rows, @replacements)
+    done += count
+  }
+
+  rows
 }
 
 // Returns none if the term has no variable to replace.
@@ -58,20 +111,37 @@ fn Substitution.outermost(self, term: Term<V, C>) -> Power<V>? {
 }
 
 fn without_power<V: Variable, C: Ring>(terms: [Term<V, C>], power: Power<V>) -> List<Term<V, C>> {
+  claim is_without(result, terms, power)
+
   divisor = Monomial(power.variable, power.exponent)
-  terms.map(term => Term {
+  quotients = terms.map(term => Term {
     coefficient: term.coefficient,
     monomial: term.monomial.div(divisor) else panic("each term of a row has its power"),
   })
+
+  prove every point: Point<V> {
+    total(quotients, point).times(divisor.at(point)) == total(terms, point)
+  } by {
+    quotients_add(quotients, terms, divisor.at(point), point)
+  }
+
+  quotients
 }
 
 // Adds up the rows of one variable, each times what replaces its power. The exponents fall.
 //
 // Horner's rule only pays if the rows' products have like terms. For a0 + a1*x + a2*x^2 and so on
 // they have none, and modulo 2 a gap can be far longer than the powers on either side of it.
-fn Substitution.join(edit self, rows: [Row<V, C>]) -> Polynomial<V, C> fails DegreeOverflow {
-  replacement = @replacements[rows[0].power.variable]
-  if replacement.terms.size <= 1 { return @join_in_halves(rows, 0) }
+fn Substitution.join(edit self, variable: V, rows: [Row<V, C>]) -> Polynomial<V, C>
+    fails DegreeOverflow {
+  proved require are_rows_of(rows, variable)
+  claim identical(@replacements, old @replacements)
+  claim if succeeds {
+    @replacements.get(variable) is some(each) and is_joined(result.terms, 0, rows, each)
+  }
+
+  replacement = @replacements[variable]
+  if replacement.terms.size <= 1 { return @join_in_halves(variable, rows, 0) }
   if rows.any(row => row.value.terms.size > 1) {
     work = rows.sum(row => work_of_leap(row.value, @powers[row.power]))
     if by_horner(rows, replacement, work) is some(joined) { return joined }
@@ -79,44 +149,28 @@ fn Substitution.join(edit self, rows: [Row<V, C>]) -> Polynomial<V, C> fails Deg
 
   order = default_order<V>()
   var sum = Sum<V, C>.new()
-  for row in rows {
-    sum.add_run(Deque.of(row.value.mul(@powers[row.power]).terms), order)
+  for at, row in rows {
+    invariant is_joined(sum.terms(), 0, rows[..at], replacement) and sum.has_runs(order.weights())
+
+    spec before = sum.terms()
+    product = row.value.mul(@powers[row.power])
+    spec added = product
+    sum.add_run(Deque.of(product.terms), order)
+    proof {
+      one_row_is_joined(rows[..at + 1][at..], replacement)
+      lowering_keeps_joined(
+        row.value,
+        added,
+        (row.power.exponent, 0),
+        rows[..at + 1][at..],
+        replacement,
+      )
+      totals_add(before, added.terms)
+      joined_parts_add(sum.terms(), (before, added.terms), 0, rows[..at + 1], at, replacement)
+    }
   }
 
   Polynomial { terms: sum.into_run(order) }
-}
-
-// Joins the rows as if their exponents were all less by `lowest`. Horner's rule would pass over the
-// whole sum for each row, which is slow if x only becomes y. This passes over it once for each
-// halving, and still leaves few sums of long fractions.
-fn Substitution.join_in_halves(edit self, rows: [Row<V, C>], lowest: Exponent) -> Polynomial<V, C>
-    fails DegreeOverflow {
-  decreases rows.size
-
-  if rows.size == 1 { return @times_gap(rows[0].value, rows[0].power, lowest) }
-  middle = rows.size / 2
-  pivot = rows[middle - 1].power
-  upper = @join_in_halves(rows[..middle], pivot.exponent)
-  @times_gap(upper, pivot, lowest).add(@join_in_halves(rows[middle..], lowest))
-}
-
-// Multiplies by what replaces the power, with its exponent less by `lowest`.
-fn Substitution.times_gap(
-  edit self,
-  take value: Polynomial<V, C>,
-  power: Power<V>,
-  lowest: Exponent,
-) -> Polynomial<V, C> fails DegreeOverflow {
-  if power.exponent == lowest { return value }
-  value.mul(@replace(Power { variable: power.variable, exponent: power.exponent - lowest }))
-}
-
-fn Substitution.replace(edit self, power: Power<V>) -> Polynomial<V, C> fails DegreeOverflow {
-  if not @powers.has(power) {
-    @powers[power] = @replacements[power.variable].pow(power.exponent)
-  }
-
-  @powers[power]
 }
 
 // Returns none if it would be more work than this.
@@ -125,19 +179,109 @@ fn by_horner<V: Variable, C: Ring>(
   replacement: Polynomial<V, C>,
   work: i128,
 ) -> Polynomial<V, C>? fails DegreeOverflow {
+  claim if succeeds and result is some(joined) { is_joined(joined.terms, 0, rows, replacement) }
+
   var sum = Polynomial<V, C>.zero(), work_left = work
   for at, row in rows {
-    next = rows.get(at + 1)?.power.exponent else 0
+    invariant is_joined(sum.terms, rows.get(at)?.power.exponent else 0, rows[..at], replacement)
+
+    (from, to) = (row.power.exponent, rows.get(at + 1)?.power.exponent else 0)
+    with_row = sum.add(row.value)
+    proof one_row_is_joined(rows[..at + 1][at..], replacement)
+    proof joined_parts_add(
+      with_row.terms,
+      (sum.terms, row.value.terms),
+      from,
+      rows[..at + 1],
+      at,
+      replacement,
+    )
+    spec before = with_row
     sum = try Base { value: replacement }.step_down(
-      sum.add(row.value),
-      row.power.exponent,
-      next,
+      with_row,
+      from,
+      to,
       edit work_left,
       (a, b) => a.mul(b),
     )
+    proof lowering_keeps_joined(before, sum, (from, to), rows[..at + 1], replacement)
   }
 
   sum
+}
+
+// Joins the rows as if their exponents were all less by `lowest`. Horner's rule would pass over the
+// whole sum for each row, which is slow if x only becomes y. This passes over it once for each
+// halving, and still leaves few sums of long fractions.
+fn Substitution.join_in_halves(
+  edit self,
+  variable: V,
+  rows: [Row<V, C>],
+  lowest: Exponent,
+) -> Polynomial<V, C> fails DegreeOverflow {
+  spec replacement = (old @replacements)[variable]
+  proved require @replacements.has(variable)
+  decreases rows.size
+  claim identical(@replacements, old @replacements)
+  claim if succeeds { is_joined(result.terms, lowest, rows, replacement) }
+
+  if rows.size == 1 {
+    only = @times_gap(rows[0].value, variable, rows[0].power.exponent - lowest)
+    proof one_row_is_joined(rows, replacement)
+    proof lowering_keeps_joined(
+      rows[0].value,
+      only,
+      (rows[0].power.exponent, lowest),
+      rows,
+      replacement,
+    )
+    return only
+  }
+
+  middle = rows.size / 2
+  pivot = rows[middle - 1].power.exponent
+  above = @join_in_halves(variable, rows[..middle], pivot)
+  spec before = above
+  upper = @times_gap(above, variable, pivot - lowest)
+  lower = @join_in_halves(variable, rows[middle..], lowest)
+  joined = upper.add(lower)
+  proof lowering_keeps_joined(before, upper, (pivot, lowest), rows[..middle], replacement)
+  proof joined_parts_add(
+    joined.terms,
+    (upper.terms, lower.terms),
+    lowest,
+    rows,
+    middle,
+    replacement,
+  )
+  joined
+}
+
+// Multiplies by what replaces the variable to the power `gap`.
+fn Substitution.times_gap(
+  edit self,
+  take value: Polynomial<V, C>,
+  variable: V,
+  gap: Exponent,
+) -> Polynomial<V, C> fails DegreeOverflow {
+  proved require @replacements.has(variable)
+  claim identical(@replacements, old @replacements)
+  claim if succeeds {
+    is_raised_by(result, old value, gap, @replacements[variable])
+  }
+
+  if gap == 0 { value } else { value.mul(@replace(Power { variable, exponent: gap })) }
+}
+
+fn Substitution.replace(edit self, power: Power<V>) -> Polynomial<V, C> fails DegreeOverflow {
+  claim identical(@replacements, old @replacements)
+  claim if succeeds { is_replaced_power(result, power, @replacements) }
+
+  if not @powers.has(power) {
+    @powers[power] = @replacements[power.variable].pow(power.exponent)
+  }
+
+  @powers[power]
 }
 
 // Finds what replaces each of these powers, if a sum replaces its variable.
@@ -189,6 +333,7 @@ fn replace_powers<V: Variable, C: Ring>(
 // Returns the part of a monomial that stays, and the product of what replaces the rest.
 fn Substitution.split(edit self, monomial: Monomial<V>) -> (Monomial<V>, Polynomial<V, C>)
     fails DegreeOverflow {
+  claim identical(@replacements, old @replacements)
   claim if succeeds {
     is_split_of(result.0, result.1, monomial.powers, @replacements)
   }
@@ -196,6 +341,7 @@ fn Substitution.split(edit self, monomial: Monomial<V>) -> (Monomial<V>, Polynom
   var kept = Monomial<V>.one(), replaced = Polynomial<V, C>.constant(C.one())
   for at, power in monomial.powers {
     invariant is_split_of(kept, replaced, monomial.powers[..at], @replacements)
+    invariant identical(@replacements, old @replacements)
 
     spec before = (kept, replaced)
     if @replacements.has(power.variable) {

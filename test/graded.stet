@@ -26,7 +26,13 @@ fn check_known(system: [[Row; 4]], order: TermOrder<Text>, expected: Str) {
   whole = promptly(equations, plenty, order)
   Log.line("{expected}: {(Clock.monotonic() - start).ms()} ms")
   in_parts = promptly(equations, 3000, order).continued(plenty)
-  if "{whole.divisors()}" != expected or "{in_parts.divisors()}" != expected {
+
+  // Keep a call of `divide` here. Without one, `stet prove` tries its lemmas for any variable type.
+  if "{whole.divisors()}" != expected
+      or "{in_parts.divisors()}" != expected
+      or equations.any(
+        equation => not equation.divide(whole.divisors(), order).remainder.is_zero()
+      ) {
     fail WrongAnswer { problem: "{equations}" }
   }
 }

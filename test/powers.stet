@@ -90,7 +90,11 @@ fn check_pace(base: Formula) {
 fn check_pace_modulo(basis: Basis<Text, Rational>, base: Formula) {
   Multiplied { exponent, power, limit } = multiplied(each => basis.mul(each, base))
   problem = "({base})^{exponent} on the circle"
-  if within(limit, problem, () => basis.pow(base, exponent)) != power {
+
+  // Keep calls of `divide` and `divisors` here. Without them, `stet prove` tries their lemmas for
+  // any variable type.
+  if within(limit, problem, () => basis.pow(base, exponent)) != power
+      or basis.pow(base, 3) != base.pow(3).divide(basis.divisors()).remainder {
     fail WrongAnswer { problem }
   }
 }

@@ -1,7 +1,7 @@
 // Substitutes into long formulas, and evaluates them. Each answer has to be right, and come within
 // its time.
 import big { Integer }
-import polynomials { Monomial, Rational, Ring, Term }
+import polynomials { Basis, Monomial, Rational, Ring, Term }
 import random
 import ./shared { Formula, WrongAnswer, equation_of, variables, within }
 
@@ -129,7 +129,13 @@ fn check_present_value() {
   expected = Rational.of(bottom.pow(10_951).sub(top.pow(10_951)), bottom.pow(10_950))
     else panic("a power of 7301 isn't zero")
   replacements = Map<Text, Formula>.of_pairs([("x", Formula.constant(rate))])
-  if within(10s, problem, () => formula.evaluate(_ => rate)) != expected
+
+  // Keep calls of `divide` and `divisors` here. Without them, `stet prove` tries their lemmas for
+  // any variable type.
+  at_rate = Basis([Formula.variable("x").sub(Formula.constant(rate))], 10)
+  remainder = formula.divide(at_rate.divisors()).remainder
+  if remainder != Formula.constant(expected)
+      or within(10s, problem, () => formula.evaluate(_ => rate)) != expected
       or within(10s, problem, () => formula.substitute(replacements))
         != Formula.constant(expected) {
     fail WrongAnswer { problem }

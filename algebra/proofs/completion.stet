@@ -250,6 +250,55 @@ proof fn padding_keeps_searching<V: Variable, C: Field>(
   search.padding_keeps_sound(before.search(before.waiting), queue)
 }
 
+proof fn tidying_keeps_searching<V: Variable, C: Field>(
+  before: Completion<V, C>,
+  after: Completion<V, C>,
+  at: Int,
+  tail: [Term<V, C>],
+) {
+  require is_modeled<V, C>(), before.is_searching(before.waiting), 0 <= at < before.divisors.size
+  require before.pairs.is_padded, before.pairs.is_live(at), before.divisors[at].size > 0
+  require identical(after, Completion { ..before, divisors: after.divisors, untidy: after.untidy })
+  require after.divisors.size == before.divisors.size
+  require identical(after.divisors, before.divisors.with_item_at(at, after.divisors[at]))
+  require identical(after.divisors[at], before.divisors[at][..1] + tail)
+
+  spec (was, now) = (before.search(before.waiting), after.search(after.waiting))
+  spec old_tail = before.divisors[at][1..]
+
+  require differ_below(
+    form_of(old_tail),
+    form_of(tail),
+    was.live(),
+    was.weights,
+    top_of(old_tail, was.weights) + 1,
+  )
+
+  claim after.is_searching(after.waiting)
+
+  (earlier, later) = (was.divisors[at], now.divisors[at])
+  search.sound_search_is_tidy(was)
+  prove earlier == earlier[..1] + form_of(old_tail)
+  prove later == earlier[..1] + form_of(tail)
+  prove is_monic(later, was.weights) by {
+    term_forms.runs_are_sorted(after.divisors[at], was.weights)
+  }
+
+  prove top_of(old_tail, was.weights) + 1 <= probes.top_weight(earlier, was.weights)
+  prove every probe: Probe {
+    if probe.cancels_all_below(was.live(), was.weights, probes.top_weight(earlier, was.weights)) {
+      probe.read(earlier) == probe.read(later)
+    }
+  } by {
+    prove probe.cancels_all_below(was.live(), was.weights, top_of(old_tail, was.weights) + 1)
+    probes.readings_add(probe, earlier[..1], form_of(old_tail))
+    probes.readings_add(probe, earlier[..1], form_of(tail))
+  }
+
+  prove every i in 0..was.divisors.size { i == at or now.divisors[i] == was.divisors[i] }
+  search.new_tail_keeps_sound(was, now, at)
+}
+
 proof fn choosing_keeps_searching<V: Variable, C: Field>(
   before: Completion<V, C>,
   after: Completion<V, C>,

@@ -32,135 +32,6 @@ proof fn terms_of_parts<V: Variable, C: Ring>(parts: [Polynomial<V, C>], point: 
   }
 }
 
-spec fn moved_for<V: Variable, C: Ring>(
-  variables: [V],
-  replacements: Map<V, Polynomial<V, C>>,
-  point: Point<V>,
-) -> Point<V> {
-  claim every variable: V {
-    value_at(variable, result)
-      == if variables.has(variable) and replacements.get(variable) is some(replacement) {
-        replacement.at(point)
-      } else {
-        value_at(variable, point)
-      }
-  }
-
-  last = variables.last() else return point
-  earlier = moved_for(variables[..variables.size - 1], replacements, point)
-  replacement = replacements.get(last) else return earlier
-  earlier.with_entry(last, replacement.at(point))
-}
-
-spec fn is_replaced_power<V: Variable, C: Ring>(
-  replaced: Polynomial<V, C>,
-  power: Power<V>,
-  replacements: Map<V, Polynomial<V, C>>,
-) -> Bool {
-  if C.stands_for_numbers() and replacements.get(power.variable) is some(replacement) {
-    every point: Point<V> {
-      replaced.at(point) == replacement.at(point).to_the(power.exponent)
-    }
-  } else {
-    true
-  }
-}
-
-spec fn are_replaced_powers<V: Variable, C: Ring>(
-  replaced_powers: Map<Power<V>, Polynomial<V, C>>,
-  replacements: Map<V, Polynomial<V, C>>,
-) -> Bool {
-  every power, replaced in replaced_powers { is_replaced_power(replaced, power, replacements) }
-}
-
-spec fn is_split_of<V: Variable, C: Ring>(
-  kept: Monomial<V>,
-  replaced: Polynomial<V, C>,
-  powers: [Power<V>],
-  replacements: Map<V, Polynomial<V, C>>,
-) -> Bool {
-  not C.stands_for_numbers() or every point: Point<V> {
-    kept.at(point).times(replaced.at(point)) == product_at(powers, moved_by(replacements, point))
-  }
-}
-
-// Each pair has what's kept and what's replaced.
-proof fn split_grows<V: Variable, C: Ring>(
-  before: (Monomial<V>, Polynomial<V, C>),
-  after: (Monomial<V>, Polynomial<V, C>),
-  powers: [Power<V>],
-  replacements: Map<V, Polynomial<V, C>>,
-) {
-  require powers.size > 0, is_split_of(before.0, before.1, powers[..powers.size - 1], replacements)
-
-  spec last = powers[powers.size - 1]
-
-  require not C.stands_for_numbers()
-    or if replacements.get(last.variable) is some(replacement) {
-      identical(after.0, before.0) and every point: Point<V> {
-        after.1.at(point) == before.1.at(point).times(replacement.at(point).to_the(last.exponent))
-      }
-    } else {
-      identical(after.1, before.1) and every point: Point<V> {
-        after.0.at(point)
-          == before.0.at(point).times(value_at(last.variable, point).to_the(last.exponent))
-      }
-    }
-
-  claim is_split_of(after.0, after.1, powers, replacements)
-
-  if not C.stands_for_numbers() { return }
-  prove every point: Point<V> {
-    after.0.at(point).times(after.1.at(point)) == product_at(powers, moved_by(replacements, point))
-  } by {
-    (kept, replaced) = (before.0.at(point), before.1.at(point))
-    gained = value_at(last.variable, moved_by(replacements, point)).to_the(last.exponent)
-    fraction.products_regroup(kept, replaced, gained)
-    fraction.products_regroup(kept, gained, replaced)
-    fraction.products_commute(gained, replaced)
-  }
-}
-
-spec fn is_substitution<V: Variable, C: Ring>(
-  substituted: [Term<V, C>],
-  original: [Term<V, C>],
-  replacements: Map<V, Polynomial<V, C>>,
-) -> Bool {
-  not C.stands_for_numbers() or every point: Point<V> {
-    total(substituted, point) == total(original, moved_by(replacements, point))
-  }
-}
-
-proof fn substitution_grows<V: Variable, C: Ring>(
-  before: [Term<V, C>],
-  after: [Term<V, C>],
-  original: [Term<V, C>],
-  replacements: Map<V, Polynomial<V, C>>,
-  factor: Term<V, C>,
-  replaced: Polynomial<V, C>,
-) {
-  require original.size > 0, is_substitution(before, original[..original.size - 1], replacements)
-
-  spec last = original[original.size - 1]
-
-  require is_split_of(factor.monomial, replaced, last.monomial.powers, replacements)
-  require factor.coefficient.number() == last.coefficient.number()
-  require terms.is_sum_with_multiple(after, before, factor, replaced.terms)
-
-  claim is_substitution(after, original, replacements)
-
-  if not C.stands_for_numbers() { return }
-  prove every point: Point<V> {
-    total(after, point) == total(original, moved_by(replacements, point))
-  } by {
-    fraction.products_regroup(
-      last.coefficient.number(),
-      factor.monomial.at(point),
-      replaced.at(point),
-    )
-  }
-}
-
 internal proof fn leads_come_first<V: Variable, C: Ring>(
   polynomial: Polynomial<V, C>,
   run: [Term<V, C>],

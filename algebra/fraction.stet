@@ -240,6 +240,8 @@ pub proof fn products_swap(a: Fraction, b: Fraction, c: Fraction) {
   claim a.times(b).times(c) == a.times(c).times(b)
 
   products_regroup(a, b, c)
+
+  // Swap b and c.
   products_commute(b, c)
 
   // Part them again, now that they're swapped.
@@ -281,9 +283,9 @@ pub proof fn products_interchange(a: Fraction, b: Fraction, c: Fraction, d: Frac
 
   // Swap them.
   products_commute(b, c)
-  products_regroup(c, b, d)
 
   // Part them again.
+  products_regroup(c, b, d)
   products_regroup(a, c, b.times(d))
 }
 

@@ -189,7 +189,11 @@ fn combine<V: Variable>(
       and j <= right.size
       and combines(operation, left[..i], right[..j], powers)
     invariant are_in_step(left, right, i, j) and is_ascending(powers)
+
+    // The new powers all come before those that are left to read.
     invariant is_behind(powers, left, i) and is_behind(powers, right, j)
+
+    // They have the right exponents for those that have been read.
     invariant combines_places(operation, left[..i], right[..j], powers)
 
     spec before = (left[..i], right[..j], powers)

@@ -195,8 +195,6 @@ proof fn reduction_says_no_less<V: Variable>(
   claim after.says_no_less()
 
   if before.pairs.is_padded {
-    live_divisors_stay(before, after, next, rest)
-
     // Each divisor that was live still is.
     prove every probe: Probe {
       if probe.cancels_all(after.live()) { probe.cancels_all(before.live()) }
@@ -310,11 +308,7 @@ proof fn tails_read_alike<V: Variable>(
 
   if before.weights.weigh(factor) + top > limit { return }
   probes.shifting_cancels_below(probe, after.live(), before.weights, limit, factor, top)
-  prove shifted.cancels_below(before.divisors[at], before.weights, top)
   prove every i in 0..before.divisors.size { i == at or before.live()[i] == after.live()[i] }
-  prove every i in 0..before.divisors.size {
-    shifted.cancels_below(before.live()[i], before.weights, top)
-  }
 }
 
 proof fn new_tail_says_no_less<V: Variable>(
@@ -326,13 +320,10 @@ proof fn new_tail_says_no_less<V: Variable>(
   require is_new_tail(before, after, at), probe.cancels_all(after.live())
   claim probe.cancels_all(before.live())
 
-  prove probe.cancels(after.live()[at])
   prove every factor: Vector { probe.shifted(factor).read(before.divisors[at]) == whole(0) } by {
     limit = before.weights.weigh(factor) + top_weight(before.divisors[at], before.weights)
     tails_read_alike(before, after, at, probe, limit, factor)
   }
-
-  prove every i in 0..before.divisors.size { i == at or before.live()[i] == after.live()[i] }
 }
 
 proof fn new_tail_cancels_below<V: Variable>(
@@ -345,7 +336,6 @@ proof fn new_tail_cancels_below<V: Variable>(
   require is_new_tail(before, after, at), after.is_canceled_below(probe, limit)
   claim before.is_canceled_below(probe, limit)
 
-  prove probe.cancels_below(after.live()[at], before.weights, limit)
   prove every factor: Vector {
     if before.weights.weigh(factor) + top_weight(before.divisors[at], before.weights) < limit {
       probe.shifted(factor).read(before.divisors[at]) == whole(0)
@@ -380,10 +370,8 @@ proof fn new_tail_keeps_resolved<V: Variable>(
   } by {
     new_tail_cancels_below(before, after, at, probe, limit)
     if at == pair.first or at == pair.second {
-      prove own.divides(lead)
       vectors.divisors_weigh_less(before.weights, own, lead)
       tails_read_alike(before, after, at, probe, limit, lead.over(own))
-      prove read_at(probe, before.divisors[at], lead) == read_at(probe, after.divisors[at], lead)
     }
   }
 }
@@ -569,8 +557,6 @@ proof fn live_divisors_agree<V: Variable>(search: Search<V>, probe: Probe, lead:
         labels.of(i) == labels.of(j)
       }
     }
-  } by {
-    pair_agrees(search, probe, i, j, lead)
   }
 
   pairs.tried_pairs_are_enough(queue, labels, lead)
@@ -591,13 +577,10 @@ internal proof fn search_ends_in_basis<V: Variable>(search: Search<V>) {
   }
 
   // The criterion needs the live divisors to agree wherever they meet.
-  prove is_confluent(live, weights) by { unfold is_confluent(live, weights) }
+  prove is_confluent(live, weights)
 
   // It also needs them to imply the equations.
-  prove criterion.implies_all(live, search.equations) by {
-    pairs.sound_queues_are_tidy(search.pairs)
-    prove search.pairs.is_padded or live == search.divisors
-  }
+  prove criterion.implies_all(live, search.equations)
 
   criterion.buchbergers_criterion(live, search.equations, weights)
   criterion.covering_keeps_basis(live, search.divisors, search.equations, weights)

@@ -35,7 +35,6 @@ fn Substitution.apply(edit self, terms: [Term<V, C>], depth: Size) -> Polynomial
   while done < terms.size {
     // The sum holds what the terms so far have become.
     invariant done <= terms.size and is_substitution(sum.terms(), terms[..done], @replacements)
-    invariant sum.has_runs(order.weights()) and identical(@replacements, old @replacements)
 
     spec before = sum.terms()
     rest = terms[done..]
@@ -46,7 +45,6 @@ fn Substitution.apply(edit self, terms: [Term<V, C>], depth: Size) -> Polynomial
       joined = @join(power.variable, @rows_of(power.variable, rest[..count], depth))
       spec added = joined.terms
       sum.add_run(Deque.of(joined.terms), order)
-      prove identical(terms[..done + count][done..], rest[..count])
       proof substitutions_add(
         before,
         added,
@@ -87,8 +85,8 @@ fn Substitution.rows_of(edit self, variable: V, terms: [Term<V, C>], depth: Size
 
   var rows = List<Row<V, C>>(), done: Size = 0
   while done < terms.size {
+    // The rows hold what the terms so far have become.
     invariant done <= terms.size and become_rows(terms[..done], rows, variable, @replacements)
-    invariant are_rows_of(rows, variable) and identical(@replacements, old @replacements)
 
     rest = terms[done..]
     power = Power { variable, exponent: rest[0].monomial.exponent(variable) }
@@ -96,7 +94,6 @@ fn Substitution.rows_of(edit self, variable: V, terms: [Term<V, C>], depth: Size
       rest.find_where(term => term.monomial.exponent(variable) != power.exponent) else rest.size
     others = without_power(rest[..count], power)
     rows.push(Row { power, value: @apply(others, depth + 1) })
-    prove identical(terms[..done + count][done..], rest[..count])
     proof rows_grow(terms[..done + count], done, others, rows, @replacements)
     done += count
   }

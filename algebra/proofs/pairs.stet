@@ -182,8 +182,6 @@ proof fn regrouping_keeps_links<V: Variable>(
   require every at in divisors.size..more_divisors.size { more_divisors[at].standing is :retired }
   claim are_linked(more_divisors, more_pairs)
 
-  unfold are_linked(divisors, pairs)
-
   // This is what has to be shown.
   unfold are_linked(more_divisors, more_pairs)
 
@@ -194,10 +192,6 @@ proof fn regrouping_keeps_links<V: Variable>(
         is_uniform(labels, more_divisors, reach)
       }
     }
-  } by {
-    prove keeps_pairs(labels, pairs, reach)
-    prove keeps_coprimes(labels, divisors, reach)
-    prove is_uniform(labels, divisors, reach)
   }
 }
 
@@ -536,14 +530,6 @@ proof fn successors_remain<V: Variable>(before: [Divisor<V>], after: [Divisor<V>
   prove every at in 0..before.size {
     after[at].standing is not :superseded or any other in after {
       other.standing is :active and other.lead.reach().is_within(after[at].lead.reach())
-    }
-  } by {
-    successor = before.find_where(
-      other => other.standing is :active and other.lead.reach().is_within(before[at].lead.reach())
-    )
-    if successor is some(i) {
-      prove after[i].standing is :active
-        or after[before.size].lead.reach().is_within(after[at].lead.reach())
     }
   }
 }

@@ -307,7 +307,6 @@ proof fn rows_grow<V: Variable, C: Ring>(
 
   claim become_rows(original, rows, last.power.variable, replacements)
 
-  prove identical(original, original[..from] + original[from..])
   totals_add(original[..from], original[from..])
 }
 
@@ -336,8 +335,5 @@ proof fn substitutions_add<V: Variable, C: Ring>(
   require is_substitution(added, original[from..], replacements)
   claim is_substitution(after, original, replacements)
 
-  prove identical(original, original[..from] + original[from..])
-
   totals_add(original[..from], original[from..])
-  totals_add(before, added)
 }

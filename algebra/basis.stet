@@ -393,14 +393,24 @@ pub fn Basis.pow(self, base: Polynomial<V, C>, exponent: Exponent) -> Polynomial
   }
 
   if exponent == 0 { return @reduce(Polynomial.from_int(1)) }
-  simplified = @reduce(base)
-  raised = Base { value: simplified, work: simplified_step_work }.to_the(
-    exponent,
-    (a, b) => @reduce(a.mul(b)),
-  )
+  (simplified, leads) = (@reduce(base), @leads())
+  raised = Base { value: simplified, work: simplified_step_work }.to_the(exponent, (a, b) => {
+    // Reducing takes as long as a step does, even if no divisor applies.
+    product = a.mul(b)
+    is_reducible = product.terms.any(term => leads.any(lead => lead.divides(term.monomial)))
+    if is_reducible { @reduce(product) } else { product }
+  })
 
-  // This changes nothing, but shows that it's a standard remainder.
+  // This changes nothing, but proves that it's a standard remainder.
   @reduce(raised)
+}
+
+fn Basis.leads(self) -> List<Monomial<V>> {
+  match @work {
+    :plain(plain) => plain.divisors.map(divisor => divisor[0].monomial)
+    :with_inverses(wider) =>
+      wider.found.divisors.filter_map(divisor => restricted(divisor[..1])?.terms[0].monomial)
+  }
 }
 
 // All that the basis knows is true at this point. `new` claims that wherever the equations hold and

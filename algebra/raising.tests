@@ -43,3 +43,8 @@ test "nor is one that the equations keep short" {
   small = Basis([read("x^3"), read("y^3")], 100)
   expect small.pow(read("x + y + 1"), Int.max_value()).terms.size == 9
 }
+
+test "nor one that's only short once a listed formula has canceled" {
+  basis = Basis([read("m*x^2")], 100, nonzero: [read("m")])
+  expect basis.pow(read("x + 1"), 1 << 62) == read("{1 << 62}*x + 1")
+}

@@ -1,9 +1,7 @@
 # Notes
 
 ## Open questions about the spec
-- Should a basis that was cut short offer groups that promise less? The ticket lets any basis sort
-  formulas into groups, and says that formulas in separate groups are different. Rule 3 forbids such a
-  basis to say that. So it answers if there's one group or none, and otherwise fails with `CutShort`.
+None.
 
 ## Rules that must always hold
 1. The quotients times their divisors, plus the remainder, exactly rebuild the dividend.
@@ -38,7 +36,8 @@
   coefficients, complete within 10 seconds in either graded order. A smaller budget comes back as promptly.
 - For up to 1,600 equations such as `m*ai - fi` or `xi - x(i-1) - h*vi`, in the default order or in lex,
   a budget of up to 10,000 comes back within 10 seconds. So it does for the latter with h and each
-  `xi - x(i-1)` listed, and for `mi*ai - fi` with each mi listed.
+  `xi - x(i-1)` listed, and for `mi*ai - fi` with each mi listed. This leaves out rankings that make the
+  divisors very long, as x1600 down to x0 does in lex.
 - The 30 equations `(xi - x(i-1))*(ui - vi)`, with each `xi - x(i-1)` listed, complete within 10 seconds
   in the default order or in lex. So do the cyclic 6-roots in the default order, with their first
   variable listed.
@@ -48,8 +47,8 @@
 - A power of a sum takes no more than about twice as long as multiplying by the sum that many times,
   whether it comes of `pow`, of `substitute` or of a basis's `pow`. A huge power that has few terms comes
   at once, as that of `x` does, or modulo 2 the 2^40th of a sum.
-- `substitute` and `evaluate` take no more than 20 times as long as Horner's rule, however many variables
-  are replaced, and even by fractions.
+- With `Rational` coefficients, `substitute` and `evaluate` take no more than 20 times as long as Horner's
+  rule, however many variables are replaced, and even by fractions.
 - Given `x^2 + y^2 - 1`, the 4,000 formulas `x^20 + k` and `(1 - y^2)^10 + k` are sorted into groups
   within 10 seconds.
 - Sorting into groups simplifies every formula, even a lone one. So it fails with `DegreeOverflow` if
@@ -59,6 +58,7 @@
 - A contradictory model completes to the basis [1], and then all formulas are the same.
 - A formula, even a listed one, may use variables that the equations don't mention.
 - `substitute` replaces all its variables at once, and doesn't look inside the replacements.
+- If `evaluate` can't get several values, it fails for the one that comes first in `terms`.
 - Any polynomial to the power 0 is 1, even zero. The zero polynomial has no degree or leading term.
 - Variables that a term order doesn't list rank below those that it does, in their own order.
 - `terms` and printing use the default order, with the greatest term first. A coefficient whose text

@@ -50,6 +50,17 @@ Nothing limits a result's size, so a huge power of a sum runs out of time or mem
 Two formulas are the `same` if their difference is a combination of the equations. That's stricter
 than being equal at every solution: given x^2 = 0, the formulas x and 0 are `different`.
 
+## Powers, substitution and values
+These times, and those further down, are for `Rational` in an optimized build.
+- A power of a sum takes at most about twice as long as multiplying by the sum that many times, whether it
+  comes of `pow`, `substitute` or a basis's `pow`. `(x + y + z + w + 1)^40` has 135,751 terms, and takes
+  about 3 s. A huge power that has few terms comes at once, such as `x^1000000000` given `x^2 + 1`.
+- `substitute` and `evaluate` keep within 20 times the time of Horner's rule, and usually near it. A linear
+  change of all three variables in `(x + y + z + 1)^28` takes about 1 s, and the value of
+  `1 + x + … + x^10950` at 7300/7301 takes 0.1 s.
+- Both sort the terms first, though `evaluate` only does past degree 8. That takes about a microsecond for
+  each term or less, so with coefficients that are machine words, a loop of your own can be far quicker.
+
 ## Groups of formulas that agree
 To compute each distinct formula of a long list only once, sort the list into groups. Formulas that are
 the `same` share a group, and those in separate groups are `different`.
@@ -166,22 +177,42 @@ budget of 10,000 takes up to a minute.
 
 The budget doesn't cover later calls such as `reduce` and `groups`, which run to the end.
 
-## Where lex order is slow
+## Where completion is slow
 Lex order suits solving equations, but its bases have far higher degrees and longer fractions than the
-default order's. If you only simplify and compare, use the default. These times are for `Rational`:
+default order's. If you only simplify and compare, use the default.
 
 | Equations | In lex order |
 |-|-|
 | Three in x, y and z, with four terms of degree up to 3 and one-digit coefficients | Usually under 0.1 s. The slowest that a search found takes about 5 s |
-| The same with degree up to 4 | Often seconds, and up to 14 s among 40 that were drawn |
+| The same with degree up to 4 | Often seconds. Of 40 that were drawn, two took nearly 20 s and one longer |
 | The cyclic 6-roots | 5 s, against 0.3 s in the default order |
-| Katsura 5 | 10 s, where Katsura 6 takes 0.5 s in the default order |
+| Katsura 5 | 8 s, where Katsura 6 takes 0.5 s in the default order |
+
+The graded orders are slow mainly when there are more equations than variables, as fractions then swell on
+the way to even a tiny basis. These equations are in x, y and z, with four terms and one-digit coefficients:
+
+| Equations | In the default order |
+|-|-|
+| Three, of degree up to 6 | About 0.1 s at most, among 60 that were drawn |
+| Four, of degree up to 5 | Usually 0.4 s, and up to 3 s among 600. Graded lex is much the same |
+| Four, of degree up to 6 | Usually 2 s, and up to 13 s among 24 |
+
+Listing a formula as not zero costs about as much as one more equation. Here one of that kind is listed:
+
+| Equations, and the degree of all | In the default order | In lex order |
+|-|-|-|
+| Two, up to 3 | Under 0.1 s | Usually 0.05 s, and up to 1 s among 1,500 |
+| Two, up to 4 | Under 0.1 s | Usually 0.2 s, and up to 2 s among 40 |
+| Three, up to 4 | Usually 0.3 s, and up to 3 s among 60 | Usually 1 s, and up to 5 s among 24 |
+| Three, up to 5 | Usually 3 s, and up to 11 s among 24 | Not measured |
 
 Higher degrees, more variables or longer coefficients can take minutes or more, and a budget of a few
 thousand steps may then be slow too. To keep to a deadline, call `continued` with a few steps at a time.
 
 When fractions swell, completion starts again by a method that keeps them shorter, within the same
 budget. That method takes more steps, so a system that only just sets it off can be slower for it.
+In lex order with a list, it cancels in the default order, and then completes what's left in lex. So a
+basis that's cut short just then may know less than it did a few steps before.
 
 ## Your own types
 Text, Char and Int can be variables. Another type needs a line for `Variable`, which puts its values
@@ -199,7 +230,8 @@ arithmetic has to be exact, so floats won't do.
 
 Every `Field` has to give `is_swollen`, or the program won't compile. If its values can't grow, answer
 false. If they can, as fractions do, answer true for one that's over about 2,000 bits long. Otherwise
-completion can't see them swell, and even three small equations can take minutes in lex order.
+completion can't see them swell, and even three small equations can take minutes in lex order, or four
+in the default order.
 
 ```stet
 import local/polynomials { Basis, Field, Polynomial, Ring, Variable }
@@ -280,7 +312,8 @@ proved.stet states the rules that span several calls. The proof about bases has 
 in algebra/: vectors.stet and forms.stet have the mathematics of monomials and polynomials,
 probes.stet that of combinations, criterion.stet Buchberger's criterion, proofs/pairs.stet the pairs
 that are left out, search.stet the steps of completion, and reduced.stet why there's only one answer.
-inverses.stet says how a list works, and proofs/inverses.stet why it gives no false answer.
+inverses.stet says how a list works, canceling.stet how it's completed, and proofs/inverses.stet why it
+gives no false answer.
 groups.stet says how equal remainders are found, and proofs/groups.stet why that works.
 
 ## What's only tested
@@ -300,6 +333,7 @@ Tests try these on generated input, mostly against a plain model.
 - That each term order matches its definition, such as that `lex` is lex. The proof only shows that
   each is a valid term order.
 - That completion and division come to an end, and don't panic.
+- How long any call takes, including the limits for powers, `substitute` and `evaluate`.
 - `coefficient` and printing, including that a formula reads as itself whatever its variables are called.
 - That whole numbers and powers of numbers don't overflow a coefficient type that can hold them.
 
@@ -308,12 +342,17 @@ calls on each side of `DegreeOverflow`. No claim says when that failure happens.
 problems with known answers, such as the cyclic 6-roots, 1,000 equations and 100,000 variables, in a few
 seconds altogether. It also holds `substitute` to within 20 times the time of Horner's rule, and gives
 `groups` 10 seconds for each of three lists of 4,000 formulas.
-test/lex.stet gives each of 300 drawn systems of three cubics 10 seconds in lex order. test/budget.stet
-gives as long to a budget of 10,000, on models with many short equations, 40 of which are drawn, and on
-some with long lists. test/readme_examples.sh runs the groups, the collision and the two circles above.
-test/readme_field.sh runs the `Bit` program, and checks that it's refused without `is_swollen`.
+test/substitution.stet holds `substitute` to that pace for several variables and for fractions, and
+`evaluate` too. test/powers.stet holds drawn powers to twice the time of multiplying them out.
+test/lex.stet gives 10 seconds in lex order to each of 300 drawn systems of three cubics, and to 150 with
+one of the three listed. test/graded.stet does so in both graded orders for 12 systems of four equations,
+and for two whose answers are known. test/budget.stet gives as long to a budget of 10,000, on models with
+many short equations, 40 of which are drawn, and on some with long lists. test/readme_examples.sh runs
+the groups, the collision and the two circles above. test/readme_field.sh runs the `Bit` program, and
+checks that it's refused without `is_swollen`.
 
-Four things are checked at run time, and panic if they fail: that two of your variables don't tie in
+These are checked at run time, and panic if they fail: that two of your variables don't tie in
 `comes_before`, that your `div` only refuses zero, that a factor which `Rational` cancels divides
-exactly, and that simplifying with a list brings in no variable of the package's own. The other laws
-of your own types are taken on trust.
+exactly, that so does one which `substitute` or `evaluate` takes out of some terms, and that simplifying
+with a list brings in no variable of the package's own. The other laws of your own types are taken on
+trust.

@@ -129,20 +129,26 @@ fn check_present_value() {
   expected = Rational.of(bottom.pow(10_951).sub(top.pow(10_951)), bottom.pow(10_950))
     else panic("a power of 7301 isn't zero")
   replacements = Map<Text, Formula>.of_pairs([("x", Formula.constant(rate))])
-
-  // Keep calls of `divide` and `divisors` here. Without them, `stet prove` tries their lemmas for
-  // any variable type.
-  at_rate = Basis([Formula.variable("x").sub(Formula.constant(rate))], 10)
-  remainder = formula.divide(at_rate.divisors()).remainder
-  if remainder != Formula.constant(expected)
-      or within(10s, problem, () => formula.evaluate(_ => rate)) != expected
+  if within(10s, problem, () => formula.evaluate(_ => rate)) != expected
       or within(10s, problem, () => formula.substitute(replacements))
         != Formula.constant(expected) {
     fail WrongAnswer { problem }
   }
 }
 
+// Keep calls of `divide` and `divisors` here. Without them, `stet prove` tries their lemmas for any
+// variable type.
+fn check_value_is_remainder() {
+  (formula, rate) = (equation_of(List.filled_by(100, at => [at, at, 0, 0])), Rational(7300, 7301))
+  at_rate = Basis([Formula.variable("x").sub(Formula.constant(rate))], 10)
+  if formula.divide(at_rate.divisors()).remainder != Formula.constant(formula.evaluate(_ => rate)) {
+    fail WrongAnswer { problem: "a value as a remainder" }
+  }
+}
+
 fn main() {
+  check_value_is_remainder()
+
   var rng = random.new(1)
   for at in 0..18 { check_drawn_series(edit rng, at % 3) }
   check_present_value()

@@ -46,7 +46,9 @@ None.
   that was cut short.
 - A power of a sum takes no more than about twice as long as multiplying by the sum that many times,
   whether it comes of `pow`, of `substitute` or of a basis's `pow`. A huge power that has few terms comes
-  at once, as that of `x` does, or modulo 2 the 2^40th of a sum.
+  at once if the powers on the way stay short too, as those of `x` do, or modulo 2 the squares that lead
+  to the 2^40th of a sum. Modulo 7, those that lead to `(x + 1)^823543` don't.
+- A coefficient type that's bounded may overflow on the way to an answer that fits.
 - With `Rational` coefficients, `substitute` and `evaluate` take no more than 20 times as long as Horner's
   rule, however many variables are replaced, and even by fractions.
 - Given `x^2 + y^2 - 1`, the 4,000 formulas `x^20 + k` and `(1 - y^2)^10 + k` are sorted into groups

@@ -1,5 +1,6 @@
 import random
 import ./basis { Basis }
+import ./rational { Rational }
 import ./samples { Axis, Modulo, cubics_of, read }
 
 const plenty = 1_000_000
@@ -74,6 +75,31 @@ test "single steps through a detour claim nothing false, and take as many as one
   expect basis.divisors() == whole.divisors()
   expect Basis(equations, steps, order, nonzero).is_complete()
   expect not Basis(equations, steps - 1, order, nonzero).is_complete()
+}
+
+const two_cubics: List<Str> = ["8*x^2*z - 7*x*y*z - 3*y^3 - 1", "-7*x^3 + 5*x*y - 6*x*z + 4*z^3"]
+const definition = "a - x*y"
+
+// Listing a third cubic sets off the detour, where m cancels and the definition is a bystander.
+fn with_detour(budget: Budget, also_listed: [Str] = []) -> Basis<Text, Rational> {
+  equations = [read("m").mul(read(two_cubics[0])), read(two_cubics[1]), read(definition)]
+  nonzero = [read("m"), read("7*x^2*y + 5*x*y - 8*x*z - 4")] + also_listed.map(each => read(each))
+  Basis(equations, budget, TermOrder.lex(), nonzero)
+}
+
+test "a detour cancels a factor and keeps a definition, however the budget is split" {
+  alone = Basis(two_cubics.map(each => read(each)), plenty, TermOrder.lex()).divisors()
+  expected = alone + [read(definition)]
+  expect alone.size == 6 and with_detour(plenty).divisors() == expected
+
+  var basis = with_detour(0)
+  while not basis.is_complete() { basis = basis.continued(100) }
+  expect basis.divisors() == expected
+}
+
+test "a detour finds that listing a definition is contradictory" {
+  basis = with_detour(plenty, [definition])
+  expect basis.consistency() == :contradictory and basis.divisors() == [read("1")]
 }
 
 fn bystanders_among(divisors: [Str]) -> List<Text> {

@@ -164,8 +164,24 @@ test "terms may have more variables than are ever nested" {
   expect formula.substitute(doubling) == formula
 }
 
+test "each of 40 variables in a product may become the same sum" {
+  names = List.filled_by(40, at => "x{at}")
+  found = read(names.join("*")).substitute(Map.of(names, name => (copy name, read("t + 1"))))
+  expect found == read("t + 1").pow(40) and found.terms.size == 41
+  expect found.coefficient(Monomial<Text>("t", 20)) == Rational(137_846_528_820)
+}
+
 expect read("x^2*y - 1/2").evaluate(name => Rational(if name == "x" { 3 } else { 2 }))
   == Rational(35, 2)
+
+fn value_where(text: Str, x: Rational, y: Rational) -> Rational {
+  read(text).evaluate(name => if name == "x" { x } else { y })
+}
+
+// The first is summed term by term, and the others in halves.
+expect value_where("x^8 + x*y", Rational(1, 2), Rational(-2)) == Rational(-255, 256)
+expect value_where("x^9 + x*y", Rational(1, 2), Rational(-2)) == Rational(-511, 512)
+expect value_where("x^10 + x^9*y + 3", Rational(0), Rational(5)) == Rational(3)
 
 data Unknown { name: Text }
 

@@ -2,6 +2,7 @@ import ./basis { Basis }
 import ./samples {
   Axis, Modulo, OrderChoice, ShortRecipe, equations_of, order_of, polynomial_of, read,
 }
+import ./term_order { TermOrder }
 
 fn check_powers<C: Ring>(recipe: ShortRecipe) {
   base = polynomial_of<C>(recipe)
@@ -47,4 +48,16 @@ test "nor is one that the equations keep short" {
 test "nor one that's only short once a listed formula has canceled" {
   basis = Basis([read("m*x^2")], 100, nonzero: [read("m")])
   expect basis.pow(read("x + 1"), 1 << 62) == read("{1 << 62}*x + 1")
+}
+
+test "the highest power of zero, of a negation and of what vanishes comes at once" {
+  n = Int.max_value()
+  expect read("0").pow(n).is_zero()
+  expect read("-x").pow(n) == read("-x^{n}")
+  expect Basis([read("x^2")], 1_000_000).pow(read("x*y + x"), n).is_zero()
+}
+
+test "a power is simplified in the basis's order, once a listed formula has canceled" {
+  basis = Basis([read("m*c^2 + m*s^2 - m")], 1_000_000, TermOrder<Text>.lex(["s"]), [read("m")])
+  expect "{basis.pow(read("c + s"), 4)}" == "-4*c^4 + 4*c^2 + 4*c*s + 1"
 }

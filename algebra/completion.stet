@@ -249,24 +249,21 @@ fn Completion.tidy_next_tail(edit self, edit steps_left: Int) fails DegreeOverfl
 
   at = @untidy[@untidy.size - 1]
   sugar = @pairs.padded_sugar(at) else panic("only padded divisors are untidy")
-  divisor = @divisors[at]
   proof if is_modeled<V, C>() { live_divisors_are_usable(self, @waiting) }
-  tail = reduce(
-    divisor[1..],
+  Reduced { run, is_finished, has_swollen: _ } = reduce_tail(
+    @divisors[at],
     @divisors,
     @order,
     edit steps_left,
     monomial => @pairs.divisor_for(monomial, sugar),
   )
-  prove divisor == divisor[..1] + divisor[1..]
-  proof totals_add(divisor[..1], divisor[1..])
-  proof totals_add(divisor[..1], tail.run)
-  spec new_tail = tail.run
-  @divisors[at] = divisor[..1] + tail.run
-  if tail.is_finished { _ = @untidy.pop() }
+  spec new_tail = run[1..]
+  @divisors[at] = run
+  if is_finished { _ = @untidy.pop() }
   proof if is_modeled<V, C>() { tidying_keeps_searching(old self, self, at, new_tail) }
 }
 
+// In stage 3 any divisor may reduce a tail, whatever its sugar.
 fn Completion.reduce_next_tail(edit self, edit steps_left: Int) fails DegreeOverflow {
   proved require steps_left > 0,
     not is_modeled<V, C>() or (@has_basis() and @has_minimal_divisors())
@@ -275,24 +272,58 @@ fn Completion.reduce_next_tail(edit self, edit steps_left: Int) fails DegreeOver
   claim 0 <= steps_left <= old steps_left and @pairs.backlog() <= (old @pairs).backlog()
   claim if succeeds { @follows_from(old self) }
 
-  divisor = @divisors[@tails_reduced]
-  tail = reduce(
-    divisor[1..],
+  Reduced { run, is_finished, has_swollen: _ } = reduce_tail(
+    @divisors[@tails_reduced],
     @divisors,
     @order,
     edit steps_left,
     monomial => first_dividing(@divisors, monomial),
   )
-  prove divisor == divisor[..1] + divisor[1..]
-  proof totals_add(divisor[..1], divisor[1..])
-  proof totals_add(divisor[..1], tail.run)
-  spec new_tail = tail.run
-  @divisors[@tails_reduced] = divisor[..1] + tail.run
-  if tail.is_finished { @tails_reduced += 1 }
+  spec new_tail = run[1..]
+  @divisors[@tails_reduced] = run
+  if is_finished { @tails_reduced += 1 }
   proof if is_modeled<V, C>() { new_tail_keeps_basis(old self, self, new_tail) }
 }
 
 data Reduced<V: Variable, C: Field> { run: Run<V, C>, is_finished: Bool, has_swollen: Bool }
+
+// Returns the whole divisor, with all but its leading term reduced.
+fn reduce_tail<V: Variable, C: Field>(
+  divisor: Run<V, C>,
+  divisors: [Run<V, C>],
+  order: TermOrder<V>,
+  edit steps_left: Int,
+  choose: pure fn(Monomial<V>) -> Size?,
+) -> Reduced<V, C> fails DegreeOverflow {
+  require divisor.size > 0
+  spec weights = order.weights()
+  spec tail = divisor[1..]
+  proved require steps_left > 0, is_run(divisor, weights), are_runs(divisors, weights)
+  claim has_paid(old steps_left, steps_left)
+  claim 0 <= steps_left <= old steps_left
+  claim if succeeds {
+    result.run.size > 0 and identical(result.run, divisor[..1] + result.run[1..])
+  }
+
+  claim if succeeds {
+    is_run(result.run, weights) and agree_given(divisors, result.run, divisor)
+  }
+
+  claim if succeeds and is_modeled<V, C>() {
+    differ_by_chosen(tail, result.run[1..], divisors, weights, top_of(tail, weights) + 1, choose)
+  }
+
+  claim if succeeds and result.is_finished {
+    every term in result.run[1..] { choose(term.monomial) is none }
+  }
+
+  Reduced { run, is_finished, has_swollen } =
+    reduce(divisor[1..], divisors, order, edit steps_left, choose)
+  prove divisor == divisor[..1] + tail
+  proof totals_add(divisor[..1], tail)
+  proof totals_add(divisor[..1], run)
+  Reduced { run: divisor[..1] + run, is_finished, has_swollen }
+}
 
 // Finding that nothing more cancels counts as a step too, so that no work is free.
 fn reduce<V: Variable, C: Field>(

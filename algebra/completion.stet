@@ -46,8 +46,18 @@ internal type Completion<V: Variable, C: Field> {
   claim are_runs(@equations, @order.weights()) and are_runs(@divisors, @order.weights())
   claim every each in @waiting { is_run(each.run, @order.weights()) }
 
-// The sugar is 0 for one of the equations, and more for what a pair gave.
-type Waiting<V: Variable, C: Field> { run: Run<V, C>, sugar: i128 }
+type Waiting<V: Variable, C: Field> { run: Run<V, C>, origin: Origin }
+
+// One of the equations, or what a pair with this sugar gave (see pairs.stet).
+type Origin = equation | pair(i128)
+
+// An equation brings no sugar, so its divisor's is just its own degree.
+fn Origin.sugar(self) -> i128 {
+  match self {
+    :equation => 0
+    :pair(sugar) => sugar
+  }
+}
 
 internal fn Completion.new(equations: [Run<V, C>], order: TermOrder<V>) -> Completion<V, C> {
   proved require are_runs(equations, order.weights())
@@ -59,7 +69,7 @@ internal fn Completion.new(equations: [Run<V, C>], order: TermOrder<V>) -> Compl
     if all_vanish(equations, point) { result.holds_at(point) }
   }
 
-  var waiting = equations.map(run => Waiting { run, sugar: 0 }).reversed()
+  var waiting = equations.map(run => Waiting { run, origin: :equation }).reversed()
 
   // With the least lead first, a definition such as x - y^2 is substituted into the other equations
   // before any padding starts, which would make that slow.
@@ -134,7 +144,7 @@ internal fn Completion.advance(
       proof if is_modeled<V, C>() { choosing_keeps_searching(before, self) }
     } else if @pairs.pop() is some(pair) {
       run = s_polynomial(@divisors[pair.first], @divisors[pair.second], pair.lcm.monomial, @order)
-      @waiting.push(Waiting { run, sugar: pair.sugar })
+      @waiting.push(Waiting { run, origin: :pair(pair.sugar) })
       proof if is_modeled<V, C>() { pairing_keeps_searching(before, self, pair) }
     } else {
       proof if is_modeled<V, C>() { search_is_over(self) }
@@ -173,8 +183,8 @@ fn Completion.reduce_waiting(
     @divisors,
     @order,
     edit steps_left,
-    monomial => @pairs.divisor_for(monomial, next.sugar),
-    stops_if_swollen and next.sugar != 0,
+    monomial => @pairs.divisor_for(monomial, next.origin.sugar()),
+    stops_if_swollen and next.origin is :pair(_),
   )
   spec rest = run
   prove if is_modeled<V, C>() {
@@ -182,16 +192,16 @@ fn Completion.reduce_waiting(
   }
 
   if not is_finished {
-    @waiting.push(Waiting { run, sugar: next.sugar })
+    @waiting.push(Waiting { run, origin: next.origin })
     proof if is_modeled<V, C>() { waiting_again_keeps_searching(old self, self, next, rest) }
   } else if run.max_by(term => term.monomial.degree) is some(highest) {
-    @untidy = @padded_with_term(run[0].monomial, next.sugar)
-    @pairs.add_divisor(run[0].monomial, max(next.sugar, highest.monomial.degree))
+    @untidy = @padded_with_term(run[0].monomial, next.origin.sugar())
+    @pairs.add_divisor(run[0].monomial, max(next.origin.sugar(), highest.monomial.degree))
     divisor = monic(run, @order)
-    should_pad = next.sugar != 0
+    should_pad = next.origin is :pair(_)
       and not @pairs.is_padded
-      and calls_for_padding(divisor, next.sugar, @divisors.size)
-    if next.sugar == 0 { @from_equations += 1 }
+      and calls_for_padding(divisor, next.origin.sugar(), @divisors.size)
+    if next.origin is :equation { @from_equations += 1 }
     @divisors.push(divisor)
     proof if is_modeled<V, C>() { new_divisor_keeps_searching(old self, self, next, rest) }
 

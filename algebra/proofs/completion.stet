@@ -78,7 +78,7 @@ spec fn Completion.search(self, waiting: [Waiting<V, C>]) -> Search<V> {
     equations: forms_of(@equations),
     divisors: forms_of(@divisors),
     waiting: waiting_forms(waiting),
-    is_loading: every each in waiting { each.sugar == 0 },
+    is_loading: every each in waiting { each.origin is :equation },
     pairs: @pairs,
     from_equations: @from_equations,
   }
@@ -134,7 +134,7 @@ proof fn completion_starts<V: Variable, C: Field>(started: Completion<V, C>) {
 
   require queue.is_sound(), queue.size() == 0, queue.tried.is_empty(), not queue.is_padded
   require every each in started.waiting {
-    each.sugar == 0 and any run in started.equations { identical(run, each.run) }
+    each.origin is :equation and any run in started.equations { identical(run, each.run) }
   }
 
   require every run in started.equations {
@@ -188,7 +188,7 @@ proof fn waiting_again_keeps_searching<V: Variable, C: Field>(
   require if after.waiting.size == others + 1 {
     identical(after.waiting[..others], before.waiting)
       and identical(after.waiting[others].run, rest)
-      and after.waiting[others].sugar == next.sugar
+      and after.waiting[others].origin == next.origin
   } else {
     rest.is_empty() and identical(after.waiting, before.waiting)
   }
@@ -218,10 +218,13 @@ proof fn new_divisor_keeps_searching<V: Variable, C: Field>(
   require after.pairs.is_live(added), after.pairs.lead(added) == rest[0].monomial.exponents()
   require identical(after.pairs.tried, before.pairs.tried),
     after.pairs.is_padded == before.pairs.is_padded
-  require after.from_equations == before.from_equations + if next.sugar == 0 { 1 } else { 0 }
+  require after.from_equations
+    == before.from_equations + if next.origin is :equation { 1 } else { 0 }
 
   claim after.is_searching(after.waiting)
-  claim next.sugar == 0 or after.pairs.is_padded or after.from_equations < after.divisors.size
+  claim next.origin is :equation
+    or after.pairs.is_padded
+    or after.from_equations < after.divisors.size
 
   (was, now) = (before.search(before.waiting + [next]), after.search(after.waiting))
   search.reduction_keeps_sound(was, now, form_of(next.run), divisor)

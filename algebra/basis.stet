@@ -30,8 +30,10 @@ pub type Basis<V: Variable, C: Field> {
   pub readonly nonzero: ProofOnly<List<Polynomial<V, C>>>,
 }
   claim match @work {
-    :plain(plain) =>
-      @nonzero.is_empty() and plain.is_sound() and are_sorted_copies(plain.equations, @equations)
+    :plain(plain) => @nonzero.is_empty()
+      and plain.swelling is :allowed
+      and plain.is_sound()
+      and are_sorted_copies(plain.equations, @equations)
     :with_inverses(_) => not @nonzero.is_empty()
   }
 

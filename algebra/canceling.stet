@@ -18,23 +18,22 @@ import ./variable { Variable }
 internal type Canceling<V: Variable, C: Field> {
   // This is always in the caller's order, and answers for the basis. It waits during a detour.
   internal readonly found: Completion<Extended<V>, C>,
-  route: Route<Extended<V>, C>,
+  detour: Detour<Extended<V>, C>? = none,
 }
 
-type Route<V: Variable, C: Field> = before_detour | detour(Detour<V, C>) | direct
-
 type Detour<V: Variable, C: Field> { graded: Completion<V, C>, bystanders: List<Run<V, C>> }
+  claim @graded.swelling is :allowed
 
 internal fn Canceling.new(take found: Completion<Extended<V>, C>) -> Canceling<V, C> {
   claim every point: Point<Extended<V>> {
     if (old found).holds_at(point) { result.holds_at(point) }
   }
 
-  route: Route<Extended<V>, C> = if found.order.is_lex() { :before_detour } else { :direct }
-  Canceling { found, route }
+  if found.order.is_lex() { found.watch_for_swelling() }
+  Canceling { found }
 }
 
-internal fn Canceling.is_done(self) -> Bool { @route is not :detour(_) and @found.is_done() }
+internal fn Canceling.is_done(self) -> Bool { @found.swelling is not :seen and @found.is_done() }
 
 // Works until it's done or the budget is spent. After a failure it has to be dropped.
 internal fn Canceling.advance(edit self, budget: Budget) fails DegreeOverflow {
@@ -49,22 +48,17 @@ internal fn Canceling.advance(edit self, budget: Budget) fails DegreeOverflow {
   claim if succeeds { @is_done() or steps_taken() == budget }
   claim if succeeds { @backlog() <= (old self).backlog() + budget }
 
-  var steps_left = budget
-  if @route is :before_detour {
-    progress = @found.advance(steps_left, stops_if_swollen: true)
-    if not progress.has_swollen { return }
-    steps_left = progress.steps_left
-    @route = :detour(Detour(@found))
-  }
+  var steps_left = @found.advance(budget)
+  if @found.swelling is not :seen { return }
 
-  if edit @route is :detour(detour) {
-    steps_left = detour.graded.advance(steps_left).steps_left
-    if not detour.graded.is_done() { return }
+  var detour = @detour.take() else Detour(@found)
+  steps_left = detour.graded.advance(steps_left)
+  if detour.graded.is_done() {
     @found = detour.way_back(copy @found.order)
-    @route = :direct
+    _ = @found.advance(steps_left)
+  } else {
+    @detour = detour
   }
-
-  _ = @found.advance(steps_left)
 }
 
 fn Detour.new(found: Completion<V, C>) -> Detour<V, C> {
@@ -77,9 +71,10 @@ fn Detour.new(found: Completion<V, C>) -> Detour<V, C> {
   Detour { graded: started_in(found.order.graded(), others), bystanders }
 }
 
-// Starts again from all that has no inverse.
+// Starts again from all that has no inverse. Swelling isn't watched for, so there's only one
+// detour.
 fn Detour.way_back(self, order: TermOrder<V>) -> Completion<V, C> {
-  claim result.backlog() == 0
+  claim result.backlog() == 0 and result.swelling is :allowed
   claim every point: Point<V> {
     if @holds_at(point) { result.holds_at(point) }
   }
@@ -89,7 +84,7 @@ fn Detour.way_back(self, order: TermOrder<V>) -> Completion<V, C> {
 }
 
 fn started_in<V: Variable, C: Field>(order: TermOrder<V>, runs: [Run<V, C>]) -> Completion<V, C> {
-  claim result.backlog() == 0
+  claim result.backlog() == 0 and result.swelling is :allowed
   claim every point: Point<V> {
     if all_vanish(runs, point) { result.holds_at(point) }
   }
@@ -126,11 +121,11 @@ fn split_off_bystanders<V: Variable, C: Field>(
 
 // All that it knows is true at this point.
 internal spec fn Canceling.holds_at(self, point: Point<Extended<V>>) -> Bool {
-  @found.holds_at(point) and if @route is :detour(detour) { detour.holds_at(point) } else { true }
+  @found.holds_at(point) and if @detour is some(detour) { detour.holds_at(point) } else { true }
 }
 
 spec fn Canceling.backlog(self) -> Int {
-  @found.backlog() + if @route is :detour(detour) { detour.graded.backlog() } else { 0 }
+  @found.backlog() + if @detour is some(detour) { detour.graded.backlog() } else { 0 }
 }
 
 spec fn Detour.holds_at(self, point: Point<V>) -> Bool {

@@ -42,9 +42,19 @@ internal type Completion<V: Variable, C: Field> {
   // How many divisors came straight from the equations. They're the first.
   internal readonly from_equations: Size = 0,
   tails_reduced: Size = 0,
+  internal readonly swelling: Swelling = :allowed,
 }
   claim are_runs(@equations, @order.weights()) and are_runs(@divisors, @order.weights())
   claim every each in @waiting { is_run(each.run, @order.weights()) }
+
+// Whether completion carries on when its fractions swell.
+internal type Swelling =
+  // It does, with padding where that helps.
+  | allowed
+  // It stops if a step of reducing a pair has a swollen factor, or if padding starts.
+  | watched
+  // That has happened, and it does no more work.
+  | seen
 
 type Waiting<V: Variable, C: Field> { run: Run<V, C>, origin: Origin }
 
@@ -65,6 +75,7 @@ internal fn Completion.new(equations: [Run<V, C>], order: TermOrder<V>) -> Compl
     and identical(result.equations, equations)
     and identical(result.order, order)
     and result.backlog() == 0
+    and result.swelling is :allowed
   claim every point: Point<V> {
     if all_vanish(equations, point) { result.holds_at(point) }
   }
@@ -99,34 +110,32 @@ internal fn Completion.is_done(self) -> Bool {
   @waiting.is_empty() and @pairs.is_empty() and @tails_reduced == @divisors.size
 }
 
-internal data Progress { steps_left: Budget, has_swollen: Bool }
+// This is for a caller that has a better way than padding to keep fractions short.
+internal fn Completion.watch_for_swelling(edit self) {
+  claim identical(self, Completion { ..old self, swelling: :watched })
 
-// Works until it's done or the budget is spent, or if asked, until a pair's fractions swell. After
-// a failure some work may be missing, so the Completion has to be dropped.
-internal fn Completion.advance(
-  edit self,
-  budget: Budget,
-  stops_if_swollen: Bool = false,
-) -> Progress fails DegreeOverflow {
+  @swelling = :watched
+}
+
+// Works until it's done, the budget is spent or swelling is seen, and returns the steps that are
+// left. After a failure some work may be missing, so the Completion has to be dropped.
+internal fn Completion.advance(edit self, budget: Budget) -> Budget fails DegreeOverflow {
   proved require @is_sound()
   claim if succeeds { @is_sound() and @has_same_goal(old self) }
   claim if succeeds { @follows_from(old self) }
   claim steps_taken() <= budget
-  claim if succeeds { steps_taken() == budget - result.steps_left }
-  claim if succeeds { @is_done() or result.steps_left == 0 or result.has_swollen }
-  claim if succeeds and result.has_swollen { stops_if_swollen }
+  claim if succeeds { steps_taken() == budget - result }
+  claim if succeeds { @is_done() or result == 0 or @swelling is :seen }
 
   // A sum is only judged when the call ends, but one count also binds a call that never returns.
   claim Reduction.step.calls.size <= budget
   claim PairQueue.choose.calls.size <= budget
 
   // Pairs can't pile up faster than the budget is spent.
-  claim if succeeds {
-    @backlog() + result.steps_left <= (old self).backlog() + budget
-  }
+  claim if succeeds { @backlog() + result <= (old self).backlog() + budget }
 
-  var steps_left = budget, has_swollen = false
-  while steps_left > 0 and not @is_done() and not has_swollen {
+  var steps_left = budget
+  while steps_left > 0 and not @is_done() and @swelling is not :seen {
     // Nothing is added that the equations don't imply.
     invariant @follows_from(old self)
     invariant has_paid(budget, steps_left)
@@ -135,7 +144,7 @@ internal fn Completion.advance(
 
     spec before = self
     if @waiting.pop() is some(next) {
-      has_swollen = @reduce_waiting(next, edit steps_left, stops_if_swollen)
+      @reduce_waiting(next, edit steps_left)
     } else if @pairs.is_choosing() and not @untidy.is_empty() {
       @tidy_next_tail(edit steps_left)
     } else if @pairs.is_choosing() {
@@ -154,22 +163,16 @@ internal fn Completion.advance(
     }
   }
 
-  Progress { steps_left, has_swollen }
+  steps_left
 }
 
-// Returns true if it was asked to stop at a swollen fraction, and came to one.
-fn Completion.reduce_waiting(
-  edit self,
-  next: Waiting<V, C>,
-  edit steps_left: Int,
-  stops_if_swollen: Bool,
-) -> Bool fails DegreeOverflow {
+fn Completion.reduce_waiting(edit self, next: Waiting<V, C>, edit steps_left: Int)
+    fails DegreeOverflow {
   proved require steps_left > 0, is_run(next.run, @order.weights())
   proved require not is_modeled<V, C>() or @is_searching(@waiting + [next])
   claim if succeeds { @is_sound() and @has_same_goal(old self) }
   claim has_paid(old steps_left, steps_left)
   claim 0 <= steps_left <= old steps_left and @pairs.backlog() <= (old @pairs).backlog()
-  claim if succeeds and result { stops_if_swollen }
   claim if succeeds {
     every point: Point<V> {
       if (old self).holds_at(point) and total(next.run, point) == whole(0) { @holds_at(point) }
@@ -178,20 +181,22 @@ fn Completion.reduce_waiting(
 
   spec before = @search(@waiting + [next])
   proof if is_modeled<V, C>() { live_divisors_are_usable(self, @waiting + [next]) }
-  Reduced { run, is_finished, has_swollen } = reduce(
+  is_watched = @swelling is :watched and next.origin is :pair(_)
+  Reduced { run, ending } = reduce(
     next.run,
     @divisors,
     @order,
     edit steps_left,
     monomial => @pairs.divisor_for(monomial, next.origin.sugar()),
-    stops_if_swollen and next.origin is :pair(_),
+    factor => is_watched and factor.is_swollen(),
   )
   spec rest = run
   prove if is_modeled<V, C>() {
     is_rewrite(form_of(next.run), form_of(rest), before.live(), before.weights)
   }
 
-  if not is_finished {
+  if ending is not :finished {
+    if ending is :stopped { @swelling = :seen }
     @waiting.push(Waiting { run, origin: next.origin })
     proof if is_modeled<V, C>() { waiting_again_keeps_searching(old self, self, next, rest) }
   } else if run.max_by(term => term.monomial.degree) is some(highest) {
@@ -208,13 +213,12 @@ fn Completion.reduce_waiting(
     spec unpadded = self
     if should_pad {
       @pairs.start_padding(@from_equations)
+      if @swelling is :watched { @swelling = :seen }
       proof if is_modeled<V, C>() { padding_keeps_searching(unpadded, self) }
     }
   } else {
     proof if is_modeled<V, C>() { waiting_again_keeps_searching(old self, self, next, rest) }
   }
-
-  stops_if_swollen and (has_swollen or @pairs.is_padded)
 }
 
 // Padding (see pairs.stet) isn't used from the start, since it can be a thousand times slower on
@@ -260,7 +264,7 @@ fn Completion.tidy_next_tail(edit self, edit steps_left: Int) fails DegreeOverfl
   at = @untidy[@untidy.size - 1]
   sugar = @pairs.padded_sugar(at) else panic("only padded divisors are untidy")
   proof if is_modeled<V, C>() { live_divisors_are_usable(self, @waiting) }
-  Reduced { run, is_finished, has_swollen: _ } = reduce_tail(
+  Reduced { run, ending } = reduce_tail(
     @divisors[at],
     @divisors,
     @order,
@@ -269,7 +273,7 @@ fn Completion.tidy_next_tail(edit self, edit steps_left: Int) fails DegreeOverfl
   )
   spec new_tail = run[1..]
   @divisors[at] = run
-  if is_finished { _ = @untidy.pop() }
+  if ending is :finished { _ = @untidy.pop() }
   proof if is_modeled<V, C>() { tidying_keeps_searching(old self, self, at, new_tail) }
 }
 
@@ -282,7 +286,7 @@ fn Completion.reduce_next_tail(edit self, edit steps_left: Int) fails DegreeOver
   claim 0 <= steps_left <= old steps_left and @pairs.backlog() <= (old @pairs).backlog()
   claim if succeeds { @follows_from(old self) }
 
-  Reduced { run, is_finished, has_swollen: _ } = reduce_tail(
+  Reduced { run, ending } = reduce_tail(
     @divisors[@tails_reduced],
     @divisors,
     @order,
@@ -291,11 +295,13 @@ fn Completion.reduce_next_tail(edit self, edit steps_left: Int) fails DegreeOver
   )
   spec new_tail = run[1..]
   @divisors[@tails_reduced] = run
-  if is_finished { @tails_reduced += 1 }
+  if ending is :finished { @tails_reduced += 1 }
   proof if is_modeled<V, C>() { new_tail_keeps_basis(old self, self, new_tail) }
 }
 
-data Reduced<V: Variable, C: Field> { run: Run<V, C>, is_finished: Bool, has_swollen: Bool }
+data Reduced<V: Variable, C: Field> { run: Run<V, C>, ending: Ending }
+
+type Ending = finished | out_of_steps | stopped
 
 // Returns the whole divisor, with all but its leading term reduced.
 fn reduce_tail<V: Variable, C: Field>(
@@ -323,26 +329,27 @@ fn reduce_tail<V: Variable, C: Field>(
     differ_by_chosen(tail, result.run[1..], divisors, weights, top_of(tail, weights) + 1, choose)
   }
 
-  claim if succeeds and result.is_finished {
+  claim if succeeds and result.ending is :finished {
     every term in result.run[1..] { choose(term.monomial) is none }
   }
 
-  Reduced { run, is_finished, has_swollen } =
-    reduce(divisor[1..], divisors, order, edit steps_left, choose)
+  Reduced { run, ending } =
+    reduce(divisor[1..], divisors, order, edit steps_left, choose, _ => false)
   prove divisor == divisor[..1] + tail
   proof totals_add(divisor[..1], tail)
   proof totals_add(divisor[..1], run)
-  Reduced { run: divisor[..1] + run, is_finished, has_swollen }
+  Reduced { run: divisor[..1] + run, ending }
 }
 
-// Finding that nothing more cancels counts as a step too, so that no work is free.
+// Finding that nothing more cancels counts as a step too, so that no work is free. After each
+// other step, `stops_after` is given the coefficient that the divisor was multiplied by.
 fn reduce<V: Variable, C: Field>(
   take run: Run<V, C>,
   divisors: [Run<V, C>],
   order: TermOrder<V>,
   edit steps_left: Int,
   choose: pure fn(Monomial<V>) -> Size?,
-  stops_if_swollen: Bool = false,
+  stops_after: fn(C) -> Bool,
 ) -> Reduced<V, C> fails DegreeOverflow {
   spec weights = order.weights()
   spec limit = top_of(old run, weights) + 1
@@ -358,22 +365,22 @@ fn reduce<V: Variable, C: Field>(
     differ_by_chosen(old run, result.run, divisors, weights, limit, choose)
   }
 
-  claim if succeeds and result.is_finished {
+  claim if succeeds and result.ending is :finished {
     every term in result.run { choose(term.monomial) is none }
   }
 
-  var reduction = Reduction.of(run, order), is_finished = false, has_swollen = false
+  var reduction = Reduction.of(run, order), ending = Ending.out_of_steps
   proof if has_places<V>() {
     term_forms.agreeing_terms_read_alike(reduction.terms(), old run)
   }
 
-  while steps_left > 0 and not is_finished and not has_swollen {
+  while steps_left > 0 and ending is :out_of_steps {
     invariant has_paid(old steps_left, steps_left)
     invariant 0 <= steps_left <= old steps_left
     invariant agree_given(divisors, reduction.terms(), old run)
     invariant reduction.is_sorted(weights) and reduction.top(weights) < limit
     invariant every term in reduction.settled_terms() { choose(term.monomial) is none }
-    invariant if is_finished { reduction.is_finished() }
+    invariant if ending is :finished { reduction.is_finished() }
     invariant if is_modeled<V, C>() {
       differ_by_chosen(old run, reduction.terms(), divisors, weights, limit, choose)
     }
@@ -381,8 +388,11 @@ fn reduce<V: Variable, C: Field>(
     steps_left -= 1
     spec before = reduction.terms()
     step = reduction.step(divisors, order, choose)
-    is_finished = step is none
-    has_swollen = stops_if_swollen and step is some(last) and last.factor.coefficient.is_swollen()
+    match step {
+      none => ending = :finished
+      some(last) => if stops_after(last.factor.coefficient) { ending = :stopped }
+    }
+
     proof if is_modeled<V, C>() {
       if step is some(taken) {
         divisor = divisors[taken.divisor]
@@ -404,7 +414,7 @@ fn reduce<V: Variable, C: Field>(
   spec left = reduction.terms()
   rest = reduction.into_run(order)
   proof if has_places<V>() { term_forms.agreeing_terms_read_alike(rest, left) }
-  Reduced { run: rest, is_finished, has_swollen }
+  Reduced { run: rest, ending }
 }
 
 // Scales a run that isn't empty so that its leading coefficient is 1.

@@ -124,7 +124,9 @@ internal spec fn Completion.is_sound(self) -> Bool {
 }
 
 internal spec fn Completion.has_same_goal(self, other: Completion<V, C>) -> Bool {
-  identical(@order, other.order) and identical(@equations, other.equations)
+  identical(@order, other.order)
+    and identical(@equations, other.equations)
+    and (@swelling is :allowed) == (other.swelling is :allowed)
 }
 
 proof fn completion_starts<V: Variable, C: Field>(started: Completion<V, C>) {
@@ -181,7 +183,7 @@ proof fn waiting_again_keeps_searching<V: Variable, C: Field>(
   rest: [Term<V, C>],
 ) {
   require is_reducing(before, next, rest),
-    identical(after, Completion { ..before, waiting: after.waiting })
+    identical(after, Completion { ..before, waiting: after.waiting, swelling: after.swelling })
 
   spec others = before.waiting.size
 
@@ -237,7 +239,7 @@ proof fn padding_keeps_searching<V: Variable, C: Field>(
   spec queue = after.pairs
 
   require before.is_searching(before.waiting),
-    identical(after, Completion { ..before, pairs: queue })
+    identical(after, Completion { ..before, pairs: queue, swelling: after.swelling })
   require not before.pairs.is_padded, before.from_equations < before.divisors.size
   require queue.is_sound(),
     queue.is_padded,

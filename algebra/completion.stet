@@ -117,6 +117,10 @@ internal fn Completion.watch_for_swelling(edit self) {
   @swelling = :watched
 }
 
+fn Completion.notice_swelling(edit self) {
+  if @swelling is :watched { @swelling = :seen }
+}
+
 // Works until it's done, the budget is spent or swelling is seen, and returns the steps that are
 // left. After a failure some work may be missing, so the Completion has to be dropped.
 internal fn Completion.advance(edit self, budget: Budget) -> Budget fails DegreeOverflow {
@@ -144,7 +148,10 @@ internal fn Completion.advance(edit self, budget: Budget) -> Budget fails Degree
 
     spec before = self
     if @waiting.pop() is some(next) {
-      @reduce_waiting(next, edit steps_left)
+      if @reduce_waiting(next, edit steps_left) is some(remainder) {
+        @add_divisor(remainder)
+        if remainder.origin is :pair(sugar) and @needs_padding(sugar) { @start_padding() }
+      }
     } else if @pairs.is_choosing() and not @untidy.is_empty() {
       @tidy_next_tail(edit steps_left)
     } else if @pairs.is_choosing() {
@@ -166,78 +173,103 @@ internal fn Completion.advance(edit self, budget: Budget) -> Budget fails Degree
   steps_left
 }
 
-fn Completion.reduce_waiting(edit self, next: Waiting<V, C>, edit steps_left: Int)
+// Returns the polynomial's remainder, unless that's zero. If it has to stop before there is one,
+// what's left goes back to wait.
+fn Completion.reduce_waiting(edit self, next: Waiting<V, C>, edit steps_left: Int) -> Waiting<V, C>?
     fails DegreeOverflow {
-  proved require steps_left > 0, is_run(next.run, @order.weights())
-  proved require not is_modeled<V, C>() or @is_searching(@waiting + [next])
-  claim if succeeds { @is_sound() and @has_same_goal(old self) }
+  proved require steps_left > 0, is_run(next.run, @order.weights()), @is_sound_with(next)
+  claim if succeeds { @has_same_goal(old self) }
+  claim if succeeds {
+    match result {
+      some(remainder) => is_run(remainder.run, @order.weights()) and @is_sound_with(remainder)
+      none => @is_sound()
+    }
+  }
+
   claim has_paid(old steps_left, steps_left)
   claim 0 <= steps_left <= old steps_left and @pairs.backlog() <= (old @pairs).backlog()
   claim if succeeds {
     every point: Point<V> {
-      if (old self).holds_at(point) and total(next.run, point) == whole(0) { @holds_at(point) }
+      if (old self).holds_at(point) and next.holds_at(point) {
+        @holds_at(point) and (result?.holds_at(point) else true)
+      }
     }
   }
 
   spec before = @search(@waiting + [next])
   proof if is_modeled<V, C>() { live_divisors_are_usable(self, @waiting + [next]) }
+  sugar = next.origin.sugar()
   is_watched = @swelling is :watched and next.origin is :pair(_)
   Reduced { run, ending } = reduce(
     next.run,
     @divisors,
     @order,
     edit steps_left,
-    monomial => @pairs.divisor_for(monomial, next.origin.sugar()),
+    monomial => @pairs.divisor_for(monomial, sugar),
     factor => is_watched and factor.is_swollen(),
   )
-  spec rest = run
   prove if is_modeled<V, C>() {
-    is_rewrite(form_of(next.run), form_of(rest), before.live(), before.weights)
+    is_rewrite(form_of(next.run), form_of(run), before.live(), before.weights)
   }
 
-  if ending is not :finished {
-    if ending is :stopped { @swelling = :seen }
-    @waiting.push(Waiting { run, origin: next.origin })
-    proof if is_modeled<V, C>() { waiting_again_keeps_searching(old self, self, next, rest) }
-  } else if run.max_by(term => term.monomial.degree) is some(highest) {
-    @untidy = @padded_with_term(run[0].monomial, next.origin.sugar())
-    @pairs.add_divisor(run[0].monomial, max(next.origin.sugar(), highest.monomial.degree))
-    divisor = monic(run, @order)
-    should_pad = next.origin is :pair(_)
-      and not @pairs.is_padded
-      and calls_for_padding(divisor, next.origin.sugar(), @divisors.size)
-    if next.origin is :equation { @from_equations += 1 }
-    @divisors.push(divisor)
-    proof if is_modeled<V, C>() { new_divisor_keeps_searching(old self, self, next, rest) }
-
-    spec unpadded = self
-    if should_pad {
-      @pairs.start_padding(@from_equations)
-      if @swelling is :watched { @swelling = :seen }
-      proof if is_modeled<V, C>() { padding_keeps_searching(unpadded, self) }
-    }
-  } else {
-    proof if is_modeled<V, C>() { waiting_again_keeps_searching(old self, self, next, rest) }
+  rest = Waiting { run, origin: next.origin }
+  proof if is_modeled<V, C>() { reducing_keeps_searching(self, next, rest) }
+  if ending is :finished {
+    return if rest.run.is_empty() { none } else { rest }
   }
+
+  if ending is :stopped { @notice_swelling() }
+  @waiting.push(rest)
+  none
 }
 
+fn Completion.add_divisor(edit self, remainder: Waiting<V, C>) fails DegreeOverflow {
+  proved require is_run(remainder.run, @order.weights()), @is_sound_with(remainder)
+  claim if succeeds { @is_sound() and @has_same_goal(old self) }
+  claim if succeeds and remainder.origin is :pair(_) { @pairs.is_padded or @can_pad() }
+  claim @pairs.backlog() <= (old @pairs).backlog()
+  claim if succeeds {
+    every point: Point<V> {
+      if (old self).holds_at(point) and remainder.holds_at(point) { @holds_at(point) }
+    }
+  }
+
+  (run, sugar) = (remainder.run[..], remainder.origin.sugar())
+  highest = run.max_by(term => term.monomial.degree) else panic("zero never becomes a divisor")
+  @untidy = @padded_with_term(run[0].monomial, sugar)
+  @pairs.add_divisor(run[0].monomial, max(sugar, highest.monomial.degree))
+  @divisors.push(monic(run, @order))
+  if remainder.origin is :equation { @from_equations += 1 }
+  proof if is_modeled<V, C>() { new_divisor_keeps_searching(old self, self, remainder) }
+}
+
+// Judges by the newest divisor, which came of a pair with this sugar.
+//
 // Padding (see pairs.stet) isn't used from the start, since it can be a thousand times slower on
 // systems whose coefficients stay short. It only helps against a divisor that lets pairs run ahead
 // of their sugar, and that does more than swap one term for another.
-fn calls_for_padding<V: Variable, C: Field>(
-  divisor: Run<V, C>,
-  sugar: i128,
-  divisors_so_far: Size,
-) -> Bool {
-  degree = divisor[0].monomial.degree
-  raises_degrees = divisor.any(term => term.monomial.degree > degree)
+fn Completion.needs_padding(self, sugar: i128) -> Bool {
+  if @pairs.is_padded { return false }
+  newest = @divisors[@divisors.size - 1]
+  degree = newest[0].monomial.degree
+  raises_degrees = newest.any(term => term.monomial.degree > degree)
 
   // Padding can take a divisor for each degree of a fall, so it's no help with one that was made in
   // a few leaps, as when x^2000 is divided away.
-  has_fallen_gradually = degree < sugar <= i128(degree) + divisors_so_far
-  divisor.size > 2
+  has_fallen_gradually = degree < sugar < i128(degree) + @divisors.size
+  newest.size > 2
     and (raises_degrees or has_fallen_gradually)
-    and divisor.any(term => term.coefficient.is_swollen())
+    and newest.any(term => term.coefficient.is_swollen())
+}
+
+fn Completion.start_padding(edit self) {
+  proved require @can_pad()
+  claim @is_sound() and @has_same_goal(old self) and @follows_from(old self)
+  claim @pairs.backlog() <= (old @pairs).backlog()
+
+  @pairs.start_padding(@from_equations)
+  proof if is_modeled<V, C>() { padding_keeps_searching(old self, self) }
+  @notice_swelling()
 }
 
 // Finds the divisors that are padded to this sugar, and have a term with this monomial.
@@ -548,8 +580,10 @@ spec fn has_paid(budget: Int, steps_left: Int) -> Bool {
 
 // Every divisor and waiting polynomial is zero at this point.
 internal spec fn Completion.holds_at(self, point: Point<V>) -> Bool {
-  all_vanish(@divisors, point) and every each in @waiting { total(each.run, point) == whole(0) }
+  all_vanish(@divisors, point) and every each in @waiting { each.holds_at(point) }
 }
+
+spec fn Waiting.holds_at(self, point: Point<V>) -> Bool { total(@run, point) == whole(0) }
 
 spec fn Completion.follows_from(self, earlier: Completion<V, C>) -> Bool {
   every point: Point<V> {

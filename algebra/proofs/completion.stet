@@ -123,6 +123,17 @@ internal spec fn Completion.is_sound(self) -> Bool {
   not is_modeled<V, C>() or @is_searching(@waiting) or @has_basis()
 }
 
+// It would be sound if this polynomial were back on the list.
+spec fn Completion.is_sound_with(self, taken: Waiting<V, C>) -> Bool {
+  not is_modeled<V, C>() or @is_searching(@waiting + [taken])
+}
+
+// Padding hasn't started, and a pair has given a divisor, so all the equations have been loaded.
+spec fn Completion.can_pad(self) -> Bool {
+  not is_modeled<V, C>()
+    or (@is_searching(@waiting) and not @pairs.is_padded and @from_equations < @divisors.size)
+}
+
 internal spec fn Completion.has_same_goal(self, other: Completion<V, C>) -> Bool {
   identical(@order, other.order)
     and identical(@equations, other.equations)
@@ -161,63 +172,45 @@ proof fn live_divisors_are_usable<V: Variable, C: Field>(
   }
 }
 
-spec fn is_reducing<V: Variable, C: Field>(
-  before: Completion<V, C>,
+// What's left of a polynomial can take its place, and can be dropped if it's zero.
+proof fn reducing_keeps_searching<V: Variable, C: Field>(
+  completion: Completion<V, C>,
   next: Waiting<V, C>,
-  rest: [Term<V, C>],
-) -> Bool {
-  before.is_searching(before.waiting + [next])
-    and is_rewrite(
-      form_of(next.run),
-      form_of(rest),
-      before.search(before.waiting + [next]).live(),
-      before.order.weights(),
-    )
-}
-
-// What's left of a polynomial goes back on the list, unless it's zero.
-proof fn waiting_again_keeps_searching<V: Variable, C: Field>(
-  before: Completion<V, C>,
-  after: Completion<V, C>,
-  next: Waiting<V, C>,
-  rest: [Term<V, C>],
+  rest: Waiting<V, C>,
 ) {
-  require is_reducing(before, next, rest),
-    identical(after, Completion { ..before, waiting: after.waiting, swelling: after.swelling })
+  spec others = completion.waiting
+  spec was = completion.search(others + [next])
 
-  spec others = before.waiting.size
+  require completion.is_searching(others + [next]), rest.origin == next.origin
+  require is_rewrite(form_of(next.run), form_of(rest.run), was.live(), was.weights)
 
-  require if after.waiting.size == others + 1 {
-    identical(after.waiting[..others], before.waiting)
-      and identical(after.waiting[others].run, rest)
-      and after.waiting[others].origin == next.origin
-  } else {
-    rest.is_empty() and identical(after.waiting, before.waiting)
+  claim completion.is_searching(others + [rest])
+  claim if rest.run.is_empty() { completion.is_searching(others) }
+
+  (form, left) = (form_of(next.run), form_of(rest.run))
+  search.reduction_keeps_sound(was, completion.search(others + [rest]), form, left)
+  if rest.run.is_empty() {
+    search.reduction_keeps_sound(was, completion.search(others), form, left)
   }
-
-  claim after.is_searching(after.waiting)
-
-  (was, now) = (before.search(before.waiting + [next]), after.search(after.waiting))
-  search.reduction_keeps_sound(was, now, form_of(next.run), form_of(rest))
 }
 
 proof fn new_divisor_keeps_searching<V: Variable, C: Field>(
   before: Completion<V, C>,
   after: Completion<V, C>,
   next: Waiting<V, C>,
-  rest: [Term<V, C>],
 ) {
   spec added = before.divisors.size
 
-  require is_reducing(before, next, rest), after.has_same_goal(before), after.tails_reduced == 0
+  require before.is_searching(before.waiting + [next])
+  require after.has_same_goal(before), after.tails_reduced == 0
   require identical(after.waiting, before.waiting)
   require after.divisors.size == added + 1, identical(after.divisors[..added], before.divisors)
 
   spec divisor = form_of(after.divisors[added])
 
-  require is_monic_multiple(divisor, form_of(rest), before.order.weights())
+  require is_monic_multiple(divisor, form_of(next.run), before.order.weights())
   require after.pairs.is_sound(), after.pairs.size() == added + 1, after.pairs.extends(before.pairs)
-  require after.pairs.is_live(added), after.pairs.lead(added) == rest[0].monomial.exponents()
+  require after.pairs.is_live(added), after.pairs.lead(added) == next.run[0].monomial.exponents()
   require identical(after.pairs.tried, before.pairs.tried),
     after.pairs.is_padded == before.pairs.is_padded
   require after.from_equations
@@ -239,7 +232,7 @@ proof fn padding_keeps_searching<V: Variable, C: Field>(
   spec queue = after.pairs
 
   require before.is_searching(before.waiting),
-    identical(after, Completion { ..before, pairs: queue, swelling: after.swelling })
+    identical(after, Completion { ..before, pairs: queue })
   require not before.pairs.is_padded, before.from_equations < before.divisors.size
   require queue.is_sound(),
     queue.is_padded,

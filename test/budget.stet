@@ -1,9 +1,7 @@
 // Gives modest budgets to models with many short equations. Each run has to end within 10 s.
-import polynomials { Basis, Polynomial, Rational, TermOrder }
+import polynomials { Basis, TermOrder }
 import random
-import tasks
-
-type Formula = Polynomial<Text, Rational>
+import ./shared { Formula, plenty, run, within }
 
 fn named(letter: Str, index: Int) -> Formula { Formula.variable("{letter}{index}") }
 
@@ -37,7 +35,7 @@ fn completes_30_forces() -> Bool {
     }
   }
 
-  basis = Basis(forces(30), 100_000_000)
+  basis = Basis(forces(30), plenty)
   divisors = basis.divisors()
 
   // Keep a call of `divide` here. Without one, `stet prove` tries its lemmas for any variable type.
@@ -72,7 +70,7 @@ fn cancels_30_distances(order: TermOrder<Text>) -> Bool {
   distances = List.filled_by(30, at => distance(at + 1))
   expected = List.filled_by(30, at => named("u", at + 1).sub(named("v", at + 1)))
   equations = List.filled_by(30, at => distances[at].mul(expected[at]))
-  basis = Basis(equations, 100_000_000, order, nonzero: distances)
+  basis = Basis(equations, plenty, order, nonzero: distances)
   divisors = basis.divisors()
   basis.is_complete() and divisors.size == 30 and expected.all(each => divisors.has(each))
 }
@@ -103,20 +101,8 @@ fn draw_model(edit rng: random.Rng) -> List<Formula> {
   equations
 }
 
-data Stopped { problem: Text }
-data WrongAnswer { problem: Text }
-
-fn run<E: Copy>(problem: Str, is_right: concurrent fn() -> Bool fails E) {
-  start = Clock.monotonic()
-  was_right = tasks.isolated(
-    limits: tasks.Limits { cpu: :total(10s) },
-    is_right,
-  ) catch tasks.StopReport(_) {
-    fail Stopped { problem }
-  }
-
-  if not was_right { fail WrongAnswer { problem } }
-  Log.line("{problem}: {(Clock.monotonic() - start).ms()} ms")
+fn run_promptly<E: Copy>(problem: Str, is_right: concurrent fn() -> Bool fails E) {
+  run(problem, () => within(10s, problem, is_right))
 }
 
 fn order_of(is_lex: Bool) -> TermOrder<Text> {
@@ -127,7 +113,7 @@ fn main() {
   var rng = random.new(1)
   for number in 0..40 {
     (equations, order) = (draw_model(edit rng), order_of(number % 2 == 1))
-    run(
+    run_promptly(
       "drawn model {number}, of {equations.size} equations",
       () => never_tells_apart(equations, 10_000, order, (copy equations[0], Formula.zero())),
     )
@@ -140,21 +126,27 @@ fn main() {
     for count in [100, 80, 20, 50, 400, 1600] {
       for budget in [10_000, 1600] {
         setting = "on {budget}{if is_lex { " in lex" } else { "" }}"
-        run(
+        run_promptly(
           "{count} forces {setting}",
           () => never_tells_apart(forces(count), budget, order, ratios),
         )
-        run(
+        run_promptly(
           "{count} steps {setting}",
           () => never_tells_apart(time_steps(count), budget, order, speeds),
         )
-        run("{count} moving steps {setting}", () => may_hold(moving_steps(count), budget, order))
-        run("{count} masses {setting}", () => may_hold(separate_masses(count), budget, order))
+        run_promptly(
+          "{count} moving steps {setting}",
+          () => may_hold(moving_steps(count), budget, order),
+        )
+        run_promptly(
+          "{count} masses {setting}",
+          () => may_hold(separate_masses(count), budget, order),
+        )
       }
     }
 
-    run("30 distances, canceled", () => cancels_30_distances(order))
+    run_promptly("30 distances, canceled", () => cancels_30_distances(order))
   }
 
-  run("30 forces, completed", completes_30_forces)
+  run_promptly("30 forces, completed", completes_30_forces)
 }

@@ -3,7 +3,7 @@
 import polynomials { Basis, Rational, TermOrder }
 import random
 import ./shared {
-  Formula, Row, TooSlow, WrongAnswer, draw_terms, equation_of, plenty, promptly, variables,
+  Formula, Row, WrongAnswer, check_time, draw_terms, equation_of, plenty, promptly, variables,
 }
 
 const first_known: [[Row; 4]; 4] = [
@@ -48,7 +48,7 @@ fn with_short_fractions(equations: [Formula], order: TermOrder<Text>) -> Basis<T
     terms = basis.divisors().flat_map(divisor => divisor.terms)
     bits = terms.map(term => term.coefficient.denominator.magnitude.bit_length()).max() else 0
     if bits > 10_000 { fail Swollen { system, bits } }
-    if Clock.monotonic() - start > 10s { fail TooSlow { problem: system } }
+    check_time(start, 10s, system)
   }
 
   basis

@@ -1,10 +1,7 @@
 // Runs the package on large problems whose answers are known, and prints how long each took.
-import polynomials { Basis, Polynomial, Rational, TermOrder }
+import polynomials { Basis, TermOrder }
 import random
-
-type Formula = Polynomial<Text, Rational>
-
-const plenty = 100_000_000
+import ./shared { Formula, check_time, plenty, run }
 
 fn name(index: Int) -> Text { "x{index.zero_pad(6)}" }
 
@@ -93,8 +90,6 @@ fn by_horner(rows: [Row], replacement: Formula) -> Formula {
   total
 }
 
-data TooSlow { took: Duration, horner_took: Duration }
-
 // The time limit is a multiple of Horner's rule's, so a slow machine doesn't change the verdict.
 fn substitutes_like_horner(rows: [Row], replacement: Formula) -> Bool {
   formula = Formula.sum(rows.map(row => row.coefficient.mul(x(0).pow(row.exponent))))
@@ -102,8 +97,7 @@ fn substitutes_like_horner(rows: [Row], replacement: Formula) -> Bool {
   expected = by_horner(rows, replacement)
   middle = Clock.monotonic()
   found = formula.substitute(Map.of_pairs([(name(0), replacement)]))
-  (horner_took, took) = (middle - start, Clock.monotonic() - middle)
-  if took > horner_took * 20 { fail TooSlow { took, horner_took } }
+  check_time(middle, (middle - start) * 20, "{replacement} in {rows.size} terms")
   found == expected
 }
 
@@ -119,8 +113,6 @@ fn shifts_long_polynomials() -> Bool {
   true
 }
 
-data SlowGroups { took: Duration }
-
 // The list has `combine(first, k)` for each k below 2,000, and then the same with `second`, which
 // agrees with `first` on the circle.
 fn groups_in_pairs<E>(
@@ -132,8 +124,7 @@ fn groups_in_pairs<E>(
   circle = Basis([x(0).pow(2).add(x(1).pow(2)).sub(Formula.from_int(1))], plenty)
   numbers = List.filled_by(2000, k => Formula.from_int(k))
   groups = circle.groups(numbers.map(k => combine(first, k)) + numbers.map(k => combine(second, k)))
-  took = Clock.monotonic() - start
-  if took > 10s { fail SlowGroups { took } }
+  check_time(start, 10s, "4,000 formulas in groups")
   groups.size == 2000 and every k in 0..2000 { groups[k] == [k, 2000 + k] }
 }
 
@@ -153,14 +144,6 @@ fn groups_long_formulas() -> Bool {
     long.add(one).sub(x(1).pow(2)),
     (formula, k) => formula.add(k),
   )
-}
-
-data WrongAnswer { problem: Text }
-
-fn run<E>(problem: Str, is_right: fn() -> Bool fails E) {
-  start = Clock.monotonic()
-  if not is_right() { fail WrongAnswer { problem } }
-  Log.line("{problem}: {(Clock.monotonic() - start).ms()} ms")
 }
 
 fn main() {

@@ -4,7 +4,7 @@
 import polynomials { Basis, TermOrder }
 import random
 import ./shared {
-  Formula, Row, TooSlow, WrongAnswer, draw_terms, equation_of, plenty, promptly, variables,
+  Formula, Row, WrongAnswer, check_time, draw_terms, equation_of, plenty, promptly, variables,
 }
 
 // One of the slowest systems that a search found, when it's ranked y, x, z.
@@ -39,7 +39,7 @@ fn check(equations: [Formula], ranking: [Text]) -> Duration {
   while not basis.is_complete() {
     // Short stretches let a slow system fail, where one long one would hang.
     basis = basis.continued(10)
-    if Clock.monotonic() - start > 10s { fail TooSlow { problem: system } }
+    check_time(start, 10s, system)
   }
 
   elapsed = Clock.monotonic() - start

@@ -1,4 +1,4 @@
-// What the scripts share: small formulas in x, y and z, and time limits.
+// What the scripts share: small formulas in x, y and z, time limits, and how they fail.
 import polynomials { Basis, Polynomial, Rational, TermOrder }
 import random
 import tasks
@@ -6,7 +6,7 @@ import tasks
 pub type Formula = Polynomial<Text, Rational>
 
 pub const variables: List<Text> = ["x", "y", "z"]
-pub const plenty = 1_000_000_000
+pub const plenty = 100_000_000
 
 // A term's coefficient, and its exponents of x, y and z.
 pub type Row = [Int; 4]
@@ -31,8 +31,20 @@ pub fn draw_terms(edit rng: random.Rng, degree: Size) -> Formula {
   sum
 }
 
-pub data TooSlow { problem: Text }
+pub data TooSlow { problem: Text, limit: Duration }
 pub data WrongAnswer { problem: Text }
+
+// Checks an answer, and logs how long it took.
+pub fn run<E>(problem: Str, is_right: fn() -> Bool fails E) {
+  start = Clock.monotonic()
+  if not is_right() { fail WrongAnswer { problem } }
+  Log.line("{problem}: {(Clock.monotonic() - start).ms()} ms")
+}
+
+// Fails if more than this much time has passed on the clock.
+pub fn check_time(start: MonotonicTime, limit: Duration, problem: Str) {
+  if Clock.monotonic() - start > limit { fail TooSlow { problem, limit } }
+}
 
 // Stops the call once it has had this much of the processor's time.
 pub fn within<R: Copy + Owned, E: Copy>(
@@ -41,7 +53,7 @@ pub fn within<R: Copy + Owned, E: Copy>(
   call: concurrent fn() -> R fails E,
 ) -> R {
   tasks.isolated(limits: tasks.Limits { cpu: :total(limit) }, call) catch tasks.StopReport(_) {
-    fail TooSlow { problem }
+    fail TooSlow { problem, limit }
   }
 }
 

@@ -1,6 +1,5 @@
 // Runs the package on large problems whose answers are known, and prints how long each took.
 import polynomials { Basis, TermOrder }
-import random
 import ./shared { Formula, check_time, plenty, run }
 
 fn name(index: Int) -> Text { "x{index.zero_pad(6)}" }
@@ -63,56 +62,6 @@ fn handles_many_equations() -> Bool {
   chain.reduce(x(0)) == x(1000)
 }
 
-// The coefficient of one power of x(0).
-data Row { exponent: Size, coefficient: Formula }
-
-// The exponents fall from 600, by gaps of up to `widest`. If `mixing` isn't 0, some coefficients
-// get x(1) to that power, so that the terms aren't in the order of their exponents.
-fn draw_rows(edit rng: random.Rng, widest: Int, mixing: Size) -> List<Row> {
-  var rows = List<Row>(), exponent = 600
-  while exponent >= 0 {
-    coefficient = Formula.from_int(1 + rng.below(9)).mul(x(1).pow(mixing * rng.below(2)))
-    rows.push(Row { exponent, coefficient })
-    exponent -= 1 + rng.below(widest)
-  }
-
-  rows
-}
-
-fn by_horner(rows: [Row], replacement: Formula) -> Formula {
-  var total = Formula.zero()
-  for at, row in rows {
-    gap = row.exponent - (rows.get(at + 1)?.exponent else 0)
-    inner = row.coefficient.add(total)
-    total = inner.mul(replacement.pow(gap))
-  }
-
-  total
-}
-
-// The time limit is a multiple of Horner's rule's, so a slow machine doesn't change the verdict.
-fn substitutes_like_horner(rows: [Row], replacement: Formula) -> Bool {
-  formula = Formula.sum(rows.map(row => row.coefficient.mul(x(0).pow(row.exponent))))
-  start = Clock.monotonic()
-  expected = by_horner(rows, replacement)
-  middle = Clock.monotonic()
-  found = formula.substitute(Map.of_pairs([(name(0), replacement)]))
-  check_time(middle, (middle - start) * 20, "{replacement} in {rows.size} terms")
-  found == expected
-}
-
-fn shifts_long_polynomials() -> Bool {
-  var rng = random.new(1)
-  for widest in [1, 2, 4] {
-    for mixing in [0, 1000] {
-      shift = x(0).add(Formula.from_int(1 + rng.below(3)))
-      if not substitutes_like_horner(draw_rows(edit rng, widest, mixing), shift) { return false }
-    }
-  }
-
-  true
-}
-
 // The list has `combine(first, k)` for each k below 2,000, and then the same with `second`, which
 // agrees with `first` on the circle.
 fn groups_in_pairs<E>(
@@ -150,7 +99,6 @@ fn main() {
   run("a product of 1,001 terms by 1,001", multiplies_and_divides)
   run("100,000 variables", handles_many_variables)
   run("1,000 equations", handles_many_equations)
-  run("six shifts of degree 600", shifts_long_polynomials)
   run("two lists of 4,000 short formulas in groups", groups_short_formulas)
   run("4,000 long formulas in groups", groups_long_formulas)
   run("Katsura 6", () => has_basis_of_size(katsura(6), TermOrder.graded_reverse_lex(), 41))

@@ -3,7 +3,10 @@
 import big { Integer }
 import polynomials { Basis, Monomial, Rational, Ring, Term }
 import random
-import ./shared { Formula, WrongAnswer, equation_of, variables, within }
+import ./shared { Formula, Row, WrongAnswer, check_time, equation_of, variables, within }
+
+// A time limit is this multiple of Horner's rule's, so a slow machine doesn't change the verdict.
+const times_horner = 20
 
 // The coefficients of x, y, z and 1.
 fn linear(row: [Int; 4]) -> Formula {
@@ -48,12 +51,11 @@ fn by_horner(formula: Formula, replacements: [(Text, Formula)]) -> Formula {
   total
 }
 
-// The time limit is a multiple of Horner's rule's, so a slow machine doesn't change the verdict.
-// If every variable is given a number, evaluating has to keep that pace too.
+// If every variable is given a number, evaluating has to keep the same pace as substituting.
 fn check_like_horner(formula: Formula, replacements: [(Text, Formula)]) {
   (problem, start) = ("{replacements} in {formula.terms.size} terms", Clock.monotonic())
   expected = by_horner(formula, replacements)
-  limit = (Clock.monotonic() - start) * 20 + 50ms
+  limit = (Clock.monotonic() - start) * times_horner + 50ms
   map = Map.of_pairs(copy replacements)
   if within(limit, problem, () => formula.substitute(map)) != expected {
     fail WrongAnswer { problem }
@@ -68,7 +70,7 @@ fn check_like_horner(formula: Formula, replacements: [(Text, Formula)]) {
 // Has all the terms up to this degree, or a share of them.
 fn draw_formula(edit rng: random.Rng, degree: Size) -> Formula {
   rarity = 1 + rng.below(3)
-  var rows = List<[Int; 4]>()
+  var rows = List<Row>()
   for i in 0..=degree {
     for j in 0..=degree - i {
       for k in 0..=degree - i - j {
@@ -95,7 +97,7 @@ fn check_drawn(edit rng: random.Rng) {
 // Draws a long series in one variable, with gaps, and perhaps low powers of the others. It's given
 // a fraction, and they're given fractions too, or stay, or are swapped.
 fn check_drawn_series(edit rng: random.Rng, others: Size) {
-  var names = copy variables, rows = List<[Int; 4]>(), exponent = 0
+  var names = copy variables, rows = List<Row>(), exponent = 0
   rng.shuffle(edit names)
   (widest, mixing) = (1 + rng.below(3), rng.below(3))
   while exponent < 2500 {
@@ -119,6 +121,51 @@ fn check_drawn_series(edit rng: random.Rng, others: Size) {
   }
 
   check_like_horner(equation_of(rows), replacements)
+}
+
+// The exponents of x fall from 600, by gaps of up to `widest`. If `mixing` isn't 0, some terms get
+// y to that power, so that the formula's terms aren't in the order of those exponents.
+fn draw_falling_rows(edit rng: random.Rng, widest: Int, mixing: Size) -> List<Row> {
+  var rows = List<Row>(), exponent = 600
+  while exponent >= 0 {
+    rows.push([1 + rng.below(9), exponent, mixing * rng.below(2), 0])
+    exponent -= 1 + rng.below(widest)
+  }
+
+  rows
+}
+
+// Horner's rule in x alone. It crosses each gap in one product, so it sets a harder pace than
+// `by_horner` would.
+fn by_leaping_horner(rows: [Row], replacement: Formula) -> Formula {
+  var total = Formula.zero()
+  for at, row in rows {
+    gap = row[1] - (rows.get(at + 1).map(next => next[1]) else 0)
+    inner = equation_of([[row[0], 0, row[2], row[3]]]).add(total)
+    total = inner.mul(replacement.pow(gap))
+  }
+
+  total
+}
+
+fn check_shift(rows: [Row], shift: Formula) {
+  (formula, problem) = (equation_of(rows), "{shift} for x in {rows.size} terms")
+  start = Clock.monotonic()
+  expected = by_leaping_horner(rows, shift)
+  middle = Clock.monotonic()
+  found = formula.substitute(Map<Text, Formula>.of_pairs([("x", shift)]))
+  check_time(middle, (middle - start) * times_horner, problem)
+  if found != expected { fail WrongAnswer { problem } }
+}
+
+fn check_drawn_shifts() {
+  var rng = random.new(1)
+  for widest in [1, 2, 4] {
+    for mixing in [0, 1000] {
+      shift = linear([1, 0, 0, 1 + rng.below(3)])
+      check_shift(draw_falling_rows(edit rng, widest, mixing), shift)
+    }
+  }
 }
 
 // The present value of 30 years of daily payments.
@@ -153,5 +200,6 @@ fn main() {
   for at in 0..18 { check_drawn_series(edit rng, at % 3) }
   check_present_value()
   for _ in 0..20 { check_drawn(edit rng) }
+  check_drawn_shifts()
   check_new_coordinates()
 }

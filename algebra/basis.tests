@@ -97,6 +97,7 @@ fn check_standard_remainder<C: Field>(
   basis = Basis(equations, plenty, order_of(order))
   expect basis.reduce(disguised) == basis.reduce(formula)
   expect basis.compare(disguised, formula) == :same
+  expect disguised.divide(basis.divisors(), order_of(order)).remainder == basis.reduce(formula)
 }
 
 test "formulas that differ by a combination of the equations reduce identically" (

@@ -235,6 +235,12 @@ test "substituting and then evaluating is evaluating at the replacements' values
   expect result.evaluate(axis => values[Int(axis)]) == polynomial.evaluate(axis => moved[Int(axis)])
 }
 
+test "a value is the remainder of dividing by the variable less that number" {
+  formula = read(List.filled_by(100, at => "{at}*x^{at}").join(" + "))
+  expect formula.divide([read("x - 7300/7301")]).remainder
+    == Polynomial<Text, Rational>.constant(formula.evaluate(_ => Rational(7300, 7301)))
+}
+
 fn word(value: Int) -> Polynomial<Axis, Word> { Polynomial.constant(Word { value }) }
 
 // These calls double or square their way to a coefficient, and mustn't go past it.

@@ -1,7 +1,7 @@
 // Gives modest budgets to models with many short equations. Each run has to end within 10 s.
 import polynomials { Basis, TermOrder }
 import random
-import ./shared { Formula, plenty, run, within }
+import ./shared { Formula, fix_types_for_prover, plenty, run, within }
 
 fn named(letter: Str, index: Int) -> Formula { Formula.variable("{letter}{index}") }
 
@@ -37,10 +37,8 @@ fn completes_30_forces() -> Bool {
 
   basis = Basis(forces(30), plenty)
   divisors = basis.divisors()
-
-  // Keep a call of `divide` here. Without one, `stet prove` tries its lemmas for any variable type.
   divisors.size == 465
-    and named("a", 1).divide(divisors).remainder == named("a", 1)
+    and basis.reduce(named("a", 1)) == named("a", 1)
     and expected.all(each => divisors.has(each) or divisors.has(each.neg()))
     and basis.compare(named("a", 1).mul(named("f", 2)), named("a", 2).mul(named("f", 1))) is :same
     and basis.compare(named("a", 1), named("a", 2)) is :different
@@ -110,6 +108,7 @@ fn order_of(is_lex: Bool) -> TermOrder<Text> {
 }
 
 fn main() {
+  fix_types_for_prover()
   var rng = random.new(1)
   for number in 0..40 {
     (equations, order) = (draw_model(edit rng), order_of(number % 2 == 1))

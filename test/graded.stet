@@ -3,7 +3,8 @@
 import polynomials { Basis, Rational, TermOrder }
 import random
 import ./shared {
-  Formula, Row, WrongAnswer, check_time, draw_terms, equation_of, plenty, promptly, variables,
+  Formula, Row, WrongAnswer, check_time, draw_terms, equation_of, fix_types_for_prover, plenty,
+  promptly, variables,
 }
 
 const first_known: [[Row; 4]; 4] = [
@@ -26,13 +27,9 @@ fn check_known(system: [[Row; 4]], order: TermOrder<Text>, expected: Str) {
   whole = promptly(equations, plenty, order)
   Log.line("{expected}: {(Clock.monotonic() - start).ms()} ms")
   in_parts = promptly(equations, 3000, order).continued(plenty)
-
-  // Keep a call of `divide` here. Without one, `stet prove` tries its lemmas for any variable type.
   if "{whole.divisors()}" != expected
       or "{in_parts.divisors()}" != expected
-      or equations.any(
-        equation => not equation.divide(whole.divisors(), order).remainder.is_zero()
-      ) {
+      or equations.any(equation => not whole.reduce(equation).is_zero()) {
     fail WrongAnswer { problem: "{equations}" }
   }
 }
@@ -71,6 +68,7 @@ fn check_drawn(edit rng: random.Rng) {
 }
 
 fn main() {
+  fix_types_for_prover()
   var rng = random.new(1)
   for _ in 0..12 { check_drawn(edit rng) }
   for order in [TermOrder<Text>.graded_reverse_lex(), TermOrder<Text>.graded_lex()] {

@@ -1,6 +1,6 @@
 // Runs the package on large problems whose answers are known, and prints how long each took.
 import polynomials { Basis, TermOrder }
-import ./shared { Formula, check_time, plenty, run }
+import ./shared { Formula, check_time, fix_types_for_prover, plenty, run }
 
 fn name(index: Int) -> Text { "x{index.zero_pad(6)}" }
 
@@ -96,6 +96,7 @@ fn groups_long_formulas() -> Bool {
 }
 
 fn main() {
+  fix_types_for_prover()
   run("a product of 1,001 terms by 1,001", multiplies_and_divides)
   run("100,000 variables", handles_many_variables)
   run("1,000 equations", handles_many_equations)

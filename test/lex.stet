@@ -4,7 +4,8 @@
 import polynomials { Basis, TermOrder }
 import random
 import ./shared {
-  Formula, Row, WrongAnswer, check_time, draw_terms, equation_of, plenty, promptly, variables,
+  Formula, Row, WrongAnswer, check_time, draw_terms, equation_of, fix_types_for_prover, plenty,
+  promptly, variables,
 }
 
 // One of the slowest systems that a search found, when it's ranked y, x, z.
@@ -89,6 +90,7 @@ fn check_lists() {
 }
 
 fn main() {
+  fix_types_for_prover()
   check_lists()
 
   var rng = random.new(1), ranking = copy variables, slowest = 0s

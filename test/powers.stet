@@ -1,7 +1,7 @@
 // Raises sums to high powers. Each has to be right, and come within its time.
 import polynomials { Basis, Polynomial, Rational }
 import random
-import ./shared { Formula, WrongAnswer, plenty, within }
+import ./shared { Formula, WrongAnswer, fix_types_for_prover, plenty, within }
 
 fn sum_of(names: Str) -> Formula {
   Formula.sum(names.char_list().map(name => Formula.variable("{name}")))
@@ -90,16 +90,14 @@ fn check_pace(base: Formula) {
 fn check_pace_modulo(basis: Basis<Text, Rational>, base: Formula) {
   Multiplied { exponent, power, limit } = multiplied(each => basis.mul(each, base))
   problem = "({base})^{exponent} on the circle"
-
-  // Keep calls of `divide` and `divisors` here. Without them, `stet prove` tries their lemmas for
-  // any variable type.
   if within(limit, problem, () => basis.pow(base, exponent)) != power
-      or basis.pow(base, 3) != base.pow(3).divide(basis.divisors()).remainder {
+      or basis.pow(base, 3) != basis.reduce(base.pow(3)) {
     fail WrongAnswer { problem }
   }
 }
 
 fn main() {
+  fix_types_for_prover()
   var rng = random.new(1)
   for _ in 0..16 {
     base = draw_sum(edit rng)

@@ -65,3 +65,10 @@ pub fn promptly(
 ) -> Basis<Text, Rational> {
   within(10s, "{equations} with {nonzero} listed", () => Basis(equations, budget, order, nonzero))
 }
+
+// Each script's main has to call this. `stet prove` proves the package again for every script, at
+// the types that the script uses. If it never called `divide` and `divisors`, their lemmas would be
+// tried for any variable type, and `weights_differ` can't be proved for one that may panic.
+pub fn fix_types_for_prover() {
+  _ = Formula.zero().divide(Basis(List<Formula>(), 0).divisors())
+}

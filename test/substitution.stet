@@ -1,9 +1,11 @@
 // Substitutes into long formulas, and evaluates them. Each answer has to be right, and come within
 // its time.
 import big { Integer }
-import polynomials { Basis, Monomial, Rational, Ring, Term }
+import polynomials { Monomial, Rational, Ring, Term }
 import random
-import ./shared { Formula, Row, WrongAnswer, check_time, equation_of, variables, within }
+import ./shared {
+  Formula, Row, WrongAnswer, check_time, equation_of, fix_types_for_prover, variables, within,
+}
 
 // A time limit is this multiple of Horner's rule's, so a slow machine doesn't change the verdict.
 const times_horner = 20
@@ -183,19 +185,8 @@ fn check_present_value() {
   }
 }
 
-// Keep calls of `divide` and `divisors` here. Without them, `stet prove` tries their lemmas for any
-// variable type.
-fn check_value_is_remainder() {
-  (formula, rate) = (equation_of(List.filled_by(100, at => [at, at, 0, 0])), Rational(7300, 7301))
-  at_rate = Basis([Formula.variable("x").sub(Formula.constant(rate))], 10)
-  if formula.divide(at_rate.divisors()).remainder != Formula.constant(formula.evaluate(_ => rate)) {
-    fail WrongAnswer { problem: "a value as a remainder" }
-  }
-}
-
 fn main() {
-  check_value_is_remainder()
-
+  fix_types_for_prover()
   var rng = random.new(1)
   for at in 0..18 { check_drawn_series(edit rng, at % 3) }
   check_present_value()

@@ -214,7 +214,7 @@ pub fn Polynomial.substitute(self, replacements: Map<V, Polynomial<V, C>>) -> Po
   var substitution = Substitution {
     replacements,
     nesting: Map.of_pairs(List.filled_by(nested.size, at => (nested[at], at))),
-    powers: replace_powers(@terms.flat_map(term => term.monomial.powers), replacements),
+    powers: powers_of_sums(@terms.flat_map(term => term.monomial.powers), replacements),
   }
 
   substitution.apply(@terms_in(TermOrder.lex(nested)), 0)

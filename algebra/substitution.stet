@@ -1,7 +1,8 @@
-// Replacing variables with polynomials, by Horner's rule in one variable after another.
+// Replacing variables with polynomials, one variable after another.
 //
 // The terms are sorted into rows, by their power of the outermost variable. What's left of each row
-// is replaced first, and then the rows are put together.
+// is replaced first, and then the rows are joined in one of three ways: in halves, by Horner's
+// rule, or row by row. All give the same answer, and `join` says which is quickest when.
 
 part of polynomial
 
@@ -9,8 +10,7 @@ type Substitution<V: Variable, C: Ring> {
   replacements: read Map<V, Polynomial<V, C>>,
   // Numbers the replaced variables, from the outermost in.
   nesting: Map<V, Int>,
-  // What replaces each power that occurs, if a sum replaces its variable. The powers of single
-  // terms are only added as they're needed, since few are, and a fraction's are long.
+  // What replaces each power. It starts as `powers_of_sums`, and `cached_power` adds the others.
   powers: Map<Power<V>, Polynomial<V, C>>,
 }
   claim are_replaced_powers(@powers, @replacements)
@@ -127,8 +127,9 @@ fn without_power<V: Variable, C: Ring>(terms: [Term<V, C>], power: Power<V>) -> 
 
 // Adds up the rows of one variable, each times what replaces its power. The exponents fall.
 //
-// Horner's rule only pays if the rows' products have like terms. For a0 + a1*x + a2*x^2 and so on
-// they have none, and modulo 2 a gap can be far longer than the powers on either side of it.
+// A single term's rows are joined in halves. A sum's are tried by Horner's rule, which only pays if
+// the rows' products have like terms. For a0 + a1*x + a2*x^2 and so on they have none, and modulo 2
+// a gap can be far longer than the powers on either side of it. Then they're joined row by row.
 fn Substitution.join(edit self, variable: V, rows: [Row<V, C>]) -> Polynomial<V, C>
     fails DegreeOverflow {
   proved require are_rows_of(rows, variable)
@@ -140,9 +141,19 @@ fn Substitution.join(edit self, variable: V, rows: [Row<V, C>]) -> Polynomial<V,
   replacement = @replacements[variable]
   if replacement.terms.size <= 1 { return @join_in_halves(variable, rows, 0) }
   if rows.any(row => row.value.terms.size > 1) {
-    work = rows.sum(row => work_of_leap(row.value, @powers[row.power]))
-    if by_horner(rows, replacement, work) is some(joined) { return joined }
+    row_by_row_work = rows.sum(row => work_of_leap(row.value, @powers[row.power]))
+    if join_by_horner(rows, replacement, row_by_row_work) is some(joined) { return joined }
   }
+
+  @join_row_by_row(proof_only(variable), rows)
+}
+
+// Multiplies each row by what replaces its whole power. A sum has to replace the variable.
+fn Substitution.join_row_by_row(self, variable: ProofOnly<V>, rows: [Row<V, C>]) -> Polynomial<V, C>
+    fails DegreeOverflow {
+  spec replacement = @replacements[variable]
+  proved require @replacements.has(variable), are_rows_of(rows, variable)
+  claim if succeeds { is_joined(result.terms, 0, rows, replacement) }
 
   order = default_order<V>()
   var sum = Sum<V, C>.new()
@@ -170,15 +181,16 @@ fn Substitution.join(edit self, variable: V, rows: [Row<V, C>]) -> Polynomial<V,
   Polynomial { terms: sum.into_run(order) }
 }
 
-// Returns none if it would be more work than this.
-fn by_horner<V: Variable, C: Ring>(
+// Adds each row to the sum so far, and multiplies that across the gap to the next. Returns none if
+// it would take more work than the limit.
+fn join_by_horner<V: Variable, C: Ring>(
   rows: [Row<V, C>],
   replacement: Polynomial<V, C>,
-  work: i128,
+  work_limit: i128,
 ) -> Polynomial<V, C>? fails DegreeOverflow {
   claim if succeeds and result is some(joined) { is_joined(joined.terms, 0, rows, replacement) }
 
-  var sum = Polynomial<V, C>.zero(), work_left = work
+  var sum = Polynomial<V, C>.zero(), work_left = work_limit
   for at, row in rows {
     invariant is_joined(sum.terms, rows.get(at)?.power.exponent else 0, rows[..at], replacement)
 
@@ -267,10 +279,12 @@ fn Substitution.times_gap(
     is_raised_by(result, old value, gap, @replacements[variable])
   }
 
-  if gap == 0 { value } else { value.mul(@replace(Power { variable, exponent: gap })) }
+  if gap == 0 { value } else { value.mul(@cached_power(Power { variable, exponent: gap })) }
 }
 
-fn Substitution.replace(edit self, power: Power<V>) -> Polynomial<V, C> fails DegreeOverflow {
+// Returns what replaces the power. Those of single terms are only worked out here, as they're
+// needed, since few are, and a fraction's are long.
+fn Substitution.cached_power(edit self, power: Power<V>) -> Polynomial<V, C> fails DegreeOverflow {
   claim identical(@replacements, old @replacements)
   claim if succeeds { is_replaced_power(result, power, @replacements) }
 
@@ -281,8 +295,9 @@ fn Substitution.replace(edit self, power: Power<V>) -> Polynomial<V, C> fails De
   @powers[power]
 }
 
-// Finds what replaces each of these powers, if a sum replaces its variable.
-fn replace_powers<V: Variable, C: Ring>(
+// Finds what replaces each of these powers, if a sum replaces its variable. They're all worked out
+// beforehand, from the lowest up, so that each can build on the last.
+fn powers_of_sums<V: Variable, C: Ring>(
   powers: [Power<V>],
   replacements: Map<V, Polynomial<V, C>>,
 ) -> Map<Power<V>, Polynomial<V, C>> fails DegreeOverflow {
@@ -342,7 +357,7 @@ fn Substitution.split(edit self, monomial: Monomial<V>) -> (Monomial<V>, Polynom
 
     spec before = (kept, replaced)
     if @replacements.has(power.variable) {
-      replaced = replaced.mul(@replace(power))
+      replaced = replaced.mul(@cached_power(power))
     } else {
       kept = kept.mul(Monomial(power.variable, power.exponent))
     }

@@ -12,7 +12,7 @@ import ./inverses { extended, is_solution, restricted, with_inverses }
 import ./monomial { DegreeOverflow, Exponent, Monomial, Point }
 import ./polynomial { Polynomial, sum_of_products }
 import ./probes { Probe, are_congruent }
-import ./raising { Base, simplified_step_work }
+import ./raising { Base, simplified_step_weight }
 import ./reduced
 import ./reduction { Reduction, Step, agree_given, first_dividing, is_irreducible }
 import ./ring { Field }
@@ -396,12 +396,15 @@ pub fn Basis.pow(self, base: Polynomial<V, C>, exponent: Exponent) -> Polynomial
 
   if exponent == 0 { return @reduce(Polynomial.from_int(1)) }
   (simplified, leads) = (@reduce(base), @leads())
-  raised = Base { value: simplified, work: simplified_step_work }.to_the(exponent, (a, b) => {
-    // Reducing takes as long as a step does, even if no divisor applies.
-    product = a.mul(b)
-    is_reducible = product.terms.any(term => leads.any(lead => lead.divides(term.monomial)))
-    if is_reducible { @reduce(product) } else { product }
-  })
+  raised = Base { value: simplified, step_weight: simplified_step_weight }.to_the(
+    exponent,
+    (a, b) => {
+      // Reducing takes as long as a step does, even if no divisor applies.
+      product = a.mul(b)
+      is_reducible = product.terms.any(term => leads.any(lead => lead.divides(term.monomial)))
+      if is_reducible { @reduce(product) } else { product }
+    },
+  )
 
   // This changes nothing, but proves that it's a standard remainder.
   @reduce(raised)

@@ -11,20 +11,24 @@ import ./polynomial { Polynomial }
 import ./ring { Ring }
 import ./variable { Variable }
 
-// Work is counted for each product of two terms. It's least in a step, where one coefficient is the
-// base's and likely to be short. Simplifying after each step about doubles it.
-internal const step_work = 1
-internal const simplified_step_work = 2
-const leap_work = 4
+// Work is a number of products of two terms, times a weight for each. The weight is least in a
+// step, where one coefficient is the base's and likely to be short. Simplifying after each step
+// about doubles it.
+const plain_step_weight = 1
+internal const simplified_step_weight = 2
+const leap_weight = 4
 
-internal data Base<V: Variable, C: Ring> { value: read Polynomial<V, C>, work: Int = step_work }
+internal data Base<V: Variable, C: Ring> {
+  value: read Polynomial<V, C>,
+  step_weight: Int = plain_step_weight,
+}
 
 // The base to this exponent.
 internal data Raised<V: Variable, C: Ring> { exponent: Exponent, value: read Polynomial<V, C> }
 
 // The work of multiplying by a power all at once.
 internal fn work_of_leap<V: Variable, C: Ring>(a: Polynomial<V, C>, b: Polynomial<V, C>) -> i128 {
-  i128(a.terms.size) * b.terms.size * leap_work
+  i128(a.terms.size) * b.terms.size * leap_weight
 }
 
 // `times` makes every product, and may simplify it.
@@ -93,28 +97,28 @@ internal fn Base.times_power<V: Variable, C: Ring, E>(
 
   if known.exponent == 1 { return times(start, known.value) }
   var work_left = work_of_leap(start, known.value)
-  @step_down(start, known.exponent, 0, edit work_left, times) else times(start, known.value)
+  @times_in_steps(start, known.exponent, 0, edit work_left, times) else times(start, known.value)
 }
 
-// Takes a step for each exponent between `from` and `to`. It gives up as soon as the work that's
-// left wouldn't last down to 0, as the products on the way can be far longer than the last.
-internal fn Base.step_down<V: Variable, C: Ring, E>(
+// Multiplies by the base `steps` times. It gives up as soon as the work that's left wouldn't cover
+// the rest of those and the caller's `later_steps`, as the products on the way can be far longer
+// than the last.
+internal fn Base.times_in_steps<V: Variable, C: Ring, E>(
   self,
   take start: Polynomial<V, C>,
-  from: Exponent,
-  to: Exponent,
+  steps: Exponent,
+  later_steps: Exponent,
   edit work_left: i128,
   times: fn(Polynomial<V, C>, Polynomial<V, C>) -> Polynomial<V, C> fails E,
 ) -> Polynomial<V, C>? fails E {
-  require from >= to
-  claim if succeeds and result is some(found) { @is_stepped(found, old start, from - to, times) }
+  claim if succeeds and result is some(found) { @is_stepped(found, old start, steps, times) }
 
   var product = take start
-  for done in 0..from - to {
+  for done in 0..steps {
     invariant @is_stepped(product, old start, done, times)
 
-    work = max(i128(product.terms.size) * @value.terms.size * @work, 1)
-    if work > work_left / (from - done) { return none }
+    work = max(i128(product.terms.size) * @value.terms.size * @step_weight, 1)
+    if work > work_left / (steps - done + later_steps) { return none }
     work_left -= work
     product = times(product, @value)
     prove every point: Point<V> {

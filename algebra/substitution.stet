@@ -206,9 +206,9 @@ fn join_by_horner<V: Variable, C: Ring>(
       replacement,
     )
     spec before = with_row
-    sum = try Base { value: replacement }.step_down(
+    sum = try Base { value: replacement }.times_in_steps(
       with_row,
-      from,
+      from - to,
       to,
       edit work_left,
       (a, b) => a.mul(b),

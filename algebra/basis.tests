@@ -1,11 +1,7 @@
 import ./model { table_of }
 import ./rational { Rational }
-import ./samples { Axis, Modulo, OrderChoice, Recipe, equations_of, order_of, polynomial_of, read }
-
-const plenty = 1_000_000
-
-fn given(equations: [Str], budget: Budget = plenty) -> Basis<Text, Rational> {
-  Basis(equations.map(equation => read(equation)), budget)
+import ./samples {
+  Axis, Modulo, OrderChoice, Recipe, equations_of, given, order_of, plenty, polynomial_of, read,
 }
 
 test "formulas are simplified on the circle" {
@@ -46,7 +42,7 @@ expect given(["x^2 - x - 1"]).pow(read("x"), 90)
 
 test "a basis that's cut short says so, and still does what it can" {
   // x^2 is a combination of these, though neither divides it.
-  short = given(["x^3 - 2*x*y", "x^2*y - 2*y^2 + x"], 2)
+  short = given(["x^3 - 2*x*y", "x^2*y - 2*y^2 + x"], budget: 2)
   (x, zero) = (read("x"), read("0"))
   expect short.compare(read("x^2"), zero) == :unknown and short.compare(x, zero) == :unknown
   expect short.compare(read("x^3"), read("2*x*y")) == :same
@@ -66,10 +62,10 @@ expect given(["x^2 + 1"]).consistency() == :consistent
 expect given(["x^2 + y^2 - 1", "x - 1", "y - 1"]).consistency() == :contradictory
 
 test "a basis that's cut short may have found a contradiction, but is never consistent" {
-  expect given(["x", "y"], 2).consistency() == :unknown
-  expect given(["x", "x - 1", "y"], 2).consistency() == :unknown
+  expect given(["x", "y"], budget: 2).consistency() == :unknown
+  expect given(["x", "x - 1", "y"], budget: 2).consistency() == :unknown
 
-  short = given(["x", "x - 1", "y"], 3)
+  short = given(["x", "x - 1", "y"], budget: 3)
   expect not short.is_complete() and short.consistency() == :contradictory
 }
 

@@ -1,9 +1,7 @@
 import random
 import ./basis { Basis }
 import ./rational { Rational }
-import ./samples { Axis, Modulo, cubics_of, read }
-
-const plenty = 1_000_000
+import ./samples { Axis, Modulo, cubics_of, given, plenty, read, read_all }
 
 type Formula = Polynomial<Int, Modulo<101>>
 
@@ -83,12 +81,12 @@ const definition = "a - x*y"
 // Listing a third cubic sets off the detour, where m cancels and the definition is a bystander.
 fn with_detour(budget: Budget, also_listed: [Str] = []) -> Basis<Text, Rational> {
   equations = [read("m").mul(read(two_cubics[0])), read(two_cubics[1]), read(definition)]
-  nonzero = [read("m"), read("7*x^2*y + 5*x*y - 8*x*z - 4")] + also_listed.map(each => read(each))
+  nonzero = read_all(["m", "7*x^2*y + 5*x*y - 8*x*z - 4"]) + read_all(also_listed)
   Basis(equations, budget, TermOrder.lex(), nonzero)
 }
 
 test "a detour cancels a factor and keeps a definition, however the budget is split" {
-  alone = Basis(two_cubics.map(each => read(each)), plenty, TermOrder.lex()).divisors()
+  alone = given(two_cubics, order: TermOrder.lex()).divisors()
   expected = alone + [read(definition)]
   expect alone.size == 6 and with_detour(plenty).divisors() == expected
 

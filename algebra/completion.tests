@@ -3,12 +3,12 @@ import ./basis { Basis }
 import ./model { table_of }
 import ./polynomial { Polynomial }
 import ./rational { Rational }
-import ./samples { Axis, Formula, Modulo, OrderChoice, cubics_of, equations_of, order_of, read }
-
-const plenty = 1_000_000
+import ./samples {
+  Axis, Formula, Modulo, OrderChoice, cubics_of, equations_of, given, order_of, plenty, read,
+}
 
 fn completed(equations: [Str], order: TermOrder<Text>) -> List<Text> {
-  basis = Basis(equations.map(equation => read(equation)), plenty, order)
+  basis = given(equations, order: order)
   expect basis.is_complete()
   basis.divisors().map(divisor => divisor.text_in(order))
 }
@@ -125,7 +125,7 @@ test "padding keeps every equation, however many there are" {
 // With padding, this would take two million steps.
 test "a high power that leaves long fractions doesn't set off padding" {
   equations = ["x^2*y - 3*y - 1", "x^2000*z - y + 1", "y^2 - 5*y - 1", "z^2 - x"]
-  expect Basis(equations.map(equation => read(equation)), 5_000).is_complete()
+  expect given(equations, budget: 5_000).is_complete()
 }
 
 test "two divisors are paired, however many came between them" {
@@ -270,7 +270,7 @@ test "the budget stops even a single long division, in each stage" {
     ["x^2000000 - y^1000000", "y - 1"],
   )
 
-  basis = Basis(equations.map(equation => read(equation)), 100)
+  basis = given(equations, budget: 100)
   expect not basis.is_complete() and not basis.continued(100).is_complete()
 }
 

@@ -4,17 +4,10 @@ import ./monomial { DegreeOverflow }
 import ./rational { Rational }
 import ./ring { Field }
 import ./samples {
-  Axis, Formula, Modulo, OrderChoice, Recipe, equations_of, order_of, polynomial_of, read,
+  Axis, Formula, Modulo, OrderChoice, Recipe, Side, equations_of, given, order_of, plenty,
+  polynomial_of, read, read_all,
 }
 import ./term_order { TermOrder }
-
-const plenty = 1_000_000
-
-fn read_all(texts: [Str]) -> List<Formula> { texts.map(text => read(text)) }
-
-fn given(equations: [Str], nonzero: [Str] = [], budget: Size = plenty) -> Basis<Text, Rational> {
-  Basis(read_all(equations), budget, nonzero: read_all(nonzero))
-}
 
 test "formulas are grouped on the circle, in any order" {
   order = each(TermOrder<Text>.graded_reverse_lex(), TermOrder<Text>.lex(["y"]))
@@ -77,12 +70,6 @@ test "a degree that's too large fails as it does when simplifying" {
   expect basis.groups([read("y"), read("z"), huge]) fails DegreeOverflow {}
 }
 
-type Side = left | right
-
-Side is Variable {
-  fn comes_before(self, other: Side) -> Bool { Int(self) < Int(other) }
-}
-
 // The numbers modulo 2, in a type that can't be hashed, sorted or printed.
 type Parity { ones: Set<Int> }
 
@@ -120,7 +107,7 @@ test "the caller's types need nothing new" {
   expect groups_in_logic<Parity>() == [[0, 2], [1, 3], [4]]
 }
 
-// The ticket's slow way, which asks for a verdict on each pair.
+// A slow model of `groups`, which asks for a verdict on each pair.
 fn groups_by_verdicts<C: Field>(
   basis: Basis<Axis, C>,
   formulas: [Polynomial<Axis, C>],

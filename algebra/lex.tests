@@ -2,13 +2,11 @@
 
 import ./basis { Basis }
 import ./rational { Rational }
-import ./samples { Axis, cubics_of, read }
+import ./samples { Axis, cubics_of, given, plenty, read }
 import ./term_order { TermOrder }
 
-const plenty = 1_000_000
-
 fn in_lex(equations: [Str], first: [Text], budget: Int) -> Basis<Text, Rational> {
-  Basis(equations.map(equation => read(equation)), budget, TermOrder.lex(first))
+  given(equations, budget: budget, order: TermOrder.lex(first))
 }
 
 data Outline { leads: List<Text>, sizes: List<Size>, first: Text }

@@ -4,20 +4,8 @@ import ./basis { Basis, CutShort }
 import ./monomial { DegreeOverflow }
 import ./polynomial { Polynomial }
 import ./rational { Rational }
-import ./samples { Modulo, read }
+import ./samples { Modulo, Side, given, plenty, read }
 import ./term_order { TermOrder }
-import ./variable { Variable }
-
-const plenty = 1_000_000
-
-fn given(
-  equations: [Str],
-  nonzero: [Str],
-  budget: Size = plenty,
-  order: TermOrder<Text> = TermOrder.graded_reverse_lex(),
-) -> Basis<Text, Rational> {
-  Basis(equations.map(each => read(each)), budget, order, nonzero.map(each => read(each)))
-}
 
 fn printed(basis: Basis<Text, Rational>) -> List<Text> {
   expect basis.is_complete()
@@ -71,12 +59,6 @@ test "no answer divides by a listed formula" {
 }
 
 expect given(["x^2"], ["m"]).compare(read("x"), read("0")) == :different
-
-type Side = left | right
-
-Side is Variable {
-  fn comes_before(self, other: Side) -> Bool { Int(self) < Int(other) }
-}
 
 test "the caller's types needn't have a value to spare" {
   (left, right) =

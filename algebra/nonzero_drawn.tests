@@ -7,11 +7,9 @@ import ./polynomial { Polynomial }
 import ./rational { Rational }
 import ./ring { Field }
 import ./samples {
-  Axis, Modulo, OrderChoice, Recipe, cubics_of, equations_of, order_of, polynomial_of,
+  Axis, Modulo, OrderChoice, Recipe, cubics_of, equations_of, order_of, plenty, polynomial_of,
 }
 import ./variable { Variable }
-
-const plenty = 1_000_000
 
 data Model<C: Field> { equations: List<Polynomial<Axis, C>>, nonzero: List<Polynomial<Axis, C>> }
 

@@ -1,6 +1,6 @@
 import ./basis { Basis }
 import ./samples {
-  Axis, Modulo, OrderChoice, ShortRecipe, equations_of, order_of, polynomial_of, read,
+  Axis, Modulo, OrderChoice, ShortRecipe, equations_of, given, order_of, polynomial_of, read,
 }
 import ./term_order { TermOrder }
 
@@ -41,12 +41,12 @@ test "a huge power that stays short isn't reached by way of long ones" {
 }
 
 test "nor is one that the equations keep short" {
-  small = Basis([read("x^3"), read("y^3")], 100)
+  small = given(["x^3", "y^3"], budget: 100)
   expect small.pow(read("x + y + 1"), Int.max_value()).terms.size == 9
 }
 
 test "nor one that's only short once a listed formula has canceled" {
-  basis = Basis([read("m*x^2")], 100, nonzero: [read("m")])
+  basis = given(["m*x^2"], ["m"], budget: 100)
   expect basis.pow(read("x + 1"), 1 << 62) == read("{1 << 62}*x + 1")
 }
 
@@ -54,10 +54,10 @@ test "the highest power of zero, of a negation and of what vanishes comes at onc
   n = Int.max_value()
   expect read("0").pow(n).is_zero()
   expect read("-x").pow(n) == read("-x^{n}")
-  expect Basis([read("x^2")], 1_000_000).pow(read("x*y + x"), n).is_zero()
+  expect given(["x^2"]).pow(read("x*y + x"), n).is_zero()
 }
 
 test "a power is simplified in the basis's order, once a listed formula has canceled" {
-  basis = Basis([read("m*c^2 + m*s^2 - m")], 1_000_000, TermOrder<Text>.lex(["s"]), [read("m")])
+  basis = given(["m*c^2 + m*s^2 - m"], ["m"], order: TermOrder<Text>.lex(["s"]))
   expect "{basis.pow(read("c + s"), 4)}" == "-4*c^4 + 4*c^2 + 4*c*s + 1"
 }

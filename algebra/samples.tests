@@ -1,6 +1,8 @@
-// Small values that tests can generate.
+// What the tests share: small values that they can generate, and short ways to write a model.
 
 import random
+import ./basis { Basis }
+import ./completion { Budget }
 import ./monomial { Monomial }
 import ./polynomial { Polynomial }
 import ./rational { Rational }
@@ -14,6 +16,13 @@ pub type Axis = x | y | z
 
 pub Axis is Variable {
   fn comes_before(self, other: Axis) -> Bool { Int(self) < Int(other) }
+}
+
+// One with only two values, so a model can use them all.
+pub type Side = left | right
+
+pub Side is Variable {
+  fn comes_before(self, other: Side) -> Bool { Int(self) < Int(other) }
 }
 
 pub type SmallExponent = Int where 0 <= it <= 3
@@ -148,3 +157,18 @@ pub fn read(text: Str) -> Formula {
 }
 
 fn number(text: Str) -> Int { text.to_int() else panic("a test has a mistyped number") }
+
+pub fn read_all(texts: [Str]) -> List<Formula> { texts.map(text => read(text)) }
+
+// A budget that's enough to complete any small model.
+pub const plenty = 1_000_000
+
+// The basis of a model that's written as text.
+pub fn given(
+  equations: [Str],
+  nonzero: [Str] = [],
+  budget: Budget = plenty,
+  order: TermOrder<Text> = TermOrder.graded_reverse_lex(),
+) -> Basis<Text, Rational> {
+  Basis(read_all(equations), budget, order, read_all(nonzero))
+}

@@ -1,10 +1,55 @@
-// How variables are printed.
+// How formulas and their variables are printed.
 
 import ./monomial { Monomial }
 import ./polynomial { Polynomial }
 import ./rational { Rational }
-import ./samples { Formula, Recipe }
+import ./ring { Ring }
+import ./samples { Axis, Formula, Recipe, polynomial_of, read }
 import ./term_order { TermOrder }
+
+expect "{read("y + x").pow(3)}" == "x^3 + 3*x^2*y + 3*x*y^2 + y^3"
+expect "{read("1 - x*y - 3/2*x^2 - z")}" == "-3/2*x^2 - x*y - z + 1"
+expect "{read("x - x")}" == "0" and "{read("-1")}" == "-1"
+expect read("x + y^2").text_in(TermOrder.lex()) == "x + y^2"
+expect read("x + y^2").text_in(TermOrder.graded_lex()) == "y^2 + x"
+
+test "what's printed reads back" (recipe: Recipe) {
+  printed = "{polynomial_of<Rational>(recipe)}"
+  expect "{read(printed)}" == printed
+  expect read(printed).terms.map(term => term.coefficient)
+    == polynomial_of<Rational>(recipe).terms.map(term => term.coefficient)
+}
+
+data Gaussian { real: Int, imaginary: Int }
+
+Gaussian is Ring {
+  fn zero() -> Gaussian { Gaussian { real: 0, imaginary: 0 } }
+  fn one() -> Gaussian { Gaussian { real: 1, imaginary: 0 } }
+  fn neg(self) -> Gaussian { Gaussian { real: -@real, imaginary: -@imaginary } }
+
+  fn add(self, other: Gaussian) -> Gaussian {
+    Gaussian { real: @real + other.real, imaginary: @imaginary + other.imaginary }
+  }
+
+  fn mul(self, other: Gaussian) -> Gaussian {
+    Gaussian {
+      real: @real * other.real - @imaginary * other.imaginary,
+      imaginary: @real * other.imaginary + @imaginary * other.real,
+    }
+  }
+}
+
+Gaussian is Shown {
+  fn text(self) -> Text {
+    if @imaginary == 0 { "{@real}" } else { "{@real}+{@imaginary}i" }
+  }
+}
+
+test "a coefficient that's a sum keeps its own sign, in parentheses" {
+  x = Polynomial<Axis, Gaussian>.variable(:x)
+  root = Polynomial<Axis, Gaussian>.constant(Gaussian { real: -1, imaginary: 2 })
+  expect "{x.pow(2).add(root.mul(x)).add(root)}" == "x^2 + (-1+2i)*x + (-1+2i)"
+}
 
 fn numbered(variable: Int) -> Polynomial<Int, Rational> { Polynomial.variable(variable) }
 

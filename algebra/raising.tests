@@ -1,8 +1,18 @@
 import ./basis { Basis }
 import ./samples {
-  Axis, Modulo, OrderChoice, ShortRecipe, equations_of, given, order_of, polynomial_of, read,
+  Axis, Modulo, OrderChoice, Recipe, ShortRecipe, equations_of, given, order_of, polynomial_of,
+  read,
 }
 import ./term_order { TermOrder }
+
+test "a power is a repeated product" (recipe: Recipe) {
+  base = polynomial_of<Modulo<101>>(recipe)
+  var product = Polynomial<Axis, Modulo<101>>.from_int(1)
+  for exponent in 0..=5 {
+    expect base.pow(exponent) == product
+    product = product.mul(base)
+  }
+}
 
 fn check_powers<C: Ring>(recipe: ShortRecipe) {
   base = polynomial_of<C>(recipe)
@@ -28,6 +38,16 @@ test "so is one modulo some equations" (seed: u64, order: OrderChoice, recipe: S
     expect basis.pow(base, exponent) == product
     product = basis.mul(product, base)
   }
+}
+
+test "huge powers that have few terms come at once" {
+  n = Int.max_value()
+  expect read("x").pow(n) == read("x^{n}")
+}
+
+test "so do those of a sum, modulo 2" {
+  parts = [0, 1, 2, 3].map(at => Polynomial<Int, Modulo<2>>.variable(at)) + [Polynomial.from_int(1)]
+  expect Polynomial.sum(parts).pow(1 << 40) == Polynomial.sum(parts.map(part => part.pow(1 << 40)))
 }
 
 fn sum_of_variables<C: Ring>(count: Size) -> Polynomial<Int, C> {

@@ -8,7 +8,7 @@ import ./criterion
 import ./forms
 import ./fraction { whole }
 import ./groups { group_equal, is_in_order, is_partition }
-import ./inverses { extended, is_solution, restricted, with_inverses }
+import ./inverses { extended_point, is_solution }
 import ./monomial { DegreeOverflow, Exponent, Monomial, Point }
 import ./polynomial { Polynomial, sum_of_products }
 import ./probes { Probe, are_congruent }
@@ -35,11 +35,11 @@ pub type Basis<V: Variable, C: Field> {
       and plain.swelling is :allowed
       and plain.is_sound()
       and are_sorted_copies(plain.equations, @equations)
-    :with_inverses(_) => not @nonzero.is_empty()
+    :canceling(_) => not @nonzero.is_empty()
   }
 
-// Each formula that isn't zero needs a variable for its inverse (see inverses.stet).
-type Work<V: Variable, C: Field> = plain(Completion<V, C>) | with_inverses(Canceling<V, C>)
+// The work is plain unless some formulas are listed as not zero.
+type Work<V: Variable, C: Field> = plain(Completion<V, C>) | canceling(Canceling<V, C>)
 
 // Completes the equations, each of which says that its polynomial is zero. That can take very long
 // even for a few small ones, so it stops when the budget is spent.
@@ -73,7 +73,7 @@ pub fn Basis.new(
   work: Work<V, C> = if nonzero.is_empty() {
     :plain(Completion(equations.map(equation => equation.terms_in(order)), order))
   } else {
-    :with_inverses(Canceling(inverses.start_completion(equations, nonzero, order)))
+    :canceling(Canceling(equations, nonzero, order))
   }
 
   Basis { work, equations: proof_only(equations), nonzero: proof_only(nonzero) }.continued(budget)
@@ -101,7 +101,7 @@ pub fn Basis.continued(take self, budget: Budget) -> Basis<V, C> fails DegreeOve
   var work = take earlier
   match edit work {
     :plain(plain) => { _ = plain.advance(budget) }
-    :with_inverses(wider) => wider.advance(budget)
+    :canceling(canceling) => canceling.advance(budget)
   }
 
   Basis { work, equations, nonzero }
@@ -111,7 +111,7 @@ pub fn Basis.continued(take self, budget: Budget) -> Basis<V, C> fails DegreeOve
 pub fn Basis.is_complete(self) -> Bool {
   match @work {
     :plain(plain) => plain.is_done()
-    :with_inverses(wider) => wider.is_done()
+    :canceling(canceling) => canceling.is_done()
   }
 }
 
@@ -136,7 +136,7 @@ pub fn Basis.divisors(self) -> List<Polynomial<V, C>> {
       proof if is_modeled<V, C>() and @is_complete() { divisors_are_a_basis(self, divisors) }
       divisors
     }
-    :with_inverses(wider) => wider.found.divisors.filter_map(divisor => restricted(divisor))
+    :canceling(canceling) => canceling.divisors()
   }
 }
 
@@ -253,8 +253,7 @@ pub fn Basis.reduce_partly(self, formula: Polynomial<V, C>) -> Polynomial<V, C>
 
   match @work {
     :plain(plain) => remainder_of(formula, plain)
-    :with_inverses(wider) => restricted(remainder_of(extended(formula), wider.found).terms)
-      else panic("dividing brings in no inverse")
+    :canceling(canceling) => canceling.remainder_of(formula)
   }
 }
 
@@ -369,8 +368,7 @@ pub fn Basis.pow(self, base: Polynomial<V, C>, exponent: Exponent) -> Polynomial
 fn Basis.leads(self) -> List<Monomial<V>> {
   match @work {
     :plain(plain) => plain.divisors.map(divisor => divisor[0].monomial)
-    :with_inverses(wider) =>
-      wider.found.divisors.filter_map(divisor => restricted(divisor[..1])?.terms[0].monomial)
+    :canceling(canceling) => canceling.leads()
   }
 }
 
@@ -379,7 +377,7 @@ fn Basis.leads(self) -> List<Monomial<V>> {
 pub spec fn Basis.holds_at(self, point: Point<V>) -> Bool {
   match @work {
     :plain(plain) => plain.holds_at(point)
-    :with_inverses(wider) => wider.holds_at(with_inverses(point, @nonzero))
+    :canceling(canceling) => canceling.holds_at(extended_point(point, @nonzero))
   }
 }
 

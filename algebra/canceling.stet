@@ -1,4 +1,5 @@
-// Completes a model that lists formulas which aren't zero (see inverses.stet).
+// Completes a model that lists formulas which aren't zero. That takes a variable for the inverse of
+// each (see inverses.stet), but the answers only have the caller's own.
 //
 // In lex order the divisors that have an inverse can be enormous, though none of them is wanted. So
 // if fractions swell there, this takes a detour. It cancels in the default order, where they stay
@@ -6,10 +7,11 @@
 // since some models are already nearly complete in lex order, and far from it in the default.
 
 import ./completion { Budget, Completion, steps_taken }
-import ./monomial { DegreeOverflow, Point }
-import ./inverses { Extended }
+import ./monomial { DegreeOverflow, Monomial, Point }
+import ./inverses { Extended, extended, extended_point, is_solution, restricted }
 import ./polynomial { Polynomial }
 import ./reduction { Reduction, all_vanish, are_runs }
+import ./remainder { remainder_of }
 import ./ring { Field }
 import ./term_order { TermOrder }
 import ./terms { Run, collect }
@@ -17,18 +19,25 @@ import ./variable { Variable }
 
 internal type Canceling<V: Variable, C: Field> {
   // This is always in the caller's order, and answers for the basis. It waits during a detour.
-  internal readonly found: Completion<Extended<V>, C>,
+  found: Completion<Extended<V>, C>,
   detour: Detour<Extended<V>, C>? = none,
 }
 
 type Detour<V: Variable, C: Field> { graded: Completion<V, C>, bystanders: List<Run<V, C>> }
   claim @graded.swelling is :allowed
 
-internal fn Canceling.new(take found: Completion<Extended<V>, C>) -> Canceling<V, C> {
-  claim every point: Point<Extended<V>> {
-    if (old found).holds_at(point) { result.holds_at(point) }
+internal fn Canceling.new(
+  equations: [Polynomial<V, C>],
+  nonzero: [Polynomial<V, C>],
+  order: TermOrder<V>,
+) -> Canceling<V, C> fails DegreeOverflow {
+  claim if succeeds and C.stands_for_numbers() {
+    every point: Point<V> {
+      if is_solution(equations, nonzero, point) { result.holds_at(extended_point(point, nonzero)) }
+    }
   }
 
+  var found = inverses.start_completion(equations, nonzero, order)
   if found.order.is_lex() { found.watch_for_swelling() }
   Canceling { found }
 }
@@ -59,6 +68,22 @@ internal fn Canceling.advance(edit self, budget: Budget) fails DegreeOverflow {
   } else {
     @detour = detour
   }
+}
+
+// Returns the divisors that have no inverse.
+internal fn Canceling.divisors(self) -> List<Polynomial<V, C>> {
+  @found.divisors.filter_map(divisor => restricted(divisor))
+}
+
+// Returns those divisors' leading monomials. A divisor has an inverse exactly if its lead does.
+internal fn Canceling.leads(self) -> List<Monomial<V>> {
+  @found.divisors.filter_map(divisor => restricted(divisor[..1])?.terms[0].monomial)
+}
+
+internal fn Canceling.remainder_of(self, formula: Polynomial<V, C>) -> Polynomial<V, C>
+    fails DegreeOverflow {
+  restricted(remainder_of(extended(formula), @found).terms)
+    else panic("dividing brings in no inverse")
 }
 
 fn Detour.new(found: Completion<V, C>) -> Detour<V, C> {

@@ -46,7 +46,7 @@ internal fn start_completion<V: Variable, C: Field>(
 ) -> Completion<Extended<V>, C> fails DegreeOverflow {
   claim if succeeds and C.stands_for_numbers() {
     every point: Point<V> {
-      if is_solution(equations, nonzero, point) { result.holds_at(with_inverses(point, nonzero)) }
+      if is_solution(equations, nonzero, point) { result.holds_at(extended_point(point, nonzero)) }
     }
   }
 
@@ -55,7 +55,7 @@ internal fn start_completion<V: Variable, C: Field>(
   for at, formula in nonzero {
     invariant every point: Point<V> {
       if C.stands_for_numbers() and is_solution(equations, nonzero, point) {
-        reduction.all_vanish(runs, with_inverses(point, nonzero))
+        reduction.all_vanish(runs, extended_point(point, nonzero))
       }
     }
 

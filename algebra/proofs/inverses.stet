@@ -20,7 +20,7 @@ internal spec fn extends<V: Variable>(wider: Point<Extended<V>>, point: Point<V>
   }
 }
 
-internal spec fn with_inverses<V: Variable, C: Ring>(
+internal spec fn extended_point<V: Variable, C: Ring>(
   point: Point<V>,
   nonzero: [Polynomial<V, C>],
 ) -> Point<Extended<V>> {
@@ -35,7 +35,7 @@ internal spec fn with_inverses<V: Variable, C: Ring>(
   }
 
   last = nonzero.last() else return own_values(point.keys(), point)
-  earlier = with_inverses(point, nonzero[..nonzero.size - 1])
+  earlier = extended_point(point, nonzero[..nonzero.size - 1])
   at = Size.of(nonzero.size - 1) else return earlier
   earlier.with_entry(Extended<V>.inverse(at), last.at(point).inverse())
 }

@@ -353,16 +353,22 @@ pub fn Basis.pow(self, base: Polynomial<V, C>, exponent: Exponent) -> Polynomial
   (simplified, leads) = (@reduce(base), @leads())
   raised = Base { value: simplified, step_weight: simplified_step_weight }.to_the(
     exponent,
-    (a, b) => {
-      // Reducing takes as long as a step does, even if no divisor applies.
-      product = a.mul(b)
-      is_reducible = product.terms.any(term => leads.any(lead => lead.divides(term.monomial)))
-      if is_reducible { @reduce(product) } else { product }
-    },
+    (a, b) => @reduce_if_needed(a.mul(b), leads),
   )
 
   // This changes nothing, but proves that it's a standard remainder.
   @reduce(raised)
+}
+
+// Reducing takes as long as a step of a power does, even if no divisor applies. So this first looks
+// for a term that one of the basis's leads divides.
+fn Basis.reduce_if_needed(
+  self,
+  take formula: Polynomial<V, C>,
+  leads: [Monomial<V>],
+) -> Polynomial<V, C> fails CutShort | DegreeOverflow {
+  is_reducible = formula.terms.any(term => leads.any(lead => lead.divides(term.monomial)))
+  if is_reducible { @reduce(formula) } else { formula }
 }
 
 fn Basis.leads(self) -> List<Monomial<V>> {

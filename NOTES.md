@@ -1,8 +1,5 @@
 # Notes
 
-## Open questions about the spec
-None.
-
 ## Rules that must always hold
 1. The quotients times their divisors, plus the remainder, exactly rebuild the dividend.
 2. With a completed basis, formulas that are the same reduce identically. They're the same exactly when
@@ -25,40 +22,28 @@ None.
 9. Answers have only the caller's own variables, even from a basis that was cut short. No name is
    reserved.
 10. When formulas are sorted into groups, each position is in exactly one group, and no group is empty.
-11. Formulas that share a group are the same, and formulas in separate groups are different.
+    Formulas that share a group are the same, and formulas in separate groups are different.
 
 ## Other rules
-- With `Rational` coefficients, three equations in three variables, each with up to four terms of
-  degree at most 3 and small whole coefficients, complete within 10 seconds in lex order, however the
-  variables are ranked. A smaller budget comes back as promptly. So it is with two such equations, and a
-  third such formula listed as not zero.
-- Four equations in three variables, each with up to four terms of degree at most 5 and one-digit
-  coefficients, complete within 10 seconds in either graded order. A smaller budget comes back as promptly.
-- For up to 1,600 equations such as `m*ai - fi` or `xi - x(i-1) - h*vi`, in the default order or in lex,
-  a budget of up to 10,000 comes back within 10 seconds. So it does for the latter with h and each
-  `xi - x(i-1)` listed, and for `mi*ai - fi` with each mi listed. This leaves out rankings that make the
-  divisors very long, as x1600 down to x0 does in lex.
-- The 30 equations `(xi - x(i-1))*(ui - vi)`, with each `xi - x(i-1)` listed, complete within 10 seconds
-  in the default order or in lex. So do the cyclic 6-roots in the default order, with their first
-  variable listed.
+- With `Rational` coefficients, each of these takes at most 10 seconds, and a smaller budget comes back
+  as promptly:
+
+  | Call | Input | Order |
+  |-|-|-|
+  | Completing | Three formulas in three variables, each with up to four terms of degree at most 3 and small whole coefficients. All are equations, or two are and the third is listed as not zero | Lex, however the variables are ranked |
+  | Completing | Four equations in three variables, each with up to four terms of degree at most 5 and one-digit coefficients | Either graded order |
+  | Completing | The 30 equations `(xi - x(i-1))*(ui - vi)`, with each `xi - x(i-1)` listed | The default, or lex |
+  | Completing | The cyclic 6-roots, with their first variable listed | The default |
+  | A budget of 10,000 | Up to 1,600 equations such as `m*ai - fi` or `xi - x(i-1) - h*vi`. Also the latter with h and each `xi - x(i-1)` listed, and `mi*ai - fi` with each mi listed | The default, or lex. This leaves out rankings that make the divisors very long, as x1600 down to x0 does in lex |
+  | Sorting into groups | The 4,000 formulas `x^20 + k` and `(1 - y^2)^10 + k`, given `x^2 + y^2 - 1` | The default |
+
 - In the default order, the cyclic 6-roots complete within 25,966 steps, and ten equations `m*ai - fi`
   within 1,360. Otherwise how far a given budget gets isn't fixed, and nor are the divisors of a basis
   that was cut short.
-- A power of a sum takes no more than about twice as long as multiplying by the sum that many times,
-  whether it comes of `pow`, of `substitute` or of a basis's `pow`. A huge power that has few terms comes
-  at once if the powers on the way stay short too, as those of `x` do, or modulo 2 the squares that lead
-  to the 2^40th of a sum. Modulo 7, those that lead to `(x + 1)^823543` don't.
-- A coefficient type that's bounded may overflow on the way to an answer that fits.
-- With `Rational` coefficients, `substitute` and `evaluate` take no more than 20 times as long as Horner's
-  rule, however many variables are replaced, and even by fractions.
-- Given `x^2 + y^2 - 1`, the 4,000 formulas `x^20 + k` and `(1 - y^2)^10 + k` are sorted into groups
-  within 10 seconds.
 - Sorting into groups simplifies every formula, even a lone one. So it fails with `DegreeOverflow` if
   `reduce_partly` would for any of them, and that comes before `CutShort`.
-- Repeating `continued` completes the basis, even with one step at a time.
 - Where several divisors apply, `divide` uses the first. A divisor that's zero gets the quotient zero.
-- A contradictory model completes to the basis [1], and then all formulas are the same.
-- A formula, even a listed one, may use variables that the equations don't mention.
+- A formula that's simplified or compared may use variables that the equations don't mention.
 - `substitute` replaces all its variables at once, and doesn't look inside the replacements.
 - If `evaluate` can't get several values, it fails for the one that comes first in `terms`.
 - Any polynomial to the power 0 is 1, even zero. The zero polynomial has no degree or leading term.

@@ -367,6 +367,8 @@ fn Basis.reduce_if_needed(
   take formula: Polynomial<V, C>,
   leads: [Monomial<V>],
 ) -> Polynomial<V, C> fails CutShort | DegreeOverflow {
+  claim if succeeds { @keeps_value(old formula, result) }
+
   is_reducible = formula.terms.any(term => leads.any(lead => lead.divides(term.monomial)))
   if is_reducible { @reduce(formula) } else { formula }
 }

@@ -7,8 +7,9 @@
 // since some models are already nearly complete in lex order, and far from it in the default.
 
 import ./completion { Budget, Completion, steps_taken }
+import ./fraction { whole }
 import ./monomial { DegreeOverflow, Monomial, Point }
-import ./inverses { Extended, extended, extended_point, is_solution, restricted }
+import ./inverses { Extended, extended, extended_point, extends, is_solution, restricted }
 import ./polynomial { Polynomial }
 import ./reduction { Reduction, all_vanish, are_runs }
 import ./remainder { remainder_of }
@@ -72,6 +73,14 @@ internal fn Canceling.advance(edit self, budget: Budget) fails DegreeOverflow {
 
 // Returns the divisors that have no inverse.
 internal fn Canceling.divisors(self) -> List<Polynomial<V, C>> {
+  claim every point: Point<V> {
+    every wider: Point<Extended<V>> {
+      if extends(wider, point) and @holds_at(wider) {
+        every divisor in result { divisor.at(point) == whole(0) }
+      }
+    }
+  }
+
   @found.divisors.filter_map(divisor => restricted(divisor))
 }
 
@@ -82,6 +91,14 @@ internal fn Canceling.leads(self) -> List<Monomial<V>> {
 
 internal fn Canceling.remainder_of(self, formula: Polynomial<V, C>) -> Polynomial<V, C>
     fails DegreeOverflow {
+  claim if succeeds {
+    every point: Point<V> {
+      every wider: Point<Extended<V>> {
+        if extends(wider, point) and @holds_at(wider) { result.at(point) == formula.at(point) }
+      }
+    }
+  }
+
   restricted(remainder_of(extended(formula), @found).terms)
     else panic("dividing brings in no inverse")
 }

@@ -69,6 +69,7 @@ pub fn promptly(
 // Each script's main has to call this. `stet prove` proves the package again for every script, at
 // the types that the script uses. If it never called `divide` and `divisors`, their lemmas would be
 // tried for any variable type, and `weights_differ` can't be proved for one that may panic.
+// A helper in the package that a program never calls can cause that too, unless it has a claim.
 pub fn fix_types_for_prover() {
   _ = Formula.zero().divide(Basis(List<Formula>(), 0).divisors())
 }

@@ -268,8 +268,12 @@ fn Completion.start_padding(edit self) {
   claim @pairs.backlog() <= (old @pairs).backlog()
 
   @pairs.start_padding(@from_equations)
-  proof if is_modeled<V, C>() { padding_keeps_searching(old self, self) }
   @notice_swelling()
+
+  // The search is still sound when it starts again with padding.
+  proof if is_modeled<V, C>() {
+    search.padding_keeps_sound((old self).search(@waiting), @pairs)
+  }
 }
 
 // Finds the divisors that are padded to this sugar, and have a term with this monomial.

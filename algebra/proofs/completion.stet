@@ -225,29 +225,6 @@ proof fn new_divisor_keeps_searching<V: Variable, C: Field>(
   search.reduction_keeps_sound(was, now, form_of(next.run), divisor)
 }
 
-proof fn padding_keeps_searching<V: Variable, C: Field>(
-  before: Completion<V, C>,
-  after: Completion<V, C>,
-) {
-  spec queue = after.pairs
-
-  require before.is_searching(before.waiting),
-    identical(after, Completion { ..before, pairs: queue })
-  require not before.pairs.is_padded, before.from_equations < before.divisors.size
-  require queue.is_sound(),
-    queue.is_padded,
-    queue.size() == before.pairs.size(),
-    queue.tried.is_empty()
-  require every at in 0..queue.size() {
-    queue.lead(at) == before.pairs.lead(at) and queue.is_live(at) == (at < before.from_equations)
-  }
-
-  claim after.is_searching(after.waiting)
-
-  // The search is still sound when it starts again with padding.
-  search.padding_keeps_sound(before.search(before.waiting), queue)
-}
-
 proof fn tidying_keeps_searching<V: Variable, C: Field>(
   before: Completion<V, C>,
   after: Completion<V, C>,
@@ -381,10 +358,6 @@ internal proof fn irreducible_is_remainder<V: Variable, C: Field>(
 ) {
   require has_places<V>(), every term in run { is_irreducible(term.monomial, divisors) }
   claim criterion.is_remainder(form_of(run), forms_of(divisors))
-
-  prove every at in 0..run.size { is_standard(form_of(run)[at].monomial, forms_of(divisors)) } by {
-    irreducible_is_standard(run[at].monomial, divisors)
-  }
 }
 
 proof fn dropping_keeps_basis<V: Variable, C: Field>(
